@@ -1,0 +1,1 @@
+// Sorts a C program's fixed-size records in place, by several typed keys.
