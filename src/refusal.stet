@@ -1,0 +1,8 @@
+// Why a call was refused. A call that's refused has changed nothing of the caller's records.
+pub type Refusal =
+  // The size given for a record or an item isn't positive.
+  | bad_record_size
+  // The key at this position in the list reaches outside its record.
+  | key_outside_record(Size)
+  // The key at this position in the list is empty, or is a float of other than 4 or 8 bytes.
+  | bad_key_size(Size)
