@@ -6,3 +6,9 @@ pub type Refusal =
   | key_outside_record(Size)
   // The key at this position in the list is empty, or is a float of other than 4 or 8 bytes.
   | bad_key_size(Size)
+  // The buffer's size isn't the size of a record or an item times the length of the order.
+  | count_mismatch
+  // There's less scratch memory than scratch_per_record bytes for each record or item.
+  | scratch_too_small
+  // The order doesn't name each position exactly once.
+  | bad_order

@@ -1,0 +1,7 @@
+// The caller's scratch memory is plain bytes, at any alignment. This uses it as an array of words.
+
+pub inline fn word_at(scratch: [u8], index: Int) -> u64 { scratch.load_le64(8 * index) }
+
+pub inline fn set_word(edit scratch: [u8], index: Int, word: u64) {
+  scratch.store_le64(8 * index, word)
+}
