@@ -1,0 +1,61 @@
+// Turns a field into its rank: a string of as many bytes, which sorts as the field should when it's
+// compared a byte at a time. Ranks are read up to 8 bytes at once, into the top of a word.
+
+import ./keys { Direction, Key }
+
+const sign_bit = u64(1 << 63)
+
+// The bits of infinity, in the top of a word. Anything above that, apart from its sign, is a NaN.
+const infinity_32 = u64(0x7f80 << 48)
+const infinity_64 = u64(0x7ff0 << 48)
+
+// This is above every number's rank in both sizes. Its low bytes are zero, as those of round
+// numbers are, so that a NaN among them doesn't make those bytes vary.
+const nan_rank = u64(0xfff8 << 48)
+
+// Some bytes of a key's rank: `size` of them, after the first `skip`.
+pub data Piece { key: Key, skip: Size, size: Int } where 1 <= size <= 8
+
+// Returns the piece of the record at `start`, in the top bytes of a word. The others are zero.
+// For a text, the bytes that are skipped mustn't include its end.
+pub inline fn Piece.read(self, records: [u8], start: Int) -> u64 {
+  field = start + @key.offset
+  unused_bits = 64 - 8 * @size
+  flip = if @key.direction is :descending { u64.max_value() } else { 0 }
+
+  rank = match @key.kind {
+    :signed | :unsigned => {
+      sign = if @key.kind is :signed and @skip == 0 { sign_bit } else { 0 }
+      (load(records, field + @key.size - @skip - @size) <<% unused_bits) ^ sign ^ flip
+    }
+    :float => {
+      bits = load(records, field) <<% (64 - 8 * @key.size)
+      infinity = if @key.size == 4 { infinity_32 } else { infinity_64 }
+      float_rank(bits, infinity, @key.direction) <<% (8 * @skip)
+    }
+    :text => text_rank(load(records, field + @skip)) ^ flip
+  }
+
+  rank & (u64.max_value() <<% unused_bits)
+}
+
+// One load serves a field of any size, and the bytes past the field are dropped afterward.
+inline fn load(records: [u8], at: Int) -> u64 {
+  if at + 8 <= records.size { records.load_le64(at) } else { records[at..].load_le64_padded() }
+}
+
+// A descending float is negated and not inverted, as other fields are, so that NaNs stay last.
+inline fn float_rank(bits: u64, infinity: u64, direction: Direction) -> u64 {
+  magnitude = bits & ~sign_bit
+  is_low = (bits >= sign_bit) != (direction is :descending)
+  rank = if is_low { sign_bit - magnitude } else { sign_bit + magnitude }
+  if magnitude > infinity { nan_rank } else { rank }
+}
+
+// Takes 8 characters with the first in the lowest byte. Returns them with the first in the highest,
+// and with zeros in place of whatever follows a zero.
+inline fn text_rank(characters: u64) -> u64 {
+  // The lowest bit that's set here is the top bit of the first zero byte.
+  zeros = (characters -% 0x0101_0101_0101_0101) & ~characters & 0x8080_8080_8080_8080
+  (characters & (zeros ^ (zeros -% 1))).swap_bytes()
+}
