@@ -1,0 +1,45 @@
+// A slow and obvious sort, written from the spec. It shares nothing with the library but its types.
+
+import ./keys { Key }
+
+pub fn plain_order(records: [u8], record_size: Int, keys: [Key]) -> List<u64> {
+  rows = records.chunks(record_size).list()
+  positions = rows.sorted_indexes((a, b) => goes_before(a, b, keys))  // This sort is stable.
+  positions.map(position => u64(position))
+}
+
+fn goes_before(a: [u8], b: [u8], keys: [Key]) -> Bool {
+  for key in keys {
+    x = a[key.offset..key.offset + key.size]
+    y = b[key.offset..key.offset + key.size]
+    if field_goes_before(x, y, key) { return true }
+    if field_goes_before(y, x, key) { return false }
+  }
+
+  false
+}
+
+fn field_goes_before(x: [u8], y: [u8], key: Key) -> Bool {
+  if key.kind is :float and float(x).is_nan() { return false }
+  if key.kind is :float and float(y).is_nan() { return true }
+  if key.direction is :ascending { is_less(x, y, key) } else { is_less(y, x, key) }
+}
+
+fn is_less(x: [u8], y: [u8], key: Key) -> Bool {
+  match key.kind {
+    :signed if is_negative(x) != is_negative(y) => is_negative(x)
+    :signed | :unsigned => x.reversed() < y.reversed()
+    :float => float(x) < float(y)
+    :text => x[..x.find_or_end(0)] < y[..y.find_or_end(0)]
+  }
+}
+
+fn is_negative(integer: [u8]) -> Bool { integer[integer.size - 1] >= 128 }
+
+fn float(bytes: [u8]) -> F64 {
+  if bytes.size == 4 {
+    F32.from_bits(bytes.load_le32(0))
+  } else {
+    F64.from_bits(bytes.load_le64(0))
+  }
+}

@@ -1,0 +1,44 @@
+// Makes keys and records for tests. Plain random bytes would never tie, so these are full of ties.
+
+import random { Rng }
+import ./keys { Direction, Key, Kind }
+
+// The keys may overlap, and have any alignment.
+pub fn any_keys(edit rng: Rng, record_size: Int) -> List<Key> {
+  List.filled_by(1 + rng.below(5), _ => any_key(edit rng, record_size))
+}
+
+fn any_key(edit rng: Rng, record_size: Int) -> Key {
+  kind = Kind.all[rng.below(Kind.all.size)]
+  longest = if rng.chance(0.5) { min(record_size, 8) } else { record_size }
+  size = if kind is :float { 4 << rng.below(2) } else { 1 + rng.below(longest) }
+  if size > record_size { return any_key(edit rng, record_size) }
+
+  offset = rng.below(record_size - size + 1)
+  Key { offset, size, kind, direction: Direction.all[rng.below(2)] }
+}
+
+// These make zeros of both signs, infinities, NaNs, the ends of ranges and texts that end early.
+const edge_bytes: [u8; 8] = [0, 0, 1, 0x7f, 0x80, 0xf0, 0xff, 0xff]
+
+// Each record is a copy of an earlier one, with a few bytes changed or none.
+pub fn any_records(edit rng: Rng, record_size: Int, count: Int) -> List<u8> {
+  edge_share = rng.float()
+  max_changes = 1 << rng.below(5)
+  first = List.filled_by(record_size, _ => any_byte(edit rng, edge_share))
+
+  var records = first.repeat(count)
+  for position in 1..count {
+    records.copy_items(rng.below(position) * record_size, position * record_size, record_size)
+    for _ in 0..rng.below(max_changes + 1) {
+      at = position * record_size + rng.below(record_size)
+      records[at] = any_byte(edit rng, edge_share)
+    }
+  }
+
+  records
+}
+
+fn any_byte(edit rng: Rng, edge_share: F64) -> u8 {
+  if rng.chance(edge_share) { edge_bytes[rng.below(edge_bytes.size)] } else { u8(rng.below(256)) }
+}
