@@ -1,10 +1,37 @@
 // Sorts a C program's fixed-size records in place, by several typed keys.
 
+import ./src/keys { Key, are_valid, check_keys }
 import ./src/moves
+import ./src/ordering
 import ./src/refusal { Refusal }
 
 // A call needs this many bytes of scratch memory for each record or item, at any alignment.
 export const scratch_per_record = 8
+
+// Sorts the records in place. The first key decides, and each later one breaks ties. Records that
+// tie on every key keep their order.
+//
+// `order` needs an item for each record. The call sets order[i] to the position that record i came
+// from, which `reorder` takes for each companion array.
+export fn sort(
+  edit records: [u8],
+  record_size: Int,
+  keys: [Key],
+  edit order: [u64],
+  edit scratch: [u8],
+) fails Refusal {
+  claim succeeds
+    == (are_valid(keys, record_size) and sizes_agree(records, record_size, order, scratch))
+  claim if fails { records == old records and order == old order }
+
+  check_keys(keys, record_size)
+  check_sizes(records.size, record_size, order.size, scratch.size)
+  if order.is_empty() { return }
+
+  ordering.find_order(records, record_size, keys, edit order, edit scratch)
+  if not moves.is_order(order, edit scratch) { panic("the sort would have lost a record") }
+  moves.move_items(edit records, record_size, order, edit scratch)
+}
 
 // Reorders a companion array in place, so that its item i is the one that was at order[i].
 export fn reorder(edit items: [u8], item_size: Int, order: [u64], edit scratch: [u8])
@@ -14,8 +41,13 @@ export fn reorder(edit items: [u8], item_size: Int, order: [u64], edit scratch: 
   if item_size < 1 { fail :bad_record_size }
   check_sizes(items.size, item_size, order.size, scratch.size)
   if not moves.is_order(order, edit scratch) { fail :bad_order }
+  if order.is_empty() { return }
 
-  if order.size > 1 { moves.move_items(edit items, item_size, order, edit scratch) }
+  moves.move_items(edit items, item_size, order, edit scratch)
+}
+
+spec fn sizes_agree(items: [u8], item_size: Int, order: [u64], scratch: [u8]) -> Bool {
+  item_size >= 1 and items.size == order.size * item_size and scratch.size >= 8 * order.size
 }
 
 fn check_sizes(buffer_size: Size, item_size: Int, count: Size, scratch_size: Size) fails Refusal {

@@ -1,4 +1,6 @@
 import random
+import ./src/model
+import ./src/samples
 
 // Scratch memory starts with anything in it.
 fn dirty_scratch(size: Size) -> List<u8> { List.filled(size, u8(0xa5)) }
@@ -41,4 +43,68 @@ test "items of any size follow any order" (seed: u32, count: u8, size: u8, is_ro
   expected = order.flat_map(source => copy items.chunk(Int(source), item_size))
   scratch_size = count * if is_roomy { max(item_size, 8) } else { 8 }
   expect reordered(items, item_size, order, scratch_size) == expected
+}
+
+fn sorted(records: [u8], record_size: Int, keys: [Key], count: Size) -> List<u8> {
+  var moved = copy records, order = List.filled(count, u64(7)), scratch = dirty_scratch(8 * count)
+  sort(edit moved, record_size, keys, edit order, edit scratch) catch refusal {
+    expect moved == records and order.all(source => source == 7)
+    fail refusal
+  }
+
+  moved
+}
+
+const letter = Key { offset: 0, size: 1, kind: :text }
+const digit_down = Key { offset: 1, size: 1, kind: :unsigned, direction: :descending }
+
+test "a later key breaks ties, and records that still tie keep their order" {
+  expect sorted("b1p a1q b2r a1s a2t ", 4, [letter, digit_down], 5) == "a2t a1q a1s b2r b1p ".bytes
+  expect sorted("b1p a1q b2r a1s a2t ", 4, [digit_down], 5) == "b2r a2t b1p a1q a1s ".bytes
+}
+
+test "with no keys, all the records tie" { expect sorted("cab", 1, [], 3) == "cab".bytes }
+
+test "NaNs go last in either direction, and keep their bits and their order" {
+  (one, two, nan, other_nan) = (0x3f80_0000, 0x4000_0000, 0xffc0_0001, 0x7f80_0002)
+  records = floats([nan, one, other_nan, two])
+  key = Key { offset: 0, size: 4, kind: :float }
+  expect sorted(records, 4, [key], 4) == floats([one, two, nan, other_nan])
+  expect sorted(records, 4, [Key { ..key, direction: :descending }], 4)
+    == floats([two, one, nan, other_nan])
+}
+
+fn floats(all_bits: [Int]) -> List<u8> { all_bits.flat_map(bits => u32(bits).le_bytes().list()) }
+
+test "a bad key is refused, even if it would never be read" {
+  outside = Key { offset: 1, size: 2, kind: :signed }
+  expect sorted("b1a2", 2, [letter, outside], 2) fails :key_outside_record(1)
+  expect sorted("", 2, [outside], 0) fails :key_outside_record(0)
+}
+
+test "no records, or one, are sorted already" {
+  expect sorted("", each(1, Int.max_value()), [letter], 0) == []
+  expect sorted("z9", 2, [letter], 1) == "z9".bytes
+}
+
+test "a buffer that doesn't hold the order's count of whole records is refused" {
+  expect sorted("b1a2c", 2, [letter], each(2, 3)) fails :count_mismatch
+  expect sorted("b1a2", 2, [letter], each(0, 1, 3)) fails :count_mismatch
+}
+
+test "records and a companion come out in the plain sort's order" (seed: Int, size: u8, count: u8) {
+  var rng = random.new(seed)
+  record_size = Int(size) + 1
+  keys = samples.any_keys(edit rng, record_size)
+  original = samples.any_records(edit rng, record_size, count)
+  expected = model.plain_order(original, record_size, keys)
+
+  var records = copy original, order = List.filled(count, u64(0))
+  var scratch = dirty_scratch(8 * Int(count) + rng.below(2 * original.size + 1))
+  sort(edit records, record_size, keys, edit order, edit scratch)
+  expect records == expected.flat_map(source => copy original.chunk(Int(source), record_size))
+
+  var companion = List.filled_by(count, i => u8(i))
+  reorder(edit companion, 1, order, edit scratch)
+  expect companion == expected.map(source => u8(source))
 }
