@@ -12,3 +12,17 @@ pub type Refusal =
   | scratch_too_small
   // The order doesn't name each position exactly once.
   | bad_order
+
+// Returns a phrase for a log. It's a constant, so there's nothing to free.
+export fn Refusal.message(self) -> Str {
+  from constants
+
+  match self {
+    :bad_record_size => "the size of a record or an item isn't positive"
+    :key_outside_record(_) => "a key reaches outside its record"
+    :bad_key_size(_) => "a key is empty, or is a float of other than 4 or 8 bytes"
+    :count_mismatch => "the buffer doesn't hold one record or item for each place in the order"
+    :scratch_too_small => "there's too little scratch memory"
+    :bad_order => "the order doesn't name each position exactly once"
+  }
+}

@@ -10,3 +10,7 @@ compile() {
 
 compile tests
 dist/tests
+
+compile nightly
+dist/nightly > dist/nightly.out
+diff hosts/c/nightly.expected dist/nightly.out
