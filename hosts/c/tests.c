@@ -1,18 +1,10 @@
 // Tests the built library through its header.
-#include <stdio.h>
-#include <stdlib.h>
-#include <string.h>
+#include <sys/mman.h>
+#include <unistd.h>
 
-#include "keysort.h"
-
-#define EXPECT(condition) \
-  ((condition) ? (void)0 : (printf("%s:%d: failed: %s\n", __FILE__, __LINE__, #condition), exit(1)))
+#include "checks.h"
 
 #define BYTES(array) ((keysort_MutableBytes){(uint8_t *)(array), sizeof(array)})
-
-static bool is_ok(keysort_NothingOrRefusal result) {
-  return result.kind == keysort_NothingOrRefusal_ok;
-}
 
 static bool is_refused(keysort_NothingOrRefusal result, int reason) {
   return result.kind == keysort_NothingOrRefusal_failed && result.failed.kind == reason;
@@ -31,7 +23,103 @@ static void test_reorder(void) {
   EXPECT(values[0] == 30 && values[1] == 10 && values[2] == 20);
 }
 
-int main(void) {
+static void test_a_bad_key_moves_nothing(void) {
+  int values[] = {30, 20, 10};
+  uint64_t order[3] = {7, 7, 7};
+  uint8_t scratch[3 * keysort_scratch_per_record];
+  keysort_Key keys[] = {{.offset = 0, .size = 4}, {.offset = 1, .size = 4}};
+
+  keysort_NothingOrRefusal result =
+      keysort_sort(BYTES(values), sizeof(int), (keysort_KeySlice){keys, 2},
+                   (keysort_MutableU64Slice){order, 3}, BYTES(scratch));
+  EXPECT(is_refused(result, keysort_Refusal_key_outside_record));
+  EXPECT(result.failed.key_outside_record == 1);
+  EXPECT(values[0] == 30 && values[1] == 20 && values[2] == 10);
+  EXPECT(order[0] == 7 && order[1] == 7 && order[2] == 7);
+}
+
+static void test_empty_buffers_may_be_null(void) {
+  keysort_MutableBytes none = {NULL, 0};
+  keysort_KeySlice keys = {&(keysort_Key){.offset = 0, .size = 4}, 1};
+  EXPECT(is_ok(keysort_sort(none, 4, keys, (keysort_MutableU64Slice){NULL, 0}, none)));
+  EXPECT(is_ok(keysort_reorder(none, 4, (keysort_U64Slice){NULL, 0}, none)));
+}
+
+enum { MAX_COUNT = 1 << 14, MAX_RECORD_SIZE = 100, ARENA_SIZE = 1 << 21 };
+
+// Returns the end of some memory that's followed by a page that can't be touched. A buffer that's
+// put against it makes any access past its end a crash.
+static uint8_t *new_fence(void) {
+  size_t page = sysconf(_SC_PAGESIZE);
+  uint8_t *arena =
+      mmap(NULL, ARENA_SIZE + page, PROT_READ | PROT_WRITE, MAP_PRIVATE | MAP_ANONYMOUS, -1, 0);
+  EXPECT(arena != MAP_FAILED && mprotect(arena + ARENA_SIZE, page, PROT_NONE) == 0);
+  return arena + ARENA_SIZE;
+}
+
+static keysort_Key any_key(size_t record_size) {
+  keysort_Key key = {.kind = random_below(4), .direction = random_below(2)};
+  if (key.kind == keysort_Kind_text) key.size = 1 + random_below(record_size);
+  else if (key.kind == keysort_Kind_float) key.size = 4 << random_below(2);
+  else key.size = 1 << random_below(5);
+  if ((size_t)key.size > record_size) return any_key(record_size);
+
+  key.offset = random_below(record_size - key.size + 1);
+  return key;
+}
+
+// Each record is a copy of an earlier one with a few bytes changed, so that there are many ties.
+static void fill_records(uint8_t *records, size_t size, size_t count) {
+  static const uint8_t edges[] = {0, 0, 1, 0x7f, 0x80, 0xf0, 0xff, 0xff};
+  size_t edge_share = random_below(5), max_changes = 1 << random_below(6);
+  memset(records, edges[random_below(COUNT(edges))], size);
+
+  for (size_t i = 1; i < count; i++) {
+    uint8_t *record = memcpy(records + i * size, records + random_below(i) * size, size);
+    for (size_t left = random_below(max_changes + 1); left > 0; left--) {
+      bool is_edge = random_below(4) < edge_share;
+      record[random_below(size)] = is_edge ? edges[random_below(COUNT(edges))] : random_word();
+    }
+  }
+}
+
+static void test_random_tables(int rounds) {
+  static uint8_t original[MAX_COUNT * MAX_RECORD_SIZE];
+  static uint16_t companion[MAX_COUNT];
+  uint8_t *records_end = new_fence(), *order_end = new_fence(), *scratch_end = new_fence();
+
+  for (int round = 0; round < rounds; round++) {
+    size_t count = 1 + random_below(MAX_COUNT >> random_below(13));
+    size_t size = 1 + random_below(MAX_RECORD_SIZE);
+    keysort_Key all_keys[6];
+    keysort_KeySlice keys = {all_keys, 1 + random_below(COUNT(all_keys))};
+    for (size_t k = 0; k < keys.size; k++) all_keys[k] = any_key(size);
+
+    fill_records(original, size, count);
+    keysort_MutableBytes records = {records_end - count * size, count * size};
+    memcpy(records.data, original, records.size);
+    for (size_t i = 0; i < count; i++) companion[i] = i;
+
+    size_t extra = random_below(2) ? 0 : records.size;
+    size_t scratch_size = count * keysort_scratch_per_record + extra;
+    keysort_MutableBytes scratch = {scratch_end - scratch_size, scratch_size};
+    keysort_MutableU64Slice order = {(uint64_t *)order_end - count, count};
+    keysort_U64Slice found = {order.data, count};
+
+    EXPECT(is_ok(keysort_sort(records, size, keys, order, scratch)));
+    expect_sorted(records.data, original, size, keys, found);
+
+    keysort_MutableBytes items = {(uint8_t *)companion, count * sizeof *companion};
+    EXPECT(is_ok(keysort_reorder(items, sizeof *companion, found, scratch)));
+    for (size_t i = 0; i < count; i++) EXPECT(companion[i] == order.data[i]);
+  }
+}
+
+// The argument, if there is one, is how many random tables to sort.
+int main(int argc, char **argv) {
   test_reorder();
+  test_a_bad_key_moves_nothing();
+  test_empty_buffers_may_be_null();
+  test_random_tables(argc > 1 ? atoi(argv[1]) : 5000);
   puts("The C tests passed.");
 }

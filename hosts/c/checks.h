@@ -1,0 +1,82 @@
+// What the C tests share: a plain comparison of records, in C's own types, and random numbers.
+#pragma once
+#include <math.h>
+#include <stdio.h>
+#include <stdlib.h>
+#include <string.h>
+
+#include "keysort.h"
+
+#define EXPECT(condition) \
+  ((condition) ? (void)0 : (printf("%s:%d: failed: %s\n", __FILE__, __LINE__, #condition), exit(1)))
+
+#define COUNT(array) (sizeof(array) / sizeof *(array))
+
+static inline bool is_ok(keysort_NothingOrRefusal result) {
+  return result.kind == keysort_NothingOrRefusal_ok;
+}
+
+// This is SplitMix64, from a fixed seed, so every run has the same inputs.
+static inline uint64_t random_word(void) {
+  static uint64_t state;
+  uint64_t word = state += 0x9e3779b97f4a7c15;
+  word = (word ^ word >> 30) * 0xbf58476d1ce4e5b9;
+  word = (word ^ word >> 27) * 0x94d049bb133111eb;
+  return word ^ word >> 31;
+}
+
+static inline size_t random_below(size_t limit) { return random_word() % limit; }
+
+#define READ(type, bytes) ({ type value; memcpy(&value, bytes, sizeof value); value; })
+#define COMPARE(type) ((READ(type, a) > READ(type, b)) - (READ(type, a) < READ(type, b)))
+
+static inline int compare_ascending(const uint8_t *a, const uint8_t *b, keysort_Key key) {
+  if (key.kind == keysort_Kind_text) return strncmp((const char *)a, (const char *)b, key.size);
+  if (key.kind == keysort_Kind_float) return key.size == 4 ? COMPARE(float) : COMPARE(double);
+
+  bool is_signed = key.kind == keysort_Kind_signed;
+  switch (key.size) {
+    case 1: return is_signed ? COMPARE(int8_t) : COMPARE(uint8_t);
+    case 2: return is_signed ? COMPARE(int16_t) : COMPARE(uint16_t);
+    case 4: return is_signed ? COMPARE(int32_t) : COMPARE(uint32_t);
+    case 8: return is_signed ? COMPARE(int64_t) : COMPARE(uint64_t);
+    case 16: return is_signed ? COMPARE(__int128) : COMPARE(unsigned __int128);
+    default: abort();
+  }
+}
+
+static inline bool is_nan(const uint8_t *field, keysort_Key key) {
+  if (key.kind != keysort_Kind_float) return false;
+  return key.size == 4 ? isnan(READ(float, field)) : isnan(READ(double, field));
+}
+
+static inline int compare_records(const uint8_t *first, const uint8_t *second,
+                                  keysort_KeySlice keys) {
+  for (size_t k = 0; k < keys.size; k++) {
+    keysort_Key key = keys.data[k];
+    const uint8_t *a = first + key.offset, *b = second + key.offset;
+    int order = is_nan(a, key) - is_nan(b, key);
+    if (order != 0) return order;
+
+    bool is_ascending = key.direction == keysort_Direction_ascending;
+    order = is_ascending ? compare_ascending(a, b, key) : compare_ascending(b, a, key);
+    if (order != 0) return order;
+  }
+
+  return 0;
+}
+
+// Each record has to be the original that the order names, and to come strictly after the one before
+// it, by its keys and then its old position. So none can be there twice, and none can be missing.
+static inline void expect_sorted(const uint8_t *records, const uint8_t *original, size_t size,
+                                 keysort_KeySlice keys, keysort_U64Slice order) {
+  for (size_t i = 0; i < order.size; i++) {
+    const uint8_t *record = records + i * size;
+    EXPECT(order.data[i] < order.size);
+    EXPECT(memcmp(record, original + order.data[i] * size, size) == 0);
+    if (i == 0) continue;
+
+    int comparison = compare_records(record - size, record, keys);
+    EXPECT(comparison < 0 || (comparison == 0 && order.data[i - 1] < order.data[i]));
+  }
+}
