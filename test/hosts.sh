@@ -14,3 +14,6 @@ dist/tests
 compile nightly
 dist/nightly > dist/nightly.out
 diff hosts/c/nightly.expected dist/nightly.out
+
+compile scale
+dist/scale 5000000
