@@ -37,3 +37,39 @@ test "a long text that sheds one record at each byte is sorted" {
   keys = [Key { offset: 0, size, kind: :text, direction: each(Direction.all) }]
   expect order_of(records, size, keys) == model.plain_order(records, size, keys)
 }
+
+test "texts that share a long prefix are sorted by what follows it" {
+  shared = each(7, 8, 9, max_shared_text - 1, max_shared_text, max_shared_text + 1, 600)
+  prefix = "p".repeat(shared)
+  records = concat([prefix, "b1", prefix, "a2", prefix, "b0", prefix, "a2"])
+  keys = [
+    Key { offset: 0, size: shared + 1, kind: :text },
+    Key { offset: shared + 1, size: 1, kind: :signed },
+  ]
+  expect order_of(records, shared + 2, keys) == [1, 3, 2, 0]
+}
+
+test "bytes that are shared past a text's end don't make the rest of it count" {
+  keys = [Key { offset: 0, size: 14, kind: :text }]
+  expect order_of(concat(["ab", [0], "0123456789z", "ab", [0], "0123456789a"]), 14, keys) == [0, 1]
+}
+
+test "a byte that never varies takes no room in an entry" {
+  table = Table { records: [], record_size: 8, keys: [], position_bits: 48 }
+  var entries = [u64(5)]
+  words = u64(0x11ab_2233_4455_66cd).le_bytes()
+  expect table.pack(edit entries, words, 0x00ff_0000_0000_00ff) == 8
+  expect entries == [0xabcd_0000_0000_0005]
+}
+
+test "billions of records would leave less room for ranks" (seed: Int, count: u8) {
+  var rng = random.new(seed)
+  keys = samples.any_keys(edit rng, 20)
+  records = samples.any_records(edit rng, 20, count)
+  table = Table { records, record_size: 20, keys, position_bits: 56 - rng.below(25) }
+
+  var entries = List.filled_by(count, i => u64(i)), counters = radix.new_counters()
+  var scratch = rng.bytes(8 * Int(count))
+  table.sort_group(edit entries, Place { key: 0, skip: 0 }, edit scratch, edit counters)
+  expect entries.map(entry => table.position_of(entry)) == model.plain_order(records, 20, keys)
+}

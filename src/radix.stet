@@ -23,8 +23,9 @@ pub fn sort_entries(
 ) {
   if entries.size <= few { return insertion_sort(edit entries) }
 
+  if entries.is_sorted() { return }  // They are if all their ranks tie.
+
   varying = varying_bits(entries) >> position_bits << position_bits
-  if varying == 0 { return }
 
   lowest = varying.trailing_zeros()
   digit_bits = min(min(u64(entries.size).bit_width(), max_digit_bits), varying.bit_width() - lowest)
@@ -76,6 +77,7 @@ fn distribute(edit entries: [u64], shift: Int, edit spare: [u8], edit counters: 
 
   for entry in entries {
     edit next = counters[(entry >> shift) & mask]
+    spare.prefetch(8 * (next + 8))
     set_word(edit spare, next, entry)
     next += 1
   }
