@@ -1,7 +1,7 @@
 // Sorts a C program's fixed-size records in place, by several typed keys.
 
 import ./src/keys { Key, are_valid, check_keys }
-import ./src/moves
+import ./src/moves { follows_order, is_order }
 import ./src/ordering
 import ./src/refusal { Refusal }
 
@@ -23,24 +23,30 @@ export fn sort(
   claim succeeds
     == (are_valid(keys, record_size) and sizes_agree(records, record_size, order, scratch))
   claim if fails { records == old records and order == old order }
+  claim if succeeds { is_order(order) }
+  tested claim if succeeds { follows_order(records, old records, record_size, order) }
+  claim never allocates
 
   check_keys(keys, record_size)
   check_sizes(records.size, record_size, order.size, scratch.size)
   if order.is_empty() { return }
 
   ordering.find_order(records, record_size, keys, edit order, edit scratch)
-  if not moves.is_order(order, edit scratch) { panic("the sort would have lost a record") }
+  if not moves.check_order(order, edit scratch) { panic("the sort would have lost a record") }
   moves.move_items(edit records, record_size, order, edit scratch)
 }
 
 // Reorders a companion array in place, so that its item i is the one that was at order[i].
 export fn reorder(edit items: [u8], item_size: Int, order: [u64], edit scratch: [u8])
     fails Refusal {
+  claim succeeds == (sizes_agree(items, item_size, order, scratch) and is_order(order))
   claim if fails { items == old items }
+  tested claim if succeeds { follows_order(items, old items, item_size, order) }
+  claim never allocates
 
   if item_size < 1 { fail :bad_record_size }
   check_sizes(items.size, item_size, order.size, scratch.size)
-  if not moves.is_order(order, edit scratch) { fail :bad_order }
+  if not moves.check_order(order, edit scratch) { fail :bad_order }
   if order.is_empty() { return }
 
   moves.move_items(edit items, item_size, order, edit scratch)

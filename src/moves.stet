@@ -15,13 +15,37 @@ const cached_bytes = 1 << 18
 // A split makes at most 256 parts. With more, the places that it fills fall out of the cache.
 const max_split_bits = 8
 
-// Returns whether the order names each position exactly once. Any other would lose an item.
-pub fn is_order(order: [u64], edit scratch: [u8]) -> Bool {
+// The order names each position exactly once. Any other would lose an item.
+pub spec fn is_order(order: [u64]) -> Bool {
+  every i in 0..order.size {
+    order[i] < order.size and every j in 0..i { order[j] != order[i] }
+  }
+}
+
+// Each item has the bytes of the original that the order names for its position.
+pub spec fn follows_order(items: [u8], originals: [u8], item_size: Int, order: [u64]) -> Bool {
+  every i in 0..order.size {
+    items[i * item_size..][..item_size] == originals[Int(order[i]) * item_size..][..item_size]
+  }
+}
+
+spec fn has_bit(bits: [u8], index: Int) -> Bool { bits[index / 8] & (u8(1) << (index % 8)) != 0 }
+
+pub fn check_order(order: [u64], edit scratch: [u8]) -> Bool {
   require scratch.size >= order.size
+  claim result == is_order(order)
 
   edit seen = scratch[..order.size.ceil_div(8)]
   seen.fill(0)
-  for source in order {
+  for at, source in order {
+    invariant every i in 0..at {
+      order[i] < order.size and every j in 0..i { order[j] != order[i] }
+    }
+
+    invariant every position in 0..order.size {
+      has_bit(seen, position) == any i in 0..at { order[i] == position }
+    }
+
     bit = u8(1) << (source % 8)
     if source >= order.size or seen[source / 8] & bit != 0 { return false }
     seen[source / 8] |= bit
