@@ -1,7 +1,9 @@
 // Turns a field into its rank: a string of as many bytes, which sorts as the field should when it's
 // compared a byte at a time. Ranks are read up to 8 bytes at once, into the top of a word.
 
-import ./keys { Direction, Key }
+part rank_laws
+
+import ./keys { Direction, Key, Kind }
 
 const sign_bit = u64(1 << 63)
 
@@ -46,6 +48,11 @@ inline fn load(records: [u8], at: Int) -> u64 {
 
 // A descending float is negated and not inverted, as other fields are, so that NaNs stay last.
 inline fn float_rank(bits: u64, infinity: u64, direction: Direction) -> u64 {
+  proved require infinity == infinity_32 or infinity == infinity_64
+
+  // All NaNs tie, and every number goes before them, whatever the direction.
+  claim if bits % sign_bit > infinity { result == nan_rank } else { result < nan_rank }
+
   magnitude = bits & ~sign_bit
   is_low = (bits >= sign_bit) != (direction is :descending)
   rank = if is_low { sign_bit - magnitude } else { sign_bit + magnitude }
@@ -55,6 +62,11 @@ inline fn float_rank(bits: u64, infinity: u64, direction: Direction) -> u64 {
 // Takes 8 characters with the first in the lowest byte. Returns them with the first in the highest,
 // and with zeros in place of whatever follows a zero.
 inline fn text_rank(characters: u64) -> u64 {
+  claim every k in 0..8 {
+    has_ended = any j in 0..k { u8.wrap(characters >> (8 * j)) == 0 }
+    u8.wrap(result >> (56 - 8 * k)) == if has_ended { 0 } else { u8.wrap(characters >> (8 * k)) }
+  }
+
   // The lowest bit that's set here is the top bit of the first zero byte.
   zeros = (characters -% 0x0101_0101_0101_0101) & ~characters & 0x8080_8080_8080_8080
   (characters & (zeros ^ (zeros -% 1))).swap_bytes()

@@ -1,5 +1,3 @@
-import ./keys { Kind }
-
 // Reads a field of up to 8 bytes, from between bytes that have to be ignored.
 fn rank(field: [u8], kind: Kind, direction: Direction = :ascending) -> u64 {
   key = Key { offset: 1, size: field.size, kind, direction }
