@@ -45,8 +45,9 @@ pub proof fn integers_rank_in_order(
   claim (rank_at(records, a, size, kind, direction) < rank_at(records, b, size, kind, direction))
     == if direction is :ascending { x < y } else { x > y }
 
+  // Each rank depends only on its field's own bits, so the rest is a fact about two numbers.
   integer_rank_at(records, a, size, kind, direction)
-  integer_rank_at(records, b, size, kind, direction)
+  integer_rank_at(records, b, size, kind, direction)  // The same goes for the second.
   integer_ranks_compare(
     unsigned_at(records, a, size),
     unsigned_at(records, b, size),
@@ -99,15 +100,11 @@ proof fn integer_ranks_compare(a: u64, b: u64, size: Int, kind: Kind, direction:
   spec x = integer(a, size, kind)
   spec y = integer(b, size, kind)
   claim (integer_rank(a, size, kind, direction) < integer_rank(b, size, kind, direction))
-      == if direction is :ascending { x < y } else { x > y } by {
-    cases size
-  }
+    == if direction is :ascending { x < y } else { x > y }
 }
 
 proof fn load_starts_with_field(records: [u8], start: Size, size: Int) {
   require size is 1 | 2 | 4 | 8, start + size <= records.size, records.size <= 1 << 48
   claim load(records, start) <<% (64 - 8 * size)
-      == unsigned_at(records, start, size) <<% (64 - 8 * size) by {
-    cases size
-  }
+    == unsigned_at(records, start, size) <<% (64 - 8 * size)
 }
