@@ -177,6 +177,8 @@ fn Table.read_piece(self, entries: [u64], piece: Piece, filled: Int, edit words:
 // Puts the varying bits of each word at the top of its entry. It takes as many of the words' bytes
 // as there's room for, and returns how many that was.
 fn Table.pack(self, edit entries: [u64], words: [u8], varying: u64) -> Int {
+  require words.size >= 8 * entries.size
+
   var masks = [u64(0); 8], shifts = [0; 8], free_bits = 64, byte_count = 0
   while byte_count < 8 {
     mask = varying & (u64(0xff << 56) >> (8 * byte_count))

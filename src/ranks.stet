@@ -21,6 +21,8 @@ pub data Piece { key: Key, skip: Size, size: Int } where 1 <= size <= 8
 // Returns the piece of the record at `start`, in the top bytes of a word. The others are zero.
 // For a text, the bytes that are skipped mustn't include its end.
 pub inline fn Piece.read(self, records: [u8], start: Int) -> u64 {
+  require start + @key.offset + @key.size <= records.size
+
   field = start + @key.offset
   unused_bits = 64 - 8 * @size
   flip = if @key.direction is :descending { u64.max_value() } else { 0 }
