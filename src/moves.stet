@@ -3,7 +3,6 @@
 //
 // Most of the time here goes to waiting for memory, so the loops fetch ahead, or keep to the cache.
 
-import hint
 import ./scratch { replace_word, set_word, word_at }
 
 // How many items ahead a loop fetches, when it reads or writes at random.
@@ -148,8 +147,6 @@ fn split_block(
   first: Size,
   length_bits: Int,
 ) {
-  hint.no_inline()  // This keeps `filled` out of the recursion's frames.
-
   count = destinations.size / 8
   part_count = count.ceil_div(1 << length_bits)
   var filled = [0; 1 << max_split_bits]  // Where each part's own items end, so far.
