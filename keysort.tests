@@ -108,3 +108,21 @@ test "records and a companion come out in the plain sort's order" (seed: Int, si
   reorder(edit companion, 1, order, edit scratch)
   expect companion == expected.map(source => u8(source))
 }
+
+test "records that are too large for the cache, together or alone, are sorted" {
+  (count, record_size) = each((600, 1000), (3, 300_000))
+  var rng = random.new(1)
+  records = rng.bytes(count * record_size)
+  keys = [Key { offset: record_size - 1, size: 1, kind: :signed }]
+
+  order = model.plain_order(records, record_size, keys)
+  expected = order.flat_map(source => copy records.chunk(Int(source), record_size))
+  expect sorted(records, record_size, keys, count) == expected
+  expect reordered(records, record_size, order, 8 * count) == expected
+}
+
+test "a sort with too little scratch memory is refused" {
+  var records = copy "cab".bytes, order = [u64(0); 3], scratch = dirty_scratch(23)
+  expect sort(edit records, 1, [letter], edit order, edit scratch) fails :scratch_too_small
+  expect records == "cab".bytes
+}

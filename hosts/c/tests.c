@@ -45,6 +45,23 @@ static void test_empty_buffers_may_be_null(void) {
   EXPECT(is_ok(keysort_reorder(none, 4, (keysort_U64Slice){NULL, 0}, none)));
 }
 
+// Its variables are static because keysort_TRY uses a form of setjmp.
+static void test_misuse_stops_before_anything_moves(void) {
+  static int values[] = {30, 20, 10, 0, 0, 0, 0, 0};
+  static uint8_t scratch[2 * keysort_scratch_per_record];
+  static uint64_t positions[2];
+  static const keysort_Key all_keys[] = {{.size = 4}, {.size = 4, .kind = 9}};
+  static const keysort_KeySlice keys = {all_keys, 1}, unknown_kind = {all_keys + 1, 1};
+  static const keysort_MutableBytes records = {(uint8_t *)values, 2 * sizeof(int)};
+  static const keysort_MutableU64Slice order = {positions, 2};
+
+  EXPECT(keysort_TRY(NULL, keysort_sort(records, 4, unknown_kind, order, BYTES(scratch))) !=
+         keysort_RETURNED);
+  EXPECT(keysort_TRY(NULL, keysort_sort(records, 4, keys, order, BYTES(values))) !=
+         keysort_RETURNED);
+  EXPECT(values[0] == 30 && values[1] == 20);
+}
+
 enum { MAX_COUNT = 1 << 14, MAX_RECORD_SIZE = 100, ARENA_SIZE = 1 << 21 };
 
 // Returns the end of some memory that's followed by a page that can't be touched. A buffer that's
@@ -120,6 +137,7 @@ int main(int argc, char **argv) {
   test_reorder();
   test_a_bad_key_moves_nothing();
   test_empty_buffers_may_be_null();
+  test_misuse_stops_before_anything_moves();
   test_random_tables(argc > 1 ? atoi(argv[1]) : 5000);
   puts("The C tests passed.");
 }
