@@ -1,3 +1,98 @@
 # keysort
 
-A library for C programs that sorts fixed-size records in place, by several typed keys.
+A library for C programs that sorts fixed-size records in place, by several typed keys, and reorders
+companion arrays to match. You describe the keys, and write no comparison. The sort is stable. It
+skips key bytes that don't vary, and chooses its radix passes from those that do.
+
+## Build it, and run the small caller
+
+    stet release keysort.stet --lib c -o out
+    cc -O2 -iquote out hosts/c/nightly.c out/libkeysort.a -pthread -o out/nightly
+    out/nightly
+
+[hosts/c/nightly.c](hosts/c/nightly.c) sorts sales by three keys, and is the program to start from.
+This is the shortest use:
+
+```c
+#include "keysort.h"
+
+typedef struct { char city[12]; float amount; } Sale;
+
+int main(void) {
+  Sale sales[3] = {{"Oslo", 1.5f}, {"Lima", 2.0f}, {"Oslo", 9.0f}};
+  int invoices[3] = {101, 102, 103};
+  keysort_Key keys[2] = {
+      {.offset = offsetof(Sale, city), .size = 12, .kind = keysort_Kind_text},
+      {.offset = offsetof(Sale, amount), .size = sizeof(float), .kind = keysort_Kind_float,
+       .direction = keysort_Direction_descending},
+  };
+
+  uint64_t order[3];
+  uint8_t memory[3 * keysort_scratch_per_record];
+  keysort_MutableBytes scratch = {memory, sizeof memory};
+
+  keysort_NothingOrRefusal result =
+      keysort_sort((keysort_MutableBytes){(uint8_t *)sales, sizeof sales}, sizeof(Sale),
+                   (keysort_KeySlice){keys, 2}, (keysort_MutableU64Slice){order, 3}, scratch);
+  if (result.kind != keysort_NothingOrRefusal_ok) return 1;
+
+  // Call this once for each companion array. The invoices become 102, 103, 101.
+  result = keysort_reorder((keysort_MutableBytes){(uint8_t *)invoices, sizeof invoices},
+                           sizeof(int), (keysort_U64Slice){order, 3}, scratch);
+  return result.kind != keysort_NothingOrRefusal_ok;
+}
+```
+
+## Keys
+
+The first key decides, and each later one breaks ties. Keys may overlap, and have any alignment.
+
+| Kind | Size in bytes | Order |
+|-|-|-|
+| `signed`, `unsigned` | any | As little-endian integers |
+| `float` | 4 or 8 | As numbers. NaNs tie with each other, and go last in either direction. -0.0 ties with 0.0 |
+| `text` | any | As by `strncmp`: unsigned bytes, up to the first zero or the field's end |
+
+## Memory and refusals
+
+You supply 16 bytes for each record, whatever its size: 8 for `order` and 8 of scratch. The sort
+leaves in `order[i]` the position that record `i` came from. Scratch that's as large as the array
+makes records of under 64 bytes move up to three times as fast. Calls share no state, and each
+should be left about 1 MiB of stack.
+
+A call is refused, with nothing moved, for a key that reaches outside its record or has a bad size,
+for sizes that don't agree, or for an order that doesn't name each position once.
+`keysort_Refusal_message(&result.failed)` says which. Buffers that overlap, or a kind or direction
+that doesn't exist, abort the program before anything moves, unless the call is in `keysort_TRY`.
+
+## Speed
+
+These are seconds for 10 million records of 64 bytes, with the least scratch, on one core of a
+virtual Xeon. They're from [hosts/c/scale.c](hosts/c/scale.c), which gives `qsort` a comparison that
+reads the same list of keys. A companion of 4-byte items takes another 0.2 s.
+
+| Keys | keysort | qsort |
+|-|-:|-:|
+| Random 64-bit ids | 1.2 | 9.5 |
+| Ids that are already in order | 0.3 | 1.7 |
+| Region, day and amount | 1.8 | 14.8 |
+| Names with one long prefix | 1.3 | 13.3 |
+
+## What's proved, and what isn't
+
+**Proved:**
+- A call that returns is refused exactly when its keys, sizes or order are invalid. A refused call
+  leaves the records, the companion and the order as they were.
+- The library's code allocates nothing. (Stet's runtime asks the C library where a thread's stack
+  ends, and glibc briefly allocates a little to answer.)
+- A float, a double or an integer of 1, 2, 4 or 8 bytes, when it's read whole, turns into bytes that
+  compare as the number does, in either direction, with NaNs last. Sorting by those bytes is only
+  tested.
+
+**Checked on every call:** the order names each position exactly once, before anything moves.
+Indexes are checked too, so a bug in the library would stop the call and not reach outside a buffer.
+
+**Only tested:** that the order follows the keys and keeps ties as they were, and that records and
+companions then arrive where the order says, with their bytes intact. The tests compare generated
+tables with a plain sort in Stet and with plain comparisons in C, and sort 5 million records through
+the built library. That every valid call finishes is also only tested.
