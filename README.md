@@ -57,8 +57,8 @@ The first key decides, and each later one breaks ties. Keys may overlap, and hav
 
 You supply 16 bytes for each record, whatever its size: 8 for `order` and 8 of scratch. The sort
 leaves in `order[i]` the position that record `i` came from. Scratch that's as large as the array
-makes records of under 64 bytes move up to three times as fast. Calls share no state, and each
-should be left about 1 MiB of stack.
+makes records of 12 or 24 bytes move about twice as fast, and gains little from 64 on. Calls share
+no state, and each should be left about 1 MiB of stack.
 
 A call is refused, with nothing moved, for a key that reaches outside its record or has a bad size,
 for sizes that don't agree, or for an order that doesn't name each position once.
