@@ -17,3 +17,6 @@ diff hosts/c/nightly.expected dist/nightly.out
 
 compile scale
 dist/scale 5000000
+
+compile night
+dist/night 3000000

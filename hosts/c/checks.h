@@ -1,9 +1,11 @@
-// What the C tests share: a plain comparison of records, in C's own types, and random numbers.
+// What the C tests share: a plain comparison of records, in C's own types, random numbers and
+// a clock.
 #pragma once
 #include <math.h>
 #include <stdio.h>
 #include <stdlib.h>
 #include <string.h>
+#include <time.h>
 
 #include "keysort.h"
 
@@ -26,6 +28,24 @@ static inline uint64_t random_word(void) {
 }
 
 static inline size_t random_below(size_t limit) { return random_word() % limit; }
+
+// The pages are touched here, so that the times leave out the cost of mapping them.
+static inline void *allocate(size_t size) {
+  void *memory = malloc(size);
+  EXPECT(memory != NULL);
+  return memset(memory, 0xa5, size);
+}
+
+static inline double now(void) {
+  struct timespec time;
+  clock_gettime(CLOCK_MONOTONIC, &time);
+  return time.tv_sec + time.tv_nsec / 1e9;
+}
+
+// A key for a field of the including file's Row.
+#define KEY(name, key_kind, key_direction)                                  \
+  {offsetof(Row, name), sizeof(((Row *)0)->name), keysort_Kind_##key_kind, \
+   keysort_Direction_##key_direction}
 
 #define READ(type, bytes) ({ type value; memcpy(&value, bytes, sizeof value); value; })
 #define COMPARE(type) ((READ(type, a) > READ(type, b)) - (READ(type, a) < READ(type, b)))

@@ -3,8 +3,6 @@
 //   scale COUNT [qsort]
 //
 // With `qsort`, it also times that on the same records, with the comparison in checks.h.
-#include <time.h>
-
 #include "checks.h"
 
 typedef struct {
@@ -15,10 +13,6 @@ typedef struct {
   uint16_t region;
   char name[34];
 } Row;
-
-#define KEY(name, key_kind, key_direction)                                  \
-  {offsetof(Row, name), sizeof(((Row *)0)->name), keysort_Kind_##key_kind, \
-   keysort_Direction_##key_direction}
 
 static void fill_id(Row *row, size_t position) { (void)position, row->id = random_word(); }
 
@@ -61,19 +55,6 @@ static const Load loads[] = {
     {"short names", fill_name, 1, {KEY(name, text, ascending)}},
     {"names with one prefix", fill_account, 1, {KEY(name, text, ascending)}},
 };
-
-// The pages are touched here, so that the times leave out the cost of mapping them.
-static void *allocate(size_t size) {
-  void *memory = malloc(size);
-  EXPECT(memory != NULL);
-  return memset(memory, 0xa5, size);
-}
-
-static double now(void) {
-  struct timespec time;
-  clock_gettime(CLOCK_MONOTONIC, &time);
-  return time.tv_sec + time.tv_nsec / 1e9;
-}
 
 static keysort_KeySlice keys;
 
