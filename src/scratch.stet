@@ -6,9 +6,21 @@ pub inline fn set_word(edit scratch: [u8], index: Int, word: u64) {
   scratch.store_le64(8 * index, word)
 }
 
-// Returns the word that was there before.
-pub inline fn replace_word(edit scratch: [u8], index: Int, word: u64) -> u64 {
-  previous = word_at(scratch, index)
-  set_word(edit scratch, index, word)
-  previous
+// Reads a word that `set_int` wrote.
+pub inline fn int_at(scratch: [u8], index: Int) -> Size { Size(word_at(scratch, index)) }
+
+pub inline fn set_int(edit scratch: [u8], index: Int, number: Size) {
+  set_word(edit scratch, index, u64(number))
+}
+
+// Lends `body` two areas of these sizes, and then the rest.
+pub inline fn divide(
+  edit scratch: [u8],
+  first_size: Int,
+  second_size: Int,
+  body: fn(edit [u8], edit [u8], edit [u8]),
+) {
+  scratch.edit_split(first_size, (edit first, edit rest) => {
+    body(edit first, edit rest[..second_size], edit rest[second_size..])
+  })
 }

@@ -1,0 +1,76 @@
+// Copies and swaps the fixed-size items in a buffer. Each place is given in bytes.
+
+const line_size = 64
+
+// Calls `body` with the size, as a literal if it's a common one. A loop that's inlined there then
+// copies each item with a few loads and stores, and no branch.
+pub inline fn with_size(size: Size, body: fn(Size)) {
+  match size {
+    1 => body(1)
+    2 => body(2)
+    4 => body(4)
+    8 => body(8)
+    16 => body(16)
+    24 => body(24)
+    32 => body(32)
+    64 => body(64)
+    else => body(size)
+  }
+}
+
+// Calls `step` with the offset and the size of each of some pieces that cover an item. The last may
+// overlap the one before it. Each size is a literal, so a copy of a piece needs no call.
+inline fn cover(size: Size, step: fn(Int, Size)) {
+  if size >= 32 {
+    step(0, 32)
+    for at in 32..size - 32 by 32 { step(at, 32) }
+    if size > 32 { step(size - 32, 32) }
+  } else if size >= 16 {
+    step(0, 16)
+    if size > 16 { step(size - 16, 16) }
+  } else if size >= 8 {
+    step(0, 8)
+    if size > 8 { step(size - 8, 8) }
+  } else if size >= 4 {
+    step(0, 4)
+    if size > 4 { step(size - 4, 4) }
+  } else {
+    if size >= 2 { step(0, 2) }
+    if size % 2 == 1 { step(size - 1, 1) }
+  }
+}
+
+pub inline fn copy_item(from: [u8], source: Int, edit to: [u8], target: Int, size: Size) {
+  item = from[source..][..size]
+  edit place = to[target..][..size]
+  cover(size, (at, n) => place[at..][..n].copy_from(item[at..][..n]))
+}
+
+pub inline fn prefetch_item(items: [u8], at: Int, size: Size) {
+  for offset in 0..size - 1 by line_size { items.prefetch(at + offset) }
+  items.prefetch(at + (size - 1))
+}
+
+// Swaps the items at `a` and `b`, and meanwhile fetches the one at `coming`.
+pub inline fn swap_items(edit items: [u8], a: Int, b: Int, coming: Int, size: Size) {
+  var done = 0
+  while size - done >= 32 {
+    items.prefetch(coming + done)
+    swap_next<32>(edit items, a, b, edit done)
+  }
+
+  items.prefetch(coming + size - 1)
+  if size - done >= 16 { swap_next<16>(edit items, a, b, edit done) }
+  if size - done >= 8 { swap_next<8>(edit items, a, b, edit done) }
+  if size - done >= 4 { swap_next<4>(edit items, a, b, edit done) }
+  while done < size { swap_next<1>(edit items, a, b, edit done) }
+}
+
+// Swaps the next n bytes of the items that start at `a` and `b`.
+inline fn swap_next<n>(edit items: [u8], a: Int, b: Int, edit done: Int) {
+  var held = [u8(0); n]
+  held.copy_from(items[a + done..][..n])
+  items.copy_items(b + done, a + done, n)
+  items[b + done..][..n].copy_from(held)
+  done += n
+}
