@@ -46,6 +46,11 @@ pub inline fn copy_item(from: [u8], source: Int, edit to: [u8], target: Int, siz
   cover(size, (at, n) => place[at..][..n].copy_from(item[at..][..n]))
 }
 
+// Copies an item within one buffer. The two places have to be the same, or not overlap.
+pub inline fn copy_within(edit items: [u8], source: Int, target: Int, size: Size) {
+  cover(size, (at, n) => items.copy_items(source + at, target + at, n))
+}
+
 pub inline fn prefetch_item(items: [u8], at: Int, size: Size) {
   for offset in 0..size - 1 by line_size { items.prefetch(at + offset) }
   items.prefetch(at + (size - 1))

@@ -5,6 +5,7 @@ import ./blocks
 import ./cycles { move_by_cycles }
 import ./items { copy_item, prefetch_item, with_size }
 import ./scratch { set_word }
+import ./shifts { looks_shifted, try_to_shift }
 
 // How many items ahead a loop fetches, when it reads at random.
 const lookahead = 32
@@ -43,6 +44,7 @@ pub fn check_order(order: [u64], edit scratch: [u8]) -> Bool {
       has_bit(seen, position) == any i in 0..at { order[i] == position }
     }
 
+    order.prefetch(at + 256)
     bit = u8(1) << (source % 8)
     if source >= order.size or seen[source / 8] & bit != 0 { return false }
     seen[source / 8] |= bit
@@ -54,19 +56,25 @@ pub fn check_order(order: [u64], edit scratch: [u8]) -> Bool {
 pub fn move_items(edit items: [u8], item_size: Size, order: [u64], edit scratch: [u8]) {
   require items.size == order.size * item_size, scratch.size >= 8 * order.size
 
-  if items.size > cached_bytes and blocks.plan(order.size, item_size, scratch.size) is some(plan) {
-    plan.move_items(edit items, order, edit scratch)
-  } else if scratch.size >= items.size {
-    move_by_copy(edit items, item_size, order, edit scratch[..items.size])
-  } else {
-    for position, source in order { set_word(edit scratch, position, source) }
-    move_by_cycles(edit items, item_size, edit scratch[..8 * order.size])
+  is_shifted = looks_shifted(order)
+  if scratch.size >= items.size and (items.size <= cached_bytes or is_shifted) {
+    return move_by_copy(edit items, item_size, order, edit scratch[..items.size])
   }
+
+  if is_shifted and try_to_shift(edit items, item_size, order, edit scratch) { return }
+
+  if items.size > cached_bytes and blocks.plan(order.size, item_size, scratch.size) is some(plan) {
+    return plan.move_items(edit items, order, edit scratch)
+  }
+
+  for position, source in order { set_word(edit scratch, position, source) }
+  move_by_cycles(edit items, item_size, edit scratch[..8 * order.size])
 }
 
 simd fn move_by_copy(edit items: [u8], item_size: Size, order: [u64], edit moved: [u8]) {
   with_size(item_size, size => {
     for position, source in order {
+      order.prefetch(position + 256)
       if order.get(position + lookahead) is some(coming) {
         prefetch_item(items, Int(coming) * size, size)
       }
