@@ -4,6 +4,7 @@ import ./src/keys { Key, are_valid, check_keys }
 import ./src/moves { follows_order, is_order }
 import ./src/ordering
 import ./src/refusal { Refusal }
+import ./src/tables { Table, first_place }
 
 // A call needs this many bytes of scratch memory for each record or item, at any alignment.
 export const scratch_per_record = 8
@@ -31,7 +32,7 @@ export fn sort(
   check_sizes(records.size, record_size, order.size, scratch.size)
   if order.is_empty() { return }
 
-  ordering.find_order(records, record_size, keys, edit order, edit scratch)
+  ordering.find_order(Table { records, record_size, keys }, first_place, edit order, edit scratch)
   if not moves.check_order(order, edit scratch) { panic("the sort would have lost a record") }
   moves.move_items(edit records, record_size, order, edit scratch)
 }

@@ -1,12 +1,13 @@
 import random
-import ./keys { Direction }
+import ./keys { Direction, Key }
 import ./model
 import ./samples
+import ./tables { first_place }
 
 fn order_of(records: [u8], record_size: Int, keys: [Key]) -> List<u64> {
   count = records.size / record_size
   var order = List.filled(count, u64.max_value()), scratch = List.filled(8 * count, u8(0xa5))
-  find_order(records, record_size, keys, edit order, edit scratch)
+  find_order(Table { records, record_size, keys }, first_place, edit order, edit scratch)
   order
 }
 
@@ -39,7 +40,7 @@ test "a long text that sheds one record at each byte is sorted" {
 }
 
 test "texts that share a long prefix are sorted by what follows it" {
-  shared = each(7, 8, 9, max_shared_text - 1, max_shared_text, max_shared_text + 1, 600)
+  shared = each(7, 8, 9, 31, 32, 33, max_shared_text - 1, max_shared_text, max_shared_text + 1, 600)
   prefix = "p".repeat(shared)
   records = concat([prefix, "b1", prefix, "a2", prefix, "b0", prefix, "a2"])
   keys = [
@@ -55,21 +56,31 @@ test "bytes that are shared past a text's end don't make the rest of it count" {
 }
 
 test "a byte that never varies takes no room in an entry" {
-  table = Table { records: [], record_size: 8, keys: [], position_bits: 48 }
-  var entries = [u64(5)]
-  words = u64(0x11ab_2233_4455_66cd).le_bytes()
-  expect table.pack(edit entries, words, 0x00ff_0000_0000_00ff) == 8
-  expect entries == [0xabcd_0000_0000_0005]
+  keys = [Key { offset: 0, size: 4, kind: :unsigned }, Key { offset: 4, size: 4, kind: :text }]
+  records = concat([[0x11, 0xff, 0x22, 0x33], "abc", [1], [0x11, 0, 0x22, 0x33], "abc", [0xfe]])
+  sorter = Sorter { table: Table { records, record_size: 8, keys }, position_bits: 48 }
+
+  var entries = [u64(0), 1], place = first_place, scratch = [u8(0); 16]
+  byte_count = sorter.pack(edit entries, edit place, edit scratch)
+  expect sorter.table.ends_within(place, byte_count)
+  expect entries == [0xff00_0000_0000_0000, 0x00fd_0000_0000_0001]
+}
+
+test "small numbers of both signs take few bits" {
+  spread = Spread { low: (1 << 63) - 100, high: (1 << 63) + 100, varying: u64.max_value() }
+  expect spread.shift_to_fit(8) == 0 and spread.width(0) == 8
 }
 
 test "billions of records would leave less room for ranks" (seed: Int, count: u8) {
   var rng = random.new(seed)
   keys = samples.any_keys(edit rng, 20)
   records = samples.any_records(edit rng, 20, count)
-  table = Table { records, record_size: 20, keys, position_bits: 56 - rng.below(25) }
+  table = Table { records, record_size: 20, keys }
+  sorter = Sorter { table, position_bits: 56 - rng.below(25) }
 
   var entries = List.filled_by(count, i => u64(i)), counters = radix.new_counters()
   var scratch = rng.bytes(8 * Int(count))
-  table.sort_group(edit entries, Place { key: 0, skip: 0 }, edit scratch, edit counters)
-  expect entries.map(entry => table.position_of(entry)) == model.plain_order(records, 20, keys)
+  sorter.sort_group(edit entries, first_place, edit scratch, edit counters)
+  expect entries.map(entry => u64(sorter.position_of(entry)))
+    == model.plain_order(records, 20, keys)
 }
