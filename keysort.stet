@@ -4,6 +4,7 @@ import ./src/keys { Key, are_valid, check_keys }
 import ./src/moves { follows_order, is_order }
 import ./src/ordering
 import ./src/refusal { Refusal }
+import ./src/splitting
 import ./src/tables { Table, first_place }
 
 // A call needs this many bytes of scratch memory for each record or item, at any alignment.
@@ -31,6 +32,12 @@ export fn sort(
   check_keys(keys, record_size)
   check_sizes(records.size, record_size, order.size, scratch.size)
   if order.is_empty() { return }
+
+  if splitting.plan(order.size, record_size, keys, scratch.size) is some(plan) {
+    plan.sort(edit records, edit order, edit scratch)
+    if not moves.check_order(order, edit scratch) { panic("the sort has lost a record") }
+    return
+  }
 
   ordering.find_order(Table { records, record_size, keys }, first_place, edit order, edit scratch)
   if not moves.check_order(order, edit scratch) { panic("the sort would have lost a record") }

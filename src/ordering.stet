@@ -5,7 +5,7 @@
 // the records are one group.
 
 import ./radix { Counters }
-import ./ranks { Piece }
+import ./ranks { Piece, load }
 import ./scratch { set_word, word_at }
 import ./tables { Place, Table, with_kind }
 
@@ -158,28 +158,48 @@ fn Sorter.shared_text(self, entries: [u64], place: Place) -> Int? {
 }
 
 // Fills `words` with that piece of each entry's rank.
-simd fn Sorter.read_piece(self, entries: [u64], any_piece: Piece, edit words: [u8]) -> Spread {
-  require words.size >= 8 * entries.size
+fn Sorter.read_piece(self, entries: [u64], piece: Piece, edit words: [u8]) -> Spread {
+  edit own = words[..8 * entries.size]
+  @load_words(entries, piece.offset(), edit own)
+  rank_words(piece, edit own)
+}
 
-  records = @table.records
-  with_kind(any_piece, piece => {
+fn Sorter.load_words(self, entries: [u64], offset: Size, edit words: [u8]) {
+  require words.size == 8 * entries.size
+
+  (fields, record_size) = (@table.records[offset..], @table.record_size)
+  mask = (u64(1) << @position_bits) - 1
+  if fields.size <= cached_bytes {
+    for at, entry in entries {
+      set_word(edit words, at, load(fields, Int(entry & mask) * record_size))
+    }
+  } else {
     for at, entry in entries {
       if entries.get(at + lookahead) is some(coming) {
-        records.prefetch(@start_of(coming) + piece.key.offset + piece.skip)
+        fields.prefetch(Int(coming & mask) * record_size)
       }
 
-      set_word(edit words, at, piece.read(records, @start_of(entry)))
+      set_word(edit words, at, load(fields, Int(entry & mask) * record_size))
     }
+  }
+}
+
+// Turns each word that was loaded for a piece into that piece.
+simd fn rank_words(any_piece: Piece, edit words: [u8]) -> Spread {
+  first = any_piece.rank_of(word_at(words, 0))
+  var spread = Spread { low: first, high: first, varying: 0 }
+  with_kind(any_piece, piece => {
+    var low = first, high = first, varying: u64 = 0
+    for at in 0..words.size / 8 {
+      word = piece.rank_of(word_at(words, at))
+      set_word(edit words, at, word)
+      (low, high, varying) = (min(low, word), max(high, word), varying | (word ^ first))
+    }
+
+    spread = Spread { low, high, varying }
   })
 
-  first = word_at(words, 0)
-  var low = first, high = first, varying: u64 = 0
-  for at in 0..entries.size {
-    word = word_at(words, at)
-    (low, high, varying) = (min(low, word), max(high, word), varying | (word ^ first))
-  }
-
-  Spread { low, high, varying }
+  spread
 }
 
 // Returns how many bits tell the words apart, once their lowest `shift` are dropped. They're
@@ -193,8 +213,9 @@ fn Spread.shift_to_fit(self, free_bits: Int) -> Int {
 }
 
 // Puts each word in its entry at bit `to`, without its lowest `shift` bits, and less `base`.
+// Neither operator can wrap, given the words' spread, and a guard would rule out vectors.
 simd fn add_bits(edit entries: [u64], words: [u8], shift: Int, base: u64, to: Int) {
   require words.size >= 8 * entries.size, 0 <= shift < 64, 0 <= to < 64
 
-  for at, edit entry in entries { entry |= ((word_at(words, at) >> shift) - base) << to }
+  for at, edit entry in entries { entry |= ((word_at(words, at) >> shift) -% base) <<% to }
 }

@@ -20,31 +20,46 @@ pub data Piece { key: Key, skip: Size, size: Int } where 1 <= size <= 8
 
 // Returns the piece of the record at `start`, in the top bytes of a word. The others are zero.
 // For a text, the bytes that are skipped mustn't include its end.
+//
+// A loop over many records takes these two steps apart, so that the second can use vectors.
 pub inline fn Piece.read(self, records: [u8], start: Int) -> u64 {
   require start + @key.offset + @key.size <= records.size
 
-  field = start + @key.offset
+  @rank_of(load(records, start + @offset()))
+}
+
+// Returns where the bytes that the piece is made from start, in a record.
+pub inline fn Piece.offset(self) -> Int {
+  match @key.kind {
+    :signed | :unsigned => @key.offset + @key.size - @skip - @size
+    :float => @key.offset
+    :text => @key.offset + @skip
+  }
+}
+
+// Makes the piece from the 8 bytes that were loaded at its offset.
+pub inline fn Piece.rank_of(self, loaded: u64) -> u64 {
   unused_bits = 64 - 8 * @size
   flip = if @key.direction is :descending { u64.max_value() } else { 0 }
 
   rank = match @key.kind {
     :signed | :unsigned => {
       sign = if @key.kind is :signed and @skip == 0 { sign_bit } else { 0 }
-      (load(records, field + @key.size - @skip - @size) <<% unused_bits) ^ sign ^ flip
+      (loaded <<% unused_bits) ^ (sign ^ flip)
     }
     :float => {
-      bits = load(records, field) <<% (64 - 8 * @key.size)
       infinity = if @key.size == 4 { infinity_32 } else { infinity_64 }
+      bits = loaded <<% if @key.size == 4 { 32 } else { 0 }
       float_rank(bits, infinity, @key.direction) <<% (8 * @skip)
     }
-    :text => text_rank(load(records, field + @skip)) ^ flip
+    :text => text_rank(loaded) ^ flip
   }
 
   rank & (u64.max_value() <<% unused_bits)
 }
 
 // One load serves a field of any size, and the bytes past the field are dropped afterward.
-inline fn load(records: [u8], at: Int) -> u64 {
+pub inline fn load(records: [u8], at: Int) -> u64 {
   if at + 8 <= records.size { records.load_le64(at) } else { records[at..].load_le64_padded() }
 }
 

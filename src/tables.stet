@@ -2,7 +2,7 @@
 // sorts as the record should.
 
 import ./keys { Key, Kind }
-import ./ranks { Piece }
+import ./ranks { Piece, load }
 
 // The keys have to be valid for the record size.
 pub data Table { records: [u8], record_size: Size, keys: [Key] }
@@ -11,6 +11,8 @@ pub data Table { records: [u8], record_size: Size, keys: [Key] }
 pub data Place { key: Size, skip: Size }
 
 pub const first_place = Place { key: 0, skip: 0 }
+
+pub inline fn Table.count(self) -> Size { @records.size / @record_size }
 
 // Returns a text key's bytes from `skip` on, in the record at this position.
 pub inline fn Table.text_of(self, position: Size, key: Key, skip: Size) -> [u8] {
@@ -62,4 +64,48 @@ pub inline fn with_kind(piece: Piece, body: fn(Piece)) {
 
 inline fn of_kind(piece: Piece, kind: Kind) -> Piece {
   Piece { ..piece, key: Key { ..piece.key, kind } }
+}
+
+// Tables are read this many records at a time.
+pub const batch_size = 256
+
+pub type Batch = [u64; batch_size]
+
+pub fn new_batch() -> Batch { [0; batch_size] }
+
+// Sets each word to the 8 bytes of rank at `place`, for the records from position `first` on.
+pub simd fn Table.read_words(
+  self,
+  place: Place,
+  first: Size,
+  edit words: [u64],
+  edit loaded: Batch,
+) {
+  require words.size <= batch_size
+
+  words.fill(0)
+
+  var filled = 0, skip = place.skip
+  for key in @keys[place.key..] {
+    any_piece = Piece { key, skip, size: min(key.size - skip, 8 - filled) }
+    @load_words(first, any_piece.offset(), edit loaded[..words.size])
+
+    shift = 8 * filled
+    with_kind(any_piece, piece => {
+      for k, edit word in words { word |= piece.rank_of(loaded[k]) >> shift }
+    })
+
+    (filled, skip) = (filled + any_piece.size, 0)
+    if filled == 8 { break }
+  }
+}
+
+// Sets each word to the 8 bytes at this offset in a record, for those from position `first` on.
+pub fn Table.load_words(self, first: Size, offset: Size, edit words: [u64]) {
+  (records, record_size) = (@records, @record_size)
+  var at: Size = first * record_size + offset
+  for edit word in words {
+    word = load(records, at)
+    at += record_size
+  }
 }

@@ -1,0 +1,308 @@
+// Sorts a large array by splitting it into parts that fit in the cache, and sorting each of those
+// there. So no record is visited at random in main memory, however many keys it takes to place it.
+
+import ./items { copy_item, prefetch_item, with_size }
+import ./keys { Key }
+import ./ordering
+import ./pages { Counts, Pages }
+import ./parts { Parts, max_parts }
+import ./radix
+import ./scratch { divide, word_at }
+import ./tables { Place, Table, first_place, new_batch }
+
+// A part of this size stays in a core's own cache, with a copy and all else that its sort needs.
+const part_bytes = 400_000
+
+// A part that's larger than this is quicker to split again.
+const max_part_bytes = 1 << 24
+
+// An array that's smaller than this, or has larger records, is quicker to sort without a split.
+const min_array_bytes = 1 << 21
+const max_record_size = 256
+
+const page_bytes = 1 << 13
+const min_page_bits = 4
+const min_parts = 16
+const samples_per_part = 4
+
+// How many entries ahead a loop fetches records.
+const lookahead = 16
+
+// A search for the rank that all the records share looks no further at once.
+const max_shared_words = 8
+
+pub data Plan {
+  record_size: Size,
+  keys: [Key],
+  // A page has 2^page_bits records.
+  page_bits: Int,
+  // A split aims for parts of this many records.
+  part_records: Size,
+  // A part with more records than this is split again.
+  capacity: Size,
+} where 0 <= page_bits <= 16 and 1 << page_bits <= part_records <= capacity
+
+// Returns none if a split wouldn't pay, or there's too little scratch memory for one.
+pub fn plan(count: Size, record_size: Size, keys: [Key], scratch_size: Size) -> Plan? {
+  if count * record_size < min_array_bytes or record_size > max_record_size { return none }
+
+  // A record that's being sorted takes a word for its position, and one for the radix passes.
+  capacity = min(max_part_bytes, scratch_size / 2) / (record_size + 16)
+  part_records = min(part_bytes / (record_size + 16), capacity / 2)
+  for page_bits in reverse min_page_bits..u64(page_bytes / (record_size + 8)).bit_width() + 1 {
+    if 1 << page_bits > part_records { continue }
+
+    candidate = Plan { record_size, keys, page_bits, part_records, capacity }
+    if candidate.scratch_needed(count) <= scratch_size { return candidate }
+  }
+
+  none
+}
+
+fn Plan.part_count(self, count: Size) -> Size {
+  (count / @part_records).clamp(min_parts, max_parts)
+}
+
+fn Plan.scratch_needed(self, count: Size) -> Size {
+  pages = Pages.new(count, @record_size, @page_bits, @part_count(count))
+  pages.scratch_needed() + @capacity * (@record_size + 16)
+}
+
+// Sorts the records, and sets order[i] to the position that record i came from.
+pub fn Plan.sort(self, edit records: [u8], edit order: [u64], edit scratch: [u8]) {
+  require records.size == order.size * @record_size, scratch.size >= @scratch_needed(order.size)
+
+  @sort_group(edit records, edit order, first_place, true, edit scratch)
+}
+
+inline fn Plan.table(self, records: [u8]) -> Table {
+  Table { records, record_size: @record_size, keys: @keys }
+}
+
+// Sorts records that tie before `from`. Unless `is_fresh`, the order has their original positions.
+fn Plan.sort_group(
+  self,
+  edit records: [u8],
+  edit order: [u64],
+  from: Place,
+  is_fresh: Bool,
+  edit scratch: [u8],
+) {
+  decreases order.size
+
+  var start = 0, end = order.size, place = from, is_unmoved = is_fresh, range: (u64, u64)? = none
+  while end > start and place.key < @keys.size {
+    edit group = records[start * @record_size..end * @record_size]
+    edit positions = order[start..end]
+    parts = @choose_parts(group, edit place, range, edit scratch) else break
+    counts = @split(edit group, edit positions, place, parts, is_unmoved, edit scratch)
+    is_unmoved = false
+
+    // A part that has most of the group is left to this loop's next pass. So each call has at most
+    // half of its caller's records, and long keys can't use up the stack.
+    var at = 0, large_start = 0, large_end = 0, large_place = place, large_range: (u64, u64)? = none
+    for part, count in counts[..parts.count] {
+      (part_start, part_end) = (at, at + count)
+      at = part_end
+      if count <= @capacity { continue }
+
+      (low, high) = parts.range(part)
+      next_place = if low == high { @table(group).advance(place, 8, part_start) } else { place }
+      if count > positions.size / 2 {
+        (large_start, large_end, large_place) = (part_start, part_end, next_place)
+        (known_low, known_high) = range else (low, high)
+        if low < high { large_range = (max(low, known_low), min(high, known_high)) }
+      } else {
+        edit own = group[part_start * @record_size..part_end * @record_size]
+        @sort_group(edit own, edit positions[part_start..part_end], next_place, false, edit scratch)
+      }
+    }
+
+    (start, end, place, range) = (start + large_start, start + large_end, large_place, large_range)
+  }
+
+  if is_unmoved {
+    for position in 0..order.size { order[position] = u64(position) }
+  }
+}
+
+// Chooses parts from a sample of the records, and may first advance `place` past what they all
+// share. Returns none if they tie to the end.
+//
+// If a sample has put most of them in one part, `range` has its words. That's then divided evenly,
+// so that no arrangement of records can make it shrink slowly.
+fn Plan.choose_parts(
+  self,
+  records: [u8],
+  edit place: Place,
+  range: (u64, u64)?,
+  edit scratch: [u8],
+) -> Parts? {
+  table = @table(records)
+  most = @part_count(table.count())
+  var words = [u64(0); samples_per_part * max_parts]
+  edit sample = words[..samples_per_part * most]
+
+  if range is some((low, high)) {
+    step = u64.max_value() / u64(sample.size)
+    for k, edit word in sample { word = low + (high - low).mul_high(u64(k) * step) }
+    return Parts.new(sample, most)
+  }
+
+  while place.key < @keys.size {
+    take_sample(table, place, edit sample, edit scratch)
+    has_common_byte = (sample[0] ^ sample[sample.size - 1]) >> 56 == 0
+    if not has_common_byte or not is_crowded(sample) { return Parts.new(sample, most) }
+
+    unshared = skip_shared(table, place)
+    if unshared == place { return Parts.new(sample, most) }
+    place = unshared
+  }
+
+  none
+}
+
+// Fills the sample with the sorted words of records from all over the table.
+fn take_sample(table: Table, place: Place, edit sample: [u64], edit scratch: [u8]) {
+  var loaded = new_batch()
+  for k in 0..sample.size {
+    table.read_words(place, sample_position(k, table.count()), edit sample[k..k + 1], edit loaded)
+  }
+
+  var counters = radix.new_counters()
+  radix.sort_entries(edit sample, 0, edit scratch, edit counters)
+}
+
+// These are the multiples of the golden ratio, which don't keep step with any period in the data.
+fn sample_position(k: Size, count: Size) -> Size {
+  Size((u64(k) *% 0x9e37_79b9_7f4a_7c15).mul_high(u64(count)))
+}
+
+// Returns whether one word takes up so much of a sorted sample that its part would be split again.
+fn is_crowded(sample: [u64]) -> Bool {
+  reach = sample.size / min_parts
+  for k in reach..sample.size {
+    if sample[k] == sample[k - reach] { return true }
+  }
+
+  false
+}
+
+// Returns a place that all the records tie until. It's `place` only if they differ in its byte.
+fn skip_shared(table: Table, place: Place) -> Place {
+  var shared = 8 * max_shared_words, words = new_batch(), loaded = new_batch(), first = [u64(0)]
+  for start in 0..table.count() by words.size {
+    edit batch = words[..min(words.size, table.count() - start)]
+    var at = place, offset = 0
+    while offset < shared and at.key < table.keys.size {
+      table.read_words(at, 0, edit first, edit loaded)
+      table.read_words(at, start, edit batch, edit loaded)
+
+      var varying: u64 = 0
+      for k, word in batch {
+        table.records.prefetch((start + batch.size + k) * table.record_size)
+        varying |= word ^ first[0]
+      }
+
+      if varying != 0 { shared = min(shared, offset + varying.leading_zeros() / 8) }
+      (at, offset) = (table.advance(at, 8, 0), offset + 8)
+    }
+
+    if shared == 0 { break }
+  }
+
+  var unshared = place
+  for offset in 0..shared by 8 {
+    unshared = table.advance(unshared, min(shared - offset, 8), 0)
+  }
+
+  unshared
+}
+
+// Puts the records in order of part, and sorts each part that's within the capacity.
+fn Plan.split(
+  self,
+  edit records: [u8],
+  edit order: [u64],
+  place: Place,
+  parts: Parts,
+  is_fresh: Bool,
+  edit scratch: [u8],
+) -> Counts {
+  var paged = Pages.new(order.size, @record_size, @page_bits, parts.count)
+  counts = paged.deal(edit records, edit order, is_fresh, @keys, place, parts, edit scratch)
+
+  scratch.edit_split(paged.scratch_needed(), (edit books, edit room) => {
+    var end = order.size
+    for part, count in reverse counts[..parts.count] {
+      // A part that's too large to sort is only put in its place, a few pages at a time.
+      is_sortable = count <= @capacity
+      step = if is_sortable { count } else { @part_records >> @page_bits << @page_bits }
+
+      var left = count
+      while left > 0 {
+        first = (left - 1) / step * step
+        (start, size) = (end - (left - first), left - first)
+        divide(
+          edit room,
+          size * @record_size,
+          8 * size,
+          (edit taken, edit positions, edit spare) => {
+            paged.collect(
+              records,
+              order,
+              part,
+              first,
+              left,
+              left == count,
+              edit books,
+              edit taken,
+              edit positions,
+            )
+            paged.clear_from(edit records, edit order, start, edit books)
+
+            edit sources = order[start..end]
+            if is_sortable {
+              ordering.find_order(@table(taken), place, edit sources, edit spare)
+            } else {
+              for k in 0..size { sources[k] = u64(k) }
+            }
+
+            put_back(
+              taken,
+              positions,
+              @record_size,
+              edit records[start * @record_size..],
+              edit sources,
+            )
+          },
+        )
+
+        (left, end) = (first, start)
+      }
+    }
+  })
+
+  counts
+}
+
+// Copies the records that `sources` names, and replaces each source by its original position.
+simd fn put_back(
+  taken: [u8],
+  positions: [u8],
+  record_size: Size,
+  edit records: [u8],
+  edit sources: [u64],
+) {
+  with_size(record_size, size => {
+    for at in 0..sources.size {
+      if sources.get(at + lookahead) is some(coming) {
+        prefetch_item(taken, Size(coming) * size, size)
+      }
+
+      source = Size(sources[at])
+      copy_item(taken, source * size, edit records, at * size, size)
+      sources[at] = word_at(positions, source)
+    }
+  })
+}
