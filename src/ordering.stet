@@ -4,10 +4,13 @@
 // that don't vary in the group. The records that still tie then make smaller groups. At first all
 // the records are one group.
 
+part repeats
+
 import ./radix { Counters }
 import ./ranks { Piece, load }
 import ./scratch { set_word, word_at }
-import ./tables { Place, Table, with_kind }
+import ./tables { Place, Table, first_place, with_kind }
+import ./texts { row_size }
 
 // How many entries ahead a loop fetches records.
 const lookahead = 24
@@ -21,8 +24,13 @@ const max_shared_text = 256
 // Less shared text than this is passed as quickly in other ways.
 const min_shared_text = 32
 
+// A smaller group than this is quicker to sort without a dictionary of its texts.
+const min_dictionary_group = 64
+
 // An entry has a record's position in its low `position_bits` bits, and the rest are for its rank.
-type Sorter { table: Table, position_bits: Int } where 0 <= position_bits <= 56
+// `may_repeat` is false for a dictionary's own texts, which all differ.
+type Sorter { table: Table, position_bits: Int, may_repeat: Bool = true }
+  where 0 <= position_bits <= 56
 
 // The lowest and highest of some words, and the bits that vary among them.
 type Spread { low: u64, high: u64, varying: u64 }
@@ -63,7 +71,9 @@ fn Sorter.sort_group(
   var start = 0, end = entries.size, place = from
   while end - start > 1 and place.key < @table.keys.size {
     edit group = entries[start..end]
-    byte_count = @pack(edit group, edit place, edit scratch)
+
+    // allow(may-not-terminate): this only leads back here for a dictionary's texts, and just once.
+    byte_count = @pack(edit group, edit place, edit scratch, edit counters)
     radix.sort_entries(edit group, @position_bits, edit scratch, edit counters)
     if @table.ends_within(place, byte_count) { return }
 
@@ -107,7 +117,13 @@ inline fn Sorter.prefetch_tie(self, entry: u64, next: u64, place: Place) {
 // Fills the entries with as much of their ranks from `place` on as there's room for, a piece at a
 // time. Afterward, entries that tie have records that tie until the result's count of bytes past
 // `place`, which this may have advanced.
-fn Sorter.pack(self, edit entries: [u64], edit place: Place, edit scratch: [u8]) -> Int {
+fn Sorter.pack(
+  self,
+  edit entries: [u64],
+  edit place: Place,
+  edit scratch: [u8],
+  edit counters: Counters,
+) -> Int {
   @clear_ranks(edit entries)
 
   var free_bits = 64 - @position_bits
@@ -117,6 +133,16 @@ fn Sorter.pack(self, edit entries: [u64], edit place: Place, edit scratch: [u8])
     if @shared_text(entries, place) is some(byte_count) {
       place = @table.advance(place, byte_count, @position_of(entries[0]))
       continue
+    }
+
+    if key.kind is :text and left > 8 and entries.size >= min_dictionary_group and @may_repeat {
+      if @pack_texts(edit entries, place, edit free_bits, edit scratch, edit counters)
+          is some(have_ended) {
+        if not have_ended { return row_size }
+
+        place = Place { key: place.key + 1, skip: 0 }
+        continue
+      }
     }
 
     piece = Piece { key, skip: place.skip, size: min(left, 8) }

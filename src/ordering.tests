@@ -1,8 +1,6 @@
 import random
-import ./keys { Direction, Key }
 import ./model
 import ./samples
-import ./tables { first_place }
 
 fn order_of(records: [u8], record_size: Int, keys: [Key]) -> List<u64> {
   count = records.size / record_size
@@ -55,13 +53,41 @@ test "bytes that are shared past a text's end don't make the rest of it count" {
   expect order_of(concat(["ab", [0], "0123456789z", "ab", [0], "0123456789a"]), 14, keys) == [0, 1]
 }
 
+test "texts that repeat are in the plain sort's order, whatever comes before and after" (
+  seed: Int,
+  size: u8,
+  count: u8,
+  direction: Direction,
+) {
+  var rng = random.new(seed), keys = List<Key>()
+  (name_size, total) = (9 + size % 70, min_dictionary_group + Int(count))
+  records = samples.any_names(edit rng, name_size, 2, total)
+  if rng.chance(0.3) {
+    keys.push(Key { offset: rng.below(name_size), size: 1, kind: :signed })
+  }
+
+  keys.push(Key { offset: 0, size: name_size, kind: :text, direction })
+  if rng.chance(0.7) {
+    keys.push(Key { offset: name_size, size: 1, kind: :unsigned })
+  }
+
+  table = Table { records, record_size: name_size + 2, keys }
+  sorter = Sorter { table, position_bits: 56 - rng.below(48) }
+  var entries = List.filled_by(total, i => u64(i)), counters = radix.new_counters()
+  var scratch = rng.bytes(total * (8 << rng.below(4)))
+  sorter.sort_group(edit entries, first_place, edit scratch, edit counters)
+  sorter.clear_ranks(edit entries)
+  expect entries == model.plain_order(records, name_size + 2, keys)
+}
+
 test "a byte that never varies takes no room in an entry" {
   keys = [Key { offset: 0, size: 4, kind: :unsigned }, Key { offset: 4, size: 4, kind: :text }]
   records = concat([[0x11, 0xff, 0x22, 0x33], "abc", [1], [0x11, 0, 0x22, 0x33], "abc", [0xfe]])
   sorter = Sorter { table: Table { records, record_size: 8, keys }, position_bits: 48 }
 
   var entries = [u64(0), 1], place = first_place, scratch = [u8(0); 16]
-  byte_count = sorter.pack(edit entries, edit place, edit scratch)
+  var counters = radix.new_counters()
+  byte_count = sorter.pack(edit entries, edit place, edit scratch, edit counters)
   expect sorter.table.ends_within(place, byte_count)
   expect entries == [0xff00_0000_0000_0000, 0x00fd_0000_0000_0001]
 }

@@ -39,6 +39,27 @@ pub fn any_records(edit rng: Rng, record_size: Int, count: Int) -> List<u8> {
   records
 }
 
+// Each record starts with one of a few texts, which may end anywhere or not at all, and which often
+// start alike. After a text's end, and in the `extra` bytes after its field, there's anything.
+pub fn any_names(edit rng: Rng, name_size: Int, extra: Int, count: Int) -> List<u8> {
+  var names = [List.filled(name_size, u8('n'))].list()
+  for _ in 0..rng.below(1 << rng.below(7)) {
+    var name = copy names[rng.below(names.size)]
+    name[rng.below(name_size)] = if rng.chance(0.3) { 0 } else { any_byte(edit rng, 0.5) }
+    names.push(name)
+  }
+
+  var records = List<u8>()
+  for _ in 0..count {
+    name = names[rng.below(names.size)]
+    kept = name.first_items(name.find_or_end(0) + 1)
+    records.extend(kept)
+    records.append(rng.bytes(name_size - kept.size + extra))
+  }
+
+  records
+}
+
 fn any_byte(edit rng: Rng, edge_share: F64) -> u8 {
   if rng.chance(edge_share) { edge_bytes[rng.below(edge_bytes.size)] } else { u8(rng.below(256)) }
 }

@@ -65,7 +65,8 @@ fn Plan.part_count(self, count: Size) -> Size {
 
 fn Plan.scratch_needed(self, count: Size) -> Size {
   pages = Pages.new(count, @record_size, @page_bits, @part_count(count))
-  pages.scratch_needed() + @capacity * (@record_size + 16)
+  to_sample = 8 * samples_per_part * @part_count(count)
+  max(to_sample, pages.scratch_needed() + @capacity * (@record_size + 16))
 }
 
 // Sorts the records, and sets order[i] to the position that record i came from.

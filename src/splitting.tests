@@ -41,6 +41,14 @@ test "records of each common size are sorted, whether or not they fill their las
   expect_plain_sort(tiny_plan(size, keys), rng.bytes(size * each(256, 259)))
 }
 
+test "the scratch memory that a plan asks for has room to sort its sample" {
+  keys = [Key { offset: 0, size: 1, kind: :unsigned }]
+  expect_plain_sort(
+    Plan { record_size: 1, keys, page_bits: 0, part_records: 1, capacity: 1 },
+    "cab",
+  )
+}
+
 test "records that all tie stay where they are" {
   keys = [Key { offset: 0, size: 70, kind: :text }]
   expect_plain_sort(

@@ -1,0 +1,108 @@
+// Works on texts 32 bytes at a time, with vectors.
+
+import masks
+
+pub const row_size = 32
+
+pub type Row = [u8; row_size]
+
+// Returns the 32 bytes at `at`, with zeros for any that are past the end.
+pub inline fn load_row(records: [u8], at: Size) -> Row {
+  var row: Row = [0; row_size]
+  if at + row_size <= records.size {
+    row.copy_from(records[at..at + row_size])
+  } else {
+    for k in 0..row_size { row[k] = records.get(at + k) else 0 }
+  }
+
+  row
+}
+
+// Returns the text at `at`, which has at most `size` bytes, with zeros from its end on.
+inline fn text_row(records: [u8], at: Size, size: Int) -> Row {
+  require 1 <= size <= row_size
+
+  var row = load_row(records, at)
+  ends = u64(masks.bitmask_x32(k => row[k] == 0)) | (u64(1) << size)
+  length = u8(ends.trailing_zeros())
+  for k in 0..row_size {
+    row[k] = if u8(k) < length { row[k] } else { 0 }
+  }
+
+  row
+}
+
+// Gives each different text a number, in the order that they're met.
+//
+// A slot has 16 bits, for a text's number plus 1. Half of the slots at least are left empty.
+pub data Dictionary { capacity: Size, slot_bits: Int }
+  where capacity < 1 << 15 and 1 <= slot_bits <= 16
+
+// A search that's longer than this is given up, so that texts whose hashes collide can't be slow.
+const max_probes = 40
+
+// Returns the largest dictionary of up to `most` texts whose rows and slots fit in `room` bytes,
+// with `extra` more for each text.
+pub fn Dictionary.new(most: Size, room: Size, extra: Size) -> Dictionary {
+  capacity = min(min(most, (1 << 15) - 1), room / (row_size + 8 + extra))
+  Dictionary { capacity, slot_bits: u64(capacity).bit_width() + 1 }
+}
+
+pub fn Dictionary.rows_size(self) -> Size { row_size * @capacity }
+
+pub fn Dictionary.slots_size(self) -> Size { 2 << @slot_bits }
+
+// Numbers the text that starts at `start_of(k)`, for each k that `numbers` has 16 bits for, and
+// copies each new text to `rows`. Returns how many there are, or none if they seldom repeat.
+pub inline fn Dictionary.number_texts(
+  self,
+  records: [u8],
+  size: Int,
+  start_of: fn(Size) -> Size,
+  edit numbers: [u8],
+  edit rows: [u8],
+  edit slots: [u8],
+) -> Size? {
+  slots.fill(0)
+  (shift, slot_mask, total) = (64 - @slot_bits, (1 << @slot_bits) - 1, numbers.size / 2)
+
+  var count: Size = 0
+  for k in 0..total {
+    row = text_row(records, start_of(k), size)
+    var slot = Int(hash(row) >> shift), found = Int(slots.load_le16(2 * slot)), probes = 0
+    while found != 0 and not is_row(rows, found - 1, row) {
+      probes += 1
+      if probes > max_probes { return none }
+
+      slot = (slot + 1) & slot_mask
+      found = slots.load_le16(2 * slot)
+    }
+
+    if found == 0 {
+      is_mostly_new = count > total / 8 and count > k - k / 32
+      if count == @capacity or is_mostly_new { return none }
+
+      rows.chunk(count, row_size).copy_from(row)
+      count += 1
+      found = count
+      slots.store_le16(2 * slot, u16(found))
+    }
+
+    numbers.store_le16(2 * k, u16(found - 1))
+  }
+
+  count
+}
+
+inline fn is_row(rows: [u8], number: Size, row: Row) -> Bool {
+  other = rows.chunk(number, row_size)
+  masks.bitmask_x32(k => other[k] != row[k]) == 0
+}
+
+// Only the top bits are well mixed.
+inline fn hash(row: Row) -> u64 {
+  (row.load_le64(0) *% 0x9e37_79b9_7f4a_7c15)
+    +% (row.load_le64(8) *% 0xbf58_476d_1ce4_e5b9)
+    +% (row.load_le64(16) *% 0x94d0_49bb_1331_11eb)
+    +% (row.load_le64(24) *% 0xd6e8_feb8_6659_fd93)
+}
