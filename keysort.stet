@@ -1,6 +1,7 @@
 // Sorts a C program's fixed-size records in place, by several typed keys.
 
 import ./src/keys { Key, are_valid, check_keys }
+import ./src/merging
 import ./src/moves { follows_order, is_order }
 import ./src/ordering
 import ./src/refusal { Refusal }
@@ -33,15 +34,44 @@ export fn sort(
   check_sizes(records.size, record_size, order.size, scratch.size)
   if order.is_empty() { return }
 
-  if splitting.plan(order.size, record_size, keys, scratch.size) is some(plan) {
-    plan.sort(edit records, edit order, edit scratch)
-    if not moves.check_order(order, edit scratch) { panic("the sort has lost a record") }
-    return
+  old_count = merging.sorted_count(Table { records, record_size, keys })
+  if not merging.has_room(order.size - old_count, record_size, scratch.size) {
+    return sort_all(edit records, record_size, keys, edit order, edit scratch)
   }
 
-  ordering.find_order(Table { records, record_size, keys }, first_place, edit order, edit scratch)
-  if not moves.check_order(order, edit scratch) { panic("the sort would have lost a record") }
-  moves.move_items(edit records, record_size, order, edit scratch)
+  edit new_records = records[old_count * record_size..]
+  sort_all(edit new_records, record_size, keys, edit order[old_count..], edit scratch)
+  merging.merge(edit records, record_size, keys, old_count, edit order, edit scratch)
+  check_none_lost(order, edit scratch)
+}
+
+// Sorts records with no regard to any order that they're in.
+fn sort_all(
+  edit records: [u8],
+  record_size: Size,
+  keys: [Key],
+  edit order: [u64],
+  edit scratch: [u8],
+) {
+  require records.size == order.size * record_size, scratch.size >= 8 * order.size
+  claim is_order(order)
+
+  if order.is_empty() { return }
+
+  if splitting.plan(order.size, record_size, keys, scratch.size) is some(plan) {
+    plan.sort(edit records, edit order, edit scratch)
+    check_none_lost(order, edit scratch)
+  } else {
+    ordering.find_order(Table { records, record_size, keys }, first_place, edit order, edit scratch)
+    check_none_lost(order, edit scratch)
+    moves.move_items(edit records, record_size, order, edit scratch)
+  }
+}
+
+fn check_none_lost(order: [u64], edit scratch: [u8]) {
+  claim is_order(order)
+
+  if not moves.check_order(order, edit scratch) { panic("the sort has lost track of a record") }
 }
 
 // Reorders a companion array in place, so that its item i is the one that was at order[i].

@@ -109,6 +109,24 @@ test "records and a companion come out in the plain sort's order" (seed: Int, si
   expect companion == expected.map(source => u8(source))
 }
 
+test "records that are mostly in order come out in the plain sort's order" (
+  seed: Int,
+  size: u8,
+  count: u8,
+) {
+  var rng = random.new(seed)
+  (record_size, total) = (1 + size % 40, 1 + 2 * Int(count))
+  keys = samples.any_keys(edit rng, record_size)
+  var original = samples.any_records(edit rng, record_size, total)
+
+  // There's room to merge about half of these counts of new records.
+  old_count = total - min(rng.below(16 * total / (record_size + 8) + 1), total)
+  edit old_records = original[..old_count * record_size]
+  old_records.copy_from(model.plain_sort(old_records, record_size, keys))
+
+  expect sorted(original, record_size, keys, total) == model.plain_sort(original, record_size, keys)
+}
+
 test "records that are too large for the cache, together or alone, are sorted" {
   (count, record_size) = each((600, 1000), (3, 300_000))
   var rng = random.new(1)

@@ -8,6 +8,11 @@ pub fn plain_order(records: [u8], record_size: Int, keys: [Key]) -> List<u64> {
   positions.map(position => u64(position))
 }
 
+pub fn plain_sort(records: [u8], record_size: Int, keys: [Key]) -> List<u8> {
+  order = plain_order(records, record_size, keys)
+  order.flat_map(source => copy records.chunk(Int(source), record_size))
+}
+
 fn goes_before(a: [u8], b: [u8], keys: [Key]) -> Bool {
   for key in keys {
     x = a[key.offset..key.offset + key.size]

@@ -7,14 +7,17 @@ pub const row_size = 32
 pub type Row = [u8; row_size]
 
 // Returns the 32 bytes at `at`, with zeros for any that are past the end.
-pub inline fn load_row(records: [u8], at: Size) -> Row {
-  var row: Row = [0; row_size]
-  if at + row_size <= records.size {
-    row.copy_from(records[at..at + row_size])
-  } else {
-    for k in 0..row_size { row[k] = records.get(at + k) else 0 }
-  }
+inline fn load_row(records: [u8], at: Size) -> Row {
+  if at + row_size > records.size { return padded_row(records[at..]) }
 
+  var row: Row = [0; row_size]
+  row.copy_from(records[at..at + row_size])
+  row
+}
+
+fn padded_row(bytes: [u8]) -> Row {
+  var row: Row = [0; row_size]
+  row[..bytes.size].copy_from(bytes)
   row
 }
 
@@ -30,6 +33,30 @@ inline fn text_row(records: [u8], at: Size, size: Int) -> Row {
   }
 
   row
+}
+
+// Compares the texts that start at `a_start` and `b_start`, as strncmp does. Returns whether they
+// differ, and whether the first is the greater.
+pub inline fn compare_texts(
+  a: [u8],
+  a_start: Size,
+  b: [u8],
+  b_start: Size,
+  size: Int,
+) -> (Bool, Bool) {
+  var done: Size = 0
+  loop {
+    (x, y) = (load_row(a, a_start + done), load_row(b, b_start + done))
+    inside = u32.max_value() >> (row_size - min(size - done, row_size))
+    differences = masks.bitmask_x32(k => x[k] != y[k]) & inside
+    stops = differences | masks.bitmask_x32(k => x[k] == 0)
+    if stops != 0 or size - done <= row_size {
+      first_difference = differences & (stops ^ (stops -% 1))
+      return (first_difference != 0, first_difference & masks.bitmask_x32(k => x[k] > y[k]) != 0)
+    }
+
+    done += row_size
+  }
 }
 
 // Gives each different text a number, in the order that they're met.

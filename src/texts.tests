@@ -7,6 +7,19 @@ fn numbers_of(texts: [u8], size: Int, capacity: Size) -> List<u16>? {
   numbers.load_le16s(number => number)
 }
 
+test "texts compare up to their first zero or their size, wherever they first differ" {
+  size = each(1, 31, 32, 33, 64, 70)
+  at = each(0, size / 2, size - 1, size)
+  var a = List.filled(71, u8('m')), b = copy a
+  b[at] = each(0, 'a', 0xc3)
+  expect compare_texts(a, 0, b, 0, size) == (at < size, at < size and b[at] < 'm')
+
+  if at > 0 {
+    (a[at - 1], b[at - 1]) = (0, 0)
+    expect compare_texts(a, 0, b, 0, size) == (false, false)
+  }
+}
+
 test "texts get the same number if they're the same up to their ends" {
   texts = concat(["a", [0], "x", "a", [0], "y", "abc", "abc", "a", [0], "z", "abd"])
   expect numbers_of(texts, 3, 3) == [0, 0, 1, 1, 0, 2]
