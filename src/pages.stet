@@ -14,6 +14,9 @@ import ./keys { Key }
 // How many slots ahead the records are fetched.
 const lookahead = 20
 
+// The same for whole pages, as they're collected.
+const pages_ahead = 2
+
 pub type Counts = [Size; max_parts]
 
 // Three tables follow the pages around, with a word in each for every page of the array.
@@ -182,73 +185,62 @@ inline fn Pages.add_vacancy(edit self, edit scratch: [u8], home: Size) {
   @vacancy_count += 1
 }
 
-// Copies out a part's records from its `start`th, which begins a page, up to its `end`th. Those
-// after them, and all later parts, have to have been collected already.
+// Puts a part's `count` records together, from position `start` on. All the later parts have to
+// have been collected already.
 pub simd fn Pages.collect(
   edit self,
-  records: [u8],
-  order: [u64],
+  edit records: [u8],
+  edit order: [u64],
   part: Size,
   start: Size,
-  end: Size,
-  is_last: Bool,
+  count: Size,
   edit scratch: [u8],
-  edit taken: [u8],
-  edit positions: [u8],
 ) {
   (record_size, page_records) = (@record_size, 1 << @page_bits)
-  page_size = page_records * record_size
 
-  // A part that fills its last page has an empty one after it.
-  last_page = (if is_last { end } else { end - 1 }) >> @page_bits
-  for page in reverse (start >> @page_bits)..=last_page {
-    at = page * page_records - start
-    count = min(page_records, end - start - at)
-    edit to = taken[at * record_size..][..count * record_size]
-    edit to_positions = positions[8 * at..][..8 * count]
-
-    if page == 0 {
-      to.copy_from(scratch[part * page_size..][..to.size])
-      to_positions.copy_from(scratch[@positions_start() + 8 * part * page_records..][..8 * count])
-      continue
-    }
+  // The last page is only partly filled, and may be empty.
+  for page in reverse 1..=count >> @page_bits {
+    target = start + page * page_records
+    @clear_from(edit records, edit order, target, edit scratch)
 
     @live_count -= 1
     home = @get(scratch, :homes, @live_count)
-    coming = @get(scratch, :homes, max(@live_count - 1, 0))
+    coming = @get(scratch, :homes, max(@live_count - pages_ahead, 0))
+    @copy_page(
+      edit records,
+      edit order,
+      home,
+      target,
+      min(page_records, start + count - target),
+      coming,
+    )
     @add_vacancy(edit scratch, home)
+  }
 
-    from = records[home * page_size..][..to.size]
-    for done in 0..to.size - 63 by 64 {
-      records.prefetch(coming * page_size + done)
-      copy_item(from, done, edit to, done, 64)
-    }
-
-    to[to.size / 64 * 64..].copy_from(from[to.size / 64 * 64..])
-    for k in 0..page_records by 8 { order.prefetch(coming * page_records + k) }
-    for k, position in order[home * page_records..][..count] {
-      set_word(edit to_positions, k, position)
-    }
+  @clear_from(edit records, edit order, start, edit scratch)
+  (first_slot, first_count) = (part * page_records, min(count, page_records))
+  first_records = scratch[first_slot * record_size..][..first_count * record_size]
+  records[start * record_size..][..first_records.size].copy_from(first_records)
+  for k in 0..first_count {
+    order[start + k] = word_at(scratch[@positions_start()..], first_slot + k)
   }
 }
 
-// Moves away any pages that have records from position `start` on. There's room for them as long as
-// no more than `start` records are left to collect.
-pub simd fn Pages.clear_from(
+// Moves away any pages that have records from position `start` on. There's room for them, because
+// each part that's left has as many whole pages before there as it has pages in the array.
+inline fn Pages.clear_from(
   edit self,
   edit records: [u8],
   edit order: [u64],
   start: Size,
   edit scratch: [u8],
 ) {
-  page_records = 1 << @page_bits
-  page_size = page_records * @record_size
   limit = start >> @page_bits
-
-  for home in limit..@cleared {
+  for home in reverse limit..@cleared {
     number = @get(scratch, :tenants, home)
     if number >= @live_count { continue }
 
+    // The newest vacancy is still in the cache. Any that have since been cleared are dropped.
     var new_home = limit
     while new_home >= limit {
       @vacancy_count -= 1
@@ -257,17 +249,49 @@ pub simd fn Pages.clear_from(
 
     @set(edit scratch, :tenants, new_home, number)
     @set(edit scratch, :homes, number, new_home)
-
-    (from, to) = (home * page_size, new_home * page_size)
-    for done in 0..page_size - 63 by 64 {
-      records.prefetch(from + page_size + done)
-      copy_within(edit records, from + done, to + done, 64)
-    }
-
-    records.copy_items(from + page_size / 64 * 64, to + page_size / 64 * 64, page_size % 64)
-    for k in 0..page_records by 8 { order.prefetch((home + 1) * page_records + k) }
-    order.copy_items(home * page_records, new_home * page_records, page_records)
+    @copy_page(
+      edit records,
+      edit order,
+      home,
+      new_home << @page_bits,
+      1 << @page_bits,
+      max(home - pages_ahead, 0),
+    )
   }
 
   @cleared = limit
+}
+
+// Copies the first `count` records of a page to position `target`, and meanwhile fetches another.
+inline fn Pages.copy_page(
+  self,
+  edit records: [u8],
+  edit order: [u64],
+  home: Size,
+  target: Size,
+  count: Size,
+  coming: Size,
+) {
+  (source, ahead) = (home << @page_bits, coming << @page_bits)
+  for done in 0..count - 7 by 8 {
+    order.prefetch(ahead + done)
+    order.copy_items(source + done, target + done, 8)
+  }
+
+  order.prefetch(ahead + count - 1)
+  if count % 8 != 0 {
+    order.copy_items(source + count / 8 * 8, target + count / 8 * 8, count % 8)
+  }
+
+  (from, to, fetched) = (source * @record_size, target * @record_size, ahead * @record_size)
+  size = count * @record_size
+  for done in 0..size - 63 by 64 {
+    records.prefetch(fetched + done)
+    copy_within(edit records, from + done, to + done, 64)
+  }
+
+  records.prefetch(fetched + size - 1)
+  if size % 64 != 0 {
+    records.copy_items(from + size / 64 * 64, to + size / 64 * 64, size % 64)
+  }
 }

@@ -1,13 +1,13 @@
 // Sorts a large array by splitting it into parts that fit in the cache, and sorting each of those
 // there. So no record is visited at random in main memory, however many keys it takes to place it.
 
-import ./items { copy_item, prefetch_item, with_size }
+import ./cycles { move_cached }
 import ./keys { Key }
 import ./ordering
 import ./pages { Counts, Pages }
 import ./parts { Parts, max_parts }
 import ./radix
-import ./scratch { divide, word_at }
+import ./scratch { set_word, word_at }
 import ./tables { Place, Table, first_place, new_batch }
 
 // A part of this size stays in a core's own cache, with a copy and all else that its sort needs.
@@ -20,13 +20,10 @@ const max_part_bytes = 1 << 24
 const min_array_bytes = 1 << 21
 const max_record_size = 256
 
-const page_bytes = 1 << 13
+const page_bytes = 1 << 11
 const min_page_bits = 4
 const min_parts = 16
 const samples_per_part = 4
-
-// How many entries ahead a loop fetches records.
-const lookahead = 16
 
 // A search for the rank that all the records share looks no further at once.
 const max_shared_words = 8
@@ -47,9 +44,10 @@ pub fn plan(count: Size, record_size: Size, keys: [Key], scratch_size: Size) -> 
   if count * record_size < min_array_bytes or record_size > max_record_size { return none }
 
   // A record that's being sorted takes a word for its position, and one for the radix passes.
-  capacity = min(max_part_bytes, scratch_size / 2) / (record_size + 16)
+  capacity = min(max_part_bytes / (record_size + 16), scratch_size / 2 / 16)
   part_records = min(part_bytes / (record_size + 16), capacity / 2)
-  for page_bits in reverse min_page_bits..u64(page_bytes / (record_size + 8)).bit_width() + 1 {
+  most_bits = max(u64(page_bytes / (record_size + 8)).bit_width(), min_page_bits)
+  for page_bits in reverse min_page_bits..=most_bits {
     if 1 << page_bits > part_records { continue }
 
     candidate = Plan { record_size, keys, page_bits, part_records, capacity }
@@ -66,7 +64,7 @@ fn Plan.part_count(self, count: Size) -> Size {
 fn Plan.scratch_needed(self, count: Size) -> Size {
   pages = Pages.new(count, @record_size, @page_bits, @part_count(count))
   to_sample = 8 * samples_per_part * @part_count(count)
-  max(to_sample, pages.scratch_needed() + @capacity * (@record_size + 16))
+  max(to_sample, pages.scratch_needed() + 16 * @capacity)
 }
 
 // Sorts the records, and sets order[i] to the position that record i came from.
@@ -233,77 +231,41 @@ fn Plan.split(
   var paged = Pages.new(order.size, @record_size, @page_bits, parts.count)
   counts = paged.deal(edit records, edit order, is_fresh, @keys, place, parts, edit scratch)
 
-  scratch.edit_split(paged.scratch_needed(), (edit books, edit room) => {
+  scratch.edit_split(paged.scratch_needed(), (edit books, edit spare) => {
     var end = order.size
     for part, count in reverse counts[..parts.count] {
-      // A part that's too large to sort is only put in its place, a few pages at a time.
-      is_sortable = count <= @capacity
-      step = if is_sortable { count } else { @part_records >> @page_bits << @page_bits }
-
-      var left = count
-      while left > 0 {
-        first = (left - 1) / step * step
-        (start, size) = (end - (left - first), left - first)
-        divide(
-          edit room,
-          size * @record_size,
-          8 * size,
-          (edit taken, edit positions, edit spare) => {
-            paged.collect(
-              records,
-              order,
-              part,
-              first,
-              left,
-              left == count,
-              edit books,
-              edit taken,
-              edit positions,
-            )
-            paged.clear_from(edit records, edit order, start, edit books)
-
-            edit sources = order[start..end]
-            if is_sortable {
-              ordering.find_order(@table(taken), place, edit sources, edit spare)
-            } else {
-              for k in 0..size { sources[k] = u64(k) }
-            }
-
-            put_back(
-              taken,
-              positions,
-              @record_size,
-              edit records[start * @record_size..],
-              edit sources,
-            )
-          },
-        )
-
-        (left, end) = (first, start)
+      start = end - count
+      paged.collect(edit records, edit order, part, start, count, edit books)
+      if 1 < count <= @capacity {
+        edit own = records[start * @record_size..end * @record_size]
+        @sort_part(edit own, edit order[start..end], place, edit spare)
       }
+
+      end = start
     }
   })
 
   counts
 }
 
-// Copies the records that `sources` names, and replaces each source by its original position.
-simd fn put_back(
-  taken: [u8],
-  positions: [u8],
-  record_size: Size,
+// Sorts records that were just collected, and so are in the cache, along with their positions.
+simd fn Plan.sort_part(
+  self,
   edit records: [u8],
-  edit sources: [u64],
+  edit order: [u64],
+  place: Place,
+  edit scratch: [u8],
 ) {
-  with_size(record_size, size => {
-    for at in 0..sources.size {
-      if sources.get(at + lookahead) is some(coming) {
-        prefetch_item(taken, Size(coming) * size, size)
-      }
+  scratch.edit_split(8 * order.size, (edit positions, edit spare) => {
+    for at, position in order { set_word(edit positions, at, position) }
+    ordering.find_order(@table(records), place, edit order, edit spare)
 
-      source = Size(sources[at])
-      copy_item(taken, source * size, edit records, at * size, size)
-      sources[at] = word_at(positions, source)
+    edit sources = spare[..4 * order.size]
+    for at, edit entry in order {
+      sources.store_le32(4 * at, u32(entry))
+      entry = word_at(positions, Size(entry))
     }
+
+    move_cached(edit records, @record_size, edit sources)
   })
 }
