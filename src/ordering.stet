@@ -195,7 +195,10 @@ fn Sorter.load_words(self, entries: [u64], offset: Size, edit words: [u8]) {
 
   (fields, record_size) = (@table.records[offset..], @table.record_size)
   mask = (u64(1) << @position_bits) - 1
-  if fields.size <= cached_bytes {
+  if entries.size * record_size == @table.records.size {
+    // These are all the records, in order.
+    @table.load_each(0, entries.size, offset, (at, word) => set_word(edit words, at, word))
+  } else if fields.size <= cached_bytes {
     for at, entry in entries {
       set_word(edit words, at, load(fields, Int(entry & mask) * record_size))
     }

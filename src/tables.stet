@@ -102,10 +102,19 @@ pub simd fn Table.read_words(
 
 // Sets each word to the 8 bytes at this offset in a record, for those from position `first` on.
 pub fn Table.load_words(self, first: Size, offset: Size, edit words: [u64]) {
-  (records, record_size) = (@records, @record_size)
-  var at: Size = first * record_size + offset
-  for edit word in words {
-    word = load(records, at)
-    at += record_size
+  @load_each(first, words.size, offset, (k, word) => { words[k] = word })
+}
+
+// The same for `count` records, but it gives each word to `visit`, with its index.
+pub inline fn Table.load_each(self, first: Size, count: Size, offset: Size, visit: fn(Int, u64)) {
+  (fields, record_size) = (@records[first * @record_size + offset..], @record_size)
+
+  // One test of the buffer's end serves four loads.
+  var at = 0, done = 0
+  while done + 4 <= count and at + 3 * record_size + 8 <= fields.size {
+    for k in 0..4 { visit(done + k, fields.load_le64(at + k * record_size)) }
+    (at, done) = (at + 4 * record_size, done + 4)
   }
+
+  for k in done..count { visit(k, load(fields, k * record_size)) }
 }
