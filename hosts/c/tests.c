@@ -62,7 +62,7 @@ static void test_misuse_stops_before_anything_moves(void) {
   EXPECT(values[0] == 30 && values[1] == 20);
 }
 
-enum { MAX_COUNT = 1 << 14, MAX_RECORD_SIZE = 100, ARENA_SIZE = 1 << 21 };
+enum { SMALL_COUNT = 1 << 14, LARGE_COUNT = 1 << 19, MAX_SIZE = 100, ARENA_SIZE = 1 << 26 };
 
 // Returns the end of some memory that's followed by a page that can't be touched. A buffer that's
 // put against it makes any access past its end a crash.
@@ -100,35 +100,59 @@ static void fill_records(uint8_t *records, size_t size, size_t count) {
   }
 }
 
+static uint8_t original[ARENA_SIZE], *records_end, *order_end, *scratch_end;
+static keysort_KeySlice sort_keys;
+
+static int compare_by_sort_keys(const void *a, const void *b) {
+  return compare_records(a, b, sort_keys);
+}
+
+// Half of the time, this is the least that a call needs.
+static keysort_MutableBytes any_scratch(size_t count, size_t size) {
+  size_t scratch_size = count * keysort_scratch_per_record + (random_below(2) ? 0 : count * size);
+  return (keysort_MutableBytes){scratch_end - scratch_size, scratch_size};
+}
+
+static void test_a_random_companion(keysort_U64Slice order) {
+  size_t size = 1 + random_below(MAX_SIZE >> random_below(5));
+  keysort_MutableBytes items = {records_end - order.size * size, order.size * size};
+  for (size_t at = 0; at < items.size; at++) items.data[at] = original[at] = random_word();
+
+  EXPECT(is_ok(keysort_reorder(items, size, order, any_scratch(order.size, size))));
+  for (size_t i = 0; i < order.size; i++) {
+    EXPECT(memcmp(items.data + i * size, original + order.data[i] * size, size) == 0);
+  }
+}
+
+static void test_a_random_table(size_t count) {
+  size_t size = 1 + random_below(MAX_SIZE);
+  keysort_Key all_keys[6];
+  keysort_KeySlice keys = {all_keys, 1 + random_below(COUNT(all_keys))};
+  for (size_t k = 0; k < keys.size; k++) all_keys[k] = any_key(size);
+
+  fill_records(original, size, count);
+  if (random_below(4) == 0) {
+    sort_keys = keys;
+    qsort(original, count - (count >> random_below(12)), size, compare_by_sort_keys);
+  }
+
+  keysort_MutableBytes records = {records_end - count * size, count * size};
+  memcpy(records.data, original, records.size);
+  keysort_MutableU64Slice order = {(uint64_t *)order_end - count, count};
+  keysort_U64Slice found = {order.data, count};
+
+  EXPECT(is_ok(keysort_sort(records, size, keys, order, any_scratch(count, size))));
+  expect_sorted(records.data, original, size, keys, found);
+  test_a_random_companion(found);
+}
+
+// Only large tables are split into parts, and only their companions move by blocks.
 static void test_random_tables(int rounds) {
-  static uint8_t original[MAX_COUNT * MAX_RECORD_SIZE];
-  static uint16_t companion[MAX_COUNT];
-  uint8_t *records_end = new_fence(), *order_end = new_fence(), *scratch_end = new_fence();
-
+  records_end = new_fence(), order_end = new_fence(), scratch_end = new_fence();
   for (int round = 0; round < rounds; round++) {
-    size_t count = 1 + random_below(MAX_COUNT >> random_below(13));
-    size_t size = 1 + random_below(MAX_RECORD_SIZE);
-    keysort_Key all_keys[6];
-    keysort_KeySlice keys = {all_keys, 1 + random_below(COUNT(all_keys))};
-    for (size_t k = 0; k < keys.size; k++) all_keys[k] = any_key(size);
-
-    fill_records(original, size, count);
-    keysort_MutableBytes records = {records_end - count * size, count * size};
-    memcpy(records.data, original, records.size);
-    for (size_t i = 0; i < count; i++) companion[i] = i;
-
-    size_t extra = random_below(2) ? 0 : records.size;
-    size_t scratch_size = count * keysort_scratch_per_record + extra;
-    keysort_MutableBytes scratch = {scratch_end - scratch_size, scratch_size};
-    keysort_MutableU64Slice order = {(uint64_t *)order_end - count, count};
-    keysort_U64Slice found = {order.data, count};
-
-    EXPECT(is_ok(keysort_sort(records, size, keys, order, scratch)));
-    expect_sorted(records.data, original, size, keys, found);
-
-    keysort_MutableBytes items = {(uint8_t *)companion, count * sizeof *companion};
-    EXPECT(is_ok(keysort_reorder(items, sizeof *companion, found, scratch)));
-    for (size_t i = 0; i < count; i++) EXPECT(companion[i] == order.data[i]);
+    bool is_large = round % 50 == 0;
+    size_t most = is_large ? LARGE_COUNT >> random_below(3) : SMALL_COUNT >> random_below(13);
+    test_a_random_table(1 + random_below(most));
   }
 }
 
