@@ -1,6 +1,7 @@
 // Sorts a large array by splitting it into parts that fit in the cache, and sorting each of those
 // there. So no record is visited at random in main memory, however many keys it takes to place it.
 
+import ./backlog { Backlog, Group, group_size }
 import ./cycles { move_cached }
 import ./keys { Key }
 import ./ordering
@@ -61,67 +62,80 @@ fn Plan.part_count(self, count: Size) -> Size {
   (count / @part_records).clamp(min_parts, max_parts)
 }
 
+// The groups that are waiting don't overlap, and each is over the capacity.
+fn Plan.backlog_size(self, count: Size) -> Size { group_size * (count / @capacity) }
+
 fn Plan.scratch_needed(self, count: Size) -> Size {
   pages = Pages.new(count, @record_size, @page_bits, @part_count(count))
   to_sample = 8 * samples_per_part * @part_count(count)
-  max(to_sample, pages.scratch_needed() + 16 * @capacity)
+  @backlog_size(count) + max(to_sample, pages.scratch_needed() + 16 * @capacity)
 }
 
 // Sorts the records, and sets order[i] to the position that record i came from.
 pub fn Plan.sort(self, edit records: [u8], edit order: [u64], edit scratch: [u8]) {
   require records.size == order.size * @record_size, scratch.size >= @scratch_needed(order.size)
 
-  @sort_group(edit records, edit order, first_place, true, edit scratch)
+  // Until the first split, the order hasn't been filled in.
+  var is_fresh = true
+  scratch.edit_split(@backlog_size(order.size), (edit waiting, edit spare) => {
+    var backlog = Backlog.new()
+    var next: Group? = Group { start: 0, end: order.size, place: first_place }
+    while next is some(group) {
+      edit own = records[group.start * @record_size..group.end * @record_size]
+      var place = group.place
+      if @choose_parts(own, edit place, group.range, edit spare) is some(parts) {
+        edit positions = order[group.start..group.end]
+        counts = @split(edit own, edit positions, place, parts, is_fresh, edit spare)
+        @add_large_parts(
+          records,
+          Group { ..group, place },
+          parts,
+          counts,
+          edit backlog,
+          edit waiting,
+        )
+        is_fresh = false
+      }
+
+      next = backlog.pop(waiting)
+    }
+  })
+
+  if is_fresh {
+    for position in 0..order.size { order[position] = u64(position) }
+  }
 }
 
 inline fn Plan.table(self, records: [u8]) -> Table {
   Table { records, record_size: @record_size, keys: @keys }
 }
 
-// Sorts records that tie before `from`. Unless `is_fresh`, the order has their original positions.
-fn Plan.sort_group(
+// Adds the parts of a group that were too large for its split to sort.
+fn Plan.add_large_parts(
   self,
-  edit records: [u8],
-  edit order: [u64],
-  from: Place,
-  is_fresh: Bool,
-  edit scratch: [u8],
+  records: [u8],
+  group: Group,
+  parts: Parts,
+  counts: Counts,
+  edit backlog: Backlog,
+  edit waiting: [u8],
 ) {
-  decreases order.size
+  var end = group.start
+  for part, count in counts[..parts.count] {
+    start = end
+    end += count
+    if count <= @capacity { continue }
 
-  var start = 0, end = order.size, place = from, is_unmoved = is_fresh, range: (u64, u64)? = none
-  while end > start and place.key < @keys.size {
-    edit group = records[start * @record_size..end * @record_size]
-    edit positions = order[start..end]
-    parts = @choose_parts(group, edit place, range, edit scratch) else break
-    counts = @split(edit group, edit positions, place, parts, is_unmoved, edit scratch)
-    is_unmoved = false
-
-    // A part that has most of the group is left to this loop's next pass. So each call has at most
-    // half of its caller's records, and long keys can't use up the stack.
-    var at = 0, large_start = 0, large_end = 0, large_place = place, large_range: (u64, u64)? = none
-    for part, count in counts[..parts.count] {
-      (part_start, part_end) = (at, at + count)
-      at = part_end
-      if count <= @capacity { continue }
-
-      (low, high) = parts.range(part)
-      next_place = if low == high { @table(group).advance(place, 8, part_start) } else { place }
-      if count > positions.size / 2 {
-        (large_start, large_end, large_place) = (part_start, part_end, next_place)
-        (known_low, known_high) = range else (low, high)
-        if low < high { large_range = (max(low, known_low), min(high, known_high)) }
-      } else {
-        edit own = group[part_start * @record_size..part_end * @record_size]
-        @sort_group(edit own, edit positions[part_start..part_end], next_place, false, edit scratch)
-      }
+    var large = Group { start, end, place: group.place }
+    (low, high) = parts.range(part)
+    if low == high {
+      large.place = @table(records).advance(group.place, 8, start)
+    } else if count > (group.end - group.start) / 2 {
+      (known_low, known_high) = group.range else (low, high)
+      large.range = (max(low, known_low), min(high, known_high))
     }
 
-    (start, end, place, range) = (start + large_start, start + large_end, large_place, large_range)
-  }
-
-  if is_unmoved {
-    for position in 0..order.size { order[position] = u64(position) }
+    backlog.push(large, edit waiting)
   }
 }
 

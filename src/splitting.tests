@@ -76,3 +76,12 @@ test "a large array is split in the least scratch memory" {
   count = each(1_000_000, 10_000_000, 1 << 33)
   expect plan(count, each(4, 64, 200), [], 8 * count) is not none
 }
+
+test "the backlog has room when every part is just over the capacity" {
+  (keys, copies) = ([Key { offset: 0, size: 9, kind: :text }], 17)
+  records = List.filled_by(9 * copies * min_parts, at => {
+    u8(1 + if at % 9 == 8 { at % 7 } else { at / 9 % min_parts })
+  })
+
+  expect_plain_sort(tiny_plan(9, keys), records)
+}

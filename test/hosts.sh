@@ -9,7 +9,7 @@ compile() {
 }
 
 compile tests
-dist/tests
+(ulimit -s 1024 && dist/tests)  # This is the stack that the README asks for.
 
 compile nightly
 dist/nightly > dist/nightly.out
