@@ -252,7 +252,9 @@ fn Plan.split(
       paged.collect(edit records, edit order, part, start, count, edit books)
       if 1 < count <= @capacity {
         edit own = records[start * @record_size..end * @record_size]
-        @sort_part(edit own, edit order[start..end], place, edit spare)
+        (low, high) = parts.range(part)
+        unshared = @table(own).advance(place, (low ^ high).leading_zeros() / 8, 0)
+        @sort_part(edit own, edit order[start..end], unshared, edit spare)
       }
 
       end = start
