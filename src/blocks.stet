@@ -21,7 +21,10 @@ const max_item_size = 256
 // The blocks' slots fill at about the same rate. Without a gap they'd compete for one cache set.
 const slot_gap = 192
 
-// A block has 2^block_bits items, and a page has 2^page_bits. A list names an item by 32 bits.
+// A list names an item of a block this small by 2 bytes, and otherwise by 4.
+const short_name_bits = 16
+
+// A block has 2^block_bits items, and a page has 2^page_bits.
 pub data Plan { count: Size, item_size: Size, block_bits: Int, page_bits: Int }
   where 1 <= item_size <= max_item_size and 0 <= page_bits <= block_bits <= 32
 
@@ -33,7 +36,7 @@ pub fn plan(count: Size, item_size: Size, scratch_size: Size) -> Plan? {
   require item_size >= 1
 
   cached_bits = u64(min(block_bytes, scratch_size / 8) / max(item_size, 4)).bit_width() - 1
-  block_bits = max(cached_bits, u64(count / max_blocks).bit_width())
+  block_bits = max(min(cached_bits, short_name_bits), u64(count / max_blocks).bit_width())
   if item_size > max_item_size or block_bits > 32 { return none }
 
   for page_bits in reverse 0..min(u64(page_bytes / item_size).bit_width(), block_bits) {
@@ -48,7 +51,11 @@ fn Plan.block_count(self) -> Int { @count.ceil_div(1 << @block_bits) }
 
 fn Plan.block_size(self) -> Int { @item_size << @block_bits }
 
-fn Plan.list_size(self) -> Int { (4 << @block_bits) + slot_gap }
+fn Plan.has_short_names(self) -> Bool { @block_bits <= short_name_bits }
+
+fn Plan.list_size(self) -> Int {
+  ((if @has_short_names() { 2 } else { 4 }) << @block_bits) + slot_gap
+}
 
 fn Plan.page_size(self) -> Int { @item_size << @page_bits }
 
@@ -105,6 +112,11 @@ fn Plan.arrange_in_place(self, edit items: [u8], order: [u64], edit scratch: [u8
   })
 }
 
+// Calls `body` with the size of a name in a list, as a literal.
+inline fn Plan.with_name_size(self, body: fn(Size)) {
+  if @has_short_names() { body(2) } else { body(4) }
+}
+
 fn Plan.starts(self, stride: Size) -> Cursors {
   var cursors: Cursors = [0; max_blocks]
   for block in 0..@block_count() { cursors[block] = block * stride }
@@ -114,23 +126,29 @@ fn Plan.starts(self, stride: Size) -> Cursors {
 simd fn Plan.list_sources(self, order: [u64], stride: Size, edit lists: [u8]) {
   var cursors = @starts(stride)
   bits = @block_bits
-  mask = u32((1 << bits) - 1)
-  for position, source in order {
-    order.prefetch(position + 256)
-    edit at = cursors[source >> bits]
-    lists.store_le32(at, u32(source & u64(mask)))
-    lists.prefetch(at + 64)
-    at += 4
-  }
+  mask = (u64(1) << bits) - 1
+  @with_name_size(name_size => {
+    for position, source in order {
+      order.prefetch(position + 256)
+      edit cursor = cursors[source >> bits]
+      (at, name) = (cursor, source & mask)
+      if name_size == 2 { lists.store_le16(at, u16(name)) } else { lists.store_le32(at, u32(name)) }
+      lists.prefetch(at + 64)
+      cursor = at + name_size
+    }
+  })
 }
 
 // Fills `arranged` with the items that the list names.
 simd fn Plan.arrange(self, block: [u8], list: [u8], edit arranged: [u8]) {
-  with_size(@item_size, size => {
-    for at in 0..arranged.size / size {
-      list.prefetch(4 * at + 1024)
-      copy_item(block, Int(list.load_le32(4 * at)) * size, edit arranged, at * size, size)
-    }
+  @with_name_size(name_size => {
+    with_size(@item_size, size => {
+      for at in 0..arranged.size / size {
+        list.prefetch(name_size * at + 1024)
+        name: Int = if name_size == 2 { list.load_le16(2 * at) } else { list.load_le32(4 * at) }
+        copy_item(block, name * size, edit arranged, at * size, size)
+      }
+    })
   })
 }
 

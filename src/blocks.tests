@@ -38,6 +38,11 @@ test "items follow the order when the last block or page is just full, or isn't"
   )
 }
 
+test "items follow the order in the largest blocks with short names, and in larger ones" {
+  block_bits = each(short_name_bits, short_name_bits + 1)
+  expect_follows(shuffled(1, (1 << short_name_bits) + 500), 2, block_bits, 8, each(0, 1 << 20))
+}
+
 test "there's always a free page, however the blocks take turns" {
   stride = each(1, 63, 64, 65, 1020)  // The count is prime, so each of these makes an order.
   expect_follows(List.filled_by(1021, i => u64(i * stride % 1021)), 5, 6, each(0, 3, 6), 0)
