@@ -56,12 +56,11 @@ pub fn check_order(order: [u64], edit scratch: [u8]) -> Bool {
 pub fn move_items(edit items: [u8], item_size: Size, order: [u64], edit scratch: [u8]) {
   require items.size == order.size * item_size, scratch.size >= 8 * order.size
 
-  is_shifted = looks_shifted(order)
-  if scratch.size >= items.size and (items.size <= cached_bytes or is_shifted) {
+  if scratch.size >= items.size and items.size <= cached_bytes {
     return move_by_copy(edit items, item_size, order, edit scratch[..items.size])
   }
 
-  if is_shifted and try_to_shift(edit items, item_size, order, edit scratch) { return }
+  if looks_shifted(order) and try_to_shift(edit items, item_size, order, edit scratch) { return }
 
   if items.size > cached_bytes and blocks.plan(order.size, item_size, scratch.size) is some(plan) {
     return plan.move_items(edit items, order, edit scratch)

@@ -36,3 +36,11 @@ test "only an order that's mostly runs looks shifted" {
   expect looks_shifted(merged_order(1, 4 * sample_count, 0))
   expect not looks_shifted(merged_order(1, 20, 980))
 }
+
+test "items follow an order of long runs, wherever those start and end" {
+  (count, moved) = (each(1, 31, 32, 33, 64, 65, 100), each(0, 1, 31, 32, 33, 64))
+  order = List.filled_by(count, i => u64((i + moved) % count))
+  var items = List.filled_by(count, i => u8(i)), saved = List.filled(count, u8(0xa5))
+  expect try_to_shift(edit items, 1, order, edit saved)
+  expect items == order.map(source => u8(source))
+}
