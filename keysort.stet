@@ -35,7 +35,7 @@ export fn sort(
   if order.is_empty() { return }
 
   old_count = merging.sorted_count(Table { records, record_size, keys })
-  if not merging.has_room(order.size - old_count, record_size, scratch.size) {
+  if not merging.is_worthwhile(old_count, order.size - old_count, record_size, scratch.size) {
     return sort_all(edit records, record_size, keys, edit order, edit scratch)
   }
 

@@ -15,6 +15,9 @@ const target_lookahead = 1 << 11
 // The same for the order, in items.
 const order_lookahead = 256
 
+// With fewer old records than this for each new one, it's quicker to sort them all.
+const min_gap = 4
+
 // Returns how many records are in order, from the first.
 pub fn sorted_count(table: Table) -> Size {
   var neighbors = Neighbors {}
@@ -99,9 +102,15 @@ simd fn Neighbors.compare_piece(
   }
 }
 
-// Returns whether there's scratch memory to merge this many new records.
-pub fn has_room(new_count: Size, record_size: Size, scratch_size: Size) -> Bool {
-  new_count <= scratch_size / (record_size + 8)
+// Returns whether there's scratch memory to merge the new records, and enough old ones to pay for
+// a search among them for each.
+pub fn is_worthwhile(
+  old_count: Size,
+  new_count: Size,
+  record_size: Size,
+  scratch_size: Size,
+) -> Bool {
+  new_count <= old_count / min_gap and new_count <= scratch_size / (record_size + 8)
 }
 
 // The first `old_count` records are in order, and so are the rest, whose part of the order says

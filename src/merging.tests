@@ -36,3 +36,9 @@ test "new records go after the old ones that they tie with" {
   expect records == "a4b1b2b5d3e6".bytes
   expect order == [5, 0, 1, 3, 2, 4]
 }
+
+test "a merge needs room for the new records, and far more old ones" {
+  expect is_worthwhile(980, 20, 64, 20 * 72) and is_worthwhile(1, 0, 64, 8)
+  expect not is_worthwhile(980, 20, 64, 20 * 72 - 1)
+  expect not is_worthwhile(2, 998, 64, 1 << 30)
+}
