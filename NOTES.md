@@ -8,6 +8,8 @@ The spec is silent on these. Each says what the library does for now.
 - **Are -0.0 and 0.0 equal?** They are, as in C, so such records keep their order.
 - **Are numbers in the machine's byte order?** They're read as little-endian, which is how a C
   struct holds them on every machine that the library builds for.
+- **May a call start threads?** None does. Stet's parallel loops allocate, and the spec says that the
+  job supplies all scratch memory. Large sorts could be faster on several cores if that were allowed.
 - **Is one call for each companion array acceptable?** A Stet export can't take a list of buffers to
   edit in place, so `sort` leaves the order with the job, which passes it to `reorder` for each.
 

@@ -56,9 +56,8 @@ The first key decides, and each later one breaks ties. Keys may overlap, and hav
 ## Memory and refusals
 
 You supply 16 bytes for each record, whatever its size: 8 for `order` and 8 of scratch. The sort
-leaves in `order[i]` the position that record `i` came from. Scratch that's as large as the array
-makes records of 12 or 24 bytes move about twice as fast, and gains little from 64 on. Calls share
-no state, and each should be left about 1 MiB of stack.
+leaves in `order[i]` the position that record `i` came from. More scratch gains little on a large
+array. Calls share no state and start no threads, and each should be left about 1 MiB of stack.
 
 A call is refused, with nothing moved, for a key that reaches outside its record or has a bad size,
 for sizes that don't agree, or for an order that doesn't name each position once.
@@ -68,15 +67,30 @@ that doesn't exist, abort the program before anything moves, unless the call is 
 ## Speed
 
 These are seconds for 10 million records of 64 bytes, with the least scratch, on one core of a
-virtual Xeon. They're from [hosts/c/scale.c](hosts/c/scale.c), which gives `qsort` a comparison that
-reads the same list of keys. A companion of 4-byte items takes another 0.2 s.
+shared virtual Xeon, where times vary by a quarter. [hosts/c/night.c](hosts/c/night.c) does a night's
+work, which is four sorts with two companions each. It takes about 4.7 s, and touches 40 MB of its
+80 MB of scratch.
+
+| Keys | Records | 4-byte items | 24-byte items |
+|-|-:|-:|-:|
+| Region, date and amount | 0.95 | 0.13 | 0.26 |
+| Name, date and balance | 1.22 | 0.10 | 0.26 |
+| The same, with the first 98% in order | 0.38 | 0.05 | 0.09 |
+| Random 64-bit ids | 0.85 | 0.11 | 0.27 |
+
+[hosts/c/scale.c](hosts/c/scale.c) gives `qsort` a comparison that reads the same list of keys.
 
 | Keys | keysort | qsort |
 |-|-:|-:|
-| Random 64-bit ids | 1.2 | 9.5 |
-| Ids that are already in order | 0.3 | 1.7 |
-| Region, day and amount | 1.8 | 14.8 |
-| Names with one long prefix | 1.3 | 13.3 |
+| Random 64-bit ids | 0.8 | 11.2 |
+| Ids that are already in order | 0.2 | 1.7 |
+| Region, day and amount | 1.2 | 15.8 |
+| Names with one long prefix | 1.1 | 16.3 |
+
+A large array is split in place into parts that fit the cache, and each is sorted there by radix
+passes. If most of it is in order from the start, only the rest is sorted, and then merged in. The
+slowest input that's been tried is a long text in which each byte sets only a few records apart. At
+200 bytes, that takes over 1 µs a record.
 
 ## What's proved, and what isn't
 
@@ -86,11 +100,13 @@ reads the same list of keys. A companion of 4-byte items takes another 0.2 s.
 - The library's code allocates nothing. (Stet's runtime asks the C library where a thread's stack
   ends, and glibc briefly allocates a little to answer.)
 - A float, a double or an integer of 1, 2, 4 or 8 bytes, when it's read whole, turns into bytes that
-  compare as the number does, in either direction, with NaNs last. Sorting by those bytes is only
-  tested.
+  compare as the number does, in either direction, with NaNs last. That's proved for one field at a
+  time. Reading fields in batches, and packing and sorting those bytes, are only tested.
 
-**Checked on every call:** the order names each position exactly once, before anything moves.
-Indexes are checked too, so a bug in the library would stop the call and not reach outside a buffer.
+**Checked on every call:** the order names each position exactly once. `reorder` checks that before
+anything moves. `sort` checks it before it returns, but a split or a merge has moved the records by
+then. Indexes are checked too, so a bug in the library would stop the call and not reach outside a
+buffer.
 
 **Only tested:** that the order follows the keys and keeps ties as they were, and that records and
 companions then arrive where the order says, with their bytes intact. The tests compare generated
