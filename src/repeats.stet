@@ -6,7 +6,7 @@ part of ordering
 import ./items { prefetch_item }
 import ./keys { Direction, Key }
 import ./scratch { divide }
-import ./texts { Dictionary }
+import ./texts { Dictionary, text_row }
 
 // If the next 32 bytes of the texts often repeat, this sorts just the different ones, and packs
 // each entry with its text's place among those. It then returns whether all the texts end there.
@@ -65,12 +65,12 @@ simd fn Sorter.number_texts(
   (fields, record_size) = (@table.records[offset..], @table.record_size)
   mask = (u64(1) << @position_bits) - 1
   is_cached = fields.size <= cached_bytes
-  dictionary.number_texts(fields, size, at => {
+  dictionary.number_texts(at => {
     if not is_cached and entries.get(at + lookahead) is some(coming) {
       prefetch_item(fields, Int(coming & mask) * record_size, row_size)
     }
 
-    Int(entries[at] & mask) * record_size
+    text_row(fields, Int(entries[at] & mask) * record_size, size)
   }, edit numbers, edit rows, edit slots)
 }
 

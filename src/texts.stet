@@ -22,8 +22,8 @@ fn padded_row(bytes: [u8]) -> Row {
 }
 
 // Returns the text at `at`, which has at most `size` bytes, with zeros from its end on.
-inline fn text_row(records: [u8], at: Size, size: Int) -> Row {
-  require 1 <= size <= row_size
+pub inline fn text_row(records: [u8], at: Size, size: Int) -> Row {
+  require 1 <= size <= row_size, at + size <= records.size
 
   var row = load_row(records, at)
   ends = u64(masks.bitmask_x32(k => row[k] == 0)) | (u64(1) << size)
@@ -79,23 +79,23 @@ pub fn Dictionary.rows_size(self) -> Size { row_size * @capacity }
 
 pub fn Dictionary.slots_size(self) -> Size { 2 << @slot_bits }
 
-// Numbers the text that starts at `start_of(k)`, for each k that `numbers` has 16 bits for, and
-// copies each new text to `rows`. Returns how many there are, or none if they seldom repeat.
+// Numbers the text `row_of(k)`, for each k that `numbers` has 16 bits for, and copies each new text
+// to `rows`. Returns how many there are, or none if they seldom repeat.
 pub inline fn Dictionary.number_texts(
   self,
-  records: [u8],
-  size: Int,
-  start_of: fn(Size) -> Size,
+  row_of: fn(Size) -> Row,
   edit numbers: [u8],
   edit rows: [u8],
   edit slots: [u8],
 ) -> Size? {
+  require rows.size >= @rows_size(), slots.size >= @slots_size()
+
   slots.fill(0)
   (shift, slot_mask, total) = (64 - @slot_bits, (1 << @slot_bits) - 1, numbers.size / 2)
 
   var count: Size = 0
   for k in 0..total {
-    row = text_row(records, start_of(k), size)
+    row = row_of(k)
     var slot = Int(hash(row) >> shift), found = Int(slots.load_le16(2 * slot)), probes = 0
     while found != 0 and not is_row(rows, found - 1, row) {
       probes += 1

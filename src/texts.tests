@@ -3,7 +3,12 @@ fn numbers_of(texts: [u8], size: Int, capacity: Size) -> List<u16>? {
   var numbers = List.filled(2 * (texts.size / size), u8(0xa5))
   var rows = List.filled(dictionary.rows_size(), u8(0xa5))
   var slots = List.filled(dictionary.slots_size(), u8(0xa5))
-  _ = try dictionary.number_texts(texts, size, k => k * size, edit numbers, edit rows, edit slots)
+  _ = try dictionary.number_texts(
+    k => text_row(texts, k * size, size),
+    edit numbers,
+    edit rows,
+    edit slots,
+  )
   numbers.load_le16s(number => number)
 }
 
