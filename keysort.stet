@@ -2,9 +2,10 @@
 
 import ./src/keys { Key, are_valid, check_keys }
 import ./src/merging
-import ./src/moves { follows_order, is_order }
+import ./src/moves
 import ./src/ordering
 import ./src/refusal { Refusal }
+import ./src/rules { follows_order, is_order, is_sorted, items_of }
 import ./src/splitting
 import ./src/tables { Table, first_place }
 
@@ -27,7 +28,11 @@ export fn sort(
     == (are_valid(keys, record_size) and sizes_agree(records, record_size, order, scratch))
   claim if fails { records == old records and order == old order }
   claim if succeeds { is_order(order) }
-  tested claim if succeeds { follows_order(records, old records, record_size, order) }
+  tested claim if succeeds {
+    follows_order(items_of(records, record_size), items_of(old records, record_size), order)
+  }
+
+  tested claim if succeeds { is_sorted(items_of(records, record_size), order, keys) }
   claim never allocates
 
   check_keys(keys, record_size)
@@ -79,7 +84,10 @@ export fn reorder(edit items: [u8], item_size: Int, order: [u64], edit scratch: 
     fails Refusal {
   claim succeeds == (sizes_agree(items, item_size, order, scratch) and is_order(order))
   claim if fails { items == old items }
-  tested claim if succeeds { follows_order(items, old items, item_size, order) }
+  tested claim if succeeds {
+    follows_order(items_of(items, item_size), items_of(old items, item_size), order)
+  }
+
   claim never allocates
 
   if item_size < 1 { fail :bad_record_size }

@@ -25,8 +25,12 @@ pub spec fn has_valid_size(key: Key) -> Bool {
   if key.kind is :float { key.size == 4 or key.size == 8 } else { key.size >= 1 }
 }
 
+pub spec fn is_valid(key: Key, record_size: Int) -> Bool {
+  has_valid_size(key) and is_inside(key, record_size)
+}
+
 pub spec fn are_valid(keys: [Key], record_size: Int) -> Bool {
-  record_size >= 1 and every key in keys { has_valid_size(key) and is_inside(key, record_size) }
+  record_size >= 1 and every key in keys { is_valid(key, record_size) }
 }
 
 // Refuses keys that can't be read from a record of this size.

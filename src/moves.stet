@@ -4,6 +4,7 @@
 import ./blocks
 import ./cycles { move_by_cycles }
 import ./items { copy_item, prefetch_item, with_size }
+import ./rules { is_order }
 import ./scratch { set_word }
 import ./shifts { looks_shifted, try_to_shift }
 
@@ -12,20 +13,6 @@ const lookahead = 32
 
 // Items that take no more than this stay in a core's own cache, in whatever order they're read.
 const cached_bytes = 1 << 21
-
-// The order names each position exactly once. Any other would lose an item.
-pub spec fn is_order(order: [u64]) -> Bool {
-  every i in 0..order.size {
-    order[i] < order.size and every j in 0..i { order[j] != order[i] }
-  }
-}
-
-// Each item has the bytes of the original that the order names for its position.
-pub spec fn follows_order(items: [u8], originals: [u8], item_size: Int, order: [u64]) -> Bool {
-  every i in 0..order.size {
-    items[i * item_size..][..item_size] == originals[Int(order[i]) * item_size..][..item_size]
-  }
-}
 
 spec fn has_bit(bits: [u8], index: Int) -> Bool { bits[index / 8] & (u8(1) << (index % 8)) != 0 }
 

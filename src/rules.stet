@@ -1,0 +1,101 @@
+// The spec's rules about order, for claims to use. Nothing here is built, and it shares no code
+// with the sort, so it only has to be obvious.
+
+import ./keys { Key, Kind, are_valid, is_valid }
+
+// The records or items in a buffer. Bytes that are left over at its end belong to none.
+pub spec fn items_of(bytes: [u8], size: Int) -> [[u8]] {
+  opaque
+
+  if size < 1 { return [] }
+  range_list(0, bytes.size / size).map(i => bytes.slice(i * size, i * size + size) else [])
+}
+
+// The order names each position exactly once. Any other would lose an item.
+pub spec fn is_order(order: [u64]) -> Bool {
+  every i in 0..order.size {
+    order[i] < order.size and every j in 0..i { order[j] != order[i] }
+  }
+}
+
+// Each item has the bytes of the original that the order names for its position.
+pub spec fn follows_order(items: [[u8]], originals: [[u8]], order: [u64]) -> Bool {
+  items.size == order.size and every i in 0..order.size {
+    order[i] < originals.size and items[i] == originals[Int(order[i])]
+  }
+}
+
+// Each record belongs before the next, where `order` has the positions that they came from.
+pub spec fn is_sorted(records: [[u8]], order: [u64], keys: [Key]) -> Bool {
+  records.size == order.size and every i in 1..order.size {
+    goes_before(records[i - 1], records[i], keys)
+      or (tie(records[i - 1], records[i], keys) and order[i - 1] < order[i])
+  }
+}
+
+// The first key on which two records don't tie decides between them.
+pub spec fn goes_before(a: [u8], b: [u8], keys: [Key]) -> Bool {
+  any k in 0..keys.size { key_goes_before(a, b, keys[k]) and tie(a, b, keys[..k]) }
+}
+
+pub spec fn tie(a: [u8], b: [u8], keys: [Key]) -> Bool {
+  every key in keys {
+    not key_goes_before(a, b, key) and not key_goes_before(b, a, key)
+  }
+}
+
+pub spec fn key_goes_before(a: [u8], b: [u8], key: Key) -> Bool {
+  opaque
+
+  if not is_valid(key, a.size) or not is_valid(key, b.size) { return false }
+  if has_nan(a, key) or has_nan(b, key) { return not has_nan(a, key) }
+
+  (x, y) = (field(a, key), field(b, key))
+  if key.direction is :ascending { is_less(x, y, key.kind) } else { is_less(y, x, key.kind) }
+}
+
+pub spec fn has_nan(record: [u8], key: Key) -> Bool {
+  if key.kind is not :float or not is_valid(key, record.size) { return false }
+
+  bytes = field(record, key)
+  if key.size == 4 { float(bytes).is_nan() } else { double(bytes).is_nan() }
+}
+
+pub spec fn field(record: [u8], key: Key) -> [u8] {
+  require is_valid(key, record.size)
+
+  record[key.offset..key.offset + key.size]
+}
+
+pub spec fn is_less(x: [u8], y: [u8], kind: Kind) -> Bool {
+  require x.size == y.size, if kind is :float { x.size == 4 or x.size == 8 } else { x.size >= 1 }
+
+  match kind {
+    :signed => signed(x) < signed(y)
+    :unsigned => little_endian(x) < little_endian(y)
+    :float => if x.size == 4 { float(x) < float(y) } else { double(x) < double(y) }
+    :text => text(x) < text(y)
+  }
+}
+
+pub spec fn signed(bytes: [u8]) -> Int {
+  require bytes.size >= 1
+
+  little_endian(bytes) - if bytes[bytes.size - 1] >= 128 { pow256(bytes.size) } else { 0 }
+}
+
+pub spec fn float(bytes: [u8]) -> F32 {
+  require bytes.size == 4
+
+  F32.from_bits(bytes.load_le32(0))
+}
+
+pub spec fn double(bytes: [u8]) -> F64 {
+  require bytes.size == 8
+
+  F64.from_bits(bytes.load_le64(0))
+}
+
+pub spec fn text(bytes: [u8]) -> [u8] {
+  bytes[..bytes.find_where(byte => byte == 0) else bytes.size]
+}
