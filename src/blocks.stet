@@ -6,7 +6,7 @@
 // 3. Merge the blocks. The item for each position is now the next one of its source's block.
 
 import ./cycles { move_by_cycles }
-import ./items { copy_item, prefetch_item, with_size }
+import ./items { copy_bytes, copy_item, prefetch_item, with_size }
 import ./scratch { divide, set_int }
 
 const block_bytes = 1 << 20
@@ -146,7 +146,7 @@ simd fn Plan.arrange(self, block: [u8], list: [u8], edit arranged: [u8]) {
       for at in 0..arranged.size / size {
         list.prefetch(name_size * at + 1024)
         name: Int = if name_size == 2 { list.load_le16(2 * at) } else { list.load_le32(4 * at) }
-        copy_item(block, name * size, edit arranged, at * size, size)
+        copy_item(block, name, edit arranged, at, size)
       }
     })
   })
@@ -160,7 +160,7 @@ simd fn Plan.merge(self, blocks: [u8], sources: [u64], edit cursors: Cursors, ed
       sources.prefetch(position + 256)
       edit cursor = cursors[source >> bits]
       at = cursor
-      copy_item(blocks, at, edit merged, position * size, size)
+      copy_bytes(blocks, at, edit merged, position * size, size)
       for ahead in 0..size by 64 { blocks.prefetch(at + size + 64 + ahead) }
       cursor = at + size
     }

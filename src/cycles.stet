@@ -1,17 +1,72 @@
 // Moves items by following the cycles of their order. Each item is visited once, at random, so this
 // suits items that are large, and arrays that fit in the cache.
 
-import ./items { copy_item, copy_within, swap_items, with_size }
-import ./scratch { int_at, set_int }
+import ./item_laws { is_set, item_count }
+import ./items { copy_item, copy_item_within, swap_items, with_size }
+import ./rules { follows_order, is_order, items_of }
+import ./scratch { int_at, set_int, words_of }
+
+// A place is settled once it's its own source, and then it has its item. The others haven't been
+// touched, apart from `hole`, which is waiting for its item.
+spec fn is_under_way(
+  items: [[u8]],
+  sources: [u64],
+  originals: [[u8]],
+  order: [u64],
+  hole: Int,
+) -> Bool {
+  items.size == order.size
+    and sources.size == order.size
+    and originals.size == order.size
+    and every i in 0..order.size {
+      order[i] < order.size
+        and if sources[i] == i {
+          items[i] == originals[Int(order[i])]
+        } else {
+          sources[i] == order[i] and (i == hole or items[i] == originals[i])
+        }
+    }
+}
+
+// No place that's unsettled is waiting for an item that has left, apart from the one from `first`.
+spec fn are_waiting(sources: [u64], first: Int, hole: Int) -> Bool {
+  every i in 0..sources.size {
+    source = Int(sources[i])
+    source == i
+      or source == first
+      or (source < sources.size and sources[source] != source and source != hole)
+  }
+}
 
 // `sources` has a word for each item, which is the position that it comes from. It's used up.
 pub simd fn move_by_cycles(edit items: [u8], size: Size, edit sources: [u8]) {
+  spec originals = items_of(old items, size)
+  spec order = words_of(old sources)
+
+  proved require size >= 1, is_order(order), originals.size == order.size
+  claim follows_order(items_of(items, size), originals, order)
+
   for first in 0..sources.size / 8 {
-    // The first item is passed along the cycle, until it reaches the place that's waiting for it.
+    invariant is_under_way(items_of(items, size), words_of(sources), originals, order, -1)
+    invariant are_waiting(words_of(sources), -1, -1)
+    invariant every i in 0..first { words_of(sources)[i] == i }
+
     var place = first, source = int_at(sources, first)
+    if source == first { continue }
+
+    // The first item is passed along the cycle, until it reaches the place that's waiting for it.
     while source != first {
+      invariant first <= place < order.size
+        and source == words_of(sources)[place]
+        and source != place
+      invariant is_under_way(items_of(items, size), words_of(sources), originals, order, place)
+      invariant are_waiting(words_of(sources), first, place)
+      invariant every i in 0..first { words_of(sources)[i] == i }
+      invariant place == first or words_of(sources)[first] == first
+      invariant items_of(items, size)[place] == originals[first]
+
       next = int_at(sources, source)
-      swap_items(edit items, place * size, source * size, next * size, size)
+      swap_items(edit items, place, source, next, size)
       set_int(edit sources, place, place)
       (place, source) = (source, next)
     }
@@ -20,26 +75,70 @@ pub simd fn move_by_cycles(edit items: [u8], size: Size, edit sources: [u8]) {
   }
 }
 
+// An order that's kept in 32 bits for each item.
+pub spec fn short_words_of(bytes: [u8]) -> [u64] {
+  opaque
+
+  claim result.size == bytes.size / 4
+
+  range_list(0, bytes.size / 4).map(i => u64(bytes.load_le32(4 * i)))
+}
+
+inline fn short_word_at(bytes: [u8], index: Int) -> Int {
+  claim 0 <= index < bytes.size / 4 and result == short_words_of(bytes)[index]
+
+  bytes.load_le32(4 * index)
+}
+
+pub inline fn set_short_word(edit bytes: [u8], index: Int, word: u32) {
+  claim is_set(short_words_of(bytes), short_words_of(old bytes), index, u64(word))
+
+  bytes.store_le32(4 * index, word)
+}
+
 // The same for small items that are in the cache. Each step waits for the last one's source, so
 // those have 32 bits, to stay in the fastest cache.
 pub simd fn move_cached(edit items: [u8], item_size: Size, edit sources: [u8]) {
+  spec originals = items_of(old items, item_size)
+  spec order = short_words_of(old sources)
+
   require item_size <= 256
+  proved require item_size >= 1, is_order(order), originals.size == order.size
+  claim follows_order(items_of(items, item_size), originals, order)
 
   var held = [u8(0); 256]
   with_size(item_size, size => {
     for first in 0..sources.size / 4 {
-      var place = first, source = Int(sources.load_le32(4 * first))
+      invariant is_under_way(items_of(items, size), short_words_of(sources), originals, order, -1)
+      invariant are_waiting(short_words_of(sources), -1, -1)
+      invariant every i in 0..first { short_words_of(sources)[i] == i }
+
+      var place = first, source = short_word_at(sources, first)
       if source == first { continue }
 
-      copy_item(items, first * size, edit held, 0, size)
+      copy_item(items, first, edit held, 0, size)
       while source != first {
-        copy_within(edit items, source * size, place * size, size)
-        place = source
-        source = sources.load_le32(4 * place)
-        sources.store_le32(4 * place, u32(place))
+        invariant first <= place < order.size
+          and source == short_words_of(sources)[place]
+          and source != place
+        invariant is_under_way(
+          items_of(items, size),
+          short_words_of(sources),
+          originals,
+          order,
+          place,
+        )
+        invariant are_waiting(short_words_of(sources), first, place)
+        invariant every i in 0..first { short_words_of(sources)[i] == i }
+        invariant place == first or short_words_of(sources)[first] == first
+
+        copy_item_within(edit items, source, place, size)
+        set_short_word(edit sources, place, u32(place))
+        (place, source) = (source, short_word_at(sources, source))
       }
 
-      copy_item(held, 0, edit items, place * size, size)
+      copy_item(held, 0, edit items, place, size)
+      set_short_word(edit sources, place, u32(place))
     }
   })
 }

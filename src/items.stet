@@ -1,4 +1,7 @@
-// Copies and swaps the fixed-size items in a buffer. Each place is given in bytes.
+// Copies and swaps the fixed-size items in a buffer.
+
+import ./item_laws { is_set, is_written, item_bytes, item_copied, item_count }
+import ./rules { items_of }
 
 const line_size = 64
 
@@ -41,13 +44,36 @@ inline fn cover(size: Size, step: fn(Int, Size)) {
 }
 
 pub inline fn copy_item(from: [u8], source: Int, edit to: [u8], target: Int, size: Size) {
+  proved require size >= 1
+  claim 0 <= source < items_of(from, size).size
+  claim is_set(items_of(to, size), items_of(old to, size), target, items_of(from, size)[source])
+
+  copy_bytes(from, source * size, edit to, target * size, size)
+  proof item_copied(to, old to, target, from, source, size)
+}
+
+pub inline fn copy_item_within(edit items: [u8], source: Int, target: Int, size: Size) {
+  spec before = items_of(old items, size)
+
+  proved require size >= 1
+  claim 0 <= source < before.size and is_set(items_of(items, size), before, target, before[source])
+
+  copy_bytes_within(edit items, source * size, target * size, size)
+  proof item_copied(items, old items, target, old items, source, size)
+}
+
+pub inline fn copy_bytes(from: [u8], source: Int, edit to: [u8], target: Int, size: Size) {
+  claim is_written(to, old to, target, from[source..source + size])
+
   item = from[source..][..size]
   edit place = to[target..][..size]
   cover(size, (at, n) => place[at..][..n].copy_from(item[at..][..n]))
 }
 
-// Copies an item within one buffer. The two places have to be the same, or not overlap.
-pub inline fn copy_within(edit items: [u8], source: Int, target: Int, size: Size) {
+pub inline fn copy_bytes_within(edit items: [u8], source: Int, target: Int, size: Size) {
+  proved require size >= 1, source == target or source + size <= target or target + size <= source
+  claim is_written(items, old items, target, (old items)[source..source + size])
+
   cover(size, (at, n) => items.copy_items(source + at, target + at, n))
 }
 
@@ -58,6 +84,42 @@ pub inline fn prefetch_item(items: [u8], at: Int, size: Size) {
 
 // Swaps the items at `a` and `b`, and meanwhile fetches the one at `coming`.
 pub inline fn swap_items(edit items: [u8], a: Int, b: Int, coming: Int, size: Size) {
+  spec before = items_of(old items, size)
+
+  proved require size >= 1, 0 <= a < before.size, 0 <= b < before.size, a != b
+  claim items_of(items, size) == before.with_item_at(a, before[b]).with_item_at(b, before[a])
+
+  proof {
+    item_bytes(items, size, a)
+    item_bytes(items, size, b)
+  }
+
+  swap_bytes(edit items, a * size, b * size, coming * size, size)
+  proof {
+    item_count(items, size, 0)
+    item_count(old items, size, 0)
+  }
+
+  prove every i in 0..before.size {
+    items_of(items, size)[i] == before[if i == a { b } else if i == b { a } else { i }]
+  } by {
+    item_bytes(items, size, i)
+    item_bytes(old items, size, i)
+    prove i == a or i * size + size <= a * size or a * size + size <= i * size
+    prove i == b or i * size + size <= b * size or b * size + size <= i * size
+  }
+}
+
+inline fn swap_bytes(edit items: [u8], a: Int, b: Int, coming: Int, size: Size) {
+  proved require a + size <= b or b + size <= a
+  proved require 0 <= a, 0 <= b, a + size <= items.size, b + size <= items.size
+  claim every i in 0..items.size {
+    items[i]
+      == (old items)[
+        if a <= i < a + size { i - a + b } else if b <= i < b + size { i - b + a } else { i }
+      ]
+  }
+
   var done = 0
   while size - done >= 32 {
     items.prefetch(coming + done)

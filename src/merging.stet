@@ -1,6 +1,6 @@
 // Sorts records that are in order up to some point, by merging the rest in among those.
 
-import ./items { copy_item, copy_within, with_size }
+import ./items { copy_item_within, with_size }
 import ./keys { Key }
 import ./ranks { Piece }
 import ./scratch { set_word, word_at }
@@ -206,7 +206,7 @@ simd fn shift(
       }
 
       order.prefetch(source + distance - order_lookahead)
-      copy_within(edit records, from, to, size)
+      copy_item_within(edit records, source, source + distance, size)
       order[source + distance] = u64(source)
     }
   })

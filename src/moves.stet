@@ -65,7 +65,7 @@ simd fn move_by_copy(edit items: [u8], item_size: Size, order: [u64], edit moved
         prefetch_item(items, Int(coming) * size, size)
       }
 
-      copy_item(items, Int(source) * size, edit moved, position * size, size)
+      copy_item(items, Int(source), edit moved, position, size)
     }
   })
 

@@ -5,7 +5,7 @@
 // last to the first, and whatever pages are where one belongs move to where its own were. Each
 // record's original position goes along with it, in the same page of the order.
 
-import ./items { copy_item, copy_within, prefetch_item, with_size }
+import ./items { copy_bytes_within, copy_item, copy_item_within, prefetch_item, with_size }
 import ./parts { Parts, max_parts }
 import ./scratch { int_at, set_int, set_word, word_at }
 import ./tables { Place, Table, batch_size, new_batch }
@@ -150,10 +150,10 @@ simd fn Pages.copy_to_slots(
 
       position = if is_fresh { u64(at) } else { order[at] }
       if slot >= 0 {
-        copy_within(edit records, at * size, slot * size, size)
+        copy_item_within(edit records, at, slot, size)
         order[slot] = position
       } else {
-        copy_item(records, at * size, edit scratch, (first_slots + slot) * size, size)
+        copy_item(records, at, edit scratch, first_slots + slot, size)
         set_word(edit scratch[positions_start..], first_slots + slot, position)
       }
     }
@@ -287,7 +287,7 @@ inline fn Pages.copy_page(
   size = count * @record_size
   for done in 0..size - 63 by 64 {
     records.prefetch(fetched + done)
-    copy_within(edit records, from + done, to + done, 64)
+    copy_bytes_within(edit records, from + done, to + done, 64)
   }
 
   records.prefetch(fetched + size - 1)

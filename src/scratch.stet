@@ -1,8 +1,24 @@
 // The caller's scratch memory is plain bytes, at any alignment. This uses it as an array of words.
 
-pub inline fn word_at(scratch: [u8], index: Int) -> u64 { scratch.load_le64(8 * index) }
+import ./item_laws { is_set }
+
+pub spec fn words_of(scratch: [u8]) -> [u64] {
+  opaque
+
+  claim result.size == scratch.size / 8
+
+  range_list(0, scratch.size / 8).map(i => scratch.load_le64(8 * i))
+}
+
+pub inline fn word_at(scratch: [u8], index: Int) -> u64 {
+  claim 0 <= index < words_of(scratch).size and result == words_of(scratch)[index]
+
+  scratch.load_le64(8 * index)
+}
 
 pub inline fn set_word(edit scratch: [u8], index: Int, word: u64) {
+  claim is_set(words_of(scratch), words_of(old scratch), index, word)
+
   scratch.store_le64(8 * index, word)
 }
 
