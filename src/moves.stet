@@ -3,9 +3,10 @@
 
 import ./blocks
 import ./cycles { move_by_cycles }
+import ./item_laws { item_count }
 import ./items { copy_item, prefetch_item, with_size }
-import ./rules { is_order }
-import ./scratch { set_word }
+import ./rules { follows_order, is_order, items_of }
+import ./scratch { set_word, words_of }
 import ./shifts { looks_shifted, try_to_shift }
 
 // How many items ahead a loop fetches, when it reads at random.
@@ -42,6 +43,8 @@ pub fn check_order(order: [u64], edit scratch: [u8]) -> Bool {
 
 pub fn move_items(edit items: [u8], item_size: Size, order: [u64], edit scratch: [u8]) {
   require items.size == order.size * item_size, scratch.size >= 8 * order.size
+  proved require item_size >= 1, is_order(order)
+  claim follows_order(items_of(items, item_size), items_of(old items, item_size), order)
 
   if scratch.size >= items.size and items.size <= cached_bytes {
     return move_by_copy(edit items, item_size, order, edit scratch[..items.size])
@@ -53,13 +56,36 @@ pub fn move_items(edit items: [u8], item_size: Size, order: [u64], edit scratch:
     return plan.move_items(edit items, order, edit scratch)
   }
 
-  for position, source in order { set_word(edit scratch, position, source) }
-  move_by_cycles(edit items, item_size, edit scratch[..8 * order.size])
+  edit sources = scratch[..8 * order.size]
+  for position, source in order {
+    invariant words_of(sources)[..position] == order[..position]
+
+    set_word(edit sources, position, source)
+  }
+
+  proof item_count(items, item_size, order.size)
+  move_by_cycles(edit items, item_size, edit sources)
 }
 
 simd fn move_by_copy(edit items: [u8], item_size: Size, order: [u64], edit moved: [u8]) {
+  spec originals = items_of(old items, item_size)
+
+  proved require item_size >= 1,
+    is_order(order),
+    items.size == order.size * item_size,
+    moved.size == items.size
+  claim follows_order(items_of(items, item_size), originals, order)
+
+  proof {
+    item_count(items, item_size, order.size)
+    item_count(moved, item_size, order.size)
+  }
+
   with_size(item_size, size => {
     for position, source in order {
+      invariant follows_order(items_of(moved, size)[..position], originals, order[..position])
+      invariant items_of(moved, size).size == order.size
+
       order.prefetch(position + 256)
       if order.get(position + lookahead) is some(coming) {
         prefetch_item(items, Int(coming) * size, size)

@@ -2,6 +2,8 @@
 // sorted in among old ones. It takes one pass over the array.
 
 import masks
+import ./item_laws { item_count, items_of_slice, items_written }
+import ./rules { follows_order, is_order, items_of }
 
 const sample_count = 64
 
@@ -29,20 +31,49 @@ pub simd fn try_to_shift(
   order: [u64],
   edit saved: [u8],
 ) -> Bool {
-  var saved_size: Size = 0
-  each_run(order, (position, source, count) => {
-    if source <= position { return }
+  spec originals = items_of(old items, item_size)
+
+  proved require item_size >= 1, is_order(order), items.size == order.size * item_size
+  claim if result {
+    follows_order(items_of(items, item_size), originals, order)
+  } else {
+    items == old items
+  }
+
+  proof item_count(items, item_size, order.size)
+  spec all = leaving(items, item_size, order, order.size)
+
+  var saved_size: Size = 0, runs = Runs.new(order)
+  while runs.next(order) is some((position, source, count)) {
+    invariant runs.is_in(order)
+    invariant saved_size <= all.size
+      and leaving(items, item_size, order, runs.end) == all[saved_size..]
+    invariant if saved_size <= saved.size { saved[..saved_size] == all[..saved_size] }
+
+    proof run_leaves(items, item_size, order, position, count)
+    if source <= position { continue }
 
     run = items[source * item_size..][..count * item_size]
     if run.size <= saved.size - saved_size { saved[saved_size..][..run.size].copy_from(run) }
     saved_size += run.size
-  })
+  }
 
   if saved_size > saved.size { return false }
 
   // The rest come from nearer the front, so going backward, none has been written over yet.
   var restored: Size = 0
-  each_run(order, (position, source, count) => {
+  runs = Runs.new(order)
+  while runs.next(order) is some((position, source, count)) {
+    invariant runs.is_in(order) and items_of(items, item_size).size == order.size
+    invariant restored <= all.size
+      and leaving(old items, item_size, order, runs.end) == all[restored..]
+    invariant items[..runs.end * item_size] == (old items)[..runs.end * item_size]
+    invariant every i in runs.end..order.size {
+      items_of(items, item_size)[i] == originals[Int(order[i])]
+    }
+
+    spec before = items
+    proof run_leaves(old items, item_size, order, position, count)
     (from, to, size) = (source * item_size, position * item_size, count * item_size)
     if source > position {
       items[to..][..size].copy_from(saved[restored..][..size])
@@ -55,37 +86,161 @@ pub simd fn try_to_shift(
 
       items.copy_items(from, to, size)
     }
-  })
+
+    proof items_of_slice(old items, item_size, source, source + count)
+    proof items_written(items, before, item_size, position, count, (old items)[from..from + size])
+  }
 
   true
 }
 
-// Calls `visit` with the first position, the first source and the length of each run of sources
-// that follow one another. It starts with the last run.
-inline fn each_run(order: [u64], visit: fn(Size, Size, Size)) {
-  var end = order.size
-  for first in reverse 0..order.size by 32 {
-    for ahead in 0..32 by 8 { order.prefetch(first + ahead - order_lookahead) }
+spec fn starts_run(order: [u64], at: Int) -> Bool {
+  at <= 0 or at >= order.size or order[at] != order[at - 1] + 1
+}
 
-    var starts = run_starts(order, first)
-    while starts != 0 {
-      k = starts.bit_width() - 1
-      visit(first + k, Size(order[first + k]), end - (first + k))
-      (starts, end) = (starts ^ (u32(1) << k), first + k)
+spec fn is_run(order: [u64], position: Int, count: Int) -> Bool {
+  0 <= position
+    and 1 <= count
+    and position + count <= order.size
+    and starts_run(order, position)
+    and every i in position + 1..position + count { not starts_run(order, i) }
+}
+
+spec fn run_start(order: [u64], at: Int) -> Int {
+  decreases at
+  claim if at >= 0 { 0 <= result <= at and starts_run(order, result) }
+  claim every i in result + 1..at + 1 { not starts_run(order, i) }
+
+  if starts_run(order, at) { at } else { run_start(order, at - 1) }
+}
+
+// The bytes of the runs before `end` that go toward the front, starting with the last run.
+spec fn leaving(items: [u8], item_size: Int, order: [u64], end: Int) -> [u8] {
+  opaque
+
+  decreases end
+  claim if end == 0 { result.size == 0 }
+
+  if end <= 0 or end > order.size { return [] }
+
+  position = run_start(order, end - 1)
+  source = Int(order[position])
+  run = items.slice(source * item_size, (source + end - position) * item_size) else []
+  (if source > position { run } else { [] }) + leaving(items, item_size, order, position)
+}
+
+proof fn run_leaves(items: [u8], item_size: Int, order: [u64], position: Int, count: Int) {
+  require item_size >= 1, is_order(order), items.size == order.size * item_size
+  require is_run(order, position, count)
+
+  spec source = Int(order[position])
+  claim every i in position..position + count { order[i] == source + i - position }
+  claim source + count <= order.size
+  claim 0 <= source * item_size <= (source + count) * item_size <= items.size
+  claim leaving(items, item_size, order, position + count)
+    == (if source > position {
+      items[source * item_size..(source + count) * item_size]
+    } else {
+      []
+    }) + leaving(items, item_size, order, position)
+
+  prove every i in position..position + count { order[i] == source + i - position }
+  prove order[position + count - 1] < order.size
+  prove run_start(order, position + count - 1) == position
+  unfold leaving(items, item_size, order, position + count)
+}
+
+// Goes through the runs of sources that follow one another, starting with the last. Those from
+// `end` on are done, and `starts` has a bit for each other one that starts from `first` on.
+type Runs { end: Size, first: Size, starts: u32 }
+
+spec fn Runs.is_in(self, order: [u64]) -> Bool {
+  @end <= order.size
+    and @first % 32 == 0
+    and min(@first, order.size) <= @end
+    and (every i in @first + 32..@end { not starts_run(order, i) })
+    and every k in 0..32 {
+      has_bit(@starts, k) == (@first + k < @end and starts_run(order, @first + k))
     }
+}
+
+inline fn Runs.new(order: [u64]) -> Runs {
+  claim result.end == order.size and result.is_in(order)
+
+  Runs { end: order.size, first: order.size.round_up(32), starts: 0 }
+}
+
+// Returns the next run's first position, its first source and its length.
+inline fn Runs.next(edit self, order: [u64]) -> (Size, Size, Size)? {
+  proved require is_order(order), @is_in(order)
+  claim @is_in(order)
+  claim if result is some((position, source, count)) {
+    is_run(order, position, count)
+      and source == order[position]
+      and @end == position
+      and old @end == position + count
+  } else {
+    @end == 0 and old @end == 0
   }
+
+  if @end == 0 { return none }
+
+  while @starts == 0 {
+    invariant @is_in(order) and @end == old @end
+
+    prove every i in @first..@end { not starts_run(order, i) } by {
+      prove i >= @first + 32 or not has_bit(@starts, i - @first)
+    }
+
+    @first -= 32
+    for ahead in 0..32 by 8 { order.prefetch(@first + ahead - order_lookahead) }
+    @starts = run_starts(order, @first)
+  }
+
+  k = @starts.bit_width() - 1
+  proof top_bit(@starts)
+  prove every i in @first + k + 1..@end { not starts_run(order, i) } by {
+    prove i >= @first + 32 or not has_bit(@starts, i - @first)
+  }
+
+  (position, end) = (@first + k, @end)
+  (@starts, @end) = (@starts ^ (u32(1) << k), position)
+  (position, Size(order[position]), end - position)
 }
 
 // Returns a bit for each of the 32 positions from `first` on, which is set if a run starts there.
 inline fn run_starts(order: [u64], first: Size) -> u32 {
+  proved require is_order(order)
+  claim every k in 0..32 {
+    has_bit(result, k) == (first + k < order.size and starts_run(order, first + k))
+  }
+
   if first >= 1 and first + 32 <= order.size {
     return masks.bitmask_x32(k => order[first + k] -% order[first + k - 1] != 1)
   }
 
   var starts: u32 = 0
   for at in first..min(first + 32, order.size) {
+    invariant every k in 0..32 {
+      has_bit(starts, k) == (first + k < at and starts_run(order, first + k))
+    }
+
     starts |= u32(at == 0 or order[at] != order[at - 1] + 1) << (at - first)
   }
 
   starts
+}
+
+proof fn top_bit(bits: u32) {
+  require bits != 0
+
+  spec top = bits.bit_width() - 1
+  claim 0 <= top < 32 and has_bit(bits, top)
+  claim every k in 0..32 {
+    if k > top { not has_bit(bits, k) }
+  }
+
+  claim every k in 0..32 {
+    has_bit(bits ^ (u32(1) << top), k) == (k < top and has_bit(bits, k))
+  }
 }
