@@ -1,13 +1,14 @@
 // Sorts a C program's fixed-size records in place, by several typed keys.
 
+import ./src/item_laws { item_count }
 import ./src/keys { Key, are_valid, check_keys }
 import ./src/merging
 import ./src/moves
 import ./src/ordering
 import ./src/refusal { Refusal }
 import ./src/rules { follows_order, is_order, is_sorted, items_of }
-import ./src/splitting
 import ./src/tables { Table, first_place }
+import ./src/splitting
 
 // A call needs this many bytes of scratch memory for each record or item, at any alignment.
 export const scratch_per_record = 8
@@ -84,7 +85,7 @@ export fn reorder(edit items: [u8], item_size: Int, order: [u64], edit scratch: 
     fails Refusal {
   claim succeeds == (sizes_agree(items, item_size, order, scratch) and is_order(order))
   claim if fails { items == old items }
-  tested claim if succeeds {
+  claim if succeeds {
     follows_order(items_of(items, item_size), items_of(old items, item_size), order)
   }
 
@@ -93,6 +94,7 @@ export fn reorder(edit items: [u8], item_size: Int, order: [u64], edit scratch: 
   if item_size < 1 { fail :bad_record_size }
   check_sizes(items.size, item_size, order.size, scratch.size)
   if not moves.check_order(order, edit scratch) { fail :bad_order }
+  proof item_count(items, item_size, order.size)
   if order.is_empty() { return }
 
   moves.move_items(edit items, item_size, order, edit scratch)

@@ -5,9 +5,17 @@
 // 2. Arrange each block's items in that order.
 // 3. Merge the blocks. The item for each position is now the next one of its source's block.
 
+part proofs/blocks
+
 import ./cycles { move_by_cycles }
-import ./items { copy_bytes, copy_item, prefetch_item, with_size }
-import ./scratch { divide, set_int }
+import ./item_laws { is_set, item_bytes, item_copied, item_count, items_of_slice, items_written }
+import ./items { copy_bytes, copy_item, with_size }
+import ./rules { follows_order, is_order, items_of }
+import ./scratch { divide, set_int, words_of }
+import ./tallies {
+  destination, destination_is, labels_follow, origin, origin_has_label, origin_of_destination,
+  start_of, tally, tally_below, tally_grows,
+}
 
 const block_bytes = 1 << 20
 const page_bytes = 1 << 13
@@ -34,6 +42,7 @@ type Cursors = [Size; max_blocks]
 // Returns none if the items are too large, or there's too little scratch memory for their blocks.
 pub fn plan(count: Size, item_size: Size, scratch_size: Size) -> Plan? {
   require item_size >= 1
+  claim if result is some(found) { found.count == count and found.item_size == item_size }
 
   cached_bits = u64(min(block_bytes, scratch_size / 8) / max(item_size, 4)).bit_width() - 1
   block_bits = max(min(cached_bits, short_name_bits), u64(count / max_blocks).bit_width())
@@ -59,6 +68,8 @@ fn Plan.list_size(self) -> Int {
 
 fn Plan.page_size(self) -> Int { @item_size << @page_bits }
 
+fn Plan.pages_per_block(self) -> Int { 1 << (@block_bits - @page_bits) }
+
 // Each block can have a page that's only partly read. So the merge has to hold back a page for each
 // block to be sure of a free one, and it holds back twice that so that the search is short.
 fn Plan.held_pages(self) -> Int { min(2 * @block_count(), @count >> @page_bits) }
@@ -71,13 +82,25 @@ fn Plan.scratch_needed(self) -> Int {
 
 pub fn Plan.move_items(self, edit items: [u8], order: [u64], edit scratch: [u8]) {
   require order.size == @count, items.size == @count * @item_size, scratch.size >= @scratch_needed()
+  proved require is_order(order)
+  claim follows_order(items_of(items, @item_size), items_of(old items, @item_size), order)
 
   slot_size = max(@list_size(), @block_size() + slot_gap)
   if (@block_count() + 1) * slot_size <= scratch.size {
     @move_through_slots(edit items, order, slot_size, edit scratch)
   } else {
     @arrange_in_place(edit items, order, edit scratch)
-    @merge_in_place(edit items, order, edit scratch)
+    divide(
+      edit scratch,
+      8 * (@count >> @page_bits),
+      @page_size(),
+      (edit homes, edit buffer, edit held) => {
+        @merge_in_place(edit items, order, edit homes, edit buffer, edit held)
+      },
+    )
+    prove every i in 0..@count { destination(@blocks_of(order), i) >= 0 } by {
+      destination_is(@blocks_of(order), i)
+    }
   }
 }
 
@@ -89,27 +112,108 @@ fn Plan.move_through_slots(
   slot_size: Size,
   edit slots: [u8],
 ) {
-  @list_sources(order, slot_size, edit slots[slot_size..])
+  spec originals = items_of(old items, @item_size)
+
+  proved require @fits(items, order), slot_size >= @list_size(), slot_size >= @block_size()
+  proved require (@block_count() + 1) * slot_size <= slots.size
+  claim follows_order(items_of(items, @item_size), originals, order)
+
+  proof item_count(items, @item_size, @count)
+  proof item_count(slots, slot_size, @block_count() + 1)
+  @list_sources(order, slot_size, edit slots[slot_size..][..@block_count() * slot_size])
+  proof items_of_slice(slots, slot_size, 1, @block_count() + 1)
   for block in 0..@block_count() {
+    invariant items_of(slots, slot_size).size >= @block_count() + 1
+    invariant every later in block..@block_count() {
+      @is_list(items_of(slots, slot_size)[later + 1], order, later, @count)
+    }
+
+    invariant every done in 0..block {
+      @is_arranged(items_of(items_of(slots, slot_size)[done], @item_size), originals, order, done)
+    }
+
+    spec before = slots
+    proof {
+      item_bytes(slots, slot_size, block + 1)
+      item_bytes(slots, slot_size, block)
+    }
+
+    proof @block_items(items, order, block)
     own = items.chunk_up_to(block, @block_size())
     slots[block * slot_size..].edit_split(slot_size, (edit arranged, edit list) => {
-      @arrange(own, list, edit arranged[..own.size])
+      @arrange(own, list[..slot_size], edit arranged[..own.size])
     })
+
+    spec slot = slots[block * slot_size..block * slot_size + slot_size]
+    proof items_written(slots, before, slot_size, block, 1, slot)
+    proof items_of_slice(slots, slot_size, block, block + 1)
+    proof item_bytes(slots, slot_size, block)
+    proof items_of_slice(slot, @item_size, 0, @size_of(block))
+    proof @list_arranges(
+      items_of(before, slot_size)[block + 1],
+      items_of(slot, @item_size),
+      originals,
+      order,
+      block,
+    )
   }
 
   var cursors = @starts(slot_size)
-  @merge(slots, order, edit cursors, edit items)
+  @merge(slots, order, 0, @count, proof_only(slot_size), edit cursors, edit items)
+  prove every i in 0..@count { items_of(items, @item_size)[i] == originals[Int(order[i])] } by {
+    @found_in_slot(slots, slot_size, originals, order, i)
+  }
 }
 
+// Afterward, the item that each position needs is at that position's destination.
 fn Plan.arrange_in_place(self, edit items: [u8], order: [u64], edit scratch: [u8]) {
-  scratch.edit_split(@block_size(), (edit original, edit lists) => {
+  spec originals = items_of(old items, @item_size)
+
+  proved require @fits(items, order), scratch.size >= @scratch_needed()
+  claim items_of(items, @item_size).size == @count and originals.size == @count
+  claim every i in 0..@count {
+    @needed(items_of(items, @item_size), order, i) == originals[Int(order[i])]
+  }
+
+  proof item_count(items, @item_size, @count)
+  scratch.edit_split(@block_size(), (edit original, edit rest) => {
+    edit lists = rest[..@block_count() * @list_size()]
     @list_sources(order, @list_size(), edit lists)
     for block in 0..@block_count() {
+      invariant items_of(items, @item_size).size == @count
+      invariant every at in @block_start(block)..@count {
+        items_of(items, @item_size)[at] == originals[at]
+      }
+
+      invariant every at in 0..@block_start(block) {
+        items_of(items, @item_size)[at] == @arranged_at(originals, order, at)
+      }
+
+      spec before = items
+      proof @block_items(items, order, block)
+      proof item_bytes(lists, @list_size(), block)
       edit own = items.chunk_up_to(block, @block_size())
       original[..own.size].copy_from(own)
-      @arrange(original, lists.chunk(block, @list_size()), edit own)
+      @arrange(original[..own.size], lists.chunk(block, @list_size()), edit own)
+
+      spec arranged = own
+      proof @list_arranges(
+        items_of(lists, @list_size())[block],
+        items_of(arranged, @item_size),
+        originals,
+        order,
+        block,
+      )
+      proof items_written(items, before, @item_size, @block_start(block), @size_of(block), arranged)
     }
   })
+
+  proof @blocks_cover()
+  prove every i in 0..@count {
+    @needed(items_of(items, @item_size), order, i) == originals[Int(order[i])]
+  } by {
+    origin_of_destination(@blocks_of(order), i)
+  }
 }
 
 // Calls `body` with the size of a name in a list, as a literal.
@@ -118,96 +222,293 @@ inline fn Plan.with_name_size(self, body: fn(Size)) {
 }
 
 fn Plan.starts(self, stride: Size) -> Cursors {
+  claim @block_count() <= max_blocks
+  claim every block in 0..@block_count() { result[block] == block * stride }
+
   var cursors: Cursors = [0; max_blocks]
   for block in 0..@block_count() { cursors[block] = block * stride }
   cursors
 }
 
 simd fn Plan.list_sources(self, order: [u64], stride: Size, edit lists: [u8]) {
+  spec labels = @blocks_of(order)
+
+  proved require order.size == @count,
+    is_order(order),
+    stride >= @list_size(),
+    lists.size == @block_count() * stride
+  claim items_of(lists, stride).size == @block_count()
+  claim every block in 0..@block_count() {
+    @is_list(items_of(lists, stride)[block], order, block, @count)
+  }
+
+  proof item_count(lists, stride, @block_count())
   var cursors = @starts(stride)
   bits = @block_bits
   mask = (u64(1) << bits) - 1
   @with_name_size(name_size => {
     for position, source in order {
+      invariant items_of(lists, stride).size == @block_count()
+      invariant every block in 0..@block_count() {
+        cursors[block] == block * stride + name_size * tally(labels, block, position)
+      }
+
+      invariant every block in 0..@block_count() {
+        @is_list(items_of(lists, stride)[block], order, block, position)
+      }
+
+      spec before = lists
+      proof @source_in_block(order, position)
       order.prefetch(position + 256)
       edit cursor = cursors[source >> bits]
       (at, name) = (cursor, source & mask)
       if name_size == 2 { lists.store_le16(at, u16(name)) } else { lists.store_le32(at, u32(name)) }
       lists.prefetch(at + 64)
       cursor = at + name_size
+      proof @name_listed(lists, before, stride, order, position)
     }
   })
 }
 
 // Fills `arranged` with the items that the list names.
 simd fn Plan.arrange(self, block: [u8], list: [u8], edit arranged: [u8]) {
+  claim @follows_list(
+    items_of(arranged, @item_size),
+    items_of(block, @item_size),
+    list,
+    arranged.size / @item_size,
+  )
+
+  proof item_count(arranged, @item_size, 0)
   @with_name_size(name_size => {
     with_size(@item_size, size => {
       for at in 0..arranged.size / size {
+        invariant @follows_list(items_of(arranged, size), items_of(block, size), list, at)
+
         list.prefetch(name_size * at + 1024)
         name: Int = if name_size == 2 { list.load_le16(2 * at) } else { list.load_le32(4 * at) }
+        prove name == @name_at(list, at)
         copy_item(block, name, edit arranged, at, size)
       }
     })
   })
 }
 
-// Takes an item for each source from its block.
-simd fn Plan.merge(self, blocks: [u8], sources: [u64], edit cursors: Cursors, edit merged: [u8]) {
-  bits = @block_bits
+// Takes an item from its source's block for each position from `start` up to `end`.
+simd fn Plan.merge(
+  self,
+  blocks: [u8],
+  order: [u64],
+  start: Size,
+  end: Size,
+  stride: ProofOnly<Size>,
+  edit cursors: Cursors,
+  edit merged: [u8],
+) {
+  proved require order.size == @count,
+    is_order(order),
+    start <= end <= @count,
+    @are_at(cursors, stride, order, start)
+  proved require (end - start) * @item_size <= merged.size
+  claim @are_at(cursors, stride, order, end) and end - start <= items_of(merged, @item_size).size
+  claim every i in start..end {
+    items_of(merged, @item_size)[i - start] == @item_for(blocks, stride, order, i)
+  }
+
+  proof item_count(merged, @item_size, end - start)
+  (bits, sources) = (@block_bits, order[start..end])
   with_size(@item_size, size => {
     for position, source in sources {
+      invariant @are_at(cursors, stride, order, start + position)
+        and end - start <= items_of(merged, size).size
+      invariant every i in start..start + position {
+        items_of(merged, size)[i - start] == @item_for(blocks, stride, order, i)
+      }
+
+      spec before = merged
+      proof @source_in_block(order, start + position)
       sources.prefetch(position + 256)
       edit cursor = cursors[source >> bits]
       at = cursor
       copy_bytes(blocks, at, edit merged, position * size, size)
       for ahead in 0..size by 64 { blocks.prefetch(at + size + 64 + ahead) }
       cursor = at + size
+
+      spec item = blocks[at..at + size]
+      prove item == @item_for(blocks, stride, order, start + position)
+      proof item_copied(merged, before, position, item, 0, size)
+      proof item_bytes(item, size, 0)
     }
   })
 }
 
 // Merges a page at a time, into any page of the array that has been read to its end. Then it moves
 // the pages to where they belong.
-fn Plan.merge_in_place(self, edit items: [u8], order: [u64], edit scratch: [u8]) {
+fn Plan.merge_in_place(
+  self,
+  edit items: [u8],
+  order: [u64],
+  edit homes: [u8],
+  edit buffer: [u8],
+  edit held: [u8],
+) {
+  spec arranged = items_of(old items, @item_size)
+
+  proved require @fits(items, order), homes.size == 8 * (@count >> @page_bits)
+  proved require buffer.size == @page_size(), held.size >= @held_pages() * @page_size()
+  claim @is_merged(items, arranged, order, 0, @count)
+
   (page_count, held_count) = (@count >> @page_bits, @held_pages())
   (page_items, page_size) = (1 << @page_bits, @page_size())
-  var cursors = @starts(@block_size()), free = FreePages { starts: cursors, page_size }
+  var cursors = @starts(@block_size())
+  var free = FreePages { next_pages: @starts(@pages_per_block()) }
+  spec stride = @block_size()
+  proof {
+    item_count(items, @item_size, @count)
+    item_count(items, page_size, page_count)
+    @pages_cover()
+  }
 
-  divide(edit scratch, 8 * page_count, page_size, (edit homes, edit buffer, edit held) => {
-    @merge(items, order[..held_count * page_items], edit cursors, edit held)
+  prove every i in 0..@count { 0 <= destination(@blocks_of(order), i) < @count } by {
+    destination_is(@blocks_of(order), i)
+  }
 
-    for page in held_count..page_count {
-      @merge(items, order.chunk(page, page_items), edit cursors, edit buffer)
-      home = free.next(cursors[..@block_count()])
-      items.chunk(home, page_size).copy_from(buffer)
-      set_int(edit homes, page, home)
-    }
+  @merge(items, order, 0, held_count * page_items, proof_only(stride), edit cursors, edit held)
+  proof @was_merged(held, items, arranged, order, 0, held_count * page_items)
 
-    @merge(items, order[page_count * page_items..], edit cursors, edit buffer)
-    edit last_items = items[page_count * page_size..]
+  for page in held_count..page_count {
+    invariant @are_at(cursors, stride, order, page * page_items)
+    invariant @has_unread(items, arranged, order, page * page_items)
+    invariant @has_placed(
+      items,
+      words_of(homes),
+      free,
+      arranged,
+      order,
+      range_list(held_count, page),
+    )
+
+    (start, end) = (page * page_items, (page + 1) * page_items)
+    @merge(items, order, start, end, proof_only(stride), edit cursors, edit buffer)
+    proof @was_merged(buffer, items, arranged, order, start, end)
+    @place_page(
+      edit items,
+      buffer,
+      page,
+      cursors,
+      edit free,
+      edit homes,
+      proof_only(Progress { arranged, order, end, placed: range_list(held_count, page) }),
+    )
+    prove range_list(held_count, page + 1) == range_list(held_count, page) + [page]
+  }
+
+  @merge(
+    items,
+    order,
+    page_count * page_items,
+    @count,
+    proof_only(stride),
+    edit cursors,
+    edit buffer,
+  )
+  proof @was_merged(buffer, items, arranged, order, page_count * page_items, @count)
+
+  spec later = range_list(held_count, page_count)
+  prove later + range_list(0, 0) == later
+  for page in 0..held_count {
+    invariant @has_unread(items, arranged, order, @count)
+    invariant @has_placed(
+      items,
+      words_of(homes),
+      free,
+      arranged,
+      order,
+      later + range_list(0, page),
+    )
+
+    proof @held_page(held, arranged, order, held_count, page)
+    @place_page(
+      edit items,
+      held.chunk(page, page_size),
+      page,
+      cursors,
+      edit free,
+      edit homes,
+      proof_only(Progress { arranged, order, end: @count, placed: later + range_list(0, page) }),
+    )
+    prove later + range_list(0, page + 1) == later + range_list(0, page) + [page]
+  }
+
+  proof @all_placed(items, words_of(homes), free, arranged, order, held_count)
+  items.edit_split(page_count * page_size, (edit pages, edit last_items) => {
+    move_by_cycles(edit pages, page_size, edit homes)
     last_items.copy_from(buffer[..last_items.size])
-
-    for page in 0..held_count {
-      home = free.next(cursors[..@block_count()])
-      items.chunk(home, page_size).copy_from(held.chunk(page, page_size))
-      set_int(edit homes, page, home)
-    }
-
-    move_by_cycles(edit items, page_size, edit homes)
   })
+
+  proof @pages_join(items, buffer, arranged, order)
 }
 
-// `starts` has each block's first page that hasn't been reused, and `block` is where to look next.
-type FreePages { starts: Cursors, page_size: Size, block: Size = 0 }
+// Copies a page that has been merged to a free page of the array, and notes where it is.
+inline fn Plan.place_page(
+  self,
+  edit items: [u8],
+  merged: [u8],
+  page: Size,
+  cursors: Cursors,
+  edit free: FreePages,
+  edit homes: [u8],
+  progress: ProofOnly<Progress>,
+) {
+  spec arranged = progress.arranged
+  spec order = progress.order
+
+  proved require @fits(items, order),
+    @are_at(cursors, @block_size(), order, progress.end),
+    0 <= progress.end <= @count
+  proved require @has_unread(items, arranged, order, progress.end)
+  proved require @has_placed(items, words_of(homes), free, arranged, order, progress.placed)
+  proved require @is_page(merged, arranged, order, page), not progress.placed.has(page)
+  claim @has_unread(items, arranged, order, progress.end)
+  claim @has_placed(items, words_of(homes), free, arranged, order, progress.placed + [page])
+
+  home = free.next(cursors[..@block_count()], @page_size())
+  proof @page_is_read(order, progress.end, free.block, home)
+  items.chunk(home, @page_size()).copy_from(merged)
+  set_int(edit homes, page, home)
+
+  proof items_written(
+    items,
+    old items,
+    @item_size,
+    home * (1 << @page_bits),
+    1 << @page_bits,
+    merged,
+  )
+  proof items_written(items, old items, @page_size(), home, 1, merged)
+  proof {
+    item_count(merged, @page_size(), 1)
+    item_bytes(merged, @page_size(), 0)
+    item_count(merged, @item_size, 1 << @page_bits)
+  }
+
+  proof @page_is_taken(free, old free, home)
+}
+
+// `next_pages` has each block's first page that hasn't been reused, and `block` is where to look.
+type FreePages { next_pages: Cursors, block: Size = 0 }
 
 // Takes a page that its block's cursor has passed.
-fn FreePages.next(edit self, cursors: [Size]) -> Size {
+fn FreePages.next(edit self, cursors: [Size], page_size: Size) -> Size {
+  claim @block < cursors.size and (result + 1) * page_size <= cursors[@block]
+  claim is_set(@next_pages, old @next_pages, @block, result + 1)
+    and result == (old @next_pages)[@block]
+
   for _ in 0..cursors.size {
-    start = @starts[@block]
-    if start + @page_size <= cursors[@block] {
-      @starts[@block] += @page_size
-      return start / @page_size
+    page = @next_pages[@block]
+    if (page + 1) * page_size <= cursors[@block] {
+      @next_pages[@block] = page + 1
+      return page
     }
 
     @block = (@block + 1) % cursors.size

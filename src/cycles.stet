@@ -1,7 +1,7 @@
 // Moves items by following the cycles of their order. Each item is visited once, at random, so this
 // suits items that are large, and arrays that fit in the cache.
 
-import ./item_laws { is_set, item_count }
+import ./item_laws { is_set }
 import ./items { copy_item, copy_item_within, swap_items, with_size }
 import ./rules { follows_order, is_order, items_of }
 import ./scratch { int_at, set_int, words_of }

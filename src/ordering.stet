@@ -6,11 +6,13 @@
 
 part repeats
 
+import ./items { prefetch_item }
+import ./keys { Direction, Key }
 import ./radix { Counters }
 import ./ranks { Piece, load }
-import ./scratch { set_word, word_at }
+import ./scratch { divide, set_word, word_at }
 import ./tables { Place, Table, first_place, with_kind }
-import ./texts { row_size }
+import ./texts { Dictionary, row_size, text_row }
 
 // How many entries ahead a loop fetches records.
 const lookahead = 24

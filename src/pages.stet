@@ -6,10 +6,10 @@
 // record's original position goes along with it, in the same page of the order.
 
 import ./items { copy_bytes_within, copy_item, copy_item_within, prefetch_item, with_size }
+import ./keys { Key }
 import ./parts { Parts, max_parts }
 import ./scratch { int_at, set_int, set_word, word_at }
 import ./tables { Place, Table, batch_size, new_batch }
-import ./keys { Key }
 
 // How many slots ahead the records are fetched.
 const lookahead = 20

@@ -3,11 +3,6 @@
 
 part of ordering
 
-import ./items { prefetch_item }
-import ./keys { Direction, Key }
-import ./scratch { divide }
-import ./texts { Dictionary, text_row }
-
 // If the next 32 bytes of the texts often repeat, this sorts just the different ones, and packs
 // each entry with its text's place among those. It then returns whether all the texts end there.
 fn Sorter.pack_texts(

@@ -1,7 +1,7 @@
 // The spec's rules about order, for claims to use. Nothing here is built, and it shares no code
 // with the sort, so it only has to be obvious.
 
-import ./keys { Key, Kind, are_valid, is_valid }
+import ./keys { Key, Kind, is_valid }
 
 // The records or items in a buffer. Bytes that are left over at its end belong to none.
 pub spec fn items_of(bytes: [u8], size: Int) -> [[u8]] {

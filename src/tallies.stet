@@ -1,0 +1,157 @@
+// Terms for proofs about counting sorts. Each item has a label, and the items are put in order of
+// label, with those of one label in the order that they came.
+
+// How many of the first `end` items have this label.
+pub spec fn tally(labels: [Int], label: Int, end: Int) -> Int {
+  decreases end
+  claim 0 <= result <= max(end, 0)
+
+  if end <= 0 { return 0 }
+  tally(labels, label, end - 1) + Int(end <= labels.size and labels[end - 1] == label)
+}
+
+// How many of the first `end` items have a lower label.
+pub spec fn tally_below(labels: [Int], label: Int, end: Int) -> Int {
+  decreases end
+  claim 0 <= result <= max(end, 0)
+
+  if end <= 0 { return 0 }
+  tally_below(labels, label, end - 1) + Int(end <= labels.size and labels[end - 1] < label)
+}
+
+// Where the items with this label start, once they're sorted.
+pub spec fn start_of(labels: [Int], label: Int) -> Int { tally_below(labels, label, labels.size) }
+
+// Where an item goes.
+pub spec fn destination(labels: [Int], at: Int) -> Int {
+  opaque
+
+  if at < 0 or at >= labels.size { return 0 }
+  start_of(labels, labels[at]) + tally(labels, labels[at], at)
+}
+
+// Which item goes to this place.
+pub spec fn origin(labels: [Int], place: Int) -> Int {
+  opaque
+
+  range_list(0, labels.size).find_where(at => destination(labels, at) == place) else 0
+}
+
+pub proof fn tally_grows(labels: [Int], label: Int, from: Int, to: Int) {
+  require from <= to
+  decreases to - from
+  claim tally(labels, label, from) <= tally(labels, label, to)
+
+  if from < to { tally_grows(labels, label, from, to - 1) }
+}
+
+pub proof fn labels_follow(labels: [Int], label: Int, later: Int, end: Int) {
+  require label < later
+  decreases end
+  claim tally_below(labels, label, end) + tally(labels, label, end)
+    <= tally_below(labels, later, end)
+  claim tally_below(labels, label, end) + tally(labels, label, end)
+    == tally_below(labels, label + 1, end)
+
+  if end > 0 { labels_follow(labels, label, later, end - 1) }
+}
+
+pub proof fn labels_between(labels: [Int], low: Int, high: Int, end: Int) {
+  require every label in labels { low <= label < high }, 0 <= end <= labels.size
+  decreases end
+  claim tally_below(labels, low, end) == 0 and tally_below(labels, high, end) == end
+
+  if end > 0 { labels_between(labels, low, high, end - 1) }
+}
+
+pub proof fn destination_is(labels: [Int], at: Int) {
+  require 0 <= at < labels.size
+
+  spec label = labels[at]
+  claim destination(labels, at) == start_of(labels, label) + tally(labels, label, at)
+  claim tally(labels, label, at) < tally(labels, label, labels.size)
+  claim start_of(labels, label)
+    <= destination(labels, at)
+    < start_of(labels, label + 1)
+    <= labels.size
+
+  unfold destination(labels, at)
+  tally_grows(labels, label, at + 1, labels.size)
+  labels_follow(labels, label, label + 1, labels.size)
+}
+
+// The sort is by label, and is stable.
+pub proof fn destinations_compare(labels: [Int], a: Int, b: Int) {
+  require 0 <= a < labels.size, 0 <= b < labels.size
+  require labels[a] < labels[b] or (labels[a] == labels[b] and a < b)
+  claim destination(labels, a) < destination(labels, b)
+
+  destination_is(labels, a)
+  destination_is(labels, b)
+  if labels[a] < labels[b] {
+    labels_follow(labels, labels[a], labels[b], labels.size)
+  } else {
+    tally_grows(labels, labels[a], a + 1, b)
+  }
+}
+
+pub proof fn destinations_differ(labels: [Int], a: Int, b: Int) {
+  require 0 <= a < labels.size, 0 <= b < labels.size
+  claim (destination(labels, a) == destination(labels, b)) == (a == b)
+  claim (destination(labels, a) < destination(labels, b))
+    == (labels[a] < labels[b] or (labels[a] == labels[b] and a < b))
+
+  if labels[a] < labels[b] or (labels[a] == labels[b] and a < b) {
+    destinations_compare(labels, a, b)
+  } else if a != b {
+    destinations_compare(labels, b, a)
+  }
+}
+
+// Every place is filled.
+pub proof fn origin_is(labels: [Int], place: Int) {
+  require 0 <= place < labels.size
+  claim 0 <= origin(labels, place) < labels.size
+    and destination(labels, origin(labels, place)) == place
+
+  spec all = range_list(0, labels.size)
+  prove every a in 0..labels.size { 0 <= destination(labels, a) < labels.size } by {
+    destination_is(labels, a)
+  }
+
+  prove every a in 0..labels.size {
+    every b in 0..a { destination(labels, a) != destination(labels, b) }
+  } by {
+    destinations_differ(labels, a, b)
+  }
+
+  pigeonhole_in_range(all, at => destination(labels, at), 0, labels.size)
+  unfold origin(labels, place)
+}
+
+pub proof fn origin_of_destination(labels: [Int], at: Int) {
+  require 0 <= at < labels.size
+  claim 0 <= destination(labels, at) < labels.size and origin(labels, destination(labels, at)) == at
+
+  destination_is(labels, at)
+  origin_is(labels, destination(labels, at))
+  destinations_differ(labels, at, origin(labels, destination(labels, at)))
+}
+
+// The places from a label's start up to the next one's are filled by that label's items.
+pub proof fn origin_has_label(labels: [Int], label: Int, place: Int) {
+  require start_of(labels, label) <= place < start_of(labels, label + 1)
+
+  spec at = origin(labels, place)
+  claim 0 <= at < labels.size and labels[at] == label and destination(labels, at) == place
+  claim tally(labels, label, at) == place - start_of(labels, label)
+
+  origin_is(labels, place)
+  destination_is(labels, at)
+  if labels[at] < label {
+    labels_follow(labels, labels[at], label, labels.size)
+    labels_follow(labels, labels[at], labels[at] + 1, labels.size)
+  }
+
+  if labels[at] > label { labels_follow(labels, label, labels[at], labels.size) }
+}
