@@ -1,0 +1,130 @@
+// Says what a record's rank is, for proofs. It's a string with as many bytes as the keys have, and
+// records compare as their ranks do. So the other proofs only have to deal with strings.
+
+part proofs/rank_strings
+
+import ./keys { Direction, Key, are_valid, has_valid_size, is_valid }
+import ./rules { double, field, float, goes_before, is_less, key_goes_before, text, tie }
+import ./strings { byte_at, difference_decides, first_difference, is_piece, pieces_decide }
+
+// Where a key's bytes start in a rank.
+pub spec fn key_start(keys: [Key], number: Int) -> Int {
+  decreases number
+  claim result >= 0
+
+  if number <= 0 or number > keys.size {
+    0
+  } else {
+    key_start(keys, number - 1) + max(keys[number - 1].size, 0)
+  }
+}
+
+pub spec fn rank_size(keys: [Key]) -> Int { key_start(keys, keys.size) }
+
+pub spec fn rank_string(record: [u8], keys: [Key]) -> [u8] {
+  opaque
+
+  claim result.size == rank_size(keys)
+
+  first_ranks(record, keys, keys.size)
+}
+
+spec fn first_ranks(record: [u8], keys: [Key], count: Int) -> [u8] {
+  require 0 <= count <= keys.size
+  decreases count
+  claim result.size == key_start(keys, count)
+
+  if count == 0 {
+    []
+  } else {
+    first_ranks(record, keys, count - 1) + key_rank(record, keys[count - 1])
+  }
+}
+
+pub spec fn key_rank(record: [u8], key: Key) -> [u8] {
+  opaque
+
+  claim result.size == max(key.size, 0)
+
+  range_list(0, key.size)
+    .map(at => if is_valid(key, record.size) { rank_byte(field(record, key), key, at) } else { 0 })
+}
+
+pub spec fn rank_byte(bytes: [u8], key: Key, at: Int) -> u8 {
+  require has_valid_size(key), bytes.size == key.size, 0 <= at < key.size
+
+  match key.kind {
+    :unsigned => directed(bytes[key.size - 1 - at], key)
+    :signed => directed(bytes[key.size - 1 - at] ^ if at == 0 { 0x80 } else { 0 }, key)
+    :float => byte_of(float_word(bytes, key.direction), 7 - at)
+    :text => directed(text_byte(bytes, at), key)
+  }
+}
+
+pub spec fn directed(byte: u8, key: Key) -> u8 {
+  if key.direction is :ascending { byte } else { ~byte }
+}
+
+// A text's bytes count as zeros once it has ended.
+pub spec fn text_byte(bytes: [u8], at: Int) -> u8 {
+  if has_ended(bytes, at) { 0 } else { byte_at(bytes, at) }
+}
+
+pub spec fn has_ended(bytes: [u8], at: Int) -> Bool {
+  any before in 0..at { byte_at(bytes, before) == 0 }
+}
+
+// A float's rank, in the top of a word.
+pub spec fn float_word(bytes: [u8], direction: Direction) -> u64 {
+  require bytes.size == 4 or bytes.size == 8
+
+  if bytes.size == 4 {
+    ranked_bits(u64(bytes.load_le32(0)) <<% 32, 0x7f80_0000_0000_0000, direction)
+  } else {
+    ranked_bits(bytes.load_le64(0), 0x7ff0_0000_0000_0000, direction)
+  }
+}
+
+pub spec fn ranked_bits(bits: u64, infinity: u64, direction: Direction) -> u64 {
+  (middle, magnitude) = (u64(1 << 63), bits & 0x7fff_ffff_ffff_ffff)
+  if magnitude > infinity { return 0xfff8_0000_0000_0000 }
+  if (bits >= middle) == (direction is :ascending) {
+    middle -% magnitude
+  } else {
+    middle +% magnitude
+  }
+}
+
+// Records compare as their ranks do, for keys of every kind, size and direction.
+pub proof fn ranks_compare(a: [u8], b: [u8], keys: [Key]) {
+  require a.size == b.size, are_valid(keys, a.size)
+  claim goes_before(a, b, keys) == (rank_string(a, keys) < rank_string(b, keys))
+  claim tie(a, b, keys) == (rank_string(a, keys) == rank_string(b, keys))
+
+  first_ranks_compare(a, b, keys, keys.size)
+  unfold rank_string(a, keys)
+  unfold rank_string(b, keys)
+}
+
+pub proof fn key_starts_grow(keys: [Key], from: Int, to: Int) {
+  require 0 <= from <= to <= keys.size
+  decreases to - from
+  claim key_start(keys, from) <= key_start(keys, to)
+
+  if from < to { key_starts_grow(keys, from, to - 1) }
+}
+
+// A key's part of a record's rank.
+pub proof fn rank_has_key(record: [u8], keys: [Key], number: Int) {
+  require 0 <= number < keys.size, are_valid(keys, record.size)
+
+  spec (key, start) = (keys[number], key_start(keys, number))
+  claim key_start(keys, number + 1) == start + key.size and start + key.size <= rank_size(keys)
+  claim every at in start..start + key.size {
+    byte_at(rank_string(record, keys), at) == rank_byte(field(record, key), key, at - start)
+  }
+
+  first_ranks_have_key(record, keys, number, keys.size)
+  unfold rank_string(record, keys)
+  key_rank_bytes(record, key)
+}

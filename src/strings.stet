@@ -1,0 +1,89 @@
+// Terms for proofs about strings of bytes that all have one size, and are compared a word at a
+// time.
+
+// A string is read as if zeros followed it.
+pub spec fn byte_at(string: [u8], at: Int) -> u8 {
+  if 0 <= at < string.size { string[at] } else { 0 }
+}
+
+// The two strings have the same bytes from `start` up to `end`.
+pub spec fn agree(x: [u8], y: [u8], start: Int, end: Int) -> Bool {
+  every at in start..end { byte_at(x, at) == byte_at(y, at) }
+}
+
+// Where two strings first differ, or their size if they don't.
+pub spec fn first_difference(x: [u8], y: [u8], from: Int) -> Int {
+  require x.size == y.size, 0 <= from <= x.size
+  decreases x.size - from
+  claim from <= result <= x.size and (result == x.size or x[result] != y[result])
+  claim every at in from..result { x[at] == y[at] }
+
+  if from == x.size or x[from] != y[from] { from } else { first_difference(x, y, from + 1) }
+}
+
+pub proof fn difference_decides(x: [u8], y: [u8], at: Int) {
+  require x.size == y.size, agree(x, y, 0, at), byte_at(x, at) != byte_at(y, at)
+  claim (x < y) == (byte_at(x, at) < byte_at(y, at))
+    and (y < x) == (byte_at(y, at) < byte_at(x, at))
+
+  prove x[..at] == y[..at]
+
+  less_past(x, y, at)
+  less_past(y, x, at)
+}
+
+pub proof fn all_agree(x: [u8], y: [u8], end: Int) {
+  require x.size == y.size, x.size <= end, agree(x, y, 0, end)
+  claim x == y
+}
+
+// The word has `size` of the string's bytes at its top, starting with byte `at`, and then zeros.
+pub spec fn is_piece(word: u64, string: [u8], at: Int, size: Int) -> Bool {
+  every k in 0..8 {
+    byte_of(word, 7 - k) == if k < size { byte_at(string, at + k) } else { 0 }
+  }
+}
+
+// The first byte in which two different words differ, counting from the top.
+pub proof fn top_difference(a: u64, b: u64) {
+  require a != b
+
+  spec k = (a ^ b).leading_zeros() / 8
+  claim 0 <= k < 8 and byte_of(a, 7 - k) != byte_of(b, 7 - k)
+  claim (a < b) == (byte_of(a, 7 - k) < byte_of(b, 7 - k))
+  claim every j in 0..8 {
+    if j < k { byte_of(a, 7 - j) == byte_of(b, 7 - j) }
+  }
+}
+
+// Where two strings agree so far, their next pieces compare as they do.
+pub proof fn pieces_decide(a: u64, b: u64, x: [u8], y: [u8], at: Int, size: Int) {
+  require x.size == y.size,
+    0 <= at,
+    0 <= size <= 8,
+    is_piece(a, x, at, size),
+    is_piece(b, y, at, size)
+  claim if a == b { agree(x, y, at, at + size) }
+  claim if agree(x, y, 0, at) and a != b { (x < y) == (a < b) and (y < x) == (b < a) }
+
+  if a != b {
+    spec k = (a ^ b).leading_zeros() / 8
+    top_difference(a, b)
+    tops_agree(a, b, x, y, at, size, k)
+    if agree(x, y, 0, at) { difference_decides(x, y, at + k) }
+  } else {
+    tops_agree(a, b, x, y, at, size, size)
+  }
+}
+
+// If the top bytes of two pieces are the same, so are those bytes of their strings.
+pub proof fn tops_agree(a: u64, b: u64, x: [u8], y: [u8], at: Int, size: Int, count: Int) {
+  require 0 <= size <= 8, is_piece(a, x, at, size), is_piece(b, y, at, size)
+  require every k in 0..8 {
+    if k < count { byte_of(a, 7 - k) == byte_of(b, 7 - k) }
+  }
+
+  claim agree(x, y, at, at + min(count, size))
+
+  prove every i in at..at + min(count, size) { byte_at(x, i) == byte_at(y, i) } by { cases i - at }
+}
