@@ -128,3 +128,12 @@ pub proof fn rank_has_key(record: [u8], keys: [Key], number: Int) {
   unfold rank_string(record, keys)
   key_rank_bytes(record, key)
 }
+
+pub spec fn ranks_of(records: [[u8]], keys: [Key]) -> [[u8]] {
+  opaque
+
+  claim result.size == records.size
+  claim every i in 0..records.size { result[i] == rank_string(records[i], keys) }
+
+  records.map(record => rank_string(record, keys))
+}

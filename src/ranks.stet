@@ -1,9 +1,15 @@
 // Turns a field into its rank: a string of as many bytes, which sorts as the field should when it's
 // compared a byte at a time. Ranks are read up to 8 bytes at once, into the top of a word.
 
-part rank_laws
+part rank_laws, proofs/ranks
 
-import ./keys { Direction, Key, Kind }
+import ./item_laws { item_bytes }
+import ./keys { Direction, Key, Kind, has_valid_size, is_valid }
+import ./rank_strings {
+  directed, float_word, has_ended, key_rank, key_rank_bytes, rank_byte, text_byte,
+}
+import ./rules { field, items_of }
+import ./strings { is_piece }
 
 const sign_bit = u64(1 << 63)
 
@@ -58,8 +64,51 @@ pub inline fn Piece.rank_of(self, loaded: u64) -> u64 {
   rank & (u64.max_value() <<% unused_bits)
 }
 
+// The word has the 8 bytes from `at` on, or as many as there are.
+pub spec fn is_loaded(word: u64, bytes: [u8], at: Int) -> Bool {
+  0 <= at and every k in 0..8 { at + k >= bytes.size or byte_of(word, k) == bytes[at + k] }
+}
+
+// The piece is inside its key, and that's inside a record of this size.
+pub spec fn Piece.fits(self, record_size: Int) -> Bool {
+  is_valid(@key, record_size) and @skip + @size <= @key.size
+}
+
+// The word is this piece of the record's rank.
+pub spec fn Piece.is_of(self, word: u64, record: [u8]) -> Bool {
+  opaque
+
+  if not @fits(record.size) { return false }
+  (@key.kind is :text and has_ended(field(record, @key), @skip))
+    or is_piece(word, key_rank(record, @key), @skip, @size)
+}
+
+// Any piece of any key is read rightly, whatever bytes were loaded along with it.
+pub proof fn Piece.is_read(self, loaded: u64, records: [u8], record_size: Int, position: Int) {
+  require @fits(record_size),
+    record_size <= 1 << 56,
+    0 <= position < items_of(records, record_size).size
+  require is_loaded(loaded, records, position * record_size + @offset())
+  claim @is_of(@rank_of(loaded), items_of(records, record_size)[position])
+
+  spec record = items_of(records, record_size)[position]
+  item_bytes(records, record_size, position)
+  prove is_loaded(loaded, record, @offset())
+  key_rank_bytes(record, @key)
+  unfold @is_of(@rank_of(loaded), record)
+  if @key.kind is :float {
+    @float_is_read(loaded, field(record, @key))
+  } else if @key.kind is :text {
+    if not has_ended(field(record, @key), @skip) { @text_is_read(loaded, field(record, @key)) }
+  } else {
+    @integer_is_read(loaded, field(record, @key))
+  }
+}
+
 // One load serves a field of any size, and the bytes past the field are dropped afterward.
 pub inline fn load(records: [u8], at: Int) -> u64 {
+  claim is_loaded(result, records, at)
+
   if at + 8 <= records.size { records.load_le64(at) } else { records[at..].load_le64_padded() }
 }
 

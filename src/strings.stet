@@ -39,6 +39,8 @@ pub proof fn all_agree(x: [u8], y: [u8], end: Int) {
 
 // The word has `size` of the string's bytes at its top, starting with byte `at`, and then zeros.
 pub spec fn is_piece(word: u64, string: [u8], at: Int, size: Int) -> Bool {
+  opaque
+
   every k in 0..8 {
     byte_of(word, 7 - k) == if k < size { byte_at(string, at + k) } else { 0 }
   }
@@ -86,4 +88,14 @@ pub proof fn tops_agree(a: u64, b: u64, x: [u8], y: [u8], at: Int, size: Int, co
   claim agree(x, y, at, at + min(count, size))
 
   prove every i in at..at + min(count, size) { byte_at(x, i) == byte_at(y, i) } by { cases i - at }
+}
+
+pub proof fn pieces_join(first: u64, second: u64, string: [u8], at: Int, size: Int, more: Int) {
+  require 0 <= size < 8,
+    0 <= more,
+    is_piece(first, string, at, size),
+    is_piece(second, string, at + size, more)
+  claim is_piece(first | (second >> (8 * size)), string, at, size + more)
+
+  cases size
 }

@@ -2,7 +2,7 @@
 
 part of rank_strings
 
-proof fn key_rank_bytes(record: [u8], key: Key) {
+pub proof fn key_rank_bytes(record: [u8], key: Key) {
   require is_valid(key, record.size)
   claim every at in 0..key.size {
     key_rank(record, key)[at] == rank_byte(field(record, key), key, at)
