@@ -40,6 +40,7 @@ export fn sort(
   check_sizes(records.size, record_size, order.size, scratch.size)
   if order.is_empty() { return }
 
+  originals: ProofOnly<[[u8]]> = proof_only(items_of(records, record_size))
   old_count = merging.sorted_count(Table { records, record_size, keys })
   if not merging.is_worthwhile(old_count, order.size - old_count, record_size, scratch.size) {
     return sort_all(edit records, record_size, keys, edit order, edit scratch)
@@ -47,7 +48,7 @@ export fn sort(
 
   edit new_records = records[old_count * record_size..]
   sort_all(edit new_records, record_size, keys, edit order[old_count..], edit scratch)
-  merging.merge(edit records, record_size, keys, old_count, edit order, edit scratch)
+  merging.merge(edit records, record_size, keys, old_count, edit order, edit scratch, originals)
   check_none_lost(order, edit scratch)
 }
 

@@ -1,10 +1,18 @@
 // Sorts records that are in order up to some point, by merging the rest in among those.
 
-import ./items { copy_item_within, with_size }
-import ./keys { Key }
-import ./ranks { Piece }
-import ./scratch { set_word, word_at }
-import ./tables { Batch, Table, batch_size, new_batch, with_kind }
+part proofs/merging
+
+import ./item_laws { is_written, item_bytes, items_of_slice }
+import ./items { copy_item, copy_item_within, with_size }
+import ./keys { Key, are_valid }
+import ./rank_strings {
+  is_ranked, is_sort_of, key_decides, key_start, positions_from, precedes, rank_size, ranks_of,
+}
+import ./ranks { Piece, load }
+import ./rules { field, follows_order, items_of, key_goes_before, text }
+import ./scratch { set_word, word_at, words_of }
+import ./strings { agree, all_agree, is_piece, pieces_decide }
+import ./tables { Batch, Place, Table, batch_size, new_batch, with_kind }
 import ./texts { compare_texts }
 
 // How many bytes ahead the merge fetches the records that it reads, which its searches need early,
@@ -20,10 +28,18 @@ const min_gap = 4
 
 // Returns how many records are in order, from the first.
 pub fn sorted_count(table: Table) -> Size {
+  spec ranks = table.ranks()
+
+  proved require table.is_valid()
+  claim result <= ranks.size and every i in 1..result { ranks[i - 1] <= ranks[i] }
+  claim result == ranks.size or (result >= 1 and ranks[result] < ranks[result - 1])
+
   var neighbors = Neighbors {}
 
   // Each batch's last record is the next one's first.
   for first in 0..table.count() - 1 by batch_size - 1 {
+    invariant every i in 1..min(first + 1, ranks.size) { ranks[i - 1] <= ranks[i] }
+
     pair_count = min(batch_size - 1, table.count() - 1 - first)
     if neighbors.first_descent(table, first, pair_count) is some(k) { return first + k + 1 }
   }
@@ -39,22 +55,54 @@ type Neighbors {
   words: Batch = new_batch(),
 }
 
+// The flags say how each record compares with the next, by the first `end` bytes of their ranks.
+spec fn Neighbors.have_compared(self, ranks: [[u8]], first: Int, count: Int, end: Int) -> Bool {
+  0 <= first
+    and first + count < ranks.size
+    and count < batch_size
+    and (every k in count..batch_size { k < 0 or @descents[k] == 0 })
+    and every k in 0..count {
+      are_flags(@ties[k], @descents[k], ranks[first + k], ranks[first + k + 1], end)
+    }
+}
+
 simd fn Neighbors.first_descent(edit self, table: Table, first: Size, count: Size) -> Int? {
+  spec ranks = table.ranks()
+
   require count < batch_size
+  proved require table.is_valid(), first + count < ranks.size
+  claim if result is some(k) { 0 <= k < count and ranks[first + k + 1] < ranks[first + k] }
+  claim every i in first + 1..first + 1 + (result else count) { ranks[i - 1] <= ranks[i] }
 
   @ties.fill(1)
   @descents.fill(0)
 
-  for key in table.keys {
+  spec var end = 0
+  for number, key in table.keys {
+    invariant end == key_start(table.keys, number) and @have_compared(ranks, first, count, end)
+
     if key.kind is :text {
-      @compare_texts(table, key, first, count)
+      @compare_texts(table, number, first, count)
     } else {
       for skip in 0..key.size by 8 {
-        @compare_piece(table, Piece { key, skip, size: min(key.size - skip, 8) }, first, count)
+        invariant end == key_start(table.keys, number) + min(skip, key.size)
+          and @have_compared(ranks, first, count, end)
+
+        @compare_piece(table, Place { key: number, skip }, first, count)
+        spec end += min(key.size - skip, 8)
       }
     }
 
+    spec end = key_start(table.keys, number + 1)
     if not has_any(@ties[..count]) { break }
+  }
+
+  prove every j in 0..count { @descents[j] == u64(ranks[first + j + 1] < ranks[first + j]) } by {
+    flags_are_final(@ties[j], @descents[j], ranks[first + j], ranks[first + j + 1], end)
+  }
+
+  prove every i in first + 1..first + 1 + count {
+    @descents[i - first - 1] == u64(ranks[i] < ranks[i - 1])
   }
 
   if has_any(@descents[..count]) { @descents.find(1) } else { none }
@@ -62,41 +110,113 @@ simd fn Neighbors.first_descent(edit self, table: Table, first: Size, count: Siz
 
 // This uses vectors, where `has` wouldn't.
 inline fn has_any(flags: [u64]) -> Bool {
+  claim result == flags.any(flag => flag != 0)
+
   var all: u64 = 0
-  for flag in flags { all |= flag }
+  for at, flag in flags {
+    invariant (all != 0) == flags[..at].any(each => each != 0)
+
+    all |= flag
+  }
+
   all != 0
 }
 
-simd fn Neighbors.compare_texts(edit self, table: Table, key: Key, first: Size, count: Size) {
-  require count < batch_size
+simd fn Neighbors.compare_texts(edit self, table: Table, number: Size, first: Size, count: Size) {
+  spec ranks = table.ranks()
+  spec start = key_start(table.keys, number)
+  spec end = key_start(table.keys, number + 1)
 
+  require count < batch_size
+  proved require table.is_valid(), number < table.keys.size, table.keys[number].kind is :text
+  proved require @have_compared(ranks, first, count, start)
+  claim @have_compared(ranks, first, count, end)
+
+  key = table.keys[number]
   (fields, record_size) = (table.records[key.offset..], table.record_size)
   is_ascending = key.direction is :ascending
   var at: Size = first * record_size
   for k in 0..count {
+    invariant at == (first + k) * record_size
+    invariant @ties[k..] == (old @ties)[k..] and @descents[k..] == (old @descents)[k..]
+    invariant every j in 0..k {
+      are_flags(@ties[j], @descents[j], ranks[first + j], ranks[first + j + 1], end)
+    }
+
+    proof texts_decide(table, first + k, table, first + k + 1, number)
     fields.prefetch(at + batch_size * record_size)
     (differ, is_greater) = compare_texts(fields, at, fields, at + record_size, key.size)
+    prove fields[at..at + key.size] == text_in(table, first + k, key)
+    prove fields[at + record_size..at + record_size + key.size]
+      == text_in(table, first + k + 1, key)
+    proof flags_go_on(
+      @ties[k],
+      @descents[k],
+      ranks[first + k],
+      ranks[first + k + 1],
+      start,
+      end,
+      not differ,
+      differ and is_greater == is_ascending,
+    )
     @descents[k] |= @ties[k] & u64(differ & (is_greater == is_ascending))
     @ties[k] &= u64(not differ)
     at += record_size
   }
 }
 
-simd fn Neighbors.compare_piece(
-  edit self,
-  table: Table,
-  any_piece: Piece,
-  first: Size,
-  count: Size,
-) {
-  require count < batch_size
+// Compares up to 8 bytes of a number.
+simd fn Neighbors.compare_piece(edit self, table: Table, place: Place, first: Size, count: Size) {
+  spec ranks = table.ranks()
+  spec start = place.offset(table.keys)
+  spec end = min(start + 8, key_start(table.keys, place.key + 1))
 
+  require count < batch_size
+  proved require table.is_valid(),
+    place.key < table.keys.size,
+    place.is_in(table.keys),
+    table.keys[place.key].kind is not :text
+  proved require @have_compared(ranks, first, count, start)
+  claim @have_compared(ranks, first, count, end)
+
+  key = table.keys[place.key]
+  any_piece = Piece { key, skip: place.skip, size: min(key.size - place.skip, 8) }
   table.load_words(first, any_piece.offset(), edit @words[..count + 1])
+  spec loaded = @words
   with_kind(any_piece, piece => {
     for k in 0..=count { @words[k] = piece.rank_of(@words[k]) }
   })
 
+  prove every j in 0..count + 1 {
+    is_piece(@words[j], ranks[first + j], start, any_piece.size)
+  } by {
+    table.piece_is_read(place, any_piece, loaded[j], first + j)
+  }
+
   for k in 0..count {
+    invariant @ties[k..] == (old @ties)[k..] and @descents[k..] == (old @descents)[k..]
+    invariant every j in 0..k {
+      are_flags(@ties[j], @descents[j], ranks[first + j], ranks[first + j + 1], end)
+    }
+
+    proof pieces_decide(
+      @words[k],
+      @words[k + 1],
+      ranks[first + k],
+      ranks[first + k + 1],
+      start,
+      any_piece.size,
+    )
+    proof flags_go_on(
+      @ties[k],
+      @descents[k],
+      ranks[first + k],
+      ranks[first + k + 1],
+      start,
+      end,
+      @words[k] == @words[k + 1],
+      @words[k] > @words[k + 1],
+    )
     @descents[k] |= @ties[k] & u64(@words[k] > @words[k + 1])
     @ties[k] &= u64(@words[k] == @words[k + 1])
   }
@@ -122,36 +242,92 @@ pub fn merge(
   old_count: Size,
   edit order: [u64],
   edit scratch: [u8],
+  originals: ProofOnly<[[u8]]>,
 ) {
+  spec ranks = ranks_of(originals, keys)
+  spec given = items_of(old records, record_size)
+
+  proved require are_valid(keys, record_size), records.size == order.size * record_size
+  proved require old_count <= order.size, given.size == order.size, originals.size == order.size
+  proved require given[..old_count] == originals[..old_count],
+    every i in 1..old_count { ranks[i - 1] <= ranks[i] }
+  proved require is_sort_of(given[old_count..], order[old_count..], originals[old_count..], keys)
+  claim is_sort_of(items_of(records, record_size), order, originals, keys)
+
   new_count = order.size - old_count
+  spec sources = (old order)[old_count..].map(position => position +% u64(old_count))
+  proof all_in_order(ranks, old_count)
+  proof new_records_move_up(given, order, sources, originals, keys, old_count)
+  proof items_of_slice(records, record_size, old_count, order.size)
+
   scratch.edit_split(8 * new_count, (edit positions, edit rest) => {
     for k in 0..new_count {
+      invariant words_of(positions)[..k] == sources[..k]
+
       set_word(edit positions, k, u64(old_count) + order[old_count + k])
     }
 
     edit new_records = rest[..new_count * record_size]
     new_records.copy_from(records[old_count * record_size..])
+    prove items_of(new_records, record_size) == given[old_count..]
 
     // Going backward, each old record moves past as many new ones as are left.
     var left = old_count
     for k in reverse 0..new_count {
+      invariant 0 <= left <= old_count and items_of(records, record_size).size == order.size
+      invariant items_of(records, record_size)[..left] == originals[..left]
+      invariant follows_order(
+        items_of(records, record_size)[left + k..],
+        originals,
+        order[left + k..],
+      )
+      invariant is_last(order[left + k..], ranks, left, sources[..k])
+
+      spec merged = order[left + k + 1..]
+      proof items_of_slice(records, record_size, 0, left)
+      proof items_of_slice(new_records, record_size, k, new_count)
       old_records = Table { records: records[..left * record_size], record_size, keys }
+      prove old_records.ranks() == ranks[..left]
       end = count_not_after(old_records, new_records[k * record_size..], left / (k + 1))
+      prove every i in 0..left { (i >= end) == (ranks[Int(sources[k])] < ranks[i]) }
+
       shift(edit records, record_size, edit order, end, left, k + 1)
-      records.chunk(end + k, record_size).copy_from(new_records.chunk(k, record_size))
+      copy_item(new_records, k, edit records, end + k, record_size)
       order[end + k] = word_at(positions, k)
+
+      prove order[end + k..] == [sources[k]] + positions_from(end, left) + merged
+      proof one_more_merged(merged, ranks, left, end, sources[..k + 1])
+      prove sources[..k + 1][..k] == sources[..k]
       left = end
     }
 
+    spec merged = order[left..]
     for position in 0..left { order[position] = u64(position) }
+    prove order == positions_from(0, left) + merged
+    proof all_merged(merged, ranks, left)
   })
 }
 
 // Returns how many of the table's records don't go after `record`. The search starts from the end,
 // and expects to pass about `gap` of them.
 simd fn count_not_after(table: Table, record: [u8], gap: Size) -> Size {
+  spec ranks = table.ranks()
+  spec rank = Table { ..table, records: record }.ranks()[0]
+
+  proved require table.is_valid(), items_of(record, table.record_size).size >= 1
+  proved require every j in 0..ranks.size {
+    every i in 0..j { ranks[i] <= ranks[j] }
+  }
+
+  claim result <= ranks.size and every i in 0..ranks.size { (i >= result) == (rank < ranks[i]) }
+
   var low = 0, high = table.count(), step = gap + 1
   while high - step >= 0 {
+    invariant low == 0
+      and 0 <= high <= ranks.size
+      and step >= 1
+      and every i in high..ranks.size { rank < ranks[i] }
+
     if not goes_after(table, high - step, record) {
       low = high - step + 1
       break
@@ -161,6 +337,9 @@ simd fn count_not_after(table: Table, record: [u8], gap: Size) -> Size {
   }
 
   while low < high {
+    invariant 0 <= low <= high <= ranks.size and every i in high..ranks.size { rank < ranks[i] }
+    invariant every i in 0..low { ranks[i] <= rank }
+
     middle = (low + high) / 2
     if goes_after(table, middle, record) { high = middle } else { low = middle + 1 }
   }
@@ -168,10 +347,21 @@ simd fn count_not_after(table: Table, record: [u8], gap: Size) -> Size {
   low
 }
 
+// Returns whether the record at this position goes after the one at the start of `record`.
 inline fn goes_after(table: Table, position: Size, record: [u8]) -> Bool {
+  spec other_table = Table { ..table, records: record }
+  spec own_rank = table.ranks()[position]
+  spec other_rank = other_table.ranks()[0]
+
+  proved require table.is_valid(), position < table.items().size, other_table.items().size >= 1
+  claim result == (other_rank < own_rank)
+
   start = position * table.record_size
-  for key in table.keys {
+  for number, key in table.keys {
+    invariant agree(own_rank, other_rank, 0, key_start(table.keys, number))
+
     if key.kind is :text {
+      proof texts_decide(table, position, other_table, 0, number)
       (differ, is_greater) =
         compare_texts(table.records, start + key.offset, record, key.offset, key.size)
       if differ { return is_greater == (key.direction is :ascending) }
@@ -179,12 +369,20 @@ inline fn goes_after(table: Table, position: Size, record: [u8]) -> Bool {
     }
 
     for skip in 0..key.size by 8 {
+      invariant agree(own_rank, other_rank, 0, key_start(table.keys, number) + min(skip, key.size))
+
       piece = Piece { key, skip, size: min(key.size - skip, 8) }
       (own, other) = (piece.read(table.records, start), piece.read(record, 0))
+
+      spec place = Place { key: number, skip }
+      proof table.piece_is_read(place, piece, load(table.records, start + piece.offset()), position)
+      proof other_table.piece_is_read(place, piece, load(record, piece.offset()), 0)
+      proof pieces_decide(own, other, own_rank, other_rank, place.offset(table.keys), piece.size)
       if own != other { return own > other }
     }
   }
 
+  proof all_agree(own_rank, other_rank, rank_size(table.keys))
   false
 }
 
@@ -197,8 +395,21 @@ simd fn shift(
   end: Size,
   distance: Size,
 ) {
+  spec before = items_of(old records, record_size)
+
+  proved require record_size >= 1,
+    distance >= 1,
+    start <= end,
+    end + distance <= order.size,
+    before.size == order.size
+  claim is_written(items_of(records, record_size), before, start + distance, before[start..end])
+  claim is_written(order, old order, start + distance, positions_from(start, end))
+
   with_size(record_size, size => {
     for source in reverse start..end {
+      invariant is_written(items_of(records, size), before, source + distance, before[source..end])
+      invariant is_written(order, old order, source + distance, positions_from(source, end))
+
       (from, to) = (source * size, (source + distance) * size)
       for ahead in 0..size by 64 {
         records.prefetch(from + ahead - source_lookahead)

@@ -32,7 +32,8 @@ test "a record that's out of order is found at each edge of a batch" {
 
 test "new records go after the old ones that they tie with" {
   var records = copy "b1b2d3a4b5e6".bytes, order = [u64(9), 9, 9, 2, 0, 1], scratch = [u8(0); 30]
-  merge(edit records, 2, [Key { offset: 0, size: 1, kind: :text }], 3, edit order, edit scratch)
+  keys = [Key { offset: 0, size: 1, kind: :text }]
+  merge(edit records, 2, keys, 3, edit order, edit scratch, proof_only(items_of("b1b2d3b5e6a4", 2)))
   expect records == "a4b1b2b5d3e6".bytes
   expect order == [5, 0, 1, 3, 2, 4]
 }

@@ -4,8 +4,10 @@
 part proofs/rank_strings
 
 import ./keys { Direction, Key, are_valid, has_valid_size, is_valid }
-import ./rules { double, field, float, goes_before, is_less, key_goes_before, text, tie }
-import ./strings { byte_at, difference_decides, first_difference, is_piece, pieces_decide }
+import ./rules {
+  double, field, float, follows_order, goes_before, is_less, key_goes_before, text, tie,
+}
+import ./strings { agree, byte_at, difference_decides, first_difference, is_piece, pieces_decide }
 
 // Where a key's bytes start in a rank.
 pub spec fn key_start(keys: [Key], number: Int) -> Int {
@@ -136,4 +138,65 @@ pub spec fn ranks_of(records: [[u8]], keys: [Key]) -> [[u8]] {
   claim every i in 0..records.size { result[i] == rank_string(records[i], keys) }
 
   records.map(record => rank_string(record, keys))
+}
+
+// One key's bytes of two ranks compare as the records do by that key.
+pub proof fn key_decides(a: [u8], b: [u8], keys: [Key], number: Int) {
+  require a.size == b.size, are_valid(keys, a.size), 0 <= number < keys.size
+
+  spec (x, y, key) = (rank_string(a, keys), rank_string(b, keys), keys[number])
+  spec start = key_start(keys, number)
+  claim agree(x, y, start, start + key.size)
+    == (not key_goes_before(a, b, key) and not key_goes_before(b, a, key))
+  claim if agree(x, y, 0, start) and key_goes_before(a, b, key) { x < y }
+  claim if agree(x, y, 0, start) and key_goes_before(b, a, key) { y < x }
+
+  spec (own, other) = (key_rank(a, key), key_rank(b, key))
+  spec at = first_difference(own, other, 0)
+  rank_has_key(a, keys, number)
+  rank_has_key(b, keys, number)
+  key_rank_bytes(a, key)
+  key_rank_bytes(b, key)
+  key_ranks_compare(a, b, key)
+  key_ranks_compare(b, a, key)
+  prove agree(x, y, start, start + at)
+  if at < key.size {
+    difference_decides(own, other, at)
+    prove byte_at(x, start + at) == own[at] and byte_at(y, start + at) == other[at]
+    if agree(x, y, 0, start) { difference_decides(x, y, start + at) }
+  } else {
+    prove own == other
+  }
+}
+
+// The record at position `a` belongs before the one at `b`, in a stable sort.
+pub spec fn precedes(ranks: [[u8]], a: Int, b: Int) -> Bool {
+  0 <= a < ranks.size
+    and 0 <= b < ranks.size
+    and (ranks[a] < ranks[b] or (ranks[a] == ranks[b] and a < b))
+}
+
+// These positions are in the order of a stable sort.
+pub spec fn is_ranked(order: [u64], ranks: [[u8]]) -> Bool {
+  every j in 0..order.size {
+    order[j] < ranks.size and every i in 0..j { precedes(ranks, order[i], order[j]) }
+  }
+}
+
+pub spec fn positions_from(start: Int, end: Int) -> [u64] {
+  opaque
+
+  claim result.size == max(end - start, 0)
+  claim if 0 <= start and end <= 1 << 56 {
+    every i in 0..result.size { result[i] == start + i }
+  }
+
+  range_list(start, end).map(position => u64.of(position) else 0)
+}
+
+// The records are the originals in the order of a stable sort, and `order` says where each was.
+pub spec fn is_sort_of(records: [[u8]], order: [u64], originals: [[u8]], keys: [Key]) -> Bool {
+  originals.size == order.size
+    and follows_order(records, originals, order)
+    and is_ranked(order, ranks_of(originals, keys))
 }

@@ -65,7 +65,7 @@ pub proof fn pieces_decide(a: u64, b: u64, x: [u8], y: [u8], at: Int, size: Int)
     0 <= size <= 8,
     is_piece(a, x, at, size),
     is_piece(b, y, at, size)
-  claim if a == b { agree(x, y, at, at + size) }
+  claim (a == b) == agree(x, y, at, at + size)
   claim if agree(x, y, 0, at) and a != b { (x < y) == (a < b) and (y < x) == (b < a) }
 
   if a != b {

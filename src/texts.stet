@@ -1,6 +1,10 @@
 // Works on texts 32 bytes at a time, with vectors.
 
+part proofs/texts
+
 import masks
+import ./rules { text }
+import ./strings { byte_at }
 
 pub const row_size = 32
 
@@ -8,6 +12,8 @@ pub type Row = [u8; row_size]
 
 // Returns the 32 bytes at `at`, with zeros for any that are past the end.
 inline fn load_row(records: [u8], at: Size) -> Row {
+  claim at <= records.size and every k in 0..row_size { result[k] == byte_at(records, at + k) }
+
   if at + row_size > records.size { return padded_row(records[at..]) }
 
   var row: Row = [0; row_size]
@@ -16,6 +22,8 @@ inline fn load_row(records: [u8], at: Size) -> Row {
 }
 
 fn padded_row(bytes: [u8]) -> Row {
+  claim every k in 0..row_size { result[k] == byte_at(bytes, k) }
+
   var row: Row = [0; row_size]
   row[..bytes.size].copy_from(bytes)
   row
@@ -44,15 +52,39 @@ pub inline fn compare_texts(
   b_start: Size,
   size: Int,
 ) -> (Bool, Bool) {
+  spec first = a[a_start..a_start + size]
+  spec second = b[b_start..b_start + size]
+
+  proved require size >= 1, a_start + size <= a.size, b_start + size <= b.size
+  claim result.0 == (text(first) != text(second)) and result.1 == (text(second) < text(first))
+
   var done: Size = 0
   loop {
+    invariant done < size and every at in 0..done { first[at] == second[at] and first[at] != 0 }
+
     (x, y) = (load_row(a, a_start + done), load_row(b, b_start + done))
     inside = u32.max_value() >> (row_size - min(size - done, row_size))
     differences = masks.bitmask_x32(k => x[k] != y[k]) & inside
     stops = differences | masks.bitmask_x32(k => x[k] == 0)
+
+    spec count = min(size - done, row_size)
+    prove every k in 0..32 { has_bit(inside, k) == (k < count) }
+    prove every k in 0..32 { has_bit(differences, k) == (k < count and x[k] != y[k]) }
+    prove every k in 0..32 { has_bit(stops, k) == (has_bit(differences, k) or x[k] == 0) }
+    spec stop = stops.trailing_zeros()
+    proof lowest_bit(stops)
+    prove every at in done..done + min(stop, count) {
+      first[at] == second[at] and first[at] != 0
+    } by {
+      prove not has_bit(stops, at - done)
+    }
+
     if stops != 0 or size - done <= row_size {
       first_difference = differences & (stops ^ (stops -% 1))
-      return (first_difference != 0, first_difference & masks.bitmask_x32(k => x[k] > y[k]) != 0)
+      greater = masks.bitmask_x32(k => x[k] > y[k])
+      proof first_stop(differences, stops, greater)
+      proof texts_stop(first, second, done + min(stop, count))
+      return (first_difference != 0, first_difference & greater != 0)
     }
 
     done += row_size

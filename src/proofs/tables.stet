@@ -148,9 +148,39 @@ proof fn Table.piece_is_added(
   prove every i in 0..words.size {
     is_piece(words[i], @ranks()[first + i], start, filled + piece.size)
   } by {
-    @piece_is_read(place, piece, loaded[i], first + i)
-    prove is_piece(before[i], @ranks()[first + i], start, filled)
-    prove is_piece(piece.rank_of(loaded[i]), @ranks()[first + i], start + filled, piece.size)
-    pieces_join(before[i], piece.rank_of(loaded[i]), @ranks()[first + i], start, filled, piece.size)
+    @piece_joins(before[i], loaded[i], first + i, place, piece, filled)
   }
+}
+
+proof fn Table.piece_joins(
+  self,
+  word: u64,
+  loaded: u64,
+  position: Int,
+  place: Place,
+  piece: Piece,
+  filled: Int,
+) {
+  spec start = place.offset(@keys) - filled
+
+  require @is_valid(),
+    place.key < @keys.size,
+    piece.key == @keys[place.key],
+    piece.skip == place.skip,
+    piece.fits(@record_size)
+  require 0 <= filled < 8,
+    0 <= position < @items().size,
+    is_piece(word, @ranks()[position], start, filled)
+  require place.is_open(@ranks()[position], @keys), @has_loaded(loaded, position, piece.offset())
+
+  claim is_piece(
+    word | (piece.rank_of(loaded) >> (8 * filled)),
+    @ranks()[position],
+    start,
+    filled + piece.size,
+  )
+
+  @piece_is_read(place, piece, loaded, position)
+  prove is_piece(piece.rank_of(loaded), @ranks()[position], start + filled, piece.size)
+  pieces_join(word, piece.rank_of(loaded), @ranks()[position], start, filled, piece.size)
 }
