@@ -7,8 +7,8 @@ import ./src/moves
 import ./src/ordering
 import ./src/refusal { Refusal }
 import ./src/rules { follows_order, is_order, is_sorted, items_of }
-import ./src/tables { Table, first_place }
 import ./src/splitting
+import ./src/tables { Table, first_place }
 
 // A call needs this many bytes of scratch memory for each record or item, at any alignment.
 export const scratch_per_record = 8

@@ -1,7 +1,13 @@
 // Sorts entries. An entry is a word with some bits of a record's rank at the top, and the record's
 // position at the bottom. So no two are equal, and those whose ranks tie sort by position.
 
-import ./scratch { set_word, word_at }
+part proofs/radix
+
+import ./scratch { set_word, word_at, words_of }
+import ./tallies {
+  dealt_is_permutation, destinations_differ, is_dealt, labels_between, labels_follow, next_is_free,
+  origin, origin_is, start_of, tally, tally_below,
+}
 
 const wide_digit_bits = 11
 const digit_bits = 9
@@ -21,6 +27,29 @@ pub type Counters = [Size; 1 << wide_digit_bits]
 
 pub fn new_counters() -> Counters { [0; 1 << wide_digit_bits] }
 
+// An entry without its low bits.
+pub spec fn above(entry: u64, low_bits: Int) -> u64 {
+  opaque
+
+  if low_bits >= 64 { 0 } else { entry >> max(low_bits, 0) }
+}
+
+// Entries that agree from bit `top` up are in order, by their bits from `low` up.
+pub spec fn is_ordered(entries: [u64], top: Int, low: Int) -> Bool {
+  every j in 0..entries.size {
+    every i in 0..j {
+      above(entries[i], top) != above(entries[j], top)
+        or above(entries[i], low) <= above(entries[j], low)
+    }
+  }
+}
+
+pub spec fn is_ascending(entries: [u64]) -> Bool {
+  every j in 0..entries.size {
+    every i in 0..j { entries[i] <= entries[j] }
+  }
+}
+
 // Sorts entries, among which those whose ranks tie already come in order of position.
 pub fn sort_entries(
   edit entries: [u64],
@@ -28,26 +57,56 @@ pub fn sort_entries(
   edit spare: [u8],
   edit counters: Counters,
 ) {
+  decreases entries.size
+  proved require 0 <= position_bits < 64,
+    is_ordered(entries, position_bits, 0),
+    spare.size >= 8 * entries.size
+  claim is_ascending(entries) and is_permutation(entries, old entries)
+
   if entries.size <= few { return insertion_sort(edit entries) }
 
   if entries.is_sorted() { return }  // They are if all their ranks tie.
 
-  varying = varying_bits(entries) >> position_bits << position_bits
-  shift = sort_by_top_bits(edit entries, varying, edit spare, edit counters)
-  if shift <= varying.trailing_zeros() { return }
+  all_varying = varying_bits(entries)
+  varying = all_varying >> position_bits << position_bits
+  proof ranks_vary(entries, all_varying, position_bits)
+  shift =
+    sort_by_top_bits(edit entries, varying, edit spare, edit counters, proof_only(position_bits))
+  if shift <= varying.trailing_zeros() {
+    proof nothing_is_left(entries, varying, position_bits, shift)
+    return
+  }
 
   // An entry that's out of order agrees with its neighbors in those bits. If many of them do, they
   // get passes of their own.
   var at = next_descent(entries, 1)
   while at < entries.size {
+    invariant 1 <= at <= entries.size
+      and is_ascending(entries[..at])
+      and is_permutation(entries, old entries)
+    invariant is_ordered(entries, position_bits, 0) and is_ordered(entries, 64, shift)
+
+    spec before = entries
     if at >= few and (entries[at] ^ entries[at - few]) >> shift == 0 {
       var start = at - few
-      while start > 0 and (entries[at] ^ entries[start - 1]) >> shift == 0 { start -= 1 }
+      proof same_above(entries[at], entries[start], shift)
+      while start > 0 and (entries[at] ^ entries[start - 1]) >> shift == 0 {
+        invariant 0 <= start < at and above(entries[start], shift) == above(entries[at], shift)
+
+        proof same_above(entries[at], entries[start - 1], shift)
+        start -= 1
+      }
+
+      proof if start > 0 { same_above(entries[at], entries[start - 1], shift) }
+      proof top_bit_varies(entries, old entries, varying.bit_width(), shift)
       end = run_end(entries, at, shift)
       sort_entries(edit entries[start..end], position_bits, edit spare, edit counters)
+      proof run_is_sorted(entries, before, start, end, shift)
+      proof range_is_sorted(entries, before, start, end, position_bits, shift)
       at = end - 1
     } else {
       insert(edit entries, at)
+      proof range_is_sorted(entries, before, 0, at + 1, position_bits, shift)
     }
 
     at = next_descent(entries, at + 1)
@@ -56,8 +115,12 @@ pub fn sort_entries(
 
 inline fn next_descent(entries: [u64], from: Size) -> Int {
   require from >= 1
+  proved require from <= entries.size, is_ascending(entries[..from])
+  claim from <= result <= entries.size and is_ascending(entries[..result])
 
   for at in from..entries.size {
+    invariant is_ascending(entries[..at])
+
     if entries[at] < entries[at - 1] { return at }
   }
 
@@ -67,8 +130,19 @@ inline fn next_descent(entries: [u64], from: Size) -> Int {
 // Returns the first entry from `start` on that agrees with the next, but for their low bits. If
 // there's none, it returns the count of entries.
 pub inline fn next_tie(entries: [u64], start: Size, low_bits: Int) -> Int {
+  proved require start <= entries.size, 0 <= low_bits < 64
+  claim start <= result <= entries.size
+  claim every at in start..min(result, entries.size - 1) {
+    above(entries[at], low_bits) != above(entries[at + 1], low_bits)
+  }
+
   limit = u64(1) << low_bits
   for at in start..entries.size - 1 {
+    invariant every done in start..at {
+      above(entries[done], low_bits) != above(entries[done + 1], low_bits)
+    }
+
+    proof same_above(entries[at], entries[at + 1], low_bits)
     if entries[at] ^ entries[at + 1] < limit { return at }
   }
 
@@ -77,15 +151,42 @@ pub inline fn next_tie(entries: [u64], start: Size, low_bits: Int) -> Int {
 
 // Returns the end of the run of entries that agree with entries[start], but for their low bits.
 pub inline fn run_end(entries: [u64], start: Int, low_bits: Int) -> Int {
+  spec top = above(entries[start], low_bits)
+
+  proved require 0 <= start < entries.size, 0 <= low_bits < 64
+  claim start < result <= entries.size
+    and every at in start..result { above(entries[at], low_bits) == top }
+  claim result == entries.size or above(entries[result], low_bits) != top
+
   var end = start + 1
-  while end < entries.size and (entries[end] ^ entries[start]) >> low_bits == 0 { end += 1 }
+  while end < entries.size and (entries[end] ^ entries[start]) >> low_bits == 0 {
+    invariant start < end <= entries.size
+      and every at in start..end { above(entries[at], low_bits) == top }
+
+    proof same_above(entries[end], entries[start], low_bits)
+    end += 1
+  }
+
+  proof if end < entries.size { same_above(entries[end], entries[start], low_bits) }
   end
 }
 
 simd fn varying_bits(entries: [u64]) -> u64 {
+  claim every entry in entries { is_within(entry ^ entries[0], result) }
+  claim result == 0
+    or any entry in entries { (entry ^ entries[0]).bit_width() == result.bit_width() }
+
   first = entries[0]
   var varying: u64 = 0
-  for entry in entries { varying |= entry ^ first }
+  for at, entry in entries {
+    invariant every done in entries[..at] { is_within(done ^ first, varying) }
+    invariant varying == 0
+      or any done in entries[..at] { (done ^ first).bit_width() == varying.bit_width() }
+
+    proof bits_are_added(varying, entry ^ first)
+    varying |= entry ^ first
+  }
+
   varying
 }
 
@@ -96,8 +197,15 @@ simd fn sort_by_top_bits(
   varying: u64,
   edit spare: [u8],
   edit counters: Counters,
+  position_bits: ProofOnly<Int>,
 ) -> Int {
   require varying != 0, spare.size >= 8 * entries.size
+  proved require 0 <= position_bits < 64,
+    entries.size > few,
+    is_ordered(entries, position_bits, 0),
+    vary_in(entries, varying, position_bits)
+  claim 0 <= result < varying.bit_width() and is_permutation(entries, old entries)
+  claim is_ordered(entries, 64, result) and is_ordered(entries, position_bits, 0)
 
   is_cached = entries.size <= max_cached
   bits = if is_cached {
@@ -106,59 +214,159 @@ simd fn sort_by_top_bits(
     wide_digit_bits
   }
 
-  mask = (u64(1) << bits) - 1
-
   var shifts = [0; max_digits], digit_count = 0, left = varying, values = 1.0
-  while left != 0 and values < values_per_entry * F64(entries.size) {
+  loop {
+    invariant 0 <= digit_count < max_digits
+      and left != 0
+      and left == left_after(varying, shifts, digit_count)
+    invariant every digit in 0..digit_count { is_digit(varying, shifts, bits, digit) }
+    invariant every digit in 0..digit_count {
+      are_starts(counters_for(counters, digit, bits), entries, shifts[digit], bits)
+    }
+
+    invariant every digit in 0..digit_count {
+      shifts[digit_count - 1] <= shifts[digit] < varying.bit_width()
+    }
+
+    spec before = counters
     shift = max(left.bit_width() - bits, 0)
-    values *= count_digit(entries, shift, mask, edit counters.chunk(digit_count, 1 << bits))
+    values *= count_digit(entries, shift, bits, edit counters.chunk(digit_count, 1 << bits))
+    proof counters_are_kept(counters, before, digit_count, bits)
+    proof if digit_count > 0 {
+      masks_narrow(varying, shifts[digit_count - 1], 0)
+      masks_narrow(varying, shifts[digit_count - 1], shift)
+    }
+
     left &= (u64(1) << shift) - 1
     shifts[digit_count] = shift
     digit_count += 1
-    if digit_count == max_digits or not is_cached { break }
+
+    has_enough = left == 0 or values >= values_per_entry * F64(entries.size)
+    if has_enough or digit_count == max_digits or not is_cached { break }
   }
 
+  spec low = shifts[digit_count - 1]
+  edit words = spare[..8 * entries.size]
   var is_in_spare = false
   for digit in reverse 0..digit_count {
+    spec current = if is_in_spare { words_of(words) } else { entries }
+
+    invariant is_permutation(current, old entries) and is_ordered(current, position_bits, 0)
+    invariant is_ordered(current, if digit == 0 { 64 } else { shifts[digit - 1] }, low)
+    invariant every later in 0..digit {
+      are_starts(counters_for(counters, later, bits), old entries, shifts[later], bits)
+    }
+
+    spec before = counters
+    spec unsorted = if is_in_spare { words_of(words) } else { entries }
     shift = shifts[digit]
+    proof starts_stay(counters_for(counters, digit, bits), old entries, unsorted, shift, bits)
     edit starts = counters.chunk(digit, 1 << bits)
     if is_in_spare {
-      for at in 0..entries.size {
-        entry = word_at(spare, at)
-        edit next = starts[(entry >> shift) & mask]
-        to = next
-        (entries[to], next) = (entry, to + 1)
-      }
+      pass_from_spare(words, shift, bits, edit starts, edit entries)
     } else {
-      for entry in entries {
-        edit next = starts[(entry >> shift) & mask]
-        to = next
-        spare.prefetch(8 * (to + 8))
-        set_word(edit spare, to, entry)
-        next = to + 1
-      }
+      pass_to_spare(entries, shift, bits, edit starts, edit words)
     }
 
     is_in_spare = not is_in_spare
+    spec sorted = if is_in_spare { words_of(words) } else { entries }
+    proof counters_are_kept(counters, before, digit, bits)
+    proof digit_is_sorted(
+      sorted,
+      unsorted,
+      old entries,
+      varying,
+      shifts,
+      bits,
+      digit,
+      low,
+      position_bits,
+    )
   }
 
   if is_in_spare {
-    for at in 0..entries.size { entries[at] = word_at(spare, at) }
+    for at in 0..entries.size { entries[at] = word_at(words, at) }
+    prove entries == words_of(words)
   }
 
   shifts[digit_count - 1]
 }
 
+inline fn pass_to_spare(
+  entries: [u64],
+  shift: Int,
+  bits: Int,
+  edit starts: [Size],
+  edit spare: [u8],
+) {
+  spec digits = digits_of(entries, shift, bits)
+
+  proved require are_starts(starts, entries, shift, bits), spare.size == 8 * entries.size
+  claim is_dealt(words_of(spare), entries, digits, entries.size)
+
+  mask = (u64(1) << bits) - 1
+  for at, entry in entries {
+    invariant are_next(starts, digits, at) and is_dealt(words_of(spare), entries, digits, at)
+
+    proof next_is_free(digits, at)
+    edit next = starts[(entry >> shift) & mask]
+    to = next
+    spare.prefetch(8 * (to + 8))
+    set_word(edit spare, to, entry)
+    next = to + 1
+  }
+}
+
+inline fn pass_from_spare(
+  spare: [u8],
+  shift: Int,
+  bits: Int,
+  edit starts: [Size],
+  edit entries: [u64],
+) {
+  spec digits = digits_of(words_of(spare), shift, bits)
+
+  proved require are_starts(starts, words_of(spare), shift, bits), spare.size == 8 * entries.size
+  claim is_dealt(entries, words_of(spare), digits, entries.size)
+
+  mask = (u64(1) << bits) - 1
+  for at in 0..entries.size {
+    invariant are_next(starts, digits, at) and is_dealt(entries, words_of(spare), digits, at)
+
+    proof next_is_free(digits, at)
+    entry = word_at(spare, at)
+    edit next = starts[(entry >> shift) & mask]
+    to = next
+    (entries[to], next) = (entry, to + 1)
+  }
+}
+
 // Sets `starts` to where the entries with each value of the digit will start. Returns how many
 // values an evenly spread digit would need, to have as few ties as this one.
-inline fn count_digit(entries: [u64], shift: Int, mask: u64, edit starts: [Size]) -> F64 {
-  require 0 <= shift < 64, mask < starts.size
+inline fn count_digit(entries: [u64], shift: Int, bits: Int, edit starts: [Size]) -> F64 {
+  spec digits = digits_of(entries, shift, bits)
 
+  require 0 <= shift < 64, 0 <= bits <= wide_digit_bits, starts.size == 1 << bits
+  claim are_starts(starts, entries, shift, bits)
+
+  mask = (u64(1) << bits) - 1
   starts.fill(0)
-  for entry in entries { starts[(entry >> shift) & mask] += 1 }
+  for at, entry in entries {
+    invariant every digit in 0..starts.size { starts[digit] == tally(digits, digit, at) }
 
+    starts[(entry >> shift) & mask] += 1
+  }
+
+  proof labels_between(digits, 0, 1 << bits, digits.size)
   var start = 0, pairs = 0.0
-  for edit counter in starts {
+  for digit, edit counter in starts {
+    invariant start == start_of(digits, digit)
+    invariant every other in 0..starts.size {
+      starts[other]
+        == if other < digit { start_of(digits, other) } else { tally(digits, other, digits.size) }
+    }
+
+    proof labels_follow(digits, digit, digit + 1, digits.size)
     pairs += F64(counter) * F64(counter)
     (counter, start) = (start, start + counter)
   }
@@ -167,17 +375,40 @@ inline fn count_digit(entries: [u64], shift: Int, mask: u64, edit starts: [Size]
 }
 
 fn insertion_sort(edit entries: [u64]) {
-  for next in 1..entries.size { insert(edit entries, next) }
+  claim is_ascending(entries) and is_permutation(entries, old entries)
+
+  for next in 1..entries.size {
+    invariant is_ascending(entries.first_items(next)) and is_permutation(entries, old entries)
+
+    insert(edit entries, next)
+  }
 }
 
 // Moves an entry back to its place among those before it, which are in order.
 inline fn insert(edit entries: [u64], from: Int) {
+  proved require 0 <= from < entries.size, is_ascending(entries[..from])
+  claim is_ascending(entries[..from + 1])
+    and is_permutation(entries[..from + 1], (old entries)[..from + 1])
+  claim entries[from + 1..] == (old entries)[from + 1..] and is_permutation(entries, old entries)
+
   entry = entries[from]
   var at = from
   while at > 0 and entries[at - 1] > entry {
+    invariant 0 <= at <= from and every i in 0..entries.size {
+      i == at
+        or if at < i <= from {
+          entries[i] == (old entries)[i - 1] and entries[i] > entry
+        } else {
+          entries[i] == (old entries)[i]
+        }
+    }
+
     entries[at] = entries[at - 1]
     at -= 1
   }
 
   entries[at] = entry
+  prove entries[..from + 1] == (old entries)[..at] + [entry] + (old entries)[at..from]
+  prove (old entries)[..from + 1] == (old entries)[..at] + (old entries)[at..from] + [entry]
+  proof range_is_permuted(entries, old entries, 0, from + 1)
 }

@@ -155,3 +155,57 @@ pub proof fn origin_has_label(labels: [Int], label: Int, place: Int) {
 
   if labels[at] > label { labels_follow(labels, label, labels[at], labels.size) }
 }
+
+// The first `done` items have been put at their destinations.
+pub spec fn is_dealt(sorted: [u64], items: [u64], labels: [Int], done: Int) -> Bool {
+  sorted.size == items.size and done <= items.size and every at in 0..done {
+    0 <= destination(labels, at) < sorted.size and sorted[destination(labels, at)] == items[at]
+  }
+}
+
+// No earlier item has taken this one's place.
+pub proof fn next_is_free(labels: [Int], at: Int) {
+  require 0 <= at < labels.size
+  claim destination(labels, at) == start_of(labels, labels[at]) + tally(labels, labels[at], at)
+  claim 0 <= destination(labels, at) < labels.size
+  claim every earlier in 0..at { destination(labels, earlier) != destination(labels, at) }
+
+  destination_is(labels, at)
+  prove every earlier in 0..at { destination(labels, earlier) != destination(labels, at) } by {
+    destinations_differ(labels, earlier, at)
+  }
+}
+
+pub proof fn dealt_is_permutation(sorted: [u64], items: [u64], labels: [Int]) {
+  require labels.size == items.size, is_dealt(sorted, items, labels, items.size)
+  claim is_permutation(sorted, items)
+
+  spec places = range_list(0, items.size)
+  spec destinations = places.map(at => destination(labels, at))
+  prove every j in 0..items.size {
+    every i in 0..j { destinations[i] != destinations[j] }
+  } by {
+    destinations_differ(labels, i, j)
+  }
+
+  prove every place in destinations + places {
+    destinations.count_of(place) == places.count_of(place)
+  } by {
+    origin_is(labels, place)
+    counted_once(destinations, origin(labels, place))
+    counted_once(places, place)
+  }
+
+  permutation_map(destinations, places, place => sorted.get(place) else 0)
+  prove destinations.map(place => sorted.get(place) else 0) == items
+  prove places.map(place => sorted.get(place) else 0) == sorted
+}
+
+proof fn counted_once(numbers: [Int], at: Int) {
+  require 0 <= at < numbers.size,
+    every j in 0..numbers.size {
+      every i in 0..j { numbers[i] != numbers[j] }
+    }
+
+  claim numbers.count_of(numbers[at]) == 1
+}
