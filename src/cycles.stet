@@ -1,10 +1,9 @@
 // Moves items by following the cycles of their order. Each item is visited once, at random, so this
 // suits items that are large, and arrays that fit in the cache.
 
-import ./item_laws { is_set }
 import ./items { copy_item, copy_item_within, swap_items, with_size }
 import ./rules { follows_order, is_order, items_of }
-import ./scratch { int_at, set_int, words_of }
+import ./scratch { int_at, set_int, set_word32, word32_at, words32_of, words_of }
 
 // A place is settled once it's its own source, and then it has its item. The others haven't been
 // touched, apart from `hole`, which is waiting for its item.
@@ -75,32 +74,11 @@ pub simd fn move_by_cycles(edit items: [u8], size: Size, edit sources: [u8]) {
   }
 }
 
-// An order that's kept in 32 bits for each item.
-pub spec fn short_words_of(bytes: [u8]) -> [u64] {
-  opaque
-
-  claim result.size == bytes.size / 4
-
-  range_list(0, bytes.size / 4).map(i => u64(bytes.load_le32(4 * i)))
-}
-
-inline fn short_word_at(bytes: [u8], index: Int) -> Int {
-  claim 0 <= index < bytes.size / 4 and result == short_words_of(bytes)[index]
-
-  bytes.load_le32(4 * index)
-}
-
-pub inline fn set_short_word(edit bytes: [u8], index: Int, word: u32) {
-  claim is_set(short_words_of(bytes), short_words_of(old bytes), index, u64(word))
-
-  bytes.store_le32(4 * index, word)
-}
-
 // The same for small items that are in the cache. Each step waits for the last one's source, so
 // those have 32 bits, to stay in the fastest cache.
 pub simd fn move_cached(edit items: [u8], item_size: Size, edit sources: [u8]) {
   spec originals = items_of(old items, item_size)
-  spec order = short_words_of(old sources)
+  spec order = words32_of(old sources)
 
   require item_size <= 256
   proved require item_size >= 1, is_order(order), originals.size == order.size
@@ -109,36 +87,30 @@ pub simd fn move_cached(edit items: [u8], item_size: Size, edit sources: [u8]) {
   var held = [u8(0); 256]
   with_size(item_size, size => {
     for first in 0..sources.size / 4 {
-      invariant is_under_way(items_of(items, size), short_words_of(sources), originals, order, -1)
-      invariant are_waiting(short_words_of(sources), -1, -1)
-      invariant every i in 0..first { short_words_of(sources)[i] == i }
+      invariant is_under_way(items_of(items, size), words32_of(sources), originals, order, -1)
+      invariant are_waiting(words32_of(sources), -1, -1)
+      invariant every i in 0..first { words32_of(sources)[i] == i }
 
-      var place = first, source = short_word_at(sources, first)
+      var place = first, source = word32_at(sources, first)
       if source == first { continue }
 
       copy_item(items, first, edit held, 0, size)
       while source != first {
         invariant first <= place < order.size
-          and source == short_words_of(sources)[place]
+          and source == words32_of(sources)[place]
           and source != place
-        invariant is_under_way(
-          items_of(items, size),
-          short_words_of(sources),
-          originals,
-          order,
-          place,
-        )
-        invariant are_waiting(short_words_of(sources), first, place)
-        invariant every i in 0..first { short_words_of(sources)[i] == i }
-        invariant place == first or short_words_of(sources)[first] == first
+        invariant is_under_way(items_of(items, size), words32_of(sources), originals, order, place)
+        invariant are_waiting(words32_of(sources), first, place)
+        invariant every i in 0..first { words32_of(sources)[i] == i }
+        invariant place == first or words32_of(sources)[first] == first
 
         copy_item_within(edit items, source, place, size)
-        set_short_word(edit sources, place, u32(place))
-        (place, source) = (source, short_word_at(sources, source))
+        set_word32(edit sources, place, u32(place))
+        (place, source) = (source, word32_at(sources, source))
       }
 
       copy_item(held, 0, edit items, place, size)
-      set_short_word(edit sources, place, u32(place))
+      set_word32(edit sources, place, u32(place))
     }
   })
 }

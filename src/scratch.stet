@@ -29,6 +29,48 @@ pub inline fn set_int(edit scratch: [u8], index: Int, number: Size) {
   set_word(edit scratch, index, u64(number))
 }
 
+// The same memory, as an array of 32-bit numbers.
+pub spec fn words32_of(bytes: [u8]) -> [u64] {
+  opaque
+
+  claim result.size == bytes.size / 4
+
+  range_list(0, bytes.size / 4).map(i => u64(bytes.load_le32(4 * i)))
+}
+
+pub inline fn word32_at(bytes: [u8], index: Int) -> Int {
+  claim 0 <= index < bytes.size / 4 and result == words32_of(bytes)[index]
+
+  bytes.load_le32(4 * index)
+}
+
+pub inline fn set_word32(edit bytes: [u8], index: Int, word: u32) {
+  claim is_set(words32_of(bytes), words32_of(old bytes), index, u64(word))
+
+  bytes.store_le32(4 * index, word)
+}
+
+// The same memory, as an array of 16-bit numbers.
+pub spec fn words16_of(bytes: [u8]) -> [u64] {
+  opaque
+
+  claim result.size == bytes.size / 2
+
+  range_list(0, bytes.size / 2).map(i => u64(bytes.load_le16(2 * i)))
+}
+
+pub inline fn word16_at(bytes: [u8], index: Int) -> Int {
+  claim 0 <= index < bytes.size / 2 and result == words16_of(bytes)[index]
+
+  bytes.load_le16(2 * index)
+}
+
+pub inline fn set_word16(edit bytes: [u8], index: Int, word: u16) {
+  claim is_set(words16_of(bytes), words16_of(old bytes), index, u64(word))
+
+  bytes.store_le16(2 * index, word)
+}
+
 // Lends `body` two areas of these sizes, and then the rest.
 pub inline fn divide(
   edit scratch: [u8],

@@ -3,7 +3,11 @@
 part proofs/texts
 
 import masks
-import ./rules { text }
+import ./item_laws { item_bytes }
+import ./items { copy_item }
+import ./rank_strings { has_ended, text_byte }
+import ./rules { items_of, text }
+import ./scratch { set_word16, word16_at, words16_of }
 import ./strings { byte_at }
 
 pub const row_size = 32
@@ -29,17 +33,32 @@ fn padded_row(bytes: [u8]) -> Row {
   row
 }
 
+// The row has this text, with zeros from its end on.
+pub spec fn is_row_of(row: [u8], bytes: [u8]) -> Bool {
+  opaque
+
+  row.size == row_size and every k in 0..row_size { row[k] == text_byte(bytes, k) }
+}
+
 // Returns the text at `at`, which has at most `size` bytes, with zeros from its end on.
 pub inline fn text_row(records: [u8], at: Size, size: Int) -> Row {
   require 1 <= size <= row_size, at + size <= records.size
+  claim is_row_of(result, records[at..at + size])
 
   var row = load_row(records, at)
-  ends = u64(masks.bitmask_x32(k => row[k] == 0)) | (u64(1) << size)
-  length = u8(ends.trailing_zeros())
+  spec loaded = row
+  zeros = masks.bitmask_x32(k => row[k] == 0)
+  length = u8((u64(zeros) | (u64(1) << size)).trailing_zeros())
+  proof {
+    lowest_bit(zeros)
+    stop_is_added(zeros, size)
+  }
+
   for k in 0..row_size {
     row[k] = if u8(k) < length { row[k] } else { 0 }
   }
 
+  proof row_is_cut(row, loaded, records[at..at + size], length)
   row
 }
 
@@ -103,6 +122,9 @@ const max_probes = 40
 // Returns the largest dictionary of up to `most` texts whose rows and slots fit in `room` bytes,
 // with `extra` more for each text.
 pub fn Dictionary.new(most: Size, room: Size, extra: Size) -> Dictionary {
+  claim result.capacity <= most and result.capacity * (row_size + 8 + extra) <= room
+  claim 2 << result.slot_bits <= max(8 * result.capacity, 4)
+
   capacity = min(min(most, (1 << 15) - 1), room / (row_size + 8 + extra))
   Dictionary { capacity, slot_bits: u64(capacity).bit_width() + 1 }
 }
@@ -121,41 +143,83 @@ pub inline fn Dictionary.number_texts(
   edit slots: [u8],
 ) -> Size? {
   require rows.size >= @rows_size(), slots.size >= @slots_size()
+  claim if result is some(count) {
+    count <= @capacity
+      and are_distinct(items_of(rows, row_size), count)
+      and every k in 0..numbers.size / 2 {
+        words16_of(numbers)[k] < count
+          and items_of(rows, row_size)[Int(words16_of(numbers)[k])] == row_of(k)
+      }
+  }
 
   slots.fill(0)
-  (shift, slot_mask, total) = (64 - @slot_bits, (1 << @slot_bits) - 1, numbers.size / 2)
+  prove every number in words16_of(slots) { number == 0 } by { unfold words16_of(slots) }
+  total = numbers.size / 2
 
   var count: Size = 0
+  spec var known: List<Row> = []
   for k in 0..total {
+    invariant count <= @capacity
+      and known.size == count
+      and are_stored(known, rows)
+      and are_distinct(known, count)
+    invariant @has_all(known, words16_of(slots))
+    invariant every done in 0..k {
+      words16_of(numbers)[done] < count and known[Int(words16_of(numbers)[done])] == row_of(done)
+    }
+
     row = row_of(k)
-    var slot = Int(hash(row) >> shift), found = Int(slots.load_le16(2 * slot)), probes = 0
+    var slot = @first_slot(row), found = word16_at(slots, slot), probes = 0
     while found != 0 and not is_row(rows, found - 1, row) {
+      invariant 0 <= probes <= max_probes
+        and slot == @slot_after(row, probes)
+        and 0 <= slot < slots.size / 2
+        and found == words16_of(slots)[slot]
+      invariant @has_passed(known, words16_of(slots), row, probes)
+
       probes += 1
       if probes > max_probes { return none }
 
-      slot = (slot + 1) & slot_mask
-      found = slots.load_le16(2 * slot)
+      slot = (slot + 1) & ((1 << @slot_bits) - 1)
+      found = word16_at(slots, slot)
     }
 
     if found == 0 {
       is_mostly_new = count > total / 8 and count > k - k / 32
       if count == @capacity or is_mostly_new { return none }
 
-      rows.chunk(count, row_size).copy_from(row)
+      proof @row_is_new(known, words16_of(slots), row, probes)
+      copy_item(row, 0, edit rows, count, row_size)
+      proof item_bytes(row, row_size, 0)
+      spec known = known + [row]
       count += 1
       found = count
-      slots.store_le16(2 * slot, u16(found))
+      set_word16(edit slots, slot, u16(found))
     }
 
-    numbers.store_le16(2 * k, u16(found - 1))
+    set_word16(edit numbers, k, u16(found - 1))
   }
 
   count
 }
 
+inline fn Dictionary.first_slot(self, row: Row) -> Int { Int(hash(row) >> (64 - @slot_bits)) }
+
+pub spec fn are_distinct<T: Exact>(rows: [T], count: Int) -> Bool {
+  count <= rows.size and every j in 0..count {
+    every i in 0..j { not identical(rows[i], rows[j]) }
+  }
+}
+
 inline fn is_row(rows: [u8], number: Size, row: Row) -> Bool {
+  proved require number < items_of(rows, row_size).size
+  claim result == (items_of(rows, row_size)[number] == row)
+
+  proof item_bytes(rows, row_size, number)
   other = rows.chunk(number, row_size)
-  masks.bitmask_x32(k => other[k] != row[k]) == 0
+  differences = masks.bitmask_x32(k => other[k] != row[k])
+  proof lowest_bit(differences)
+  differences == 0
 }
 
 // Only the top bits are well mixed.
