@@ -4,15 +4,28 @@
 // that don't vary in the group. The records that still tie then make smaller groups. At first all
 // the records are one group.
 
-part repeats
+part repeats, proofs/entries, proofs/packing, proofs/repeats
 
+import ./item_laws { item_bytes, item_count, items_of_slice }
 import ./items { prefetch_item }
-import ./keys { Direction, Key }
-import ./radix { Counters }
+import ./keys { Direction, Key, is_valid }
+import ./radix {
+  Counters, above, above_keeps_order, bits_are_added, is_ascending, is_ordered, is_within,
+}
+import ./rank_strings {
+  directed, has_ended, is_drawn_from, is_ranked, is_ranked_outside, is_redrawn, positions_from,
+  precedes, range_is_redrawn, rank_has_key, rank_size, rank_string, ranked_is_order, ranks_of,
+  text_byte,
+}
 import ./ranks { Piece, load }
-import ./scratch { divide, set_word, word_at }
-import ./tables { Place, Table, first_place, with_kind }
-import ./texts { Dictionary, row_size, text_row }
+import ./rules { field, is_order, items_of }
+import ./scratch { divide, set_word, set_word16, word16_at, word_at, words16_of, words_of }
+import ./strings {
+  agree, all_agree, byte_at, difference_decides, first_difference, is_piece, pieces_decide,
+  tops_agree,
+}
+import ./tables { Place, Table, first_place, tied_ranks_are_ranked, with_kind }
+import ./texts { Dictionary, are_distinct, is_row_of, row_size, text_row }
 
 // How many entries ahead a loop fetches records.
 const lookahead = 24
@@ -41,11 +54,16 @@ type Spread { low: u64, high: u64, varying: u64 }
 // `place`.
 pub fn find_order(table: Table, place: Place, edit order: [u64], edit scratch: [u8]) {
   require table.records.size == order.size * table.record_size, scratch.size >= 8 * order.size
+  proved require table.is_valid(),
+    place.has_group(positions_from(0, order.size), table.ranks(), table.keys)
+  claim is_ranked(order, table.ranks()) and table.ranks().size == order.size
 
+  proof item_count(table.records, table.record_size, order.size)
   for position in 0..order.size { order[position] = u64(position) }
   if order.size < 2 { return }
 
   sorter = Sorter { table, position_bits: u64(order.size - 1).bit_width() }
+  proof sorter.has_no_ranks(order)
   var counters = radix.new_counters()
   sorter.sort_group(edit order, place, edit scratch, edit counters)
   sorter.clear_ranks(edit order)
@@ -56,6 +74,8 @@ inline fn Sorter.position_of(self, entry: u64) -> Size { Size(entry & ((1 << @po
 inline fn Sorter.start_of(self, entry: u64) -> Int { @position_of(entry) * @table.record_size }
 
 simd fn Sorter.clear_ranks(self, edit entries: [u64]) {
+  claim entries == @positions(old entries)
+
   mask = (u64(1) << @position_bits) - 1
   for edit entry in entries { entry &= mask }
 }
@@ -68,43 +88,143 @@ fn Sorter.sort_group(
   edit scratch: [u8],
   edit counters: Counters,
 ) {
-  decreases entries.size
+  claim terminates
+  spec ranks = @table.ranks()
+
+  decreases (entries.size, 3)
+  proved require @is_group(entries, from), scratch.size >= 8 * entries.size
+  claim is_ranked(@positions(entries), ranks)
+    and is_drawn_from(@positions(entries), @positions(old entries))
 
   var start = 0, end = entries.size, place = from
   while end - start > 1 and place.key < @table.keys.size {
+    invariant 0 <= start <= end <= entries.size and @is_group(entries[start..end], place)
+    invariant is_ranked_outside(@positions(entries), ranks, start, end)
+    invariant is_drawn_from(@positions(entries), @positions(old entries))
+    decreases (end - start, rank_size(@table.keys) - place.offset(@table.keys))
+
+    spec before = entries
+    proof place.is_inside(@table.keys)
     edit group = entries[start..end]
 
-    // allow(may-not-terminate): this only leads back here for a dictionary's texts, and just once.
+    // allow(deep-input): each call has at most half of its caller's entries.
     byte_count = @pack(edit group, edit place, edit scratch, edit counters)
+
+    spec packed = group
+    proof @packed_ties_are_ordered(packed, place, byte_count)
     radix.sort_entries(edit group, @position_bits, edit scratch, edit counters)
-    if @table.ends_within(place, byte_count) { return }
+    proof @runs_are_found(group, packed, place, byte_count)
 
-    // A run that has most of the group is left to this loop's next pass. So each call has at most
-    // half of its caller's entries, and long keys can't use up the stack.
-    var at = radix.next_tie(group, 0, @position_bits), fetched = 0, large_start = 0, large_end = 0
-    while at < group.size {
-      if @table.records.size > cached_bytes {
-        for coming in max(fetched, at)..min(at + lookahead, group.size - 1) {
-          @prefetch_tie(group[coming], group[coming + 1], place)
-        }
+    (large_start, large_end) =
+      @sort_runs(edit group, edit place, byte_count, edit scratch, edit counters)
+    proof @group_narrows(entries, before, start, end, large_start, large_end)
+    prove entries[start..end][large_start..large_end]
+      == entries[start + large_start..start + large_end]
+    (start, end) = (start + large_start, start + large_end)
+    proof place.is_inside(@table.keys)
+  }
 
-        fetched = at + lookahead
+  proof @tied_group_is_ranked(entries, start, end, place)
+}
+
+// Sorts each run of entries that tie, whose records do until `byte_count` bytes past `place`.
+//
+// A run that has most of the entries is left to the caller, and `place` is advanced for it. So each
+// call has at most half of its caller's entries, and long keys can't use up the stack. This returns
+// that run's start and end, which are the same if there's none.
+inline fn Sorter.sort_runs(
+  self,
+  edit entries: [u64],
+  edit place: Place,
+  byte_count: Int,
+  edit scratch: [u8],
+  edit counters: Counters,
+) -> (Size, Size) {
+  spec keys = @table.keys
+  spec sorted = old entries
+
+  decreases (entries.size, 2)
+  proved require @has_runs(entries, place, byte_count),
+    entries.size > 1,
+    scratch.size >= 8 * entries.size
+  claim result.0 <= result.1 <= entries.size and @is_group(entries[result.0..result.1], place)
+  claim is_ranked_outside(@positions(entries), @table.ranks(), result.0, result.1)
+  claim is_drawn_from(@positions(entries), @positions(sorted))
+  claim result.0 == result.1
+    or place.offset(keys) >= min((old place).offset(keys) + byte_count, rank_size(keys))
+
+  if @table.ends_within(place, byte_count) {
+    proof @last_runs_are_ranked(entries, place, byte_count)
+    return (0, 0)
+  }
+
+  var at = radix.next_tie(entries, 0, @position_bits), fetched = 0, large_start = 0, large_end = 0
+  proof @runs_start(sorted, place, byte_count)
+  proof @runs_are_skipped(entries, sorted, 0, at, 0, 0)
+  while at < entries.size {
+    invariant @has_sorted_runs(entries, sorted, at, large_start, large_end)
+    invariant is_drawn_from(@positions(entries), @positions(sorted))
+    decreases entries.size - at
+
+    if @table.records.size > cached_bytes {
+      for coming in max(fetched, at)..min(at + lookahead, entries.size - 1) {
+        @prefetch_tie(entries[coming], entries[coming + 1], place)
       }
 
-      run_end = radix.run_end(group, at, @position_bits)
-      if run_end - at > group.size / 2 {
-        (large_start, large_end) = (at, run_end)
-      } else {
-        next_place = @table.advance(place, byte_count, @position_of(group[at]))
-        @sort_group(edit group[at..run_end], next_place, edit scratch, edit counters)
-      }
-
-      at = radix.next_tie(group, run_end, @position_bits)
+      fetched = at + lookahead
     }
 
-    place = @table.advance(place, byte_count, @position_of(group[large_start]))
-    (start, end) = (start + large_start, start + large_end)
+    spec before = entries
+    run_end = radix.run_end(entries, at, @position_bits)
+    prove @is_run(sorted, at, run_end)
+    if run_end - at > entries.size / 2 {
+      proof @run_is_left(entries, sorted, at, run_end, large_start, large_end)
+      (large_start, large_end) = (at, run_end)
+    } else {
+      next_place =
+        @place_after(entries[at..run_end], place, byte_count, proof_only(sorted), proof_only(at))
+      @sort_group(edit entries[at..run_end], next_place, edit scratch, edit counters)
+      proof @run_is_ranked(entries, before, sorted, at, run_end, large_start, large_end)
+    }
+
+    at = radix.next_tie(entries, run_end, @position_bits)
+    proof @runs_are_skipped(entries, sorted, run_end, at, large_start, large_end)
   }
+
+  if large_start < large_end {
+    place = @place_after(
+      entries[large_start..large_end],
+      place,
+      byte_count,
+      proof_only(sorted),
+      proof_only(large_start),
+    )
+  }
+
+  (large_start, large_end)
+}
+
+// Returns where to read a run's records from next.
+inline fn Sorter.place_after(
+  self,
+  run: [u64],
+  place: Place,
+  byte_count: Int,
+  sorted: ProofOnly<[u64]>,
+  start: ProofOnly<Int>,
+) -> Place {
+  spec keys = @table.keys
+
+  proved require @has_runs(sorted, place, byte_count),
+    @is_run(sorted, start, start + run.size),
+    run == sorted[start..start + run.size]
+  claim @is_group(run, result)
+    and result.offset(keys) >= min(place.offset(keys) + byte_count, rank_size(keys))
+
+  prove @is_readable(sorted[start], place)
+  next = @table.advance(place, byte_count, @position_of(run[0]))
+  proof @run_is_group(sorted, start, start + run.size, place, byte_count, next)
+  next
 }
 
 // Starts to fetch two neighbors' records if they tie, since they'll then be read again.
@@ -126,14 +246,38 @@ fn Sorter.pack(
   edit scratch: [u8],
   edit counters: Counters,
 ) -> Int {
+  spec keys = @table.keys
+
+  decreases (entries.size, 2)
+  proved require @is_group(entries, place),
+    entries.size > 1,
+    place.key < keys.size,
+    scratch.size >= 8 * entries.size
+  claim @positions(entries) == @positions(old entries)
+    and result >= 0
+    and @is_packed(entries, place, result)
+  claim place.offset(keys) + result > (old place).offset(keys)
+
   @clear_ranks(edit entries)
+  proof @packing_starts(entries, old entries, place)
 
   var free_bits = 64 - @position_bits
   while place.key < @table.keys.size and free_bits >= 8 {
+    invariant @positions(entries) == @positions(old entries)
+      and @is_packed(entries, place, 0)
+      and @has_room(entries, free_bits)
+    invariant place.offset(keys) > (old place).offset(keys)
+      or (place == old place and free_bits >= 8)
+    decreases rank_size(keys) - place.offset(keys)
+
+    spec here = place
+    proof place.is_inside(keys)
+    prove @is_readable(entries[0], place)
     key = @table.keys[place.key]
     left = key.size - place.skip
     if @shared_text(entries, place) is some(byte_count) {
       place = @table.advance(place, byte_count, @position_of(entries[0]))
+      proof @shared_bytes_are_passed(entries, here, byte_count, place)
       continue
     }
 
@@ -143,23 +287,43 @@ fn Sorter.pack(
         if not have_ended { return row_size }
 
         place = Place { key: place.key + 1, skip: 0 }
+        proof @packed_bytes_are_passed(entries, here, left, place)
         continue
       }
     }
 
     piece = Piece { key, skip: place.skip, size: min(left, 8) }
-    spread = @read_piece(entries, piece, edit scratch)
-    if spread.varying != 0 {
-      shift = spread.shift_to_fit(free_bits)
-      free_bits -= spread.width(shift)
-      add_bits(edit entries, scratch, shift, spread.low >> shift, @position_bits + free_bits)
-      if shift > spread.varying.trailing_zeros() { return (64 - shift) / 8 }
-
-      // Some of these texts may have ended, so only those that tie can be read further together.
-      if key.kind is :text and piece.size < left { return piece.size }
+    edit words = scratch[..8 * entries.size]
+    spread = @read_piece(entries, place, piece, edit words)
+    if spread.varying == 0 {
+      proof @piece_is_shared(entries, words_of(words), spread, place, piece.size)
+      place = @table.advance(place, piece.size, @position_of(entries[0]))
+      proof @shared_bytes_are_passed(entries, here, piece.size, place)
+      continue
     }
 
+    spec before = entries
+    shift = spread.shift_to_fit(free_bits)
+    free_bits -= spread.width(shift)
+    add_bits(edit entries, words, shift, spread.low >> shift, @position_bits + free_bits)
+    proof @piece_is_packed(
+      entries,
+      before,
+      words_of(words),
+      spread,
+      shift,
+      free_bits,
+      place,
+      piece.size,
+    )
+    if shift > spread.varying.trailing_zeros() { return (64 - shift) / 8 }
+
+    // Some of these texts may have ended, so only those that tie can be read further together.
+    if key.kind is :text and piece.size < left { return piece.size }
+
+    prove @is_readable(entries[0], place)
     place = @table.advance(place, piece.size, @position_of(entries[0]))
+    proof @packed_bytes_are_passed(entries, here, piece.size, place)
   }
 
   0
@@ -168,69 +332,144 @@ fn Sorter.pack(
 // Returns how many bytes of text the records all share from `place` on, if that's a lot. This
 // passes a long prefix, or a text that's repeated, with one visit to each record.
 fn Sorter.shared_text(self, entries: [u64], place: Place) -> Int? {
+  proved require @is_packed(entries, place, 0), entries.size > 1, place.key < @table.keys.size
+  claim if result is some(byte_count) { byte_count >= 1 and @all_share(entries, place, byte_count) }
+
   key = @table.keys[place.key]
   if key.kind is not :text { return none }
 
+  prove @is_readable(entries[0], place)
   var shared =
     @table.text_of(@position_of(entries[0]), key, place.skip).first_items(max_shared_text)
   for at in 1..entries.size {
+    invariant every done in 0..at { shared.is_prefix_of(@text_from(entries[done], place)) }
+
     if shared.size < min_shared_text { return none }
     if entries.get(at + lookahead) is some(coming) {
       @table.records.prefetch(@start_of(coming) + key.offset + place.skip)
     }
 
+    prove @is_readable(entries[at], place)
     shared = shared.common_prefix(@table.text_of(@position_of(entries[at]), key, place.skip))
   }
 
+  proof @text_is_shared(entries, place, shared)
   if shared.size < min_shared_text { none } else { shared.size }
 }
 
 // Fills `words` with that piece of each entry's rank.
-fn Sorter.read_piece(self, entries: [u64], piece: Piece, edit words: [u8]) -> Spread {
-  edit own = words[..8 * entries.size]
-  @load_words(entries, piece.offset(), edit own)
-  rank_words(piece, edit own)
+fn Sorter.read_piece(self, entries: [u64], place: Place, piece: Piece, edit words: [u8]) -> Spread {
+  proved require @is_packed(entries, place, 0),
+    is_rising(@positions(entries)),
+    entries.size > 1,
+    words.size == 8 * entries.size
+  proved require place.key < @table.keys.size,
+    piece.key == @table.keys[place.key],
+    piece.skip == place.skip,
+    piece.fits(@table.record_size)
+  claim @are_pieces(words_of(words), entries, place, piece.size) and result.covers(words_of(words))
+  claim result.varying.trailing_zeros() >= 64 - 8 * piece.size
+
+  @load_words(entries, piece.offset(), edit words)
+  spec loaded = words_of(words)
+  spread = rank_words(piece, edit words)
+  prove every at in 0..entries.size {
+    is_piece(words_of(words)[at], @rank(entries[at]), place.offset(@table.keys), piece.size)
+  } by {
+    prove @is_readable(entries[at], place)
+    @table.piece_is_read(place, piece, loaded[at], @position(entries[at]))
+  }
+
+  spread
 }
 
 fn Sorter.load_words(self, entries: [u64], offset: Size, edit words: [u8]) {
   require words.size == 8 * entries.size
+  proved require @table.record_size >= 1,
+    is_rising(@positions(entries)),
+    every entry in entries { @position(entry) < @table.items().size }
+  claim @has_loaded(words_of(words), entries, offset, entries.size)
 
   (fields, record_size) = (@table.records[offset..], @table.record_size)
   mask = (u64(1) << @position_bits) - 1
   if entries.size * record_size == @table.records.size {
     // These are all the records, in order.
-    @table.load_each(0, entries.size, offset, (at, word) => set_word(edit words, at, word))
+    proof item_count(@table.records, record_size, entries.size)
+    prove every at in 0..entries.size { @position(entries[at]) == at } by {
+      rising_from_zero(@positions(entries), at)
+    }
+
+    spec var done = 0
+    @table.load_each(0, entries.size, offset, (at, word) => {
+      invariant @has_loaded(words_of(words), entries, offset, done)
+
+      prove at == done and @table.has_loaded(word, at, offset)
+      prove @table.has_loaded(word, @position(entries[at]), offset)
+      set_word(edit words, at, word)
+      spec done += 1
+    })
   } else if fields.size <= cached_bytes {
     for at, entry in entries {
-      set_word(edit words, at, load(fields, Int(entry & mask) * record_size))
+      invariant @has_loaded(words_of(words), entries, offset, at)
+
+      word = load(fields, Int(entry & mask) * record_size)
+      prove @table.has_loaded(word, @position(entry), offset)
+      set_word(edit words, at, word)
     }
   } else {
     for at, entry in entries {
+      invariant @has_loaded(words_of(words), entries, offset, at)
+
       if entries.get(at + lookahead) is some(coming) {
         fields.prefetch(Int(coming & mask) * record_size)
       }
 
-      set_word(edit words, at, load(fields, Int(entry & mask) * record_size))
+      word = load(fields, Int(entry & mask) * record_size)
+      prove @table.has_loaded(word, @position(entry), offset)
+      set_word(edit words, at, word)
     }
   }
 }
 
 // Turns each word that was loaded for a piece into that piece.
 simd fn rank_words(any_piece: Piece, edit words: [u8]) -> Spread {
-  first = any_piece.rank_of(word_at(words, 0))
-  var spread = Spread { low: first, high: first, varying: 0 }
-  with_kind(any_piece, piece => {
-    var low = first, high = first, varying: u64 = 0
-    for at in 0..words.size / 8 {
-      word = piece.rank_of(word_at(words, at))
-      set_word(edit words, at, word)
-      (low, high, varying) = (min(low, word), max(high, word), varying | (word ^ first))
+  spec loaded = words_of(old words)
+
+  claim every at in 0..loaded.size { words_of(words)[at] == any_piece.rank_of(loaded[at]) }
+  claim result.covers(words_of(words))
+    and result.varying.trailing_zeros() >= 64 - 8 * any_piece.size
+
+  var spread = Spread { low: 0, high: 0, varying: 0 }
+  with_kind(any_piece, piece => { spread = rank_each(piece, edit words) })
+  spread
+}
+
+inline fn rank_each(piece: Piece, edit words: [u8]) -> Spread {
+  spec loaded = words_of(old words)
+
+  claim every at in 0..loaded.size { words_of(words)[at] == piece.rank_of(loaded[at]) }
+  claim result.covers(words_of(words)) and result.varying.trailing_zeros() >= 64 - 8 * piece.size
+
+  first = piece.rank_of(word_at(words, 0))
+  var low = first, high = first, varying: u64 = 0
+  for at in 0..words.size / 8 {
+    invariant words_of(words)[at..] == loaded[at..]
+    invariant every i in 0..at { words_of(words)[i] == piece.rank_of(loaded[i]) }
+    invariant every i in 0..at {
+      low <= words_of(words)[i] <= high and is_within(words_of(words)[i] ^ first, varying)
     }
 
-    spread = Spread { low, high, varying }
-  })
+    invariant varying.trailing_zeros() >= 64 - 8 * piece.size
+    invariant (varying == 0) == (low == high) and low <= first <= high
 
-  spread
+    word = piece.rank_of(word_at(words, at))
+    set_word(edit words, at, word)
+    proof bits_are_added(varying, word ^ first)
+    proof low_bits_are_zero(varying, word, first, 64 - 8 * piece.size)
+    (low, high, varying) = (min(low, word), max(high, word), varying | (word ^ first))
+  }
+
+  Spread { low, high, varying }
 }
 
 // Returns how many bits tell the words apart, once their lowest `shift` are dropped. They're
@@ -239,7 +478,12 @@ fn Spread.width(self, shift: Int) -> Int { ((@high >> shift) - (@low >> shift)).
 
 // Returns the fewest low bits to drop so that the rest fit, counting those that don't vary.
 fn Spread.shift_to_fit(self, free_bits: Int) -> Int {
+  proved require @varying != 0, @low <= @high, 8 <= free_bits <= 64
+  claim 0 <= result < 64 and @width(result) <= free_bits
+  claim result == @varying.trailing_zeros() or @varying.trailing_zeros() < result <= 56
+
   shift = max(@varying.trailing_zeros(), @width(0) - free_bits)
+  proof dropped_bits_fit(@low, @high, shift, free_bits)
   if @width(shift) > free_bits { shift + 1 } else { shift }
 }
 
@@ -247,6 +491,9 @@ fn Spread.shift_to_fit(self, free_bits: Int) -> Int {
 // Neither operator can wrap, given the words' spread, and a guard would rule out vectors.
 simd fn add_bits(edit entries: [u64], words: [u8], shift: Int, base: u64, to: Int) {
   require words.size >= 8 * entries.size, 0 <= shift < 64, 0 <= to < 64
+  claim to < 64 and every at in 0..entries.size {
+    entries[at] == (old entries)[at] | (((words_of(words)[at] >> shift) -% base) <<% to)
+  }
 
   for at, edit entry in entries { entry |= ((word_at(words, at) >> shift) -% base) <<% to }
 }

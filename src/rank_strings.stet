@@ -5,7 +5,7 @@ part proofs/rank_strings
 
 import ./keys { Direction, Key, are_valid, has_valid_size, is_valid }
 import ./rules {
-  double, field, float, follows_order, goes_before, is_less, key_goes_before, text, tie,
+  double, field, float, follows_order, goes_before, is_less, is_order, key_goes_before, text, tie,
 }
 import ./strings { agree, byte_at, difference_decides, first_difference, is_piece, pieces_decide }
 
@@ -199,4 +199,49 @@ pub spec fn is_sort_of(records: [[u8]], order: [u64], originals: [[u8]], keys: [
   originals.size == order.size
     and follows_order(records, originals, order)
     and is_ranked(order, ranks_of(originals, keys))
+}
+
+// The same, but those from `start` up to `end` have yet to be sorted among themselves.
+pub spec fn is_ranked_outside(order: [u64], ranks: [[u8]], start: Int, end: Int) -> Bool {
+  every j in 0..order.size {
+    order[j] < ranks.size and every i in 0..j {
+      (start <= i and j < end) or precedes(ranks, order[i], order[j])
+    }
+  }
+}
+
+// Each position is one of the earlier ones. A ranked order has no repeats, so it then has them all.
+pub spec fn is_drawn_from(order: [u64], earlier: [u64]) -> Bool {
+  order.size == earlier.size and every position in order { earlier.has(position) }
+}
+
+// The order is as it was, but for a range of it, which has the positions that it had.
+pub spec fn is_redrawn(order: [u64], earlier: [u64], start: Int, end: Int) -> Bool {
+  order.size == earlier.size and 0 <= start <= end <= order.size and every at in 0..order.size {
+    if start <= at < end {
+      any from in start..end { order[at] == earlier[from] }
+    } else {
+      order[at] == earlier[at]
+    }
+  }
+}
+
+pub proof fn range_is_redrawn(order: [u64], earlier: [u64], start: Int, end: Int) {
+  require order.size == earlier.size,
+    0 <= start <= end <= order.size,
+    is_drawn_from(order[start..end], earlier[start..end])
+  require order[..start] == earlier[..start], order[end..] == earlier[end..]
+  claim is_redrawn(order, earlier, start, end) and is_drawn_from(order, earlier)
+
+  prove every at in start..end {
+    any from in start..end { order[at] == earlier[from] }
+  } by {
+    prove earlier[start..end].has(order[start..end][at - start])
+  }
+}
+
+// A ranked order of all the records names each position once.
+pub proof fn ranked_is_order(order: [u64], ranks: [[u8]]) {
+  require order.size == ranks.size, is_ranked(order, ranks)
+  claim is_order(order)
 }

@@ -22,7 +22,8 @@ const infinity_64 = u64(0x7ff0 << 48)
 const nan_rank = u64(0xfff8 << 48)
 
 // Some bytes of a key's rank: `size` of them, after the first `skip`.
-pub data Piece { key: Key, skip: Size, size: Int } where 1 <= size <= 8
+pub data Piece { key: Key, skip: Size, size: Int }
+  where 1 <= size <= 8 and (key.kind is not :float or skip < 8)
 
 // Returns the piece of the record at `start`, in the top bytes of a word. The others are zero.
 // For a text, the bytes that are skipped mustn't include its end.
@@ -45,6 +46,9 @@ pub inline fn Piece.offset(self) -> Int {
 
 // Makes the piece from the 8 bytes that were loaded at its offset.
 pub inline fn Piece.rank_of(self, loaded: u64) -> u64 {
+  claim result.trailing_zeros() >= 64 - 8 * @size
+  claim never panics
+
   unused_bits = 64 - 8 * @size
   flip = if @key.direction is :descending { u64.max_value() } else { 0 }
 

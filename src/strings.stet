@@ -90,12 +90,12 @@ pub proof fn tops_agree(a: u64, b: u64, x: [u8], y: [u8], at: Int, size: Int, co
   prove every i in at..at + min(count, size) { byte_at(x, i) == byte_at(y, i) } by { cases i - at }
 }
 
-pub proof fn pieces_join(first: u64, second: u64, string: [u8], at: Int, size: Int, more: Int) {
-  require 0 <= size < 8,
-    0 <= more,
-    is_piece(first, string, at, size),
-    is_piece(second, string, at + size, more)
-  claim is_piece(first | (second >> (8 * size)), string, at, size + more)
+pub proof fn words_join(first: u64, second: u64, size: Int) {
+  require 0 <= size < 8, every k in 0..8 { k < size or byte_of(first, 7 - k) == 0 }
+  claim every k in 0..8 {
+    byte_of(first | (second >> (8 * size)), 7 - k)
+      == if k < size { byte_of(first, 7 - k) } else { byte_of(second, 7 - (k - size)) }
+  }
 
   cases size
 }

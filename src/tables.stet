@@ -6,12 +6,12 @@ part proofs/tables
 import ./item_laws { item_bytes, item_count }
 import ./keys { Key, Kind, are_valid, is_valid }
 import ./rank_strings {
-  directed, has_ended, key_rank_bytes, key_start, key_starts_grow, rank_has_key, rank_size,
-  ranks_of, text_byte,
+  directed, has_ended, is_ranked, key_rank_bytes, key_start, key_starts_grow, precedes,
+  rank_has_key, rank_size, ranks_of, text_byte,
 }
 import ./ranks { Piece, is_loaded, load }
 import ./rules { field, items_of }
-import ./strings { agree, byte_at, is_piece, pieces_join }
+import ./strings { agree, all_agree, byte_at, is_piece, words_join }
 
 pub data Table { records: [u8], record_size: Size, keys: [Key] }
 
@@ -39,6 +39,16 @@ pub spec fn Place.is_open(self, rank: [u8], keys: [Key]) -> Bool {
     or every at in key_start(keys, @key)..@offset(keys) {
       byte_at(rank, at) != directed(0, keys[@key])
     }
+}
+
+// These records are in order of position, tie before the place, and can be read from there.
+pub spec fn Place.has_group(self, positions: [u64], ranks: [[u8]], keys: [Key]) -> Bool {
+  @is_in(keys) and every j in 0..positions.size {
+    positions[j] < ranks.size and @is_open(ranks[Int(positions[j])], keys) and every i in 0..j {
+      positions[i] < positions[j]
+        and agree(ranks[Int(positions[i])], ranks[Int(positions[j])], 0, @offset(keys))
+    }
+  }
 }
 
 // Any record that has the same `byte_count` bytes after the place as this rank ties with it until

@@ -181,6 +181,46 @@ proof fn Table.piece_joins(
   )
 
   @piece_is_read(place, piece, loaded, position)
-  prove is_piece(piece.rank_of(loaded), @ranks()[position], start + filled, piece.size)
-  pieces_join(word, piece.rank_of(loaded), @ranks()[position], start, filled, piece.size)
+  spec (rank, more) = (@ranks()[position], piece.rank_of(loaded))
+  unfold is_piece(word, rank, start, filled)
+  unfold is_piece(more, rank, place.offset(@keys), piece.size)
+  words_join(word, more, filled)
+  prove every i in 0..8 {
+    byte_of(word | (more >> (8 * filled)), 7 - i)
+      == if i < filled + piece.size { byte_at(rank, start + i) } else { 0 }
+  } by {
+    if i >= filled {
+      prove byte_of(more, 7 - (i - filled))
+        == if i - filled < piece.size {
+          byte_at(rank, place.offset(@keys) + (i - filled))
+        } else {
+          0
+        }
+    }
+  }
+
+  unfold is_piece(word | (more >> (8 * filled)), rank, start, filled + piece.size)
+}
+
+// A group that ties to the end of its ranks is sorted already, as is a group of one.
+pub proof fn tied_ranks_are_ranked(order: [u64], records: [[u8]], keys: [Key], place: Place) {
+  spec ranks = ranks_of(records, keys)
+
+  require place.has_group(order, ranks, keys), order.size <= 1 or place.key >= keys.size
+
+  claim is_ranked(order, ranks)
+
+  prove every j in 0..order.size {
+    every i in 0..j { precedes(ranks, order[i], order[j]) }
+  } by {
+    all_agree(ranks[Int(order[i])], ranks[Int(order[j])], place.offset(keys))
+  }
+}
+
+pub proof fn Place.is_inside(self, keys: [Key]) {
+  require @is_in(keys)
+  claim 0 <= @offset(keys) <= rank_size(keys)
+    and (@offset(keys) < rank_size(keys)) == (@key < keys.size)
+
+  if @key < keys.size { key_starts_grow(keys, @key + 1, keys.size) }
 }
