@@ -18,6 +18,12 @@ pub spec fn is_set<T: Exact>(after: [T], before: [T], at: Int, item: T) -> Bool 
   0 <= at < before.size and identical(after, before.with_item_at(at, item))
 }
 
+// The list is as it was from `start` on.
+pub spec fn is_same_from<T: Exact>(after: [T], before: [T], start: Int) -> Bool {
+  after.size == before.size
+    and every i in max(start, 0)..after.size { identical(after[i], before[i]) }
+}
+
 pub proof fn item_count(bytes: [u8], size: Int, count: Int) {
   require size >= 1
   claim items_of(bytes, size).size == bytes.size / size

@@ -1,6 +1,8 @@
 // Copies and swaps the fixed-size items in a buffer.
 
-import ./item_laws { is_set, is_written, item_bytes, item_copied, item_count }
+import ./item_laws {
+  is_set, is_written, item_bytes, item_copied, item_count, items_of_slice, items_written,
+}
 import ./rules { items_of }
 
 const line_size = 64
@@ -60,6 +62,32 @@ pub inline fn copy_item_within(edit items: [u8], source: Int, target: Int, size:
 
   copy_bytes_within(edit items, source * size, target * size, size)
   proof item_copied(items, old items, target, old items, source, size)
+}
+
+// Copies `count` items that follow one another.
+pub inline fn copy_run(
+  from: [u8],
+  source: Size,
+  edit to: [u8],
+  target: Size,
+  count: Size,
+  size: Size,
+) {
+  proved require size >= 1, (source + count) * size <= from.size
+  claim source + count <= items_of(from, size).size
+  claim is_written(
+    items_of(to, size),
+    items_of(old to, size),
+    target,
+    items_of(from, size)[source..source + count],
+  )
+
+  run = from[source * size..(source + count) * size]
+  to[target * size..][..run.size].copy_from(run)
+  proof {
+    items_of_slice(from, size, source, source + count)
+    items_written(to, old to, size, target, count, run)
+  }
 }
 
 pub inline fn copy_bytes(from: [u8], source: Int, edit to: [u8], target: Int, size: Size) {

@@ -2,7 +2,10 @@ import random
 
 fn parts_of(parts: Parts, words: [u64]) -> List<Size> {
   var found = List<Size>()
-  parts.classify(words, (_, part) => found.push(part))
+  parts.with_depth(depth => {
+    for word in words { found.push(parts.part_of(word, depth)) }
+  })
+
   found
 }
 

@@ -5,10 +5,10 @@ import ./backlog { Backlog, Group, group_size }
 import ./cycles { move_cached }
 import ./keys { Key }
 import ./ordering
-import ./pages { Counts, Pages }
+import ./pages { Counts, Deal, Pages, max_record_size }
 import ./parts { Parts, max_parts }
 import ./radix
-import ./scratch { set_word, word_at }
+import ./scratch { divide, set_word, word_at }
 import ./tables { Place, Table, first_place, new_batch }
 
 // A part of this size stays in a core's own cache, with a copy and all else that its sort needs.
@@ -17,9 +17,8 @@ const part_bytes = 400_000
 // A part that's larger than this is quicker to split again.
 const max_part_bytes = 1 << 24
 
-// An array that's smaller than this, or has larger records, is quicker to sort without a split.
+// An array that's smaller than this is quicker to sort without a split.
 const min_array_bytes = 1 << 21
-const max_record_size = 256
 
 const page_bytes = 1 << 11
 const min_page_bits = 4
@@ -68,7 +67,7 @@ fn Plan.backlog_size(self, count: Size) -> Size { group_size * (count / @capacit
 fn Plan.scratch_needed(self, count: Size) -> Size {
   pages = Pages.new(count, @record_size, @page_bits, @part_count(count))
   to_sample = 8 * samples_per_part * @part_count(count)
-  @backlog_size(count) + max(to_sample, pages.scratch_needed() + 16 * @capacity)
+  @backlog_size(count) + max(to_sample, pages.firsts_size() + pages.books_size() + 16 * @capacity)
 }
 
 // Sorts the records, and sets order[i] to the position that record i came from.
@@ -242,24 +241,41 @@ fn Plan.split(
   is_fresh: Bool,
   edit scratch: [u8],
 ) -> Counts {
+  deal: ProofOnly<Deal> =
+    proof_only(Deal { records: [], positions: [], labels: [], page_bits: 0, part_count: 1 })
   var paged = Pages.new(order.size, @record_size, @page_bits, parts.count)
-  counts = paged.deal(edit records, edit order, is_fresh, @keys, place, parts, edit scratch)
+  var counts: Counts = [0; max_parts]
+  divide(
+    edit scratch,
+    paged.firsts_size(),
+    paged.books_size(),
+    (edit firsts, edit books, edit spare) => {
+      counts = paged.deal(
+        edit records,
+        edit order,
+        is_fresh,
+        @keys,
+        place,
+        parts,
+        edit firsts,
+        edit books,
+        deal,
+      )
+      var end = order.size
+      for part, count in reverse counts[..parts.count] {
+        start = end - count
+        paged.collect(edit records, edit order, part, start, count, firsts, edit books, deal)
+        if 1 < count <= @capacity {
+          edit own = records[start * @record_size..end * @record_size]
+          (low, high) = parts.range(part)
+          unshared = @table(own).advance(place, (low ^ high).leading_zeros() / 8, 0)
+          @sort_part(edit own, edit order[start..end], unshared, edit spare)
+        }
 
-  scratch.edit_split(paged.scratch_needed(), (edit books, edit spare) => {
-    var end = order.size
-    for part, count in reverse counts[..parts.count] {
-      start = end - count
-      paged.collect(edit records, edit order, part, start, count, edit books)
-      if 1 < count <= @capacity {
-        edit own = records[start * @record_size..end * @record_size]
-        (low, high) = parts.range(part)
-        unshared = @table(own).advance(place, (low ^ high).leading_zeros() / 8, 0)
-        @sort_part(edit own, edit order[start..end], unshared, edit spare)
+        end = start
       }
-
-      end = start
-    }
-  })
+    },
+  )
 
   counts
 }

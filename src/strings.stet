@@ -99,3 +99,26 @@ pub proof fn words_join(first: u64, second: u64, size: Int) {
 
   cases size
 }
+
+// The 8 bytes of a string from `at` on, with the first at the top.
+pub spec fn word_of(string: [u8], at: Int) -> u64 {
+  opaque
+
+  claim is_piece(result, string, at, 8)
+
+  (u64(byte_at(string, at)) << 56)
+    | (u64(byte_at(string, at + 1)) << 48)
+    | (u64(byte_at(string, at + 2)) << 40)
+    | (u64(byte_at(string, at + 3)) << 32)
+    | (u64(byte_at(string, at + 4)) << 24)
+    | (u64(byte_at(string, at + 5)) << 16)
+    | (u64(byte_at(string, at + 6)) << 8)
+    | u64(byte_at(string, at + 7))
+}
+
+pub proof fn piece_is_word(word: u64, string: [u8], at: Int) {
+  require at >= 0, is_piece(word, string, at, 8)
+  claim word == word_of(string, at)
+
+  pieces_decide(word, word_of(string, at), string, string, at, 8)
+}

@@ -184,7 +184,7 @@ pub simd fn Table.read_words(
 
   require words.size <= batch_size
   proved require @is_valid(), place.is_in(@keys), first + words.size <= @items().size
-  proved require every rank in @ranks() { place.is_open(rank, @keys) }
+  proved require every at in first..first + words.size { place.is_open(@ranks()[at], @keys) }
   claim @are_pieces(words, first, start, 8)
 
   words.fill(0)

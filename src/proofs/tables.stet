@@ -137,7 +137,7 @@ proof fn Table.piece_is_added(
     before.size == words.size,
     loaded.size == words.size,
     @are_pieces(before, first, start, filled)
-  require every rank in @ranks() { place.is_open(rank, @keys) }
+  require every at in first..first + words.size { place.is_open(@ranks()[at], @keys) }
   require every k in 0..words.size { @has_loaded(loaded[k], first + k, piece.offset()) }
   require every k in 0..words.size {
     words[k] == before[k] | (piece.rank_of(loaded[k]) >> (8 * filled))

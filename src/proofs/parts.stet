@@ -1,0 +1,83 @@
+// Terms and lemmas for the proof that a word is given the part whose range has it.
+
+part of parts
+
+spec fn last_at_most(lows: [u64], word: u64) -> Int {
+  decreases lows.size
+  claim 0 <= result < max(lows.size, 1) and (result == 0 or lows[result] <= word)
+  claim every later in result + 1..lows.size { word < lows[later] }
+
+  if lows.size <= 1 { return 0 }
+  if lows[lows.size - 1] <= word {
+    lows.size - 1
+  } else {
+    last_at_most(lows[..lows.size - 1], word)
+  }
+}
+
+spec fn are_lows(lows: [u64], count: Int) -> Bool {
+  1 <= count <= lows.size
+    and lows[0] == 0
+    and (every at in count..lows.size { lows[at] == u64.max_value() })
+    and every j in 0..count {
+      every i in 0..j { lows[i] < lows[j] }
+    }
+}
+
+spec fn cell_for(word: u64, base: u64, shift: Int) -> Int {
+  opaque
+
+  if 0 <= shift < 64 and word >= base { min(u64(word - base) >> shift, cell_count - 1) } else { 0 }
+}
+
+// The cell's words are in the part `first`, or one of the next few.
+spec fn is_cell(lows: [u64], base: u64, shift: Int, cell: Int, first: Int, reach: Int) -> Bool {
+  0 <= first < lows.size
+    and (first == 0 or cell_for(lows[first], base, shift) < cell)
+    and any last in first..min(first + reach, lows.size) {
+      last + 1 == lows.size or cell_for(lows[last + 1], base, shift) > cell
+    }
+}
+
+proof fn cells_rise(a: u64, b: u64, base: u64, shift: Int) {
+  require 0 <= shift < 64
+  claim if a <= b { cell_for(a, base, shift) <= cell_for(b, base, shift) }
+  claim 0 <= cell_for(a, base, shift) < cell_count
+
+  unfold cell_for(a, base, shift)
+  unfold cell_for(b, base, shift)
+}
+
+pub proof fn Parts.part_has(self, word: u64) {
+  require @are_valid()
+  claim @has(@part_for(word), word)
+  claim every part in 0..@lows.size {
+    (@lows[part] <= word) == (part <= @part_for(word) or word == u64.max_value())
+  }
+
+  unfold @are_valid()
+  unfold @part_for(word)
+}
+
+pub proof fn Parts.parts_rise(self, a: u64, b: u64) {
+  require @are_valid(), @part_for(a) < @part_for(b)
+  claim a < b
+
+  @part_has(a)
+  @part_has(b)
+}
+
+proof fn Parts.search_starts(self, word: u64, depth: Int) {
+  require @are_valid(), @is_deep_enough(depth)
+
+  spec cell = cell_for(word, @base, @shift)
+  claim 0 <= cell < cell_count and @cells[cell] <= @part_for(word) < @cells[cell] + (1 << depth)
+
+  unfold @are_valid()
+  @part_has(word)
+  cells_rise(word, @lows[@cells[cell]], @base, @shift)
+  prove is_cell(@lows[..@count], @base, @shift, cell, @cells[cell], 1 << @depth)
+  prove every part in 0..@part_for(word) + 1 { cell_for(@lows[part], @base, @shift) <= cell } by {
+    cells_rise(@lows[part], word, @base, @shift)
+  }
+}
