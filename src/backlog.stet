@@ -1,8 +1,8 @@
 // Keeps the groups of records that still have to be split. It's a stack in scratch memory, so that
 // no arrangement of records can use up the thread's own.
 
-import ./scratch { int_at, set_int, set_word, word_at }
-import ./tables { Place }
+import ./scratch { int_at, set_int, set_word, word_at, words_of }
+import ./tables { Place, first_place }
 
 // The records from `start` up to `end`, which tie before `place`. If a sample has put most of an
 // earlier group in this one, `range` has the lowest and highest words that it can have there.
@@ -11,13 +11,69 @@ pub data Group { start: Size, end: Size, place: Place, range: (u64, u64)? = none
 // Each group takes this many bytes.
 pub const group_size = 56
 
-pub type Backlog { count: Size }
+pub type Backlog { pub readonly count: Size }
 
-pub fn Backlog.new() -> Backlog { Backlog { count: 0 } }
+pub spec fn Backlog.groups(self, scratch: [u8]) -> [Group] {
+  opaque
+
+  claim result.size == @count
+
+  range_list(0, @count)
+    .map(number => group_in(scratch.slice(number * group_size, (number + 1) * group_size) else []))
+}
+
+spec fn group_in(bytes: [u8]) -> Group {
+  opaque
+
+  words = words_of(bytes)
+  if words.size != 7 { return Group { start: 0, end: 0, place: first_place } }
+
+  Group {
+    start: Size.of(words[0]) else 0,
+    end: Size.of(words[1]) else 0,
+    place: Place { key: Size.of(words[2]) else 0, skip: Size.of(words[3]) else 0 },
+    range: if words[4] == 0 { none } else { (words[5], words[6]) },
+  }
+}
+
+pub fn Backlog.new() -> Backlog {
+  claim result.count == 0
+
+  Backlog { count: 0 }
+}
 
 pub fn Backlog.push(edit self, group: Group, edit scratch: [u8]) {
-  edit words = scratch.chunk(@count, group_size)
+  proved require (@count + 1) * group_size <= scratch.size
+  claim @groups(scratch) == (old self).groups(old scratch) + [group]
+
+  write_group(group, edit scratch.chunk(@count, group_size))
   @count += 1
+  proof {
+    unfold @groups(scratch)
+    unfold (old self).groups(old scratch)
+  }
+}
+
+pub fn Backlog.pop(edit self, scratch: [u8]) -> Group? {
+  proved require @count * group_size <= scratch.size
+  claim (old self).groups(scratch)
+    == @groups(scratch) + if result is some(group) { [group] } else { [] }
+  claim (result is none) == (old @count == 0)
+
+  if @count == 0 { return none }
+
+  @count -= 1
+  proof {
+    unfold @groups(scratch)
+    unfold (old self).groups(scratch)
+  }
+
+  read_group(scratch.chunk(@count, group_size))
+}
+
+fn write_group(group: Group, edit words: [u8]) {
+  require words.size == group_size
+  claim group_in(words) == group
 
   (low, high) = group.range else (0, 0)
   set_int(edit words, 0, group.start)
@@ -29,11 +85,10 @@ pub fn Backlog.push(edit self, group: Group, edit scratch: [u8]) {
   set_word(edit words, 6, high)
 }
 
-pub fn Backlog.pop(edit self, scratch: [u8]) -> Group? {
-  if @count == 0 { return none }
+fn read_group(words: [u8]) -> Group {
+  require words.size == group_size
+  claim result == group_in(words)
 
-  @count -= 1
-  words = scratch.chunk(@count, group_size)
   Group {
     start: int_at(words, 0),
     end: int_at(words, 1),

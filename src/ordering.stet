@@ -13,9 +13,9 @@ import ./radix {
   Counters, above, above_keeps_order, bits_are_added, is_ascending, is_ordered, is_within,
 }
 import ./rank_strings {
-  directed, has_ended, is_drawn_from, is_ranked, is_ranked_outside, is_redrawn, positions_from,
-  precedes, range_is_redrawn, rank_has_key, rank_size, rank_string, ranked_is_order, ranks_of,
-  text_byte,
+  directed, has_ended, is_drawn_from, is_ranked, is_ranked_outside, is_redrawn, is_rising,
+  positions_from, precedes, range_is_redrawn, rank_has_key, rank_size, rank_string, ranked_is_order,
+  ranks_of, text_byte,
 }
 import ./ranks { Piece, load }
 import ./rules { field, is_order, items_of }
@@ -54,8 +54,7 @@ type Spread { low: u64, high: u64, varying: u64 }
 // `place`.
 pub fn find_order(table: Table, place: Place, edit order: [u64], edit scratch: [u8]) {
   require table.records.size == order.size * table.record_size, scratch.size >= 8 * order.size
-  proved require table.is_valid(),
-    place.has_group(positions_from(0, order.size), table.ranks(), table.keys)
+  proved require table.ties_before(place)
   claim is_ranked(order, table.ranks()) and table.ranks().size == order.size
 
   proof item_count(table.records, table.record_size, order.size)

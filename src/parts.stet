@@ -36,6 +36,9 @@ pub spec fn Parts.part_for(self, word: u64) -> Int {
   last_at_most(@lows[..@count], word)
 }
 
+// Two words that are in order only share a part if that has no other words.
+pub spec fn Parts.divide(self, a: u64, b: u64) -> Bool { are_divided(@lows[..@count], a, b) }
+
 // The ranges cover every word in order, and a search from a word's cell can reach its part.
 pub spec fn Parts.are_valid(self) -> Bool {
   opaque
@@ -49,11 +52,17 @@ pub spec fn Parts.are_valid(self) -> Bool {
 pub fn Parts.new(sample: [u64], most: Size) -> Parts {
   require 1 <= most <= max_parts, sample.size >= 1
   claim result.are_valid() and result.count <= most
+  claim if most >= 3 {
+    result.divide(sample[sample.size / most], sample[2 * sample.size / most])
+  }
 
   var lows = [u64.max_value(); 2 * max_parts], count = 1
   lows[0] = 0
   for k in 1..most {
     invariant count <= k and are_lows(lows, count)
+    invariant k != 2 or (count == 2 and lows[1] == max(sample[sample.size / most], 1))
+    invariant k < 3
+      or are_divided(lows[..count], sample[sample.size / most], sample[2 * sample.size / most])
 
     (word, last) = (sample[k * sample.size / most], lows[count - 1])
     if word < last or last == u64.max_value() { continue }
@@ -99,6 +108,11 @@ pub fn Parts.range(self, part: Size) -> (u64, u64) {
   proved require @are_valid(), part < @count
   claim every word: u64 { @has(part, word) == (result.0 <= word <= result.1) }
   claim result.0 <= result.1
+  claim every a: u64 {
+    every b: u64 {
+      if @divide(a, b) and result.0 <= a <= b <= result.1 { result.0 == result.1 }
+    }
+  }
 
   (@lows[part], if part + 1 < @count { @lows[part + 1] - 1 } else { u64.max_value() })
 }

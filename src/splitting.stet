@@ -1,15 +1,28 @@
 // Sorts a large array by splitting it into parts that fit in the cache, and sorting each of those
 // there. So no record is visited at random in main memory, however many keys it takes to place it.
 
+part proofs/groups, proofs/splitting
+
 import ./backlog { Backlog, Group, group_size }
 import ./cycles { move_cached }
-import ./keys { Key }
+import ./item_laws { is_same_from, is_written, item_count, items_of_slice, items_written }
+import ./keys { Key, are_valid }
 import ./ordering
 import ./pages { Counts, Deal, Pages, max_record_size }
 import ./parts { Parts, max_parts }
-import ./radix
-import ./scratch { divide, set_word, word_at }
-import ./tables { Place, Table, first_place, new_batch }
+import ./radix { bits_are_added, is_ascending, is_within }
+import ./rank_strings {
+  is_drawn_from, is_ranked, is_redrawn, is_rising, is_sort_of, positions_from, precedes,
+  range_is_redrawn, rank_size, ranked_is_order, ranks_of,
+}
+import ./rules { follows_order, items_of }
+import ./scratch { divide, set_word, set_word32, word_at, words32_of, words_of }
+import ./strings { agree, is_piece, pieces_decide, tops_agree, word_of }
+import ./tables { Batch, Place, Table, batch_size, first_place, new_batch, tied_ranks_are_ranked }
+import ./tallies {
+  destination_is, destinations_differ, labels_between, labels_follow, origin, origin_has_label,
+  origin_is, start_of, tally,
+}
 
 // A part of this size stays in a core's own cache, with a copy and all else that its sort needs.
 const part_bytes = 400_000
@@ -37,10 +50,20 @@ pub data Plan {
   part_records: Size,
   // A part with more records than this is split again.
   capacity: Size,
-} where 0 <= page_bits <= 16 and 1 << page_bits <= part_records <= capacity
+}
+  where 0 <= page_bits <= 16
+    and 1 << page_bits <= part_records <= capacity <= max_part_bytes
+    and 1 <= record_size <= max_record_size
 
 // Returns none if a split wouldn't pay, or there's too little scratch memory for one.
 pub fn plan(count: Size, record_size: Size, keys: [Key], scratch_size: Size) -> Plan? {
+  require record_size >= 1
+  claim if result is some(found) {
+    found.record_size == record_size
+      and found.keys == keys
+      and found.scratch_needed(count) <= scratch_size
+  }
+
   if count * record_size < min_array_bytes or record_size > max_record_size { return none }
 
   // A record that's being sorted takes a word for its position, and one for the radix passes.
@@ -58,50 +81,120 @@ pub fn plan(count: Size, record_size: Size, keys: [Key], scratch_size: Size) -> 
 }
 
 fn Plan.part_count(self, count: Size) -> Size {
+  claim result == @most_parts(count)
+
   (count / @part_records).clamp(min_parts, max_parts)
 }
 
 // The groups that are waiting don't overlap, and each is over the capacity.
-fn Plan.backlog_size(self, count: Size) -> Size { group_size * (count / @capacity) }
+fn Plan.backlog_size(self, count: Size) -> Int { group_size * (count / @capacity) }
 
-fn Plan.scratch_needed(self, count: Size) -> Size {
+// The scratch memory that it takes to split a group of this many records.
+fn Plan.split_size(self, count: Size) -> Int {
+  claim result == @room_for(count)
+  claim never panics
+
   pages = Pages.new(count, @record_size, @page_bits, @part_count(count))
   to_sample = 8 * samples_per_part * @part_count(count)
-  @backlog_size(count) + max(to_sample, pages.firsts_size() + pages.books_size() + 16 * @capacity)
+  max(to_sample, pages.firsts_size() + pages.books_size() + 16 * @capacity)
 }
+
+pub fn Plan.scratch_needed(self, count: Size) -> Int { @backlog_size(count) + @split_size(count) }
 
 // Sorts the records, and sets order[i] to the position that record i came from.
 pub fn Plan.sort(self, edit records: [u8], edit order: [u64], edit scratch: [u8]) {
   require records.size == order.size * @record_size, scratch.size >= @scratch_needed(order.size)
+  proved require are_valid(@keys, @record_size), order.size >= 1
+  claim is_sort_of(
+    items_of(records, @record_size),
+    order,
+    items_of(old records, @record_size),
+    @keys,
+  )
+
+  backlog_size = @backlog_size(order.size)
+  @sort_groups(edit records, edit order, edit scratch[..backlog_size], edit scratch[backlog_size..])
+}
+
+fn Plan.sort_groups(
+  self,
+  edit records: [u8],
+  edit order: [u64],
+  edit waiting: [u8],
+  edit scratch: [u8],
+) {
+  spec given = items_of(old records, @record_size)
+  spec ranks = ranks_of(given, @keys)
+
+  proved require are_valid(@keys, @record_size),
+    order.size >= 1,
+    records.size == order.size * @record_size
+  proved require waiting.size == group_size * (order.size / @capacity),
+    scratch.size >= @room_for(order.size)
+  claim is_sort_of(items_of(records, @record_size), order, given, @keys)
+
+  originals: ProofOnly<[[u8]]> = proof_only(given)
+  proof item_count(records, @record_size, order.size)
 
   // Until the first split, the order hasn't been filled in.
-  var is_fresh = true
-  scratch.edit_split(@backlog_size(order.size), (edit waiting, edit spare) => {
-    var backlog = Backlog.new()
-    var next: Group? = Group { start: 0, end: order.size, place: first_place }
-    while next is some(group) {
-      edit own = records[group.start * @record_size..group.end * @record_size]
-      var place = group.place
-      if @choose_parts(own, edit place, group.range, edit spare) is some(parts) {
-        edit positions = order[group.start..group.end]
-        counts = @split(edit own, edit positions, place, parts, is_fresh, edit spare)
-        @add_large_parts(
-          records,
-          Group { ..group, place },
-          parts,
-          counts,
-          edit backlog,
-          edit waiting,
-        )
-        is_fresh = false
-      }
+  var is_fresh = true, backlog = Backlog.new()
+  var group = Group { start: 0, end: order.size, place: first_place }
+  loop {
+    spec positions = if is_fresh { positions_from(0, order.size) } else { order }
 
-      next = backlog.pop(waiting)
+    invariant follows_order(items_of(records, @record_size), given, positions)
+      and @is_group(group, positions, ranks)
+    invariant @are_waiting(backlog.groups(waiting), positions, ranks, group.start, group.end)
+    invariant not is_fresh or (group.start == 0 and group.end == order.size)
+    decreases (
+      group.end,
+      group.end - group.start,
+      rank_size(@keys) - group.place.offset(@keys),
+      range_size(group),
+    )
+
+    spec last = group
+    spec before = if is_fresh { positions_from(0, order.size) } else { order }
+    proof group.place.is_inside(@keys)
+    proof @room_grows(group.end - group.start, order.size)
+    proof items_of_slice(records, @record_size, group.start, group.end)
+    own = records[group.start * @record_size..group.end * @record_size]
+    proof group_is_table(@table(own), before[group.start..group.end], given, group.place)
+
+    var place = group.place
+    if @choose_parts(own, edit place, group.range, edit scratch) is some(parts) {
+      proof group_is_table(@table(own), before[group.start..group.end], given, place)
+      group.place = place
+      counts =
+        @split_group(edit records, edit order, group, parts, is_fresh, edit scratch, originals)
+      proof @group_is_redrawn(backlog.groups(waiting), order, before, ranks, group)
+      @add_large_parts(records, order, group, parts, counts, edit backlog, edit waiting, originals)
+      is_fresh = false
+    } else {
+      proof group_is_table(@table(own), before[group.start..group.end], given, place)
+      proof tied_ranks_are_ranked(before[group.start..group.end], given, @keys, place)
+      proof @range_is_done(
+        backlog.groups(waiting),
+        before,
+        ranks,
+        group.start,
+        group.end,
+        group.end,
+      )
     }
-  })
+
+    spec groups = backlog.groups(waiting)
+    spec after = if is_fresh { positions_from(0, order.size) } else { order }
+    prove every other in groups { @is_simpler(other, last) }
+    proof @last_is_next(groups, after, ranks, group.end)
+    group = backlog.pop(waiting) else break
+    prove group == groups[groups.size - 1] and backlog.groups(waiting) == groups[..groups.size - 1]
+    proof group.place.is_inside(@keys)
+  }
 
   if is_fresh {
     for position in 0..order.size { order[position] = u64(position) }
+    prove order == positions_from(0, order.size)
   }
 }
 
@@ -113,29 +206,124 @@ inline fn Plan.table(self, records: [u8]) -> Table {
 fn Plan.add_large_parts(
   self,
   records: [u8],
+  order: [u64],
   group: Group,
   parts: Parts,
   counts: Counts,
   edit backlog: Backlog,
   edit waiting: [u8],
+  originals: ProofOnly<[[u8]]>,
 ) {
-  var end = group.start
-  for part, count in counts[..parts.count] {
-    start = end
-    end += count
-    if count <= @capacity { continue }
+  spec ranks = ranks_of(originals, @keys)
 
-    var large = Group { start, end, place: group.place }
-    (low, high) = parts.range(part)
-    if low == high {
-      large.place = @table(records).advance(group.place, 8, start)
-    } else if count > (group.end - group.start) / 2 {
-      (known_low, known_high) = group.range else (low, high)
-      large.range = (max(low, known_low), min(high, known_high))
+  proved require are_valid(@keys, @record_size),
+    follows_order(items_of(records, @record_size), originals, order)
+  proved require @is_split(order, ranks, group, parts, counts), suits(parts, group.range)
+  proved require @are_waiting(backlog.groups(waiting), order, ranks, group.start, group.end),
+    waiting.size == group_size * (order.size / @capacity)
+  claim @are_waiting(backlog.groups(waiting), order, ranks, group.end, group.end)
+  claim every other in backlog.groups(waiting) { @is_simpler(other, group) }
+
+  var end = group.start
+  for part in 0..parts.count {
+    invariant end == part_start(group, counts, part) and group.start <= end <= group.end
+    invariant @are_waiting(backlog.groups(waiting), order, ranks, end, group.end)
+    invariant every other in backlog.groups(waiting) { @is_simpler(other, group) }
+
+    proof @part_is_apart(order, originals, group, parts, counts, part)
+    start = end
+    end += counts[part]
+    if end - start <= @capacity {
+      proof @range_is_done(backlog.groups(waiting), order, ranks, start, end, group.end)
+      continue
     }
 
+    large = @large_part(records, order, group, parts, part, start, end, originals)
+    proof @range_is_added(backlog.groups(waiting), order, ranks, large, group.end)
     backlog.push(large, edit waiting)
   }
+}
+
+// Makes a group of the part whose records are from `start` up to `end`.
+inline fn Plan.large_part(
+  self,
+  records: [u8],
+  order: [u64],
+  group: Group,
+  parts: Parts,
+  part: Size,
+  start: Size,
+  end: Size,
+  originals: ProofOnly<[[u8]]>,
+) -> Group {
+  spec ranks = ranks_of(originals, @keys)
+
+  proved require are_valid(@keys, @record_size),
+    follows_order(items_of(records, @record_size), originals, order),
+    parts.are_valid(),
+    suits(parts, group.range)
+  proved require group.start <= start < end <= group.end <= order.size,
+    group.place.key < @keys.size,
+    part < parts.count
+  proved require group.place.has_group(order[start..end], ranks, @keys),
+    @are_in_part(order[start..end], ranks, group.place, parts, part)
+  proved require @are_in_range(order[start..end], ranks, group.place, group.range)
+  claim result.start == start
+    and result.end == end
+    and @is_group(result, order, ranks)
+    and @is_simpler(result, group)
+
+  (low, high) = parts.range(part)
+  prove @are_in_range(order[start..end], ranks, group.place, (low, high))
+  proof group.place.is_inside(@keys)
+  if low == high {
+    proof items_of_slice(records, @record_size, start, end)
+    proof item_count(records, @record_size, end)
+    own = @table(records[start * @record_size..end * @record_size])
+    proof group_is_table(own, order[start..end], originals, group.place)
+    place = past_shared(own, group.place, low, high)
+    proof group_is_table(own, order[start..end], originals, place)
+    return Group { start, end, place }
+  }
+
+  if end - start <= (group.end - group.start) / 2 {
+    return Group { start, end, place: group.place }
+  }
+
+  (known_low, known_high) = group.range else (low, high)
+  prove max(low, known_low)
+    <= @word_at_place(order[start..end][0], ranks, group.place)
+    <= min(high, known_high)
+  Group { start, end, place: group.place, range: (max(low, known_low), min(high, known_high)) }
+}
+
+// Returns the place after the bytes that all the words from `low` to `high` share.
+fn past_shared(table: Table, place: Place, low: u64, high: u64) -> Place {
+  spec start = place.offset(table.keys)
+
+  proved require table.ties_before(place),
+    table.items().size >= 1,
+    every rank in table.ranks() { low <= word_of(rank, start) <= high }
+  claim table.ties_before(result)
+    and (low != high or result.offset(table.keys) >= min(start + 8, rank_size(table.keys)))
+
+  byte_count = (low ^ high).leading_zeros() / 8
+  prove every rank in table.ranks() {
+    agree(rank, table.ranks()[0], start, start + byte_count)
+  } by {
+    range_shares_bytes(word_of(rank, start), word_of(table.ranks()[0], start), low, high)
+    tops_agree(
+      word_of(rank, start),
+      word_of(table.ranks()[0], start),
+      rank,
+      table.ranks()[0],
+      start,
+      8,
+      byte_count,
+    )
+  }
+
+  table.advance(place, byte_count, 0)
 }
 
 // Chooses parts from a sample of the records, and may first advance `place` past what they all
@@ -150,18 +338,29 @@ fn Plan.choose_parts(
   range: (u64, u64)?,
   edit scratch: [u8],
 ) -> Parts? {
+  spec count = items_of(records, @record_size).size
+
+  proved require @table(records).ties_before(place), count >= 1, scratch.size >= @room_for(count)
+  proved require if range is some((low, high)) { low <= high and place.key < @keys.size }
+  claim @table(records).ties_before(place)
+    and (place == old place or (range is none and place.offset(@keys) > (old place).offset(@keys)))
+  claim (result is none) == (place.key >= @keys.size)
+  claim if result is some(parts) {
+    parts.are_valid() and parts.count <= @most_parts(count) and suits(parts, range)
+  }
+
   table = @table(records)
   most = @part_count(table.count())
   var words = [u64(0); samples_per_part * max_parts]
   edit sample = words[..samples_per_part * most]
 
-  if range is some((low, high)) {
-    step = u64.max_value() / u64(sample.size)
-    for k, edit word in sample { word = low + (high - low).mul_high(u64(k) * step) }
-    return Parts.new(sample, most)
-  }
+  if range is some((low, high)) { return divide_evenly(low, high, most, edit sample) }
 
   while place.key < @keys.size {
+    invariant table.ties_before(place)
+      and (place == old place or place.offset(@keys) > (old place).offset(@keys))
+    decreases rank_size(@keys) - place.offset(@keys)
+
     take_sample(table, place, edit sample, edit scratch)
     has_common_byte = (sample[0] ^ sample[sample.size - 1]) >> 56 == 0
     if not has_common_byte or not is_crowded(sample) { return Parts.new(sample, most) }
@@ -169,13 +368,35 @@ fn Plan.choose_parts(
     unshared = skip_shared(table, place)
     if unshared == place { return Parts.new(sample, most) }
     place = unshared
+    proof place.is_inside(@keys)
   }
 
   none
 }
 
+fn divide_evenly(low: u64, high: u64, most: Size, edit sample: [u64]) -> Parts {
+  proved require low <= high, min_parts <= most <= max_parts, sample.size == samples_per_part * most
+  claim result.are_valid() and result.count <= most and suits(result, (low, high))
+
+  step = u64.max_value() / u64(sample.size)
+  for k in 0..sample.size {
+    invariant is_ascending(sample[..k])
+      and every word in sample[..k] { low <= word <= low + (high - low) * (k * step) / (1 << 64) }
+    invariant every word in sample[..k] { word <= high }
+
+    proof shares_rise(high - low, k, step, sample.size)
+    sample[k] = low + (high - low).mul_high(u64(k) * step)
+  }
+
+  prove sample.size / most == samples_per_part and 2 * sample.size / most == 2 * samples_per_part
+  Parts.new(sample, most)
+}
+
 // Fills the sample with the sorted words of records from all over the table.
 fn take_sample(table: Table, place: Place, edit sample: [u64], edit scratch: [u8]) {
+  proved require table.ties_before(place), table.items().size >= 1, scratch.size >= 8 * sample.size
+  claim is_ascending(sample)
+
   var loaded = new_batch()
   for k in 0..sample.size {
     table.read_words(place, sample_position(k, table.count()), edit sample[k..k + 1], edit loaded)
@@ -187,6 +408,8 @@ fn take_sample(table: Table, place: Place, edit sample: [u64], edit scratch: [u8
 
 // These are the multiples of the golden ratio, which don't keep step with any period in the data.
 fn sample_position(k: Size, count: Size) -> Size {
+  claim result < max(count, 1)
+
   Size((u64(k) *% 0x9e37_79b9_7f4a_7c15).mul_high(u64(count)))
 }
 
@@ -202,33 +425,183 @@ fn is_crowded(sample: [u64]) -> Bool {
 
 // Returns a place that all the records tie until. It's `place` only if they differ in its byte.
 fn skip_shared(table: Table, place: Place) -> Place {
-  var shared = 8 * max_shared_words, words = new_batch(), loaded = new_batch(), first = [u64(0)]
+  spec keys = table.keys
+  spec ranks = table.ranks()
+
+  proved require table.ties_before(place), ranks.size >= 1, place.key < keys.size
+  claim table.ties_before(result) and (result == place or result.offset(keys) > place.offset(keys))
+
+  // These are where the first record's next few words start.
+  var places = [place; max_shared_words + 1], word_count = 0
+  while word_count < max_shared_words and places[word_count].key < table.keys.size {
+    invariant 0 <= word_count <= max_shared_words
+      and places[0] == place
+      and is_trail(table, places[..word_count + 1])
+
+    proof trail_is_followed(table, places[..word_count + 1], ranks[0], 8 * word_count, word_count)
+    places[word_count + 1] = table.advance(places[word_count], 8, 0)
+    word_count += 1
+  }
+
+  trail = places[..word_count + 1]
+  var shared = 8 * word_count, words = new_batch(), loaded = new_batch()
   for start in 0..table.count() by words.size {
-    edit batch = words[..min(words.size, table.count() - start)]
-    var at = place, offset = 0
-    while offset < shared and at.key < table.keys.size {
-      table.read_words(at, 0, edit first, edit loaded)
-      table.read_words(at, start, edit batch, edit loaded)
+    invariant 0 <= shared <= 8 * word_count
+      and every at in 0..min(start, ranks.size) { shares(table, trail, ranks[at], shared) }
 
-      var varying: u64 = 0
-      for k, word in batch {
-        table.records.prefetch((start + batch.size + k) * table.record_size)
-        varying |= word ^ first[0]
-      }
+    shared = shared_bytes(
+      table,
+      trail,
+      shared,
+      start,
+      edit words[..min(words.size, table.count() - start)],
+      edit loaded,
+    )
+    if shared == 0 { return place }
+  }
 
-      if varying != 0 { shared = min(shared, offset + varying.leading_zeros() / 8) }
-      (at, offset) = (table.advance(at, 8, 0), offset + 8)
+  proof trail_is_shared(table, trail, shared)
+  proof place.is_inside(keys)
+  table.advance(trail[shared / 8], shared % 8, 0)
+}
+
+// Returns how many bytes of the trail's words a batch of records shares with the first record, up
+// to `most`.
+inline fn shared_bytes(
+  table: Table,
+  trail: [Place],
+  most: Int,
+  start: Size,
+  edit batch: [u64],
+  edit loaded: Batch,
+) -> Int {
+  spec ranks = table.ranks()
+
+  proved require is_trail(table, trail),
+    0 <= most <= 8 * (trail.size - 1),
+    start + batch.size <= ranks.size,
+    batch.size <= batch_size
+  claim 0 <= result <= most
+    and every at in start..start + batch.size { shares(table, trail, ranks[at], result) }
+
+  var first = [u64(0)]
+  for number in 0..most.ceil_div(8) {
+    invariant every at in start..start + batch.size { shares(table, trail, ranks[at], 8 * number) }
+
+    proof trail_is_followed(table, trail, ranks[0], 8 * number, number)
+    prove every at in start..start + batch.size {
+      trail[number].is_open(ranks[at], table.keys)
+    } by {
+      trail_is_followed(table, trail, ranks[at], 8 * number, number)
     }
 
-    if shared == 0 { break }
+    table.read_words(trail[number], 0, edit first, edit loaded)
+    table.read_words(trail[number], start, edit batch, edit loaded)
+
+    var varying: u64 = 0
+    for k, word in batch {
+      invariant every done in batch[..k] { is_within(done ^ first[0], varying) }
+
+      table.records.prefetch((start + batch.size + k) * table.record_size)
+      proof bits_are_added(varying, word ^ first[0])
+      varying |= word ^ first[0]
+    }
+
+    shared = 8 * number + varying.leading_zeros() / 8
+    prove every at in start..start + batch.size { shares(table, trail, ranks[at], shared) } by {
+      prove is_piece(
+        batch[at - start],
+        ranks[start + (at - start)],
+        trail[number].offset(table.keys),
+        8,
+      )
+      word_is_shared(table, trail, ranks[at], number, batch[at - start], first[0], varying)
+    }
+
+    if varying != 0 { return min(shared, most) }
   }
 
-  var unshared = place
-  for offset in 0..shared by 8 {
-    unshared = table.advance(unshared, min(shared - offset, 8), 0)
-  }
+  most
+}
 
-  unshared
+// Splits one group of the array's records.
+fn Plan.split_group(
+  self,
+  edit records: [u8],
+  edit order: [u64],
+  group: Group,
+  parts: Parts,
+  is_fresh: Bool,
+  edit scratch: [u8],
+  originals: ProofOnly<[[u8]]>,
+) -> Counts {
+  spec ranks = ranks_of(originals, @keys)
+  spec given = if is_fresh { positions_from(0, (old order).size) } else { old order }
+
+  proved require are_valid(@keys, @record_size),
+    records.size == order.size * @record_size,
+    follows_order(items_of(records, @record_size), originals, given)
+  proved require @is_group(group, given, ranks),
+    group.place.key < @keys.size,
+    not is_fresh or (group.start == 0 and group.end == order.size)
+  proved require parts.are_valid(),
+    parts.count <= @most_parts(group.end - group.start),
+    scratch.size >= @room_for(group.end - group.start)
+  claim follows_order(items_of(records, @record_size), originals, order)
+    and is_redrawn(order, given, group.start, group.end)
+  claim @is_split(order, ranks, group, parts, result)
+
+  (start, end) = (group.start, group.end)
+  proof items_of_slice(records, @record_size, start, end)
+  paged = Pages.new(end - start, @record_size, @page_bits, parts.count)
+  deal: ProofOnly<Deal> = proof_only(
+    @deal_of(
+      items_of(records, @record_size)[start..end],
+      given[start..end],
+      ranks,
+      group.place,
+      parts,
+    )
+  )
+  proof @pages_fit(end - start, parts.count)
+
+  var counts: Counts = [0; max_parts]
+  edit own = records[start * @record_size..end * @record_size]
+  divide(
+    edit scratch,
+    paged.firsts_size(),
+    paged.books_size(),
+    (edit firsts, edit books, edit spare) => {
+      counts = @split(
+        edit own,
+        edit order[start..end],
+        group.place,
+        parts,
+        is_fresh,
+        paged,
+        edit firsts,
+        edit books,
+        edit spare,
+        deal,
+        originals,
+      )
+    },
+  )
+
+  spec moved = own
+  proof items_written(records, old records, @record_size, start, end - start, moved)
+  proof range_follows(
+    items_of(records, @record_size),
+    order,
+    items_of(old records, @record_size),
+    given,
+    items_of(moved, @record_size),
+    originals,
+    start,
+    end,
+  )
+  proof @parts_are_split(order, given, ranks, group, parts, counts, deal)
+  counts
 }
 
 // Puts the records in order of part, and sorts each part that's within the capacity.
@@ -239,45 +612,151 @@ fn Plan.split(
   place: Place,
   parts: Parts,
   is_fresh: Bool,
-  edit scratch: [u8],
+  empty: Pages,
+  edit firsts: [u8],
+  edit books: [u8],
+  edit spare: [u8],
+  deal: ProofOnly<Deal>,
+  originals: ProofOnly<[[u8]]>,
 ) -> Counts {
-  deal: ProofOnly<Deal> =
-    proof_only(Deal { records: [], positions: [], labels: [], page_bits: 0, part_count: 1 })
-  var paged = Pages.new(order.size, @record_size, @page_bits, parts.count)
-  var counts: Counts = [0; max_parts]
-  divide(
-    edit scratch,
-    paged.firsts_size(),
-    paged.books_size(),
-    (edit firsts, edit books, edit spare) => {
-      counts = paged.deal(
-        edit records,
-        edit order,
-        is_fresh,
-        @keys,
-        place,
-        parts,
-        edit firsts,
-        edit books,
-        deal,
-      )
-      var end = order.size
-      for part, count in reverse counts[..parts.count] {
-        start = end - count
-        paged.collect(edit records, edit order, part, start, count, firsts, edit books, deal)
-        if 1 < count <= @capacity {
-          edit own = records[start * @record_size..end * @record_size]
-          (low, high) = parts.range(part)
-          unshared = @table(own).advance(place, (low ^ high).leading_zeros() / 8, 0)
-          @sort_part(edit own, edit order[start..end], unshared, edit spare)
-        }
+  spec ranks = ranks_of(originals, @keys)
 
-        end = start
-      }
-    },
+  proved require are_valid(@keys, @record_size),
+    records.size == order.size * @record_size,
+    parts.are_valid()
+  proved require deal == @deal_of(
+    items_of(records, @record_size),
+    if is_fresh { positions_from(0, order.size) } else { order },
+    ranks,
+    place,
+    parts,
+  )
+  proved require follows_order(deal.records, originals, deal.positions),
+    place.has_group(deal.positions, ranks, @keys)
+  proved require empty == Pages.new(order.size, @record_size, @page_bits, parts.count)
+  proved require firsts.size == empty.firsts_size(),
+    books.size == empty.books_size(),
+    spare.size >= 16 * @capacity
+  claim follows_order(items_of(records, @record_size), originals, order)
+  claim every part in 0..parts.count {
+    result[part] == tally(deal.labels, part, order.size)
+      and @is_part_of(deal, order, ranks, place, parts, part)
+  }
+
+  proof @deal_is_valid(deal, originals, place, parts)
+  var paged = empty
+  counts = paged.deal(
+    edit records,
+    edit order,
+    is_fresh,
+    @keys,
+    place,
+    parts,
+    edit firsts,
+    edit books,
+    deal,
   )
 
+  var end = order.size
+  for part in reverse 0..parts.count {
+    invariant paged.has_layout_of(empty)
+      and paged.can_collect(deal, records, order, firsts, books, part)
+      and end == start_of(deal.labels, part)
+    invariant follows_from(items_of(records, @record_size), originals, order, end)
+    invariant every later in part..parts.count {
+      @is_part_of(deal, order, ranks, place, parts, later)
+    }
+
+    spec last_order = order
+    proof labels_follow(deal.labels, part, part + 1, order.size)
+    start = end - counts[part]
+    paged.collect(edit records, edit order, part, start, counts[part], firsts, edit books, deal)
+    proof @part_is_collected(
+      deal,
+      items_of(records, @record_size),
+      order,
+      originals,
+      place,
+      parts,
+      part,
+    )
+
+    if 1 < end - start <= @capacity {
+      spec collected = records
+      spec collected_order = order
+      (low, high) = parts.range(part)
+      @sort_range(edit records, edit order, start, end, place, low, high, edit spare, originals)
+      proof paged.collected_may_change(
+        deal, records, order, collected, collected_order, firsts, books, part,
+      )
+      prove is_drawn_from(order[start..end], collected_order[start..end])
+    }
+
+    prove @is_part_of(deal, order, ranks, place, parts, part) by {
+      unfold @is_part_of(deal, order, ranks, place, parts, part)
+    }
+
+    proof @later_parts_stay(deal, order, last_order, ranks, place, parts, part)
+    end = start
+  }
+
   counts
+}
+
+// Sorts the part from `start` up to `end`, whose words at the place are from `low` to `high`.
+inline fn Plan.sort_range(
+  self,
+  edit records: [u8],
+  edit order: [u64],
+  start: Size,
+  end: Size,
+  place: Place,
+  low: u64,
+  high: u64,
+  edit scratch: [u8],
+  originals: ProofOnly<[[u8]]>,
+) {
+  spec ranks = ranks_of(originals, @keys)
+  spec before = items_of(old records, @record_size)
+
+  proved require are_valid(@keys, @record_size),
+    records.size == order.size * @record_size,
+    start < end <= order.size,
+    end - start <= @capacity,
+    scratch.size >= 16 * @capacity
+  proved require follows_from(before, originals, order, start),
+    place.has_group(order[start..end], ranks, @keys),
+    @are_in_range(order[start..end], ranks, place, (low, high))
+  claim follows_from(items_of(records, @record_size), originals, order, start)
+    and items_of(records, @record_size)[..start] == before[..start]
+  claim order[..start] == (old order)[..start] and order[end..] == (old order)[end..]
+  claim is_ranked(order[start..end], ranks)
+    and is_drawn_from(order[start..end], (old order)[start..end])
+
+  proof {
+    mul_monotonic(end, order.size, @record_size)
+    items_of_slice(records, @record_size, start, end)
+  }
+
+  edit own = records[start * @record_size..end * @record_size]
+  proof group_is_table(@table(own), order[start..end], originals, place)
+  @sort_part(
+    edit own,
+    edit order[start..end],
+    past_shared(@table(own), place, low, high),
+    edit scratch[..8 * (end - start)],
+    edit scratch[8 * (end - start)..],
+    originals,
+  )
+
+  spec sorted = own
+  proof items_written(records, old records, @record_size, start, end - start, sorted)
+  prove every at in start..end {
+    order[at] < originals.size and items_of(records, @record_size)[at] == originals[Int(order[at])]
+  } by {
+    prove items_of(sorted, @record_size)[at - start]
+      == originals[Int(order[start..end][at - start])]
+  }
 }
 
 // Sorts records that were just collected, and so are in the cache, along with their positions.
@@ -286,18 +765,48 @@ simd fn Plan.sort_part(
   edit records: [u8],
   edit order: [u64],
   place: Place,
-  edit scratch: [u8],
+  edit positions: [u8],
+  edit spare: [u8],
+  originals: ProofOnly<[[u8]]>,
 ) {
-  scratch.edit_split(8 * order.size, (edit positions, edit spare) => {
-    for at, position in order { set_word(edit positions, at, position) }
-    ordering.find_order(@table(records), place, edit order, edit spare)
+  proved require records.size == order.size * @record_size,
+    order.size <= @capacity,
+    positions.size == 8 * order.size,
+    spare.size >= 8 * order.size
+  proved require @table(records).ties_before(place),
+    follows_order(items_of(records, @record_size), originals, order),
+    is_rising(order)
+  claim follows_order(items_of(records, @record_size), originals, order)
+  claim is_ranked(order, ranks_of(originals, @keys)) and is_drawn_from(order, old order)
 
-    edit sources = spare[..4 * order.size]
-    for at, edit entry in order {
-      sources.store_le32(4 * at, u32(entry))
-      entry = word_at(positions, Size(entry))
-    }
+  for at, position in order {
+    invariant words_of(positions)[..at] == order[..at]
 
-    move_cached(edit records, @record_size, edit sources)
-  })
+    set_word(edit positions, at, position)
+  }
+
+  ordering.find_order(@table(records), place, edit order, edit spare)
+  spec found = order
+  proof ranked_is_order(found, @table(records).ranks())
+
+  edit sources = spare[..4 * order.size]
+  for at in 0..order.size {
+    invariant words32_of(sources)[..at] == found[..at] and order[at..] == found[at..]
+    invariant every done in 0..at { order[done] == (old order)[Int(found[done])] }
+
+    source = order[at]
+    set_word32(edit sources, at, u32(source))
+    order[at] = word_at(positions, Size(source))
+  }
+
+  prove words32_of(sources) == found
+  move_cached(edit records, @record_size, edit sources)
+  proof orders_combine(
+    order,
+    old order,
+    found,
+    items_of(old records, @record_size),
+    originals,
+    @keys,
+  )
 }

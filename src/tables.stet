@@ -51,6 +51,13 @@ pub spec fn Place.has_group(self, positions: [u64], ranks: [[u8]], keys: [Key]) 
   }
 }
 
+// All the records tie before the place, and can be read from there.
+pub spec fn Table.ties_before(self, place: Place) -> Bool {
+  @is_valid() and place.is_in(@keys) and every rank in @ranks() {
+    place.is_open(rank, @keys) and agree(rank, @ranks()[0], 0, place.offset(@keys))
+  }
+}
+
 // Any record that has the same `byte_count` bytes after the place as this rank ties with it until
 // `next`, and can be read from there.
 pub spec fn Table.leads_to(self, place: Place, byte_count: Int, rank: [u8], next: Place) -> Bool {

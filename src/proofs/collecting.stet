@@ -558,3 +558,42 @@ proof fn first_page_fits(part: Int, part_count: Int, page_size: Int, count: Int,
 spec fn Pages.has_vacancies(self, books: [u8], limit: Int) -> Bool {
   are_listed(books_of(books), @live_count, limit, @vacancy_count)
 }
+
+// The parts that have been collected can be rearranged, with no harm to the others.
+pub proof fn Pages.collected_may_change(
+  self,
+  deal: Deal,
+  records: [u8],
+  order: [u64],
+  last_records: [u8],
+  last_order: [u64],
+  firsts: [u8],
+  books: [u8],
+  part: Int,
+) {
+  spec start = start_of(deal.labels, part)
+  spec (items, last_items) = (items_of(records, @record_size), items_of(last_records, @record_size))
+
+  require @can_collect(deal, last_records, last_order, firsts, books, part),
+    records.size == last_records.size,
+    order.size == last_order.size
+  require start <= items.size,
+    start <= last_items.size,
+    items[..start] == last_items[..start],
+    order[..start] == last_order[..start]
+
+  claim @can_collect(deal, records, order, firsts, books, part)
+
+  item_count(records, @record_size, order.size)
+  item_count(last_records, @record_size, order.size)
+  deal.pages_stay(
+    items,
+    order,
+    last_items,
+    last_order,
+    books_of(books),
+    @live_count,
+    @cleared,
+    @vacancy_count,
+  )
+}

@@ -43,12 +43,6 @@ spec fn Sorter.is_packed(self, entries: [u64], place: Place, byte_count: Int) ->
   }
 }
 
-spec fn is_rising(numbers: [u64]) -> Bool {
-  every j in 0..numbers.size {
-    every i in 0..j { numbers[i] < numbers[j] }
-  }
-}
-
 // The entries have been packed and sorted.
 spec fn Sorter.has_runs(self, entries: [u64], place: Place, byte_count: Int) -> Bool {
   @is_packed(entries, place, byte_count) and is_rising(entries)

@@ -81,3 +81,12 @@ proof fn Parts.search_starts(self, word: u64, depth: Int) {
     cells_rise(@lows[part], word, @base, @shift)
   }
 }
+
+spec fn are_divided(lows: [u64], a: u64, b: u64) -> Bool {
+  a > b
+    or if a < b {
+      any low in lows { a < low <= b }
+    } else {
+      lows.has(a) and (a == u64.max_value() or any low in lows { low == a + 1 })
+    }
+}

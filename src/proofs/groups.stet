@@ -1,0 +1,351 @@
+// Terms and lemmas for the proof that all the records are in order once no group is waiting, and
+// that the backlog runs out.
+
+part of splitting
+
+spec fn Plan.word_at_place(self, position: Int, ranks: [[u8]], place: Place) -> u64 {
+  word_of(ranks.get(position) else [], place.offset(@keys))
+}
+
+spec fn Plan.are_in_range(
+  self,
+  positions: [u64],
+  ranks: [[u8]],
+  place: Place,
+  range: (u64, u64)?,
+) -> Bool {
+  (low, high) = range else return true
+  every position in positions { low <= @word_at_place(position, ranks, place) <= high }
+}
+
+// The group's records are as it says.
+spec fn Plan.is_group(self, group: Group, order: [u64], ranks: [[u8]]) -> Bool {
+  group.start < group.end <= order.size
+    and group.place.has_group(order[group.start..group.end], ranks, @keys)
+    and @are_in_range(order[group.start..group.end], ranks, group.place, group.range)
+    and if group.range is some((low, high)) { low <= high and group.place.key < @keys.size }
+}
+
+spec fn Plan.is_still_group(self, group: Group, order: [u64], ranks: [[u8]]) -> Bool {
+  opaque
+
+  @is_group(group, order, ranks)
+}
+
+// The groups come in order, and end by `start`. Two records are only out of order if they're in one
+// of those, or both from `start` up to `end`.
+spec fn Plan.are_waiting(
+  self,
+  groups: [Group],
+  order: [u64],
+  ranks: [[u8]],
+  start: Int,
+  end: Int,
+) -> Bool {
+  0 <= start <= end <= order.size
+    and groups.size * @capacity <= start
+    and (every j in 0..groups.size {
+      @is_still_group(groups[j], order, ranks)
+        and j * @capacity <= groups[j].start < groups[j].end <= start
+        and every i in 0..j { groups[i].end <= groups[j].start }
+    })
+    and every j in 0..order.size {
+      order[j] < ranks.size and every i in 0..j {
+        precedes(ranks, order[i], order[j])
+          or (start <= i and j < end)
+          or are_together(groups, i, j)
+      }
+    }
+}
+
+spec fn are_together(groups: [Group], i: Int, j: Int) -> Bool {
+  opaque
+
+  any group in groups { group.start <= i and j < group.end }
+}
+
+// How many words a group's records could have.
+spec fn range_size(group: Group) -> Int {
+  if group.range is some((low, high)) { high - low + 1 } else { (1 << 64) + 1 }
+}
+
+// Each group is simpler than the one before it, so there can't be an endless run of them.
+spec fn Plan.is_simpler(self, group: Group, last: Group) -> Bool {
+  (offset, last_offset) = (group.place.offset(@keys), last.place.offset(@keys))
+  group.end < last.end
+    or (group.end == last.end
+      and (group.start > last.start
+        or (group.start == last.start
+          and (offset > last_offset
+            or (offset == last_offset and range_size(group) < range_size(last))))))
+}
+
+// No part has the whole range, unless that part is a single word.
+spec fn suits(parts: Parts, range: (u64, u64)?) -> Bool {
+  (low, high) = range else return true
+  any a: u64 {
+    any b: u64 { low <= a <= b <= high and parts.divide(a, b) }
+  }
+}
+
+// A group's records make a table that ties as far as the group does.
+proof fn group_is_table(table: Table, positions: [u64], originals: [[u8]], place: Place) {
+  spec ranks = ranks_of(originals, table.keys)
+
+  require table.is_valid(), follows_order(table.items(), originals, positions), is_rising(positions)
+
+  claim every at in 0..positions.size { table.ranks()[at] == ranks[Int(positions[at])] }
+  claim table.ties_before(place) == place.has_group(positions, ranks, table.keys)
+
+  prove every at in 0..positions.size { table.ranks()[at] == ranks[Int(positions[at])] }
+}
+
+proof fn Plan.group_is_redrawn(
+  self,
+  groups: [Group],
+  order: [u64],
+  before: [u64],
+  ranks: [[u8]],
+  group: Group,
+) {
+  require @are_waiting(groups, before, ranks, group.start, group.end),
+    is_redrawn(order, before, group.start, group.end)
+  claim @are_waiting(groups, order, ranks, group.start, group.end)
+
+  prove every other in groups { @is_still_group(other, order, ranks) } by {
+    prove order[other.start..other.end] == before[other.start..other.end]
+    unfold @is_still_group(other, before, ranks)
+    unfold @is_still_group(other, order, ranks)
+  }
+
+  prove every j in group.start..order.size {
+    every i in 0..j { not are_together(groups, i, j) }
+  } by {
+    unfold are_together(groups, i, j)
+  }
+}
+
+// Each record from `start` up to `middle` belongs before each from there up to `end`.
+spec fn is_apart(order: [u64], ranks: [[u8]], start: Int, middle: Int, end: Int) -> Bool {
+  0 <= start <= middle <= end <= order.size and every j in middle..end {
+    every i in start..middle { precedes(ranks, order[i], order[j]) }
+  }
+}
+
+proof fn Plan.range_is_done(
+  self,
+  groups: [Group],
+  order: [u64],
+  ranks: [[u8]],
+  start: Int,
+  middle: Int,
+  end: Int,
+) {
+  require @are_waiting(groups, order, ranks, start, end),
+    is_apart(order, ranks, start, middle, end),
+    is_ranked(order[start..middle], ranks)
+  claim @are_waiting(groups, order, ranks, middle, end)
+
+  prove every j in start..middle {
+    every i in start..j { precedes(ranks, order[i], order[j]) }
+  } by {
+    prove precedes(ranks, order[start..middle][i - start], order[start..middle][j - start])
+  }
+}
+
+proof fn Plan.range_is_added(
+  self,
+  groups: [Group],
+  order: [u64],
+  ranks: [[u8]],
+  group: Group,
+  end: Int,
+) {
+  require @are_waiting(groups, order, ranks, group.start, end),
+    is_apart(order, ranks, group.start, group.end, end)
+  require @is_group(group, order, ranks), group.end - group.start > @capacity
+  claim @are_waiting(groups + [group], order, ranks, group.end, end)
+    and groups.size + 1 <= order.size / @capacity
+
+  unfold @is_still_group(group, order, ranks)
+  prove every j in 0..order.size {
+    every i in 0..j {
+      are_together(groups + [group], i, j)
+        == (are_together(groups, i, j) or (group.start <= i and j < group.end))
+    }
+  } by {
+    unfold are_together(groups, i, j)
+    unfold are_together(groups + [group], i, j)
+  }
+}
+
+proof fn Plan.last_is_next(self, groups: [Group], order: [u64], ranks: [[u8]], end: Int) {
+  require @are_waiting(groups, order, ranks, end, end)
+  claim groups.size <= order.size / @capacity
+  claim if groups.last() is some(last) {
+    @is_group(last, order, ranks)
+      and @are_waiting(groups[..groups.size - 1], order, ranks, last.start, last.end)
+  } else {
+    is_ranked(order, ranks)
+  }
+
+  if groups.last() is some(last) {
+    spec rest = groups[..groups.size - 1]
+    unfold @is_still_group(last, order, ranks)
+    prove every j in 0..order.size {
+      every i in 0..j {
+        not are_together(groups, i, j)
+          or are_together(rest, i, j)
+          or (last.start <= i and j < last.end)
+      }
+    } by {
+      unfold are_together(groups, i, j)
+      unfold are_together(rest, i, j)
+    }
+  } else {
+    prove every j in 0..order.size {
+      every i in 0..j { not are_together(groups, i, j) }
+    } by {
+      unfold are_together(groups, i, j)
+    }
+  }
+}
+
+spec fn Plan.most_parts(self, count: Int) -> Int {
+  min(max(count / @part_records, min_parts), max_parts)
+}
+
+spec fn Plan.pages_size(self, count: Int, part_count: Int) -> Int {
+  part_count * (1 << @page_bits) * (@record_size + 8) + 24 * (count >> @page_bits)
+}
+
+spec fn Plan.room_for(self, count: Int) -> Int {
+  max(
+    8 * samples_per_part * @most_parts(count),
+    @pages_size(count, @most_parts(count)) + 16 * @capacity,
+  )
+}
+
+proof fn Plan.pages_fit(self, count: Int, part_count: Int) {
+  require part_count <= @most_parts(count)
+  claim @pages_size(count, part_count) + 16 * @capacity <= @room_for(count)
+
+  mul_monotonic(part_count, @most_parts(count), (1 << @page_bits) * (@record_size + 8))
+}
+
+proof fn Plan.room_grows(self, count: Int, more: Int) {
+  require 0 <= count <= more
+  claim @room_for(count) <= @room_for(more)
+
+  prove count / @part_records <= more / @part_records and count >> @page_bits <= more >> @page_bits
+
+  @pages_fit(more, @most_parts(count))
+}
+
+proof fn shares_rise(width: Int, k: Int, step: Int, count: Int) {
+  require 0 <= width, 0 <= k < count, step == u64.max_value() / count
+  claim 0 <= k * step <= u64.max_value()
+  claim 0 <= width * (k * step) / (1 << 64) <= width * ((k + 1) * step) / (1 << 64) <= width
+
+  mul_monotonic(k + 1, count, step)
+  mul_monotonic(k * step, (k + 1) * step, width)
+  mul_monotonic((k + 1) * step, 1 << 64, width)
+}
+
+// Each place is a word on from the last, for the table's first record.
+spec fn is_trail(table: Table, trail: [Place]) -> Bool {
+  trail.size >= 1
+    and table.ranks().size >= 1
+    and table.ties_before(trail[0])
+    and every k in 1..trail.size { is_step(table, trail[k - 1], trail[k]) }
+}
+
+spec fn is_step(table: Table, place: Place, next: Place) -> Bool {
+  opaque
+
+  table.ranks().size >= 1 and table.leads_to(place, 8, table.ranks()[0], next)
+}
+
+// The rank has the first record's bytes, for the first `byte_count` bytes of the trail's words.
+spec fn shares(table: Table, trail: [Place], rank: [u8], byte_count: Int) -> Bool {
+  table.ranks().size >= 1 and every k in 0..trail.size {
+    start = trail[k].offset(table.keys)
+    agree(rank, table.ranks()[0], start, start + min(byte_count - 8 * k, 8))
+  }
+}
+
+proof fn trail_is_followed(table: Table, trail: [Place], rank: [u8], byte_count: Int, number: Int) {
+  spec keys = table.keys
+
+  require is_trail(table, trail),
+    table.ranks().has(rank),
+    shares(table, trail, rank, byte_count),
+    0 <= number < trail.size,
+    8 * number <= byte_count
+  decreases number
+
+  claim trail[number].is_in(keys)
+    and trail[number].is_open(rank, keys)
+    and agree(rank, table.ranks()[0], 0, trail[number].offset(keys))
+  claim trail[number].offset(keys) >= min(trail[0].offset(keys) + 8 * number, rank_size(keys))
+
+  if number > 0 {
+    spec start = trail[number - 1].offset(keys)
+    trail_is_followed(table, trail, rank, byte_count, number - 1)
+    unfold is_step(table, trail[number - 1], trail[number])
+    prove agree(rank, table.ranks()[0], start, start + 8)
+  }
+}
+
+proof fn trail_is_shared(table: Table, trail: [Place], byte_count: Int) {
+  require is_trail(table, trail),
+    0 <= byte_count <= 8 * (trail.size - 1),
+    every rank in table.ranks() { shares(table, trail, rank, byte_count) }
+
+  spec place = trail[byte_count / 8]
+  spec start = place.offset(table.keys)
+  claim table.ties_before(place)
+    and every rank in table.ranks() { agree(rank, table.ranks()[0], start, start + byte_count % 8) }
+  claim start >= min(trail[0].offset(table.keys) + byte_count / 8 * 8, rank_size(table.keys))
+
+  trail_is_followed(table, trail, table.ranks()[0], byte_count, byte_count / 8)
+  prove every rank in table.ranks() {
+    place.is_open(rank, table.keys) and agree(rank, table.ranks()[0], 0, start)
+  } by {
+    trail_is_followed(table, trail, rank, byte_count, byte_count / 8)
+  }
+}
+
+proof fn word_is_shared(
+  table: Table,
+  trail: [Place],
+  rank: [u8],
+  number: Int,
+  word: u64,
+  first: u64,
+  varying: u64,
+) {
+  require 0 <= number < trail.size,
+    shares(table, trail, rank, 8 * number),
+    is_within(word ^ first, varying)
+
+  spec start = trail[number].offset(table.keys)
+
+  require is_piece(word, rank, start, 8), is_piece(first, table.ranks()[0], start, 8)
+
+  claim shares(table, trail, rank, 8 * number + varying.leading_zeros() / 8)
+
+  unfold is_within(word ^ first, varying)
+  prove every k in 0..8 {
+    if k < varying.leading_zeros() / 8 { byte_of(word, 7 - k) == byte_of(first, 7 - k) }
+  }
+
+  tops_agree(word, first, rank, table.ranks()[0], start, 8, varying.leading_zeros() / 8)
+}
+
+proof fn range_shares_bytes(a: u64, b: u64, low: u64, high: u64) {
+  require low <= a <= high, low <= b <= high
+  claim every k in 0..8 {
+    if k < (low ^ high).leading_zeros() / 8 { byte_of(a, 7 - k) == byte_of(b, 7 - k) }
+  }
+}
