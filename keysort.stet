@@ -1,12 +1,14 @@
 // Sorts a C program's fixed-size records in place, by several typed keys.
 
-import ./src/item_laws { item_count }
+import ./src/item_laws { item_count, items_of_slice, items_written }
 import ./src/keys { Key, are_valid, check_keys }
 import ./src/merging
 import ./src/moves
 import ./src/ordering
+import ./src/outcomes { order_loses_nothing, sort_keeps_rules }
+import ./src/rank_strings { is_sort_of, ranked_is_order }
 import ./src/refusal { Refusal }
-import ./src/rules { follows_order, is_order, is_sorted, items_of }
+import ./src/rules { follows_order, is_order, is_sorted, items_of, nans_are_last }
 import ./src/splitting
 import ./src/tables { Table, first_place }
 
@@ -25,31 +27,67 @@ export fn sort(
   edit order: [u64],
   edit scratch: [u8],
 ) fails Refusal {
+  spec originals = items_of(old records, record_size)
+
   claim succeeds
     == (are_valid(keys, record_size) and sizes_agree(records, record_size, order, scratch))
   claim if fails { records == old records and order == old order }
   claim if succeeds { is_order(order) }
-  tested claim if succeeds {
-    follows_order(items_of(records, record_size), items_of(old records, record_size), order)
+  claim if succeeds {
+    follows_order(items_of(records, record_size), originals, order)
   }
 
-  tested claim if succeeds { is_sorted(items_of(records, record_size), order, keys) }
+  claim if succeeds { is_sorted(items_of(records, record_size), order, keys) }
+
+  // No record is lost, repeated or changed, and no NaN goes before a number.
+  claim if succeeds { is_permutation(items_of(records, record_size), originals) }
+  claim if succeeds { nans_are_last(items_of(records, record_size), keys) }
   claim never allocates
 
   check_keys(keys, record_size)
   check_sizes(records.size, record_size, order.size, scratch.size)
+  proof item_count(records, record_size, order.size)
   if order.is_empty() { return }
 
-  originals: ProofOnly<[[u8]]> = proof_only(items_of(records, record_size))
+  sort_or_merge(edit records, record_size, keys, edit order, edit scratch)
+  proof sort_keeps_rules(items_of(records, record_size), order, old records, record_size, keys)
+}
+
+// If most of the records are in order already, this sorts just the rest, and merges them in.
+fn sort_or_merge(
+  edit records: [u8],
+  record_size: Size,
+  keys: [Key],
+  edit order: [u64],
+  edit scratch: [u8],
+) {
+  spec given = items_of(old records, record_size)
+
+  proved require are_valid(keys, record_size), sizes_agree(records, record_size, order, scratch)
+  claim is_sort_of(items_of(records, record_size), order, given, keys)
+
+  proof item_count(records, record_size, order.size)
   old_count = merging.sorted_count(Table { records, record_size, keys })
   if not merging.is_worthwhile(old_count, order.size - old_count, record_size, scratch.size) {
     return sort_all(edit records, record_size, keys, edit order, edit scratch)
   }
 
+  proof items_of_slice(records, record_size, old_count, order.size)
   edit new_records = records[old_count * record_size..]
   sort_all(edit new_records, record_size, keys, edit order[old_count..], edit scratch)
-  merging.merge(edit records, record_size, keys, old_count, edit order, edit scratch, originals)
-  check_none_lost(order, edit scratch)
+
+  spec sorted = new_records
+  proof items_written(records, old records, record_size, old_count, order.size - old_count, sorted)
+  prove items_of(records, record_size)[old_count..] == items_of(sorted, record_size)
+  merging.merge(
+    edit records,
+    record_size,
+    keys,
+    old_count,
+    edit order,
+    edit scratch,
+    proof_only(given),
+  )
 }
 
 // Sorts records with no regard to any order that they're in.
@@ -60,25 +98,20 @@ fn sort_all(
   edit order: [u64],
   edit scratch: [u8],
 ) {
-  require records.size == order.size * record_size, scratch.size >= 8 * order.size
-  claim is_order(order)
+  proved require are_valid(keys, record_size), sizes_agree(records, record_size, order, scratch)
+  claim is_sort_of(items_of(records, record_size), order, items_of(old records, record_size), keys)
 
+  proof item_count(records, record_size, order.size)
   if order.is_empty() { return }
 
   if splitting.plan(order.size, record_size, keys, scratch.size) is some(plan) {
-    plan.sort(edit records, edit order, edit scratch)
-    check_none_lost(order, edit scratch)
-  } else {
-    ordering.find_order(Table { records, record_size, keys }, first_place, edit order, edit scratch)
-    check_none_lost(order, edit scratch)
-    moves.move_items(edit records, record_size, order, edit scratch)
+    return plan.sort(edit records, edit order, edit scratch)
   }
-}
 
-fn check_none_lost(order: [u64], edit scratch: [u8]) {
-  claim is_order(order)
-
-  if not moves.check_order(order, edit scratch) { panic("the sort has lost track of a record") }
+  table = Table { records, record_size, keys }
+  ordering.find_order(table, first_place, edit order, edit scratch)
+  proof ranked_is_order(order, table.ranks())
+  moves.move_items(edit records, record_size, order, edit scratch)
 }
 
 // Reorders a companion array in place, so that its item i is the one that was at order[i].
@@ -90,6 +123,11 @@ export fn reorder(edit items: [u8], item_size: Int, order: [u64], edit scratch: 
     follows_order(items_of(items, item_size), items_of(old items, item_size), order)
   }
 
+  // No item is lost, repeated or changed.
+  claim if succeeds {
+    is_permutation(items_of(items, item_size), items_of(old items, item_size))
+  }
+
   claim never allocates
 
   if item_size < 1 { fail :bad_record_size }
@@ -99,6 +137,7 @@ export fn reorder(edit items: [u8], item_size: Int, order: [u64], edit scratch: 
   if order.is_empty() { return }
 
   moves.move_items(edit items, item_size, order, edit scratch)
+  proof order_loses_nothing(items_of(items, item_size), items_of(old items, item_size), order)
 }
 
 spec fn sizes_agree(items: [u8], item_size: Int, order: [u64], scratch: [u8]) -> Bool {

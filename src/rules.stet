@@ -25,12 +25,30 @@ pub spec fn follows_order(items: [[u8]], originals: [[u8]], order: [u64]) -> Boo
   }
 }
 
-// Each record belongs before the next, where `order` has the positions that they came from.
+// The records are in the order of their keys, and those that tie are in the order that they had.
+// `order` has the positions that they came from.
 pub spec fn is_sorted(records: [[u8]], order: [u64], keys: [Key]) -> Bool {
-  records.size == order.size and every i in 1..order.size {
-    goes_before(records[i - 1], records[i], keys)
-      or (tie(records[i - 1], records[i], keys) and order[i - 1] < order[i])
+  records.size == order.size and every j in 0..order.size {
+    every i in 0..j {
+      goes_before(records[i], records[j], keys)
+        or (tie(records[i], records[j], keys) and order[i] < order[j])
+    }
   }
+}
+
+// No record with a NaN comes before one with a number there, unless an earlier key put it first.
+pub spec fn nans_are_last(records: [[u8]], keys: [Key]) -> Bool {
+  every j in 0..records.size {
+    every i in 0..j {
+      every k in 0..keys.size { not is_nan_first(records[i], records[j], keys, k) }
+    }
+  }
+}
+
+pub spec fn is_nan_first(a: [u8], b: [u8], keys: [Key], k: Int) -> Bool {
+  require 0 <= k < keys.size
+
+  tie(a, b, keys[..k]) and has_nan(a, keys[k]) and not has_nan(b, keys[k])
 }
 
 // The first key on which two records don't tie decides between them.

@@ -188,17 +188,27 @@ pub proof fn dealt_is_permutation(sorted: [u64], items: [u64], labels: [Int]) {
     destinations_differ(labels, i, j)
   }
 
-  prove every place in destinations + places {
-    destinations.count_of(place) == places.count_of(place)
-  } by {
-    origin_is(labels, place)
-    counted_once(destinations, origin(labels, place))
-    counted_once(places, place)
-  }
-
+  distinct_places(destinations)
   permutation_map(destinations, places, place => sorted.get(place) else 0)
   prove destinations.map(place => sorted.get(place) else 0) == items
   prove places.map(place => sorted.get(place) else 0) == sorted
+}
+
+// Different places in a list of their own size are all of its places.
+pub proof fn distinct_places(places: [Int]) {
+  require every j in 0..places.size {
+    0 <= places[j] < places.size and every i in 0..j { places[i] != places[j] }
+  }
+
+  claim is_permutation(places, range_list(0, places.size))
+
+  spec all = range_list(0, places.size)
+  pigeonhole_in_range(places, place => place, 0, places.size)
+  prove every place in places + all { places.count_of(place) == all.count_of(place) } by {
+    prove places.has(place)
+    counted_once(places, places.find(place) else 0)
+    counted_once(all, place)
+  }
 }
 
 proof fn counted_once(numbers: [Int], at: Int) {
