@@ -18,13 +18,16 @@ static inline bool is_ok(keysort_NothingOrRefusal result) {
   return result.kind == keysort_NothingOrRefusal_ok;
 }
 
-// This is SplitMix64, from a fixed seed, so every run has the same inputs.
-static inline uint64_t random_word(void) {
-  static uint64_t state;
-  uint64_t word = state += 0x9e3779b97f4a7c15;
+static inline uint64_t mix(uint64_t word) {
   word = (word ^ word >> 30) * 0xbf58476d1ce4e5b9;
   word = (word ^ word >> 27) * 0x94d049bb133111eb;
   return word ^ word >> 31;
+}
+
+// This is SplitMix64, from a fixed seed, so every run has the same inputs.
+static inline uint64_t random_word(void) {
+  static uint64_t state;
+  return mix(state += 0x9e3779b97f4a7c15);
 }
 
 static inline size_t random_below(size_t limit) { return random_word() % limit; }
@@ -86,6 +89,12 @@ static inline int compare_records(const uint8_t *first, const uint8_t *second,
   return 0;
 }
 
+static inline void expect_follows(const uint8_t *last, uint64_t last_source, const uint8_t *record,
+                                  uint64_t source, keysort_KeySlice keys) {
+  int comparison = compare_records(last, record, keys);
+  EXPECT(comparison < 0 || (comparison == 0 && last_source < source));
+}
+
 // Each record has to be the original that the order names, and to come strictly after the one before
 // it, by its keys and then its old position. So none can be there twice, and none can be missing.
 static inline void expect_sorted(const uint8_t *records, const uint8_t *original, size_t size,
@@ -94,9 +103,6 @@ static inline void expect_sorted(const uint8_t *records, const uint8_t *original
     const uint8_t *record = records + i * size;
     EXPECT(order.data[i] < order.size);
     EXPECT(memcmp(record, original + order.data[i] * size, size) == 0);
-    if (i == 0) continue;
-
-    int comparison = compare_records(record - size, record, keys);
-    EXPECT(comparison < 0 || (comparison == 0 && order.data[i - 1] < order.data[i]));
+    if (i > 0) expect_follows(record - size, order.data[i - 1], record, order.data[i], keys);
   }
 }

@@ -1,0 +1,92 @@
+// Sorts tables of more than 2^24 records in a buffer of more than 4 GiB, by each of the library's
+// routes, and reorders a companion of that size. It needs about 5 GiB.
+//
+// There's no copy of a table to compare with. Each record is made from its position, and so can be
+// made again.
+#include "checks.h"
+
+typedef struct {
+  uint64_t id;
+  double amount;
+  char name[24];
+} Row;
+
+enum { RECORD_COUNT = (1 << 24) + (1 << 18), MAX_SIZE = 264, NAME_COUNT = 1000 };
+
+typedef struct {
+  const char *title;
+  size_t size;
+  // How many records are in order at the start.
+  size_t old_count;
+} Load;
+
+// Records of more than 256 bytes aren't split, so their keys are read from all over the buffer.
+static const Load loads[] = {
+    {"without a split", 264, 0},
+    {"by a split", 256, 0},
+    {"by a merge", 256, RECORD_COUNT - RECORD_COUNT / 50},
+};
+
+static const keysort_Key all_keys[] = {
+    KEY(name, text, ascending), KEY(id, unsigned, ascending), KEY(amount, float, descending)};
+
+static char names[NAME_COUNT][sizeof((Row *)0)->name];
+
+// Each name and id is in several records, so that the later keys and the old order matter too.
+static void make_record(uint8_t *record, const Load *load, size_t position) {
+  uint64_t word = mix(position), family = mix(word % (RECORD_COUNT / 4));
+  Row row = {.id = family, .amount = word >> 62 == 0 ? NAN : (double)(word >> 62)};
+  size_t name = family % NAME_COUNT;
+  if (position < load->old_count) {
+    name = position * NAME_COUNT / load->old_count;
+    row.id = position / 4 << 41, row.amount = 2;
+  }
+
+  memcpy(row.name, names[name], sizeof row.name);
+  memcpy(record, &row, sizeof row);
+  for (size_t at = sizeof row; at < load->size; at += sizeof word) {
+    word += position + 1;
+    memcpy(record + at, &word, sizeof word);
+  }
+}
+
+static void fill(uint8_t *records, const Load *load) {
+  for (size_t i = 0; i < RECORD_COUNT; i++) make_record(records + i * load->size, load, i);
+}
+
+static void expect_table(const uint8_t *records, const Load *load, const uint64_t *order) {
+  keysort_KeySlice keys = {all_keys, COUNT(all_keys)};
+  uint8_t expected[MAX_SIZE];
+  for (size_t i = 0; i < RECORD_COUNT; i++) {
+    const uint8_t *record = records + i * load->size;
+    EXPECT(order[i] < RECORD_COUNT);
+    make_record(expected, load, order[i]);
+    EXPECT(memcmp(record, expected, load->size) == 0);
+    if (i > 0) expect_follows(record - load->size, order[i - 1], record, order[i], keys);
+  }
+}
+
+int main(void) {
+  uint8_t *buffer = allocate((size_t)RECORD_COUNT * MAX_SIZE);
+  uint64_t *order = allocate(RECORD_COUNT * sizeof *order);
+  size_t scratch_size = RECORD_COUNT * keysort_scratch_per_record;
+  keysort_MutableBytes scratch = {allocate(scratch_size), scratch_size};
+  for (int i = 0; i < NAME_COUNT; i++) snprintf(names[i], sizeof names[i], "%03d of the names", i);
+
+  for (const Load *load = loads; load < loads + COUNT(loads); load++) {
+    keysort_MutableBytes records = {buffer, RECORD_COUNT * load->size};
+    EXPECT(records.size > (size_t)1 << 32);
+
+    fill(buffer, load);
+    EXPECT(is_ok(keysort_sort(records, load->size, (keysort_KeySlice){all_keys, COUNT(all_keys)},
+                              (keysort_MutableU64Slice){order, RECORD_COUNT}, scratch)));
+    expect_table(buffer, load, order);
+
+    // The same table serves as its own companion, which then moves by cycles, blocks or runs.
+    fill(buffer, load);
+    EXPECT(is_ok(
+        keysort_reorder(records, load->size, (keysort_U64Slice){order, RECORD_COUNT}, scratch)));
+    expect_table(buffer, load, order);
+    printf("%d records were sorted %s.\n", RECORD_COUNT, load->title);
+  }
+}
