@@ -1,5 +1,7 @@
 // Sorts a C program's fixed-size records in place, by several typed keys.
 
+must only panic explicitly
+
 import ./src/item_laws { item_count, items_of_slice, items_written }
 import ./src/keys { Key, are_valid, check_keys }
 import ./src/merging

@@ -26,12 +26,14 @@ spec fn group_in(bytes: [u8]) -> Group {
   opaque
 
   words = words_of(bytes)
-  if words.size != 7 { return Group { start: 0, end: 0, place: first_place } }
+  if words.size != 7 or max(max(words[0], words[1]), max(words[2], words[3])) > 1 << 56 {
+    return Group { start: 0, end: 0, place: first_place }
+  }
 
   Group {
-    start: Size.of(words[0]) else 0,
-    end: Size.of(words[1]) else 0,
-    place: Place { key: Size.of(words[2]) else 0, skip: Size.of(words[3]) else 0 },
+    start: Size(words[0]),
+    end: Size(words[1]),
+    place: Place { key: Size(words[2]), skip: Size(words[3]) },
     range: if words[4] == 0 { none } else { (words[5], words[6]) },
   }
 }
@@ -55,7 +57,8 @@ pub fn Backlog.push(edit self, group: Group, edit scratch: [u8]) {
 }
 
 pub fn Backlog.pop(edit self, scratch: [u8]) -> Group? {
-  proved require @count * group_size <= scratch.size
+  proved require @count * group_size <= scratch.size,
+    every group in @groups(scratch) { group.end > 0 }
   claim (old self).groups(scratch)
     == @groups(scratch) + if result is some(group) { [group] } else { [] }
   claim (result is none) == (old @count == 0)
@@ -68,6 +71,7 @@ pub fn Backlog.pop(edit self, scratch: [u8]) -> Group? {
     unfold (old self).groups(scratch)
   }
 
+  prove (old self).groups(scratch)[@count].end > 0
   read_group(scratch.chunk(@count, group_size))
 }
 
@@ -87,6 +91,7 @@ fn write_group(group: Group, edit words: [u8]) {
 
 fn read_group(words: [u8]) -> Group {
   require words.size == group_size
+  proved require group_in(words).end > 0
   claim result == group_in(words)
 
   Group {

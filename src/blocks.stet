@@ -34,7 +34,9 @@ const short_name_bits = 16
 
 // A block has 2^block_bits items, and a page has 2^page_bits.
 pub data Plan { count: Size, item_size: Size, block_bits: Int, page_bits: Int }
-  where 1 <= item_size <= max_item_size and 0 <= page_bits <= block_bits <= 32
+  where 1 <= item_size <= max_item_size
+    and 0 <= page_bits <= block_bits <= 32
+    and count <= max_blocks << block_bits
 
 // For each block, the place that it's been read or written up to, in bytes.
 type Cursors = [Size; max_blocks]
@@ -56,7 +58,11 @@ pub fn plan(count: Size, item_size: Size, scratch_size: Size) -> Plan? {
   none
 }
 
-fn Plan.block_count(self) -> Int { @count.ceil_div(1 << @block_bits) }
+fn Plan.block_count(self) -> Int {
+  claim 0 <= result <= max_blocks
+
+  @count.ceil_div(1 << @block_bits)
+}
 
 fn Plan.block_size(self) -> Int { @item_size << @block_bits }
 
@@ -75,6 +81,9 @@ fn Plan.pages_per_block(self) -> Int { 1 << (@block_bits - @page_bits) }
 fn Plan.held_pages(self) -> Int { min(2 * @block_count(), @count >> @page_bits) }
 
 fn Plan.scratch_needed(self) -> Int {
+  claim never panics
+
+  proof @sizes_are_small()
   to_arrange = @block_count() * @list_size() + @block_size()
   to_merge = 8 * (@count >> @page_bits) + (@held_pages() + 1) * @page_size()
   max(to_arrange, to_merge)
@@ -115,7 +124,7 @@ fn Plan.move_through_slots(
   spec originals = items_of(old items, @item_size)
 
   proved require @fits(items, order), slot_size >= @list_size(), slot_size >= @block_size()
-  proved require (@block_count() + 1) * slot_size <= slots.size
+  proved require slot_size <= 1 << 41, (@block_count() + 1) * slot_size <= slots.size
   claim follows_order(items_of(items, @item_size), originals, order)
 
   proof item_count(items, @item_size, @count)
@@ -139,6 +148,7 @@ fn Plan.move_through_slots(
     }
 
     proof @block_items(items, order, block)
+    proof @list_has_names(items_of(slots, slot_size)[block + 1], order, block)
     own = items.chunk_up_to(block, @block_size())
     slots[block * slot_size..].edit_split(slot_size, (edit arranged, edit list) => {
       @arrange(own, list[..slot_size], edit arranged[..own.size])
@@ -158,6 +168,7 @@ fn Plan.move_through_slots(
     )
   }
 
+  proof @slots_have_blocks(slots, slot_size)
   var cursors = @starts(slot_size)
   @merge(slots, order, 0, @count, proof_only(slot_size), edit cursors, edit items)
   prove every i in 0..@count { items_of(items, @item_size)[i] == originals[Int(order[i])] } by {
@@ -192,6 +203,7 @@ fn Plan.arrange_in_place(self, edit items: [u8], order: [u64], edit scratch: [u8
       spec before = items
       proof @block_items(items, order, block)
       proof item_bytes(lists, @list_size(), block)
+      proof @list_has_names(items_of(lists, @list_size())[block], order, block)
       edit own = items.chunk_up_to(block, @block_size())
       original[..own.size].copy_from(own)
       @arrange(original[..own.size], lists.chunk(block, @list_size()), edit own)
@@ -222,9 +234,10 @@ inline fn Plan.with_name_size(self, body: fn(Size)) {
 }
 
 fn Plan.starts(self, stride: Size) -> Cursors {
-  claim @block_count() <= max_blocks
+  proved require stride <= 1 << 41
   claim every block in 0..@block_count() { result[block] == block * stride }
 
+  proof @blocks_cover()
   var cursors: Cursors = [0; max_blocks]
   for block in 0..@block_count() { cursors[block] = block * stride }
   cursors
@@ -235,7 +248,7 @@ simd fn Plan.list_sources(self, order: [u64], stride: Size, edit lists: [u8]) {
 
   proved require order.size == @count,
     is_order(order),
-    stride >= @list_size(),
+    @list_size() <= stride <= 1 << 41,
     lists.size == @block_count() * stride
   claim items_of(lists, stride).size == @block_count()
   claim every block in 0..@block_count() {
@@ -272,6 +285,7 @@ simd fn Plan.list_sources(self, order: [u64], stride: Size, edit lists: [u8]) {
 
 // Fills `arranged` with the items that the list names.
 simd fn Plan.arrange(self, block: [u8], list: [u8], edit arranged: [u8]) {
+  proved require @has_names(list, arranged.size / @item_size, items_of(block, @item_size).size)
   claim @follows_list(
     items_of(arranged, @item_size),
     items_of(block, @item_size),
@@ -309,7 +323,7 @@ simd fn Plan.merge(
     is_order(order),
     start <= end <= @count,
     @are_at(cursors, stride, order, start)
-  proved require (end - start) * @item_size <= merged.size
+  proved require (end - start) * @item_size <= merged.size, @has_blocks(blocks, stride)
   claim @are_at(cursors, stride, order, end) and end - start <= items_of(merged, @item_size).size
   claim every i in start..end {
     items_of(merged, @item_size)[i - start] == @item_for(blocks, stride, order, i)
@@ -327,6 +341,8 @@ simd fn Plan.merge(
 
       spec before = merged
       proof @source_in_block(order, start + position)
+      proof @item_is_inside(blocks, stride, order, start + position)
+      proof item_bytes(merged, size, position)
       sources.prefetch(position + 256)
       edit cursor = cursors[source >> bits]
       at = cursor
@@ -362,6 +378,12 @@ fn Plan.merge_in_place(
   (page_items, page_size) = (1 << @page_bits, @page_size())
   var cursors = @starts(@block_size())
   var free = FreePages { next_pages: @starts(@pages_per_block()) }
+  proof {
+    @sizes_are_small()
+    @array_has_blocks(items, order)
+    @none_are_taken(free, @block_count())
+  }
+
   spec stride = @block_size()
   proof {
     item_count(items, @item_size, @count)
@@ -468,12 +490,21 @@ inline fn Plan.place_page(
     0 <= progress.end <= @count
   proved require @has_unread(items, arranged, order, progress.end)
   proved require @has_placed(items, words_of(homes), free, arranged, order, progress.placed)
-  proved require @is_page(merged, arranged, order, page), not progress.placed.has(page)
+  proved require @is_page(merged, arranged, order, page), merged.size == @page_size()
+  proved require page < @count >> @page_bits,
+    not progress.placed.has(page),
+    @has_held_enough(progress)
   claim @has_unread(items, arranged, order, progress.end)
   claim @has_placed(items, words_of(homes), free, arranged, order, progress.placed + [page])
 
+  proof {
+    @sizes_are_small()
+    @some_page_is_free(free, cursors, progress)
+  }
+
   home = free.next(cursors[..@block_count()], @page_size())
   proof @page_is_read(order, progress.end, free.block, home)
+  proof item_bytes(items, @page_size(), home)
   items.chunk(home, @page_size()).copy_from(merged)
   set_int(edit homes, page, home)
 
@@ -500,11 +531,23 @@ type FreePages { next_pages: Cursors, block: Size = 0 }
 
 // Takes a page that its block's cursor has passed.
 fn FreePages.next(edit self, cursors: [Size], page_size: Size) -> Size {
+  proved require @block < cursors.size <= max_blocks, 1 <= page_size <= 1 << 41
+  proved require every block in 0..cursors.size { @next_pages[block] * page_size <= 1 << 52 }
+  proved require any block in 0..cursors.size { @has_page(block, cursors, page_size) }
   claim @block < cursors.size and (result + 1) * page_size <= cursors[@block]
   claim is_set(@next_pages, old @next_pages, @block, result + 1)
     and result == (old @next_pages)[@block]
 
-  for _ in 0..cursors.size {
+  for step in 0..cursors.size {
+    spec turned = old @block + step - cursors.size
+
+    invariant @next_pages == old @next_pages
+      and @block == if turned < 0 { old @block + step } else { turned }
+    invariant every block in 0..cursors.size {
+      not (old self).has_page(block, cursors, page_size)
+        or not (block < turned or old @block <= block < old @block + step)
+    }
+
     page = @next_pages[@block]
     if (page + 1) * page_size <= cursors[@block] {
       @next_pages[@block] = page + 1
@@ -514,5 +557,5 @@ fn FreePages.next(edit self, cursors: [Size], page_size: Size) -> Size {
     @block = (@block + 1) % cursors.size
   }
 
-  panic("too few pages were held back")
+  never
 }

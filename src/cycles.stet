@@ -1,6 +1,7 @@
 // Moves items by following the cycles of their order. Each item is visited once, at random, so this
 // suits items that are large, and arrays that fit in the cache.
 
+import ./item_laws { item_count }
 import ./items { copy_item, copy_item_within, swap_items, with_size }
 import ./rules { follows_order, is_order, items_of }
 import ./scratch { int_at, set_int, set_word32, word32_at, words32_of, words_of }
@@ -37,6 +38,30 @@ spec fn are_waiting(sources: [u64], first: Int, hole: Int) -> Bool {
   }
 }
 
+spec fn unsettled(sources: [u64]) -> Int {
+  opaque
+
+  claim result >= 0
+
+  range_list(0, sources.size).count(at => (sources.get(at) else 0) != at)
+}
+
+proof fn place_is_settled(sources: [u64], place: Size) {
+  require place < sources.size, sources[place] != place
+
+  spec after = sources.with_item_at(place, u64(place))
+  claim unsettled(after) < unsettled(sources)
+
+  count_differs_at(
+    range_list(0, sources.size),
+    place,
+    at => (sources.get(at) else 0) != at,
+    at => (after.get(at) else 0) != at,
+  )
+  unfold unsettled(sources)
+  unfold unsettled(after)
+}
+
 // `sources` has a word for each item, which is the position that it comes from. It's used up.
 pub simd fn move_by_cycles(edit items: [u8], size: Size, edit sources: [u8]) {
   spec originals = items_of(old items, size)
@@ -63,7 +88,9 @@ pub simd fn move_by_cycles(edit items: [u8], size: Size, edit sources: [u8]) {
       invariant every i in 0..first { words_of(sources)[i] == i }
       invariant place == first or words_of(sources)[first] == first
       invariant items_of(items, size)[place] == originals[first]
+      decreases unsettled(words_of(sources))
 
+      proof place_is_settled(words_of(sources), place)
       next = int_at(sources, source)
       swap_items(edit items, place, source, next, size)
       set_int(edit sources, place, place)
@@ -81,14 +108,18 @@ pub simd fn move_cached(edit items: [u8], item_size: Size, edit sources: [u8]) {
   spec order = words32_of(old sources)
 
   require item_size <= 256
-  proved require item_size >= 1, is_order(order), originals.size == order.size
+  proved require item_size >= 1,
+    is_order(order),
+    originals.size == order.size,
+    order.size <= 1 << 32
   claim follows_order(items_of(items, item_size), originals, order)
 
   var held = [u8(0); 256]
+  proof item_count(held, item_size, 1)
   with_size(item_size, size => {
     for first in 0..sources.size / 4 {
       invariant is_under_way(items_of(items, size), words32_of(sources), originals, order, -1)
-      invariant are_waiting(words32_of(sources), -1, -1)
+      invariant are_waiting(words32_of(sources), -1, -1) and items_of(held, size).size >= 1
       invariant every i in 0..first { words32_of(sources)[i] == i }
 
       var place = first, source = word32_at(sources, first)
@@ -103,7 +134,9 @@ pub simd fn move_cached(edit items: [u8], item_size: Size, edit sources: [u8]) {
         invariant are_waiting(words32_of(sources), first, place)
         invariant every i in 0..first { words32_of(sources)[i] == i }
         invariant place == first or words32_of(sources)[first] == first
+        decreases unsettled(words32_of(sources))
 
+        proof place_is_settled(words32_of(sources), place)
         copy_item_within(edit items, source, place, size)
         set_word32(edit sources, place, u32(place))
         (place, source) = (source, word32_at(sources, source))

@@ -46,9 +46,15 @@ inline fn cover(size: Size, step: fn(Int, Size)) {
 }
 
 pub inline fn copy_item(from: [u8], source: Int, edit to: [u8], target: Int, size: Size) {
-  proved require size >= 1
-  claim 0 <= source < items_of(from, size).size
+  proved require size >= 1,
+    0 <= source < items_of(from, size).size,
+    0 <= target < items_of(to, size).size
   claim is_set(items_of(to, size), items_of(old to, size), target, items_of(from, size)[source])
+
+  proof {
+    item_bytes(from, size, source)
+    item_bytes(to, size, target)
+  }
 
   copy_bytes(from, source * size, edit to, target * size, size)
   proof item_copied(to, old to, target, from, source, size)
@@ -57,8 +63,13 @@ pub inline fn copy_item(from: [u8], source: Int, edit to: [u8], target: Int, siz
 pub inline fn copy_item_within(edit items: [u8], source: Int, target: Int, size: Size) {
   spec before = items_of(old items, size)
 
-  proved require size >= 1
-  claim 0 <= source < before.size and is_set(items_of(items, size), before, target, before[source])
+  proved require size >= 1, 0 <= source < before.size, 0 <= target < before.size
+  claim is_set(items_of(items, size), before, target, before[source])
+
+  proof {
+    item_bytes(items, size, source)
+    item_bytes(items, size, target)
+  }
 
   copy_bytes_within(edit items, source * size, target * size, size)
   proof item_copied(items, old items, target, old items, source, size)
@@ -73,14 +84,20 @@ pub inline fn copy_run(
   count: Size,
   size: Size,
 ) {
-  proved require size >= 1, (source + count) * size <= from.size
-  claim source + count <= items_of(from, size).size
+  proved require size >= 1,
+    source + count <= items_of(from, size).size,
+    target + count <= items_of(to, size).size
   claim is_written(
     items_of(to, size),
     items_of(old to, size),
     target,
     items_of(from, size)[source..source + count],
   )
+
+  proof {
+    item_count(from, size, source + count)
+    item_count(to, size, target + count)
+  }
 
   run = from[source * size..(source + count) * size]
   to[target * size..][..run.size].copy_from(run)
@@ -91,6 +108,7 @@ pub inline fn copy_run(
 }
 
 pub inline fn copy_bytes(from: [u8], source: Int, edit to: [u8], target: Int, size: Size) {
+  proved require 0 <= source, source + size <= from.size, 0 <= target, target + size <= to.size
   claim is_written(to, old to, target, from[source..source + size])
 
   item = from[source..][..size]
@@ -99,15 +117,17 @@ pub inline fn copy_bytes(from: [u8], source: Int, edit to: [u8], target: Int, si
 }
 
 pub inline fn copy_bytes_within(edit items: [u8], source: Int, target: Int, size: Size) {
+  proved require 0 <= source, source + size <= items.size, 0 <= target, target + size <= items.size
   proved require size >= 1, source == target or source + size <= target or target + size <= source
   claim is_written(items, old items, target, (old items)[source..source + size])
 
   cover(size, (at, n) => items.copy_items(source + at, target + at, n))
 }
 
+// A fetch is only a hint, and may be for any place at all, so the sums for one are left to wrap.
 pub inline fn prefetch_item(items: [u8], at: Int, size: Size) {
-  for offset in 0..size - 1 by line_size { items.prefetch(at + offset) }
-  items.prefetch(at + (size - 1))
+  for offset in 0..size - 1 by line_size { items.prefetch(at +% offset) }
+  items.prefetch(at +% (size - 1))
 }
 
 // Swaps the items at `a` and `b`, and meanwhile fetches the one at `coming`.
@@ -122,7 +142,7 @@ pub inline fn swap_items(edit items: [u8], a: Int, b: Int, coming: Int, size: Si
     item_bytes(items, size, b)
   }
 
-  swap_bytes(edit items, a * size, b * size, coming * size, size)
+  swap_bytes(edit items, a * size, b * size, coming *% size, size)
   proof {
     item_count(items, size, 0)
     item_count(old items, size, 0)
@@ -150,11 +170,11 @@ inline fn swap_bytes(edit items: [u8], a: Int, b: Int, coming: Int, size: Size) 
 
   var done = 0
   while size - done >= 32 {
-    items.prefetch(coming + done)
+    items.prefetch(coming +% done)
     swap_next<32>(edit items, a, b, edit done)
   }
 
-  items.prefetch(coming + size - 1)
+  items.prefetch(coming +% (size - 1))
   if size - done >= 16 { swap_next<16>(edit items, a, b, edit done) }
   if size - done >= 8 { swap_next<8>(edit items, a, b, edit done) }
   if size - done >= 4 { swap_next<4>(edit items, a, b, edit done) }

@@ -230,6 +230,8 @@ pub fn is_worthwhile(
   record_size: Size,
   scratch_size: Size,
 ) -> Bool {
+  claim if result { new_count * (record_size + 8) <= scratch_size }
+
   new_count <= old_count / min_gap and new_count <= scratch_size / (record_size + 8)
 }
 
@@ -252,6 +254,7 @@ pub fn merge(
   proved require given[..old_count] == originals[..old_count],
     every i in 1..old_count { ranks[i - 1] <= ranks[i] }
   proved require is_sort_of(given[old_count..], order[old_count..], originals[old_count..], keys)
+  proved require (order.size - old_count) * (record_size + 8) <= scratch.size
   claim is_sort_of(items_of(records, record_size), order, originals, keys)
 
   new_count = order.size - old_count
@@ -355,6 +358,11 @@ inline fn goes_after(table: Table, position: Size, record: [u8]) -> Bool {
 
   proved require table.is_valid(), position < table.items().size, other_table.items().size >= 1
   claim result == (other_rank < own_rank)
+
+  proof {
+    item_bytes(table.records, table.record_size, position)
+    item_bytes(record, table.record_size, 0)
+  }
 
   start = position * table.record_size
   for number, key in table.keys {

@@ -48,7 +48,7 @@ type Sorter { table: Table, position_bits: Int, may_repeat: Bool = true }
   where 0 <= position_bits <= 56
 
 // The lowest and highest of some words, and the bits that vary among them.
-type Spread { low: u64, high: u64, varying: u64 }
+type Spread { low: u64, high: u64, varying: u64 } where low <= high
 
 // Sets order[i] to the position of the record that belongs at i. The records have to tie before
 // `place`.
@@ -70,7 +70,10 @@ pub fn find_order(table: Table, place: Place, edit order: [u64], edit scratch: [
 
 inline fn Sorter.position_of(self, entry: u64) -> Size { Size(entry & ((1 << @position_bits) - 1)) }
 
-inline fn Sorter.start_of(self, entry: u64) -> Int { @position_of(entry) * @table.record_size }
+// Starts to fetch a key of an entry's record. That's only a hint, so its sums are left to wrap.
+inline fn Sorter.prefetch(self, entry: u64, key: Key, skip: Size) {
+  @table.records.prefetch(@position_of(entry) *% @table.record_size +% key.offset +% skip)
+}
 
 simd fn Sorter.clear_ranks(self, edit entries: [u64]) {
   claim entries == @positions(old entries)
@@ -144,6 +147,7 @@ inline fn Sorter.sort_runs(
 
   decreases (entries.size, 2)
   proved require @has_runs(entries, place, byte_count),
+    byte_count <= row_size,
     entries.size > 1,
     scratch.size >= 8 * entries.size
   claim result.0 <= result.1 <= entries.size and @is_group(entries[result.0..result.1], place)
@@ -228,11 +232,13 @@ inline fn Sorter.place_after(
 
 // Starts to fetch two neighbors' records if they tie, since they'll then be read again.
 inline fn Sorter.prefetch_tie(self, entry: u64, next: u64, place: Place) {
+  proved require place.key < @table.keys.size
+
   if (entry ^ next) >> @position_bits != 0 { return }
 
-  field = @table.keys[place.key].offset + place.skip
-  @table.records.prefetch(@start_of(entry) + field)
-  @table.records.prefetch(@start_of(next) + field)
+  key = @table.keys[place.key]
+  @prefetch(entry, key, place.skip)
+  @prefetch(next, key, place.skip)
 }
 
 // Fills the entries with as much of their ranks from `place` on as there's room for, a piece at a
@@ -253,7 +259,7 @@ fn Sorter.pack(
     place.key < keys.size,
     scratch.size >= 8 * entries.size
   claim @positions(entries) == @positions(old entries)
-    and result >= 0
+    and 0 <= result <= row_size
     and @is_packed(entries, place, result)
   claim place.offset(keys) + result > (old place).offset(keys)
 
@@ -302,6 +308,14 @@ fn Sorter.pack(
     }
 
     spec before = entries
+    proof words_drop_bits(
+      spread.low,
+      spread.high,
+      words_of(words)[0],
+      spread.varying,
+      spread.varying.trailing_zeros(),
+    )
+    proof shifts_keep_order(spread.low, spread.high, spread.varying.trailing_zeros())
     shift = spread.shift_to_fit(free_bits)
     free_bits -= spread.width(shift)
     add_bits(edit entries, words, shift, spread.low >> shift, @position_bits + free_bits)
@@ -344,9 +358,7 @@ fn Sorter.shared_text(self, entries: [u64], place: Place) -> Int? {
     invariant every done in 0..at { shared.is_prefix_of(@text_from(entries[done], place)) }
 
     if shared.size < min_shared_text { return none }
-    if entries.get(at + lookahead) is some(coming) {
-      @table.records.prefetch(@start_of(coming) + key.offset + place.skip)
-    }
+    if entries.get(at + lookahead) is some(coming) { @prefetch(coming, key, place.skip) }
 
     prove @is_readable(entries[at], place)
     shared = shared.common_prefix(@table.text_of(@position_of(entries[at]), key, place.skip))
@@ -384,10 +396,17 @@ fn Sorter.read_piece(self, entries: [u64], place: Place, piece: Piece, edit word
 
 fn Sorter.load_words(self, entries: [u64], offset: Size, edit words: [u8]) {
   require words.size == 8 * entries.size
-  proved require @table.record_size >= 1,
+  proved require offset < @table.record_size,
+    entries.size >= 1,
     is_rising(@positions(entries)),
     every entry in entries { @position(entry) < @table.items().size }
   claim @has_loaded(words_of(words), entries, offset, entries.size)
+
+  proof rising_gap(@positions(entries), 0, entries.size - 1)
+  proof {
+    item_count(@table.records, @table.record_size, entries.size)
+    item_count(@table.records, @table.record_size, 1)
+  }
 
   (fields, record_size) = (@table.records[offset..], @table.record_size)
   mask = (u64(1) << @position_bits) - 1
@@ -411,6 +430,7 @@ fn Sorter.load_words(self, entries: [u64], offset: Size, edit words: [u8]) {
     for at, entry in entries {
       invariant @has_loaded(words_of(words), entries, offset, at)
 
+      proof item_bytes(@table.records, record_size, @position(entry))
       word = load(fields, Int(entry & mask) * record_size)
       prove @table.has_loaded(word, @position(entry), offset)
       set_word(edit words, at, word)
@@ -423,6 +443,7 @@ fn Sorter.load_words(self, entries: [u64], offset: Size, edit words: [u8]) {
         fields.prefetch(Int(coming & mask) * record_size)
       }
 
+      proof item_bytes(@table.records, record_size, @position(entry))
       word = load(fields, Int(entry & mask) * record_size)
       prove @table.has_loaded(word, @position(entry), offset)
       set_word(edit words, at, word)
@@ -434,6 +455,7 @@ fn Sorter.load_words(self, entries: [u64], offset: Size, edit words: [u8]) {
 simd fn rank_words(any_piece: Piece, edit words: [u8]) -> Spread {
   spec loaded = words_of(old words)
 
+  proved require words.size >= 8
   claim every at in 0..loaded.size { words_of(words)[at] == any_piece.rank_of(loaded[at]) }
   claim result.covers(words_of(words))
     and result.varying.trailing_zeros() >= 64 - 8 * any_piece.size
@@ -446,6 +468,7 @@ simd fn rank_words(any_piece: Piece, edit words: [u8]) -> Spread {
 inline fn rank_each(piece: Piece, edit words: [u8]) -> Spread {
   spec loaded = words_of(old words)
 
+  proved require words.size >= 8
   claim every at in 0..loaded.size { words_of(words)[at] == piece.rank_of(loaded[at]) }
   claim result.covers(words_of(words)) and result.varying.trailing_zeros() >= 64 - 8 * piece.size
 
@@ -459,6 +482,7 @@ inline fn rank_each(piece: Piece, edit words: [u8]) -> Spread {
     }
 
     invariant varying.trailing_zeros() >= 64 - 8 * piece.size
+    invariant is_within(low ^ first, varying) and is_within(high ^ first, varying)
     invariant (varying == 0) == (low == high) and low <= first <= high
 
     word = piece.rank_of(word_at(words, at))
@@ -473,16 +497,29 @@ inline fn rank_each(piece: Piece, edit words: [u8]) -> Spread {
 
 // Returns how many bits tell the words apart, once their lowest `shift` are dropped. They're
 // counted from the lowest word, so small numbers of both signs take few.
-fn Spread.width(self, shift: Int) -> Int { ((@high >> shift) - (@low >> shift)).bit_width() }
+fn Spread.width(self, shift: Int) -> Int {
+  require 0 <= shift < 64
+  claim never panics
+
+  proof shifts_keep_order(@low, @high, shift)
+  ((@high >> shift) - (@low >> shift)).bit_width()
+}
 
 // Returns the fewest low bits to drop so that the rest fit, counting those that don't vary.
 fn Spread.shift_to_fit(self, free_bits: Int) -> Int {
-  proved require @varying != 0, @low <= @high, 8 <= free_bits <= 64
-  claim 0 <= result < 64 and @width(result) <= free_bits
+  proved require @varying != 0,
+    @low >> @varying.trailing_zeros() < @high >> @varying.trailing_zeros(),
+    8 <= free_bits <= 64
+  claim 0 <= result < 64 and 1 <= @width(result) <= free_bits
   claim result == @varying.trailing_zeros() or @varying.trailing_zeros() < result <= 56
 
   shift = max(@varying.trailing_zeros(), @width(0) - free_bits)
   proof dropped_bits_fit(@low, @high, shift, free_bits)
+  proof {
+    wide_gap_is_kept(@low, @high, shift)
+    wide_gap_is_kept(@low, @high, min(shift + 1, 63))
+  }
+
   if @width(shift) > free_bits { shift + 1 } else { shift }
 }
 

@@ -65,7 +65,7 @@ pub spec data Deal {
 
 pub spec fn Deal.is_valid(self) -> Bool {
   @records.size == @labels.size
-    and @positions.size == @labels.size
+    and @positions.size == @labels.size <= 1 << 56
     and 1 <= @part_count <= max_parts
     and every label in @labels { 0 <= label < @part_count }
 }
@@ -115,6 +115,8 @@ pub spec fn Pages.can_collect(
 }
 
 pub fn Pages.new(count: Size, record_size: Size, page_bits: Int, part_count: Size) -> Pages {
+  require 0 <= page_bits <= 16, part_count <= max_parts, record_size <= max_record_size
+
   page_count = count >> page_bits
   Pages { record_size, page_bits, part_count, page_count, cleared: page_count }
 }
@@ -130,7 +132,9 @@ pub inline fn Pages.books_size(self) -> Int { 3 * 8 * @page_count }
 inline fn Pages.positions_start(self) -> Size { (@part_count << @page_bits) * @record_size }
 
 inline fn Pages.get(self, books: [u8], book: Book, index: Size) -> Size {
-  proved require books.size == @books_size(), index < @page_count
+  proved require books.size == @books_size(),
+    index < @page_count,
+    books_of(books).of(book)[index] <= 1 << 56
   claim result == books_of(books).of(book)[index]
 
   int_at(books, @page_count * Int(book) + index)
@@ -299,7 +303,11 @@ simd fn Dealer.choose_slots(
       invariant @has_dealt(deal, books_of(books).tenants, first + k)
       invariant every done in 0..k { slots[done] == deal.slot_of(first + done) }
 
-      proof deal.slot_is_next(first + k)
+      proof {
+        deal.slot_is_next(first + k)
+        deal.slot_is_free(first + k)
+      }
+
       part = parts.part_of(word, depth)
       slot = @next_slots[part]
       next = slot + 1
@@ -327,6 +335,8 @@ simd fn Pages.copy_to_slots(
   edit first_positions: [u8],
   deal: ProofOnly<Deal>,
 ) {
+  proved require first_records.size == @positions_start(),
+    first_positions.size == 8 * (@part_count << @page_bits)
   proved require @is_for(deal),
     first + slots.size <= order.size,
     every k in 0..slots.size { slots[k] == deal.slot_of(first + k) }
@@ -342,6 +352,7 @@ simd fn Pages.copy_to_slots(
   )
 
   first_slots = @part_count << @page_bits
+  proof item_count(first_records, @record_size, first_slots)
   with_size(@record_size, size => {
     for k, slot in slots {
       invariant @has_copied(
@@ -353,11 +364,12 @@ simd fn Pages.copy_to_slots(
         first_positions,
         first + k,
       )
+      invariant items_of(first_records, size).size == first_slots
 
       at = first + k
       for ahead in 0..size by 64 { records.prefetch((at + batch_size) * size + ahead) }
       if slots.get(k + lookahead) is some(coming) {
-        prefetch_item(records, coming * size, size)
+        prefetch_item(records, coming *% size, size)
         order.prefetch(coming)
       }
 
@@ -389,6 +401,7 @@ fn Pages.count_parts(self, dealer: Dealer, books: [u8], deal: ProofOnly<Deal>) -
       counts[part] == tally(owners, part, home) * (1 << @page_bits)
     }
 
+    proof mul_monotonic(tally(owners, owners[home], home + 1), @page_count, 1 << @page_bits)
     counts[@get(books, :tenants, home)] += 1 << @page_bits
   }
 
@@ -536,6 +549,7 @@ pub simd fn Pages.collect(
   (first_slot, first_count) = (part * page_records, min(count, page_records))
   (first_records, first_positions) = (firsts[..@positions_start()], firsts[@positions_start()..])
   proof first_page_fits(part, @part_count, page_records, first_count, record_size)
+  proof item_count(first_records, record_size, first_slot + first_count)
   copy_run(first_records, first_slot, edit records, start, first_count, record_size)
   for k in 0..first_count {
     invariant is_written(
@@ -732,15 +746,15 @@ inline fn Pages.copy_page(
     and is_written(items_of(records, @record_size), before, target, before[first..first + count])
   claim is_written(order, old order, target, (old order)[first..first + count])
 
-  (source, ahead) = (home << @page_bits, coming << @page_bits)
+  (source, ahead) = (home << @page_bits, coming <<% @page_bits)
   for line in 0..count / 8 {
     invariant is_written(order, old order, target, (old order)[source..source + 8 * line])
 
-    order.prefetch(ahead + 8 * line)
+    order.prefetch(ahead +% 8 * line)
     order.copy_items(source + 8 * line, target + 8 * line, 8)
   }
 
-  order.prefetch(ahead + count - 1)
+  order.prefetch(ahead +% (count - 1))
   if count % 8 != 0 {
     order.copy_items(source + count / 8 * 8, target + count / 8 * 8, count % 8)
   }
@@ -757,16 +771,16 @@ inline fn Pages.copy_page(
     mul_monotonic(target + count, source, @record_size)
   }
 
-  (from, to, fetched) = (source * @record_size, target * @record_size, ahead * @record_size)
+  (from, to, fetched) = (source * @record_size, target * @record_size, ahead *% @record_size)
   size = count * @record_size
   for line in 0..size / 64 {
     invariant is_written(records, old records, to, (old records)[from..from + 64 * line])
 
-    records.prefetch(fetched + 64 * line)
+    records.prefetch(fetched +% 64 * line)
     copy_bytes_within(edit records, from + 64 * line, to + 64 * line, 64)
   }
 
-  records.prefetch(fetched + size - 1)
+  records.prefetch(fetched +% (size - 1))
   if size % 64 != 0 {
     records.copy_items(from + size / 64 * 64, to + size / 64 * 64, size % 64)
   }

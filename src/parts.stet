@@ -51,6 +51,7 @@ pub spec fn Parts.are_valid(self) -> Bool {
 // Makes up to `most` parts from a sorted sample. A word that would fill two gets a part to itself.
 pub fn Parts.new(sample: [u64], most: Size) -> Parts {
   require 1 <= most <= max_parts, sample.size >= 1
+  proved require sample[0] <= sample[sample.size - 1]
   claim result.are_valid() and result.count <= most
   claim if most >= 3 {
     result.divide(sample[sample.size / most], sample[2 * sample.size / most])

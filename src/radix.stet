@@ -172,6 +172,7 @@ pub inline fn run_end(entries: [u64], start: Int, low_bits: Int) -> Int {
 }
 
 simd fn varying_bits(entries: [u64]) -> u64 {
+  require entries.size > 0
   claim every entry in entries { is_within(entry ^ entries[0], result) }
   claim result == 0
     or any entry in entries { (entry ^ entries[0]).bit_width() == result.bit_width() }

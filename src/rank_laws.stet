@@ -6,6 +6,7 @@ part of ranks
 // The rank of the number at `start`, as a key of this size and kind reads it.
 fn rank_at(records: [u8], start: Size, size: Int, kind: Kind, direction: Direction) -> u64 {
   require 1 <= size <= 8, start + size <= records.size
+  require kind is not :float or size is 4 | 8
   claim never panics
 
   Piece { key: Key { offset: 0, size, kind, direction }, skip: 0, size }.read(records, start)

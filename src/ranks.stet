@@ -31,6 +31,7 @@ pub data Piece { key: Key, skip: Size, size: Int }
 // A loop over many records takes these two steps apart, so that the second can use vectors.
 pub inline fn Piece.read(self, records: [u8], start: Int) -> u64 {
   require start + @key.offset + @key.size <= records.size
+  proved require start >= 0, @fits(records.size - start)
 
   @rank_of(load(records, start + @offset()))
 }
@@ -111,6 +112,7 @@ pub proof fn Piece.is_read(self, loaded: u64, records: [u8], record_size: Int, p
 
 // One load serves a field of any size, and the bytes past the field are dropped afterward.
 pub inline fn load(records: [u8], at: Int) -> u64 {
+  proved require 0 <= at <= records.size
   claim is_loaded(result, records, at)
 
   if at + 8 <= records.size { records.load_le64(at) } else { records[at..].load_le64_padded() }

@@ -155,6 +155,9 @@ simd fn Sorter.number_texts(
   edit rows: [u8],
   edit slots: [u8],
 ) -> Size? {
+  proved require entries.size >= 1,
+    rows.size >= dictionary.rows_size(),
+    slots.size >= dictionary.slots_size()
   proved require @is_packed(entries, place, 0),
     place.key < @table.keys.size,
     numbers.size == 2 * entries.size
@@ -166,6 +169,8 @@ simd fn Sorter.number_texts(
 
   key = @table.keys[place.key]
   size = min(key.size - place.skip, row_size)
+  prove @is_readable(entries[0], place)
+  proof item_bytes(@table.records, @table.record_size, @position(entries[0]))
   (fields, record_size) = (@table.records[key.offset + place.skip..], @table.record_size)
   mask = (u64(1) << @position_bits) - 1
   is_cached = fields.size <= cached_bytes
@@ -250,12 +255,16 @@ inline fn row_key(direction: Direction) -> Key {
   Key { offset: 0, size: row_size, kind: :text, direction }
 }
 
+// The shift can't wrap, since the ranks fit in the free bits.
 simd fn add_ranks(edit entries: [u64], numbers: [u8], ranks: [u8], to: Int) {
   require numbers.size == 2 * entries.size, 0 <= to < 64
+  proved require every number in words16_of(numbers) { number < ranks.size / 2 }
   claim every at in 0..entries.size {
     entries[at]
       == (old entries)[at] | ((words16_of(ranks).get(words16_of(numbers)[at]) else 0) <<% to)
   }
 
-  for at, edit entry in entries { entry |= u64(word16_at(ranks, word16_at(numbers, at))) << to }
+  for at, edit entry in entries {
+    entry |= u64(word16_at(ranks, word16_at(numbers, at))) <<% to
+  }
 }

@@ -11,21 +11,29 @@ pub spec fn words_of(scratch: [u8]) -> [u64] {
 }
 
 pub inline fn word_at(scratch: [u8], index: Int) -> u64 {
+  proved require 0 <= index < words_of(scratch).size
   claim 0 <= index < words_of(scratch).size and result == words_of(scratch)[index]
 
   scratch.load_le64(8 * index)
 }
 
 pub inline fn set_word(edit scratch: [u8], index: Int, word: u64) {
+  proved require 0 <= index < words_of(scratch).size
   claim is_set(words_of(scratch), words_of(old scratch), index, word)
 
   scratch.store_le64(8 * index, word)
 }
 
 // Reads a word that `set_int` wrote.
-pub inline fn int_at(scratch: [u8], index: Int) -> Size { Size(word_at(scratch, index)) }
+pub inline fn int_at(scratch: [u8], index: Int) -> Size {
+  proved require 0 <= index < words_of(scratch).size, words_of(scratch)[index] <= 1 << 56
+
+  Size(word_at(scratch, index))
+}
 
 pub inline fn set_int(edit scratch: [u8], index: Int, number: Size) {
+  proved require 0 <= index < words_of(scratch).size
+
   set_word(edit scratch, index, u64(number))
 }
 
@@ -39,12 +47,14 @@ pub spec fn words32_of(bytes: [u8]) -> [u64] {
 }
 
 pub inline fn word32_at(bytes: [u8], index: Int) -> Int {
+  proved require 0 <= index < words32_of(bytes).size
   claim 0 <= index < bytes.size / 4 and result == words32_of(bytes)[index]
 
   bytes.load_le32(4 * index)
 }
 
 pub inline fn set_word32(edit bytes: [u8], index: Int, word: u32) {
+  proved require 0 <= index < words32_of(bytes).size
   claim is_set(words32_of(bytes), words32_of(old bytes), index, u64(word))
 
   bytes.store_le32(4 * index, word)
@@ -60,12 +70,14 @@ pub spec fn words16_of(bytes: [u8]) -> [u64] {
 }
 
 pub inline fn word16_at(bytes: [u8], index: Int) -> Int {
+  proved require 0 <= index < words16_of(bytes).size
   claim 0 <= index < bytes.size / 2 and result == words16_of(bytes)[index]
 
   bytes.load_le16(2 * index)
 }
 
 pub inline fn set_word16(edit bytes: [u8], index: Int, word: u16) {
+  proved require 0 <= index < words16_of(bytes).size
   claim is_set(words16_of(bytes), words16_of(old bytes), index, u64(word))
 
   bytes.store_le16(2 * index, word)

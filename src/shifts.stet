@@ -119,7 +119,7 @@ spec fn leaving(items: [u8], item_size: Int, order: [u64], end: Int) -> [u8] {
   opaque
 
   decreases end
-  claim if end == 0 { result.size == 0 }
+  claim result.size <= max(end, 0) * max(item_size, 0)
 
   if end <= 0 or end > order.size { return [] }
 

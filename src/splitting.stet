@@ -58,6 +58,7 @@ pub data Plan {
 // Returns none if a split wouldn't pay, or there's too little scratch memory for one.
 pub fn plan(count: Size, record_size: Size, keys: [Key], scratch_size: Size) -> Plan? {
   require record_size >= 1
+  proved require count * record_size <= 1 << 56
   claim if result is some(found) {
     found.record_size == record_size
       and found.keys == keys
@@ -480,7 +481,7 @@ inline fn shared_bytes(
   proved require is_trail(table, trail),
     0 <= most <= 8 * (trail.size - 1),
     start + batch.size <= ranks.size,
-    batch.size <= batch_size
+    1 <= batch.size <= batch_size
   claim 0 <= result <= most
     and every at in start..start + batch.size { shares(table, trail, ranks[at], result) }
 

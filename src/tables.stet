@@ -73,9 +73,10 @@ pub spec fn Table.leads_to(self, place: Place, byte_count: Int, rank: [u8], next
 }
 
 pub inline fn Table.count(self) -> Size {
+  proved require @record_size >= 1
   claim result == @items().size
 
-  proof if @record_size >= 1 { item_count(@records, @record_size, 0) }
+  proof item_count(@records, @record_size, 0)
   @records.size / @record_size
 }
 
@@ -135,7 +136,7 @@ pub fn Table.advance(self, place: Place, byte_count: Int, position: Size) -> Pla
 
 // Returns whether the ranks end within this many bytes of the place.
 pub fn Table.ends_within(self, place: Place, byte_count: Int) -> Bool {
-  proved require @is_valid(), place.is_in(@keys), byte_count >= 0
+  proved require @is_valid(), place.is_in(@keys), 0 <= byte_count <= 1 << 56
   claim result == (place.offset(@keys) + byte_count >= rank_size(@keys))
 
   var left = place.skip + byte_count
@@ -190,7 +191,7 @@ pub simd fn Table.read_words(
   spec start = place.offset(@keys)
 
   require words.size <= batch_size
-  proved require @is_valid(), place.is_in(@keys), first + words.size <= @items().size
+  proved require @is_valid(), place.is_in(@keys), 1 <= words.size <= @items().size - first
   proved require every at in first..first + words.size { place.is_open(@ranks()[at], @keys) }
   claim @are_pieces(words, first, start, 8)
 
@@ -228,6 +229,7 @@ pub simd fn Table.read_words(
 
 // Sets each word to the 8 bytes at this offset in a record, for those from position `first` on.
 pub fn Table.load_words(self, first: Size, offset: Size, edit words: [u64]) {
+  proved require offset < @record_size, 1 <= words.size <= @items().size - first
   claim every k in 0..words.size { @has_loaded(words[k], first + k, offset) }
 
   spec var done = 0
@@ -247,6 +249,9 @@ pub spec fn Table.has_loaded(self, word: u64, position: Int, offset: Int) -> Boo
 
 // The same for `count` records, but it gives each word to `visit`, with its index.
 pub inline fn Table.load_each(self, first: Size, count: Size, offset: Size, visit: fn(Int, u64)) {
+  proved require offset < @record_size, 1 <= count <= @items().size - first
+
+  proof item_bytes(@records, @record_size, first)
   (fields, record_size) = (@records[first * @record_size + offset..], @record_size)
 
   // One test of the buffer's end serves four loads.
@@ -264,6 +269,7 @@ pub inline fn Table.load_each(self, first: Size, count: Size, offset: Size, visi
   }
 
   for k in done..count {
+    proof item_bytes(@records, record_size, first + k)
     word = load(fields, k * record_size)
     prove @has_loaded(word, first + k, offset)
     visit(k, word)

@@ -16,7 +16,8 @@ pub type Row = [u8; row_size]
 
 // Returns the 32 bytes at `at`, with zeros for any that are past the end.
 inline fn load_row(records: [u8], at: Size) -> Row {
-  claim at <= records.size and every k in 0..row_size { result[k] == byte_at(records, at + k) }
+  proved require at <= records.size
+  claim every k in 0..row_size { result[k] == byte_at(records, at + k) }
 
   if at + row_size > records.size { return padded_row(records[at..]) }
 
@@ -26,6 +27,7 @@ inline fn load_row(records: [u8], at: Size) -> Row {
 }
 
 fn padded_row(bytes: [u8]) -> Row {
+  require bytes.size <= row_size
   claim every k in 0..row_size { result[k] == byte_at(bytes, k) }
 
   var row: Row = [0; row_size]

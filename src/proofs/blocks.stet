@@ -313,6 +313,8 @@ spec fn Plan.has_placed(
 ) -> Bool {
   pages = items_of(items, @page_size())
   @stays_in_blocks(free)
+    and free.block < max(@block_count(), 1)
+    and @taken_count(free, @block_count()) == placed.size
     and pages.size == @count >> @page_bits
     and homes.size == pages.size
     and (every page in placed {
@@ -405,11 +407,13 @@ proof fn Plan.page_is_taken(self, free: FreePages, before: FreePages, page: Int)
     page < (free.block + 1) * @pages_per_block()
   require is_set(free.next_pages, before.next_pages, free.block, page + 1),
     page == before.next_pages[free.block]
+  claim @taken_count(free, @block_count()) == @taken_count(before, @block_count()) + 1
   claim @stays_in_blocks(free) and @is_taken(free, page) and not @is_taken(before, page)
   claim every other: u64 {
     if @is_taken(before, other) { @is_taken(free, other) }
   }
 
+  @one_more_is_taken(free, before, page, @block_count())
   unfold @is_taken(free, page)
   unfold @is_taken(before, page)
 }
@@ -488,5 +492,200 @@ proof fn Plan.pages_join(self, items: [u8], last: [u8], arranged: [[u8]], order:
     item_bytes(items[..end], @page_size(), page)
     items_of_slice(items, @item_size, page * page_items, (page + 1) * page_items)
     unfold @is_page(items_of(items[..end], @page_size())[page], arranged, order, page)
+  }
+}
+
+proof fn Plan.sizes_are_small(self) {
+  claim @count <= 1 << 42
+    and 1 <= @page_size() <= @block_size() <= 1 << 40
+    and 0 < @list_size() <= 1 << 35
+  claim 0 <= @block_count() * @list_size() <= 1 << 45
+    and 0 <= (@held_pages() + 1) * @page_size() <= 1 << 52
+  claim @pages_per_block() * @page_size() == @block_size() and @pages_per_block() <= 1 << 32
+
+  prove 1 <= @page_size() <= @block_size() <= 1 << 40 and 0 < @list_size() <= 1 << 35
+  prove 0 <= @block_count() <= max_blocks and 0 <= @held_pages() <= 2 * max_blocks
+
+  @pages_cover()
+  mul_monotonic(@block_count(), max_blocks, @list_size())
+  mul_monotonic(@held_pages() + 1, 2 * max_blocks + 1, @page_size())
+}
+
+// The list starts with `count` names, of items in a block of this size.
+spec fn Plan.has_names(self, list: [u8], count: Int, block_size: Int) -> Bool {
+  every at in 0..count { 0 <= @name_at(list, at) < block_size }
+}
+
+proof fn Plan.list_has_names(self, list: [u8], order: [u64], block: Int) {
+  require order.size == @count,
+    is_order(order),
+    0 <= block < @block_count(),
+    @is_list(list, order, block, @count)
+  claim @has_names(list, @size_of(block), @size_of(block))
+
+  @block_starts(order, block)
+  @block_starts(order, block + 1)
+  unfold @is_list(list, order, block, @count)
+  prove every at in 0..@size_of(block) { 0 <= @name_at(list, at) < @size_of(block) } by {
+    origin_has_label(@blocks_of(order), block, @block_start(block) + at)
+    @source_in_block(order, origin(@blocks_of(order), @block_start(block) + at))
+  }
+}
+
+// There's room for every block's items, where each starts `stride` bytes after the last.
+spec fn Plan.has_blocks(self, bytes: [u8], stride: Int) -> Bool {
+  stride >= 0 and every block in 0..@block_count() {
+    block * stride + @size_of(block) * @item_size <= bytes.size
+  }
+}
+
+proof fn Plan.slots_have_blocks(self, slots: [u8], stride: Int) {
+  require stride >= @block_size(), @block_count() * stride <= slots.size
+  claim @has_blocks(slots, stride)
+
+  prove every block in 0..@block_count() {
+    block * stride + @size_of(block) * @item_size <= slots.size
+  } by {
+    mul_monotonic(@size_of(block), 1 << @block_bits, @item_size)
+    mul_monotonic(block + 1, @block_count(), stride)
+  }
+}
+
+proof fn Plan.array_has_blocks(self, items: [u8], order: [u64]) {
+  require @fits(items, order)
+  claim @has_blocks(items, @block_size())
+
+  prove every block in 0..@block_count() {
+    block * @block_size() + @size_of(block) * @item_size <= items.size
+  } by {
+    @block_items(items, order, block)
+  }
+}
+
+proof fn Plan.item_is_inside(self, bytes: [u8], stride: Int, order: [u64], position: Int) {
+  require order.size == @count, is_order(order), 0 <= position < @count, @has_blocks(bytes, stride)
+
+  spec block = @blocks_of(order)[position]
+  spec taken = tally(@blocks_of(order), block, position)
+  claim block * stride + taken * @item_size + @item_size <= bytes.size
+
+  @source_in_block(order, position)
+  mul_monotonic(taken + 1, @size_of(block), @item_size)
+}
+
+// The block's cursor has passed its next page.
+spec fn FreePages.has_page(self, block: Int, cursors: [Size], page_size: Int) -> Bool {
+  0 <= block < min(cursors.size, max_blocks)
+    and (@next_pages[block] + 1) * page_size <= cursors[block]
+}
+
+// How many pages have been taken from the blocks before `end`.
+spec fn Plan.taken_count(self, free: FreePages, end: Int) -> Int {
+  decreases end
+
+  if end <= 0 or end > max_blocks { return 0 }
+  @taken_count(free, end - 1) + free.next_pages[end - 1] - (end - 1) * @pages_per_block()
+}
+
+proof fn Plan.none_are_taken(self, free: FreePages, end: Int) {
+  require 0 <= end <= max_blocks,
+    every block in 0..end { free.next_pages[block] == block * @pages_per_block() }
+  decreases end
+  claim @taken_count(free, end) == 0
+
+  if end > 0 { @none_are_taken(free, end - 1) }
+}
+
+proof fn Plan.one_more_is_taken(self, free: FreePages, before: FreePages, page: Int, end: Int) {
+  require 0 <= end <= max_blocks,
+    is_set(free.next_pages, before.next_pages, free.block, page + 1),
+    page == before.next_pages[free.block]
+  decreases end
+  claim @taken_count(free, end) == @taken_count(before, end) + Int(free.block < end)
+
+  if end > 0 { @one_more_is_taken(free, before, page, end - 1) }
+}
+
+// Either a page has been held back for each block, or everything has been read.
+spec fn Plan.has_held_enough(self, progress: Progress) -> Bool {
+  placed = progress.placed.size
+  @block_count() >= 1
+    and ((placed + @block_count()) * (1 << @page_bits) <= progress.end
+      or (progress.end == @count and placed < @count >> @page_bits))
+}
+
+// If no block before `end` has a free page, each has read less than a page more than it has given.
+proof fn Plan.little_is_read(
+  self,
+  free: FreePages,
+  cursors: Cursors,
+  order: [u64],
+  read: Int,
+  end: Int,
+) {
+  spec (labels, page_items) = (@blocks_of(order), 1 << @page_bits)
+
+  require order.size == @count,
+    is_order(order),
+    0 <= read <= @count,
+    0 <= end <= @block_count(),
+    @are_at(cursors, @block_size(), order, read)
+  require every block in 0..end { not free.has_page(block, cursors, @page_size()) }
+  decreases end
+
+  claim tally_below(labels, end, read) + end <= (@taken_count(free, end) + end) * page_items
+  claim read < @count or @block_start(end) < (@taken_count(free, end) + 1) * page_items
+
+  @sizes_are_small()
+  @pages_cover()
+  if end == 0 {
+    @sources_below(order, 0, read)
+  } else {
+    spec block = end - 1
+    spec taken = free.next_pages[block] - block * @pages_per_block()
+    @little_is_read(free, cursors, order, read, block)
+    labels_follow(labels, block, end, read)
+    prove not free.has_page(block, cursors, @page_size())
+    prove tally(labels, block, read) * @item_size < (taken + 1) * page_items * @item_size
+    prove tally(labels, block, read) < (taken + 1) * page_items
+    if read == @count {
+      @blocks_cover()
+      @block_starts(order, block)
+      @block_starts(order, end)
+      prove block * @pages_per_block() * page_items < (@taken_count(free, block) + 1) * page_items
+      prove block * @pages_per_block() <= @taken_count(free, block)
+      mul_monotonic(block * @pages_per_block(), @taken_count(free, block), page_items)
+    }
+  }
+}
+
+proof fn Plan.some_page_is_free(self, free: FreePages, cursors: Cursors, progress: Progress) {
+  spec order = progress.order
+
+  require order.size == @count,
+    is_order(order),
+    0 <= progress.end <= @count,
+    @are_at(cursors, @block_size(), order, progress.end)
+  require @stays_in_blocks(free),
+    @taken_count(free, @block_count()) == progress.placed.size,
+    @has_held_enough(progress)
+
+  claim any block in 0..@block_count() {
+    free.has_page(block, cursors[..@block_count()], @page_size())
+  }
+
+  claim every block in 0..@block_count() { free.next_pages[block] * @page_size() <= 1 << 52 }
+
+  @sizes_are_small()
+  prove every block in 0..@block_count() { free.next_pages[block] * @page_size() <= 1 << 52 } by {
+    mul_monotonic(free.next_pages[block], (block + 1) * @pages_per_block(), @page_size())
+    mul_monotonic(block + 1, max_blocks, @block_size())
+  }
+
+  if every block in 0..@block_count() { not free.has_page(block, cursors, @page_size()) } {
+    @little_is_read(free, cursors, order, progress.end, @block_count())
+    @blocks_cover()
+    @pages_cover()
+    @sources_below(order, @block_count(), progress.end)
   }
 }

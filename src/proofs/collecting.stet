@@ -49,7 +49,10 @@ spec fn are_kept(books: Books, live: Int, cleared: Int, stacked: Int) -> Bool {
     and (every number in 0..live {
       homes[number] < cleared and tenants[Int(homes[number])] == number
     })
-    and (every home in 0..cleared { tenants[home] >= live or homes[Int(tenants[home])] == home })
+    and (every home in 0..cleared {
+      live <= tenants[home] <= homes.size
+        or (tenants[home] < live and homes[Int(tenants[home])] == home)
+    })
     and every j in 0..stacked {
       vacancies[j] < homes.size
         and (vacancies[j] >= cleared or tenants[Int(vacancies[j])] >= live)

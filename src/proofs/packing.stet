@@ -48,9 +48,13 @@ spec fn Sorter.are_pieces(self, words: [u64], entries: [u64], place: Place, size
 }
 
 spec fn Spread.covers(self, words: [u64]) -> Bool {
-  words.size > 0 and (@varying == 0) == (@low == @high) and every word in words {
-    @low <= word <= @high and is_within(word ^ words[0], @varying)
-  }
+  words.size > 0
+    and is_within(@low ^ words[0], @varying)
+    and is_within(@high ^ words[0], @varying)
+    and (@varying == 0) == (@low == @high)
+    and every word in words {
+      @low <= word <= @high and is_within(word ^ words[0], @varying)
+    }
 }
 
 // Where two ranks agree until `start`, their numbers compare as they do, up to `end`.
@@ -560,4 +564,16 @@ proof fn low_bits_are_zero(varying: u64, a: u64, b: u64, count: Int) {
     a.trailing_zeros() >= count,
     b.trailing_zeros() >= count
   claim (varying | (a ^ b)).trailing_zeros() >= count
+}
+
+proof fn shifts_keep_order(low: u64, high: u64, shift: Int) {
+  require low <= high, 0 <= shift < 64
+  claim low >> shift <= high >> shift
+}
+
+proof fn wide_gap_is_kept(low: u64, high: u64, shift: Int) {
+  require low <= high, 0 <= shift < 64
+  claim if (high - low).bit_width() > shift { low >> shift < high >> shift }
+
+  width_is_limit(high - low, shift)
 }

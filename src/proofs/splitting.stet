@@ -157,7 +157,8 @@ proof fn Plan.deal_is_valid(self, deal: Deal, originals: [[u8]], place: Place, p
 
   require parts.are_valid(),
     deal == @deal_of(deal.records, deal.positions, ranks, place, parts),
-    follows_order(deal.records, originals, deal.positions)
+    follows_order(deal.records, originals, deal.positions),
+    deal.positions.size <= 1 << 56
 
   claim deal.is_valid()
     and start_of(deal.labels, 0) == 0
