@@ -1,5 +1,6 @@
 // Sorts a C program's fixed-size records in place, by several typed keys.
 
+must be proved
 must only panic explicitly
 
 import ./src/item_laws { item_count, items_of_slice, items_written }
@@ -44,6 +45,10 @@ export fn sort(
   // No record is lost, repeated or changed, and no NaN goes before a number.
   claim if succeeds { is_permutation(items_of(records, record_size), originals) }
   claim if succeeds { nans_are_last(items_of(records, record_size), keys) }
+
+  // Every call finishes, and only a lack of stack can make it stop the job.
+  claim terminates
+  claim never panics except ["deep recursion"]
   claim never allocates
 
   check_keys(keys, record_size)
@@ -130,6 +135,9 @@ export fn reorder(edit items: [u8], item_size: Int, order: [u64], edit scratch: 
     is_permutation(items_of(items, item_size), items_of(old items, item_size))
   }
 
+  // Every call finishes, and none stops the job.
+  claim terminates
+  claim never panics
   claim never allocates
 
   if item_size < 1 { fail :bad_record_size }
