@@ -156,12 +156,34 @@ static void test_random_tables(int rounds) {
   }
 }
 
+// Each key fills an entry and only halves the records that tie, which takes the sort's recursion
+// one level deeper for each. No proof covers the stack, so test/hosts.sh puts a limit on it.
+static void test_the_deepest_ties(void) {
+  // Records of this many words are too large to split.
+  enum { LEVELS = 18, DEEP_COUNT = 1 << LEVELS, WORDS = 33 };
+  static uint64_t rows[DEEP_COUNT][WORDS], order[DEEP_COUNT], scratch[DEEP_COUNT];
+  keysort_Key keys[LEVELS];
+  for (int k = 0; k < LEVELS; k++) {
+    keys[k] = (keysort_Key){8 * k, 8, keysort_Kind_unsigned, keysort_Direction_descending};
+    for (size_t i = 0; i < DEEP_COUNT; i++) rows[i][k] = i >> (LEVELS - 1 - k) & 1 ? UINT64_MAX : 0;
+  }
+
+  for (size_t i = 0; i < DEEP_COUNT; i++) rows[i][LEVELS] = i;
+
+  EXPECT(is_ok(keysort_sort(BYTES(rows), sizeof *rows, (keysort_KeySlice){keys, LEVELS},
+                            (keysort_MutableU64Slice){order, DEEP_COUNT}, BYTES(scratch))));
+  for (size_t i = 0; i < DEEP_COUNT; i++) {
+    EXPECT(order[i] == DEEP_COUNT - 1 - i && rows[i][LEVELS] == order[i]);
+  }
+}
+
 // The argument, if there is one, is how many random tables to sort.
 int main(int argc, char **argv) {
   test_reorder();
   test_a_bad_key_moves_nothing();
   test_empty_buffers_may_be_null();
   test_misuse_stops_before_anything_moves();
+  test_the_deepest_ties();
   test_random_tables(argc > 1 ? atoi(argv[1]) : 5000);
   puts("The C tests passed.");
 }
