@@ -94,21 +94,40 @@ slowest input that's been tried is a long text in which each byte sets only a fe
 
 ## What's proved, and what isn't
 
-**Proved:**
-- A call that returns is refused exactly when its keys, sizes or order are invalid. A refused call
-  leaves the records, the companion and the order as they were.
+**Proved,** for every input, and whichever way the library chooses to sort or move it:
+- `sort` leaves the records in the order of their keys, as the table above describes it, for any
+  list of keys of any valid sizes. Records that tie keep their order, and NaNs go last in either
+  direction.
+- Every record comes out exactly once, with its bytes intact, and `order[i]` is the position that
+  record `i` came from.
+- After `reorder`, item `i` is the one that was at `order[i]`. Every item comes out exactly once,
+  with its bytes intact.
+- A call is refused exactly when its keys, sizes or order are invalid. A refused call leaves the
+  records, the companion and the order as they were.
+- Every call finishes. Given enough stack, none stops the job or reaches outside a buffer.
 - The library's code allocates nothing. (Stet's runtime asks the C library where a thread's stack
   ends, and glibc briefly allocates a little to answer.)
-- A float, a double or an integer of 1, 2, 4 or 8 bytes, when it's read whole, turns into bytes that
-  compare as the number does, in either direction, with NaNs last. That's proved for one field at a
-  time. Reading fields in batches, and packing and sorting those bytes, are only tested.
 
-**Checked on every call:** the order names each position exactly once. `reorder` checks that before
-anything moves. `sort` checks it before it returns, but a split or a merge has moved the records by
-then. Indexes are checked too, so a bug in the library would stop the call and not reach outside a
-buffer.
+To review that, read the claims of `sort` and `reorder` in [keysort.stet](keysort.stet), and the
+terms that they use in [src/rules.stet](src/rules.stet) and [src/keys.stet](src/keys.stet). Those
+terms share no code with the sort. `stet doc FILE --code` prints a module without its proofs.
 
-**Only tested:** that the order follows the keys and keeps ties as they were, and that records and
-companions then arrive where the order says, with their bytes intact. The tests compare generated
-tables with a plain sort in Stet and with plain comparisons in C, and sort 5 million records through
-the built library. That every valid call finishes is also only tested.
+**Where the proofs stop:** they're about the Stet code, from the moment that it has its arguments.
+They take Stet's compiler, its standard library and its C interface on trust. They also suppose that
+each pointer has as much memory behind it as its size says, and that no other thread changes it
+during the call.
+
+**Checked on every call,** before anything moves: that the buffers don't overlap, that each kind and
+direction exists, and that the order given to `reorder` names each position once. `sort` doesn't
+check its own order, since that's proved to be right. `stet build` skips the proofs, so
+ship only what `stet release` builds.
+
+**Only tested:**
+- That 1 MiB of stack is enough. The C tests run within it, and one has ties that take the sort's
+  recursion a level deeper for each halving of the records.
+- Which reason a refusal gives, and which key it names.
+- That key bytes which never vary are skipped. Speed is only measured, and no proof limits how long
+  a call takes.
+- That the built library agrees with C's own comparisons. The tests sort thousands of generated
+  tables through it, and 17 million records in more than 4 GiB: by a split, by a merge and by
+  neither. That last test needs about 5 GiB of memory.
