@@ -53,7 +53,6 @@ export fn sort(
 
   check_keys(keys, record_size)
   check_sizes(records.size, record_size, order.size, scratch.size)
-  proof item_count(records, record_size, order.size)
   if order.is_empty() { return }
 
   sort_or_merge(edit records, record_size, keys, edit order, edit scratch)
@@ -85,7 +84,6 @@ fn sort_or_merge(
 
   spec sorted = new_records
   proof items_written(records, old records, record_size, old_count, order.size - old_count, sorted)
-  prove items_of(records, record_size)[old_count..] == items_of(sorted, record_size)
   merging.merge(
     edit records,
     record_size,
@@ -108,7 +106,6 @@ fn sort_all(
   proved require are_valid(keys, record_size), sizes_agree(records, record_size, order, scratch)
   claim is_sort_of(items_of(records, record_size), order, items_of(old records, record_size), keys)
 
-  proof item_count(records, record_size, order.size)
   if order.is_empty() { return }
 
   if splitting.plan(order.size, record_size, keys, scratch.size) is some(plan) {
@@ -117,6 +114,8 @@ fn sort_all(
 
   table = Table { records, record_size, keys }
   ordering.find_order(table, first_place, edit order, edit scratch)
+
+  // The order that's found names each position once, so moving by it can't lose a record.
   proof ranked_is_order(order, table.ranks())
   moves.move_items(edit records, record_size, order, edit scratch)
 }
@@ -143,7 +142,6 @@ export fn reorder(edit items: [u8], item_size: Int, order: [u64], edit scratch: 
   if item_size < 1 { fail :bad_record_size }
   check_sizes(items.size, item_size, order.size, scratch.size)
   if not moves.check_order(order, edit scratch) { fail :bad_order }
-  proof item_count(items, item_size, order.size)
   if order.is_empty() { return }
 
   moves.move_items(edit items, item_size, order, edit scratch)

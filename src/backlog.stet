@@ -50,10 +50,6 @@ pub fn Backlog.push(edit self, group: Group, edit scratch: [u8]) {
 
   write_group(group, edit scratch.chunk(@count, group_size))
   @count += 1
-  proof {
-    unfold @groups(scratch)
-    unfold (old self).groups(old scratch)
-  }
 }
 
 pub fn Backlog.pop(edit self, scratch: [u8]) -> Group? {
@@ -66,12 +62,6 @@ pub fn Backlog.pop(edit self, scratch: [u8]) -> Group? {
   if @count == 0 { return none }
 
   @count -= 1
-  proof {
-    unfold @groups(scratch)
-    unfold (old self).groups(scratch)
-  }
-
-  prove (old self).groups(scratch)[@count].end > 0
   read_group(scratch.chunk(@count, group_size))
 }
 

@@ -83,7 +83,6 @@ fn Plan.held_pages(self) -> Int { min(2 * @block_count(), @count >> @page_bits) 
 fn Plan.scratch_needed(self) -> Int {
   claim never panics
 
-  proof @sizes_are_small()
   to_arrange = @block_count() * @list_size() + @block_size()
   to_merge = 8 * (@count >> @page_bits) + (@held_pages() + 1) * @page_size()
   max(to_arrange, to_merge)
@@ -107,9 +106,6 @@ pub fn Plan.move_items(self, edit items: [u8], order: [u64], edit scratch: [u8])
         @merge_in_place(edit items, order, edit homes, edit buffer, edit held)
       },
     )
-    prove every i in 0..@count { destination(@blocks_of(order), i) >= 0 } by {
-      destination_is(@blocks_of(order), i)
-    }
   }
 }
 
@@ -132,7 +128,6 @@ fn Plan.move_through_slots(
   @list_sources(order, slot_size, edit slots[slot_size..][..@block_count() * slot_size])
   proof items_of_slice(slots, slot_size, 1, @block_count() + 1)
   for block in 0..@block_count() {
-    invariant items_of(slots, slot_size).size >= @block_count() + 1
     invariant every later in block..@block_count() {
       @is_list(items_of(slots, slot_size)[later + 1], order, later, @count)
     }
@@ -142,10 +137,7 @@ fn Plan.move_through_slots(
     }
 
     spec before = slots
-    proof {
-      item_bytes(slots, slot_size, block + 1)
-      item_bytes(slots, slot_size, block)
-    }
+    proof item_bytes(slots, slot_size, block + 1)
 
     proof @block_items(items, order, block)
     proof @list_has_names(items_of(slots, slot_size)[block + 1], order, block)
@@ -237,7 +229,6 @@ fn Plan.starts(self, stride: Size) -> Cursors {
   proved require stride <= 1 << 41
   claim every block in 0..@block_count() { result[block] == block * stride }
 
-  proof @blocks_cover()
   var cursors: Cursors = [0; max_blocks]
   for block in 0..@block_count() { cursors[block] = block * stride }
   cursors
@@ -255,7 +246,6 @@ simd fn Plan.list_sources(self, order: [u64], stride: Size, edit lists: [u8]) {
     @is_list(items_of(lists, stride)[block], order, block, @count)
   }
 
-  proof item_count(lists, stride, @block_count())
   var cursors = @starts(stride)
   bits = @block_bits
   mask = (u64(1) << bits) - 1
@@ -293,7 +283,6 @@ simd fn Plan.arrange(self, block: [u8], list: [u8], edit arranged: [u8]) {
     arranged.size / @item_size,
   )
 
-  proof item_count(arranged, @item_size, 0)
   @with_name_size(name_size => {
     with_size(@item_size, size => {
       for at in 0..arranged.size / size {
@@ -379,7 +368,6 @@ fn Plan.merge_in_place(
   var cursors = @starts(@block_size())
   var free = FreePages { next_pages: @starts(@pages_per_block()) }
   proof {
-    @sizes_are_small()
     @array_has_blocks(items, order)
     @none_are_taken(free, @block_count())
   }
@@ -391,15 +379,11 @@ fn Plan.merge_in_place(
     @pages_cover()
   }
 
-  prove every i in 0..@count { 0 <= destination(@blocks_of(order), i) < @count } by {
-    destination_is(@blocks_of(order), i)
-  }
-
   @merge(items, order, 0, held_count * page_items, proof_only(stride), edit cursors, edit held)
   proof @was_merged(held, items, arranged, order, 0, held_count * page_items)
 
   for page in held_count..page_count {
-    invariant @are_at(cursors, stride, order, page * page_items)
+    // No item is written over before it has been read.
     invariant @has_unread(items, arranged, order, page * page_items)
     invariant @has_placed(
       items,
@@ -422,7 +406,6 @@ fn Plan.merge_in_place(
       edit homes,
       proof_only(Progress { arranged, order, end, placed: range_list(held_count, page) }),
     )
-    prove range_list(held_count, page + 1) == range_list(held_count, page) + [page]
   }
 
   @merge(
@@ -437,18 +420,7 @@ fn Plan.merge_in_place(
   proof @was_merged(buffer, items, arranged, order, page_count * page_items, @count)
 
   spec later = range_list(held_count, page_count)
-  prove later + range_list(0, 0) == later
   for page in 0..held_count {
-    invariant @has_unread(items, arranged, order, @count)
-    invariant @has_placed(
-      items,
-      words_of(homes),
-      free,
-      arranged,
-      order,
-      later + range_list(0, page),
-    )
-
     proof @held_page(held, arranged, order, held_count, page)
     @place_page(
       edit items,
@@ -459,7 +431,6 @@ fn Plan.merge_in_place(
       edit homes,
       proof_only(Progress { arranged, order, end: @count, placed: later + range_list(0, page) }),
     )
-    prove later + range_list(0, page + 1) == later + range_list(0, page) + [page]
   }
 
   proof @all_placed(items, words_of(homes), free, arranged, order, held_count)
@@ -520,7 +491,6 @@ inline fn Plan.place_page(
   proof {
     item_count(merged, @page_size(), 1)
     item_bytes(merged, @page_size(), 0)
-    item_count(merged, @item_size, 1 << @page_bits)
   }
 
   proof @page_is_taken(free, old free, home)

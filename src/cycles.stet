@@ -1,7 +1,6 @@
 // Moves items by following the cycles of their order. Each item is visited once, at random, so this
 // suits items that are large, and arrays that fit in the cache.
 
-import ./item_laws { item_count }
 import ./items { copy_item, copy_item_within, swap_items, with_size }
 import ./rules { follows_order, is_order, items_of }
 import ./scratch { int_at, set_int, set_word32, word32_at, words32_of, words_of }
@@ -58,8 +57,6 @@ proof fn place_is_settled(sources: [u64], place: Size) {
     at => (sources.get(at) else 0) != at,
     at => (after.get(at) else 0) != at,
   )
-  unfold unsettled(sources)
-  unfold unsettled(after)
 }
 
 // `sources` has a word for each item, which is the position that it comes from. It's used up.
@@ -73,6 +70,8 @@ pub simd fn move_by_cycles(edit items: [u8], size: Size, edit sources: [u8]) {
   for first in 0..sources.size / 8 {
     invariant is_under_way(items_of(items, size), words_of(sources), originals, order, -1)
     invariant are_waiting(words_of(sources), -1, -1)
+
+    // The items before `first` are in their places.
     invariant every i in 0..first { words_of(sources)[i] == i }
 
     var place = first, source = int_at(sources, first)
@@ -115,7 +114,6 @@ pub simd fn move_cached(edit items: [u8], item_size: Size, edit sources: [u8]) {
   claim follows_order(items_of(items, item_size), originals, order)
 
   var held = [u8(0); 256]
-  proof item_count(held, item_size, 1)
   with_size(item_size, size => {
     for first in 0..sources.size / 4 {
       invariant is_under_way(items_of(items, size), words32_of(sources), originals, order, -1)

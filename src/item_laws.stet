@@ -29,33 +29,18 @@ pub proof fn item_count(bytes: [u8], size: Int, count: Int) {
   claim items_of(bytes, size).size == bytes.size / size
   claim (count <= items_of(bytes, size).size) == (count * size <= bytes.size)
   claim if bytes.size == count * size { items_of(bytes, size).size == count }
-
-  unfold items_of(bytes, size)
 }
 
 pub proof fn item_bytes(bytes: [u8], size: Int, index: Int) {
   require size >= 1, 0 <= index < items_of(bytes, size).size
   claim 0 <= index * size and index * size + size <= bytes.size
   claim items_of(bytes, size)[index] == bytes[index * size..index * size + size]
-
-  item_count(bytes, size, index + 1)
-  unfold items_of(bytes, size)
 }
 
 pub proof fn items_of_slice(bytes: [u8], size: Int, start: Int, end: Int) {
   require size >= 1, 0 <= start <= end, end * size <= bytes.size
   claim 0 <= start * size <= end * size and end <= items_of(bytes, size).size
   claim items_of(bytes[start * size..end * size], size) == items_of(bytes, size)[start..end]
-
-  spec piece = bytes[start * size..end * size]
-  item_count(bytes, size, end)
-  item_count(piece, size, end - start)
-  prove every i in 0..end - start {
-    items_of(piece, size)[i] == items_of(bytes, size)[start + i]
-  } by {
-    item_bytes(piece, size, i)
-    item_bytes(bytes, size, start + i)
-  }
 }
 
 pub proof fn items_written(
@@ -69,7 +54,6 @@ pub proof fn items_written(
   require size >= 1, piece.size == count * size, is_written(after, before, start * size, piece)
   claim is_written(items_of(after, size), items_of(before, size), start, items_of(piece, size))
 
-  item_count(after, size, start + count)
   item_count(before, size, start + count)
   item_count(piece, size, count)
   prove every i in 0..items_of(after, size).size {
@@ -80,15 +64,7 @@ pub proof fn items_written(
         items_of(before, size)[i]
       }
   } by {
-    item_bytes(after, size, i)
     item_bytes(before, size, i)
-    if i < start {
-      mul_monotonic(i + 1, start, size)
-    } else if i >= start + count {
-      mul_monotonic(start + count, i, size)
-    } else {
-      item_bytes(piece, size, i - start)
-    }
   }
 }
 
@@ -104,7 +80,4 @@ pub proof fn item_copied(
   require is_written(after, before, target * size, from[source * size..source * size + size])
   claim 0 <= source < items_of(from, size).size
   claim is_set(items_of(after, size), items_of(before, size), target, items_of(from, size)[source])
-
-  items_of_slice(from, size, source, source + 1)
-  items_written(after, before, size, target, 1, from[source * size..source * size + size])
 }

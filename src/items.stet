@@ -1,8 +1,6 @@
 // Copies and swaps the fixed-size items in a buffer.
 
-import ./item_laws {
-  is_set, is_written, item_bytes, item_copied, item_count, items_of_slice, items_written,
-}
+import ./item_laws { is_set, is_written, items_of_slice, items_written }
 import ./rules { items_of }
 
 const line_size = 64
@@ -51,13 +49,7 @@ pub inline fn copy_item(from: [u8], source: Int, edit to: [u8], target: Int, siz
     0 <= target < items_of(to, size).size
   claim is_set(items_of(to, size), items_of(old to, size), target, items_of(from, size)[source])
 
-  proof {
-    item_bytes(from, size, source)
-    item_bytes(to, size, target)
-  }
-
   copy_bytes(from, source * size, edit to, target * size, size)
-  proof item_copied(to, old to, target, from, source, size)
 }
 
 pub inline fn copy_item_within(edit items: [u8], source: Int, target: Int, size: Size) {
@@ -66,13 +58,7 @@ pub inline fn copy_item_within(edit items: [u8], source: Int, target: Int, size:
   proved require size >= 1, 0 <= source < before.size, 0 <= target < before.size
   claim is_set(items_of(items, size), before, target, before[source])
 
-  proof {
-    item_bytes(items, size, source)
-    item_bytes(items, size, target)
-  }
-
   copy_bytes_within(edit items, source * size, target * size, size)
-  proof item_copied(items, old items, target, old items, source, size)
 }
 
 // Copies `count` items that follow one another.
@@ -93,11 +79,6 @@ pub inline fn copy_run(
     target,
     items_of(from, size)[source..source + count],
   )
-
-  proof {
-    item_count(from, size, source + count)
-    item_count(to, size, target + count)
-  }
 
   run = from[source * size..(source + count) * size]
   to[target * size..][..run.size].copy_from(run)
@@ -137,25 +118,7 @@ pub inline fn swap_items(edit items: [u8], a: Int, b: Int, coming: Int, size: Si
   proved require size >= 1, 0 <= a < before.size, 0 <= b < before.size, a != b
   claim items_of(items, size) == before.with_item_at(a, before[b]).with_item_at(b, before[a])
 
-  proof {
-    item_bytes(items, size, a)
-    item_bytes(items, size, b)
-  }
-
   swap_bytes(edit items, a * size, b * size, coming *% size, size)
-  proof {
-    item_count(items, size, 0)
-    item_count(old items, size, 0)
-  }
-
-  prove every i in 0..before.size {
-    items_of(items, size)[i] == before[if i == a { b } else if i == b { a } else { i }]
-  } by {
-    item_bytes(items, size, i)
-    item_bytes(old items, size, i)
-    prove i == a or i * size + size <= a * size or a * size + size <= i * size
-    prove i == b or i * size + size <= b * size or b * size + size <= i * size
-  }
 }
 
 inline fn swap_bytes(edit items: [u8], a: Int, b: Int, coming: Int, size: Size) {

@@ -9,7 +9,7 @@ import ./rank_strings {
   is_ranked, is_sort_of, key_decides, key_start, positions_from, precedes, rank_size, ranks_of,
 }
 import ./ranks { Piece, load }
-import ./rules { field, follows_order, items_of, key_goes_before, text }
+import ./rules { field, follows_order, items_of, text }
 import ./scratch { set_word, word_at, words_of }
 import ./strings { agree, all_agree, is_piece, pieces_decide }
 import ./tables { Batch, Place, Table, batch_size, new_batch, with_kind }
@@ -101,10 +101,6 @@ simd fn Neighbors.first_descent(edit self, table: Table, first: Size, count: Siz
     flags_are_final(@ties[j], @descents[j], ranks[first + j], ranks[first + j + 1], end)
   }
 
-  prove every i in first + 1..first + 1 + count {
-    @descents[i - first - 1] == u64(ranks[i] < ranks[i - 1])
-  }
-
   if has_any(@descents[..count]) { @descents.find(1) } else { none }
 }
 
@@ -113,11 +109,7 @@ inline fn has_any(flags: [u64]) -> Bool {
   claim result == flags.any(flag => flag != 0)
 
   var all: u64 = 0
-  for at, flag in flags {
-    invariant (all != 0) == flags[..at].any(each => each != 0)
-
-    all |= flag
-  }
+  for flag in flags { all |= flag }
 
   all != 0
 }
@@ -138,7 +130,6 @@ simd fn Neighbors.compare_texts(edit self, table: Table, number: Size, first: Si
   var at: Size = first * record_size
   for k in 0..count {
     invariant at == (first + k) * record_size
-    invariant @ties[k..] == (old @ties)[k..] and @descents[k..] == (old @descents)[k..]
     invariant every j in 0..k {
       are_flags(@ties[j], @descents[j], ranks[first + j], ranks[first + j + 1], end)
     }
@@ -146,9 +137,6 @@ simd fn Neighbors.compare_texts(edit self, table: Table, number: Size, first: Si
     proof texts_decide(table, first + k, table, first + k + 1, number)
     fields.prefetch(at + batch_size * record_size)
     (differ, is_greater) = compare_texts(fields, at, fields, at + record_size, key.size)
-    prove fields[at..at + key.size] == text_in(table, first + k, key)
-    prove fields[at + record_size..at + record_size + key.size]
-      == text_in(table, first + k + 1, key)
     proof flags_go_on(
       @ties[k],
       @descents[k],
@@ -194,7 +182,6 @@ simd fn Neighbors.compare_piece(edit self, table: Table, place: Place, first: Si
   }
 
   for k in 0..count {
-    invariant @ties[k..] == (old @ties)[k..] and @descents[k..] == (old @descents)[k..]
     invariant every j in 0..k {
       are_flags(@ties[j], @descents[j], ranks[first + j], ranks[first + j + 1], end)
     }
@@ -298,16 +285,11 @@ pub fn merge(
       copy_item(new_records, k, edit records, end + k, record_size)
       order[end + k] = word_at(positions, k)
 
-      prove order[end + k..] == [sources[k]] + positions_from(end, left) + merged
       proof one_more_merged(merged, ranks, left, end, sources[..k + 1])
-      prove sources[..k + 1][..k] == sources[..k]
       left = end
     }
 
-    spec merged = order[left..]
     for position in 0..left { order[position] = u64(position) }
-    prove order == positions_from(0, left) + merged
-    proof all_merged(merged, ranks, left)
   })
 }
 
@@ -341,6 +323,8 @@ simd fn count_not_after(table: Table, record: [u8], gap: Size) -> Size {
 
   while low < high {
     invariant 0 <= low <= high <= ranks.size and every i in high..ranks.size { rank < ranks[i] }
+
+    // An old record that ties stays before the new one, which keeps the sort stable.
     invariant every i in 0..low { ranks[i] <= rank }
 
     middle = (low + high) / 2

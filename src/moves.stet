@@ -3,7 +3,6 @@
 
 import ./blocks
 import ./cycles { move_by_cycles }
-import ./item_laws { item_count }
 import ./items { copy_item, prefetch_item, with_size }
 import ./rules { follows_order, is_order, items_of }
 import ./scratch { set_word, words_of }
@@ -63,7 +62,6 @@ pub fn move_items(edit items: [u8], item_size: Size, order: [u64], edit scratch:
     set_word(edit sources, position, source)
   }
 
-  proof item_count(items, item_size, order.size)
   move_by_cycles(edit items, item_size, edit sources)
 }
 
@@ -76,15 +74,9 @@ simd fn move_by_copy(edit items: [u8], item_size: Size, order: [u64], edit moved
     moved.size == items.size
   claim follows_order(items_of(items, item_size), originals, order)
 
-  proof {
-    item_count(items, item_size, order.size)
-    item_count(moved, item_size, order.size)
-  }
-
   with_size(item_size, size => {
     for position, source in order {
       invariant follows_order(items_of(moved, size)[..position], originals, order[..position])
-      invariant items_of(moved, size).size == order.size
 
       order.prefetch(position + 256)
       if order.get(position + lookahead) is some(coming) {

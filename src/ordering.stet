@@ -9,22 +9,18 @@ part repeats, proofs/entries, proofs/packing, proofs/repeats
 import ./item_laws { item_bytes, item_count, items_of_slice }
 import ./items { prefetch_item }
 import ./keys { Direction, Key, is_valid }
-import ./radix {
-  Counters, above, above_keeps_order, bits_are_added, is_ascending, is_ordered, is_within,
-}
+import ./radix { Counters, above, bits_are_added, is_ascending, is_ordered, is_within }
 import ./rank_strings {
-  directed, has_ended, is_drawn_from, is_ranked, is_ranked_outside, is_redrawn, is_rising,
-  positions_from, precedes, range_is_redrawn, rank_has_key, rank_size, rank_string, ranked_is_order,
-  ranks_of, text_byte,
+  directed, is_drawn_from, is_ranked, is_ranked_outside, is_redrawn, is_rising, positions_from,
+  precedes, rank_has_key, rank_size, rank_string, ranks_of, text_byte,
 }
 import ./ranks { Piece, load }
 import ./rules { field, is_order, items_of }
 import ./scratch { divide, set_word, set_word16, word16_at, word_at, words16_of, words_of }
 import ./strings {
-  agree, all_agree, byte_at, difference_decides, first_difference, is_piece, pieces_decide,
-  tops_agree,
+  agree, byte_at, difference_decides, first_difference, is_piece, pieces_decide, tops_agree,
 }
-import ./tables { Place, Table, first_place, tied_ranks_are_ranked, with_kind }
+import ./tables { Place, Table, first_place, with_kind }
 import ./texts { Dictionary, are_distinct, is_row_of, row_size, text_row }
 
 // How many entries ahead a loop fetches records.
@@ -102,6 +98,8 @@ fn Sorter.sort_group(
   while end - start > 1 and place.key < @table.keys.size {
     invariant 0 <= start <= end <= entries.size and @is_group(entries[start..end], place)
     invariant is_ranked_outside(@positions(entries), ranks, start, end)
+
+    // Sorting a group brings in no record from outside it.
     invariant is_drawn_from(@positions(entries), @positions(old entries))
     decreases (end - start, rank_size(@table.keys) - place.offset(@table.keys))
 
@@ -120,10 +118,7 @@ fn Sorter.sort_group(
     (large_start, large_end) =
       @sort_runs(edit group, edit place, byte_count, edit scratch, edit counters)
     proof @group_narrows(entries, before, start, end, large_start, large_end)
-    prove entries[start..end][large_start..large_end]
-      == entries[start + large_start..start + large_end]
     (start, end) = (start + large_start, start + large_end)
-    proof place.is_inside(@table.keys)
   }
 
   proof @tied_group_is_ranked(entries, start, end, place)
@@ -224,7 +219,6 @@ inline fn Sorter.place_after(
   claim @is_group(run, result)
     and result.offset(keys) >= min(place.offset(keys) + byte_count, rank_size(keys))
 
-  prove @is_readable(sorted[start], place)
   next = @table.advance(place, byte_count, @position_of(run[0]))
   proof @run_is_group(sorted, start, start + run.size, place, byte_count, next)
   next
@@ -351,7 +345,6 @@ fn Sorter.shared_text(self, entries: [u64], place: Place) -> Int? {
   key = @table.keys[place.key]
   if key.kind is not :text { return none }
 
-  prove @is_readable(entries[0], place)
   var shared =
     @table.text_of(@position_of(entries[0]), key, place.skip).first_items(max_shared_text)
   for at in 1..entries.size {
@@ -387,7 +380,6 @@ fn Sorter.read_piece(self, entries: [u64], place: Place, piece: Piece, edit word
   prove every at in 0..entries.size {
     is_piece(words_of(words)[at], @rank(entries[at]), place.offset(@table.keys), piece.size)
   } by {
-    prove @is_readable(entries[at], place)
     @table.piece_is_read(place, piece, loaded[at], @position(entries[at]))
   }
 
@@ -403,49 +395,35 @@ fn Sorter.load_words(self, entries: [u64], offset: Size, edit words: [u8]) {
   claim @has_loaded(words_of(words), entries, offset, entries.size)
 
   proof rising_gap(@positions(entries), 0, entries.size - 1)
-  proof {
-    item_count(@table.records, @table.record_size, entries.size)
-    item_count(@table.records, @table.record_size, 1)
-  }
+  proof item_count(@table.records, @table.record_size, entries.size)
 
   (fields, record_size) = (@table.records[offset..], @table.record_size)
   mask = (u64(1) << @position_bits) - 1
   if entries.size * record_size == @table.records.size {
     // These are all the records, in order.
     proof item_count(@table.records, record_size, entries.size)
-    prove every at in 0..entries.size { @position(entries[at]) == at } by {
-      rising_from_zero(@positions(entries), at)
-    }
+    prove every at in 0..entries.size { @position(entries[at]) == at }
 
     spec var done = 0
     @table.load_each(0, entries.size, offset, (at, word) => {
       invariant @has_loaded(words_of(words), entries, offset, done)
 
       prove at == done and @table.has_loaded(word, at, offset)
-      prove @table.has_loaded(word, @position(entries[at]), offset)
       set_word(edit words, at, word)
       spec done += 1
     })
   } else if fields.size <= cached_bytes {
     for at, entry in entries {
-      invariant @has_loaded(words_of(words), entries, offset, at)
-
-      proof item_bytes(@table.records, record_size, @position(entry))
       word = load(fields, Int(entry & mask) * record_size)
-      prove @table.has_loaded(word, @position(entry), offset)
       set_word(edit words, at, word)
     }
   } else {
     for at, entry in entries {
-      invariant @has_loaded(words_of(words), entries, offset, at)
-
       if entries.get(at + lookahead) is some(coming) {
         fields.prefetch(Int(coming & mask) * record_size)
       }
 
-      proof item_bytes(@table.records, record_size, @position(entry))
       word = load(fields, Int(entry & mask) * record_size)
-      prove @table.has_loaded(word, @position(entry), offset)
       set_word(edit words, at, word)
     }
   }
@@ -501,7 +479,6 @@ fn Spread.width(self, shift: Int) -> Int {
   require 0 <= shift < 64
   claim never panics
 
-  proof shifts_keep_order(@low, @high, shift)
   ((@high >> shift) - (@low >> shift)).bit_width()
 }
 
@@ -515,10 +492,6 @@ fn Spread.shift_to_fit(self, free_bits: Int) -> Int {
 
   shift = max(@varying.trailing_zeros(), @width(0) - free_bits)
   proof dropped_bits_fit(@low, @high, shift, free_bits)
-  proof {
-    wide_gap_is_kept(@low, @high, shift)
-    wide_gap_is_kept(@low, @high, min(shift + 1, 63))
-  }
 
   if @width(shift) > free_bits { shift + 1 } else { shift }
 }

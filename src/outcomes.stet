@@ -1,11 +1,9 @@
 // What a stable sort by ranks means for the job's records, in the spec's own terms.
 
-import ./item_laws { item_bytes }
 import ./keys { Key, are_valid }
-import ./rank_strings { is_sort_of, ranked_is_order, ranks_compare, ranks_of }
+import ./rank_strings { is_sort_of, ranks_compare }
 import ./rules {
-  follows_order, goes_before, is_nan_first, is_order, is_sorted, items_of, key_goes_before,
-  nans_are_last, tie,
+  follows_order, goes_before, is_nan_first, is_order, is_sorted, items_of, nans_are_last, tie,
 }
 import ./tallies { distinct_places }
 
@@ -23,11 +21,8 @@ pub proof fn sort_keeps_rules(
   claim is_order(order) and is_permutation(records, originals)
   claim is_sorted(records, order, keys) and nans_are_last(records, keys)
 
-  ranked_is_order(order, ranks_of(originals, keys))
   order_loses_nothing(records, originals, order)
-  prove every at in 0..order.size { records[at].size == record_size } by {
-    item_bytes(bytes, record_size, order[at])
-  }
+  prove every at in 0..order.size { records[at].size == record_size }
 
   prove every j in 0..order.size {
     every i in 0..j {
@@ -44,7 +39,6 @@ pub proof fn sort_keeps_rules(
     }
   } by {
     ranks_compare(records[j], records[i], keys)
-    unfold key_goes_before(records[j], records[i], keys[k])
     prove tie(records[i], records[j], keys[..k]) == tie(records[j], records[i], keys[..k])
   }
 }
@@ -55,7 +49,6 @@ pub proof fn order_loses_nothing(items: [[u8]], originals: [[u8]], order: [u64])
 
   spec (sources, places) = (order.map(source => Int(source)), range_list(0, order.size))
   distinct_places(sources)
-  permutation_map(sources, places, place => originals.get(place) else [])
   prove sources.map(place => originals.get(place) else []) == items
   prove places.map(place => originals.get(place) else []) == originals
 }

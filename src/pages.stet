@@ -16,11 +16,11 @@ import ./parts { Parts, max_parts }
 import ./rank_strings { positions_from, ranks_of }
 import ./rules { items_of }
 import ./scratch { int_at, set_int, set_word, word_at, words_of }
-import ./strings { is_piece, piece_is_word, word_of }
+import ./strings { piece_is_word, word_of }
 import ./tables { Place, Table, batch_size, new_batch }
 import ./tallies {
-  destination, destination_is, labels_between, labels_follow, next_is_free, origin,
-  origin_has_label, origin_is, origin_of_destination, start_of, tally, tally_below, tally_grows,
+  destination, labels_between, labels_follow, next_is_free, origin, origin_has_label, origin_is,
+  origin_of_destination, start_of, tally, tally_below,
 }
 
 // Larger records than this are quicker to sort without a split.
@@ -197,7 +197,6 @@ pub fn Pages.deal(
   for first in 0..order.size by batch_size {
     spec done = min(first, order.size)
 
-    invariant dealer.has_dealt(deal, books_of(books).tenants, done)
     invariant @has_copied(
       deal,
       records,
@@ -214,7 +213,6 @@ pub fn Pages.deal(
     prove unread.ranks() == ranks[first..]
     unread.read_words(place, 0, edit words[..count], edit loaded)
     prove every k in 0..count { deal.labels[first + k] == parts.part_for(words[k]) } by {
-      prove is_piece(words[..count][k], unread.ranks()[0 + k], place.offset(keys), 8)
       piece_is_word(words[k], ranks[first + k], place.offset(keys))
     }
 
@@ -236,16 +234,6 @@ pub fn Pages.deal(
       edit firsts[..positions_start],
       edit firsts[positions_start..],
       deal,
-    )
-    prove dealer.has_dealt(deal, books_of(books).tenants, min(first + batch_size, order.size))
-    prove @has_copied(
-      deal,
-      records,
-      order,
-      is_fresh,
-      firsts[..positions_start],
-      firsts[positions_start..],
-      min(first + batch_size, order.size),
     )
   }
 
@@ -401,7 +389,6 @@ fn Pages.count_parts(self, dealer: Dealer, books: [u8], deal: ProofOnly<Deal>) -
       counts[part] == tally(owners, part, home) * (1 << @page_bits)
     }
 
-    proof mul_monotonic(tally(owners, owners[home], home + 1), @page_count, 1 << @page_bits)
     counts[@get(books, :tenants, home)] += 1 << @page_bits
   }
 
@@ -524,7 +511,6 @@ pub simd fn Pages.collect(
     invariant @has_layout_of(old self)
       and @live_count == start_of(deal.owners(), part) + page - 1
       and @cleared == done >> @page_bits
-    invariant @has_live_pages(deal, records, order, books) and @has_vacancies(books, @cleared)
     invariant deal.is_collected(items_of(records, record_size), order, done, end)
     invariant is_same_from(items_of(records, record_size), before, end)
       and is_same_from(order, old order, end)
@@ -549,7 +535,6 @@ pub simd fn Pages.collect(
   (first_slot, first_count) = (part * page_records, min(count, page_records))
   (first_records, first_positions) = (firsts[..@positions_start()], firsts[@positions_start()..])
   proof first_page_fits(part, @part_count, page_records, first_count, record_size)
-  proof item_count(first_records, record_size, first_slot + first_count)
   copy_run(first_records, first_slot, edit records, start, first_count, record_size)
   for k in 0..first_count {
     invariant is_written(
@@ -572,7 +557,6 @@ pub simd fn Pages.collect(
     @cleared,
     @vacancy_count,
   )
-  proof unfold deal.has_firsts(items_of(first_records, record_size), words_of(first_positions))
   proof deal.run_is_collected(
     items_of(records, record_size),
     order,
@@ -615,7 +599,6 @@ inline fn Pages.collect_page(
   coming = @get(books, :homes, max(@live_count - pages_ahead, 0))
   proof mul_monotonic(home + 1, @cleared, 1 << @page_bits)
   @copy_page(edit records, edit order, home, target, count, coming)
-  proof unfold deal.has_page(before, old order, home, @live_count)
   proof deal.run_is_collected(
     items_of(records, @record_size),
     order,
@@ -664,10 +647,7 @@ inline fn Pages.clear_from(
 
   limit = start >> @page_bits
   while @cleared > limit {
-    invariant @has_layout_of(old self) and @live_count == old @live_count and @cleared >= limit
     invariant @has_live_pages(deal, records, order, books) and @has_vacancies(books, limit)
-    invariant is_same_from(items_of(records, @record_size), before, start)
-      and is_same_from(order, old order, start)
 
     spec last_records = items_of(records, @record_size)
     spec last_order = order
@@ -676,20 +656,12 @@ inline fn Pages.clear_from(
     @cleared -= 1
     home = @cleared
     number = @get(books, :tenants, home)
-    if number >= @live_count {
-      proof vacancy_is_cleared(last_books, @live_count, home + 1, stacked)
-      continue
-    }
+    if number >= @live_count { continue }
 
     // The newest vacancy is still in the cache. Any that have since been cleared are dropped.
     proof some_home_is_vacant(last_books, @live_count, home + 1, stacked, limit)
     var left = @vacancy_count - 1
-    while @get(books, :vacancies, left) >= limit {
-      invariant 0 <= left < stacked
-        and every later in left + 1..stacked { last_books.vacancies[later] >= limit }
-
-      left -= 1
-    }
+    while @get(books, :vacancies, left) >= limit { left -= 1 }
 
     new_home = @get(books, :vacancies, left)
     @vacancy_count = left
@@ -698,7 +670,6 @@ inline fn Pages.clear_from(
     proof {
       mul_monotonic(new_home + 1, limit, 1 << @page_bits)
       mul_monotonic(limit, home, 1 << @page_bits)
-      mul_monotonic(home + 1, @page_count, 1 << @page_bits)
     }
 
     @copy_page(
@@ -762,14 +733,9 @@ inline fn Pages.copy_page(
   proof {
     item_count(records, @record_size, order.size)
     items_of_slice(records, @record_size, source, source + count)
-    mul_monotonic(target + count, order.size, @record_size)
   }
 
-  proof if source + count <= target {
-    mul_monotonic(source + count, target, @record_size)
-  } else {
-    mul_monotonic(target + count, source, @record_size)
-  }
+  proof if source + count <= target { mul_monotonic(source + count, target, @record_size) }
 
   (from, to, fetched) = (source * @record_size, target * @record_size, ahead *% @record_size)
   size = count * @record_size

@@ -60,7 +60,6 @@ pub fn Parts.new(sample: [u64], most: Size) -> Parts {
   var lows = [u64.max_value(); 2 * max_parts], count = 1
   lows[0] = 0
   for k in 1..most {
-    invariant count <= k and are_lows(lows, count)
     invariant k != 2 or (count == 2 and lows[1] == max(sample[sample.size / most], 1))
     invariant k < 3
       or are_divided(lows[..count], sample[sample.size / most], sample[2 * sample.size / most])
@@ -141,11 +140,6 @@ pub inline fn Parts.part_of(self, word: u64, depth: Int) -> Size {
   claim result == found
 
   var part = Int(@cells[cell_of(word, @base, @shift)])
-  proof {
-    @search_starts(word, depth)
-    @part_has(word)
-  }
-
   for level in reverse 0..depth {
     invariant 0 <= part
       and part + (1 << level) <= max_parts + (1 << depth)

@@ -5,8 +5,7 @@ part proofs/radix
 
 import ./scratch { set_word, word_at, words_of }
 import ./tallies {
-  dealt_is_permutation, destinations_differ, is_dealt, labels_between, labels_follow, next_is_free,
-  origin, origin_is, start_of, tally, tally_below,
+  dealt_is_permutation, is_dealt, next_is_free, origin_is, start_of, tally, tally_below,
 }
 
 const wide_digit_bits = 11
@@ -119,8 +118,6 @@ inline fn next_descent(entries: [u64], from: Size) -> Int {
   claim from <= result <= entries.size and is_ascending(entries[..result])
 
   for at in from..entries.size {
-    invariant is_ascending(entries[..at])
-
     if entries[at] < entries[at - 1] { return at }
   }
 
@@ -138,11 +135,6 @@ pub inline fn next_tie(entries: [u64], start: Size, low_bits: Int) -> Int {
 
   limit = u64(1) << low_bits
   for at in start..entries.size - 1 {
-    invariant every done in start..at {
-      above(entries[done], low_bits) != above(entries[done + 1], low_bits)
-    }
-
-    proof same_above(entries[at], entries[at + 1], low_bits)
     if entries[at] ^ entries[at + 1] < limit { return at }
   }
 
@@ -160,9 +152,6 @@ pub inline fn run_end(entries: [u64], start: Int, low_bits: Int) -> Int {
 
   var end = start + 1
   while end < entries.size and (entries[end] ^ entries[start]) >> low_bits == 0 {
-    invariant start < end <= entries.size
-      and every at in start..end { above(entries[at], low_bits) == top }
-
     proof same_above(entries[end], entries[start], low_bits)
     end += 1
   }
@@ -179,11 +168,7 @@ simd fn varying_bits(entries: [u64]) -> u64 {
 
   first = entries[0]
   var varying: u64 = 0
-  for at, entry in entries {
-    invariant every done in entries[..at] { is_within(done ^ first, varying) }
-    invariant varying == 0
-      or any done in entries[..at] { (done ^ first).bit_width() == varying.bit_width() }
-
+  for entry in entries {
     proof bits_are_added(varying, entry ^ first)
     varying |= entry ^ first
   }
@@ -358,7 +343,6 @@ inline fn count_digit(entries: [u64], shift: Int, bits: Int, edit starts: [Size]
     starts[(entry >> shift) & mask] += 1
   }
 
-  proof labels_between(digits, 0, 1 << bits, digits.size)
   var start = 0, pairs = 0.0
   for digit, edit counter in starts {
     invariant start == start_of(digits, digit)
@@ -367,7 +351,6 @@ inline fn count_digit(entries: [u64], shift: Int, bits: Int, edit starts: [Size]
         == if other < digit { start_of(digits, other) } else { tally(digits, other, digits.size) }
     }
 
-    proof labels_follow(digits, digit, digit + 1, digits.size)
     pairs += F64(counter) * F64(counter)
     (counter, start) = (start, start + counter)
   }
@@ -378,11 +361,7 @@ inline fn count_digit(entries: [u64], shift: Int, bits: Int, edit starts: [Size]
 fn insertion_sort(edit entries: [u64]) {
   claim is_ascending(entries) and is_permutation(entries, old entries)
 
-  for next in 1..entries.size {
-    invariant is_ascending(entries.first_items(next)) and is_permutation(entries, old entries)
-
-    insert(edit entries, next)
-  }
+  for next in 1..entries.size { insert(edit entries, next) }
 }
 
 // Moves an entry back to its place among those before it, which are in order.
@@ -410,6 +389,5 @@ inline fn insert(edit entries: [u64], from: Int) {
 
   entries[at] = entry
   prove entries[..from + 1] == (old entries)[..at] + [entry] + (old entries)[at..from]
-  prove (old entries)[..from + 1] == (old entries)[..at] + (old entries)[at..from] + [entry]
   proof range_is_permuted(entries, old entries, 0, from + 1)
 }

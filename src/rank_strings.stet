@@ -104,16 +104,6 @@ pub proof fn ranks_compare(a: [u8], b: [u8], keys: [Key]) {
   claim tie(a, b, keys) == (rank_string(a, keys) == rank_string(b, keys))
 
   first_ranks_compare(a, b, keys, keys.size)
-  unfold rank_string(a, keys)
-  unfold rank_string(b, keys)
-}
-
-pub proof fn key_starts_grow(keys: [Key], from: Int, to: Int) {
-  require 0 <= from <= to <= keys.size
-  decreases to - from
-  claim key_start(keys, from) <= key_start(keys, to)
-
-  if from < to { key_starts_grow(keys, from, to - 1) }
 }
 
 // A key's part of a record's rank.
@@ -127,8 +117,6 @@ pub proof fn rank_has_key(record: [u8], keys: [Key], number: Int) {
   }
 
   first_ranks_have_key(record, keys, number, keys.size)
-  unfold rank_string(record, keys)
-  key_rank_bytes(record, key)
 }
 
 pub spec fn ranks_of(records: [[u8]], keys: [Key]) -> [[u8]] {
@@ -158,14 +146,8 @@ pub proof fn key_decides(a: [u8], b: [u8], keys: [Key], number: Int) {
   key_rank_bytes(a, key)
   key_rank_bytes(b, key)
   key_ranks_compare(a, b, key)
-  key_ranks_compare(b, a, key)
-  prove agree(x, y, start, start + at)
   if at < key.size {
-    difference_decides(own, other, at)
-    prove byte_at(x, start + at) == own[at] and byte_at(y, start + at) == other[at]
     if agree(x, y, 0, start) { difference_decides(x, y, start + at) }
-  } else {
-    prove own == other
   }
 }
 
@@ -232,12 +214,6 @@ pub proof fn range_is_redrawn(order: [u64], earlier: [u64], start: Int, end: Int
     is_drawn_from(order[start..end], earlier[start..end])
   require order[..start] == earlier[..start], order[end..] == earlier[end..]
   claim is_redrawn(order, earlier, start, end) and is_drawn_from(order, earlier)
-
-  prove every at in start..end {
-    any from in start..end { order[at] == earlier[from] }
-  } by {
-    prove earlier[start..end].has(order[start..end][at - start])
-  }
 }
 
 // A ranked order of all the records names each position once.

@@ -5,9 +5,7 @@ part rank_laws, proofs/ranks
 
 import ./item_laws { item_bytes }
 import ./keys { Direction, Key, Kind, has_valid_size, is_valid }
-import ./rank_strings {
-  directed, float_word, has_ended, key_rank, key_rank_bytes, rank_byte, text_byte,
-}
+import ./rank_strings { directed, float_word, has_ended, key_rank, rank_byte, text_byte }
 import ./rules { field, items_of }
 import ./strings { is_piece }
 
@@ -98,9 +96,6 @@ pub proof fn Piece.is_read(self, loaded: u64, records: [u8], record_size: Int, p
 
   spec record = items_of(records, record_size)[position]
   item_bytes(records, record_size, position)
-  prove is_loaded(loaded, record, @offset())
-  key_rank_bytes(record, @key)
-  unfold @is_of(@rank_of(loaded), record)
   if @key.kind is :float {
     @float_is_read(loaded, field(record, @key))
   } else if @key.kind is :text {

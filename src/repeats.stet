@@ -104,7 +104,6 @@ fn Sorter.pack_rows(
     edit counters,
   )
   ranks = scratch[..2 * count]
-  prove entries == old entries
   spec row_ranks = words16_of(numbers).map(number => words16_of(ranks).get(number) else 0)
   proof @rows_decide(
     entries,
@@ -121,7 +120,6 @@ fn Sorter.pack_rows(
   }
 
   width = u64(count - 1).bit_width()
-  proof width_is_limit(u64(count - 1), free_bits)
   free_bits -= width
   add_ranks(edit entries, numbers, ranks, @position_bits + free_bits)
   proof @numbers_are_packed(entries, old entries, row_ranks, width, free_bits, place, byte_count)
@@ -133,13 +131,7 @@ fn have_all_ended(rows: [u8]) -> Bool {
     every row in items_of(rows, row_size) { row.size == row_size and row[row_size - 1] == 0 }
   }
 
-  proof item_count(rows, row_size, 0)
   for number in 0..rows.size / row_size {
-    invariant every row in items_of(rows, row_size)[..number] {
-      row.size == row_size and row[row_size - 1] == 0
-    }
-
-    proof item_bytes(rows, row_size, number)
     if rows.chunk(number, row_size)[row_size - 1] != 0 { return false }
   }
 
@@ -188,11 +180,11 @@ simd fn Sorter.number_texts(
       @text_from(entries[at], place).first_items(row_size),
     )
   } by {
+    // Each row was made from the bytes of its own entry's text.
     spec start = Int(entries[at] & mask) * record_size
     prove @is_readable(entries[at], place)
     item_bytes(@table.records, record_size, @position(entries[at]))
     prove fields[start..start + size] == @text_from(entries[at], place).first_items(row_size)
-    prove items_of(rows, row_size)[Int(words16_of(numbers)[at])] == text_row(fields, start, size)
   }
 
   count
@@ -225,7 +217,6 @@ fn rank_rows(
   for at in 0..borrowed.size {
     invariant words_of(spare[..saved_size])[..at] == (old borrowed)[..at]
       and borrowed[at..] == (old borrowed)[at..]
-    invariant every done in 0..at { borrowed[done] == done }
 
     set_word(edit spare[..saved_size], at, borrowed[at])
     borrowed[at] = u64(at)
@@ -236,14 +227,10 @@ fn rank_rows(
   sorter.sort_group(edit borrowed, first_place, edit spare[saved_size..], edit counters)
 
   prove spare[..saved_size] == saved
-  spec sorted = borrowed
   spec order = sorter.positions(borrowed)
-  proof ranked_is_order(order, table.ranks())
   for at in 0..borrowed.size {
-    invariant borrowed[..at] == (old borrowed)[..at] and borrowed[at..] == sorted[at..]
     invariant every done in 0..at { words16_of(ranks)[Int(order[done])] == done }
 
-    prove order[at] == sorter.position(borrowed[at])
     set_word16(edit ranks, sorter.position_of(borrowed[at]), u16(at))
     borrowed[at] = word_at(spare[..saved_size], at)
   }

@@ -45,7 +45,6 @@ pub simd fn try_to_shift(
 
   var saved_size: Size = 0, runs = Runs.new(order)
   while runs.next(order) is some((position, source, count)) {
-    invariant runs.is_in(order)
     invariant saved_size <= all.size
       and leaving(items, item_size, order, runs.end) == all[saved_size..]
     invariant if saved_size <= saved.size { saved[..saved_size] == all[..saved_size] }
@@ -64,7 +63,6 @@ pub simd fn try_to_shift(
   var restored: Size = 0
   runs = Runs.new(order)
   while runs.next(order) is some((position, source, count)) {
-    invariant runs.is_in(order) and items_of(items, item_size).size == order.size
     invariant restored <= all.size
       and leaving(old items, item_size, order, runs.end) == all[restored..]
     invariant items[..runs.end * item_size] == (old items)[..runs.end * item_size]
@@ -143,11 +141,6 @@ proof fn run_leaves(items: [u8], item_size: Int, order: [u64], position: Int, co
     } else {
       []
     }) + leaving(items, item_size, order, position)
-
-  prove every i in position..position + count { order[i] == source + i - position }
-  prove order[position + count - 1] < order.size
-  prove run_start(order, position + count - 1) == position
-  unfold leaving(items, item_size, order, position + count)
 }
 
 // Goes through the runs of sources that follow one another, starting with the last. Those from
@@ -188,10 +181,6 @@ inline fn Runs.next(edit self, order: [u64]) -> (Size, Size, Size)? {
   while @starts == 0 {
     invariant @is_in(order) and @end == old @end
 
-    prove every i in @first..@end { not starts_run(order, i) } by {
-      prove i >= @first + 32 or not has_bit(@starts, i - @first)
-    }
-
     @first -= 32
     for ahead in 0..32 by 8 { order.prefetch(@first + ahead - order_lookahead) }
     @starts = run_starts(order, @first)
@@ -199,9 +188,6 @@ inline fn Runs.next(edit self, order: [u64]) -> (Size, Size, Size)? {
 
   k = @starts.bit_width() - 1
   proof top_bit(@starts)
-  prove every i in @first + k + 1..@end { not starts_run(order, i) } by {
-    prove i >= @first + 32 or not has_bit(@starts, i - @first)
-  }
 
   (position, end) = (@first + k, @end)
   (@starts, @end) = (@starts ^ (u32(1) << k), position)
@@ -221,10 +207,6 @@ inline fn run_starts(order: [u64], first: Size) -> u32 {
 
   var starts: u32 = 0
   for at in first..min(first + 32, order.size) {
-    invariant every k in 0..32 {
-      has_bit(starts, k) == (first + k < at and starts_run(order, first + k))
-    }
-
     starts |= u32(at == 0 or order[at] != order[at - 1] + 1) << (at - first)
   }
 

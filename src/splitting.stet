@@ -5,7 +5,7 @@ part proofs/groups, proofs/splitting
 
 import ./backlog { Backlog, Group, group_size }
 import ./cycles { move_cached }
-import ./item_laws { is_same_from, is_written, item_count, items_of_slice, items_written }
+import ./item_laws { is_same_from, item_count, items_of_slice, items_written }
 import ./keys { Key, are_valid }
 import ./ordering
 import ./pages { Counts, Deal, Pages, max_record_size }
@@ -20,8 +20,7 @@ import ./scratch { divide, set_word, set_word32, word_at, words32_of, words_of }
 import ./strings { agree, is_piece, pieces_decide, tops_agree, word_of }
 import ./tables { Batch, Place, Table, batch_size, first_place, new_batch, tied_ranks_are_ranked }
 import ./tallies {
-  destination_is, destinations_differ, labels_between, labels_follow, origin, origin_has_label,
-  origin_is, start_of, tally,
+  destination_is, labels_follow, origin, origin_has_label, origin_is, start_of, tally,
 }
 
 // A part of this size stays in a core's own cache, with a copy and all else that its sort needs.
@@ -190,12 +189,10 @@ fn Plan.sort_groups(
     proof @last_is_next(groups, after, ranks, group.end)
     group = backlog.pop(waiting) else break
     prove group == groups[groups.size - 1] and backlog.groups(waiting) == groups[..groups.size - 1]
-    proof group.place.is_inside(@keys)
   }
 
   if is_fresh {
     for position in 0..order.size { order[position] = u64(position) }
-    prove order == positions_from(0, order.size)
   }
 }
 
@@ -229,15 +226,14 @@ fn Plan.add_large_parts(
   for part in 0..parts.count {
     invariant end == part_start(group, counts, part) and group.start <= end <= group.end
     invariant @are_waiting(backlog.groups(waiting), order, ranks, end, group.end)
+
+    // Each group that's added is simpler than the one that was split, so the backlog runs out.
     invariant every other in backlog.groups(waiting) { @is_simpler(other, group) }
 
     proof @part_is_apart(order, originals, group, parts, counts, part)
     start = end
     end += counts[part]
-    if end - start <= @capacity {
-      proof @range_is_done(backlog.groups(waiting), order, ranks, start, end, group.end)
-      continue
-    }
+    if end - start <= @capacity { continue }
 
     large = @large_part(records, order, group, parts, part, start, end, originals)
     proof @range_is_added(backlog.groups(waiting), order, ranks, large, group.end)
@@ -279,7 +275,6 @@ inline fn Plan.large_part(
   proof group.place.is_inside(@keys)
   if low == high {
     proof items_of_slice(records, @record_size, start, end)
-    proof item_count(records, @record_size, end)
     own = @table(records[start * @record_size..end * @record_size])
     proof group_is_table(own, order[start..end], originals, group.place)
     place = past_shared(own, group.place, low, high)
@@ -292,9 +287,6 @@ inline fn Plan.large_part(
   }
 
   (known_low, known_high) = group.range else (low, high)
-  prove max(low, known_low)
-    <= @word_at_place(order[start..end][0], ranks, group.place)
-    <= min(high, known_high)
   Group { start, end, place: group.place, range: (max(low, known_low), min(high, known_high)) }
 }
 
@@ -313,15 +305,6 @@ fn past_shared(table: Table, place: Place, low: u64, high: u64) -> Place {
     agree(rank, table.ranks()[0], start, start + byte_count)
   } by {
     range_shares_bytes(word_of(rank, start), word_of(table.ranks()[0], start), low, high)
-    tops_agree(
-      word_of(rank, start),
-      word_of(table.ranks()[0], start),
-      rank,
-      table.ranks()[0],
-      start,
-      8,
-      byte_count,
-    )
   }
 
   table.advance(place, byte_count, 0)
@@ -369,7 +352,6 @@ fn Plan.choose_parts(
     unshared = skip_shared(table, place)
     if unshared == place { return Parts.new(sample, most) }
     place = unshared
-    proof place.is_inside(@keys)
   }
 
   none
@@ -383,13 +365,10 @@ fn divide_evenly(low: u64, high: u64, most: Size, edit sample: [u64]) -> Parts {
   for k in 0..sample.size {
     invariant is_ascending(sample[..k])
       and every word in sample[..k] { low <= word <= low + (high - low) * (k * step) / (1 << 64) }
-    invariant every word in sample[..k] { word <= high }
 
-    proof shares_rise(high - low, k, step, sample.size)
     sample[k] = low + (high - low).mul_high(u64(k) * step)
   }
 
-  prove sample.size / most == samples_per_part and 2 * sample.size / most == 2 * samples_per_part
   Parts.new(sample, most)
 }
 
@@ -439,7 +418,6 @@ fn skip_shared(table: Table, place: Place) -> Place {
       and places[0] == place
       and is_trail(table, places[..word_count + 1])
 
-    proof trail_is_followed(table, places[..word_count + 1], ranks[0], 8 * word_count, word_count)
     places[word_count + 1] = table.advance(places[word_count], 8, 0)
     word_count += 1
   }
@@ -501,8 +479,6 @@ inline fn shared_bytes(
 
     var varying: u64 = 0
     for k, word in batch {
-      invariant every done in batch[..k] { is_within(done ^ first[0], varying) }
-
       table.records.prefetch((start + batch.size + k) * table.record_size)
       proof bits_are_added(varying, word ^ first[0])
       varying |= word ^ first[0]
@@ -510,12 +486,6 @@ inline fn shared_bytes(
 
     shared = 8 * number + varying.leading_zeros() / 8
     prove every at in start..start + batch.size { shares(table, trail, ranks[at], shared) } by {
-      prove is_piece(
-        batch[at - start],
-        ranks[start + (at - start)],
-        trail[number].offset(table.keys),
-        8,
-      )
       word_is_shared(table, trail, ranks[at], number, batch[at - start], first[0], varying)
     }
 
@@ -591,16 +561,6 @@ fn Plan.split_group(
 
   spec moved = own
   proof items_written(records, old records, @record_size, start, end - start, moved)
-  proof range_follows(
-    items_of(records, @record_size),
-    order,
-    items_of(old records, @record_size),
-    given,
-    items_of(moved, @record_size),
-    originals,
-    start,
-    end,
-  )
   proof @parts_are_split(order, given, ranks, group, parts, counts, deal)
   counts
 }
@@ -664,9 +624,6 @@ fn Plan.split(
       and paged.can_collect(deal, records, order, firsts, books, part)
       and end == start_of(deal.labels, part)
     invariant follows_from(items_of(records, @record_size), originals, order, end)
-    invariant every later in part..parts.count {
-      @is_part_of(deal, order, ranks, place, parts, later)
-    }
 
     spec last_order = order
     proof labels_follow(deal.labels, part, part + 1, order.size)
@@ -690,12 +647,9 @@ fn Plan.split(
       proof paged.collected_may_change(
         deal, records, order, collected, collected_order, firsts, books, part,
       )
-      prove is_drawn_from(order[start..end], collected_order[start..end])
     }
 
-    prove @is_part_of(deal, order, ranks, place, parts, part) by {
-      unfold @is_part_of(deal, order, ranks, place, parts, part)
-    }
+    prove @is_part_of(deal, order, ranks, place, parts, part)
 
     proof @later_parts_stay(deal, order, last_order, ranks, place, parts, part)
     end = start
@@ -734,10 +688,7 @@ inline fn Plan.sort_range(
   claim is_ranked(order[start..end], ranks)
     and is_drawn_from(order[start..end], (old order)[start..end])
 
-  proof {
-    mul_monotonic(end, order.size, @record_size)
-    items_of_slice(records, @record_size, start, end)
-  }
+  proof items_of_slice(records, @record_size, start, end)
 
   edit own = records[start * @record_size..end * @record_size]
   proof group_is_table(@table(own), order[start..end], originals, place)
@@ -752,12 +703,6 @@ inline fn Plan.sort_range(
 
   spec sorted = own
   proof items_written(records, old records, @record_size, start, end - start, sorted)
-  prove every at in start..end {
-    order[at] < originals.size and items_of(records, @record_size)[at] == originals[Int(order[at])]
-  } by {
-    prove items_of(sorted, @record_size)[at - start]
-      == originals[Int(order[start..end][at - start])]
-  }
 }
 
 // Sorts records that were just collected, and so are in the cache, along with their positions.
@@ -800,14 +745,5 @@ simd fn Plan.sort_part(
     order[at] = word_at(positions, Size(source))
   }
 
-  prove words32_of(sources) == found
   move_cached(edit records, @record_size, edit sources)
-  proof orders_combine(
-    order,
-    old order,
-    found,
-    items_of(old records, @record_size),
-    originals,
-    @keys,
-  )
 }

@@ -25,11 +25,6 @@ pub proof fn difference_decides(x: [u8], y: [u8], at: Int) {
   require x.size == y.size, agree(x, y, 0, at), byte_at(x, at) != byte_at(y, at)
   claim (x < y) == (byte_at(x, at) < byte_at(y, at))
     and (y < x) == (byte_at(y, at) < byte_at(x, at))
-
-  prove x[..at] == y[..at]
-
-  less_past(x, y, at)
-  less_past(y, x, at)
 }
 
 pub proof fn all_agree(x: [u8], y: [u8], end: Int) {
@@ -71,10 +66,7 @@ pub proof fn pieces_decide(a: u64, b: u64, x: [u8], y: [u8], at: Int, size: Int)
   if a != b {
     spec k = (a ^ b).leading_zeros() / 8
     top_difference(a, b)
-    tops_agree(a, b, x, y, at, size, k)
     if agree(x, y, 0, at) { difference_decides(x, y, at + k) }
-  } else {
-    tops_agree(a, b, x, y, at, size, size)
   }
 }
 
@@ -86,8 +78,6 @@ pub proof fn tops_agree(a: u64, b: u64, x: [u8], y: [u8], at: Int, size: Int, co
   }
 
   claim agree(x, y, at, at + min(count, size))
-
-  prove every i in at..at + min(count, size) { byte_at(x, i) == byte_at(y, i) } by { cases i - at }
 }
 
 pub proof fn words_join(first: u64, second: u64, size: Int) {
@@ -96,8 +86,6 @@ pub proof fn words_join(first: u64, second: u64, size: Int) {
     byte_of(first | (second >> (8 * size)), 7 - k)
       == if k < size { byte_of(first, 7 - k) } else { byte_of(second, 7 - (k - size)) }
   }
-
-  cases size
 }
 
 // The 8 bytes of a string from `at` on, with the first at the top.
@@ -119,6 +107,4 @@ pub spec fn word_of(string: [u8], at: Int) -> u64 {
 pub proof fn piece_is_word(word: u64, string: [u8], at: Int) {
   require at >= 0, is_piece(word, string, at, 8)
   claim word == word_of(string, at)
-
-  pieces_decide(word, word_of(string, at), string, string, at, 8)
 }

@@ -3,15 +3,15 @@
 
 part proofs/tables
 
-import ./item_laws { item_bytes, item_count }
+import ./item_laws { item_bytes }
 import ./keys { Key, Kind, are_valid, is_valid }
 import ./rank_strings {
-  directed, has_ended, is_ranked, key_rank_bytes, key_start, key_starts_grow, precedes,
-  rank_has_key, rank_size, ranks_of, text_byte,
+  directed, has_ended, is_ranked, key_rank_bytes, key_start, rank_has_key, rank_size, ranks_of,
+  text_byte,
 }
 import ./ranks { Piece, is_loaded, load }
 import ./rules { field, items_of }
-import ./strings { agree, all_agree, byte_at, is_piece, words_join }
+import ./strings { agree, byte_at, is_piece, words_join }
 
 pub data Table { records: [u8], record_size: Size, keys: [Key] }
 
@@ -76,7 +76,6 @@ pub inline fn Table.count(self) -> Size {
   proved require @record_size >= 1
   claim result == @items().size
 
-  proof item_count(@records, @record_size, 0)
   @records.size / @record_size
 }
 
@@ -85,7 +84,6 @@ pub inline fn Table.text_of(self, position: Size, key: Key, skip: Size) -> [u8] 
   proved require is_valid(key, @record_size), position < @items().size, skip <= key.size
   claim @items()[position].size == @record_size and result == field(@items()[position], key)[skip..]
 
-  proof item_bytes(@records, @record_size, position)
   @records[position * @record_size + key.offset..][skip..key.size]
 }
 
@@ -110,10 +108,6 @@ pub fn Table.advance(self, place: Place, byte_count: Int, position: Size) -> Pla
   var skip = place.skip, left = byte_count
   for number in place.key..@keys.size {
     invariant left >= 0 and key_start(@keys, number) + skip + left == target
-    invariant skip == if number == place.key { place.skip } else { 0 }
-    invariant place.offset(@keys) <= key_start(@keys, number) + skip
-    invariant number == place.key or place.skip + byte_count >= @keys[place.key].size + left
-    invariant number <= place.key + 1 or place.skip + byte_count > @keys[place.key].size
 
     key = @keys[number]
     if left < key.size - skip {
@@ -143,7 +137,6 @@ pub fn Table.ends_within(self, place: Place, byte_count: Int) -> Bool {
   for number in place.key..@keys.size {
     invariant left >= 0 and key_start(@keys, number) + left == place.offset(@keys) + byte_count
 
-    proof key_starts_grow(@keys, number + 1, @keys.size)
     left -= @keys[number].size
     if left < 0 { return false }
   }
@@ -200,8 +193,6 @@ pub simd fn Table.read_words(
   var filled = 0, skip = place.skip
   for number in place.key..@keys.size {
     invariant 0 <= filled < 8 and start + filled == key_start(@keys, number) + skip
-    invariant skip == if number == place.key { place.skip } else { 0 }
-    invariant @are_pieces(words, first, start, filled)
 
     key = @keys[number]
     any_piece = Piece { key, skip, size: min(key.size - skip, 8 - filled) }
@@ -236,6 +227,7 @@ pub fn Table.load_words(self, first: Size, offset: Size, edit words: [u64]) {
   @load_each(first, words.size, offset, (k, word) => {
     invariant every j in 0..done { j < words.size and @has_loaded(words[j], first + j, offset) }
 
+    prove k == done and k < words.size  // The words are visited in order.
     words[k] = word
     spec done += 1
   })

@@ -74,25 +74,6 @@ pub proof fn destination_is(labels: [Int], at: Int) {
     <= destination(labels, at)
     < start_of(labels, label + 1)
     <= labels.size
-
-  unfold destination(labels, at)
-  tally_grows(labels, label, at + 1, labels.size)
-  labels_follow(labels, label, label + 1, labels.size)
-}
-
-// The sort is by label, and is stable.
-pub proof fn destinations_compare(labels: [Int], a: Int, b: Int) {
-  require 0 <= a < labels.size, 0 <= b < labels.size
-  require labels[a] < labels[b] or (labels[a] == labels[b] and a < b)
-  claim destination(labels, a) < destination(labels, b)
-
-  destination_is(labels, a)
-  destination_is(labels, b)
-  if labels[a] < labels[b] {
-    labels_follow(labels, labels[a], labels[b], labels.size)
-  } else {
-    tally_grows(labels, labels[a], a + 1, b)
-  }
 }
 
 pub proof fn destinations_differ(labels: [Int], a: Int, b: Int) {
@@ -100,12 +81,6 @@ pub proof fn destinations_differ(labels: [Int], a: Int, b: Int) {
   claim (destination(labels, a) == destination(labels, b)) == (a == b)
   claim (destination(labels, a) < destination(labels, b))
     == (labels[a] < labels[b] or (labels[a] == labels[b] and a < b))
-
-  if labels[a] < labels[b] or (labels[a] == labels[b] and a < b) {
-    destinations_compare(labels, a, b)
-  } else if a != b {
-    destinations_compare(labels, b, a)
-  }
 }
 
 // Every place is filled.
@@ -115,10 +90,8 @@ pub proof fn origin_is(labels: [Int], place: Int) {
     and destination(labels, origin(labels, place)) == place
 
   spec all = range_list(0, labels.size)
-  prove every a in 0..labels.size { 0 <= destination(labels, a) < labels.size } by {
-    destination_is(labels, a)
-  }
 
+  // No two items go to the same place, so every place gets one.
   prove every a in 0..labels.size {
     every b in 0..a { destination(labels, a) != destination(labels, b) }
   } by {
@@ -126,7 +99,6 @@ pub proof fn origin_is(labels: [Int], place: Int) {
   }
 
   pigeonhole_in_range(all, at => destination(labels, at), 0, labels.size)
-  unfold origin(labels, place)
 }
 
 pub proof fn origin_of_destination(labels: [Int], at: Int) {
@@ -147,13 +119,6 @@ pub proof fn origin_has_label(labels: [Int], label: Int, place: Int) {
   claim tally(labels, label, at) == place - start_of(labels, label)
 
   origin_is(labels, place)
-  destination_is(labels, at)
-  if labels[at] < label {
-    labels_follow(labels, labels[at], label, labels.size)
-    labels_follow(labels, labels[at], labels[at] + 1, labels.size)
-  }
-
-  if labels[at] > label { labels_follow(labels, label, labels[at], labels.size) }
 }
 
 // The first `done` items have been put at their destinations.
@@ -205,8 +170,6 @@ pub proof fn distinct_places(places: [Int]) {
   spec all = range_list(0, places.size)
   pigeonhole_in_range(places, place => place, 0, places.size)
   prove every place in places + all { places.count_of(place) == all.count_of(place) } by {
-    prove places.has(place)
-    counted_once(places, places.find(place) else 0)
     counted_once(all, place)
   }
 }

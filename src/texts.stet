@@ -5,7 +5,7 @@ part proofs/texts
 import masks
 import ./item_laws { item_bytes }
 import ./items { copy_item }
-import ./rank_strings { has_ended, text_byte }
+import ./rank_strings { text_byte }
 import ./rules { items_of, text }
 import ./scratch { set_word16, word16_at, words16_of }
 import ./strings { byte_at }
@@ -51,11 +51,6 @@ pub inline fn text_row(records: [u8], at: Size, size: Int) -> Row {
   spec loaded = row
   zeros = masks.bitmask_x32(k => row[k] == 0)
   length = u8((u64(zeros) | (u64(1) << size)).trailing_zeros())
-  proof {
-    lowest_bit(zeros)
-    stop_is_added(zeros, size)
-  }
-
   for k in 0..row_size {
     row[k] = if u8(k) < length { row[k] } else { 0 }
   }
@@ -89,16 +84,9 @@ pub inline fn compare_texts(
     stops = differences | masks.bitmask_x32(k => x[k] == 0)
 
     spec count = min(size - done, row_size)
-    prove every k in 0..32 { has_bit(inside, k) == (k < count) }
     prove every k in 0..32 { has_bit(differences, k) == (k < count and x[k] != y[k]) }
-    prove every k in 0..32 { has_bit(stops, k) == (has_bit(differences, k) or x[k] == 0) }
     spec stop = stops.trailing_zeros()
     proof lowest_bit(stops)
-    prove every at in done..done + min(stop, count) {
-      first[at] == second[at] and first[at] != 0
-    } by {
-      prove not has_bit(stops, at - done)
-    }
 
     if stops != 0 or size - done <= row_size {
       first_difference = differences & (stops ^ (stops -% 1))
@@ -155,7 +143,6 @@ pub inline fn Dictionary.number_texts(
   }
 
   slots.fill(0)
-  prove every number in words16_of(slots) { number == 0 } by { unfold words16_of(slots) }
   total = numbers.size / 2
 
   var count: Size = 0
@@ -217,10 +204,8 @@ inline fn is_row(rows: [u8], number: Size, row: Row) -> Bool {
   proved require number < items_of(rows, row_size).size
   claim result == (items_of(rows, row_size)[number] == row)
 
-  proof item_bytes(rows, row_size, number)
   other = rows.chunk(number, row_size)
   differences = masks.bitmask_x32(k => other[k] != row[k])
-  proof lowest_bit(differences)
   differences == 0
 }
 

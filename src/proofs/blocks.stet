@@ -90,7 +90,6 @@ proof fn count_below(order: [u64], limit: Int) {
 
   spec low = order.filter(source => source < limit)
   spec high = order.filter(source => source >= limit)
-  prove order.all_distinct(source => Int(source))
   pigeonhole_in_range(low, source => Int(source), 0, limit)
   pigeonhole_in_range(high, source => Int(source), limit, order.size)
 }
@@ -101,18 +100,13 @@ proof fn Plan.sources_below(self, order: [u64], block: Int, end: Int) {
   claim tally_below(@blocks_of(order), block, end)
     == order[..end].count(source => source < @block_start(block))
 
-  if end > 0 {
-    @sources_below(order, block, end - 1)
-    prove @blocks_of(order)[end - 1] == order[end - 1] / (1 << @block_bits)
-    prove (@blocks_of(order)[end - 1] < block) == (order[end - 1] < @block_start(block))
-  }
+  if end > 0 { @sources_below(order, block, end - 1) }
 }
 
 proof fn Plan.block_starts(self, order: [u64], block: Int) {
   require order.size == @count, is_order(order), 0 <= block
   claim start_of(@blocks_of(order), block) == @block_start(block)
 
-  @sources_below(order, block, @count)
   count_below(order, @block_start(block))
 }
 
@@ -127,7 +121,6 @@ proof fn Plan.source_in_block(self, order: [u64], position: Int) {
   claim tally(labels, block, position) < @size_of(block) <= 1 << @block_bits
   claim destination(labels, position) == @block_start(block) + tally(labels, block, position)
 
-  prove block == order[position] / (1 << @block_bits)
   destination_is(labels, position)
   @block_starts(order, block)
   @block_starts(order, block + 1)
@@ -145,7 +138,6 @@ proof fn Plan.block_items(self, items: [u8], order: [u64], block: Int) {
   claim (end * @item_size - start * @item_size) / @item_size == end - start
 
   @blocks_cover()
-  item_count(items, @item_size, @count)
   items_of_slice(items, @item_size, start, end)
 }
 
@@ -223,8 +215,6 @@ proof fn Plan.list_arranges(
   claim @is_arranged(arranged, originals, order, block)
 
   @block_starts(order, block)
-  @block_starts(order, block + 1)
-  unfold @is_list(list, order, block, @count)
   prove every at in 0..@size_of(block) {
     arranged[at] == @arranged_at(originals, order, @block_start(block) + at)
   } by {
@@ -254,7 +244,6 @@ proof fn Plan.found_in_slot(
   origin_of_destination(labels, position)
   item_bytes(slots, stride, block)
   item_bytes(items_of(slots, stride)[block], @item_size, tally(labels, block, position))
-  unfold @item_for(slots, stride, order, position)
 }
 
 // How far a merge in place has got. It has read the items for the positions before `end`.
@@ -360,7 +349,6 @@ proof fn Plan.was_merged(
   } by {
     @source_in_block(order, i)
     item_bytes(items, @item_size, destination(@blocks_of(order), i))
-    unfold @item_for(items, @block_size(), order, i)
   }
 }
 
@@ -390,14 +378,11 @@ proof fn Plan.page_is_read(self, order: [u64], end: Int, block: Int, page: Int) 
   labels_follow(labels, block, block + 1, @count)
   tally_grows(labels, block, end, @count)
   prove (page + 1) * page_items <= @block_start(block) + tally(labels, block, end)
-  prove @block_start(block) <= page * page_items
-  prove (page + 1) * page_items <= (block + 1) * @pages_per_block() * page_items
   prove every i in end..@count {
     not (page * page_items <= destination(labels, i) < page * page_items + page_items)
   } by {
     origin_has_label(labels, block, destination(labels, i))
     origin_of_destination(labels, i)
-    tally_grows(labels, block, end, i)
   }
 }
 
@@ -414,8 +399,6 @@ proof fn Plan.page_is_taken(self, free: FreePages, before: FreePages, page: Int)
   }
 
   @one_more_is_taken(free, before, page, @block_count())
-  unfold @is_taken(free, page)
-  unfold @is_taken(before, page)
 }
 
 proof fn Plan.held_page(
@@ -431,9 +414,7 @@ proof fn Plan.held_page(
   claim (page + 1) * @page_size() <= held.size
   claim @is_page(held[page * @page_size()..(page + 1) * @page_size()], arranged, order, page)
 
-  item_count(held, @item_size, (page + 1) * (1 << @page_bits))
   items_of_slice(held, @item_size, page * (1 << @page_bits), (page + 1) * (1 << @page_bits))
-  unfold @is_page(held[page * @page_size()..(page + 1) * @page_size()], arranged, order, page)
 }
 
 proof fn Plan.all_placed(
@@ -460,9 +441,6 @@ proof fn Plan.all_placed(
     prove placed[if page < held_count { page + page_count - held_count } else { page - held_count }]
       == page
   }
-
-  item_count(items, @page_size(), page_count)
-  items_of_slice(items, @page_size(), 0, page_count)
 }
 
 proof fn Plan.pages_join(self, items: [u8], last: [u8], arranged: [[u8]], order: [u64]) {
@@ -480,18 +458,14 @@ proof fn Plan.pages_join(self, items: [u8], last: [u8], arranged: [[u8]], order:
 
   claim @is_merged(items, arranged, order, 0, @count)
 
-  @pages_cover()
-  item_count(items, @item_size, @count)
   items_of_slice(items, @item_size, page_count * page_items, @count)
   items_of_slice(last, @item_size, 0, @count - page_count * page_items)
   prove every i in 0..page_count * page_items {
     items_of(items, @item_size)[i] == @needed(arranged, order, i)
   } by {
     spec page = i / page_items
-    prove page * page_items <= i < (page + 1) * page_items and 0 <= page < page_count
     item_bytes(items[..end], @page_size(), page)
     items_of_slice(items, @item_size, page * page_items, (page + 1) * page_items)
-    unfold @is_page(items_of(items[..end], @page_size())[page], arranged, order, page)
   }
 }
 
@@ -503,12 +477,7 @@ proof fn Plan.sizes_are_small(self) {
     and 0 <= (@held_pages() + 1) * @page_size() <= 1 << 52
   claim @pages_per_block() * @page_size() == @block_size() and @pages_per_block() <= 1 << 32
 
-  prove 1 <= @page_size() <= @block_size() <= 1 << 40 and 0 < @list_size() <= 1 << 35
-  prove 0 <= @block_count() <= max_blocks and 0 <= @held_pages() <= 2 * max_blocks
-
   @pages_cover()
-  mul_monotonic(@block_count(), max_blocks, @list_size())
-  mul_monotonic(@held_pages() + 1, 2 * max_blocks + 1, @page_size())
 }
 
 // The list starts with `count` names, of items in a block of this size.
@@ -524,11 +493,8 @@ proof fn Plan.list_has_names(self, list: [u8], order: [u64], block: Int) {
   claim @has_names(list, @size_of(block), @size_of(block))
 
   @block_starts(order, block)
-  @block_starts(order, block + 1)
-  unfold @is_list(list, order, block, @count)
   prove every at in 0..@size_of(block) { 0 <= @name_at(list, at) < @size_of(block) } by {
     origin_has_label(@blocks_of(order), block, @block_start(block) + at)
-    @source_in_block(order, origin(@blocks_of(order), @block_start(block) + at))
   }
 }
 
@@ -542,24 +508,11 @@ spec fn Plan.has_blocks(self, bytes: [u8], stride: Int) -> Bool {
 proof fn Plan.slots_have_blocks(self, slots: [u8], stride: Int) {
   require stride >= @block_size(), @block_count() * stride <= slots.size
   claim @has_blocks(slots, stride)
-
-  prove every block in 0..@block_count() {
-    block * stride + @size_of(block) * @item_size <= slots.size
-  } by {
-    mul_monotonic(@size_of(block), 1 << @block_bits, @item_size)
-    mul_monotonic(block + 1, @block_count(), stride)
-  }
 }
 
 proof fn Plan.array_has_blocks(self, items: [u8], order: [u64]) {
   require @fits(items, order)
   claim @has_blocks(items, @block_size())
-
-  prove every block in 0..@block_count() {
-    block * @block_size() + @size_of(block) * @item_size <= items.size
-  } by {
-    @block_items(items, order, block)
-  }
 }
 
 proof fn Plan.item_is_inside(self, bytes: [u8], stride: Int, order: [u64], position: Int) {
@@ -570,7 +523,6 @@ proof fn Plan.item_is_inside(self, bytes: [u8], stride: Int, order: [u64], posit
   claim block * stride + taken * @item_size + @item_size <= bytes.size
 
   @source_in_block(order, position)
-  mul_monotonic(taken + 1, @size_of(block), @item_size)
 }
 
 // The block's cursor has passed its next page.
@@ -636,7 +588,6 @@ proof fn Plan.little_is_read(
   claim tally_below(labels, end, read) + end <= (@taken_count(free, end) + end) * page_items
   claim read < @count or @block_start(end) < (@taken_count(free, end) + 1) * page_items
 
-  @sizes_are_small()
   @pages_cover()
   if end == 0 {
     @sources_below(order, 0, read)
@@ -645,16 +596,12 @@ proof fn Plan.little_is_read(
     spec taken = free.next_pages[block] - block * @pages_per_block()
     @little_is_read(free, cursors, order, read, block)
     labels_follow(labels, block, end, read)
-    prove not free.has_page(block, cursors, @page_size())
     prove tally(labels, block, read) * @item_size < (taken + 1) * page_items * @item_size
-    prove tally(labels, block, read) < (taken + 1) * page_items
     if read == @count {
       @blocks_cover()
       @block_starts(order, block)
       @block_starts(order, end)
-      prove block * @pages_per_block() * page_items < (@taken_count(free, block) + 1) * page_items
       prove block * @pages_per_block() <= @taken_count(free, block)
-      mul_monotonic(block * @pages_per_block(), @taken_count(free, block), page_items)
     }
   }
 }

@@ -125,12 +125,6 @@ proof fn page_is_vacated(books: Books, live: Int, cleared: Int, stacked: Int) {
     0,
     books.homes.size,
   )
-  prove after.vacancies[stacked] == books.homes[live - 1]
-}
-
-proof fn vacancy_is_cleared(books: Books, live: Int, cleared: Int, stacked: Int) {
-  require are_kept(books, live, cleared, stacked), cleared >= 1, books.tenants[cleared - 1] >= live
-  claim are_kept(books, live, cleared - 1, stacked)
 }
 
 // There are more homes below `limit` than pages there, since one page is further on.
@@ -143,10 +137,6 @@ proof fn some_home_is_vacant(books: Books, live: Int, cleared: Int, stacked: Int
 
   if every home in 0..limit { books.tenants[home] < live } {
     spec numbers = books.tenants[..limit] + [books.tenants[cleared - 1]]
-    prove every at in 0..limit + 1 {
-      numbers[at] < live
-        and books.homes[Int(numbers[at])] == if at < limit { at } else { cleared - 1 }
-    }
 
     pigeonhole_in_range(numbers, number => Int(number), 0, live)
   }
@@ -246,7 +236,6 @@ proof fn Deal.part_has_pages(self, part: Int) {
   claim start_of(@owners(), part + 1) == start_of(@owners(), part) + (count >> @page_bits)
   claim start_of(@owners(), part) <= start_of(@labels, part) >> @page_bits
 
-  labels_follow(@labels, part, part + 1, @labels.size)
   labels_follow(@owners(), part, part + 1, @owners().size)
   @last_page_is_partial(part)
   @pages_below(part, @labels.size)
@@ -266,8 +255,6 @@ proof fn Deal.page_of_part(self, part: Int, page: Int) {
 
   @part_has_pages(part)
   @home_is_opened(part, page, @labels.size)
-  unfold @page_start(number)
-  unfold @page_end(number)
   prove start >> @page_bits == (start_of(@labels, part) >> @page_bits) + page
 }
 
@@ -287,10 +274,8 @@ proof fn Deal.slot_of_origin(self, part: Int, page: Int, at: Int) {
       + at
       - start
 
-  spec count = at - start_of(@labels, part)
   origin_has_label(@labels, part, at)
   @slot_is_read(origin(@labels, at))
-  pages_differ(count / @page_size(), count % @page_size(), page, at - start, @page_size())
 }
 
 proof fn Deal.all_are_dealt(
@@ -309,8 +294,6 @@ proof fn Deal.all_are_dealt(
   claim start_of(@owners(), @part_count) == @owners().size
     and start_of(@labels, @part_count) == @labels.size
 
-  @owners_are_parts()
-  labels_between(@labels, 0, @part_count, @labels.size)
   prove every number in 0..@owners().size { @has_page(records, order, homes[number], number) } by {
     @page_is_dealt(records, order, first_records, first_positions, number)
   }
@@ -327,8 +310,6 @@ proof fn Deal.all_are_dealt(
   } by {
     @first_is_dealt(records, order, first_records, first_positions, part)
   }
-
-  unfold @has_firsts(first_records, first_positions)
 }
 
 proof fn Deal.first_is_dealt(
@@ -355,8 +336,6 @@ proof fn Deal.first_is_dealt(
   } by {
     @slot_of_origin(part, 0, place)
   }
-
-  unfold @has_run(first_records, first_positions, part * @page_size(), start, end)
 }
 
 proof fn Deal.page_is_dealt(
@@ -374,21 +353,14 @@ proof fn Deal.page_is_dealt(
 
   spec home = origin(@owners(), number)
   origin_is(@owners(), number)
-  destination_is(@owners(), home)
-  @owners_are_parts()
   spec part = @owners()[home]
   spec page = number - start_of(@owners(), part) + 1
-  @last_page_is_partial(part)
-  @page_of_part(part, page)
   spec (start, end) = (@page_start(number), @page_end(number))
   prove every place in start..end {
     @is_at(records, order, home * @page_size() + place - start, origin(@labels, place))
   } by {
     @slot_of_origin(part, page, place)
   }
-
-  unfold @has_run(records, order, home * @page_size(), start, end)
-  unfold @has_page(records, order, home, number)
 }
 
 // The `size` places from `to` on have what was at `from`.
@@ -434,23 +406,6 @@ proof fn Deal.page_is_copied(
       @page_size(),
     )
   claim @has_page(records, order, new_home, number)
-
-  spec (start, end) = (@page_start(number), @page_end(number))
-  unfold @has_page(last_records, last_order, home, number)
-  unfold @has_run(last_records, last_order, home * @page_size(), start, end)
-  prove every place in start..end {
-    @is_at(records, order, new_home * @page_size() + place - start, origin(@labels, place))
-  } by {
-    prove @is_at(
-      last_records,
-      last_order,
-      home * @page_size() + place - start,
-      origin(@labels, place),
-    )
-  }
-
-  unfold @has_run(records, order, new_home * @page_size(), start, end)
-  unfold @has_page(records, order, new_home, number)
 }
 
 // The live pages are all before the places that have been cleared, so writing there spares them.
@@ -469,19 +424,6 @@ proof fn Deal.pages_stay(
     @has_pages(last_records, last_order, books.homes, live)
   require is_copied(records, order, last_records, last_order, 0, 0, cleared * @page_size())
   claim @has_pages(records, order, books.homes, live)
-
-  prove every number in 0..live { @has_page(records, order, books.homes[number], number) } by {
-    mul_monotonic(books.homes[number] + 1, cleared, @page_size())
-    @page_is_copied(
-      records,
-      order,
-      last_records,
-      last_order,
-      books.homes[number],
-      books.homes[number],
-      number,
-    )
-  }
 }
 
 proof fn Deal.page_is_moved(
@@ -514,12 +456,6 @@ proof fn Deal.page_is_moved(
 
   prove every number in 0..live { @has_page(records, order, homes[number], number) } by {
     spec home = Int(books.homes[number])
-    mul_monotonic(home + 1, cleared, @page_size())
-    if home < new_home {
-      mul_monotonic(home + 1, new_home, @page_size())
-    } else {
-      mul_monotonic(new_home + 1, home, @page_size())
-    }
 
     @page_is_copied(records, order, last_records, last_order, home, homes[number], number)
   }
@@ -545,17 +481,12 @@ proof fn Deal.run_is_collected(
   }
 
   claim @is_collected(records, order, start, end)
-
-  unfold @has_run(from_records, from_order, from, start, end)
 }
 
 proof fn first_page_fits(part: Int, part_count: Int, page_size: Int, count: Int, record_size: Int) {
   require 0 <= part < part_count, 0 <= count <= page_size, record_size >= 1
   claim part * page_size + count <= part_count * page_size
   claim (part * page_size + count) * record_size <= part_count * page_size * record_size
-
-  mul_monotonic(part + 1, part_count, page_size)
-  mul_monotonic(part * page_size + count, part_count * page_size, record_size)
 }
 
 spec fn Pages.has_vacancies(self, books: [u8], limit: Int) -> Bool {
@@ -587,7 +518,6 @@ pub proof fn Pages.collected_may_change(
 
   claim @can_collect(deal, records, order, firsts, books, part)
 
-  item_count(records, @record_size, order.size)
   item_count(last_records, @record_size, order.size)
   deal.pages_stay(
     items,

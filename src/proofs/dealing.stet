@@ -127,7 +127,6 @@ proof fn Deal.pages_of_part(self, part: Int, end: Int) {
   if end > 0 {
     @pages_of_part(part, end - 1)
     @pages_are_added(end, @labels.size)
-    count_goes_on(tally(@labels, part, end - 1), @page_size())
   }
 }
 
@@ -145,7 +144,6 @@ proof fn Deal.pages_below(self, part: Int, end: Int) {
     @pages_below(part - 1, end)
     @pages_of_part(part - 1, end)
     labels_follow(@owners(), part - 1, part, @opened(end).size)
-    labels_follow(@labels, part - 1, part, end)
   }
 }
 
@@ -176,7 +174,6 @@ proof fn Deal.owners_are_parts(self) {
 
   @opened_are_parts(@labels.size)
   @pages_are_read(@labels.size)
-  labels_between(@owners(), 0, @part_count, @owners().size)
 }
 
 // A part's page, if it had that by the time that `end` records were dealt.
@@ -190,10 +187,7 @@ proof fn Deal.home_is_opened(self, part: Int, page: Int, end: Int) {
 
   @pages_are_added(end, @labels.size)
   @pages_of_part(part, end)
-  tally_grows(@owners(), part, @opened(end).size, @owners().size)
-  labels_follow(@owners(), part, part + 1, @owners().size)
   origin_has_label(@owners(), part, start_of(@owners(), part) + page - 1)
-  if home >= @opened(end).size { tally_grows(@owners(), part, @opened(end).size, home) }
 }
 
 // The page that a slot is in, which is below zero for a first page.
@@ -206,13 +200,12 @@ proof fn Deal.slot_in_page(self, part: Int, count: Int) {
   claim @slot_for(part, count) == @page_for(part, count) * @page_size() + count % @page_size()
   claim @slot_for(part, count) & (@page_size() - 1) == count % @page_size()
 
-  unfold @slot_for(part, count)
   offset_is_masked(@page_for(part, count), count % @page_size(), @page_bits)
 }
 
 proof fn offset_is_masked(page: Int, offset: Int, bits: Int) {
   require 0 <= bits <= 16, 0 <= offset < 1 << bits
-  claim (page * (1 << bits) + offset) & ((1 << bits) - 1) == offset by { cases bits }
+  claim (page * (1 << bits) + offset) & ((1 << bits) - 1) == offset
 }
 
 proof fn Deal.slot_is_next(self, at: Int) {
@@ -230,7 +223,6 @@ proof fn Deal.slot_is_next(self, at: Int) {
     next == slot + 1 and @opened(at + 1) == @opened(at)
   }
 
-  unfold @slot_of(at)
   @slot_in_page(part, count)
   @slot_in_page(part, count + 1)
   count_goes_on(count, @page_size())
@@ -239,11 +231,7 @@ proof fn Deal.slot_is_next(self, at: Int) {
     offset_is_masked(@page_for(part, count) + 1, 0, @page_bits)
     @pages_are_added(at + 1, @labels.size)
     @pages_of_part(part, at)
-    destination_is(@owners(), @opened(at).size)
     origin_of_destination(@owners(), @opened(at).size)
-    prove @page_for(part, count + 1) == @opened(at).size
-  } else {
-    prove @page_for(part, count + 1) == @page_for(part, count)
   }
 }
 
@@ -273,21 +261,13 @@ proof fn Deal.slot_is_read(self, at: Int) {
       and tally(@owners(), part, page) == count / @page_size() - 1)
 
   unfold @slot_of(at)
-  @slot_in_page(part, count)
   @pages_are_read(at)
-  if count >= @page_size() {
-    @home_is_opened(part, count / @page_size(), at)
-    mul_monotonic(page + 1, @opened(at).size, @page_size())
-  } else {
-    mul_monotonic(page + 1, 0, @page_size())
-  }
+  if count >= @page_size() { @home_is_opened(part, count / @page_size(), at) }
 }
 
 proof fn pages_differ(a: Int, x: Int, b: Int, y: Int, size: Int) {
   require 0 <= x < size, 0 <= y < size
   claim (a * size + x == b * size + y) == (a == b and x == y)
-
-  if a < b { mul_monotonic(a + 1, b, size) } else if b < a { mul_monotonic(b + 1, a, size) }
 }
 
 // A record's slot has been read, and no earlier record has it.
@@ -307,6 +287,5 @@ proof fn Deal.slot_is_free(self, at: Int) {
       other % @page_size(),
       @page_size(),
     )
-    tally_grows(@labels, @labels[earlier], earlier + 1, at)
   }
 }

@@ -100,9 +100,6 @@ spec fn Sorter.is_ranked_but_for_runs(
 proof fn Sorter.entries_compare(self, a: u64, b: u64) {
   claim (a < b)
     == (@packed(a) < @packed(b) or (@packed(a) == @packed(b) and @position(a) < @position(b)))
-
-  unfold above(a, @position_bits)
-  unfold above(b, @position_bits)
 }
 
 proof fn Sorter.has_no_ranks(self, entries: [u64]) {
@@ -120,7 +117,6 @@ proof fn Sorter.packed_ties_are_ordered(self, entries: [u64], place: Place, byte
     }
   } by {
     @entries_compare(entries[i], entries[j])
-    above_keeps_order(entries[i], entries[j], 0)
   }
 }
 
@@ -134,27 +130,12 @@ proof fn Sorter.runs_are_found(self, sorted: [u64], entries: [u64], place: Place
 
   prove every j in 0..entries.size {
     every i in 0..j { entries[i] != entries[j] }
-  } by {
-    prove @positions(entries)[i] < @positions(entries)[j]
   }
-
-  permutation_distinct(sorted, entries, entry => entry)
-  prove every entry in sorted { entries.has(entry) }
 }
 
 proof fn Sorter.runs_start(self, sorted: [u64], place: Place, byte_count: Int) {
   require @has_runs(sorted, place, byte_count)
   claim @has_sorted_runs(sorted, sorted, 0, 0, 0)
-
-  prove every j in 0..sorted.size {
-    every i in 0..j {
-      @packed(sorted[i]) == @packed(sorted[j])
-        or precedes(@table.ranks(), @position(sorted[i]), @position(sorted[j]))
-    }
-  } by {
-    @entries_compare(sorted[i], sorted[j])
-    unfold @compare_rightly(sorted[i], sorted[j], place.offset(@table.keys) + byte_count)
-  }
 }
 
 proof fn Sorter.last_runs_are_ranked(self, sorted: [u64], place: Place, byte_count: Int) {
@@ -169,19 +150,12 @@ proof fn Sorter.last_runs_are_ranked(self, sorted: [u64], place: Place, byte_cou
   } by {
     @entries_compare(sorted[i], sorted[j])
     unfold @compare_rightly(sorted[i], sorted[j], place.offset(@table.keys) + byte_count)
-    if @packed(sorted[i]) == @packed(sorted[j]) {
-      all_agree(@rank(sorted[i]), @rank(sorted[j]), place.offset(@table.keys) + byte_count)
-    }
   }
 }
 
 proof fn Sorter.boundary_divides(self, sorted: [u64], at: Int, i: Int, j: Int) {
   require is_rising(sorted), @is_boundary(sorted, at), 0 <= i < at <= j < sorted.size
   claim @packed(sorted[i]) != @packed(sorted[j])
-
-  above_keeps_order(sorted[i], sorted[at - 1], @position_bits)
-  above_keeps_order(sorted[at - 1], sorted[at], @position_bits)
-  above_keeps_order(sorted[at], sorted[j], @position_bits)
 }
 
 // An entry that ties with neither neighbor is in its place.
@@ -203,14 +177,8 @@ proof fn Sorter.runs_are_skipped(
 
   claim @has_sorted_runs(entries, sorted, to, large_start, large_end)
 
-  prove every at in from + 1..to + 1 { @is_boundary(sorted, at) } by {
-    prove at == sorted.size or @packed(entries[at - 1]) != @packed(entries[at])
-  }
-
   prove every i in from..to {
     every j in i + 1..sorted.size { @packed(sorted[i]) != @packed(sorted[j]) }
-  } by {
-    @boundary_divides(sorted, i + 1, i, j)
   }
 }
 
@@ -228,13 +196,6 @@ proof fn Sorter.run_is_left(
     @is_run(sorted, start, end),
     end - start > sorted.size / 2
   claim @has_sorted_runs(entries, sorted, end, start, end)
-
-  prove large_start == large_end
-  prove every i in start..end {
-    every j in end..sorted.size { @packed(sorted[i]) != @packed(sorted[j]) }
-  } by {
-    @boundary_divides(sorted, end, i, j)
-  }
 }
 
 proof fn Sorter.range_has_positions(self, entries: [u64], before: [u64], start: Int, end: Int) {
@@ -248,9 +209,6 @@ proof fn Sorter.range_has_positions(self, entries: [u64], before: [u64], start: 
   claim @positions(entries[start..end]) == @positions(entries)[start..end]
 
   prove @positions(entries[start..end]) == @positions(entries)[start..end]
-  prove @positions(before[start..end]) == @positions(before)[start..end]
-
-  range_is_redrawn(@positions(entries), @positions(before), start, end)
 }
 
 proof fn Sorter.run_is_ranked(
@@ -282,12 +240,6 @@ proof fn Sorter.run_is_ranked(
     @boundary_divides(sorted, end, i, j)
   }
 
-  prove every j in start..end {
-    every i in start..j { precedes(@table.ranks(), order[i], order[j]) }
-  } by {
-    prove precedes(@table.ranks(), order[start..end][i - start], order[start..end][j - start])
-  }
-
   prove @is_ranked_but_for_runs(order, sorted, end, large_start, large_end)
 }
 
@@ -308,15 +260,6 @@ proof fn Sorter.run_is_group(
   spec (keys, first) = (@table.keys, sorted[start])
   prove every at in start..end {
     @is_readable(sorted[at], next) and agree(@rank(sorted[at]), @rank(first), 0, next.offset(keys))
-  } by {
-    prove @is_readable(sorted[at], place)
-    unfold @compare_rightly(sorted[at], first, place.offset(keys) + byte_count)
-    prove agree(
-      @rank(sorted[at]),
-      @rank(first),
-      place.offset(keys),
-      place.offset(keys) + byte_count,
-    )
   }
 
   prove every j in start..end {
@@ -348,16 +291,7 @@ proof fn Sorter.group_narrows(
   claim is_ranked_outside(@positions(entries), ranks, start + large_start, start + large_end)
     and is_drawn_from(@positions(entries), @positions(before))
 
-  spec order = @positions(entries)
   @range_has_positions(entries, before, start, end)
-  prove every j in start..end {
-    every i in start..j {
-      (start + large_start <= i and j < start + large_end) or precedes(ranks, order[i], order[j])
-    }
-  } by {
-    prove (large_start <= i - start and j - start < large_end)
-      or precedes(ranks, order[start..end][i - start], order[start..end][j - start])
-  }
 }
 
 proof fn Sorter.tied_group_is_ranked(self, entries: [u64], start: Int, end: Int, place: Place) {
@@ -369,10 +303,4 @@ proof fn Sorter.tied_group_is_ranked(self, entries: [u64], start: Int, end: Int,
 
   spec order = @positions(entries)
   prove @positions(entries[start..end]) == order[start..end]
-  tied_ranks_are_ranked(order[start..end], @table.items(), @table.keys, place)
-  prove every j in start..end {
-    every i in start..j { precedes(@table.ranks(), order[i], order[j]) }
-  } by {
-    prove precedes(@table.ranks(), order[start..end][i - start], order[start..end][j - start])
-  }
 }

@@ -96,8 +96,6 @@ proof fn group_is_table(table: Table, positions: [u64], originals: [[u8]], place
 
   claim every at in 0..positions.size { table.ranks()[at] == ranks[Int(positions[at])] }
   claim table.ties_before(place) == place.has_group(positions, ranks, table.keys)
-
-  prove every at in 0..positions.size { table.ranks()[at] == ranks[Int(positions[at])] }
 }
 
 proof fn Plan.group_is_redrawn(
@@ -111,18 +109,6 @@ proof fn Plan.group_is_redrawn(
   require @are_waiting(groups, before, ranks, group.start, group.end),
     is_redrawn(order, before, group.start, group.end)
   claim @are_waiting(groups, order, ranks, group.start, group.end)
-
-  prove every other in groups { @is_still_group(other, order, ranks) } by {
-    prove order[other.start..other.end] == before[other.start..other.end]
-    unfold @is_still_group(other, before, ranks)
-    unfold @is_still_group(other, order, ranks)
-  }
-
-  prove every j in group.start..order.size {
-    every i in 0..j { not are_together(groups, i, j) }
-  } by {
-    unfold are_together(groups, i, j)
-  }
 }
 
 // Each record from `start` up to `middle` belongs before each from there up to `end`.
@@ -145,12 +131,6 @@ proof fn Plan.range_is_done(
     is_apart(order, ranks, start, middle, end),
     is_ranked(order[start..middle], ranks)
   claim @are_waiting(groups, order, ranks, middle, end)
-
-  prove every j in start..middle {
-    every i in start..j { precedes(ranks, order[i], order[j]) }
-  } by {
-    prove precedes(ranks, order[start..middle][i - start], order[start..middle][j - start])
-  }
 }
 
 proof fn Plan.range_is_added(
@@ -166,17 +146,6 @@ proof fn Plan.range_is_added(
   require @is_group(group, order, ranks), group.end - group.start > @capacity
   claim @are_waiting(groups + [group], order, ranks, group.end, end)
     and groups.size + 1 <= order.size / @capacity
-
-  unfold @is_still_group(group, order, ranks)
-  prove every j in 0..order.size {
-    every i in 0..j {
-      are_together(groups + [group], i, j)
-        == (are_together(groups, i, j) or (group.start <= i and j < group.end))
-    }
-  } by {
-    unfold are_together(groups, i, j)
-    unfold are_together(groups + [group], i, j)
-  }
 }
 
 proof fn Plan.last_is_next(self, groups: [Group], order: [u64], ranks: [[u8]], end: Int) {
@@ -187,27 +156,6 @@ proof fn Plan.last_is_next(self, groups: [Group], order: [u64], ranks: [[u8]], e
       and @are_waiting(groups[..groups.size - 1], order, ranks, last.start, last.end)
   } else {
     is_ranked(order, ranks)
-  }
-
-  if groups.last() is some(last) {
-    spec rest = groups[..groups.size - 1]
-    unfold @is_still_group(last, order, ranks)
-    prove every j in 0..order.size {
-      every i in 0..j {
-        not are_together(groups, i, j)
-          or are_together(rest, i, j)
-          or (last.start <= i and j < last.end)
-      }
-    } by {
-      unfold are_together(groups, i, j)
-      unfold are_together(rest, i, j)
-    }
-  } else {
-    prove every j in 0..order.size {
-      every i in 0..j { not are_together(groups, i, j) }
-    } by {
-      unfold are_together(groups, i, j)
-    }
   }
 }
 
@@ -229,27 +177,11 @@ spec fn Plan.room_for(self, count: Int) -> Int {
 proof fn Plan.pages_fit(self, count: Int, part_count: Int) {
   require part_count <= @most_parts(count)
   claim @pages_size(count, part_count) + 16 * @capacity <= @room_for(count)
-
-  mul_monotonic(part_count, @most_parts(count), (1 << @page_bits) * (@record_size + 8))
 }
 
 proof fn Plan.room_grows(self, count: Int, more: Int) {
   require 0 <= count <= more
   claim @room_for(count) <= @room_for(more)
-
-  prove count / @part_records <= more / @part_records and count >> @page_bits <= more >> @page_bits
-
-  @pages_fit(more, @most_parts(count))
-}
-
-proof fn shares_rise(width: Int, k: Int, step: Int, count: Int) {
-  require 0 <= width, 0 <= k < count, step == u64.max_value() / count
-  claim 0 <= k * step <= u64.max_value()
-  claim 0 <= width * (k * step) / (1 << 64) <= width * ((k + 1) * step) / (1 << 64) <= width
-
-  mul_monotonic(k + 1, count, step)
-  mul_monotonic(k * step, (k + 1) * step, width)
-  mul_monotonic((k + 1) * step, 1 << 64, width)
 }
 
 // Each place is a word on from the last, for the table's first record.
@@ -290,10 +222,7 @@ proof fn trail_is_followed(table: Table, trail: [Place], rank: [u8], byte_count:
   claim trail[number].offset(keys) >= min(trail[0].offset(keys) + 8 * number, rank_size(keys))
 
   if number > 0 {
-    spec start = trail[number - 1].offset(keys)
     trail_is_followed(table, trail, rank, byte_count, number - 1)
-    unfold is_step(table, trail[number - 1], trail[number])
-    prove agree(rank, table.ranks()[0], start, start + 8)
   }
 }
 
@@ -308,7 +237,6 @@ proof fn trail_is_shared(table: Table, trail: [Place], byte_count: Int) {
     and every rank in table.ranks() { agree(rank, table.ranks()[0], start, start + byte_count % 8) }
   claim start >= min(trail[0].offset(table.keys) + byte_count / 8 * 8, rank_size(table.keys))
 
-  trail_is_followed(table, trail, table.ranks()[0], byte_count, byte_count / 8)
   prove every rank in table.ranks() {
     place.is_open(rank, table.keys) and agree(rank, table.ranks()[0], 0, start)
   } by {

@@ -24,18 +24,11 @@ proof fn flags_go_on(
     is_same == agree(x, y, start, end)
   require not agree(x, y, 0, start) or is_descent == (not is_same and y < x)
   claim are_flags(ties & u64(is_same), descent | (ties & u64(is_descent)), x, y, end)
-
-  unfold are_flags(ties, descent, x, y, start)
-  unfold are_flags(ties & u64(is_same), descent | (ties & u64(is_descent)), x, y, end)
-  prove agree(x, y, 0, end) == (agree(x, y, 0, start) and is_same)
 }
 
 proof fn flags_are_final(ties: u64, descent: u64, x: [u8], y: [u8], end: Int) {
   require are_flags(ties, descent, x, y, end), x.size == y.size, ties == 0 or end >= x.size
   claim descent == u64(y < x)
-
-  unfold are_flags(ties, descent, x, y, end)
-  if ties != 0 { all_agree(x, y, end) }
 }
 
 spec fn text_in(table: Table, position: Int, key: Key) -> [u8] {
@@ -64,8 +57,6 @@ proof fn texts_decide(table: Table, a: Int, other: Table, b: Int, number: Int) {
   prove text_in(table, a, key) == field(table.items()[a], key)
   prove text_in(other, b, key) == field(other.items()[b], key)
   key_decides(table.items()[a], other.items()[b], table.keys, number)
-  unfold key_goes_before(table.items()[a], other.items()[b], key)
-  unfold key_goes_before(other.items()[b], table.items()[a], key)
 }
 
 // The old records before `left`, and the new ones from `waiting`, all belong before those merged.
@@ -108,9 +99,6 @@ proof fn new_records_move_up(
   claim every k in 0..sources.size { sources[k] == order[old_count + k] + old_count }
   claim follows_order(given[old_count..], originals, sources)
     and is_ranked(sources, ranks_of(originals, keys))
-
-  prove ranks_of(originals[old_count..], keys) == ranks_of(originals, keys)[old_count..]
-  prove every k in 0..sources.size { sources[k] == order[old_count..][k] + old_count }
 }
 
 proof fn one_more_merged(merged: [u64], ranks: [[u8]], left: Int, end: Int, waiting: [u64]) {
@@ -130,11 +118,4 @@ proof fn one_more_merged(merged: [u64], ranks: [[u8]], left: Int, end: Int, wait
     end,
     waiting[..waiting.size - 1],
   )
-
-  prove is_last(positions_from(end, left) + merged, ranks, end, waiting)
-}
-
-proof fn all_merged(merged: [u64], ranks: [[u8]], left: Int) {
-  require 0 <= left <= 1 << 56, are_in_order(ranks, left), is_last(merged, ranks, left, [])
-  claim is_ranked(positions_from(0, left) + merged, ranks)
 }

@@ -72,14 +72,6 @@ proof fn rising_gap(numbers: [u64], i: Int, j: Int) {
   if i < j { rising_gap(numbers, i, j - 1) }
 }
 
-proof fn rising_from_zero(numbers: [u64], at: Int) {
-  require is_rising(numbers), 0 <= at < numbers.size, numbers[numbers.size - 1] < numbers.size
-  claim numbers[at] == at
-
-  rising_gap(numbers, 0, at)
-  rising_gap(numbers, at, numbers.size - 1)
-}
-
 proof fn dropped_bits_fit(low: u64, high: u64, shift: Int, free_bits: Int) {
   require low <= high,
     0 <= shift < 64,
@@ -92,36 +84,19 @@ proof fn dropped_bits_fit(low: u64, high: u64, shift: Int, free_bits: Int) {
     shift < 56 and ((high >> (shift + 1)) - (low >> (shift + 1))).bit_width() <= free_bits
   }
 
-  prove bottom <= top
   width_is_limit(high - low, shift + free_bits)
   width_is_limit(top - bottom, free_bits)
   if shift >= 56 {
     prove top < 256
   } else {
     shift_of_sum(shift, free_bits)
-    quotients_are_near(low, high, 1 << shift, 1 << free_bits)
-    prove top - bottom <= 1 << free_bits
     prove high >> (shift + 1) == top / 2 and low >> (shift + 1) == bottom / 2
-    width_is_limit(top / 2 - bottom / 2, free_bits)
   }
 }
 
 proof fn width_is_limit(number: u64, width: Int) {
   require 0 <= width
   claim (number.bit_width() <= width) == (number < 1 << width)
-}
-
-proof fn quotients_are_near(low: Int, high: Int, unit: Int, limit: Int) {
-  require 0 <= low <= high, unit >= 1, high - low < unit * limit
-  claim high / unit - low / unit <= limit
-}
-
-proof fn Sorter.rank_is_cleared(self, entry: u64) {
-  claim @position(@position(entry)) == @position(entry) and @packed(@position(entry)) == 0
-  claim @is_free(@position(entry), 64 - @position_bits)
-
-  unfold above(@position(entry), @position_bits)
-  unfold @is_free(@position(entry), 64 - @position_bits)
 }
 
 proof fn Sorter.packing_starts(self, entries: [u64], before: [u64], place: Place) {
@@ -134,16 +109,6 @@ proof fn Sorter.packing_starts(self, entries: [u64], before: [u64], place: Place
     @position(entries[at]) == entries[at]
       and @packed(entries[at]) == 0
       and @is_free(entries[at], 64 - @position_bits)
-  } by {
-    @rank_is_cleared(before[at])
-  }
-
-  prove every i in 0..entries.size {
-    every j in 0..entries.size {
-      @compare_rightly(entries[i], entries[j], place.offset(@table.keys) + 0)
-    }
-  } by {
-    unfold @compare_rightly(entries[i], entries[j], place.offset(@table.keys) + 0)
   }
 }
 
@@ -162,15 +127,12 @@ proof fn Sorter.shared_bytes_are_passed(
   spec (start, end) = (place.offset(@table.keys), next.offset(@table.keys))
   prove every entry in entries {
     @is_readable(entry, next) and agree(@rank(entry), @rank(entries[0]), start, end)
-  } by {
-    prove @is_readable(entry, place)
   }
 
   prove every a in entries {
     every b in entries { @compare_rightly(a, b, end + 0) }
   } by {
     unfold @compare_rightly(a, b, start + 0)
-    unfold @compare_rightly(a, b, end + 0)
   }
 }
 
@@ -189,8 +151,6 @@ proof fn Sorter.packed_bytes_are_passed(
   require next.skip == 0 or keys[next.key].kind is not :text
 
   claim @is_packed(entries, next, 0)
-
-  prove next.offset(keys) + 0 == place.offset(keys) + byte_count
 }
 
 // The rank's bytes from the place on are those of the rest of the text.
@@ -210,28 +170,11 @@ proof fn Sorter.rank_has_text(self, entry: u64, place: Place) {
   }
 
   @table.text_is_open(place, @position(entry))
-  spec bytes = field(@table.items()[Int(@position(entry))], key)
-  prove every at in 0..rest.size { text_byte(rest, at) == text_byte(bytes, place.skip + at) } by {
-    text_goes_on(bytes, place.skip, at)
-  }
-}
-
-proof fn text_goes_on(bytes: [u8], skip: Int, at: Int) {
-  require 0 <= skip, 0 <= at, skip + at <= bytes.size, not has_ended(bytes, skip)
-  decreases at
-  claim has_ended(bytes[skip..], at) == has_ended(bytes, skip + at)
-
-  if at > 0 {
-    text_goes_on(bytes, skip, at - 1)
-    prove byte_at(bytes[skip..], at - 1) == byte_at(bytes, skip + at - 1)
-  }
 }
 
 proof fn prefix_has_text(prefix: [u8], bytes: [u8]) {
   require prefix.is_prefix_of(bytes)
   claim every at in 0..prefix.size { text_byte(prefix, at) == text_byte(bytes, at) }
-
-  prove every at in 0..prefix.size { byte_at(prefix, at) == byte_at(bytes, at) }
 }
 
 proof fn Sorter.text_is_shared(self, entries: [u64], place: Place, shared: [u8]) {
@@ -267,15 +210,6 @@ proof fn Sorter.piece_is_shared(
     spread.varying == 0,
     1 <= size <= 8
   claim @all_share(entries, place, size)
-
-  spec start = place.offset(@table.keys)
-  prove @is_readable(entries[0], place)
-  prove every at in 0..entries.size {
-    agree(@rank(entries[at]), @rank(entries[0]), start, start + size)
-  } by {
-    prove @is_readable(entries[at], place)
-    pieces_decide(words[at], words[0], @rank(entries[at]), @rank(entries[0]), start, size)
-  }
 }
 
 // A number is put in the top of an entry's free bits, which leaves `free_bits` of them.
@@ -289,10 +223,6 @@ proof fn Sorter.number_is_added(self, entry: u64, number: u64, width: Int, free_
   claim @position(after) == @position(entry) and @is_free(after, free_bits)
   claim @packed(after) == @packed(entry) | (number <<% free_bits)
 
-  unfold @is_free(entry, free_bits + width)
-  unfold @is_free(after, free_bits)
-  unfold above(entry, @position_bits)
-  unfold above(after, @position_bits)
   number_is_shifted(entry, number, @position_bits, free_bits, width)
   low_bits_stay_free(@packed(entry), number, free_bits, free_bits + width)
 }
@@ -312,12 +242,6 @@ proof fn number_is_shifted(entry: u64, number: u64, low: Int, free: Int, width: 
   number_fits(number, width, free)
   shift_of_sum(free, low)
   prove (number <<% (low + free)) >> low == number <<% free
-  or_is_shifted(entry, number <<% (low + free), low)
-}
-
-proof fn or_is_shifted(a: u64, b: u64, count: Int) {
-  require 0 <= count < 64
-  claim (a | b) >> count == (a >> count) | (b >> count) by bits
 }
 
 proof fn number_fits(number: u64, width: Int, count: Int) {
@@ -325,9 +249,6 @@ proof fn number_fits(number: u64, width: Int, count: Int) {
   claim number <<% count == Int(number) * (1 << count)
     and number <<% count <= low_mask(count + width)
 
-  width_is_limit(number, width)
-  shift_of_sum(width, count)
-  mul_monotonic(number + 1, 1 << width, 1 << count)
   prove Int(number) * (1 << count) < 1 << (width + count) <= 1 << 64
 }
 
@@ -394,7 +315,6 @@ proof fn Sorter.numbers_are_packed(
       and @is_readable(entries[at], place)
   } by {
     @number_is_added(before[at], numbers[at], width, free_bits)
-    prove @is_readable(before[at], place)
   }
 
   prove every i in 0..before.size {
@@ -436,18 +356,11 @@ proof fn Sorter.pair_is_packed(
 
   claim @compare_rightly(a | (x <<% to), b | (y <<% to), end)
 
-  unfold @is_free(a, free_bits + width)
   @number_is_added(a, x, width, free_bits)
   @number_is_added(b, y, width, free_bits)
-  unfold @is_free(b, free_bits + width)
   number_fits(x, width, free_bits)
   number_fits(y, width, free_bits)
-  prove (x <<% free_bits < y <<% free_bits) == (x < y)
-    and (x <<% free_bits == y <<% free_bits) == (x == y)
   high_bits_decide(@packed(a), @packed(b), x <<% free_bits, y <<% free_bits, free_bits + width)
-  unfold @compare_rightly(a, b, start + 0)
-  unfold numbers_decide(x, y, @rank(a), @rank(b), start, end)
-  unfold @compare_rightly(a | (x <<% to), b | (y <<% to), end)
 }
 
 proof fn words_drop_bits(a: u64, b: u64, first: u64, varying: u64, shift: Int) {
@@ -460,24 +373,7 @@ proof fn words_drop_bits(a: u64, b: u64, first: u64, varying: u64, shift: Int) {
     }
   }
 
-  unfold is_within(a ^ first, varying)
-  unfold is_within(b ^ first, varying)
-  if shift <= varying.trailing_zeros() {
-    prove varying & low_mask(shift) == 0
-    prove (a ^ b) & low_mask(shift) == 0 by bits
-    prove a >> shift != b >> shift or a == b by bits
-  }
-
-  cases shift
-}
-
-proof fn word_is_in_range(word: u64, spread: Spread, shift: Int) {
-  require 0 <= shift < 64, spread.low <= word <= spread.high
-  claim spread.low >> shift <= word >> shift <= spread.high >> shift
-  claim ((word >> shift) -% (spread.low >> shift)).bit_width()
-    <= ((spread.high >> shift) - (spread.low >> shift)).bit_width()
-
-  prove spread.low >> shift <= word >> shift <= spread.high >> shift
+  if shift <= varying.trailing_zeros() { prove (a ^ b) & low_mask(shift) == 0 by bits }
 }
 
 proof fn Sorter.piece_is_packed(
@@ -515,8 +411,6 @@ proof fn Sorter.piece_is_packed(
   spec numbers = words.map(word => (word >> shift) -% base)
   prove every at in 0..before.size {
     numbers[at].bit_width() <= width and numbers[at] + base == words[at] >> shift
-  } by {
-    word_is_in_range(words[at], spread, shift)
   }
 
   prove every i in 0..before.size {
@@ -531,7 +425,6 @@ proof fn Sorter.piece_is_packed(
       )
     }
   } by {
-    prove @is_readable(before[i], place) and @is_readable(before[j], place)
     words_drop_bits(words[i], words[j], words[0], spread.varying, shift)
     pieces_decide(words[i], words[j], @rank(before[i]), @rank(before[j]), start, size)
     if numbers[i] == numbers[j] {
@@ -545,15 +438,6 @@ proof fn Sorter.piece_is_packed(
         (64 - shift) / 8,
       )
     }
-
-    unfold numbers_decide(
-      numbers[i],
-      numbers[j],
-      @rank(before[i]),
-      @rank(before[j]),
-      start,
-      start + byte_count,
-    )
   }
 
   @numbers_are_packed(entries, before, numbers, width, free_bits, place, byte_count)
@@ -569,11 +453,4 @@ proof fn low_bits_are_zero(varying: u64, a: u64, b: u64, count: Int) {
 proof fn shifts_keep_order(low: u64, high: u64, shift: Int) {
   require low <= high, 0 <= shift < 64
   claim low >> shift <= high >> shift
-}
-
-proof fn wide_gap_is_kept(low: u64, high: u64, shift: Int) {
-  require low <= high, 0 <= shift < 64
-  claim if (high - low).bit_width() > shift { low >> shift < high >> shift }
-
-  width_is_limit(high - low, shift)
 }

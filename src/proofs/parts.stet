@@ -39,49 +39,6 @@ spec fn is_cell(lows: [u64], base: u64, shift: Int, cell: Int, first: Int, reach
     }
 }
 
-proof fn cells_rise(a: u64, b: u64, base: u64, shift: Int) {
-  require 0 <= shift < 64
-  claim if a <= b { cell_for(a, base, shift) <= cell_for(b, base, shift) }
-  claim 0 <= cell_for(a, base, shift) < cell_count
-
-  unfold cell_for(a, base, shift)
-  unfold cell_for(b, base, shift)
-}
-
-pub proof fn Parts.part_has(self, word: u64) {
-  require @are_valid()
-  claim @has(@part_for(word), word)
-  claim every part in 0..@lows.size {
-    (@lows[part] <= word) == (part <= @part_for(word) or word == u64.max_value())
-  }
-
-  unfold @are_valid()
-  unfold @part_for(word)
-}
-
-pub proof fn Parts.parts_rise(self, a: u64, b: u64) {
-  require @are_valid(), @part_for(a) < @part_for(b)
-  claim a < b
-
-  @part_has(a)
-  @part_has(b)
-}
-
-proof fn Parts.search_starts(self, word: u64, depth: Int) {
-  require @are_valid(), @is_deep_enough(depth)
-
-  spec cell = cell_for(word, @base, @shift)
-  claim 0 <= cell < cell_count and @cells[cell] <= @part_for(word) < @cells[cell] + (1 << depth)
-
-  unfold @are_valid()
-  @part_has(word)
-  cells_rise(word, @lows[@cells[cell]], @base, @shift)
-  prove is_cell(@lows[..@count], @base, @shift, cell, @cells[cell], 1 << @depth)
-  prove every part in 0..@part_for(word) + 1 { cell_for(@lows[part], @base, @shift) <= cell } by {
-    cells_rise(@lows[part], word, @base, @shift)
-  }
-}
-
 spec fn are_divided(lows: [u64], a: u64, b: u64) -> Bool {
   a > b
     or if a < b {

@@ -6,17 +6,11 @@ pub proof fn same_above(a: u64, b: u64, low_bits: Int) {
   require 0 <= low_bits < 64
   claim ((a ^ b) >> low_bits == 0) == (above(a, low_bits) == above(b, low_bits))
   claim (a ^ b < u64(1) << low_bits) == (above(a, low_bits) == above(b, low_bits))
-
-  unfold above(a, low_bits)
-  unfold above(b, low_bits)
 }
 
 pub proof fn above_keeps_order(a: u64, b: u64, low_bits: Int) {
   claim if a <= b { above(a, low_bits) <= above(b, low_bits) }
   claim above(a, 0) == a and above(b, 0) == b and above(a, 64) == 0 and above(b, 64) == 0
-
-  unfold above(a, low_bits)
-  unfold above(b, low_bits)
 }
 
 pub spec fn is_within(bits: u64, all: u64) -> Bool {
@@ -70,7 +64,6 @@ proof fn ranks_vary(entries: [u64], all: u64, position_bits: Int) {
   if varying == 0 {
     prove every i in 1..entries.size { entries[i - 1] <= entries[i] } by {
       gap_is_shared(entries[i - 1], entries[i], varying, position_bits, 64, position_bits)
-      above_keeps_order(entries[i - 1], entries[i], 0)
     }
   }
 }
@@ -81,27 +74,11 @@ proof fn gap_is_shared(a: u64, b: u64, varying: u64, position_bits: Int, top: In
   require (if top == 64 { varying } else { varying & ((u64(1) << top) -% 1) }).bit_width() <= low
   claim if above(a, top) == above(b, top) { above(a, low) == above(b, low) }
 
-  unfold differ_in(a, b, varying, position_bits)
-  above_keeps_order(a, b, 0)
   if low < 64 and above(a, top) == above(b, top) {
     spec mask = if top == 64 { u64.max_value() } else { (u64(1) << top) -% 1 }
-    if top < 64 {
-      same_above(a, b, top)
-      shifted_out(a ^ b, top, top)
-    }
 
     same_above(a, b, low)
-    shifted_out((a ^ b) & ~varying, position_bits, low)
-    shifted_out(varying & mask, low, low)
     zeros_join(a ^ b, varying, mask, low)
-  }
-}
-
-proof fn shifted_out(bits: u64, count: Int, more: Int) {
-  require 0 <= count <= more < 64
-  claim (bits >> count == 0) == (bits.bit_width() <= count)
-  claim if bits >> count == 0 {
-    bits >> more == 0 and bits & ((u64(1) << count) -% 1) == bits
   }
 }
 
@@ -119,7 +96,7 @@ proof fn low_bits_cleared(all: u64, count: Int, mask: u64) {
   spec high = all >> count <<% count
   claim high >> count <<% count == high by bits
   claim high == 0 or high.bit_width() == all.bit_width() by { cases count }
-  claim high & mask == 0 or (high & mask).bit_width() > count by { cases count }
+  claim high & mask == 0 or (high & mask).bit_width() > count
 }
 
 proof fn masks_narrow(bits: u64, wide: Int, narrow: Int) {
@@ -127,7 +104,7 @@ proof fn masks_narrow(bits: u64, wide: Int, narrow: Int) {
 
   spec low = bits & ((u64(1) << wide) -% 1)
   claim low & ((u64(1) << narrow) -% 1) == bits & ((u64(1) << narrow) -% 1) by bits
-  claim low.bit_width() <= wide by { cases wide }
+  claim low.bit_width() <= wide
 }
 
 // Some two entries differ in the highest bit that varies, so they aren't all one run.
@@ -140,10 +117,8 @@ proof fn top_bit_varies(entries: [u64], first: [u64], width: Int, shift: Int) {
   claim entries.size > 0 and above(entries[0], shift) != above(entries[entries.size - 1], shift)
 
   if first.first_where(entry => (entry ^ first[0]).bit_width() == width) is some(other) {
-    shifted_out(other ^ first[0], shift, shift)
     same_above(other, first[0], shift)
-    prove entries.has(other) and entries.has(first[0])
-    prove every entry in entries { above(entry, 64) == 0 } by { above_keeps_order(entry, entry, 0) }
+    prove every entry in entries { above(entry, 64) == 0 }
   }
 }
 
@@ -161,7 +136,6 @@ proof fn nothing_is_left(entries: [u64], varying: u64, position_bits: Int, shift
     every i in 0..j { entries[i] <= entries[j] }
   } by {
     gap_is_shared(entries[i], entries[j], varying, position_bits, shift, position_bits)
-    above_keeps_order(entries[j], entries[i], shift)
   }
 }
 
@@ -173,40 +147,6 @@ pub proof fn range_is_permuted(after: [u64], before: [u64], start: Int, end: Int
   claim is_permutation(after, before)
   claim every at in start..end {
     any from in start..end { after[at] == before[from] }
-  }
-
-  prove after == before[..start] + after[start..end] + before[end..]
-  prove before == before[..start] + before[start..end] + before[end..]
-  prove every at in start..end {
-    any from in start..end { after[at] == before[from] }
-  } by {
-    prove after[start..end].has(after[at])
-    prove before[start..end].has(after[at])
-  }
-}
-
-// Sorting a range of the entries undoes none of the order that they had.
-proof fn range_keeps_order(after: [u64], before: [u64], start: Int, end: Int, top: Int, low: Int) {
-  require 0 <= start <= end <= before.size, after.size == before.size, is_ordered(before, top, low)
-  require after[..start] == before[..start],
-    after[end..] == before[end..],
-    is_ascending(after[start..end])
-  require every at in start..end {
-    any from in start..end { after[at] == before[from] }
-  }
-
-  claim is_ordered(after, top, low)
-
-  prove every j in 0..after.size {
-    every i in 0..j {
-      above(after[i], top) != above(after[j], top) or above(after[i], low) <= above(after[j], low)
-    }
-  } by {
-    if start <= i and j < end {
-      prove after[start..end][i - start] <= after[start..end][j - start]
-    }
-
-    above_keeps_order(after[i], after[j], low)
   }
 }
 
@@ -228,10 +168,6 @@ proof fn range_is_sorted(
   claim is_ordered(after, position_bits, 0)
     and is_ordered(after, 64, shift)
     and is_permutation(after, before)
-
-  range_is_permuted(after, before, start, end)
-  range_keeps_order(after, before, start, end, position_bits, 0)
-  range_keeps_order(after, before, start, end, 64, shift)
 }
 
 // Sorting a whole run puts it in order with the entries before it.
@@ -246,19 +182,8 @@ proof fn run_is_sorted(after: [u64], before: [u64], start: Int, end: Int, shift:
   require start == 0 or above(before[start - 1], shift) != above(before[start], shift)
   claim is_ascending(after[..end])
 
-  range_is_permuted(after, before, start, end)
   if start > 0 {
-    prove every from in start..end { before[start - 1] <= before[from] } by {
-      above_keeps_order(before[from], before[start - 1], shift)
-      above_keeps_order(before[start], before[start], 0)
-    }
-
-    prove after[start - 1] <= after[start]
-    prove every at in start..end { after[start] <= after[at] } by {
-      prove after[start..end][0] <= after[start..end][at - start]
-    }
-
-    prove every at in 0..start { after[at] <= after[start - 1] }
+    prove every from in start..end { before[start - 1] <= before[from] }
   }
 }
 
@@ -342,7 +267,6 @@ proof fn starts_stay(starts: [Size], before: [u64], after: [u64], shift: Int, bi
       == start_of(digits_of(before, shift, bits), digit)
   } by {
     digits_below(before, shift, bits, digit, before.size)
-    digits_below(after, shift, bits, digit, after.size)
   }
 }
 
@@ -359,12 +283,6 @@ proof fn digit_decides(a: u64, b: u64, shift: Int, bits: Int, low: Int, position
     above(a, shift + bits) == above(b, shift + bits)
   }
 
-  unfold above(a, shift + bits)
-  unfold above(b, shift + bits)
-  unfold above(a, shift)
-  unfold above(b, shift)
-  unfold above(a, position_bits)
-  unfold above(b, position_bits)
   above_keeps_order(a, b, low)
 }
 
@@ -398,7 +316,6 @@ proof fn digit_is_sorted(
     and is_ordered(sorted, position_bits, 0)
 
   dealt_is_permutation(sorted, unsorted, digits)
-  unfold differ_in(first[0], first[0], varying, position_bits)
   low_bits_cleared(
     varying,
     position_bits,
@@ -416,9 +333,7 @@ proof fn digit_is_sorted(
   } by {
     origin_is(digits, i)
     origin_is(digits, j)
-    destinations_differ(digits, origin(digits, i), origin(digits, j))
     digit_decides(sorted[i], sorted[j], shift, bits, low, position_bits)
     gap_is_shared(sorted[i], sorted[j], varying, position_bits, top, shift + bits)
-    above_keeps_order(sorted[i], sorted[j], 0)
   }
 }

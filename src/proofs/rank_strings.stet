@@ -7,8 +7,6 @@ pub proof fn key_rank_bytes(record: [u8], key: Key) {
   claim every at in 0..key.size {
     key_rank(record, key)[at] == rank_byte(field(record, key), key, at)
   }
-
-  unfold key_rank(record, key)
 }
 
 proof fn first_ranks_have_key(record: [u8], keys: [Key], number: Int, count: Int) {
@@ -19,21 +17,6 @@ proof fn first_ranks_have_key(record: [u8], keys: [Key], number: Int, count: Int
     == key_rank(record, keys[number])
 
   if number + 1 < count { first_ranks_have_key(record, keys, number, count - 1) }
-}
-
-proof fn joins_compare(x: [u8], y: [u8], more_x: [u8], more_y: [u8]) {
-  require x.size == y.size
-  claim (x + more_x < y + more_y) == (x < y or (x == y and more_x < more_y))
-  claim (x + more_x == y + more_y) == (x == y and more_x == more_y)
-
-  prove (x + more_x)[..x.size] == x and (y + more_y)[..x.size] == y
-  prove (x + more_x)[x.size..] == more_x and (y + more_y)[x.size..] == more_y
-
-  if x == y {
-    less_past(x + more_x, y + more_y, x.size)
-  } else {
-    less_before(x + more_x, y + more_y, x.size)
-  }
 }
 
 proof fn first_ranks_compare(a: [u8], b: [u8], keys: [Key], count: Int) {
@@ -47,13 +30,6 @@ proof fn first_ranks_compare(a: [u8], b: [u8], keys: [Key], count: Int) {
     spec key = keys[count - 1]
     first_ranks_compare(a, b, keys, count - 1)
     key_ranks_compare(a, b, key)
-    key_ranks_compare(b, a, key)
-    joins_compare(
-      first_ranks(a, keys, count - 1),
-      first_ranks(b, keys, count - 1),
-      key_rank(a, key),
-      key_rank(b, key),
-    )
   }
 }
 
@@ -65,7 +41,8 @@ proof fn key_ranks_compare(a: [u8], b: [u8], key: Key) {
   spec at = first_difference(x, y, 0)
   key_rank_bytes(a, key)
   key_rank_bytes(b, key)
-  unfold key_goes_before(a, b, key)
+
+  // The first byte that differs decides, if there is one.
   if at < key.size { difference_decides(x, y, at) } else { prove x == y }
 
   if key.kind is :float {
@@ -136,17 +113,12 @@ proof fn integers_compare(x: [u8], y: [u8], key: Key, at: Int) {
   }
 
   if at == key.size {
-    prove x == y
+    prove x == y  // No byte differs.
   } else if x[high] < y[high] {
     high_byte_decides(x, y, high)
   } else {
     high_byte_decides(y, x, high)
   }
-}
-
-proof fn text_bytes(bytes: [u8]) {
-  claim every at in 0..bytes.size { text_byte(bytes, at) == byte_at(text(bytes), at) }
-  claim every byte in text(bytes) { byte != 0 }
 }
 
 // The two texts first differ in byte `at`, if at all.
@@ -158,10 +130,5 @@ proof fn texts_compare(x: [u8], y: [u8], at: Int) {
   claim (text(x) < text(y)) == (at < x.size and text_byte(x, at) < text_byte(y, at))
 
   spec shared = min(at, min(text(x).size, text(y).size))
-  text_bytes(x)
-  text_bytes(y)
-  prove every i in 0..at { byte_at(text(x), i) == byte_at(text(y), i) }
   prove shared == at or byte_at(text(x), shared) == byte_at(text(y), shared)
-  prove text(x)[..shared] == text(y)[..shared]
-  less_past(text(x), text(y), shared)
 }

@@ -43,11 +43,6 @@ proof fn Piece.float_is_read(self, loaded: u64, bytes: [u8]) {
   claim @has_rank_bytes(@rank_of(loaded), bytes)
 
   spec word = float_word(bytes, @key.direction)
-  prove if @key.size == 4 {
-    loaded <<% 32 == u64(bytes.load_le32(0)) <<% 32
-  } else {
-    loaded == bytes.load_le64(0)
-  }
 
   prove @rank_of(loaded) == (word <<% (8 * @skip)) & (u64.max_value() <<% (64 - 8 * @size))
   bytes_are_shifted(word, @skip, @size)

@@ -29,15 +29,6 @@ proof fn order_gives_ranks(numbers: [u64], order: [u64], strings: [[u8]]) {
   claim are_ranks(numbers, strings)
 
   pigeonhole_in_range(order, position => Int(position), 0, order.size)
-  prove every a in 0..order.size { numbers[a] < order.size and order[Int(numbers[a])] == a } by {
-    prove any position in order { Int(position) == a }
-  }
-}
-
-proof fn text_ends_once(bytes: [u8], at: Int) {
-  require 0 <= at
-  claim if text_byte(bytes, at) == 0 { has_ended(bytes, at + 1) }
-  claim has_ended(bytes, at) == any before in 0..at { text_byte(bytes, before) == 0 }
 }
 
 // A row is its own text, and has the bytes of its record's rank.
@@ -68,13 +59,10 @@ proof fn Sorter.row_has_rank(self, entry: u64, place: Place, row: [u8]) {
 
   spec rest = @text_from(entry, place)
   spec prefix = rest.first_items(row_size)
-  unfold is_row_of(row, prefix)
   @rank_has_text(entry, place)
   prefix_has_text(prefix, rest)
-  prove every at in 0..row_size { text_byte(row, at) == row[at] } by { text_ends_once(prefix, at) }
+  prove every at in 0..row_size { text_byte(row, at) == row[at] }
   rank_has_key(row, [row_key(key.direction)], 0)
-  prove field(row, row_key(key.direction)) == row
-  text_ends_once(rest, row_size - 1)
 }
 
 proof fn Sorter.two_rows_decide(
@@ -111,9 +99,7 @@ proof fn Sorter.two_rows_decide(
   @row_has_rank(b, place, b_row)
   if a_row != b_row and agree(@rank(a), @rank(b), 0, start) {
     spec at = first_difference(a_row, b_row, 0)
-    prove at < row_size and at < key.size - place.skip
     prove agree(x, y, 0, at) and agree(@rank(a), @rank(b), start, start + at)
-    difference_decides(x, y, at)
     difference_decides(@rank(a), @rank(b), start + at)
   }
 }
@@ -167,7 +153,6 @@ proof fn Sorter.rows_decide(
       )
     }
   } by {
-    prove @is_readable(entries[i], place) and @is_readable(entries[j], place)
     @two_rows_decide(
       entries[i],
       entries[j],
@@ -175,14 +160,6 @@ proof fn Sorter.rows_decide(
       rows[Int(numbers[i])],
       rows[Int(numbers[j])],
       byte_count,
-    )
-    unfold numbers_decide(
-      row_ranks[i],
-      row_ranks[j],
-      @rank(entries[i]),
-      @rank(entries[j]),
-      start,
-      start + byte_count,
     )
   }
 }
@@ -215,19 +192,4 @@ proof fn Sorter.nothing_is_packed(
   }
 
   claim @is_packed(entries, place, byte_count)
-
-  prove every i in 0..entries.size {
-    every j in 0..entries.size { @compare_rightly(entries[i], entries[j], start + byte_count) }
-  } by {
-    unfold numbers_decide(
-      numbers[i],
-      numbers[j],
-      @rank(entries[i]),
-      @rank(entries[j]),
-      start,
-      start + byte_count,
-    )
-    unfold @compare_rightly(entries[i], entries[j], start + 0)
-    unfold @compare_rightly(entries[i], entries[j], start + byte_count)
-  }
 }

@@ -144,14 +144,6 @@ spec fn follows_from(items: [[u8]], originals: [[u8]], order: [u64], start: Int)
   }
 }
 
-proof fn part_is_label(parts: Parts, part: Int, word: u64) {
-  require parts.are_valid()
-  claim parts.has(part, word) == (part == parts.part_for(word))
-    and 0 <= parts.part_for(word) < parts.count
-
-  parts.part_has(word)
-}
-
 proof fn Plan.deal_is_valid(self, deal: Deal, originals: [[u8]], place: Place, parts: Parts) {
   spec ranks = ranks_of(originals, @keys)
 
@@ -166,12 +158,6 @@ proof fn Plan.deal_is_valid(self, deal: Deal, originals: [[u8]], place: Place, p
   claim every at in 0..deal.labels.size {
     ranks_of(deal.records, @keys)[at] == ranks[Int(deal.positions[at])]
   }
-
-  prove every at in 0..deal.labels.size { 0 <= deal.labels[at] < parts.count } by {
-    part_is_label(parts, 0, @word_at_place(deal.positions[at], ranks, place))
-  }
-
-  labels_between(deal.labels, 0, parts.count, deal.labels.size)
 }
 
 // A part's records are still in order of position, since a split is stable.
@@ -203,7 +189,6 @@ proof fn Plan.part_is_collected(
 
   prove every at in start..end { parts.has(part, @word_at_place(order[at], ranks, place)) } by {
     origin_has_label(deal.labels, part, at)
-    part_is_label(parts, part, @word_at_place(order[at], ranks, place))
   }
 
   prove every j in start..end {
@@ -211,7 +196,6 @@ proof fn Plan.part_is_collected(
   } by {
     origin_has_label(deal.labels, part, i)
     origin_has_label(deal.labels, part, j)
-    destinations_differ(deal.labels, origin(deal.labels, i), origin(deal.labels, j))
   }
 }
 
@@ -232,42 +216,6 @@ proof fn Plan.later_parts_stay(
 
   claim every later in part + 1..parts.count {
     @is_part_of(deal, order, ranks, place, parts, later)
-  }
-
-  prove every later in part + 1..parts.count {
-    @is_part_of(deal, order, ranks, place, parts, later)
-  } by {
-    spec (start, end) = (start_of(deal.labels, later), start_of(deal.labels, later + 1))
-    labels_follow(deal.labels, part, later, deal.labels.size)
-    unfold @is_part_of(deal, before, ranks, place, parts, later)
-    prove order[start..end] == before[start..end]
-    unfold @is_part_of(deal, order, ranks, place, parts, later)
-  }
-}
-
-proof fn range_follows(
-  items: [[u8]],
-  order: [u64],
-  last_items: [[u8]],
-  last_order: [u64],
-  own: [[u8]],
-  originals: [[u8]],
-  start: Int,
-  end: Int,
-) {
-  require follows_order(last_items, originals, last_order),
-    is_written(items, last_items, start, own),
-    order.size == last_order.size,
-    0 <= start <= end <= order.size
-  require order[..start] == last_order[..start],
-    order[end..] == last_order[end..],
-    follows_order(own, originals, order[start..end])
-  claim follows_order(items, originals, order)
-
-  prove every at in start..end {
-    order[at] < originals.size and items[at] == originals[Int(order[at])]
-  } by {
-    prove own[at - start] == originals[Int(order[start..end][at - start])]
   }
 }
 
@@ -307,10 +255,7 @@ proof fn Plan.place_has_label(
   origin_is(deal.labels, at)
   destination_is(deal.labels, origin(deal.labels, at))
   spec label = deal.labels[origin(deal.labels, at)]
-  spec (start, end) = (start_of(deal.labels, label), start_of(deal.labels, label + 1))
   unfold @is_part_of(deal, own, ranks, place, parts, label)
-  prove own[start..end][at - start] == own[at]
-  part_is_label(parts, label, @word_at_place(own[at], ranks, place))
 }
 
 proof fn Plan.parts_are_split(
@@ -341,17 +286,13 @@ proof fn Plan.parts_are_split(
   claim is_redrawn(order, given, group.start, group.end)
     and @is_split(order, ranks, group, parts, counts)
 
-  prove every at in 0..own.size { 0 <= deal.labels[at] < parts.count } by {
-    part_is_label(parts, 0, @word_at_place(deal.positions[at], ranks, group.place))
-  }
+  prove every at in 0..own.size { 0 <= deal.labels[at] < parts.count }
 
-  labels_between(deal.labels, 0, parts.count, own.size)
   prove every at in 0..own.size { deal.positions.has(own[at]) } by {
     @place_has_label(own, ranks, group.place, parts, deal, at)
   }
 
   range_is_redrawn(order, given, group.start, group.end)
-  starts_add_up(group, counts, deal.labels, parts.count)
   prove every part in 0..parts.count {
     @has_part(
       order,
@@ -375,14 +316,6 @@ proof fn Plan.parts_are_split(
       part_start(group, counts, part),
       part_start(group, counts, part + 1),
     )
-  }
-
-  prove every j in group.start..group.end {
-    every i in group.start..j {
-      agree(ranks[Int(order[i])], ranks[Int(order[j])], 0, group.place.offset(@keys))
-    }
-  } by {
-    prove deal.positions.has(own[i - group.start]) and deal.positions.has(own[j - group.start])
   }
 }
 
@@ -412,15 +345,9 @@ proof fn Plan.part_is_placed(
 
   claim @has_part(order, ranks, group, parts, start, end, part)
 
-  unfold @is_part_of(deal, own, ranks, group.place, parts, part)
-  prove order[start..end] == own[start_of(deal.labels, part)..start_of(deal.labels, part + 1)]
   prove every at in end..group.end { @label_of(order[at], ranks, group.place, parts) > part } by {
     @place_has_label(own, ranks, group.place, parts, deal, at - group.start)
-    spec label = @label_of(order[at], ranks, group.place, parts)
-    if label <= part { labels_follow(deal.labels, label, part + 1, own.size) }
   }
-
-  unfold @has_part(order, ranks, group, parts, start, end, part)
 }
 
 proof fn Plan.part_is_apart(
@@ -443,39 +370,11 @@ proof fn Plan.part_is_apart(
 
   spec offset = group.place.offset(@keys)
   unfold @has_part(order, ranks, group, parts, start, end, part)
-  prove every at in start..end {
-    order[start..end][at - start] == order[group.start..group.end][at - group.start]
-  }
 
   prove every j in end..group.end {
     every i in start..end { precedes(ranks, order[i], order[j]) }
   } by {
     spec (x, y) = (ranks[Int(order[i])], ranks[Int(order[j])])
-    prove parts.has(part, @word_at_place(order[start..end][i - start], ranks, group.place))
-    part_is_label(parts, part, word_of(x, offset))
-    parts.parts_rise(word_of(x, offset), word_of(y, offset))
     pieces_decide(word_of(x, offset), word_of(y, offset), x, y, offset, 8)
-  }
-}
-
-// Records that were in order of position have been sorted by their places among themselves.
-proof fn orders_combine(
-  order: [u64],
-  positions: [u64],
-  found: [u64],
-  items: [[u8]],
-  originals: [[u8]],
-  keys: [Key],
-) {
-  require follows_order(items, originals, positions),
-    is_rising(positions),
-    is_ranked(found, ranks_of(items, keys)),
-    found.size == positions.size,
-    order.size == found.size
-  require every at in 0..order.size { order[at] == positions[Int(found[at])] }
-  claim is_ranked(order, ranks_of(originals, keys)) and is_drawn_from(order, positions)
-
-  prove every at in 0..positions.size {
-    ranks_of(items, keys)[at] == ranks_of(originals, keys)[Int(positions[at])]
   }
 }

@@ -16,11 +16,7 @@ pub proof fn Table.text_is_open(self, place: Place, position: Int) {
 
   claim place.is_open(rank, @keys) == not has_ended(field(record, key), place.skip)
 
-  item_bytes(@records, @record_size, position)
   rank_has_key(record, @keys, place.key)
-  prove every at in 0..key.size {
-    (byte_at(rank, start + at) == directed(0, key)) == (text_byte(field(record, key), at) == 0)
-  }
 }
 
 pub proof fn Table.piece_is_read(self, place: Place, piece: Piece, loaded: u64, position: Int) {
@@ -36,7 +32,6 @@ pub proof fn Table.piece_is_read(self, place: Place, piece: Piece, loaded: u64, 
 
   spec record = @items()[position]
   item_bytes(@records, @record_size, position)
-  unfold @has_loaded(loaded, position, piece.offset())
   piece.is_read(loaded, @records, @record_size, position)
   unfold piece.is_of(piece.rank_of(loaded), record)
   rank_has_key(record, @keys, place.key)
@@ -85,34 +80,14 @@ proof fn Table.stops_in_key(
     } by {
       @text_is_open(last, i)
       @text_is_open(last, position)
-      @text_is_open(Place { key: last.key, skip: Size(last.skip + left) }, position)
       spec (own, theirs) = (field(@items()[position], key), field(@items()[i], key))
       spec other = @ranks()[i]
       if place.is_open(other, @keys) and agree(other, rank, start, start + byte_count) {
-        prove not has_ended(theirs, last.skip)
         prove every at in last.skip..last.skip + left {
           text_byte(own, at) == text_byte(theirs, at)
-        } by {
-          prove byte_at(other, key_start(@keys, last.key) + at)
-            == byte_at(rank, key_start(@keys, last.key) + at)
         }
-
-        texts_end_together(own, theirs, last.skip, left)
-        @text_is_open(Place { key: last.key, skip: Size(last.skip + left) }, i)
       }
     }
-  }
-}
-
-proof fn texts_end_together(x: [u8], y: [u8], start: Int, count: Int) {
-  require x.size == y.size, 0 <= start, 0 <= count, start + count <= x.size
-  require not has_ended(x, start), not has_ended(y, start)
-  require every at in start..start + count { text_byte(x, at) == text_byte(y, at) }
-  claim has_ended(x, start + count) == x[start..][..count].has(0)
-  claim has_ended(y, start + count) == has_ended(x, start + count)
-
-  prove every end in start..start + count + 1 { has_ended(x, end) == has_ended(y, end) } by {
-    if end > start { prove text_byte(x, end - 1) == text_byte(y, end - 1) }
   }
 }
 
@@ -182,24 +157,7 @@ proof fn Table.piece_joins(
 
   @piece_is_read(place, piece, loaded, position)
   spec (rank, more) = (@ranks()[position], piece.rank_of(loaded))
-  unfold is_piece(word, rank, start, filled)
-  unfold is_piece(more, rank, place.offset(@keys), piece.size)
   words_join(word, more, filled)
-  prove every i in 0..8 {
-    byte_of(word | (more >> (8 * filled)), 7 - i)
-      == if i < filled + piece.size { byte_at(rank, start + i) } else { 0 }
-  } by {
-    if i >= filled {
-      prove byte_of(more, 7 - (i - filled))
-        == if i - filled < piece.size {
-          byte_at(rank, place.offset(@keys) + (i - filled))
-        } else {
-          0
-        }
-    }
-  }
-
-  unfold is_piece(word | (more >> (8 * filled)), rank, start, filled + piece.size)
 }
 
 // A group that ties to the end of its ranks is sorted already, as is a group of one.
@@ -209,18 +167,10 @@ pub proof fn tied_ranks_are_ranked(order: [u64], records: [[u8]], keys: [Key], p
   require place.has_group(order, ranks, keys), order.size <= 1 or place.key >= keys.size
 
   claim is_ranked(order, ranks)
-
-  prove every j in 0..order.size {
-    every i in 0..j { precedes(ranks, order[i], order[j]) }
-  } by {
-    all_agree(ranks[Int(order[i])], ranks[Int(order[j])], place.offset(keys))
-  }
 }
 
 pub proof fn Place.is_inside(self, keys: [Key]) {
   require @is_in(keys)
   claim 0 <= @offset(keys) <= rank_size(keys)
     and (@offset(keys) < rank_size(keys)) == (@key < keys.size)
-
-  if @key < keys.size { key_starts_grow(keys, @key + 1, keys.size) }
 }

@@ -29,19 +29,7 @@ proof fn texts_stop(x: [u8], y: [u8], stop: Int) {
   claim (text(x) != text(y)) == (stop < x.size and x[stop] != y[stop])
   claim (text(y) < text(x)) == (stop < x.size and x[stop] > y[stop])
 
-  prove text(x).size >= stop and text(y).size >= stop
-  prove text(x)[..stop] == text(y)[..stop]
-  prove stop == x.size or (text(x).size == stop) == (x[stop] == 0)
-  prove stop == x.size or (text(y).size == stop) == (y[stop] == 0)
-
   less_past(text(y), text(x), stop)
-}
-
-proof fn stop_is_added(zeros: u32, size: Int) {
-  require 1 <= size <= 32
-  claim (u64(zeros) | (u64(1) << size)).trailing_zeros() == min(zeros.trailing_zeros(), size) by {
-    cases size
-  }
 }
 
 proof fn row_is_cut(row: [u8], loaded: [u8], bytes: [u8], length: Int) {
@@ -55,11 +43,6 @@ proof fn row_is_cut(row: [u8], loaded: [u8], bytes: [u8], length: Int) {
   }
 
   claim is_row_of(row, bytes)
-
-  prove byte_at(bytes, length) == 0
-  prove every at in 0..row_size { has_ended(bytes, at) == (at > length) }
-
-  unfold is_row_of(row, bytes)
 }
 
 spec fn are_stored(known: [Row], rows: [u8]) -> Bool {
@@ -117,13 +100,10 @@ proof fn Dictionary.row_is_new(self, known: [Row], slots: [u64], row: Row, probe
   claim @has_all(known + [row], slots.with_item_at(slot, u64(known.size + 1)))
 
   spec after = slots.with_item_at(slot, u64(known.size + 1))
-  prove @found_after(slots, row, probes) == 0
   prove every n in 0..known.size { known[n] != row } by { unfold @has_row(slots, known[n], n) }
   prove every n in 0..known.size { @has_row(after, known[n], n) } by {
     unfold @has_row(slots, known[n], n)
-    unfold @has_row(after, known[n], n)
   }
 
   prove @found_after(after, row, probes) == known.size + 1
-  prove @has_row(after, row, known.size) by { unfold @has_row(after, row, known.size) }
 }
