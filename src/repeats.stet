@@ -185,6 +185,7 @@ simd fn Sorter.number_texts(
     prove @is_readable(entries[at], place)
     item_bytes(@table.records, record_size, @position(entries[at]))
     prove fields[start..start + size] == @text_from(entries[at], place).first_items(row_size)
+    prove items_of(rows, row_size)[Int(words16_of(numbers)[at])] == text_row(fields, start, size)
   }
 
   count

@@ -51,6 +51,13 @@ pub inline fn text_row(records: [u8], at: Size, size: Int) -> Row {
   spec loaded = row
   zeros = masks.bitmask_x32(k => row[k] == 0)
   length = u8((u64(zeros) | (u64(1) << size)).trailing_zeros())
+
+  // The length is that of the text, and so it fits in a byte.
+  proof {
+    lowest_bit(zeros)
+    stop_is_added(zeros, size)
+  }
+
   for k in 0..row_size {
     row[k] = if u8(k) < length { row[k] } else { 0 }
   }

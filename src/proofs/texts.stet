@@ -32,6 +32,13 @@ proof fn texts_stop(x: [u8], y: [u8], stop: Int) {
   less_past(text(y), text(x), stop)
 }
 
+proof fn stop_is_added(zeros: u32, size: Int) {
+  require 1 <= size <= 32
+  claim (u64(zeros) | (u64(1) << size)).trailing_zeros() == min(zeros.trailing_zeros(), size) by {
+    cases size
+  }
+}
+
 proof fn row_is_cut(row: [u8], loaded: [u8], bytes: [u8], length: Int) {
   require row.size == row_size,
     loaded.size == row_size,
