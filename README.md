@@ -115,7 +115,8 @@ terms share no code with the sort. `stet doc FILE --code` prints a module withou
 **Where the proofs stop:** they're about the Stet code, from the moment that it has its arguments.
 They take Stet's compiler, its standard library and its C interface on trust. They also suppose that
 each pointer has as much memory behind it as its size says, and that no other thread changes it
-during the call.
+during the call. They say nothing about a call that runs out of stack. That stops the program
+partway, so if you carry on by `keysort_TRY`, don't rely on what's in the call's buffers.
 
 **Checked on every call,** before anything moves: that the buffers don't overlap, that each kind and
 direction exists, and that the order given to `reorder` names each position once. `sort` doesn't
