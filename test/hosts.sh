@@ -5,11 +5,15 @@ set -eu
 stet build --lib c keysort.stet -o dist/c
 
 compile() {
-  cc -O2 -Wall -Wextra -Werror -iquote dist/c "hosts/c/$1.c" dist/c/libkeysort.a -o "dist/$1"
+  cc -O2 -Wall -Wextra -Werror -iquote dist/c "hosts/c/$1.c" dist/c/libkeysort.a -pthread \
+    -o "dist/$1"
 }
 
 compile tests
 (ulimit -s 1024 && dist/tests)  # This is the stack that the README asks for.
+
+compile threads
+dist/threads
 
 compile nightly
 dist/nightly > dist/nightly.out

@@ -1,7 +1,8 @@
-// What the C tests share: a plain comparison of records, in C's own types, random numbers and
-// a clock.
+// What the C tests share: a plain comparison of records, in C's own types, random numbers, a
+// clock and threads.
 #pragma once
 #include <math.h>
+#include <pthread.h>
 #include <stdio.h>
 #include <stdlib.h>
 #include <string.h>
@@ -13,6 +14,7 @@
   ((condition) ? (void)0 : (printf("%s:%d: failed: %s\n", __FILE__, __LINE__, #condition), exit(1)))
 
 #define COUNT(array) (sizeof(array) / sizeof *(array))
+#define BYTES(array) ((keysort_MutableBytes){(uint8_t *)(array), sizeof(array)})
 
 static inline bool is_ok(keysort_NothingOrRefusal result) {
   return result.kind == keysort_NothingOrRefusal_ok;
@@ -43,6 +45,17 @@ static inline double now(void) {
   struct timespec time;
   clock_gettime(CLOCK_MONOTONIC, &time);
   return time.tv_sec + time.tv_nsec / 1e9;
+}
+
+// The thread has the stack that the library's header asks for, and no more.
+static inline pthread_t start_thread(void *(*run)(void *), void *argument) {
+  pthread_attr_t options;
+  pthread_t thread;
+  EXPECT(pthread_attr_init(&options) == 0);
+  EXPECT(pthread_attr_setstacksize(&options, keysort_stet_stack) == 0);
+  EXPECT(pthread_create(&thread, &options, run, argument) == 0);
+  pthread_attr_destroy(&options);
+  return thread;
 }
 
 // A key for a field of the including file's Row.

@@ -4,8 +4,6 @@
 
 #include "checks.h"
 
-#define BYTES(array) ((keysort_MutableBytes){(uint8_t *)(array), sizeof(array)})
-
 static bool is_refused(keysort_NothingOrRefusal result, int reason) {
   return result.kind == keysort_NothingOrRefusal_failed && result.failed.kind == reason;
 }

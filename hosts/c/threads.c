@@ -1,0 +1,55 @@
+// Sorts on several threads at once, each of which has just the stack that the header asks for.
+#include "checks.h"
+
+typedef struct {
+  uint64_t flags;
+  uint64_t id;
+  char name[48];
+} Row;
+
+enum { THREAD_COUNT = 4, ROW_COUNT = 400000 };
+
+typedef struct {
+  Row original[ROW_COUNT], rows[ROW_COUNT];
+  uint64_t order[ROW_COUNT];
+  uint8_t scratch[ROW_COUNT * keysort_scratch_per_record];
+} Job;
+
+static const keysort_Key all_keys[] = {
+    KEY(flags, unsigned, ascending), KEY(name, text, ascending), KEY(id, unsigned, descending)};
+static const keysort_KeySlice keys = {all_keys, COUNT(all_keys)};
+
+// So few rows have flags that a sample has none. The sort's first hard work is then in the middle of
+// a split, when some rows are only in the scratch memory.
+static void fill(Job *job) {
+  for (size_t i = 0; i < ROW_COUNT; i++) {
+    Row *row = &job->original[i];
+    *row = (Row){.flags = i % 50000 == 77 ? UINT64_MAX : 0, .id = random_word()};
+    snprintf(row->name, sizeof row->name, "customer %zu", random_below(500));
+  }
+
+  memcpy(job->rows, job->original, sizeof job->rows);
+}
+
+static void *run(void *argument) {
+  Job *job = argument;
+  EXPECT(is_ok(keysort_sort(BYTES(job->rows), sizeof(Row), keys,
+                            (keysort_MutableU64Slice){job->order, ROW_COUNT}, BYTES(job->scratch))));
+
+  keysort_U64Slice found = {job->order, ROW_COUNT};
+  expect_sorted((uint8_t *)job->rows, (uint8_t *)job->original, sizeof(Row), keys, found);
+
+  EXPECT(is_ok(keysort_reorder(BYTES(job->original), sizeof(Row), found, BYTES(job->scratch))));
+  EXPECT(memcmp(job->original, job->rows, sizeof job->rows) == 0);
+  return NULL;
+}
+
+int main(void) {
+  static Job jobs[THREAD_COUNT];
+  for (int i = 0; i < THREAD_COUNT; i++) fill(&jobs[i]);
+
+  pthread_t threads[THREAD_COUNT];
+  for (int i = 0; i < THREAD_COUNT; i++) threads[i] = start_thread(run, &jobs[i]);
+  for (int i = 0; i < THREAD_COUNT; i++) EXPECT(pthread_join(threads[i], NULL) == 0);
+  puts("The threads' sorts passed.");
+}
