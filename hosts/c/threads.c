@@ -1,4 +1,5 @@
-// Sorts on several threads at once, each of which has just the stack that the header asks for.
+// Sorts on several threads at once, each of which has just the stack that the header asks for, and
+// may not allocate.
 #include "checks.h"
 
 typedef struct {
@@ -31,8 +32,27 @@ static void fill(Job *job) {
   memcpy(job->rows, job->original, sizeof job->rows);
 }
 
+static _Thread_local volatile bool is_heap_closed;
+
+// These stand in for glibc's own, so they also see what it allocates on the library's behalf.
+#ifdef __GLIBC__
+void *__libc_malloc(size_t), *__libc_calloc(size_t, size_t), *__libc_realloc(void *, size_t);
+
+static void expect_open_heap(void) {
+  bool was_closed = is_heap_closed;
+  is_heap_closed = false;  // A failure's message needs it.
+  EXPECT(!was_closed);
+}
+
+void *malloc(size_t size) { return expect_open_heap(), __libc_malloc(size); }
+void *calloc(size_t count, size_t size) { return expect_open_heap(), __libc_calloc(count, size); }
+void *realloc(void *block, size_t size) { return expect_open_heap(), __libc_realloc(block, size); }
+#endif
+
 static void *run(void *argument) {
   Job *job = argument;
+  is_heap_closed = true;
+
   EXPECT(is_ok(keysort_sort(BYTES(job->rows), sizeof(Row), keys,
                             (keysort_MutableU64Slice){job->order, ROW_COUNT}, BYTES(job->scratch))));
 
@@ -41,6 +61,8 @@ static void *run(void *argument) {
 
   EXPECT(is_ok(keysort_reorder(BYTES(job->original), sizeof(Row), found, BYTES(job->scratch))));
   EXPECT(memcmp(job->original, job->rows, sizeof job->rows) == 0);
+
+  is_heap_closed = false;
   return NULL;
 }
 
