@@ -46,9 +46,9 @@ export fn sort(
   claim if succeeds { is_permutation(items_of(records, record_size), originals) }
   claim if succeeds { nans_are_last(items_of(records, record_size), keys) }
 
-  // Every call finishes, and only a lack of stack can make it stop the job.
+  // Every call finishes, and none stops the job.
   claim terminates
-  claim never panics except ["deep recursion"]
+  claim never panics
   claim never allocates
 
   check_keys(keys, record_size)

@@ -10,7 +10,7 @@ compile() {
 }
 
 compile tests
-(ulimit -s 1024 && dist/tests)  # This is the stack that the README asks for.
+dist/tests
 
 compile threads
 dist/threads

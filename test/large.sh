@@ -4,5 +4,5 @@ set -eu
 
 stet build --lib c keysort.stet -o dist/large
 cc -O2 -Wall -Wextra -Werror -iquote dist/large hosts/c/large.c dist/large/libkeysort.a \
-  -o dist/large/large
-(ulimit -s 1024 && dist/large/large)  # This is the stack that the README asks for.
+  -pthread -o dist/large/large
+dist/large/large

@@ -66,7 +66,7 @@ static void expect_table(const uint8_t *records, const Load *load, const uint64_
   }
 }
 
-int main(void) {
+static void *sort_loads(void *unused) {
   uint8_t *buffer = allocate((size_t)RECORD_COUNT * MAX_SIZE);
   uint64_t *order = allocate(RECORD_COUNT * sizeof *order);
   size_t scratch_size = RECORD_COUNT * keysort_scratch_per_record;
@@ -89,4 +89,8 @@ int main(void) {
     expect_table(buffer, load, order);
     printf("%d records were sorted %s.\n", RECORD_COUNT, load->title);
   }
+
+  return unused;
 }
+
+int main(void) { EXPECT(pthread_join(start_thread(sort_loads, NULL), NULL) == 0); }

@@ -175,13 +175,19 @@ static void test_the_deepest_ties(void) {
   }
 }
 
-// The argument, if there is one, is how many random tables to sort.
-int main(int argc, char **argv) {
+static void *run_tests(void *rounds) {
   test_reorder();
   test_a_bad_key_moves_nothing();
   test_empty_buffers_may_be_null();
   test_misuse_stops_before_anything_moves();
   test_the_deepest_ties();
-  test_random_tables(argc > 1 ? atoi(argv[1]) : 5000);
+  test_random_tables(*(int *)rounds);
+  return NULL;
+}
+
+// The argument, if there is one, is how many random tables to sort.
+int main(int argc, char **argv) {
+  int rounds = argc > 1 ? atoi(argv[1]) : 5000;
+  EXPECT(pthread_join(start_thread(run_tests, &rounds), NULL) == 0);
   puts("The C tests passed.");
 }
