@@ -49,6 +49,12 @@ pub spec fn is_ascending(entries: [u64]) -> Bool {
   }
 }
 
+// The entries up to `end` have had passes, and are in order but for their low `shift` bits.
+data Level { end: Size, shift: Int }
+
+// Each level has a smaller shift than the one around it, so no more than this can be waiting.
+type Levels = [Level; 64]
+
 // Sorts entries, among which those whose ranks tie already come in order of position.
 pub fn sort_entries(
   edit entries: [u64],
@@ -56,7 +62,6 @@ pub fn sort_entries(
   edit spare: [u8],
   edit counters: Counters,
 ) {
-  decreases entries.size
   proved require 0 <= position_bits < 64,
     is_ordered(entries, position_bits, 0),
     spare.size >= 8 * entries.size
@@ -66,56 +71,131 @@ pub fn sort_entries(
 
   if entries.is_sorted() { return }  // They are if all their ranks tie.
 
+  shift = sort_roughly(edit entries, position_bits, edit spare, edit counters, proof_only(64))
+  if shift > 0 {
+    sort_low_bits(edit entries, shift, position_bits, edit spare, edit counters)
+  }
+}
+
+// Makes passes over the top bits that vary, which are below bit `top`. Returns how many low bits
+// the entries may still be out of order in.
+inline fn sort_roughly(
+  edit entries: [u64],
+  position_bits: Int,
+  edit spare: [u8],
+  edit counters: Counters,
+  top: ProofOnly<Int>,
+) -> Int {
+  proved require 0 <= position_bits < 64,
+    is_ordered(entries, position_bits, 0),
+    spare.size >= 8 * entries.size
+  proved require entries.size > few, not entries.is_sorted(), is_run(entries, top), 0 <= top <= 64
+  claim 0 <= result < top and if result == 0 { is_ascending(entries) }
+  claim is_permutation(entries, old entries) and is_ordered(entries, position_bits, 0)
+
   all_varying = varying_bits(entries)
   varying = all_varying >> position_bits << position_bits
   proof ranks_vary(entries, all_varying, position_bits)
+  proof run_varies_below(entries, all_varying.bit_width(), top)
   shift =
     sort_by_top_bits(edit entries, varying, edit spare, edit counters, proof_only(position_bits))
-  if shift <= varying.trailing_zeros() {
-    proof nothing_is_left(entries, varying, position_bits, shift)
-    return
-  }
+  if shift > varying.trailing_zeros() { return shift }
 
-  // An entry that's out of order agrees with its neighbors in those bits. If many of them do, they
-  // get passes of their own.
-  var at = next_descent(entries, 1)
-  while at < entries.size {
-    invariant 1 <= at <= entries.size
-      and is_ascending(entries[..at])
-      and is_permutation(entries, old entries)
-    invariant is_ordered(entries, position_bits, 0) and is_ordered(entries, 64, shift)
+  proof nothing_is_left(entries, varying, position_bits, shift)
+  0
+}
+
+// Sorts entries that are in order but for their low `shift` bits. One that's out of order agrees
+// with its neighbors in the rest. If many of them do, they get passes of their own, as an inner
+// level.
+fn sort_low_bits(
+  edit entries: [u64],
+  shift: Int,
+  position_bits: Int,
+  edit spare: [u8],
+  edit counters: Counters,
+) {
+  proved require 0 <= position_bits < 64,
+    is_ordered(entries, position_bits, 0),
+    spare.size >= 8 * entries.size
+  proved require entries.size > 0, 0 <= shift < 64
+  claim is_ascending(entries) and is_permutation(entries, old entries)
+
+  var level = Level { end: entries.size, shift }, outer: Levels = [level; 64], depth = 0
+
+  // What's left of the level begins at `first`, and the entries before `at` are in order.
+  var first = 0, at = 1
+  loop {
+    invariant 0 <= first < level.end <= entries.size and max(first, 1) <= at <= level.end
+    invariant are_nested(outer, depth, level, entries.size)
+    invariant is_ascending(entries[..at]) and is_permutation(entries, old entries)
+    invariant is_ordered(entries, position_bits, 0)
+    decreases (entries.size - first, level.shift, entries.size - at)
 
     spec before = entries
-    if at >= few and (entries[at] ^ entries[at - few]) >> shift == 0 {
-      var start = at - few
-      proof same_above(entries[at], entries[start], shift)
-      while start > 0 and (entries[at] ^ entries[start - 1]) >> shift == 0 {
-        invariant 0 <= start < at and above(entries[start], shift) == above(entries[at], shift)
+    at = next_descent(entries[..level.end], at)
+    if at == level.end {
+      if depth == 0 { return }
 
-        proof same_above(entries[at], entries[start - 1], shift)
-        start -= 1
+      depth -= 1
+      (level, first) = (outer[depth], at)
+    } else if long_run(entries[..level.end], first, at, level.shift) is some((start, end)) {
+      if end < level.end {
+        outer[depth] = level
+        depth += 1
       }
 
-      proof if start > 0 { same_above(entries[at], entries[start - 1], shift) }
-      proof top_bit_varies(entries, old entries, varying.bit_width(), shift)
-      end = run_end(entries, at, shift)
-      sort_entries(edit entries[start..end], position_bits, edit spare, edit counters)
-      proof run_is_sorted(entries, before, start, end, shift)
-      proof range_is_sorted(entries, before, start, end, position_bits, shift)
-      at = end - 1
+      edit run = entries[start..end]
+      left =
+        sort_roughly(edit run, position_bits, edit spare, edit counters, proof_only(level.shift))
+      proof range_stays_stable(entries, before, start, end, position_bits)
+      (level, first, at) = (Level { end, shift: left }, start, max(start, 1))
     } else {
       insert(edit entries, at)
-      proof range_is_sorted(entries, before, 0, at + 1, position_bits, shift)
+      proof range_stays_stable(entries, before, 0, at + 1, position_bits)
+      at += 1
     }
-
-    at = next_descent(entries, at + 1)
   }
+}
+
+// The entry at `at` is out of order. If it and many before it agree, but for their low bits, this
+// returns the start and end of their run. It looks no further back than `first`.
+inline fn long_run(entries: [u64], first: Size, at: Size, low_bits: Int) -> (Size, Size)? {
+  proved require 1 <= at < entries.size,
+    0 <= low_bits < 64,
+    is_ascending(entries[..at]),
+    entries[at] < entries[at - 1]
+  claim if result is some((start, end)) {
+    first <= start <= at - few
+      and at < end <= entries.size
+      and is_run(entries[start..end], low_bits)
+      and not entries[start..end].is_sorted()
+  }
+
+  entry = entries[at]
+  if at - first < few or (entry ^ entries[at - few]) >> low_bits != 0 { return none }
+  if (entry ^ entries[at - 1]) >> low_bits != 0 { return none }
+
+  proof ends_agree(entries[at - few..at], entry, low_bits)
+  var start = at - few
+  while start > first and (entry ^ entries[start - 1]) >> low_bits == 0 {
+    invariant first <= start <= at - few
+      and every i in start..at { above(entries[i], low_bits) == above(entry, low_bits) }
+
+    proof same_above(entry, entries[start - 1], low_bits)
+    start -= 1
+  }
+
+  end = run_end(entries, at, low_bits)
+  prove entries[start..end][at - start] < entries[start..end][at - start - 1]
+  (start, end)
 }
 
 inline fn next_descent(entries: [u64], from: Size) -> Int {
   require from >= 1
   proved require from <= entries.size, is_ascending(entries[..from])
   claim from <= result <= entries.size and is_ascending(entries[..result])
+  claim result == entries.size or entries[result] < entries[result - 1]
 
   for at in from..entries.size {
     if entries[at] < entries[at - 1] { return at }

@@ -27,3 +27,9 @@ test "a bucket is sorted whether it's just large or just small, and wherever it 
   crowd = List.filled_by(size, i => bucket | (u64(size - i) << 20))
   expect_sorts(crowd + [u64(1 << 62) | (1 << 61), u64(1 << 61)])
 }
+
+test "buckets within buckets are sorted, whether they come first, last or in between" {
+  var rng = random.new(1)
+  center = each(u64(0), u64.max_value(), 0x5555_5555_5555_5555)
+  expect_sorts(List.filled_by(each(200, 3000), _ => center ^ (rng.next() >> rng.below(64))))
+}

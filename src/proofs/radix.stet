@@ -107,19 +107,46 @@ proof fn masks_narrow(bits: u64, wide: Int, narrow: Int) {
   claim low.bit_width() <= wide
 }
 
-// Some two entries differ in the highest bit that varies, so they aren't all one run.
-proof fn top_bit_varies(entries: [u64], first: [u64], width: Int, shift: Int) {
-  require is_permutation(entries, first),
-    is_ordered(entries, 64, shift),
-    0 <= shift < 64,
-    shift < width
-  require any entry in first { (entry ^ first[0]).bit_width() == width }
-  claim entries.size > 0 and above(entries[0], shift) != above(entries[entries.size - 1], shift)
+// The entries agree, but for their low bits.
+spec fn is_run(entries: [u64], low_bits: Int) -> Bool {
+  every entry in entries { above(entry, low_bits) == above(entries[0], low_bits) }
+}
 
-  if first.first_where(entry => (entry ^ first[0]).bit_width() == width) is some(other) {
-    same_above(other, first[0], shift)
-    prove every entry in entries { above(entry, 64) == 0 }
+proof fn run_varies_below(entries: [u64], width: Int, top: Int) {
+  require is_run(entries, top), 0 <= top <= 64
+  require any entry in entries { (entry ^ entries[0]).bit_width() == width }
+  claim width <= top
+
+  if top < 64
+      and entries.first_where(entry => (entry ^ entries[0]).bit_width() == width) is some(other) {
+    same_above(other, entries[0], top)
   }
+}
+
+// If the first and last of some sorted entries agree with another, they all do.
+proof fn ends_agree(sorted: [u64], other: u64, low_bits: Int) {
+  require sorted.size > 0, is_ascending(sorted), 0 <= low_bits < 64
+  require (other ^ sorted[0]) >> low_bits == 0, (other ^ sorted[sorted.size - 1]) >> low_bits == 0
+  claim every entry in sorted { above(entry, low_bits) == above(other, low_bits) }
+
+  same_above(other, sorted[0], low_bits)
+  same_above(other, sorted[sorted.size - 1], low_bits)
+  prove every entry in sorted { above(entry, low_bits) == above(other, low_bits) } by {
+    above_keeps_order(sorted[0], entry, low_bits)
+    above_keeps_order(entry, sorted[sorted.size - 1], low_bits)
+  }
+}
+
+// Each level ends before those around it, and the outermost ends at `size`.
+spec fn are_nested(outer: Levels, depth: Int, level: Level, size: Int) -> Bool {
+  0 <= depth
+    and 0 <= level.shift < outer.size - depth
+    and (if depth == 0 { level.end } else { outer[0].end }) == size
+    and every k in 0..depth {
+      0 <= outer[k].shift < outer.size - k
+        and level.end < outer[k].end <= size
+        and every j in 0..k { outer[k].end < outer[j].end }
+    }
 }
 
 // No rank varies below the bits that the entries have been sorted by.
@@ -150,41 +177,17 @@ pub proof fn range_is_permuted(after: [u64], before: [u64], start: Int, end: Int
   }
 }
 
-proof fn range_is_sorted(
-  after: [u64],
-  before: [u64],
-  start: Int,
-  end: Int,
-  position_bits: Int,
-  shift: Int,
-) {
+// Entries whose ranks tie stay in order of position, if those in the range that's moved do.
+proof fn range_stays_stable(after: [u64], before: [u64], start: Int, end: Int, position_bits: Int) {
   require 0 <= start < end <= before.size,
     after.size == before.size,
     is_permutation(after[start..end], before[start..end])
-  require after[..start] == before[..start],
-    after[end..] == before[end..],
-    is_ascending(after[start..end])
-  require is_ordered(before, position_bits, 0), is_ordered(before, 64, shift)
-  claim is_ordered(after, position_bits, 0)
-    and is_ordered(after, 64, shift)
-    and is_permutation(after, before)
-}
+  require after[..start] == before[..start], after[end..] == before[end..]
+  require is_ordered(before, position_bits, 0),
+    is_ordered(after[start..end], position_bits, 0) or is_ascending(after[start..end])
+  claim is_ordered(after, position_bits, 0) and is_permutation(after, before)
 
-// Sorting a whole run puts it in order with the entries before it.
-proof fn run_is_sorted(after: [u64], before: [u64], start: Int, end: Int, shift: Int) {
-  require 0 <= start < end <= before.size,
-    after.size == before.size,
-    is_permutation(after[start..end], before[start..end])
-  require after[..start] == before[..start],
-    after[end..] == before[end..],
-    is_ascending(after[start..end])
-  require is_ascending(before[..start]), is_ordered(before, 64, shift)
-  require start == 0 or above(before[start - 1], shift) != above(before[start], shift)
-  claim is_ascending(after[..end])
-
-  if start > 0 {
-    prove every from in start..end { before[start - 1] <= before[from] }
-  }
+  range_is_permuted(after, before, start, end)
 }
 
 spec fn digit_of(entry: u64, shift: Int, bits: Int) -> Int {
