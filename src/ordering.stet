@@ -4,7 +4,7 @@
 // that don't vary in the group. The records that still tie then make smaller groups. At first all
 // the records are one group.
 
-part repeats, proofs/entries, proofs/packing, proofs/repeats
+part repeats, proofs/entries, proofs/packing, proofs/repeats, proofs/stretches
 
 import ./item_laws { item_bytes, item_count, items_of_slice }
 import ./items { prefetch_item }
@@ -45,6 +45,17 @@ type Sorter { table: Table, position_bits: Int, may_repeat: Bool = true }
 
 // The lowest and highest of some words, and the bits that vary among them.
 type Spread { low: u64, high: u64, varying: u64 } where low <= high
+
+// The entries from `start` up to `end`, which have been packed and sorted. Those that tie have
+// records that do until `byte_count` bytes past `place`. Ties before `fetched` have been fetched.
+data Stretch { start: Size, end: Size, place: Place, byte_count: Size, fetched: Int }
+
+inline fn Stretch.size(self) -> Int { @end - @start }
+
+// No count of entries can be halved more often than this.
+const max_waiting = 57
+
+type Stretches = [Stretch; max_waiting]
 
 // Sets order[i] to the position of the record that belongs at i. The records have to tie before
 // `place`.
@@ -87,140 +98,133 @@ fn Sorter.sort_group(
   edit counters: Counters,
 ) {
   claim terminates
-  spec ranks = @table.ranks()
+  spec keys = @table.keys
 
-  decreases (entries.size, 3)
+  decreases (entries.size, 4)
   proved require @is_group(entries, from), scratch.size >= 8 * entries.size
-  claim is_ranked(@positions(entries), ranks)
-    and is_drawn_from(@positions(entries), @positions(old entries))
+  claim is_ranked(@positions(entries), @table.ranks())
 
-  var start = 0, end = entries.size, place = from
-  while end - start > 1 and place.key < @table.keys.size {
-    invariant 0 <= start <= end <= entries.size and @is_group(entries[start..end], place)
-    invariant is_ranked_outside(@positions(entries), ranks, start, end)
+  if entries.size < 2 { return }
 
-    // Sorting a group brings in no record from outside it.
-    invariant is_drawn_from(@positions(entries), @positions(old entries))
-    decreases (end - start, rank_size(@table.keys) - place.offset(@table.keys))
+  prove entries[0..entries.size] == entries
+  var stretch = @sort_range(edit entries, 0, entries.size, from, edit scratch, edit counters)
+  var waiting: Stretches = [stretch; max_waiting], count = 0
+  proof @first_stretch_is_all(entries, stretch)
+  loop {
+    invariant 0 <= count <= max_waiting and have_halved(waiting[..count], stretch)
+    invariant @is_stretch(entries, stretch)
+      and @are_waiting(entries, waiting[..count], stretch.start, stretch.end)
+    decreases work_in(waiting[..count], keys) + stretch.work(keys)
 
-    spec before = entries
-    proof place.is_inside(@table.keys)
-    edit group = entries[start..end]
+    spec (before, earlier) = (entries, waiting[..count])
+    (start, end) = @next_run(entries, stretch) else {
+      proof @last_is_next(entries, earlier, stretch.start, stretch.end)
+      if count == 0 { return }
 
-    // allow(deep-input): each call has at most half of its caller's entries.
-    byte_count = @pack(edit group, edit place, edit scratch, edit counters)
+      count -= 1
+      stretch = waiting[count]
+      prove waiting[..count] == earlier[..count] and earlier == waiting[..count] + [stretch]
+      continue
+    }
 
-    spec packed = group
-    proof @packed_ties_are_ordered(packed, place, byte_count)
-    radix.sort_entries(edit group, @position_bits, edit scratch, edit counters)
-    proof @runs_are_found(group, packed, place, byte_count)
+    place = @place_after(entries, stretch, start, end)
+    run = @sort_range(edit entries, start, end, place, edit scratch, edit counters)
+    rest = Stretch { ..stretch, start: end, fetched: start + lookahead }
+    proof @run_is_sorted(entries, before, earlier, stretch, run, rest)
+    proof work_shrinks(stretch, run, rest, keys)
 
-    (large_start, large_end) =
-      @sort_runs(edit group, edit place, byte_count, edit scratch, edit counters)
-    proof @group_narrows(entries, before, start, end, large_start, large_end)
-    (start, end) = (start + large_start, start + large_end)
+    // The smaller goes first, so each that waits leaves at most half as many entries to go on with.
+    spec whole = stretch
+    proof there_is_room(earlier, whole)
+    (stretch, waiting[count]) = if run.size() <= rest.size() { (run, rest) } else { (rest, run) }
+    spec later = waiting[count]
+    proof @stretch_waits(entries, earlier, whole, later, stretch)
+    proof halves_again(earlier, whole, later, stretch)
+    count += 1
+    prove waiting[..count] == earlier + [later]
   }
-
-  proof @tied_group_is_ranked(entries, start, end, place)
 }
 
-// Sorts each run of entries that tie, whose records do until `byte_count` bytes past `place`.
-//
-// A run that has most of the entries is left to the caller, and `place` is advanced for it. So each
-// call has at most half of its caller's entries, and long keys can't use up the stack. This returns
-// that run's start and end, which are the same if there's none.
-inline fn Sorter.sort_runs(
+// Sorts a group by as much of its ranks as fits in its entries.
+inline fn Sorter.sort_range(
   self,
   edit entries: [u64],
-  edit place: Place,
-  byte_count: Int,
+  start: Size,
+  end: Size,
+  from: Place,
   edit scratch: [u8],
   edit counters: Counters,
-) -> (Size, Size) {
+) -> Stretch {
   spec keys = @table.keys
-  spec sorted = old entries
 
-  decreases (entries.size, 2)
-  proved require @has_runs(entries, place, byte_count),
-    byte_count <= row_size,
-    entries.size > 1,
+  decreases (end - start, 3)
+  proved require start + 1 < end <= entries.size,
+    @is_group(entries[start..end], from),
     scratch.size >= 8 * entries.size
-  claim result.0 <= result.1 <= entries.size and @is_group(entries[result.0..result.1], place)
-  claim is_ranked_outside(@positions(entries), @table.ranks(), result.0, result.1)
-  claim is_drawn_from(@positions(entries), @positions(sorted))
-  claim result.0 == result.1
-    or place.offset(keys) >= min((old place).offset(keys) + byte_count, rank_size(keys))
+  claim result.start == start and result.end == end and @is_stretch(entries, result)
+  claim @is_redrawn(entries, old entries, start, end)
+  claim result.reach(keys) >= min(from.offset(keys) + 1, rank_size(keys))
 
-  if @table.ends_within(place, byte_count) {
-    proof @last_runs_are_ranked(entries, place, byte_count)
-    return (0, 0)
+  var place = from
+  edit group = entries[start..end]
+  byte_count = @pack(edit group, edit place, edit scratch, edit counters)
+
+  spec packed = group
+  proof @packed_ties_are_ordered(packed, place, byte_count)
+  radix.sort_entries(edit group, @position_bits, edit scratch, edit counters)
+  proof @runs_are_found(group, packed, place, byte_count)
+  proof @range_has_positions(entries, old entries, start, end)
+  Stretch { start, end, place, byte_count, fetched: start }
+}
+
+// Returns the start and end of a stretch's first run of entries that tie, unless it's all in order.
+inline fn Sorter.next_run(self, entries: [u64], stretch: Stretch) -> (Size, Size)? {
+  proved require @is_stretch(entries, stretch)
+  claim if result is some((start, end)) {
+    @is_first_run(entries, stretch, start, end)
+      and stretch.reach(@table.keys) < rank_size(@table.keys)
+  } else {
+    @is_ranked_within(entries, stretch.start, stretch.end)
   }
 
-  var at = radix.next_tie(entries, 0, @position_bits), fetched = 0, large_start = 0, large_end = 0
-  proof @runs_start(sorted, place, byte_count)
-  proof @runs_are_skipped(entries, sorted, 0, at, 0, 0)
-  while at < entries.size {
-    invariant @has_sorted_runs(entries, sorted, at, large_start, large_end)
-    invariant is_drawn_from(@positions(entries), @positions(sorted))
-    decreases entries.size - at
+  if @table.ends_within(stretch.place, stretch.byte_count) {
+    proof @last_runs_are_ranked(entries, stretch)
+    return none
+  }
 
-    if @table.records.size > cached_bytes {
-      for coming in max(fetched, at)..min(at + lookahead, entries.size - 1) {
-        @prefetch_tie(entries[coming], entries[coming + 1], place)
-      }
+  own = entries[..stretch.end]
+  start = radix.next_tie(own, stretch.start, @position_bits)
+  if start == own.size {
+    proof @single_entries_are_ranked(entries, stretch)
+    return none
+  }
 
-      fetched = at + lookahead
+  if @table.records.size > cached_bytes {
+    for coming in max(stretch.fetched, start)..min(start + lookahead, own.size - 1) {
+      @prefetch_tie(own[coming], own[coming + 1], stretch.place)
     }
-
-    spec before = entries
-    run_end = radix.run_end(entries, at, @position_bits)
-    prove @is_run(sorted, at, run_end)
-    if run_end - at > entries.size / 2 {
-      proof @run_is_left(entries, sorted, at, run_end, large_start, large_end)
-      (large_start, large_end) = (at, run_end)
-    } else {
-      next_place =
-        @place_after(entries[at..run_end], place, byte_count, proof_only(sorted), proof_only(at))
-      @sort_group(edit entries[at..run_end], next_place, edit scratch, edit counters)
-      proof @run_is_ranked(entries, before, sorted, at, run_end, large_start, large_end)
-    }
-
-    at = radix.next_tie(entries, run_end, @position_bits)
-    proof @runs_are_skipped(entries, sorted, run_end, at, large_start, large_end)
   }
 
-  if large_start < large_end {
-    place = @place_after(
-      entries[large_start..large_end],
-      place,
-      byte_count,
-      proof_only(sorted),
-      proof_only(large_start),
-    )
-  }
-
-  (large_start, large_end)
+  (start, radix.run_end(own, start, @position_bits))
 }
 
 // Returns where to read a run's records from next.
 inline fn Sorter.place_after(
   self,
-  run: [u64],
-  place: Place,
-  byte_count: Int,
-  sorted: ProofOnly<[u64]>,
-  start: ProofOnly<Int>,
+  entries: [u64],
+  stretch: Stretch,
+  start: Size,
+  end: Size,
 ) -> Place {
   spec keys = @table.keys
 
-  proved require @has_runs(sorted, place, byte_count),
-    @is_run(sorted, start, start + run.size),
-    run == sorted[start..start + run.size]
-  claim @is_group(run, result)
-    and result.offset(keys) >= min(place.offset(keys) + byte_count, rank_size(keys))
+  proved require @is_stretch(entries, stretch), @is_first_run(entries, stretch, start, end)
+  claim @is_group(entries[start..end], result)
+    and result.offset(keys) >= min(stretch.reach(keys), rank_size(keys))
 
-  next = @table.advance(place, byte_count, @position_of(run[0]))
-  proof @run_is_group(sorted, start, start + run.size, place, byte_count, next)
+  proof @pair_compares(entries, stretch, start, start + 1)
+  next = @table.advance(stretch.place, stretch.byte_count, @position_of(entries[start]))
+  proof @run_is_group(entries, stretch, start, end, next)
   next
 }
 
@@ -248,14 +252,11 @@ fn Sorter.pack(
   spec keys = @table.keys
 
   decreases (entries.size, 2)
-  proved require @is_group(entries, place),
-    entries.size > 1,
-    place.key < keys.size,
-    scratch.size >= 8 * entries.size
+  proved require @is_group(entries, place), entries.size > 1, scratch.size >= 8 * entries.size
   claim @positions(entries) == @positions(old entries)
     and 0 <= result <= row_size
     and @is_packed(entries, place, result)
-  claim place.offset(keys) + result > (old place).offset(keys)
+  claim place.offset(keys) + result >= min((old place).offset(keys) + 1, rank_size(keys))
 
   @clear_ranks(edit entries)
   proof @packing_starts(entries, old entries, place)

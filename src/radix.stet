@@ -209,6 +209,9 @@ inline fn next_descent(entries: [u64], from: Size) -> Int {
 pub inline fn next_tie(entries: [u64], start: Size, low_bits: Int) -> Int {
   proved require start <= entries.size, 0 <= low_bits < 64
   claim start <= result <= entries.size
+  claim result == entries.size
+    or (result + 1 < entries.size
+      and above(entries[result], low_bits) == above(entries[result + 1], low_bits))
   claim every at in start..min(result, entries.size - 1) {
     above(entries[at], low_bits) != above(entries[at + 1], low_bits)
   }

@@ -201,7 +201,7 @@ fn rank_rows(
   edit spare: [u8],
   edit counters: Counters,
 ) {
-  decreases (borrowed.size, 4)
+  decreases (borrowed.size, 5)
   proved require rows.size == borrowed.size * row_size,
     borrowed.size <= 1 << 16,
     ranks.size == 2 * borrowed.size,
