@@ -38,10 +38,13 @@ const min_shared_text = 32
 // A smaller group than this is quicker to sort without a dictionary of its texts.
 const min_dictionary_group = 64
 
+// Whether a sort may use a dictionary. That of a dictionary's own texts doesn't, since they all
+// differ. Each choice gets its own copy of the code, so neither calls itself.
+const with_dictionary = 1
+const without_dictionary = 0
+
 // An entry has a record's position in its low `position_bits` bits, and the rest are for its rank.
-// `may_repeat` is false for a dictionary's own texts, which all differ.
-type Sorter { table: Table, position_bits: Int, may_repeat: Bool = true }
-  where 0 <= position_bits <= 56
+type Sorter { table: Table, position_bits: Int } where 0 <= position_bits <= 56
 
 // The lowest and highest of some words, and the bits that vary among them.
 type Spread { low: u64, high: u64, varying: u64 } where low <= high
@@ -71,7 +74,7 @@ pub fn find_order(table: Table, place: Place, edit order: [u64], edit scratch: [
   sorter = Sorter { table, position_bits: u64(order.size - 1).bit_width() }
   proof sorter.has_no_ranks(order)
   var counters = radix.new_counters()
-  sorter.sort_group(edit order, place, edit scratch, edit counters)
+  sorter.sort_group<with_dictionary>(edit order, place, edit scratch, edit counters)
   sorter.clear_ranks(edit order)
 }
 
@@ -90,24 +93,22 @@ simd fn Sorter.clear_ranks(self, edit entries: [u64]) {
 }
 
 // Sorts entries whose records tie before `from`, and which come in order of position.
-fn Sorter.sort_group(
+fn Sorter.sort_group<mode>(
   self,
   edit entries: [u64],
   from: Place,
   edit scratch: [u8],
   edit counters: Counters,
 ) {
-  claim terminates
   spec keys = @table.keys
 
-  decreases (entries.size, 4)
   proved require @is_group(entries, from), scratch.size >= 8 * entries.size
   claim is_ranked(@positions(entries), @table.ranks())
 
   if entries.size < 2 { return }
 
   prove entries[0..entries.size] == entries
-  var stretch = @sort_range(edit entries, 0, entries.size, from, edit scratch, edit counters)
+  var stretch = @sort_range<mode>(edit entries, 0, entries.size, from, edit scratch, edit counters)
   var waiting: Stretches = [stretch; max_waiting], count = 0
   proof @first_stretch_is_all(entries, stretch)
   loop {
@@ -128,7 +129,7 @@ fn Sorter.sort_group(
     }
 
     place = @place_after(entries, stretch, start, end)
-    run = @sort_range(edit entries, start, end, place, edit scratch, edit counters)
+    run = @sort_range<mode>(edit entries, start, end, place, edit scratch, edit counters)
     rest = Stretch { ..stretch, start: end, fetched: start + lookahead }
     proof @run_is_sorted(entries, before, earlier, stretch, run, rest)
     proof work_shrinks(stretch, run, rest, keys)
@@ -146,7 +147,7 @@ fn Sorter.sort_group(
 }
 
 // Sorts a group by as much of its ranks as fits in its entries.
-inline fn Sorter.sort_range(
+inline fn Sorter.sort_range<mode>(
   self,
   edit entries: [u64],
   start: Size,
@@ -157,7 +158,6 @@ inline fn Sorter.sort_range(
 ) -> Stretch {
   spec keys = @table.keys
 
-  decreases (end - start, 3)
   proved require start + 1 < end <= entries.size,
     @is_group(entries[start..end], from),
     scratch.size >= 8 * entries.size
@@ -167,7 +167,7 @@ inline fn Sorter.sort_range(
 
   var place = from
   edit group = entries[start..end]
-  byte_count = @pack(edit group, edit place, edit scratch, edit counters)
+  byte_count = @pack<mode>(edit group, edit place, edit scratch, edit counters)
 
   spec packed = group
   proof @packed_ties_are_ordered(packed, place, byte_count)
@@ -242,7 +242,7 @@ inline fn Sorter.prefetch_tie(self, entry: u64, next: u64, place: Place) {
 // Fills the entries with as much of their ranks from `place` on as there's room for, a piece at a
 // time. Afterward, entries that tie have records that tie until the result's count of bytes past
 // `place`, which this may have advanced.
-fn Sorter.pack(
+fn Sorter.pack<mode>(
   self,
   edit entries: [u64],
   edit place: Place,
@@ -251,7 +251,6 @@ fn Sorter.pack(
 ) -> Int {
   spec keys = @table.keys
 
-  decreases (entries.size, 2)
   proved require @is_group(entries, place), entries.size > 1, scratch.size >= 8 * entries.size
   claim @positions(entries) == @positions(old entries)
     and 0 <= result <= row_size
@@ -281,7 +280,10 @@ fn Sorter.pack(
       continue
     }
 
-    if key.kind is :text and left > 8 and entries.size >= min_dictionary_group and @may_repeat {
+    if mode == with_dictionary
+        and key.kind is :text
+        and left > 8
+        and entries.size >= min_dictionary_group {
       if @pack_texts(edit entries, place, edit free_bits, edit scratch, edit counters)
           is some(have_ended) {
         if not have_ended { return row_size }

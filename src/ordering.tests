@@ -75,7 +75,7 @@ test "texts that repeat are in the plain sort's order, whatever comes before and
   sorter = Sorter { table, position_bits: 56 - rng.below(48) }
   var entries = List.filled_by(total, i => u64(i)), counters = radix.new_counters()
   var scratch = rng.bytes(total * (8 << rng.below(4)))
-  sorter.sort_group(edit entries, first_place, edit scratch, edit counters)
+  sorter.sort_group<with_dictionary>(edit entries, first_place, edit scratch, edit counters)
   sorter.clear_ranks(edit entries)
   expect entries == model.plain_order(records, name_size + 2, keys)
 }
@@ -87,7 +87,7 @@ test "a byte that never varies takes no room in an entry" {
 
   var entries = [u64(0), 1], place = first_place, scratch = [u8(0); 16]
   var counters = radix.new_counters()
-  byte_count = sorter.pack(edit entries, edit place, edit scratch, edit counters)
+  byte_count = sorter.pack<with_dictionary>(edit entries, edit place, edit scratch, edit counters)
   expect sorter.table.ends_within(place, byte_count)
   expect entries == [0xff00_0000_0000_0000, 0x00fd_0000_0000_0001]
 }
@@ -106,7 +106,7 @@ test "billions of records would leave less room for ranks" (seed: Int, count: u8
 
   var entries = List.filled_by(count, i => u64(i)), counters = radix.new_counters()
   var scratch = rng.bytes(8 * Int(count))
-  sorter.sort_group(edit entries, first_place, edit scratch, edit counters)
+  sorter.sort_group<with_dictionary>(edit entries, first_place, edit scratch, edit counters)
   expect entries.map(entry => u64(sorter.position_of(entry)))
     == model.plain_order(records, 20, keys)
 }

@@ -15,7 +15,6 @@ fn Sorter.pack_texts(
 ) -> Bool? {
   spec keys = @table.keys
 
-  decreases (entries.size, 1)
   proved require @is_packed(entries, place, 0),
     @has_room(entries, free_bits),
     free_bits >= 8,
@@ -72,7 +71,6 @@ fn Sorter.pack_rows(
   spec keys = @table.keys
   spec texts = items_of(rows, row_size)
 
-  decreases (entries.size, 0)
   proved require @is_packed(entries, place, 0),
     @has_room(entries, free_bits),
     place.key < keys.size,
@@ -201,7 +199,6 @@ fn rank_rows(
   edit spare: [u8],
   edit counters: Counters,
 ) {
-  decreases (borrowed.size, 5)
   proved require rows.size == borrowed.size * row_size,
     borrowed.size <= 1 << 16,
     ranks.size == 2 * borrowed.size,
@@ -211,7 +208,7 @@ fn rank_rows(
 
   keys = [row_key(direction)]
   table = Table { records: rows, record_size: row_size, keys }
-  sorter = Sorter { table, position_bits: 16, may_repeat: false }
+  sorter = Sorter { table, position_bits: 16 }
   proof item_count(rows, row_size, borrowed.size)
 
   saved_size = 8 * borrowed.size
@@ -225,7 +222,12 @@ fn rank_rows(
 
   spec saved = spare[..saved_size]
   proof sorter.has_no_ranks(borrowed)
-  sorter.sort_group(edit borrowed, first_place, edit spare[saved_size..], edit counters)
+  sorter.sort_group<without_dictionary>(
+    edit borrowed,
+    first_place,
+    edit spare[saved_size..],
+    edit counters,
+  )
 
   prove spare[..saved_size] == saved
   spec order = sorter.positions(borrowed)
