@@ -20,6 +20,8 @@ The spec is silent on these. Each says what the library does for now.
 4. Each item of a companion array ends up at the same position as its record.
 5. A key that reaches outside its record is refused, and a refused call moves nothing.
 6. The library allocates nothing: the job supplies all scratch memory.
+7. No call recurses. The header's figure for the stack leaves recursion out, and a sort that ran out
+   of stack partway would lose records.
 
 ## Other rules
 - With no keys, all the records tie, so nothing moves and the order is 0, 1, 2 and so on.

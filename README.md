@@ -57,7 +57,9 @@ The first key decides, and each later one breaks ties. Keys may overlap, and hav
 
 You supply 16 bytes for each record, whatever its size: 8 for `order` and 8 of scratch. The sort
 leaves in `order[i]` the position that record `i` came from. More scratch gains little on a large
-array. Calls share no state and start no threads, and each should be left about 1 MiB of stack.
+array. Calls share no state and start no threads. Leave each the `keysort_stet_stack` bytes of stack
+that the header gives, which is about 230 KB whatever the records are. That's more than a thread has
+by default on some systems, such as those with musl.
 
 A call is refused, with nothing moved, for a key that reaches outside its record or has a bad size,
 for sizes that don't agree, or for an order that doesn't name each position once.
@@ -90,7 +92,8 @@ work, which is four sorts with two companions each. It takes about 4.7 s, and to
 A large array is split in place into parts that fit the cache, and each is sorted there by radix
 passes. If most of it is in order from the start, only the rest is sorted, and then merged in. The
 slowest input that's been tried is a long text in which each byte sets only a few records apart. At
-200 bytes, that takes over 1 µs a record.
+200 bytes that takes about 2 µs a record, and at 256 bytes over 3 µs, which is five times as long as
+`qsort`.
 
 ## What's proved, and what isn't
 
@@ -104,9 +107,9 @@ slowest input that's been tried is a long text in which each byte sets only a fe
   with its bytes intact.
 - A call is refused exactly when its keys, sizes or order are invalid. A refused call leaves the
   records, the companion and the order as they were.
-- Every call finishes. Given enough stack, none stops the job or reaches outside a buffer.
-- The library's code allocates nothing. (Stet's runtime asks the C library where a thread's stack
-  ends, and glibc briefly allocates a little to answer.)
+- Every call finishes, and none stops the job or reaches outside a buffer. None recurses, so the
+  stack that it needs has a fixed limit.
+- The library's code allocates nothing.
 
 To review that, read the claims of `sort` and `reorder` in [keysort.stet](keysort.stet), and the
 terms that they use in [src/rules.stet](src/rules.stet) and [src/keys.stet](src/keys.stet). Those
@@ -115,8 +118,8 @@ terms share no code with the sort. `stet doc FILE --code` prints a module withou
 **Where the proofs stop:** they're about the Stet code, from the moment that it has its arguments.
 They take Stet's compiler, its standard library and its C interface on trust. They also suppose that
 each pointer has as much memory behind it as its size says, and that no other thread changes it
-during the call. They say nothing about a call that runs out of stack. That stops the program
-partway, so if you carry on by `keysort_TRY`, don't rely on what's in the call's buffers.
+during the call. They suppose too that the call has the stack that the header asks for. Nothing
+checks that, and a call with much less can crash partway, with records lost.
 
 **Checked on every call,** before anything moves: that the buffers don't overlap, that each kind and
 direction exists, and that the order given to `reorder` names each position once. `sort` doesn't
@@ -124,8 +127,10 @@ check its own order, since that's proved to be right. `stet build` skips the pro
 ship only what `stet release` builds.
 
 **Only tested:**
-- That 1 MiB of stack is enough. The C tests run within it, and one has ties that take the sort's
-  recursion a level deeper for each halving of the records.
+- That the header's figure for the stack, which the compiler works out, is enough. The generated
+  tables and the largest ones are sorted within it.
+- That Stet's runtime allocates nothing either, and that calls on several threads don't disturb one
+  another.
 - Which reason a refusal gives, and which key it names.
 - That key bytes which never vary are skipped. Speed is only measured, and no proof limits how long
   a call takes.

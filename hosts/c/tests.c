@@ -154,8 +154,8 @@ static void test_random_tables(int rounds) {
   }
 }
 
-// Each key fills an entry and only halves the records that tie, which takes the sort's recursion
-// one level deeper for each. No proof covers the stack, so test/hosts.sh puts a limit on it.
+// Each key fills an entry and only halves the records that tie, so each leaves another stretch of
+// them waiting.
 static void test_the_deepest_ties(void) {
   // Records of this many words are too large to split.
   enum { LEVELS = 18, DEEP_COUNT = 1 << LEVELS, WORDS = 33 };
