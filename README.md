@@ -106,7 +106,8 @@ slowest input that's been tried is a long text in which each byte sets only a fe
 - After `reorder`, item `i` is the one that was at `order[i]`. Every item comes out exactly once,
   with its bytes intact.
 - A call is refused exactly when its keys, sizes or order are invalid. A refused call leaves the
-  records, the companion and the order as they were.
+  records, the companion and the order as they were. The reason that it gives is true, and a key
+  that it names is the first bad one.
 - Every call finishes, and none stops the job or reaches outside a buffer. None recurses, so the
   stack that it needs has a fixed limit.
 - The library's code allocates nothing.
@@ -131,7 +132,7 @@ ship only what `stet release` builds.
   tables and the largest ones are sorted within it.
 - That Stet's runtime allocates nothing either, and that calls on several threads don't disturb one
   another.
-- Which reason a refusal gives, and which key it names.
+- That each reason's message describes it.
 - That key bytes which never vary are skipped. Speed is only measured, and no proof limits how long
   a call takes.
 - That the built library agrees with C's own comparisons. The tests sort thousands of generated

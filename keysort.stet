@@ -4,7 +4,7 @@ must be proved
 must only panic explicitly
 
 import ./src/item_laws { item_count, items_of_slice, items_written }
-import ./src/keys { Key, are_valid, check_keys }
+import ./src/keys { Key, are_valid, check_keys, has_valid_size, is_first_bad, is_inside }
 import ./src/merging
 import ./src/moves
 import ./src/ordering
@@ -45,6 +45,20 @@ export fn sort(
   // No record is lost, repeated or changed, and no NaN goes before a number.
   claim if succeeds { is_permutation(items_of(records, record_size), originals) }
   claim if succeeds { nans_are_last(items_of(records, record_size), keys) }
+
+  // A refusal gives a true reason, and a key that it names is the first bad one.
+  claim if fails :bad_record_size { record_size < 1 }
+  claim if fails :key_outside_record(at) {
+    is_first_bad(keys, at, record_size) and not is_inside(keys[at], record_size)
+  }
+
+  claim if fails :bad_key_size(at) {
+    is_first_bad(keys, at, record_size) and not has_valid_size(keys[at])
+  }
+
+  claim if fails :count_mismatch { records.size != order.size * record_size }
+  claim if fails :scratch_too_small { scratch.size < 8 * order.size }
+  claim never fails :bad_order
 
   // Every call finishes, and none stops the job.
   claim terminates
@@ -133,6 +147,13 @@ export fn reorder(edit items: [u8], item_size: Int, order: [u64], edit scratch: 
   claim if succeeds {
     is_permutation(items_of(items, item_size), items_of(old items, item_size))
   }
+
+  // A refusal gives a true reason.
+  claim if fails :bad_record_size { item_size < 1 }
+  claim if fails :count_mismatch { items.size != order.size * item_size }
+  claim if fails :scratch_too_small { scratch.size < 8 * order.size }
+  claim if fails :bad_order { not is_order(order) }
+  claim never fails :key_outside_record(_) | :bad_key_size(_)
 
   // Every call finishes, and none stops the job.
   claim terminates

@@ -33,6 +33,12 @@ pub spec fn are_valid(keys: [Key], record_size: Int) -> Bool {
   record_size >= 1 and every key in keys { is_valid(key, record_size) }
 }
 
+pub spec fn is_first_bad(keys: [Key], position: Int, record_size: Int) -> Bool {
+  0 <= position < keys.size
+    and are_valid(keys[..position], record_size)
+    and not is_valid(keys[position], record_size)
+}
+
 // Refuses keys that can't be read from a record of this size.
 pub fn check_keys(keys: [Key], record_size: Int) fails Refusal {
   claim succeeds == are_valid(keys, record_size)
