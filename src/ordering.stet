@@ -11,8 +11,8 @@ import ./items { prefetch_item }
 import ./keys { Direction, Key, is_valid }
 import ./radix { Counters, above, bits_are_added, is_ascending, is_ordered, is_within }
 import ./rank_strings {
-  directed, is_drawn_from, is_ranked, is_ranked_outside, is_redrawn, is_rising, positions_from,
-  precedes, rank_has_key, rank_size, rank_string, ranks_of, text_byte,
+  directed, is_drawn_from, is_ranked, is_redrawn, is_rising, positions_from, precedes, rank_has_key,
+  rank_size, rank_string, ranks_of, text_byte,
 }
 import ./ranks { Piece, load }
 import ./rules { field, is_order, items_of }
@@ -222,7 +222,6 @@ inline fn Sorter.place_after(
   claim @is_group(entries[start..end], result)
     and result.offset(keys) >= min(stretch.reach(keys), rank_size(keys))
 
-  proof @pair_compares(entries, stretch, start, start + 1)
   next = @table.advance(stretch.place, stretch.byte_count, @position_of(entries[start]))
   proof @run_is_group(entries, stretch, start, end, next)
   next

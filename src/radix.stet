@@ -128,8 +128,10 @@ fn sort_low_bits(
   loop {
     invariant 0 <= first < level.end <= entries.size and max(first, 1) <= at <= level.end
     invariant are_nested(outer, depth, level, entries.size)
-    invariant is_ascending(entries[..at]) and is_permutation(entries, old entries)
     invariant is_ordered(entries, position_bits, 0)
+
+    // The levels only save time, since this alone makes the result right.
+    invariant is_ascending(entries[..at]) and is_permutation(entries, old entries)
     decreases (entries.size - first, level.shift, entries.size - at)
 
     spec before = entries
@@ -174,21 +176,18 @@ inline fn long_run(entries: [u64], first: Size, at: Size, low_bits: Int) -> (Siz
 
   entry = entries[at]
   if at - first < few or (entry ^ entries[at - few]) >> low_bits != 0 { return none }
+
+  // The passes have seen to this, but testing it keeps the levels' order out of the proof.
   if (entry ^ entries[at - 1]) >> low_bits != 0 { return none }
 
   proof ends_agree(entries[at - few..at], entry, low_bits)
   var start = at - few
   while start > first and (entry ^ entries[start - 1]) >> low_bits == 0 {
-    invariant first <= start <= at - few
-      and every i in start..at { above(entries[i], low_bits) == above(entry, low_bits) }
-
     proof same_above(entry, entries[start - 1], low_bits)
     start -= 1
   }
 
-  end = run_end(entries, at, low_bits)
-  prove entries[start..end][at - start] < entries[start..end][at - start - 1]
-  (start, end)
+  (start, run_end(entries, at, low_bits))
 }
 
 inline fn next_descent(entries: [u64], from: Size) -> Int {

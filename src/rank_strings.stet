@@ -183,15 +183,6 @@ pub spec fn is_sort_of(records: [[u8]], order: [u64], originals: [[u8]], keys: [
     and is_ranked(order, ranks_of(originals, keys))
 }
 
-// The same, but those from `start` up to `end` have yet to be sorted among themselves.
-pub spec fn is_ranked_outside(order: [u64], ranks: [[u8]], start: Int, end: Int) -> Bool {
-  every j in 0..order.size {
-    order[j] < ranks.size and every i in 0..j {
-      (start <= i and j < end) or precedes(ranks, order[i], order[j])
-    }
-  }
-}
-
 // Each position is one of the earlier ones. A ranked order has no repeats, so it then has them all.
 pub spec fn is_drawn_from(order: [u64], earlier: [u64]) -> Bool {
   order.size == earlier.size and every position in order { earlier.has(position) }

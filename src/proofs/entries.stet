@@ -100,5 +100,4 @@ proof fn Sorter.range_has_positions(self, entries: [u64], before: [u64], start: 
   claim @is_redrawn(entries, before, start, end)
 
   prove @positions(entries[start..end]) == @positions(entries)[start..end]
-  prove @positions(before[start..end]) == @positions(before)[start..end]
 }

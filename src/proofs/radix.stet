@@ -131,10 +131,6 @@ proof fn ends_agree(sorted: [u64], other: u64, low_bits: Int) {
 
   same_above(other, sorted[0], low_bits)
   same_above(other, sorted[sorted.size - 1], low_bits)
-  prove every entry in sorted { above(entry, low_bits) == above(other, low_bits) } by {
-    above_keeps_order(sorted[0], entry, low_bits)
-    above_keeps_order(entry, sorted[sorted.size - 1], low_bits)
-  }
 }
 
 // Each level ends before those around it, and the outermost ends at `size`.
@@ -186,8 +182,6 @@ proof fn range_stays_stable(after: [u64], before: [u64], start: Int, end: Int, p
   require is_ordered(before, position_bits, 0),
     is_ordered(after[start..end], position_bits, 0) or is_ascending(after[start..end])
   claim is_ordered(after, position_bits, 0) and is_permutation(after, before)
-
-  range_is_permuted(after, before, start, end)
 }
 
 spec fn digit_of(entry: u64, shift: Int, bits: Int) -> Int {

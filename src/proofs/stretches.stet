@@ -90,10 +90,7 @@ proof fn Sorter.pair_compares(self, entries: [u64], stretch: Stretch, i: Int, j:
     @packed(a) < @packed(b) and @is_in_order(entries, i, j)
   }
 
-  spec own = entries[stretch.start..stretch.end]
-  prove a == own[i - stretch.start] and b == own[j - stretch.start]
   @entries_compare(a, b)
-  unfold @compare_rightly(a, b, stretch.reach(@table.keys))
 }
 
 // No entry before a change in the packed bits is out of order with one after it.
@@ -105,7 +102,6 @@ proof fn Sorter.change_divides(self, entries: [u64], stretch: Stretch, at: Int, 
   if i < at - 1 { @pair_compares(entries, stretch, i, at - 1) }
   if at < j { @pair_compares(entries, stretch, at, j) }
   @pair_compares(entries, stretch, at - 1, at)
-  @pair_compares(entries, stretch, i, j)
 }
 
 proof fn Sorter.last_runs_are_ranked(self, entries: [u64], stretch: Stretch) {
@@ -179,9 +175,6 @@ proof fn Sorter.stretch_stays(
     @is_redrawn(entries, before, start, end),
     stretch.is_outside(start, end)
   claim @is_still_stretch(entries, stretch)
-
-  unfold @is_still_stretch(before, stretch)
-  prove entries[stretch.start..stretch.end] == before[stretch.start..stretch.end]
 }
 
 proof fn Sorter.others_still_wait(
@@ -195,9 +188,7 @@ proof fn Sorter.others_still_wait(
   require @are_waiting(before, waiting, start, end), @is_redrawn(entries, before, start, end)
   claim @are_waiting(entries, waiting, start, end)
 
-  prove every k in 0..waiting.size { @is_still_stretch(entries, waiting[k]) } by {
-    @stretch_stays(entries, before, waiting[k], start, end)
-  }
+  prove every k in 0..waiting.size { @is_still_stretch(entries, waiting[k]) }
 
   prove every j in 0..entries.size {
     every i in 0..j {
@@ -224,11 +215,8 @@ proof fn Sorter.run_is_sorted(
   claim @are_waiting(entries, waiting, whole.start, whole.end)
   claim @are_left(entries, whole, run, rest) and @are_left(entries, whole, rest, run)
 
-  prove @is_redrawn(entries, before, whole.start, whole.end)
-
   @others_still_wait(entries, before, waiting, whole.start, whole.end)
   prove before[rest.start..rest.end] == before[whole.start..whole.end][rest.start - whole.start..]
-  prove @is_still_stretch(before, rest)
   @stretch_stays(entries, before, rest, run.start, run.end)
   prove every j in whole.start..whole.end {
     every i in whole.start..j {
@@ -255,9 +243,6 @@ proof fn Sorter.stretch_waits(
     @are_left(entries, whole, later, next)
   claim @is_stretch(entries, next)
     and @are_waiting(entries, waiting + [later], next.start, next.end)
-
-  unfold @is_still_stretch(entries, later)
-  unfold @is_still_stretch(entries, next)
 }
 
 proof fn Sorter.last_is_next(self, entries: [u64], waiting: [Stretch], start: Int, end: Int) {
