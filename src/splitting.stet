@@ -104,7 +104,8 @@ pub fn Plan.scratch_needed(self, count: Size) -> Int { @backlog_size(count) + @s
 // Sorts the records, and sets order[i] to the position that record i came from.
 pub fn Plan.sort(self, edit records: [u8], edit order: [u64], edit scratch: [u8]) {
   require records.size == order.size * @record_size, scratch.size >= @scratch_needed(order.size)
-  proved require are_valid(@keys, @record_size), order.size >= 1
+  require order.size >= 1
+  proved require are_valid(@keys, @record_size)
   claim is_sort_of(
     items_of(records, @record_size),
     order,
