@@ -6,6 +6,8 @@ The spec is silent on these. Each says what the library does for now.
 - **Does a text field end at its first zero byte?** It does, as for `strncmp`, so what's left in a
   `char[]` after the string is ignored. Bytes compare as unsigned numbers, with no locale.
 - **Are -0.0 and 0.0 equal?** They are, as in C, so such records keep their order.
+- **Is a `long double` a floating-point field?** It's refused, as is any float of other than 4 or 8
+  bytes. Its layout differs between machines, so it would need a kind of its own.
 - **Are numbers in the machine's byte order?** They're read as little-endian, which is how a C
   struct holds them on every machine that the library builds for.
 - **May a call start threads?** None does. Stet's parallel loops allocate, and the spec says that the

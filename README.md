@@ -119,7 +119,7 @@ terms share no code with the sort. `stet doc FILE --code` prints a module withou
 **Where the proofs stop:** they're about the Stet code, from the moment that it has its arguments.
 They take Stet's compiler, its standard library and its C interface on trust. They also suppose that
 each pointer has as much memory behind it as its size says, and that no other thread changes it
-during the call. They suppose too that the call has the stack that the header asks for. Nothing
+during the call. The call also has to have the stack that the header asks for. Nothing
 checks that, and a call with much less can crash partway, with records lost.
 
 **Checked on every call,** before anything moves: that the buffers don't overlap, that each kind and
