@@ -1,9 +1,11 @@
-// Sorts a C program's fixed-size records in place, by several typed keys.
+// Sorts a C program's fixed-size records in place, by several typed keys, and works on the groups
+// of them that tie.
 
 must be proved
 must only panic explicitly
 
 import ./src/comparing
+import ./src/groups { Group }
 import ./src/item_laws { item_count, items_of_slice, items_written }
 import ./src/keys { Key, are_valid, check_keys, has_valid_size, is_first_bad, is_inside }
 import ./src/merging
@@ -12,7 +14,9 @@ import ./src/ordering
 import ./src/outcomes { order_loses_nothing, sort_keeps_rules }
 import ./src/rank_strings { is_sort_of, ranked_is_order }
 import ./src/refusal { Refusal }
-import ./src/rules { follows_order, is_order, is_sorted, items_of, nans_are_last }
+import ./src/rules {
+  follows_order, is_group_of, is_in_order, is_order, is_sorted, items_of, nans_are_last,
+}
 import ./src/splitting
 import ./src/tables { Table, first_place }
 
@@ -59,7 +63,7 @@ export fn sort(
 
   claim if fails :count_mismatch { records.size != order.size * record_size }
   claim if fails :scratch_too_small { scratch.size < 8 * order.size }
-  claim never fails :bad_order
+  claim never fails :bad_order | :partial_record | :bad_sample_size
 
   // Every call finishes, and none stops the job.
   claim terminates
@@ -154,7 +158,7 @@ export fn reorder(edit items: [u8], item_size: Int, order: [u64], edit scratch: 
   claim if fails :count_mismatch { items.size != order.size * item_size }
   claim if fails :scratch_too_small { scratch.size < 8 * order.size }
   claim if fails :bad_order { not is_order(order) }
-  claim never fails :key_outside_record(_) | :bad_key_size(_)
+  claim never fails :key_outside_record(_) | :bad_key_size(_) | :partial_record | :bad_sample_size
 
   // Every call finishes, and none stops the job.
   claim terminates
@@ -168,6 +172,62 @@ export fn reorder(edit items: [u8], item_size: Int, order: [u64], edit scratch: 
 
   moves.move_items(edit items, item_size, order, edit scratch)
   proof order_loses_nothing(items_of(items, item_size), items_of(old items, item_size), order)
+}
+
+// Finds the records that tie with the sample, which has the size of one record, and may be one of
+// them. Only its key fields matter. If none ties, the count is 0, and the start is where the sample
+// would go.
+//
+// The records have to be in order by these keys, which isn't checked. If they aren't, the group may
+// be the wrong one, but it's still inside the buffer.
+export fn find_group(records: [u8], record_size: Int, keys: [Key], sample: [u8]) -> Group
+    fails Refusal {
+  spec items = items_of(records, record_size)
+
+  claim succeeds == (is_table(records, record_size, keys) and sample.size == record_size)
+  claim if succeeds { result.start + result.count <= items.size }
+  claim if succeeds and is_in_order(items, keys) {
+    is_group_of(sample, result.start, result.count, items, keys)
+  }
+
+  // A refusal gives a true reason.
+  claim if fails reason {
+    is_table_fault(reason, records, record_size, keys)
+      or (reason is :bad_sample_size and sample.size != record_size)
+  }
+
+  // Every call finishes, and none stops the job.
+  claim terminates
+  claim never panics
+  claim never allocates
+
+  check_table(records, record_size, keys)
+  if sample.size != record_size { fail :bad_sample_size }
+
+  groups.find(Table { records, record_size, keys }, sample)
+}
+
+spec fn is_table(records: [u8], record_size: Int, keys: [Key]) -> Bool {
+  are_valid(keys, record_size) and records.size % record_size == 0
+}
+
+// The reason is true of these records and keys, and a key that it names is the first bad one.
+spec fn is_table_fault(reason: Refusal, records: [u8], record_size: Int, keys: [Key]) -> Bool {
+  match reason {
+    :bad_record_size => record_size < 1
+    :key_outside_record(at) =>
+      is_first_bad(keys, at, record_size) and not is_inside(keys[at], record_size)
+    :bad_key_size(at) => is_first_bad(keys, at, record_size) and not has_valid_size(keys[at])
+    :partial_record => are_valid(keys, record_size) and records.size % record_size != 0
+    else => false
+  }
+}
+
+fn check_table(records: [u8], record_size: Int, keys: [Key]) fails Refusal {
+  claim succeeds == is_table(records, record_size, keys)
+
+  check_keys(keys, record_size)
+  if records.size % record_size != 0 { fail :partial_record }
 }
 
 spec fn sizes_agree(items: [u8], item_size: Int, order: [u64], scratch: [u8]) -> Bool {

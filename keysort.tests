@@ -144,3 +144,90 @@ test "a sort with too little scratch memory is refused" {
   expect sort(edit records, 1, [letter], edit order, edit scratch) fails :scratch_too_small
   expect records == "cab".bytes
 }
+
+const city = Key { offset: 0, size: 8, kind: :text }
+const amount_down = Key { offset: 8, size: 8, kind: :float, direction: :descending }
+const both_keys = [city, amount_down]
+
+const plain_nan = F64.from_bits(0x7ff8_0000_0000_0000)
+const odd_nan = F64.from_bits(0xfff8_0000_0000_0123)
+
+fn sale(name: Str, amount: F64) -> List<u8> {
+  concat([name, List.filled(8 - name.size, u8(0)), amount.bits().le_bytes()])
+}
+
+// These are in order by both keys, and some that tie have different bytes.
+fn sales() -> List<u8> {
+  concat([
+    sale("Lima", 7.0),
+    sale("Lima\0xyz", 7.0),
+    sale("Lima", plain_nan),
+    sale("Lima", odd_nan),
+    sale("Oslo", 9.0),
+    sale("Oslo", 0.0),
+    sale("Oslo", -0.0),
+    sale("Rome", 1.0),
+  ])
+}
+
+fn found(records: [u8], record_size: Int, keys: [Key], sample: [u8]) -> (Int, Int) {
+  group = find_group(records, record_size, keys, sample)
+  (group.start, group.count)
+}
+
+test "a find gives the records that tie with the sample" {
+  expect found(sales(), 16, both_keys, sale("Oslo", -0.0)) == (5, 2)
+  expect found(sales(), 16, both_keys, sale("Lima", each(plain_nan, -plain_nan, odd_nan))) == (2, 2)
+  expect found(sales(), 16, [city], sale("Oslo", each(5.0, plain_nan))) == (4, 3)
+  expect found(sales(), 16, [], sale("Zug", 1.0)) == (0, 8)
+}
+
+test "a find that has no match gives where the sample would go" {
+  expect found(sales(), 16, both_keys, sale("Oslo", 5.0)) == (5, 0)
+  expect found(sales(), 16, both_keys, sale("Oslo", plain_nan)) == (7, 0)
+  expect found(sales(), 16, both_keys, sale("Zug", 1.0)) == (8, 0)
+  expect found(sales(), 16, [city], sale("Bern", each(5.0, plain_nan))) == (0, 0)
+  expect found("", 16, both_keys, sale("Oslo", 5.0)) == (0, 0)
+}
+
+test "a sample that isn't one record is refused" {
+  expect found(sales(), 16, both_keys, sales()[..each(0, 15, 17, 32)]) fails :bad_sample_size
+  expect found("", 16, [], "") fails :bad_sample_size
+}
+
+// The second key reaches outside a sale.
+const bad_keys = [city, Key { ..amount_down, offset: 9 }]
+
+test "a find refuses bad keys and sizes" {
+  sample = sale("Oslo", 5.0)
+  expect found(sales()[..each(0, 128)], 16, bad_keys, sample) fails :key_outside_record(1)
+  expect found(sales(), 16, [Key { ..amount_down, size: 2 }], sample) fails :bad_key_size(0)
+  expect found(sales(), each(0, -16), [], sample) fails :bad_record_size
+  expect found(sales()[..127], 16, both_keys, sample) fails :partial_record
+}
+
+// Returns records that are full of ties, and some of the first keys that they're sorted by.
+fn any_sorted(edit rng: random.Rng, record_size: Int, count: Int) -> (List<u8>, List<Key>) {
+  keys = samples.any_keys(edit rng, record_size)
+  records = model.plain_sort(samples.any_records(edit rng, record_size, count), record_size, keys)
+  (records, copy keys[..keys.size - rng.below(1 + rng.below(keys.size + 1))])
+}
+
+test "a find agrees with a count of every record" (seed: Int, size: u8, count: u8) {
+  var rng = random.new(seed)
+  record_size = 1 + size % 80
+  (all, keys) = any_sorted(edit rng, record_size, Int(count) + 1)
+
+  // The sample is taken out, so it may have no match.
+  at = rng.below(Int(count) + 1)
+  sample = all.chunk(at, record_size)
+  records = concat([all[..at * record_size], all[(at + 1) * record_size..]])
+  expect found(records, record_size, keys, sample)
+    == model.plain_find(records, record_size, keys, sample)
+  expect found(all, record_size, keys, sample) == model.plain_find(all, record_size, keys, sample)
+}
+
+test "a find stays inside records that aren't in order" (records: List<u8>, sample: u8) {
+  (start, count) = found(records, 1, [letter], [sample])
+  expect start + count <= records.size
+}

@@ -194,14 +194,15 @@ simd fn Neighbors.compare_piece(edit self, table: Table, place: Place, first: Si
   }
 }
 
-// Returns whether the record at this position goes after the one at the start of `record`.
-pub inline fn goes_after(table: Table, position: Size, record: [u8]) -> Bool {
+// Compares the record at this position with the one at the start of `record`. Returns whether they
+// differ, and whether the first goes after the second.
+pub inline fn compare(table: Table, position: Size, record: [u8]) -> (Bool, Bool) {
   spec other_table = Table { ..table, records: record }
   spec own_rank = table.ranks()[position]
   spec other_rank = other_table.ranks()[0]
 
   proved require table.is_valid(), position < table.items().size, other_table.items().size >= 1
-  claim result == (other_rank < own_rank)
+  claim result.0 == (own_rank != other_rank) and result.1 == (other_rank < own_rank)
 
   proof {
     item_bytes(table.records, table.record_size, position)
@@ -216,7 +217,7 @@ pub inline fn goes_after(table: Table, position: Size, record: [u8]) -> Bool {
       proof texts_decide(table, position, other_table, 0, number)
       (differ, is_greater) =
         compare_texts(table.records, start + key.offset, record, key.offset, key.size)
-      if differ { return is_greater == (key.direction is :ascending) }
+      if differ { return (true, is_greater == (key.direction is :ascending)) }
       continue
     }
 
@@ -230,10 +231,10 @@ pub inline fn goes_after(table: Table, position: Size, record: [u8]) -> Bool {
       proof table.piece_is_read(place, piece, load(table.records, start + piece.offset()), position)
       proof other_table.piece_is_read(place, piece, load(record, piece.offset()), 0)
       proof pieces_decide(own, other, own_rank, other_rank, place.offset(table.keys), piece.size)
-      if own != other { return own > other }
+      if own != other { return (true, own > other) }
     }
   }
 
   proof all_agree(own_rank, other_rank, rank_size(table.keys))
-  false
+  (false, false)
 }

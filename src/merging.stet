@@ -2,11 +2,13 @@
 
 part proofs/merging
 
-import ./comparing { goes_after }
+import ./comparing { compare }
 import ./item_laws { is_written, items_of_slice }
 import ./items { copy_item, copy_item_within, with_size }
 import ./keys { Key, are_valid }
-import ./rank_strings { is_ranked, is_sort_of, positions_from, precedes, ranks_of }
+import ./rank_strings {
+  all_in_order, are_in_order, is_ranked, is_sort_of, positions_from, precedes, ranks_of,
+}
 import ./rules { follows_order, items_of }
 import ./scratch { set_word, word_at, words_of }
 import ./tables { Table }
@@ -126,7 +128,7 @@ simd fn count_not_after(table: Table, record: [u8], gap: Size) -> Size {
       and step >= 1
       and every i in high..ranks.size { rank < ranks[i] }
 
-    if not goes_after(table, high - step, record) {
+    if not compare(table, high - step, record).1 {
       low = high - step + 1
       break
     }
@@ -141,7 +143,7 @@ simd fn count_not_after(table: Table, record: [u8], gap: Size) -> Size {
     invariant every i in 0..low { ranks[i] <= rank }
 
     middle = (low + high) / 2
-    if goes_after(table, middle, record) { high = middle } else { low = middle + 1 }
+    if compare(table, middle, record).1 { high = middle } else { low = middle + 1 }
   }
 
   low

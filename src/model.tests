@@ -1,4 +1,5 @@
-// A slow and obvious sort, written from the spec. It shares nothing with the library but its types.
+// A slow and obvious sort, and its groups, written from the spec. It shares nothing with the
+// library but its types.
 
 import ./keys { Key }
 
@@ -11,6 +12,16 @@ pub fn plain_order(records: [u8], record_size: Int, keys: [Key]) -> List<u64> {
 pub fn plain_sort(records: [u8], record_size: Int, keys: [Key]) -> List<u8> {
   order = plain_order(records, record_size, keys)
   order.flat_map(source => copy records.chunk(Int(source), record_size))
+}
+
+// Returns how many records go before the sample, and how many tie with it.
+pub fn plain_find(records: [u8], record_size: Int, keys: [Key], sample: [u8]) -> (Int, Int) {
+  rows = records.chunks(record_size).list()
+  (rows.count(row => goes_before(row, sample, keys)), rows.count(row => tie(row, sample, keys)))
+}
+
+fn tie(a: [u8], b: [u8], keys: [Key]) -> Bool {
+  not goes_before(a, b, keys) and not goes_before(b, a, keys)
 }
 
 fn goes_before(a: [u8], b: [u8], keys: [Key]) -> Bool {

@@ -151,6 +151,21 @@ pub proof fn key_decides(a: [u8], b: [u8], keys: [Key], number: Int) {
   }
 }
 
+// The first `count` ranks never fall.
+pub spec fn are_in_order(ranks: [[u8]], count: Int) -> Bool {
+  count <= ranks.size and every j in 0..count {
+    every i in 0..j { ranks[i] <= ranks[j] }
+  }
+}
+
+pub proof fn all_in_order(ranks: [[u8]], count: Int) {
+  require count <= ranks.size, every i in 1..count { ranks[i - 1] <= ranks[i] }
+  decreases count
+  claim are_in_order(ranks, count)
+
+  if count > 1 { all_in_order(ranks, count - 1) }
+}
+
 // The record at position `a` belongs before the one at `b`, in a stable sort.
 pub spec fn precedes(ranks: [[u8]], a: Int, b: Int) -> Bool {
   0 <= a < ranks.size

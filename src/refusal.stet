@@ -12,6 +12,10 @@ pub type Refusal =
   | scratch_too_small
   // The order doesn't name each position exactly once.
   | bad_order
+  // The buffer's size isn't a whole number of records.
+  | partial_record
+  // The sample's size isn't that of one record.
+  | bad_sample_size
 
 // Returns a phrase for a log. It's a constant, so there's nothing to free.
 export fn Refusal.message(self) -> Str {
@@ -24,5 +28,7 @@ export fn Refusal.message(self) -> Str {
     :count_mismatch => "the buffer doesn't hold one record or item for each place in the order"
     :scratch_too_small => "there's too little scratch memory"
     :bad_order => "the order doesn't name each position exactly once"
+    :partial_record => "the buffer isn't a whole number of records"
+    :bad_sample_size => "the sample isn't the size of one record"
   }
 }

@@ -5,4 +5,6 @@ test "each reason has a message that says what to mend" {
   expect Refusal.count_mismatch.message().contains("one record or item for each place")
   expect Refusal.scratch_too_small.message().contains("scratch memory")
   expect Refusal.bad_order.message().contains("each position exactly once")
+  expect Refusal.partial_record.message().contains("whole number of records")
+  expect Refusal.bad_sample_size.message().contains("sample")
 }

@@ -36,6 +36,28 @@ pub spec fn is_sorted(records: [[u8]], order: [u64], keys: [Key]) -> Bool {
   }
 }
 
+// No record should go before an earlier one.
+pub spec fn is_in_order(records: [[u8]], keys: [Key]) -> Bool {
+  every j in 0..records.size {
+    every i in 0..j { not goes_before(records[j], records[i], keys) }
+  }
+}
+
+// The `count` records from `start` on are all that tie with the sample, and those before them are
+// all that go before it.
+pub spec fn is_group_of(
+  sample: [u8],
+  start: Int,
+  count: Int,
+  records: [[u8]],
+  keys: [Key],
+) -> Bool {
+  every i in 0..records.size {
+    (i < start) == goes_before(records[i], sample, keys)
+      and (start <= i < start + count) == tie(records[i], sample, keys)
+  }
+}
+
 // No record with a NaN comes before one with a number there, unless an earlier key put it first.
 pub spec fn nans_are_last(records: [[u8]], keys: [Key]) -> Bool {
   every j in 0..records.size {

@@ -10,20 +10,6 @@ spec fn is_last(merged: [u64], ranks: [[u8]], left: Int, waiting: [u64]) -> Bool
   }
 }
 
-spec fn are_in_order(ranks: [[u8]], count: Int) -> Bool {
-  count <= ranks.size and every j in 0..count {
-    every i in 0..j { ranks[i] <= ranks[j] }
-  }
-}
-
-proof fn all_in_order(ranks: [[u8]], count: Int) {
-  require count <= ranks.size, every i in 1..count { ranks[i - 1] <= ranks[i] }
-  decreases count
-  claim are_in_order(ranks, count)
-
-  if count > 1 { all_in_order(ranks, count - 1) }
-}
-
 // The new records were sorted alone, so their positions have to be counted from the first old one.
 proof fn new_records_move_up(
   given: [[u8]],
