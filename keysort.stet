@@ -15,7 +15,8 @@ import ./src/outcomes { order_loses_nothing, sort_keeps_rules }
 import ./src/rank_strings { is_sort_of, ranked_is_order }
 import ./src/refusal { Refusal }
 import ./src/rules {
-  follows_order, is_group_of, is_in_order, is_order, is_sorted, items_of, nans_are_last,
+  follows_order, group_starts, is_first_out_of_order, splits_at_differences, is_group_of,
+  is_in_order, is_order, is_sorted, items_of, nans_are_last,
 }
 import ./src/splitting
 import ./src/tables { Table, first_place }
@@ -63,7 +64,8 @@ export fn sort(
 
   claim if fails :count_mismatch { records.size != order.size * record_size }
   claim if fails :scratch_too_small { scratch.size < 8 * order.size }
-  claim never fails :bad_order | :partial_record | :bad_sample_size
+  claim never fails :bad_order
+  claim never fails :partial_record | :bad_sample_size | :out_of_order(_) | :too_many_groups(_)
 
   // Every call finishes, and none stops the job.
   claim terminates
@@ -158,7 +160,8 @@ export fn reorder(edit items: [u8], item_size: Int, order: [u64], edit scratch: 
   claim if fails :count_mismatch { items.size != order.size * item_size }
   claim if fails :scratch_too_small { scratch.size < 8 * order.size }
   claim if fails :bad_order { not is_order(order) }
-  claim never fails :key_outside_record(_) | :bad_key_size(_) | :partial_record | :bad_sample_size
+  claim never fails :key_outside_record(_) | :bad_key_size(_)
+  claim never fails :partial_record | :bad_sample_size | :out_of_order(_) | :too_many_groups(_)
 
   // Every call finishes, and none stops the job.
   claim terminates
@@ -172,6 +175,48 @@ export fn reorder(edit items: [u8], item_size: Int, order: [u64], edit scratch: 
 
   moves.move_items(edit items, item_size, order, edit scratch)
   proof order_loses_nothing(items_of(items, item_size), items_of(old items, item_size), order)
+}
+
+// Returns how many groups there are, and writes the position at which each starts, in order. A
+// group is all the records that tie on these keys. The rest of `starts` is left alone.
+//
+// The records have to be in order by these keys, as they are by the first few keys of a sort.
+export fn list_groups(records: [u8], record_size: Int, keys: [Key], edit starts: [u64]) -> Size
+    fails Refusal {
+  spec items = items_of(records, record_size)
+  spec expected = group_starts(items, keys)
+
+  claim succeeds
+    == (is_table(records, record_size, keys)
+      and is_in_order(items, keys)
+      and expected.size <= starts.size)
+  claim if fails { starts == old starts }
+  claim if succeeds {
+    result == expected.size and every g in 0..result { starts[g] == expected[g] }
+  }
+
+  claim if succeeds { starts[result..] == (old starts)[result..] }
+
+  // No group is split in two, and no two are joined.
+  claim if succeeds { splits_at_differences(starts[..result], items, keys) }
+
+  // A refusal gives a true reason, and a short array is only blamed if the records are in order.
+  claim if fails reason {
+    match reason {
+      :out_of_order(at) => is_first_out_of_order(items, at, keys)
+      :too_many_groups(count) =>
+        is_in_order(items, keys) and count == expected.size and count > starts.size
+      else => is_table_fault(reason, records, record_size, keys)
+    }
+  }
+
+  // Every call finishes, and none stops the job.
+  claim terminates
+  claim never panics
+  claim never allocates
+
+  check_table(records, record_size, keys)
+  groups.list(Table { records, record_size, keys }, edit starts)
 }
 
 // Finds the records that tie with the sample, which has the size of one record, and may be one of
@@ -192,8 +237,10 @@ export fn find_group(records: [u8], record_size: Int, keys: [Key], sample: [u8])
 
   // A refusal gives a true reason.
   claim if fails reason {
-    is_table_fault(reason, records, record_size, keys)
-      or (reason is :bad_sample_size and sample.size != record_size)
+    match reason {
+      :bad_sample_size => sample.size != record_size
+      else => is_table_fault(reason, records, record_size, keys)
+    }
   }
 
   // Every call finishes, and none stops the job.

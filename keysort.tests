@@ -231,3 +231,70 @@ test "a find stays inside records that aren't in order" (records: List<u8>, samp
   (start, count) = found(records, 1, [letter], [sample])
   expect start + count <= records.size
 }
+
+const unwritten = u64.max_value()
+
+// Lists the groups into an array with this much room, and returns the part that was written.
+fn listed(records: [u8], record_size: Int, keys: [Key], room: Size) -> List<u64> {
+  var starts = List.filled(room, unwritten)
+  count = list_groups(records, record_size, keys, edit starts) catch refusal {
+    expect starts.all(start => start == unwritten)
+    fail refusal
+  }
+
+  expect starts[count..].all(start => start == unwritten)
+  copy starts[..count]
+}
+
+test "a listing gives where each group starts, and leaves the rest of the array alone" {
+  expect listed(sales(), 16, both_keys, each(5, 6)) == [0, 2, 4, 5, 7]
+  expect listed(sales(), 16, [city], 8) == [0, 4, 7]
+  expect listed(sales(), 16, [], 8) == [0]
+  expect listed(sales()[..112], 16, both_keys, 8) == [0, 2, 4, 5]
+  expect listed("", 16, both_keys[..each(0, 2)], each(0, 1)) == []
+}
+
+test "an array that's too short is refused, with the number of groups" {
+  expect listed(sales(), 16, both_keys, each(0, 4)) fails :too_many_groups(5)
+}
+
+const amount_up = Key { ..amount_down, direction: :ascending }
+
+test "a listing refuses records that aren't in order, before it refuses a short array" {
+  expect listed(sales(), 16, [amount_down], each(1, 8)) fails :out_of_order(4)
+  expect listed(sales(), 16, [city, amount_up], each(1, 8)) fails :out_of_order(5)
+}
+
+test "a listing refuses bad keys and sizes" {
+  expect listed(sales()[..each(0, 128)], 16, bad_keys, 8) fails :key_outside_record(1)
+  expect listed(sales(), 16, [Key { ..city, size: 0 }], 8) fails :bad_key_size(0)
+  expect listed(sales(), each(0, -16), [], 8) fails :bad_record_size
+  expect listed(sales()[..127], 16, both_keys, 8) fails :partial_record
+}
+
+test "a group that starts at the edge of a batch is listed" {
+  at = each(1, 254, 255, 256, 257, 510, 511)
+  records = List.filled_by(512, k => u8(k >= at))
+  expect listed(records, 1, [Key { ..letter, kind: each(:text, :signed) }], 3) == [0, u64(at)]
+}
+
+// Half of the time, one record is replaced by another, which may put them out of order.
+fn maybe_disturb(edit rng: random.Rng, edit records: [u8], record_size: Int) {
+  count = records.size / record_size
+  if rng.chance(0.5) { return }
+  records.copy_items(rng.below(count) * record_size, rng.below(count) * record_size, record_size)
+}
+
+test "a listing agrees with a comparison of every pair" (seed: Int, size: u8, count: u8) {
+  var rng = random.new(seed)
+  (record_size, total) = (1 + size % 80, 1 + 2 * Int(count))
+  var (records, keys) = any_sorted(edit rng, record_size, total)
+  maybe_disturb(edit rng, edit records, record_size)
+
+  if model.plain_descent(records, record_size, keys) is some(at) {
+    expect listed(records, record_size, keys, total) fails :out_of_order(at)
+  } else {
+    expect listed(records, record_size, keys, total)
+      == model.plain_firsts(records, record_size, keys)
+  }
+}

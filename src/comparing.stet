@@ -32,6 +32,23 @@ pub fn sorted_count(table: Table) -> Size {
   table.count()
 }
 
+// Gives `visit` each position in turn, and whether its record differs from the one before, as the
+// first always does. It stops short of a record that's out of order, and returns its position.
+pub inline fn each_record(table: Table, visit: fn(Size, Bool)) -> Size? {
+  proved require table.is_valid()
+
+  if table.count() > 0 { visit(0, true) }
+
+  var neighbors = Neighbors {}
+  for first in 0..table.count() - 1 by batch_size - 1 {
+    pair_count = min(batch_size - 1, table.count() - 1 - first)
+    if neighbors.first_descent(table, first, pair_count) is some(k) { return first + k + 1 }
+    for k in 0..pair_count { visit(first + k + 1, neighbors.ties[k] == 0) }
+  }
+
+  none
+}
+
 // Compares a batch of records with their neighbors, a key at a time, so that no branch depends on a
 // record. Item k of `ties` and `descents` is 1 or 0, for record k and the one after it.
 type Neighbors {

@@ -1,11 +1,32 @@
 // Works on groups of records that tie, in a table that's in order.
 
-import ./comparing { compare }
+import ./comparing { compare, each_record }
 import ./rank_strings { are_in_order }
+import ./refusal { Refusal }
 import ./tables { Table }
 
 // The `count` records from position `start` on.
 pub data Group { start: Size, count: Size }
+
+// Writes where each group starts, and returns how many there are. A refusal has to leave `starts`
+// as it was, so the records are read twice.
+pub fn list(table: Table, edit starts: [u64]) -> Size fails Refusal {
+  proved require table.is_valid()
+
+  var count: Size = 0
+  descent = each_record(table, (_, is_start) => { count += Int(is_start) })
+  if descent is some(position) { fail :out_of_order(position) }
+  if count > starts.size { fail :too_many_groups(count) }
+
+  // Each position is written, and stays only if a group starts there. That takes no branch.
+  var written: Size = 0
+  _ = each_record(table, (position, is_start) => {
+    if written < count { starts[written] = u64(position) }
+    written += Int(is_start)
+  })
+
+  count
+}
 
 // Returns the records that tie with the sample, by two binary searches.
 pub simd fn find(table: Table, sample: [u8]) -> Group {

@@ -14,6 +14,23 @@ pub fn plain_sort(records: [u8], record_size: Int, keys: [Key]) -> List<u8> {
   order.flat_map(source => copy records.chunk(Int(source), record_size))
 }
 
+// Returns the positions of the records that tie with no earlier one.
+pub fn plain_firsts(records: [u8], record_size: Int, keys: [Key]) -> List<u64> {
+  rows = records.chunks(record_size).list()
+  positions = List.filled_by(rows.size, at => u64(at))
+  positions.filter(at => not rows[..Int(at)].any(row => tie(row, rows[Int(at)], keys)))
+}
+
+// Returns the position of the first record that should go before the one just ahead of it.
+pub fn plain_descent(records: [u8], record_size: Int, keys: [Key]) -> Int? {
+  rows = records.chunks(record_size).list()
+  for at in 1..rows.size {
+    if goes_before(rows[at], rows[at - 1], keys) { return at }
+  }
+
+  none
+}
+
 // Returns how many records go before the sample, and how many tie with it.
 pub fn plain_find(records: [u8], record_size: Int, keys: [Key], sample: [u8]) -> (Int, Int) {
   rows = records.chunks(record_size).list()

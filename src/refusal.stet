@@ -16,6 +16,10 @@ pub type Refusal =
   | partial_record
   // The sample's size isn't that of one record.
   | bad_sample_size
+  // The record at this position is the first that should go before the one just ahead of it.
+  | out_of_order(Size)
+  // There are this many groups, and the array for their starts is shorter.
+  | too_many_groups(Size)
 
 // Returns a phrase for a log. It's a constant, so there's nothing to free.
 export fn Refusal.message(self) -> Str {
@@ -30,5 +34,7 @@ export fn Refusal.message(self) -> Str {
     :bad_order => "the order doesn't name each position exactly once"
     :partial_record => "the buffer isn't a whole number of records"
     :bad_sample_size => "the sample isn't the size of one record"
+    :out_of_order(_) => "the records aren't in the order of the keys"
+    :too_many_groups(_) => "the array is too short for the groups"
   }
 }

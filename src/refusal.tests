@@ -7,4 +7,6 @@ test "each reason has a message that says what to mend" {
   expect Refusal.bad_order.message().contains("each position exactly once")
   expect Refusal.partial_record.message().contains("whole number of records")
   expect Refusal.bad_sample_size.message().contains("sample")
+  expect Refusal.out_of_order(1).message().contains("aren't in the order")
+  expect Refusal.too_many_groups(1).message().contains("too short for the groups")
 }

@@ -43,6 +43,32 @@ pub spec fn is_in_order(records: [[u8]], keys: [Key]) -> Bool {
   }
 }
 
+// The record at this position is the first that should go before the one just ahead of it.
+pub spec fn is_first_out_of_order(records: [[u8]], at: Int, keys: [Key]) -> Bool {
+  1 <= at < records.size
+    and goes_before(records[at], records[at - 1], keys)
+    and is_in_order(records[..at], keys)
+}
+
+// No earlier record ties with the one at this position.
+pub spec fn is_first_of_group(records: [[u8]], at: Int, keys: [Key]) -> Bool {
+  0 <= at < records.size and every i in 0..at { not tie(records[i], records[at], keys) }
+}
+
+// The position of each group's first record, in order.
+pub spec fn group_starts(records: [[u8]], keys: [Key]) -> [Int] {
+  range_list(0, records.size).filter(at => is_first_of_group(records, at, keys))
+}
+
+// Two records tie exactly when none of these starts comes between them.
+pub spec fn splits_at_differences(starts: [u64], records: [[u8]], keys: [Key]) -> Bool {
+  every j in 0..records.size {
+    every i in 0..j {
+      tie(records[i], records[j], keys) == every start in starts { not (i < start <= j) }
+    }
+  }
+}
+
 // The `count` records from `start` on are all that tie with the sample, and those before them are
 // all that go before it.
 pub spec fn is_group_of(
