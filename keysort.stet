@@ -5,7 +5,7 @@ must be proved
 must only panic explicitly
 
 import ./src/comparing
-import ./src/groups { Group }
+import ./src/groups { Choice, Group }
 import ./src/item_laws { item_count, items_of_slice, items_written }
 import ./src/keys { Key, are_valid, check_keys, has_valid_size, is_first_bad, is_inside }
 import ./src/merging
@@ -15,8 +15,9 @@ import ./src/outcomes { order_loses_nothing, sort_keeps_rules }
 import ./src/rank_strings { is_sort_of, ranked_is_order }
 import ./src/refusal { Refusal }
 import ./src/rules {
-  follows_order, group_starts, is_first_out_of_order, splits_at_differences, is_group_of,
-  is_in_order, is_order, is_sorted, items_of, nans_are_last,
+  is_rising, follows_order, group_starts, has_one_of_each, is_first_of_group, is_last_of_group,
+  is_first_out_of_order, splits_at_differences, is_group_of, is_in_order, is_order, is_sorted,
+  items_of, nans_are_last,
 }
 import ./src/splitting
 import ./src/tables { Table, first_place }
@@ -217,6 +218,72 @@ export fn list_groups(records: [u8], record_size: Int, keys: [Key], edit starts:
 
   check_table(records, record_size, keys)
   groups.list(Table { records, record_size, keys }, edit starts)
+}
+
+// Moves the first or the last record of each group to the front, and returns how many that is. The
+// others follow, and both parts stay in the order that they had. The records have to be in order by
+// these keys.
+//
+// `order` and `scratch` are as for `sort`. The call sets order[i] to the position that record i had
+// just before it, so reorder each companion for the sort first.
+export fn keep_one(
+  edit records: [u8],
+  record_size: Int,
+  keys: [Key],
+  choice: Choice,
+  edit order: [u64],
+  edit scratch: [u8],
+) -> Size fails Refusal {
+  spec originals = items_of(old records, record_size)
+
+  claim succeeds
+    == (are_valid(keys, record_size)
+      and sizes_agree(records, record_size, order, scratch)
+      and is_in_order(originals, keys))
+  claim if fails { records == old records and order == old order }
+  claim if succeeds { is_order(order) and result <= order.size }
+  claim if succeeds {
+    follows_order(items_of(records, record_size), originals, order)
+  }
+
+  claim if succeeds { is_rising(order[..result]) and is_rising(order[result..]) }
+  claim if succeeds {
+    every at, source in order {
+      (at < result) == match choice {
+        :first => is_first_of_group(originals, source, keys)
+        :last => is_last_of_group(originals, source, keys)
+      }
+    }
+  }
+
+  // No record is lost, repeated or changed, and no group is left out or kept twice.
+  claim if succeeds { is_permutation(items_of(records, record_size), originals) }
+  claim if succeeds {
+    has_one_of_each(items_of(records, record_size), result, keys)
+  }
+
+  // A refusal gives a true reason.
+  claim if fails reason {
+    match reason {
+      :count_mismatch => records.size != order.size * record_size
+      :scratch_too_small => scratch.size < 8 * order.size
+      :out_of_order(at) => is_first_out_of_order(originals, at, keys)
+      else => is_table_fault(reason, records, record_size, keys)
+    }
+  }
+
+  // Every call finishes, and none stops the job.
+  claim terminates
+  claim never panics
+  claim never allocates
+
+  check_table(records, record_size, keys)
+  check_sizes(records.size, record_size, order.size, scratch.size)
+  if order.is_empty() { return 0 }
+
+  count = groups.choose(Table { records, record_size, keys }, choice, edit order, edit scratch)
+  moves.move_items(edit records, record_size, order, edit scratch)
+  count
 }
 
 // Finds the records that tie with the sample, which has the size of one record, and may be one of

@@ -298,3 +298,101 @@ test "a listing agrees with a comparison of every pair" (seed: Int, size: u8, co
       == model.plain_firsts(records, record_size, keys)
   }
 }
+
+// Returns how many records are kept, and the order. It checks that the records followed that.
+fn kept_with(
+  records: [u8],
+  record_size: Int,
+  keys: [Key],
+  choice: Choice,
+  count: Size,
+  scratch_size: Size,
+) -> (Int, List<u64>) {
+  var moved = copy records
+  var order = List.filled(count, unwritten)
+  var scratch = dirty_scratch(scratch_size)
+  kept_count = keep_one(
+    edit moved,
+    record_size,
+    keys,
+    choice,
+    edit order,
+    edit scratch,
+  ) catch refusal {
+    expect moved == records and order.all(source => source == unwritten)
+    fail refusal
+  }
+
+  expect moved == order.flat_map(source => copy records.chunk(Int(source), record_size))
+  (kept_count, order)
+}
+
+fn kept_sales(keys: [Key], choice: Choice) -> (Int, List<u64>) {
+  kept_with(sales(), 16, keys, choice, 8, 64)
+}
+
+test "the kept records move to the front, and both parts stay in order" {
+  expect kept_sales(both_keys, :first) == (5, [0, 2, 4, 5, 7, 1, 3, 6])
+  expect kept_sales(both_keys, :last) == (5, [1, 3, 4, 6, 7, 0, 2, 5])
+  expect kept_sales([], :first) == (1, [0, 1, 2, 3, 4, 5, 6, 7])
+  expect kept_sales([], :last) == (1, [7, 0, 1, 2, 3, 4, 5, 6])
+  expect kept_with("", 16, both_keys, each(Choice.all), 0, 0) == (0, [])
+  expect kept_with("z", 1, [letter], each(Choice.all), 1, 8) == (1, [0])
+}
+
+test "a kept record still has what's after its text's end" {
+  var records = sales(), order = [u64(0); 8], scratch = dirty_scratch(64)
+  expect keep_one(edit records, 16, both_keys, :last, edit order, edit scratch) == 5
+  expect records[..8] == "Lima\0xyz".bytes
+}
+
+test "a companion follows the kept records" {
+  (count, order) = kept_sales([city], :last)
+  expect count == 3 and order == [3, 6, 7, 0, 1, 2, 4, 5]
+  expect reordered([100, 101, 102, 103, 104, 105, 106, 107], 1, order, 64)
+    == [103, 106, 107, 100, 101, 102, 104, 105]
+}
+
+test "keeping refuses records that aren't in order" {
+  expect kept_sales([amount_down], each(Choice.all)) fails :out_of_order(4)
+  expect kept_sales([city, amount_up], each(Choice.all)) fails :out_of_order(5)
+}
+
+test "keeping refuses bad keys and sizes" {
+  expect kept_sales(bad_keys, :first) fails :key_outside_record(1)
+  expect kept_with("", 16, bad_keys, :first, 0, 0) fails :key_outside_record(1)
+  expect kept_sales([Key { ..city, size: 0 }], :first) fails :bad_key_size(0)
+  expect kept_with(sales(), each(0, -16), [], :first, 8, 64) fails :bad_record_size
+  expect kept_with(sales()[..127], 16, both_keys, :first, each(7, 8), 64) fails :partial_record
+  expect kept_with(sales(), 16, both_keys, :first, each(0, 7, 9), 72) fails :count_mismatch
+  expect kept_with(sales(), 16, both_keys, :first, 8, 63) fails :scratch_too_small
+}
+
+test "keeping agrees with a comparison of every pair" (
+  seed: Int,
+  size: u8,
+  count: u8,
+  choice: Choice,
+) {
+  var rng = random.new(seed)
+  (record_size, total) = (1 + size % 80, 1 + 2 * Int(count))
+  var (records, keys) = any_sorted(edit rng, record_size, total)
+  maybe_disturb(edit rng, edit records, record_size)
+  scratch_size = 8 * total + if rng.chance(0.5) { 0 } else { rng.below(2 * records.size) }
+
+  if model.plain_descent(records, record_size, keys) is some(at) {
+    expect kept_with(records, record_size, keys, choice, total, scratch_size) fails :out_of_order(
+      at
+    )
+    return
+  }
+
+  chosen = match choice {
+    :first => model.plain_firsts(records, record_size, keys)
+    :last => model.plain_lasts(records, record_size, keys)
+  }
+
+  others = List.filled_by(total, at => u64(at)).filter(at => not chosen.has(at))
+  expect kept_with(records, record_size, keys, choice, total, scratch_size)
+    == (chosen.size, chosen + others)
+}

@@ -5,6 +5,9 @@ import ./rank_strings { are_in_order }
 import ./refusal { Refusal }
 import ./tables { Table }
 
+// Which record of each group is kept.
+pub type Choice = first | last
+
 // The `count` records from position `start` on.
 pub data Group { start: Size, count: Size }
 
@@ -24,6 +27,40 @@ pub fn list(table: Table, edit starts: [u64]) -> Size fails Refusal {
     if written < count { starts[written] = u64(position) }
     written += Int(is_start)
   })
+
+  count
+}
+
+// Sets the order to the positions of the records to keep, and then those of the others. Returns how
+// many are kept.
+pub fn choose(table: Table, choice: Choice, edit order: [u64], edit scratch: [u8]) -> Size
+    fails Refusal {
+  proved require table.is_valid(), order.size == table.items().size, scratch.size >= order.size
+
+  // A record's mark is 1 if it's kept. The order can't be written until all have been compared.
+  edit marks = scratch[..order.size]
+  descent = each_record(table, (position, is_start) => { marks[position] = u8(is_start) })
+  if descent is some(position) { fail :out_of_order(position) }
+
+  // A group's last record is the one before the next group's first.
+  if choice is :last and not marks.is_empty() {
+    marks.copy_items(1, 0, marks.size - 1)
+    marks[marks.size - 1] = 1
+  }
+
+  order_by_marks(marks, edit order)
+}
+
+// Puts the marked positions first, and returns how many there are.
+simd fn order_by_marks(marks: [u8], edit order: [u64]) -> Size {
+  proved require order.size == marks.size
+
+  count = marks.count(mark => mark != 0)
+  var marked: Size = 0
+  for position, mark in marks {
+    order[if mark != 0 { marked } else { count + position - marked }] = u64(position)
+    marked += Int(mark != 0)
+  }
 
   count
 }

@@ -21,6 +21,13 @@ pub fn plain_firsts(records: [u8], record_size: Int, keys: [Key]) -> List<u64> {
   positions.filter(at => not rows[..Int(at)].any(row => tie(row, rows[Int(at)], keys)))
 }
 
+// The same, for those that tie with no later one.
+pub fn plain_lasts(records: [u8], record_size: Int, keys: [Key]) -> List<u64> {
+  rows = records.chunks(record_size).list()
+  positions = List.filled_by(rows.size, at => u64(at))
+  positions.filter(at => not rows[Int(at) + 1..].any(row => tie(row, rows[Int(at)], keys)))
+}
+
 // Returns the position of the first record that should go before the one just ahead of it.
 pub fn plain_descent(records: [u8], record_size: Int, keys: [Key]) -> Int? {
   rows = records.chunks(record_size).list()

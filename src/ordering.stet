@@ -11,11 +11,11 @@ import ./items { prefetch_item }
 import ./keys { Direction, Key, is_valid }
 import ./radix { Counters, above, bits_are_added, is_ascending, is_ordered, is_within }
 import ./rank_strings {
-  directed, is_drawn_from, is_ranked, is_redrawn, is_rising, positions_from, precedes, rank_has_key,
-  rank_size, rank_string, ranks_of, text_byte,
+  directed, is_drawn_from, is_ranked, is_redrawn, positions_from, precedes, rank_has_key, rank_size,
+  rank_string, ranks_of, text_byte,
 }
 import ./ranks { Piece, load }
-import ./rules { field, is_order, items_of }
+import ./rules { is_rising, field, is_order, items_of }
 import ./scratch { divide, set_word, set_word16, word16_at, word_at, words16_of, words_of }
 import ./strings {
   agree, byte_at, difference_decides, first_difference, is_piece, pieces_decide, tops_agree,

@@ -227,9 +227,3 @@ pub proof fn ranked_is_order(order: [u64], ranks: [[u8]]) {
   require order.size == ranks.size, is_ranked(order, ranks)
   claim is_order(order)
 }
-
-pub spec fn is_rising(numbers: [u64]) -> Bool {
-  every j in 0..numbers.size {
-    every i in 0..j { numbers[i] < numbers[j] }
-  }
-}

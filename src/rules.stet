@@ -18,6 +18,12 @@ pub spec fn is_order(order: [u64]) -> Bool {
   }
 }
 
+pub spec fn is_rising(numbers: [u64]) -> Bool {
+  every j in 0..numbers.size {
+    every i in 0..j { numbers[i] < numbers[j] }
+  }
+}
+
 // Each item has the bytes of the original that the order names for its position.
 pub spec fn follows_order(items: [[u8]], originals: [[u8]], order: [u64]) -> Bool {
   items.size == order.size and every i in 0..order.size {
@@ -55,6 +61,12 @@ pub spec fn is_first_of_group(records: [[u8]], at: Int, keys: [Key]) -> Bool {
   0 <= at < records.size and every i in 0..at { not tie(records[i], records[at], keys) }
 }
 
+// No later record ties with the one at this position.
+pub spec fn is_last_of_group(records: [[u8]], at: Int, keys: [Key]) -> Bool {
+  0 <= at < records.size
+    and every j in at + 1..records.size { not tie(records[at], records[j], keys) }
+}
+
 // The position of each group's first record, in order.
 pub spec fn group_starts(records: [[u8]], keys: [Key]) -> [Int] {
   range_list(0, records.size).filter(at => is_first_of_group(records, at, keys))
@@ -67,6 +79,17 @@ pub spec fn splits_at_differences(starts: [u64], records: [[u8]], keys: [Key]) -
       tie(records[i], records[j], keys) == every start in starts { not (i < start <= j) }
     }
   }
+}
+
+// Every record ties with one of the first `count`, and no two of those tie.
+pub spec fn has_one_of_each(records: [[u8]], count: Int, keys: [Key]) -> Bool {
+  0 <= count <= records.size
+    and (every j in 0..count {
+      every i in 0..j { goes_before(records[i], records[j], keys) }
+    })
+    and every j in count..records.size {
+      any i in 0..count { tie(records[i], records[j], keys) }
+    }
 }
 
 // The `count` records from `start` on are all that tie with the sample, and those before them are
