@@ -20,6 +20,16 @@ static inline bool is_ok(keysort_NothingOrRefusal result) {
   return result.kind == keysort_NothingOrRefusal_ok;
 }
 
+static inline size_t count_of(keysort_IntOrRefusal result) {
+  EXPECT(result.kind == keysort_IntOrRefusal_ok);
+  return result.ok;
+}
+
+static inline keysort_Group group_of(keysort_GroupOrRefusal result) {
+  EXPECT(result.kind == keysort_GroupOrRefusal_ok);
+  return result.ok;
+}
+
 static inline uint64_t mix(uint64_t word) {
   word = (word ^ word >> 30) * 0xbf58476d1ce4e5b9;
   word = (word ^ word >> 27) * 0x94d049bb133111eb;
@@ -117,5 +127,33 @@ static inline void expect_sorted(const uint8_t *records, const uint8_t *original
     EXPECT(order.data[i] < order.size);
     EXPECT(memcmp(record, original + order.data[i] * size, size) == 0);
     if (i > 0) expect_follows(record - size, order.data[i - 1], record, order.data[i], keys);
+  }
+}
+
+// The starts have to be just the records that differ from the one before.
+static inline void expect_listed(keysort_Bytes records, size_t size, keysort_KeySlice keys,
+                                 keysort_U64Slice starts) {
+  size_t met = 0;
+  for (size_t i = 0; i < records.size / size; i++) {
+    const uint8_t *record = records.data + i * size;
+    if (i > 0 && compare_records(record - size, record, keys) == 0) continue;
+    EXPECT(met < starts.size && starts.data[met++] == i);
+  }
+
+  EXPECT(met == starts.size);
+}
+
+// Each original has to be in the next place for a kept record, or else in the next for a reject.
+static inline void expect_kept(const uint8_t *records, keysort_Bytes original, size_t size,
+                               keysort_Choice choice, keysort_U64Slice starts,
+                               const uint64_t *order) {
+  size_t count = original.size / size, next_reject = starts.size;
+  for (size_t g = 0; g < starts.size; g++) {
+    size_t start = starts.data[g], end = g + 1 < starts.size ? starts.data[g + 1] : count;
+    for (size_t i = start; i < end; i++) {
+      size_t place = i == (choice == keysort_Choice_first ? start : end - 1) ? g : next_reject++;
+      EXPECT(order[place] == i);
+      EXPECT(memcmp(records + place * size, original.data + i * size, size) == 0);
+    }
   }
 }
