@@ -19,6 +19,7 @@ import ./src/rules {
   is_first_out_of_order, splits_at_differences, is_group_of, is_in_order, is_order, is_sorted,
   items_of, nans_are_last,
 }
+import ./src/sifting
 import ./src/splitting
 import ./src/tables { Table, first_place }
 
@@ -282,7 +283,7 @@ export fn keep_one(
   if order.is_empty() { return 0 }
 
   count = groups.choose(Table { records, record_size, keys }, choice, edit order, edit scratch)
-  moves.move_items(edit records, record_size, order, edit scratch)
+  sifting.move_items(edit records, record_size, order, count, edit scratch)
   count
 }
 
