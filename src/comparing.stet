@@ -83,7 +83,7 @@ simd fn Neighbors.first_descent(edit self, table: Table, first: Size, count: Siz
   for number, key in table.keys {
     invariant end == key_start(table.keys, number) and @have_compared(ranks, first, count, end)
 
-    if key.kind is :text {
+    if key.kind is :text and key.size > 8 {
       @compare_texts(table, number, first, count)
     } else {
       for skip in 0..key.size by 8 {
@@ -155,7 +155,7 @@ simd fn Neighbors.compare_texts(edit self, table: Table, number: Size, first: Si
   }
 }
 
-// Compares up to 8 bytes of a number.
+// Compares up to 8 bytes of a number, or the whole of a text that's no longer than that.
 simd fn Neighbors.compare_piece(edit self, table: Table, place: Place, first: Size, count: Size) {
   spec ranks = table.ranks()
   spec start = place.offset(table.keys)
@@ -165,7 +165,7 @@ simd fn Neighbors.compare_piece(edit self, table: Table, place: Place, first: Si
   proved require table.is_valid(),
     place.key < table.keys.size,
     place.is_in(table.keys),
-    table.keys[place.key].kind is not :text
+    table.keys[place.key].kind is not :text or place.skip == 0
   proved require @have_compared(ranks, first, count, start)
   claim @have_compared(ranks, first, count, end)
 

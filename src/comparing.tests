@@ -29,3 +29,13 @@ test "a record that's out of order is found at each edge of a batch" {
   keys = [Key { offset: 0, size: 1, kind: each(:text, :unsigned) }]
   expect sorted_count(Table { records, record_size: 1, keys }) == at
 }
+
+test "texts tie whatever follows their zero, if they fit in a word and if they don't" {
+  size = each(3, 8, 9, 33)
+  records = ["a\0z", "a\0y", "b\0x"].flat_map(text => text.pad_end(size, text[2]).into_bytes())
+
+  var starts = List<Bool>()
+  table = Table { records, record_size: size, keys: [Key { offset: 0, size, kind: :text }] }
+  expect each_record(table, (_, is_start) => starts.push(is_start)) is none
+  expect starts == [true, false, true]
+}
