@@ -24,6 +24,3 @@ dist/scale 5000000
 
 compile night
 dist/night 3000000
-
-compile grouping
-dist/grouping 10000000

@@ -16,6 +16,10 @@
 #define COUNT(array) (sizeof(array) / sizeof *(array))
 #define BYTES(array) ((keysort_MutableBytes){(uint8_t *)(array), sizeof(array)})
 
+static inline keysort_Bytes read_only(keysort_MutableBytes bytes) {
+  return (keysort_Bytes){bytes.data, bytes.size};
+}
+
 static inline bool is_ok(keysort_NothingOrRefusal result) {
   return result.kind == keysort_NothingOrRefusal_ok;
 }

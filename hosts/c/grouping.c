@@ -84,9 +84,9 @@ static void time_sort(const Load *load) {
 }
 
 static size_t time_listing(void) {
+  keysort_MutableU64Slice room = {starts, count};
   double start = now();
-  size_t group_count = count_of(
-      keysort_list_groups(sorted_bytes(), sizeof(Row), keys, (keysort_MutableU64Slice){starts, count}));
+  size_t group_count = count_of(keysort_list_groups(sorted_bytes(), sizeof(Row), keys, room));
   printf("  list %.3f", now() - start);
 
   expect_listed(sorted_bytes(), sizeof(Row), keys, (keysort_U64Slice){starts, group_count});
@@ -117,9 +117,10 @@ static void time_finds(size_t group_count) {
 static void time_keeping(keysort_Choice choice, size_t group_count) {
   keysort_MutableBytes records = {memcpy(rows, sorted, count * sizeof(Row)), count * sizeof(Row)};
   double start = now();
-  EXPECT(count_of(keysort_keep_one(records, sizeof(Row), keys, choice, order, scratch)) == group_count);
+  size_t kept = count_of(keysort_keep_one(records, sizeof(Row), keys, choice, order, scratch));
   printf("  keep %s %.3f", choice == keysort_Choice_first ? "first" : "last", now() - start);
 
+  EXPECT(kept == group_count);
   expect_kept(records.data, sorted_bytes(), sizeof(Row), choice,
               (keysort_U64Slice){starts, group_count}, order.data);
 }

@@ -1,5 +1,6 @@
 // Sorts tables of more than 2^24 records in a buffer of more than 4 GiB, by each of the library's
-// routes, and reorders a companion of that size. It needs about 5 GiB.
+// routes, reorders a companion of that size, and lists, finds and thins the groups. It needs about
+// 5 GiB.
 //
 // There's no copy of a table to compare with. Each record is made from its position, and so can be
 // made again.
@@ -18,13 +19,15 @@ typedef struct {
   size_t size;
   // How many records are in order at the start.
   size_t old_count;
+  // By the name alone, the kept records move in one round. With the id, they'd take too many.
+  size_t group_key_count;
 } Load;
 
 // Records of more than 256 bytes aren't split, so their keys are read from all over the buffer.
 static const Load loads[] = {
-    {"without a split", 264, 0},
-    {"by a split", 256, 0},
-    {"by a merge", 256, RECORD_COUNT - RECORD_COUNT / 50},
+    {"without a split", 264, 0, 2},
+    {"by a split", 256, 0, 2},
+    {"by a merge", 256, RECORD_COUNT - RECORD_COUNT / 50, 1},
 };
 
 static const keysort_Key all_keys[] = {
@@ -66,6 +69,33 @@ static void expect_table(const uint8_t *records, const Load *load, const uint64_
   }
 }
 
+// The records are sorted, and `sources` has the positions that they were made from.
+static void thin(keysort_MutableBytes records, const Load *load, keysort_KeySlice keys,
+                 const uint64_t *sources, keysort_MutableBytes scratch) {
+  static uint64_t starts[RECORD_COUNT + 1], order[RECORD_COUNT];
+  keysort_Bytes sorted = read_only(records);
+  keysort_MutableU64Slice room = {starts, RECORD_COUNT};
+  size_t count = count_of(keysort_list_groups(sorted, load->size, keys, room));
+  expect_listed(sorted, load->size, keys, (keysort_U64Slice){starts, count});
+  starts[count] = RECORD_COUNT;
+
+  keysort_Bytes last = {sorted.data + sorted.size - load->size, load->size};
+  keysort_Group found = group_of(keysort_find_group(sorted, load->size, keys, last));
+  EXPECT((uint64_t)found.start == starts[count - 1] && found.start + found.count == RECORD_COUNT);
+
+  room.data = order;
+  EXPECT(count_of(keysort_keep_one(records, load->size, keys, keysort_Choice_last, room,
+                                   scratch)) == count);
+
+  uint8_t expected[MAX_SIZE];
+  for (size_t i = 0, group = 0; i < RECORD_COUNT; i++) {
+    size_t place = i + 1 == starts[group + 1] ? group++ : count + i - group;
+    make_record(expected, load, sources[i]);
+    EXPECT(order[place] == i);
+    EXPECT(memcmp(records.data + place * load->size, expected, load->size) == 0);
+  }
+}
+
 static void *sort_loads(void *unused) {
   uint8_t *buffer = allocate((size_t)RECORD_COUNT * MAX_SIZE);
   uint64_t *order = allocate(RECORD_COUNT * sizeof *order);
@@ -87,7 +117,9 @@ static void *sort_loads(void *unused) {
     EXPECT(is_ok(
         keysort_reorder(records, load->size, (keysort_U64Slice){order, RECORD_COUNT}, scratch)));
     expect_table(buffer, load, order);
-    printf("%d records were sorted %s.\n", RECORD_COUNT, load->title);
+
+    thin(records, load, (keysort_KeySlice){all_keys, load->group_key_count}, order, scratch);
+    printf("%d records were sorted %s, and thinned.\n", RECORD_COUNT, load->title);
   }
 
   return unused;

@@ -8,6 +8,18 @@ static bool is_refused(keysort_NothingOrRefusal result, int reason) {
   return result.kind == keysort_NothingOrRefusal_failed && result.failed.kind == reason;
 }
 
+// A job may have these in its logs.
+static void test_refusals_keep_their_numbers(void) {
+  int reasons[] = {
+      keysort_Refusal_bad_record_size,   keysort_Refusal_key_outside_record,
+      keysort_Refusal_bad_key_size,      keysort_Refusal_count_mismatch,
+      keysort_Refusal_scratch_too_small, keysort_Refusal_bad_order,
+      keysort_Refusal_partial_record,    keysort_Refusal_bad_sample_size,
+      keysort_Refusal_out_of_order,      keysort_Refusal_too_many_groups,
+  };
+  for (size_t i = 0; i < COUNT(reasons); i++) EXPECT(reasons[i] == (int)i);
+}
+
 static void test_reorder(void) {
   int values[] = {10, 20, 30};
   uint8_t scratch[3 * keysort_scratch_per_record];
@@ -41,6 +53,37 @@ static void test_empty_buffers_may_be_null(void) {
   keysort_KeySlice keys = {&(keysort_Key){.offset = 0, .size = 4}, 1};
   EXPECT(is_ok(keysort_sort(none, 4, keys, (keysort_MutableU64Slice){NULL, 0}, none)));
   EXPECT(is_ok(keysort_reorder(none, 4, (keysort_U64Slice){NULL, 0}, none)));
+
+  keysort_MutableU64Slice no_positions = {NULL, 0};
+  EXPECT(count_of(keysort_list_groups(read_only(none), 4, keys, no_positions)) == 0);
+  EXPECT(count_of(keysort_keep_one(none, 4, keys, keysort_Choice_last, no_positions, none)) == 0);
+
+  int sample[] = {5};
+  keysort_Group group =
+      group_of(keysort_find_group(read_only(none), 4, keys, read_only(BYTES(sample))));
+  EXPECT(group.start == 0 && group.count == 0);
+}
+
+static void test_a_refusal_for_groups_gives_its_number(void) {
+  int values[] = {10, 20, 20, 15};
+  uint64_t positions[4] = {7, 7, 7, 7};
+  uint8_t scratch[4 * keysort_scratch_per_record];
+  keysort_KeySlice keys = {&(keysort_Key){.offset = 0, .size = 4}, 1};
+
+  keysort_IntOrRefusal result =
+      keysort_keep_one(BYTES(values), 4, keys, keysort_Choice_first,
+                       (keysort_MutableU64Slice){positions, 4}, BYTES(scratch));
+  EXPECT(result.kind == keysort_IntOrRefusal_failed);
+  EXPECT(result.failed.kind == keysort_Refusal_out_of_order && result.failed.out_of_order == 3);
+
+  keysort_Bytes first_three = {(uint8_t *)values, 3 * sizeof(int)};
+  result = keysort_list_groups(first_three, 4, keys, (keysort_MutableU64Slice){positions, 1});
+  EXPECT(result.kind == keysort_IntOrRefusal_failed);
+  EXPECT(result.failed.kind == keysort_Refusal_too_many_groups);
+  EXPECT(result.failed.too_many_groups == 2);
+
+  EXPECT(memcmp(values, (int[]){10, 20, 20, 15}, sizeof values) == 0);
+  EXPECT(memcmp(positions, (uint64_t[]){7, 7, 7, 7}, sizeof positions) == 0);
 }
 
 // Its variables are static because keysort_TRY uses a form of setjmp.
@@ -56,6 +99,8 @@ static void test_misuse_stops_before_anything_moves(void) {
   EXPECT(keysort_TRY(NULL, keysort_sort(records, 4, unknown_kind, order, BYTES(scratch))) !=
          keysort_RETURNED);
   EXPECT(keysort_TRY(NULL, keysort_sort(records, 4, keys, order, BYTES(values))) !=
+         keysort_RETURNED);
+  EXPECT(keysort_TRY(NULL, keysort_keep_one(records, 4, keys, 2, order, BYTES(scratch))) !=
          keysort_RETURNED);
   EXPECT(values[0] == 30 && values[1] == 20);
 }
@@ -122,6 +167,47 @@ static void test_a_random_companion(keysort_U64Slice order) {
   }
 }
 
+// The sample is one of the records, or else a copy of one with a byte changed.
+static void test_a_random_find(keysort_Bytes records, size_t size, keysort_KeySlice keys) {
+  keysort_Bytes sample = {records.data + random_below(records.size / size) * size, size};
+  if (random_below(2)) {
+    uint8_t *changed = memcpy(scratch_end - size, sample.data, size);
+    changed[random_below(size)] = random_word();
+    sample.data = changed;
+  }
+
+  int64_t before = 0, tied = 0;
+  for (size_t at = 0; at < records.size; at += size) {
+    int comparison = compare_records(records.data + at, sample.data, keys);
+    before += comparison < 0, tied += comparison == 0;
+  }
+
+  keysort_Group group = group_of(keysort_find_group(records, size, keys, sample));
+  EXPECT(group.start == before && group.count == tied);
+}
+
+static void test_random_groups(keysort_MutableBytes records, size_t size, keysort_KeySlice keys) {
+  static uint64_t positions[LARGE_COUNT];
+  size_t count = records.size / size;
+  for (int i = 0; i < 4; i++) test_a_random_find(read_only(records), size, keys);
+
+  keysort_MutableU64Slice room = {positions, count};
+  keysort_U64Slice starts = {positions,
+                             count_of(keysort_list_groups(read_only(records), size, keys, room))};
+  expect_listed(read_only(records), size, keys, starts);
+
+  room = (keysort_MutableU64Slice){(uint64_t *)order_end - starts.size, starts.size};
+  EXPECT(count_of(keysort_list_groups(read_only(records), size, keys, room)) == starts.size);
+  expect_listed(read_only(records), size, keys, (keysort_U64Slice){room.data, room.size});
+
+  keysort_Bytes sorted = {memcpy(original, records.data, records.size), records.size};
+  keysort_MutableU64Slice order = {(uint64_t *)order_end - count, count};
+  keysort_Choice choice = random_below(2);
+  EXPECT(count_of(keysort_keep_one(records, size, keys, choice, order, any_scratch(count, size))) ==
+         starts.size);
+  expect_kept(records.data, sorted, size, choice, starts, order.data);
+}
+
 static void test_a_random_table(size_t count) {
   size_t size = 1 + random_below(MAX_SIZE);
   keysort_Key all_keys[6];
@@ -141,7 +227,15 @@ static void test_a_random_table(size_t count) {
 
   EXPECT(is_ok(keysort_sort(records, size, keys, order, any_scratch(count, size))));
   expect_sorted(records.data, original, size, keys, found);
+
+  // A companion takes the records' place, so they're put back for the groups.
+  static uint8_t sorted[ARENA_SIZE];
+  memcpy(sorted, records.data, records.size);
   test_a_random_companion(found);
+  memcpy(records.data, sorted, records.size);
+
+  test_random_groups(records, size, (keysort_KeySlice){all_keys, random_below(keys.size + 1)});
+  test_a_random_companion(found);  // The order is now that of the kept records.
 }
 
 // Only large tables are split into parts, and only their companions move by blocks.
@@ -176,9 +270,11 @@ static void test_the_deepest_ties(void) {
 }
 
 static void *run_tests(void *rounds) {
+  test_refusals_keep_their_numbers();
   test_reorder();
   test_a_bad_key_moves_nothing();
   test_empty_buffers_may_be_null();
+  test_a_refusal_for_groups_gives_its_number();
   test_misuse_stops_before_anything_moves();
   test_the_deepest_ties();
   test_random_tables(*(int *)rounds);

@@ -1,5 +1,5 @@
-// Sorts on several threads at once, each of which has just the stack that the header asks for, and
-// may not allocate.
+// Sorts and groups on several threads at once, each of which has just the stack that the header
+// asks for, and may not allocate.
 #include "checks.h"
 
 typedef struct {
@@ -12,7 +12,7 @@ enum { THREAD_COUNT = 4, ROW_COUNT = 400000 };
 
 typedef struct {
   Row original[ROW_COUNT], rows[ROW_COUNT];
-  uint64_t order[ROW_COUNT];
+  uint64_t order[ROW_COUNT], starts[ROW_COUNT];
   uint8_t scratch[ROW_COUNT * keysort_scratch_per_record];
 } Job;
 
@@ -49,6 +49,24 @@ void *calloc(size_t count, size_t size) { return expect_open_heap(), __libc_call
 void *realloc(void *block, size_t size) { return expect_open_heap(), __libc_realloc(block, size); }
 #endif
 
+// The job's rows and its originals are both sorted by now.
+static void group(Job *job) {
+  keysort_KeySlice first_keys = {all_keys, 2};
+  keysort_Bytes sorted = read_only(BYTES(job->original));
+  keysort_MutableU64Slice room = {job->starts, ROW_COUNT}, order = {job->order, ROW_COUNT};
+  keysort_U64Slice starts = {job->starts,
+                             count_of(keysort_list_groups(sorted, sizeof(Row), first_keys, room))};
+  expect_listed(sorted, sizeof(Row), first_keys, starts);
+
+  keysort_Bytes sample = {sorted.data, sizeof(Row)};
+  keysort_Group found = group_of(keysort_find_group(sorted, sizeof(Row), first_keys, sample));
+  EXPECT(found.start == 0 && (uint64_t)found.count == job->starts[1]);
+
+  EXPECT(count_of(keysort_keep_one(BYTES(job->rows), sizeof(Row), first_keys, keysort_Choice_last,
+                                   order, BYTES(job->scratch))) == starts.size);
+  expect_kept((uint8_t *)job->rows, sorted, sizeof(Row), keysort_Choice_last, starts, job->order);
+}
+
 static void *run(void *argument) {
   Job *job = argument;
   is_heap_closed = true;
@@ -61,6 +79,7 @@ static void *run(void *argument) {
 
   EXPECT(is_ok(keysort_reorder(BYTES(job->original), sizeof(Row), found, BYTES(job->scratch))));
   EXPECT(memcmp(job->original, job->rows, sizeof job->rows) == 0);
+  group(job);
 
   is_heap_closed = false;
   return NULL;
@@ -73,5 +92,5 @@ int main(void) {
   pthread_t threads[THREAD_COUNT];
   for (int i = 0; i < THREAD_COUNT; i++) threads[i] = start_thread(run, &jobs[i]);
   for (int i = 0; i < THREAD_COUNT; i++) EXPECT(pthread_join(threads[i], NULL) == 0);
-  puts("The threads' sorts passed.");
+  puts("The threads' calls passed.");
 }
