@@ -218,6 +218,8 @@ export fn list_groups(records: [u8], record_size: Int, keys: [Key], edit starts:
   claim never allocates
 
   check_table(records, record_size, keys)
+  if records.is_empty() { return 0 }
+
   groups.list(Table { records, record_size, keys }, edit starts)
 }
 

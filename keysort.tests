@@ -396,3 +396,10 @@ test "keeping agrees with a comparison of every pair" (
   expect kept_with(records, record_size, keys, choice, total, scratch_size)
     == (chosen.size, chosen + others)
 }
+
+test "no records have no groups, whatever their size" {
+  record_size = each((1 << 56) + 1, Int.max_value())
+  expect listed("", record_size, [letter], 0) == []
+  expect kept_with("", record_size, [letter], :first, 0, 0) == (0, [])
+  expect found("", record_size, [letter], "a") fails :bad_sample_size
+}
