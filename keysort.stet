@@ -5,7 +5,7 @@ must be proved
 must only panic explicitly
 
 import ./src/comparing
-import ./src/groups { Choice, Group }
+import ./src/grouping { Choice, Group }
 import ./src/item_laws { item_count, items_of_slice, items_written }
 import ./src/keys { Key, are_valid, check_keys, has_valid_size, is_first_bad, is_inside }
 import ./src/merging
@@ -15,9 +15,9 @@ import ./src/outcomes { order_loses_nothing, sort_keeps_rules }
 import ./src/rank_strings { is_sort_of, ranked_is_order }
 import ./src/refusal { Refusal }
 import ./src/rules {
-  is_rising, follows_order, group_starts, has_one_of_each, is_first_of_group, is_last_of_group,
-  is_first_out_of_order, splits_at_differences, is_group_of, is_in_order, is_order, is_sorted,
-  items_of, nans_are_last,
+  follows_order, group_starts, has_one_of_each, is_first_of_group, is_first_out_of_order,
+  is_group_of, is_in_order, is_last_of_group, is_order, is_rising, is_sorted, items_of,
+  nans_are_last, splits_at_differences,
 }
 import ./src/sifting
 import ./src/splitting
@@ -220,7 +220,7 @@ export fn list_groups(records: [u8], record_size: Int, keys: [Key], edit starts:
   check_table(records, record_size, keys)
   if records.is_empty() { return 0 }
 
-  groups.list(Table { records, record_size, keys }, edit starts)
+  grouping.list(Table { records, record_size, keys }, edit starts)
 }
 
 // Moves the first or the last record of each group to the front, and returns how many that is. The
@@ -284,7 +284,7 @@ export fn keep_one(
   check_sizes(records.size, record_size, order.size, scratch.size)
   if order.is_empty() { return 0 }
 
-  count = groups.choose(Table { records, record_size, keys }, choice, edit order, edit scratch)
+  count = grouping.choose(Table { records, record_size, keys }, choice, edit order, edit scratch)
   sifting.move_items(edit records, record_size, order, count, edit scratch)
   count
 }
@@ -321,7 +321,7 @@ export fn find_group(records: [u8], record_size: Int, keys: [Key], sample: [u8])
   check_table(records, record_size, keys)
   if sample.size != record_size { fail :bad_sample_size }
 
-  groups.find(Table { records, record_size, keys }, sample)
+  grouping.find(Table { records, record_size, keys }, sample)
 }
 
 spec fn is_table(records: [u8], record_size: Int, keys: [Key]) -> Bool {

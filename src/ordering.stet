@@ -15,7 +15,7 @@ import ./rank_strings {
   rank_string, ranks_of, text_byte,
 }
 import ./ranks { Piece, load }
-import ./rules { is_rising, field, is_order, items_of }
+import ./rules { field, is_order, is_rising, items_of }
 import ./scratch { divide, set_word, set_word16, word16_at, word_at, words16_of, words_of }
 import ./strings {
   agree, byte_at, difference_decides, first_difference, is_piece, pieces_decide, tops_agree,

@@ -15,7 +15,7 @@ import ./rank_strings {
   is_drawn_from, is_ranked, is_redrawn, is_sort_of, positions_from, precedes, range_is_redrawn,
   rank_size, ranked_is_order, ranks_of,
 }
-import ./rules { is_rising, follows_order, items_of }
+import ./rules { follows_order, is_rising, items_of }
 import ./scratch { divide, set_word, set_word32, word_at, words32_of, words_of }
 import ./strings { agree, is_piece, pieces_decide, tops_agree, word_of }
 import ./tables { Batch, Place, Table, batch_size, first_place, new_batch, tied_ranks_are_ranked }
