@@ -11,7 +11,9 @@ import ./src/keys { Key, are_valid, check_keys, has_valid_size, is_first_bad, is
 import ./src/merging
 import ./src/moves
 import ./src/ordering
-import ./src/outcomes { order_loses_nothing, sort_keeps_rules }
+import ./src/outcomes {
+  one_of_each_is_kept, order_loses_nothing, sort_keeps_rules, starts_split_groups,
+}
 import ./src/rank_strings { is_sort_of, ranked_is_order }
 import ./src/refusal { Refusal }
 import ./src/rules {
@@ -220,7 +222,10 @@ export fn list_groups(records: [u8], record_size: Int, keys: [Key], edit starts:
   check_table(records, record_size, keys)
   if records.is_empty() { return 0 }
 
-  grouping.list(Table { records, record_size, keys }, edit starts)
+  table = Table { records, record_size, keys }
+  count = grouping.list(table, edit starts)
+  proof starts_split_groups(starts[..count], table)
+  count
 }
 
 // Moves the first or the last record of each group to the front, and returns how many that is. The
@@ -282,10 +287,17 @@ export fn keep_one(
 
   check_table(records, record_size, keys)
   check_sizes(records.size, record_size, order.size, scratch.size)
+  proof item_count(records, record_size, order.size)
   if order.is_empty() { return 0 }
 
   count = grouping.choose(Table { records, record_size, keys }, choice, edit order, edit scratch)
   sifting.move_items(edit records, record_size, order, count, edit scratch)
+  proof {
+    spec moved = items_of(records, record_size)
+    order_loses_nothing(moved, originals, order)
+    one_of_each_is_kept(moved, order, count, Table { records: old records, record_size, keys })
+  }
+
   count
 }
 

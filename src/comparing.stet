@@ -35,12 +35,16 @@ pub fn sorted_count(table: Table) -> Size {
 // Gives `visit` each position in turn, and whether its record differs from the one before, as the
 // first always does. It stops short of a record that's out of order, and returns its position.
 pub inline fn each_record(table: Table, visit: fn(Size, Bool)) -> Size? {
+  spec ranks = table.ranks()
+
   proved require table.is_valid()
 
   if table.count() > 0 { visit(0, true) }
 
   var neighbors = Neighbors {}
   for first in 0..table.count() - 1 by batch_size - 1 {
+    invariant every i in 1..min(first + 1, ranks.size) { ranks[i - 1] <= ranks[i] }
+
     pair_count = min(batch_size - 1, table.count() - 1 - first)
     if neighbors.first_descent(table, first, pair_count) is some(k) { return first + k + 1 }
     for k in 0..pair_count { visit(first + k + 1, neighbors.ties[k] == 0) }
@@ -75,6 +79,7 @@ simd fn Neighbors.first_descent(edit self, table: Table, first: Size, count: Siz
   proved require table.is_valid(), first + count < ranks.size
   claim if result is some(k) { 0 <= k < count and ranks[first + k + 1] < ranks[first + k] }
   claim every i in first + 1..first + 1 + (result else count) { ranks[i - 1] <= ranks[i] }
+  claim every k in 0..count { @ties[k] == u64(ranks[first + k] == ranks[first + k + 1]) }
 
   @ties.fill(1)
   @descents.fill(0)
@@ -99,7 +104,10 @@ simd fn Neighbors.first_descent(edit self, table: Table, first: Size, count: Siz
     if not has_any(@ties[..count]) { break }
   }
 
-  prove every j in 0..count { @descents[j] == u64(ranks[first + j + 1] < ranks[first + j]) } by {
+  prove every j in 0..count {
+    @descents[j] == u64(ranks[first + j + 1] < ranks[first + j])
+      and @ties[j] == u64(ranks[first + j] == ranks[first + j + 1])
+  } by {
     flags_are_final(@ties[j], @descents[j], ranks[first + j], ranks[first + j + 1], end)
   }
 

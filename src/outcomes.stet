@@ -1,10 +1,15 @@
-// What a stable sort by ranks means for the job's records, in the spec's own terms.
+// What a stable sort by ranks, and a choice of groups, mean for the job's records, in the spec's
+// own terms.
 
+import ./item_laws { item_bytes }
 import ./keys { Key, are_valid }
 import ./rank_strings { is_sort_of, ranks_compare }
 import ./rules {
-  follows_order, goes_before, is_nan_first, is_order, is_sorted, items_of, nans_are_last, tie,
+  follows_order, goes_before, group_starts, has_one_of_each, is_first_of_group, is_in_order,
+  is_last_of_group, is_nan_first, is_order, is_rising, is_sorted, items_of, nans_are_last,
+  splits_at_differences, tie,
 }
+import ./tables { Table }
 import ./tallies { distinct_places }
 
 pub proof fn sort_keeps_rules(
@@ -51,4 +56,101 @@ pub proof fn order_loses_nothing(items: [[u8]], originals: [[u8]], order: [u64])
   distinct_places(sources)
   prove sources.map(place => originals.get(place) else []) == items
   prove places.map(place => originals.get(place) else []) == originals
+}
+
+// Any two of the table's records compare as their ranks do.
+pub proof fn records_compare(table: Table) {
+  spec (items, ranks) = (table.items(), table.ranks())
+
+  require table.is_valid()
+
+  claim every i in 0..items.size {
+    every j in 0..items.size {
+      goes_before(items[i], items[j], table.keys) == (ranks[i] < ranks[j])
+        and tie(items[i], items[j], table.keys) == (ranks[i] == ranks[j])
+    }
+  } by {
+    item_bytes(table.records, table.record_size, i)
+    item_bytes(table.records, table.record_size, j)
+    ranks_compare(items[i], items[j], table.keys)
+  }
+}
+
+pub proof fn starts_split_groups(starts: [u64], table: Table) {
+  spec (items, ranks) = (table.items(), table.ranks())
+  spec expected = group_starts(items, table.keys)
+
+  require table.is_valid(), is_in_order(items, table.keys)
+  require starts.size == expected.size, every g in 0..starts.size { starts[g] == expected[g] }
+
+  claim splits_at_differences(starts, items, table.keys)
+
+  records_compare(table)
+  prove every start in starts { is_first_of_group(items, start, table.keys) }
+  prove every j in 0..items.size {
+    every i in 0..j {
+      if ranks[i] != ranks[j] {
+        any start in starts { i < start <= j }
+      }
+    }
+  } by {
+    spec first = first_tie(ranks, j)
+    prove is_first_of_group(items, first, table.keys)
+    prove expected.has(first)
+    prove i < first
+  }
+}
+
+pub proof fn one_of_each_is_kept(records: [[u8]], order: [u64], count: Int, table: Table) {
+  spec (items, ranks) = (table.items(), table.ranks())
+
+  require table.is_valid(), is_in_order(items, table.keys), 0 <= count <= order.size
+  require items.size == order.size,
+    is_order(order),
+    follows_order(records, items, order),
+    is_rising(order[..count])
+  require (every at, source in order {
+    (at < count) == is_first_of_group(items, source, table.keys)
+  }) or every at, source in order { (at < count) == is_last_of_group(items, source, table.keys) }
+
+  claim has_one_of_each(records, count, table.keys)
+
+  records_compare(table)
+  prove every j in count..order.size {
+    any i in 0..count { tie(records[i], records[j], table.keys) }
+  } by {
+    spec (first, last) = (first_tie(ranks, order[j]), last_tie(ranks, order[j]))
+    prove is_first_of_group(items, first, table.keys) and is_last_of_group(items, last, table.keys)
+    order_has(order, first)
+    order_has(order, last)
+  }
+}
+
+// The ends of the run of equal ranks that has this position.
+spec fn first_tie(ranks: [[u8]], at: Int) -> Int {
+  require 0 <= at < ranks.size
+  decreases at
+  claim 0 <= result <= at and ranks[result] == ranks[at]
+  claim result == 0 or ranks[result - 1] != ranks[at]
+
+  if at > 0 and ranks[at - 1] == ranks[at] { first_tie(ranks, at - 1) } else { at }
+}
+
+spec fn last_tie(ranks: [[u8]], at: Int) -> Int {
+  require 0 <= at < ranks.size
+  decreases ranks.size - at
+  claim at <= result < ranks.size and ranks[result] == ranks[at]
+  claim result + 1 == ranks.size or ranks[result + 1] != ranks[at]
+
+  if at + 1 < ranks.size and ranks[at + 1] == ranks[at] { last_tie(ranks, at + 1) } else { at }
+}
+
+proof fn order_has(order: [u64], position: Int) {
+  require is_order(order), 0 <= position < order.size
+  claim any source in order { source == position }
+
+  spec sources = order.map(source => Int(source))
+  distinct_places(sources)
+  prove range_list(0, order.size)[position] == position
+  prove sources.has(position)
 }

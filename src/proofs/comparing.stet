@@ -28,7 +28,7 @@ proof fn flags_go_on(
 
 proof fn flags_are_final(ties: u64, descent: u64, x: [u8], y: [u8], end: Int) {
   require are_flags(ties, descent, x, y, end), x.size == y.size, ties == 0 or end >= x.size
-  claim descent == u64(y < x)
+  claim descent == u64(y < x) and ties == u64(x == y)
 }
 
 spec fn text_in(table: Table, position: Int, key: Key) -> [u8] {
