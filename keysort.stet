@@ -56,6 +56,11 @@ export fn sort(
   claim if succeeds { is_permutation(items_of(records, record_size), originals) }
   claim if succeeds { nans_are_last(items_of(records, record_size), keys) }
 
+  // The calls for groups accept the sorted records, by these keys or just the first few.
+  claim if succeeds {
+    every count in 0..=keys.size { is_in_order(items_of(records, record_size), keys[..count]) }
+  }
+
   // A refusal gives a true reason, and a key that it names is the first bad one.
   claim if fails :bad_record_size { record_size < 1 }
   claim if fails :key_outside_record(at) {

@@ -25,6 +25,7 @@ pub proof fn sort_keeps_rules(
 
   claim is_order(order) and is_permutation(records, originals)
   claim is_sorted(records, order, keys) and nans_are_last(records, keys)
+  claim every count in 0..=keys.size { is_in_order(records, keys[..count]) }
 
   order_loses_nothing(records, originals, order)
   prove every at in 0..order.size { records[at].size == record_size }
@@ -46,6 +47,20 @@ pub proof fn sort_keeps_rules(
     ranks_compare(records[j], records[i], keys)
     prove tie(records[i], records[j], keys[..k]) == tie(records[j], records[i], keys[..k])
   }
+
+  prove every count in 0..=keys.size {
+    every j in 0..order.size {
+      every i in 0..j { not goes_before(records[j], records[i], keys[..count]) }
+    }
+  } by {
+    ranks_compare(records[j], records[i], keys)
+    first_keys_decide(records[j], records[i], keys, count)
+  }
+}
+
+proof fn first_keys_decide(a: [u8], b: [u8], keys: [Key], count: Int) {
+  require 0 <= count <= keys.size
+  claim if goes_before(a, b, keys[..count]) { goes_before(a, b, keys) }
 }
 
 pub proof fn order_loses_nothing(items: [[u8]], originals: [[u8]], order: [u64]) {
