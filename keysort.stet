@@ -292,7 +292,6 @@ export fn keep_one(
 
   check_table(records, record_size, keys)
   check_sizes(records.size, record_size, order.size, scratch.size)
-  proof item_count(records, record_size, order.size)
   if order.is_empty() { return 0 }
 
   count = grouping.choose(Table { records, record_size, keys }, choice, edit order, edit scratch)

@@ -43,6 +43,7 @@ pub inline fn each_record(table: Table, visit: fn(Size, Bool)) -> Size? {
 
   var neighbors = Neighbors {}
   for first in 0..table.count() - 1 by batch_size - 1 {
+    // The records that have been visited are in order.
     invariant every i in 1..min(first + 1, ranks.size) { ranks[i - 1] <= ranks[i] }
 
     pair_count = min(batch_size - 1, table.count() - 1 - first)

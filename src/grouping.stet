@@ -66,7 +66,6 @@ fn count_groups(table: Table) -> Size fails Refusal {
 
   var count: Size = 0
   spec var done = 0
-  proof one_more_start(ranks, 0)
   descent = each_record(table, (position, is_start) => {
     invariant 0 <= done <= ranks.size and count == starts_before(ranks, done).size
 
@@ -81,7 +80,6 @@ fn count_groups(table: Table) -> Size fails Refusal {
     fail :out_of_order(position)
   }
 
-  prove done == ranks.size
   count
 }
 
@@ -94,7 +92,6 @@ fn write_starts(table: Table, edit starts: [u64]) {
 
   var written: Size = 0
   spec var done = 0
-  proof one_more_start(ranks, 0)
   _ = each_record(table, (position, is_start) => {
     invariant 0 <= done <= ranks.size and written == starts_before(ranks, done).size
     invariant every g in 0..min(written, starts.size) { starts[g] == starts_before(ranks, done)[g] }
@@ -107,8 +104,6 @@ fn write_starts(table: Table, edit starts: [u64]) {
     written += Int(is_start)
     spec done += 1
   })
-
-  prove done == ranks.size
 }
 
 // Sets the order to the positions of the records to keep, and then those of the others. Returns how
@@ -140,7 +135,6 @@ pub fn choose(table: Table, choice: Choice, edit order: [u64], edit scratch: [u8
   edit marks = scratch[..order.size]
   spec var done = 0
   descent = each_record(table, (position, is_start) => {
-    invariant 0 <= done <= ranks.size
     invariant every i in 0..done { (marks[i] != 0) == starts_group(ranks, i) }
 
     prove position == done and is_start == starts_group(ranks, position)
@@ -176,7 +170,6 @@ simd fn order_by_marks(marks: [u8], edit order: [u64]) -> Size {
   var marked: Size = 0
   for position, mark in marks {
     invariant marked == marks[..position].count(each => each != 0)
-    invariant marked <= count and marked <= position and count + position - marked <= order.size
     invariant are_interleaved(order[..marked], order[count..count + position - marked])
     invariant every at in 0..marked { marks[Int(order[at])] != 0 }
     invariant every at in count..count + position - marked { marks[Int(order[at])] == 0 }

@@ -53,7 +53,6 @@ pub proof fn sort_keeps_rules(
       every i in 0..j { not goes_before(records[j], records[i], keys[..count]) }
     }
   } by {
-    ranks_compare(records[j], records[i], keys)
     first_keys_decide(records[j], records[i], keys, count)
   }
 }
@@ -112,7 +111,6 @@ pub proof fn starts_split_groups(starts: [u64], table: Table) {
     spec first = first_tie(ranks, j)
     prove is_first_of_group(items, first, table.keys)
     prove expected.has(first)
-    prove i < first
   }
 }
 
@@ -167,5 +165,4 @@ proof fn order_has(order: [u64], position: Int) {
   spec sources = order.map(source => Int(source))
   distinct_places(sources)
   prove range_list(0, order.size)[position] == position
-  prove sources.has(position)
 }

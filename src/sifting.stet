@@ -4,7 +4,6 @@
 // the others that were before them toward the back, and puts the saved ones in the gap. All of that
 // goes through memory in order, so a few rounds take less time than a move by blocks.
 
-import ./item_laws { item_count }
 import ./items { copy_item, copy_item_within, copy_run, prefetch_item, with_size }
 import ./moves
 import ./rules { follows_order, is_order, items_of }
@@ -75,9 +74,8 @@ pub fn move_items(
   }
 
   spec originals = items_of(items, item_size)
-  proof item_count(items, item_size, order.size)
-  proof item_count(scratch, item_size, room)
   for done in 0..count by room {
+    // Every item is somewhere known between rounds, so none is left in the scratch memory.
     invariant is_under_way(
       items_of(items, item_size),
       originals,

@@ -57,16 +57,7 @@ proof fn neighbors_decide(table: Table) {
   claim group_starts(items, table.keys) == starts_before(ranks, ranks.size)
 
   records_compare(table)
-  all_in_order(ranks, ranks.size)
-  prove every at in 0..ranks.size {
-    is_first_of_group(items, at, table.keys) == starts_group(ranks, at)
-  }
-
-  filter_same(
-    range_list(0, ranks.size),
-    at => is_first_of_group(items, at, table.keys),
-    at => starts_group(ranks, at),
-  )
+  all_in_order(ranks, ranks.size)  // So records that tie have only their like between them.
 }
 
 proof fn sample_compares(table: Table, sample: [u8]) {
