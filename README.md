@@ -2,7 +2,8 @@
 
 A library for C programs that sorts fixed-size records in place, by several typed keys, and reorders
 companion arrays to match. You describe the keys, and write no comparison. The sort is stable. It
-skips key bytes that don't vary, and chooses its radix passes from those that do.
+skips key bytes that don't vary, and chooses its radix passes from those that do. By the same
+keys, it then lists, thins and finds the [groups](#groups) of records that tie.
 
 ## Build it, and run the small caller
 
@@ -53,25 +54,120 @@ The first key decides, and each later one breaks ties. Keys may overlap, and hav
 | `float` | 4 or 8 | As numbers. NaNs tie with each other, and go last in either direction. -0.0 ties with 0.0 |
 | `text` | any | As by `strncmp`: unsigned bytes, up to the first zero or the field's end |
 
+## Groups
+
+A group is all the records that tie on some keys, just as they would in a sort. With no keys, all
+the records are one group. These calls take records that are already in order by the keys that you
+give, which are often just the first few that they were sorted by.
+
+| Call | What it does | What you supply |
+|-|-|-|
+| `list_groups` | Gives the number of groups, and writes where each starts | An array with room for the starts. The rest of it is left alone |
+| `keep_one` | Moves the first or the last of each group to the front, and gives their number. The others follow, and both parts stay in order | An order and scratch memory, as for a sort |
+| `find_group` | Gives the start and the count of the records that tie with a sample. If none does, the count is 0, and the start is where the sample would go | A sample of one record's size, which may be one of the records. Only its key fields matter |
+
+Save this as `out/totals.c`, and build it like the small caller:
+
+```c
+#include <stdio.h>
+
+#include "keysort.h"
+
+typedef struct { char city[12]; float amount; } Sale;
+
+int main(void) {
+  // These are already sorted by city.
+  Sale sales[4] = {{"Lima", 2.0f}, {"Lima", 0.5f}, {"Oslo", 9.0f}, {"Oslo", 1.5f}};
+  int invoices[4] = {101, 102, 103, 104};
+  keysort_Key city = {.offset = offsetof(Sale, city), .size = 12, .kind = keysort_Kind_text};
+  keysort_KeySlice keys = {&city, 1};
+  keysort_Bytes records = {(uint8_t *)sales, sizeof sales};
+
+  uint64_t starts[4];
+  keysort_IntOrRefusal groups =
+      keysort_list_groups(records, sizeof(Sale), keys, (keysort_MutableU64Slice){starts, 4});
+  if (groups.kind != keysort_IntOrRefusal_ok) return 1;
+
+  for (int64_t g = 0; g < groups.ok; g++) {
+    uint64_t end = g + 1 < groups.ok ? starts[g + 1] : 4;
+    double total = 0;
+    for (uint64_t i = starts[g]; i < end; i++) total += sales[i].amount;
+    printf("%.12s totals %.2f\n", sales[starts[g]].city, total);
+  }
+
+  Sale oslo = {.city = "Oslo"};
+  keysort_GroupOrRefusal found = keysort_find_group(records, sizeof(Sale), keys,
+                                                    (keysort_Bytes){(uint8_t *)&oslo, sizeof oslo});
+  if (found.kind != keysort_GroupOrRefusal_ok) return 1;
+  printf("Oslo has %d sales, from position %d\n", (int)found.ok.count, (int)found.ok.start);
+
+  uint64_t order[4];
+  uint8_t memory[4 * keysort_scratch_per_record];
+  keysort_MutableBytes scratch = {memory, sizeof memory};
+  keysort_IntOrRefusal kept =
+      keysort_keep_one((keysort_MutableBytes){(uint8_t *)sales, sizeof sales}, sizeof(Sale), keys,
+                       keysort_Choice_last, (keysort_MutableU64Slice){order, 4}, scratch);
+  if (kept.kind != keysort_IntOrRefusal_ok) return 1;
+
+  keysort_NothingOrRefusal moved =
+      keysort_reorder((keysort_MutableBytes){(uint8_t *)invoices, sizeof invoices}, sizeof(int),
+                      (keysort_U64Slice){order, 4}, scratch);
+  if (moved.kind != keysort_NothingOrRefusal_ok) return 1;
+
+  for (int i = 0; i < 4; i++) {
+    printf("%s %.12s, invoice %d\n", i < kept.ok ? "Kept" : "Rejected", sales[i].city, invoices[i]);
+  }
+}
+```
+
+It prints:
+
+```text
+Lima totals 2.50
+Oslo totals 10.50
+Oslo has 2 sales, from position 2
+Kept Lima, invoice 102
+Kept Oslo, invoice 104
+Rejected Lima, invoice 101
+Rejected Oslo, invoice 103
+```
+
+The order from `keep_one` says where each record was just before that call. So after a sort, reorder
+the companions by the sort's order first, and then again by this one. Afterward each part is in
+order, but the whole buffer usually isn't, so give later calls just one part.
+
 ## Memory and refusals
 
 You supply 16 bytes for each record, whatever its size: 8 for `order` and 8 of scratch. The sort
 leaves in `order[i]` the position that record `i` came from. More scratch gains little on a large
-array. Calls share no state and start no threads. Leave each the `keysort_stet_stack` bytes of stack
-that the header gives, which is about 230 KB whatever the records are. That's more than a thread has
-by default on some systems, such as those with musl.
+array. Keeping takes the same memory, and listing and finding need no scratch. Calls share no state
+and start no threads. Leave each the `keysort_stet_stack` bytes of stack that the header gives,
+which is about 230 KB whatever the records are. That's more than a thread has by default on some
+systems, such as those with musl.
 
 A call is refused, with nothing moved, for a key that reaches outside its record or has a bad size,
 for sizes that don't agree, or for an order that doesn't name each position once.
-`keysort_Refusal_message(&result.failed)` says which. Buffers that overlap, or a kind or direction
-that doesn't exist, abort the program before anything moves, unless the call is in `keysort_TRY`.
+`keysort_Refusal_message(&result.failed)` says which. The calls for groups have four more reasons:
+
+| `failed.kind` | Why | The number that it gives |
+|-|-|-|
+| `partial_record` | The buffer isn't a whole number of records | |
+| `bad_sample_size` | The sample isn't the size of one record | |
+| `out_of_order` | Listing or keeping met records that aren't in order | `failed.out_of_order` is the position of the first that should go before the one just ahead of it |
+| `too_many_groups` | The records are in order, but the array is too short | `failed.too_many_groups` is the number of groups |
+
+Finding doesn't check the order. On records that aren't in order its answer may be wrong, but it's
+never outside the buffer.
+
+A buffer that's written and overlaps another, or a kind, direction or choice that doesn't exist,
+aborts the program before anything moves, unless the call is in `keysort_TRY`.
 
 ## Speed
 
 These are seconds for 10 million records of 64 bytes, with the least scratch, on one core of a
-shared virtual Xeon, where times vary by a quarter. [hosts/c/night.c](hosts/c/night.c) does a night's
-work, which is four sorts with two companions each. It takes about 4.7 s, and touches 40 MB of its
-80 MB of scratch.
+shared virtual Xeon, where times vary by a quarter. [hosts/c/night.c](hosts/c/night.c) does a
+night's work, which is four sorts with two companions each. It takes about 4.7 s, and touches 40 MB
+of its 80 MB of scratch.
 
 | Keys | Records | 4-byte items | 24-byte items |
 |-|-:|-:|-:|
@@ -95,6 +191,20 @@ slowest input that's been tried is a long text in which each byte sets only a fe
 200 bytes that takes about 2 µs a record, and at 256 bytes over 3 µs, which is five times as long as
 `qsort`.
 
+[hosts/c/grouping.c](hosts/c/grouping.c) sorts records from a random order, and then works on their
+groups.
+
+| Keys | Sort | List | Keep | A million finds |
+|-|-:|-:|-:|-:|
+| Ids, four records of each | 0.7 | 0.17 | 0.31 | 2.5 |
+| Ids, half of them 0 and the rest different | 0.6 | 0.18 | 0.47 | 1.9 |
+| 20 regions | 0.35 | 0.17 | 0.18 | 1.0 |
+| Region, day and amount | 1.3 | 0.22 | 0.49 | 3.6 |
+| Names with one long prefix | 1.0 | 0.24 | 0.47 | 2.7 |
+
+If all the records tie, any order is sorted already, and a sort only reads them once, in 0.08 s.
+Listing and keeping then take up to twice as long as that.
+
 ## What's proved, and what isn't
 
 **Proved,** for every input, and whichever way the library chooses to sort or move it:
@@ -105,16 +215,28 @@ slowest input that's been tried is a long text in which each byte sets only a fe
   record `i` came from.
 - After `reorder`, item `i` is the one that was at `order[i]`. Every item comes out exactly once,
   with its bytes intact.
-- A call is refused exactly when its keys, sizes or order are invalid. A refused call leaves the
-  records, the companion and the order as they were. The reason that it gives is true, and a key
-  that it names is the first bad one.
+- What `sort` leaves is in order by its keys, and by any number of the first ones.
+- In records that are in order, listing, keeping and finding put two in one group exactly when a
+  sort would tie them.
+- `list_groups` gives every group's start, in order, and leaves the rest of the array alone.
+- `keep_one` puts just the first or just the last of each group at the front, and both parts stay in
+  the order that they had. Every record is still there once, with its bytes intact, and `order[i]`
+  is the position that record `i` came from.
+- In records that are in order, `find_group` gives just those that tie with the sample, and starts
+  after just those that go before it. In any records, its start plus its count is at most their
+  number.
+- A call is refused exactly when its keys, sizes or order are invalid, when a listing's array is too
+  short, or when records to list or thin aren't in order. A refused call leaves the records, the
+  companion, the order and the array of starts as they were. The reason that it gives is true, and
+  so is a number of groups. A key or a record that it names is the first bad one. A short array is
+  only blamed if the records are in order.
 - Every call finishes, and none stops the job or reaches outside a buffer. None recurses, so the
   stack that it needs has a fixed limit.
 - The library's code allocates nothing.
 
-To review that, read the claims of `sort` and `reorder` in [keysort.stet](keysort.stet), and the
+To review that, read the claims of the five calls in [keysort.stet](keysort.stet), and the
 terms that they use in [src/rules.stet](src/rules.stet) and [src/keys.stet](src/keys.stet). Those
-terms share no code with the sort. `stet doc FILE --code` prints a module without its proofs.
+terms share no code with the calls. `stet doc FILE --code` prints a module without its proofs.
 
 **Where the proofs stop:** they're about the Stet code, from the moment that it has its arguments.
 They take Stet's compiler, its standard library and its C interface on trust. They also suppose that
@@ -122,19 +244,20 @@ each pointer has as much memory behind it as its size says, and that no other th
 during the call. The call also has to have the stack that the header asks for. Nothing
 checks that, and a call with much less can crash partway, with records lost.
 
-**Checked on every call,** before anything moves: that the buffers don't overlap, that each kind and
-direction exists, and that the order given to `reorder` names each position once. `sort` doesn't
-check its own order, since that's proved to be right. `stet build` skips the proofs, so
-ship only what `stet release` builds.
+**Checked on every call,** before anything moves: that no buffer which is written overlaps another,
+that each kind, direction and choice exists, that the order given to `reorder` names each position
+once, and that records to list or thin are in order. `sort` and `keep_one` don't check their own
+orders, since those are proved to be right. `stet build` skips the proofs, so ship only what
+`stet release` builds.
 
 **Only tested:**
 - That the header's figure for the stack, which the compiler works out, is enough. The generated
-  tables and the largest ones are sorted within it.
+  tables and the largest ones are sorted and grouped within it.
 - That Stet's runtime allocates nothing either, and that calls on several threads don't disturb one
   another.
-- That each reason's message describes it.
+- That each reason's message describes it, and that the reasons keep their numbers.
 - That key bytes which never vary are skipped. Speed is only measured, and no proof limits how long
   a call takes.
-- That the built library agrees with C's own comparisons. The tests sort thousands of generated
-  tables through it, and 17 million records in more than 4 GiB: by a split, by a merge and by
-  neither. That last test needs about 5 GiB of memory.
+- That the built library agrees with C's own comparisons. The tests sort, list, thin and search
+  thousands of generated tables through it, and 17 million records in more than 4 GiB, which are
+  sorted by a split, by a merge and by neither. That last test needs about 5 GiB of memory.

@@ -19,6 +19,17 @@ compile nightly
 dist/nightly > dist/nightly.out
 diff hosts/c/nightly.expected dist/nightly.out
 
+# The README's example for groups has to print what the README says.
+readme_block() {
+  sed -n '/^## Groups/,/^## Memory/p' README.md | sed -n '/^```'"$1"'$/,/^```$/p' | sed '1d;$d'
+}
+
+readme_block c > dist/totals.c
+cc -O2 -Wall -Wextra -Werror -iquote dist/c dist/totals.c dist/c/libkeysort.a -pthread \
+  -o dist/totals
+dist/totals > dist/totals.out
+readme_block text | diff - dist/totals.out
+
 compile scale
 dist/scale 5000000
 
