@@ -1,11 +1,15 @@
 # Notes
 
 ## Open questions
-None.
+- Should turning put NaNs first, or reverse the records that tie? The ticket says that the records
+  run "from the far end back to the start", but none of its cases has a NaN or a tie, and it doesn't
+  lift rules 2 and 3. So those hold, and a turn gives just what a sort by the opposite keys would.
+  After a plain reversal, the other calls would refuse records with a NaN among numbers as out of
+  order, and so would the turn back.
 
 ## Rules that must always hold
-1. Every record comes out exactly once, with its bytes intact, from a sort and from keeping one of
-   each group.
+1. Every record comes out exactly once, with its bytes intact, from a sort, from keeping one of
+   each group and from turning.
 2. Records come out in the order of their keys, and those with equal keys keep their original order.
 3. Floats that aren't numbers go last, in either direction.
 4. Each item of a companion array ends up at the same position as its record.
@@ -18,9 +22,12 @@ None.
    when a sort would tie them.
 9. A find finishes even on records that aren't in order, and its position plus its count never
    exceeds the number of records.
+10. Turning records round, and then round again by the opposite keys, puts each one back where it
+    was.
 
 ## Other rules
-- With no keys, all the records tie. So a sort moves nothing, and its order is 0, 1, 2 and so on.
+- With no keys, all the records tie. So a sort or a turn moves nothing, and its order is 0, 1, 2 and
+  so on.
 - A `long double` key is refused, since its layout differs between machines.
 - Keys are checked even when there are no records. Empty buffers may be NULL.
 - A key of no bytes is refused, since it's most likely a size that was never set.
@@ -29,8 +36,8 @@ None.
   again with the right sizes.
 - What's in the scratch memory doesn't matter before a call, and means nothing after one.
 - Each reason for a refusal keeps its number, so new ones go at the end.
-- Listing, keeping and finding check the keys first, then that the buffer is a whole number of
-  records, and then the other sizes. Records that are out of order are refused after those, and a
+- Listing, keeping, finding and turning check the keys first, then that the buffer is a whole number
+  of records, and then the other sizes. Records that are out of order are refused after those, and a
   short array last.
-- Those three calls refuse a buffer that ends partway through a record as `partial_record`. `sort`
+- Those four calls refuse a buffer that ends partway through a record as `partial_record`. `sort`
   and `reorder` refuse it as `count_mismatch`.
