@@ -5,8 +5,9 @@ part proofs/comparing
 import ./item_laws { item_bytes }
 import ./keys { Key }
 import ./rank_strings { key_decides, key_start, rank_size }
-import ./ranks { Piece, load }
+import ./ranks { Piece, load, nan_rank }
 import ./rules { field, text }
+import ./scratch { set_word, words_of }
 import ./strings { agree, all_agree, is_piece, pieces_decide }
 import ./tables { Batch, Place, Table, batch_size, new_batch, with_kind }
 import ./texts { compare_texts }
@@ -54,6 +55,29 @@ pub inline fn each_record(table: Table, visit: fn(Size, Bool)) -> Size? {
   none
 }
 
+// Sets word i of `depths` to the depth to which record i is alike with the one before it. Each key
+// has two levels: whether it's a NaN, and then its value. The depth is how many levels two records
+// share, from the first, so it's odd just where the opposite keys would put them the other way.
+//
+// It stops short of a record that's out of order, and returns its position.
+pub fn write_depths(table: Table, edit depths: [u8]) -> Size? {
+  proved require table.is_valid(), 1 <= table.items().size == words_of(depths).size
+
+  set_word(edit depths, 0, 0)
+
+  var neighbors = Neighbors {}, found = new_batch()
+  for first in 0..table.count() - 1 by batch_size - 1 {
+    pair_count = min(batch_size - 1, table.count() - 1 - first)
+    if neighbors.find_depths(table, first, pair_count, edit found) is some(k) {
+      return first + k + 1
+    }
+
+    for k in 0..pair_count { set_word(edit depths, first + k + 1, found[k]) }
+  }
+
+  none
+}
+
 // Compares a batch of records with their neighbors, a key at a time, so that no branch depends on a
 // record. Item k of `ties` and `descents` is 1 or 0, for record k and the one after it.
 type Neighbors {
@@ -86,21 +110,10 @@ simd fn Neighbors.first_descent(edit self, table: Table, first: Size, count: Siz
   @descents.fill(0)
 
   spec var end = 0
-  for number, key in table.keys {
+  for number in 0..table.keys.size {
     invariant end == key_start(table.keys, number) and @have_compared(ranks, first, count, end)
 
-    if key.kind is :text and key.size > 8 {
-      @compare_texts(table, number, first, count)
-    } else {
-      for skip in 0..key.size by 8 {
-        invariant end == key_start(table.keys, number) + min(skip, key.size)
-          and @have_compared(ranks, first, count, end)
-
-        @compare_piece(table, Place { key: number, skip }, first, count)
-        spec end += min(key.size - skip, 8)
-      }
-    }
-
+    @compare_key(table, number, first, count)
     spec end = key_start(table.keys, number + 1)
     if not has_any(@ties[..count]) { break }
   }
@@ -113,6 +126,59 @@ simd fn Neighbors.first_descent(edit self, table: Table, first: Size, count: Siz
   }
 
   if has_any(@descents[..count]) { @descents.find(1) } else { none }
+}
+
+// The same, and it also sets depths[k] to the depth to which record k and the next are alike.
+simd fn Neighbors.find_depths(
+  edit self,
+  table: Table,
+  first: Size,
+  count: Size,
+  edit depths: Batch,
+) -> Int? {
+  require count < batch_size
+
+  @ties.fill(1)
+  @descents.fill(0)
+  depths.fill(0)
+
+  for number, key in table.keys {
+    // A pair that ties so far is at least this deep, unless just one of them has a NaN here.
+    for k in 0..count { depths[k] += @ties[k] }
+
+    @compare_key(table, number, first, count)
+    if key.kind is :float {
+      for k in 0..count {
+        has_one_nan = (@words[k] == nan_rank) != (@words[k + 1] == nan_rank)
+        depths[k] -= u64(has_one_nan & (depths[k] > 2 * number))
+      }
+    }
+
+    if not has_any(@ties[..count]) { break }
+    for k in 0..count { depths[k] += @ties[k] }
+  }
+
+  if has_any(@descents[..count]) { @descents.find(1) } else { none }
+}
+
+// This leaves a float's ranks in `words`.
+inline fn Neighbors.compare_key(edit self, table: Table, number: Size, first: Size, count: Size) {
+  spec ranks = table.ranks()
+  spec start = key_start(table.keys, number)
+
+  require count < batch_size
+  proved require table.is_valid(), number < table.keys.size
+  proved require @have_compared(ranks, first, count, start)
+  claim @have_compared(ranks, first, count, key_start(table.keys, number + 1))
+
+  key = table.keys[number]
+  if key.kind is :text and key.size > 8 { return @compare_texts(table, number, first, count) }
+
+  for skip in 0..key.size by 8 {
+    invariant @have_compared(ranks, first, count, start + min(skip, key.size))
+
+    @compare_piece(table, Place { key: number, skip }, first, count)
+  }
 }
 
 // This uses vectors, where `has` wouldn't.

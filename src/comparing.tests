@@ -39,3 +39,30 @@ test "texts tie whatever follows their zero, if they fit in a word and if they d
   expect each_record(table, (_, is_start) => starts.push(is_start)) is none
   expect starts == [true, false, true]
 }
+
+fn depths_of(table: Table) -> List<u64> {
+  var depths = List.filled(8 * table.count(), u8(0xa5))
+  expect write_depths(table, edit depths) is none
+  List.filled_by(table.count(), at => depths.load_le64(8 * at))
+}
+
+test "a depth is odd where two values differ, and even at a tie or a first NaN" {
+  (one, two, nan, other_nan) = (0x3f80_0000, 0x4000_0000, 0x7fc0_0000, 0xff80_0001)
+  fields = [[one, one], [one, two], [one, nan], [one, other_nan], [two, one], [nan, nan]]
+  records = fields.flat_map(row => row.flat_map(bits => u32(bits).le_bytes().list()))
+  keys = [Key { offset: 0, size: 4, kind: :float }, Key { offset: 4, size: 4, kind: :float }]
+  expect depths_of(Table { records, record_size: 8, keys }) == [0, 3, 2, 4, 1, 0]
+  expect depths_of(Table { records, record_size: 8, keys: [] }) == [0, 0, 0, 0, 0, 0]
+}
+
+test "a depth is written at each edge of a batch, and a descent is found there" {
+  at = each(1, batch_size - 2, batch_size - 1, batch_size, batch_size + 1, 2 * batch_size - 1)
+  records = List.filled_by(2 * batch_size, k => u8(k >= at))
+  key = Key { offset: 0, size: 1, kind: :unsigned }
+  expect depths_of(Table { records, record_size: 1, keys: [key] })
+    == List.filled_by(records.size, k => u64(if k == 0 { 0 } else if k == at { 1 } else { 2 }))
+
+  var depths = List.filled(8 * records.size, u8(0))
+  keys = [Key { ..key, direction: :descending }]
+  expect write_depths(Table { records, record_size: 1, keys }, edit depths) == at
+}

@@ -17,7 +17,7 @@ const infinity_64 = u64(0x7ff0 << 48)
 
 // This is above every number's rank in both sizes. Its low bytes are zero, as those of round
 // numbers are, so that a NaN among them doesn't make those bytes vary.
-const nan_rank = u64(0xfff8 << 48)
+pub const nan_rank = u64(0xfff8 << 48)
 
 // Some bytes of a key's rank: `size` of them, after the first `skip`.
 pub data Piece { key: Key, skip: Size, size: Int }
