@@ -1,5 +1,5 @@
-// Sorts a C program's fixed-size records in place, by several typed keys, and works on the groups
-// of them that tie.
+// Sorts a C program's fixed-size records in place, by several typed keys, turns them round, and
+// works on the groups of them that tie.
 
 must be proved
 must only panic explicitly
@@ -24,6 +24,7 @@ import ./src/rules {
 import ./src/sifting
 import ./src/splitting
 import ./src/tables { Table, first_place }
+import ./src/turning
 
 // A call needs this many bytes of scratch memory for each record or item, at any alignment.
 export const scratch_per_record = 8
@@ -338,6 +339,26 @@ export fn find_group(records: [u8], record_size: Int, keys: [Key], sample: [u8])
   if sample.size != record_size { fail :bad_sample_size }
 
   grouping.find(Table { records, record_size, keys }, sample)
+}
+
+// Turns records round, so that they run in the opposite direction on every key. They have to be in
+// order by these keys, and end up just as a sort by the opposite keys would leave them. So records
+// that tie keep their order, and NaNs stay last.
+//
+// `order` and `scratch` are as for `sort`. The call sets order[i] to the position that record i had
+// just before it, so reorder each companion for the sort first.
+export fn turn_round(
+  edit records: [u8],
+  record_size: Int,
+  keys: [Key],
+  edit order: [u64],
+  edit scratch: [u8],
+) fails Refusal {
+  check_table(records, record_size, keys)
+  check_sizes(records.size, record_size, order.size, scratch.size)
+  if order.is_empty() { return }
+
+  turning.turn(edit records, record_size, keys, edit order, edit scratch)
 }
 
 spec fn is_table(records: [u8], record_size: Int, keys: [Key]) -> Bool {

@@ -403,3 +403,157 @@ test "no records have no groups, whatever their size" {
   expect kept_with("", record_size, [letter], :first, 0, 0) == (0, [])
   expect found("", record_size, [letter], "a") fails :bad_sample_size
 }
+
+// Returns the turned records and the order. It checks that the records followed that.
+fn turned_with(
+  records: [u8],
+  record_size: Int,
+  keys: [Key],
+  count: Size,
+  scratch_size: Size,
+) -> (List<u8>, List<u64>) {
+  var moved = copy records
+  var order = List.filled(count, unwritten)
+  var scratch = dirty_scratch(scratch_size)
+  turn_round(edit moved, record_size, keys, edit order, edit scratch) catch refusal {
+    expect moved == records and order.all(source => source == unwritten)
+    fail refusal
+  }
+
+  expect moved == order.flat_map(source => copy records.chunk(Int(source), record_size))
+  (moved, order)
+}
+
+fn turned(records: [u8], record_size: Int, keys: [Key]) -> (List<u8>, List<u64>) {
+  count = records.size / record_size
+  turned_with(records, record_size, keys, count, 8 * count)
+}
+
+const city_down = Key { ..city, direction: :descending }
+const opposite_keys = [city_down, amount_up]
+
+// These are in order by both keys, and none tie.
+fn report() -> List<u8> {
+  concat([
+    sale("Lima", 7.0),
+    sale("Lima", -2.5),
+    sale("Oslo", 9.0),
+    sale("Oslo\0xyz", 1.5),
+    sale("Rome", 4.0),
+  ])
+}
+
+test "turned records run from the far end back to the start, and a companion follows" {
+  (records, order) = turned(report(), 16, both_keys)
+  expect order == [4, 3, 2, 1, 0]
+  expect records == concat([
+    sale("Rome", 4.0),
+    sale("Oslo\0xyz", 1.5),
+    sale("Oslo", 9.0),
+    sale("Lima", -2.5),
+    sale("Lima", 7.0),
+  ])
+  expect reordered([100, 101, 102, 103, 104], 1, order, 40) == [104, 103, 102, 101, 100]
+}
+
+test "turned records are in order by the opposite keys, and turn back by those" {
+  (records, _) = turned(report(), 16, both_keys)
+  expect listed(records, 16, [city_down], 5) == [0, 1, 3]
+  expect found(records, 16, opposite_keys, sale("Oslo", 9.0)) == (2, 1)
+  expect turned(records, 16, both_keys) fails :out_of_order(1)
+  expect turned(records, 16, opposite_keys) == (report(), [4, 3, 2, 1, 0])
+}
+
+test "the kept records are turned without their rejects" {
+  var records = report(), order = [u64(0); 5], scratch = dirty_scratch(40)
+  expect keep_one(edit records, 16, [city], :first, edit order, edit scratch) == 3
+  turn_round(edit records[..48], 16, [city], edit order[..3], edit scratch)
+  expect order[..3] == [2, 1, 0]
+  expect records[..48] == concat([sale("Rome", 4.0), sale("Oslo", 9.0), sale("Lima", 7.0)])
+  expect records[48..] == concat([sale("Lima", -2.5), sale("Oslo\0xyz", 1.5)])
+}
+
+test "turning refuses records that aren't in order" {
+  expect turned(report(), 16, [city, amount_up]) fails :out_of_order(1)
+  expect turned(report(), 16, [amount_down]) fails :out_of_order(2)
+}
+
+test "turning refuses bad keys and sizes" {
+  expect turned_with(report()[..79], 16, both_keys, 5, 40) fails :partial_record
+  expect turned_with(report(), 16, both_keys, each(0, 4, 6), 48) fails :count_mismatch
+  expect turned_with(report(), 16, both_keys, 5, 39) fails :scratch_too_small
+  expect turned(report()[..each(0, 80)], 16, bad_keys) fails :key_outside_record(1)
+  expect turned(report(), 16, [Key { ..city, size: 0 }]) fails :bad_key_size(0)
+  expect turned_with(report(), each(0, -16), [], 5, 40) fails :bad_record_size
+}
+
+test "of several faults, turning gives the one that keeping does" {
+  (records, record_size) = (report()[..each(0, 79, 80)], each(0, 16))
+  keys = [both_keys, bad_keys, opposite_keys][each(0..3)]
+  (count, scratch_size) = (each(4, 5), each(31, 40))
+  _ = kept_with(records, record_size, keys, :first, count, scratch_size) catch expected {
+    _ = turned_with(records, record_size, keys, count, scratch_size) catch refusal {
+      expect refusal == expected
+      return
+    }
+
+    panic("only keeping was refused")
+  }
+
+  expect turned_with(records, record_size, keys, count, scratch_size).1 == [4, 3, 2, 1, 0]
+}
+
+fn shorts(numbers: [Int]) -> List<u8> { numbers.flat_map(n => u16.wrap(n).le_bytes().list()) }
+
+test "signed numbers are turned, and so is one record or none" {
+  keys = [Key { offset: 0, size: 2, kind: :signed }]
+  expect turned(shorts([-300, -1, 0, 256]), 2, keys) == (shorts([256, 0, -1, -300]), [3, 2, 1, 0])
+  expect turned(shorts([-300]), 2, keys) == (shorts([-300]), [0])
+  expect turned("", each(2, Int.max_value()), keys) == ([], [])
+}
+
+test "in a turn, records that tie keep their order, and NaNs stay last in their group" {
+  expect turned(sales(), 16, [city]).1 == [7, 4, 5, 6, 0, 1, 2, 3]
+  expect turned(sales(), 16, []).1 == [0, 1, 2, 3, 4, 5, 6, 7]
+
+  (records, order) = turned(sales(), 16, both_keys)
+  expect order == [7, 5, 6, 4, 0, 1, 2, 3]
+  expect turned(records, 16, opposite_keys).0 == sales()
+}
+
+test "records with a NaN are turned by the keys after it" {
+  records =
+    concat([sale("Oslo", 9.0), sale("Lima", 1.0), sale("Lima", odd_nan), sale("Rome", plain_nan)])
+
+  expect turned(records, 16, [amount_down, city]).1 == [1, 0, 3, 2]
+}
+
+fn expect_plain_turn(records: [u8], record_size: Int, keys: [Key]) {
+  opposite = model.opposite_keys(keys)
+  (moved, order) = turned(records, record_size, keys)
+  expect order == model.plain_order(records, record_size, opposite)
+
+  (back, back_order) = turned(moved, record_size, opposite)
+  expect back == records
+  expect back_order.map(source => order[Int(source)]) == List.filled_by(order.size, at => u64(at))
+}
+
+test "a turn agrees with a plain sort, and can be undone" (seed: Int, size: u8, count: u8) {
+  var rng = random.new(seed)
+  (record_size, total) = (1 + size % 80, 1 + 2 * Int(count))
+  var (records, keys) = any_sorted(edit rng, record_size, total)
+  maybe_disturb(edit rng, edit records, record_size)
+
+  if model.plain_descent(records, record_size, keys) is some(at) {
+    expect turned(records, record_size, keys) fails :out_of_order(at)
+  } else {
+    expect_plain_turn(records, record_size, keys)
+  }
+}
+
+test "records with NaNs in many keys are turned" (seed: Int, count: u8) {
+  var rng = random.new(seed)
+  field_count = 1 + rng.below(1 << rng.below(9))
+  (records, keys) = samples.any_floats(edit rng, field_count, count)
+  expect_plain_turn(model.plain_sort(records, 4 * field_count, keys), 4 * field_count, keys)
+}

@@ -14,6 +14,12 @@ pub fn plain_sort(records: [u8], record_size: Int, keys: [Key]) -> List<u8> {
   order.flat_map(source => copy records.chunk(Int(source), record_size))
 }
 
+pub fn opposite_keys(keys: [Key]) -> List<Key> {
+  keys.map(key => {
+    Key { ..key, direction: if key.direction is :ascending { :descending } else { :ascending } }
+  })
+}
+
 // Returns the positions of the records that tie with no earlier one.
 pub fn plain_firsts(records: [u8], record_size: Int, keys: [Key]) -> List<u64> {
   rows = records.chunks(record_size).list()

@@ -39,6 +39,24 @@ pub fn any_records(edit rng: Rng, record_size: Int, count: Int) -> List<u8> {
   records
 }
 
+// Each field is one of a few floats, so there are ties and NaNs at every depth. The keys are the
+// fields in turn.
+pub fn any_floats(edit rng: Rng, field_count: Int, count: Int) -> (List<u8>, List<Key>) {
+  (nan_share, change_share) = (rng.float(), 1.0 / F64(1 + rng.below(field_count)))
+  var records = List.filled(4 * field_count * count, u8(0))
+  for at in 0..records.size by 4 {
+    if not rng.chance(change_share) { continue }
+    bits = if rng.chance(nan_share) { 0x7fc0_0000 + rng.below(9) } else { rng.below(3) }
+    records.store_le32(at, u32(bits + (rng.below(2) << 31)))
+  }
+
+  keys = List.filled_by(field_count, k => {
+    Key { offset: 4 * k, size: 4, kind: :float, direction: Direction.all[rng.below(2)] }
+  })
+
+  (records, keys)
+}
+
 // Each record starts with one of a few texts, which may end anywhere or not at all, and which often
 // start alike. After a text's end, and in the `extra` bytes after its field, there's anything.
 pub fn any_names(edit rng: Rng, name_size: Int, extra: Int, count: Int) -> List<u8> {
