@@ -557,3 +557,9 @@ test "records with NaNs in many keys are turned" (seed: Int, count: u8) {
   (records, keys) = samples.any_floats(edit rng, field_count, count)
   expect_plain_turn(model.plain_sort(records, 4 * field_count, keys), 4 * field_count, keys)
 }
+
+test "records that are alike in more keys than a byte can count are turned" {
+  key_count = each(127, 128, 129, 300)
+  keys = List.filled(key_count - 1, city) + [amount_down]
+  expect turned(sales(), 16, keys).1 == [7, 5, 6, 4, 0, 1, 2, 3]
+}

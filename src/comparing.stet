@@ -7,7 +7,7 @@ import ./keys { Key }
 import ./rank_strings { key_decides, key_start, rank_size }
 import ./ranks { Piece, load, nan_rank }
 import ./rules { field, text }
-import ./scratch { set_word, words_of }
+import ./scratch { numbers_of, set_number }
 import ./strings { agree, all_agree, is_piece, pieces_decide }
 import ./tables { Batch, Place, Table, batch_size, new_batch, with_kind }
 import ./texts { compare_texts }
@@ -55,15 +55,16 @@ pub inline fn each_record(table: Table, visit: fn(Size, Bool)) -> Size? {
   none
 }
 
-// Sets word i of `depths` to the depth to which record i is alike with the one before it. Each key
-// has two levels: whether it's a NaN, and then its value. The depth is how many levels two records
-// share, from the first, so it's odd just where the opposite keys would put them the other way.
+// Sets number i of `depths` to the depth to which record i is alike with the one before it. Each
+// key has two levels: whether it's a NaN, and then its value. The depth is how many levels two
+// records share, from the first, so it's odd just where the opposite keys would put them the other
+// way.
 //
 // It stops short of a record that's out of order, and returns its position.
-pub fn write_depths(table: Table, edit depths: [u8]) -> Size? {
-  proved require table.is_valid(), 1 <= table.items().size == words_of(depths).size
+pub simd fn write_depths<width>(table: Table, edit depths: [u8]) -> Size? {
+  proved require table.is_valid(), 1 <= table.items().size == numbers_of(depths, width).size
 
-  set_word(edit depths, 0, 0)
+  set_number(edit depths, width, 0, 0)
 
   var neighbors = Neighbors {}, found = new_batch()
   for first in 0..table.count() - 1 by batch_size - 1 {
@@ -72,7 +73,7 @@ pub fn write_depths(table: Table, edit depths: [u8]) -> Size? {
       return first + k + 1
     }
 
-    for k in 0..pair_count { set_word(edit depths, first + k + 1, found[k]) }
+    for k in 0..pair_count { set_number(edit depths, width, first + k + 1, found[k]) }
   }
 
   none
@@ -143,19 +144,14 @@ simd fn Neighbors.find_depths(
   depths.fill(0)
 
   for number, key in table.keys {
-    // A pair that ties so far is at least this deep, unless just one of them has a NaN here.
-    for k in 0..count { depths[k] += @ties[k] }
-
+    tied_depth = u64(2 * number)
     @compare_key(table, number, first, count)
-    if key.kind is :float {
-      for k in 0..count {
-        has_one_nan = (@words[k] == nan_rank) != (@words[k + 1] == nan_rank)
-        depths[k] -= u64(has_one_nan & (depths[k] > 2 * number))
-      }
+    for k in 0..count {
+      has_one_nan = (key.kind is :float) & ((@words[k] == nan_rank) != (@words[k + 1] == nan_rank))
+      if depths[k] == tied_depth { depths[k] = tied_depth + u64(not has_one_nan) + @ties[k] }
     }
 
     if not has_any(@ties[..count]) { break }
-    for k in 0..count { depths[k] += @ties[k] }
   }
 
   if has_any(@descents[..count]) { @descents.find(1) } else { none }

@@ -42,8 +42,12 @@ test "texts tie whatever follows their zero, if they fit in a word and if they d
 
 fn depths_of(table: Table) -> List<u64> {
   var depths = List.filled(8 * table.count(), u8(0xa5))
-  expect write_depths(table, edit depths) is none
-  List.filled_by(table.count(), at => depths.load_le64(8 * at))
+  expect write_depths<8>(table, edit depths) is none
+  words = List.filled_by(table.count(), at => depths.load_le64(8 * at))
+
+  expect write_depths<1>(table, edit depths[..words.size]) is none
+  expect depths[..words.size].map(depth => u64(depth)) == words
+  words
 }
 
 test "a depth is odd where two values differ, and even at a tie or a first NaN" {
@@ -64,5 +68,5 @@ test "a depth is written at each edge of a batch, and a descent is found there" 
 
   var depths = List.filled(8 * records.size, u8(0))
   keys = [Key { ..key, direction: :descending }]
-  expect write_depths(Table { records, record_size: 1, keys }, edit depths) == at
+  expect write_depths<8>(Table { records, record_size: 1, keys }, edit depths) == at
 }

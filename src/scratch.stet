@@ -83,6 +83,29 @@ pub inline fn set_word16(edit bytes: [u8], index: Int, word: u16) {
   bytes.store_le16(2 * index, word)
 }
 
+// The same memory, as an array of numbers of `width` bytes, which is 1 or 8.
+pub spec fn numbers_of(bytes: [u8], width: Int) -> [u64] {
+  opaque
+
+  claim result.size == if width == 1 { bytes.size } else { bytes.size / 8 }
+
+  if width == 1 { bytes.map(byte => u64(byte)) } else { words_of(bytes) }
+}
+
+pub inline fn number_at(bytes: [u8], width: Int, index: Int) -> u64 {
+  proved require 0 <= index < numbers_of(bytes, width).size
+  claim result == numbers_of(bytes, width)[index]
+
+  if width == 1 { u64(bytes[index]) } else { word_at(bytes, index) }
+}
+
+pub inline fn set_number(edit bytes: [u8], width: Int, index: Int, number: u64) {
+  proved require 0 <= index < numbers_of(bytes, width).size, width != 1 or number <= 255
+  claim is_set(numbers_of(bytes, width), numbers_of(old bytes, width), index, number)
+
+  if width == 1 { bytes[index] = u8(number) } else { set_word(edit bytes, index, number) }
+}
+
 // Lends `body` two areas of these sizes, and then the rest.
 pub inline fn divide(
   edit scratch: [u8],
