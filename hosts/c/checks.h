@@ -116,6 +116,17 @@ static inline int compare_records(const uint8_t *first, const uint8_t *second,
   return 0;
 }
 
+// `room` needs a place for each key.
+static inline keysort_KeySlice opposite_keys(keysort_KeySlice keys, keysort_Key *room) {
+  for (size_t k = 0; k < keys.size; k++) {
+    bool is_ascending = keys.data[k].direction == keysort_Direction_ascending;
+    room[k] = keys.data[k];
+    room[k].direction = is_ascending ? keysort_Direction_descending : keysort_Direction_ascending;
+  }
+
+  return (keysort_KeySlice){room, keys.size};
+}
+
 static inline void expect_follows(const uint8_t *last, uint64_t last_source, const uint8_t *record,
                                   uint64_t source, keysort_KeySlice keys) {
   int comparison = compare_records(last, record, keys);

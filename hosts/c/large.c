@@ -1,6 +1,6 @@
 // Sorts tables of more than 2^24 records in a buffer of more than 4 GiB, by each of the library's
-// routes, reorders a companion of that size, and lists, finds and thins the groups. It needs about
-// 5 GiB.
+// routes, reorders a companion of that size, and lists, finds and thins the groups. One table is
+// also turned round and back. It needs about 5 GiB.
 //
 // There's no copy of a table to compare with. Each record is made from its position, and so can be
 // made again.
@@ -57,8 +57,8 @@ static void fill(uint8_t *records, const Load *load) {
   for (size_t i = 0; i < RECORD_COUNT; i++) make_record(records + i * load->size, load, i);
 }
 
-static void expect_table(const uint8_t *records, const Load *load, const uint64_t *order) {
-  keysort_KeySlice keys = {all_keys, COUNT(all_keys)};
+static void expect_table(const uint8_t *records, const Load *load, keysort_KeySlice keys,
+                         const uint64_t *order) {
   uint8_t expected[MAX_SIZE];
   for (size_t i = 0; i < RECORD_COUNT; i++) {
     const uint8_t *record = records + i * load->size;
@@ -67,6 +67,26 @@ static void expect_table(const uint8_t *records, const Load *load, const uint64_
     EXPECT(memcmp(record, expected, load->size) == 0);
     if (i > 0) expect_follows(record - load->size, order[i - 1], record, order[i], keys);
   }
+}
+
+// The records are sorted, and `sources` has the positions that they were made from. Thinning them
+// then checks that each one is back where it was.
+static void turn_and_turn_back(keysort_MutableBytes records, const Load *load,
+                               const uint64_t *sources, keysort_MutableBytes scratch) {
+  keysort_Key room[COUNT(all_keys)];
+  keysort_KeySlice keys = {all_keys, COUNT(all_keys)}, opposite = opposite_keys(keys, room);
+  keysort_MutableU64Slice order = {allocate(RECORD_COUNT * sizeof(uint64_t)), RECORD_COUNT};
+  EXPECT(is_ok(keysort_turn_round(records, load->size, keys, order, scratch)));
+
+  // Records that tie are still in the order of the positions that they were made from.
+  for (size_t i = 0; i < RECORD_COUNT; i++) {
+    EXPECT(order.data[i] < RECORD_COUNT);
+    order.data[i] = sources[order.data[i]];
+  }
+
+  expect_table(records.data, load, opposite, order.data);
+  EXPECT(is_ok(keysort_turn_round(records, load->size, opposite, order, scratch)));
+  free(order.data);
 }
 
 // The records are sorted, and `sources` has the positions that they were made from.
@@ -101,6 +121,7 @@ static void *sort_loads(void *unused) {
   uint64_t *order = allocate(RECORD_COUNT * sizeof *order);
   size_t scratch_size = RECORD_COUNT * keysort_scratch_per_record;
   keysort_MutableBytes scratch = {allocate(scratch_size), scratch_size};
+  keysort_KeySlice keys = {all_keys, COUNT(all_keys)};
   for (int i = 0; i < NAME_COUNT; i++) snprintf(names[i], sizeof names[i], "%03d of the names", i);
 
   for (const Load *load = loads; load < loads + COUNT(loads); load++) {
@@ -108,16 +129,17 @@ static void *sort_loads(void *unused) {
     EXPECT(records.size > (size_t)1 << 32);
 
     fill(buffer, load);
-    EXPECT(is_ok(keysort_sort(records, load->size, (keysort_KeySlice){all_keys, COUNT(all_keys)},
+    EXPECT(is_ok(keysort_sort(records, load->size, keys,
                               (keysort_MutableU64Slice){order, RECORD_COUNT}, scratch)));
-    expect_table(buffer, load, order);
+    expect_table(buffer, load, keys, order);
 
     // The same table serves as its own companion, which then moves by cycles, blocks or runs.
     fill(buffer, load);
     EXPECT(is_ok(
         keysort_reorder(records, load->size, (keysort_U64Slice){order, RECORD_COUNT}, scratch)));
-    expect_table(buffer, load, order);
+    expect_table(buffer, load, keys, order);
 
+    if (load == loads) turn_and_turn_back(records, load, order, scratch);
     thin(records, load, (keysort_KeySlice){all_keys, load->group_key_count}, order, scratch);
     printf("%d records were sorted %s, and thinned.\n", RECORD_COUNT, load->title);
   }

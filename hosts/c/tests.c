@@ -57,6 +57,7 @@ static void test_empty_buffers_may_be_null(void) {
   keysort_MutableU64Slice no_positions = {NULL, 0};
   EXPECT(count_of(keysort_list_groups(read_only(none), 4, keys, no_positions)) == 0);
   EXPECT(count_of(keysort_keep_one(none, 4, keys, keysort_Choice_last, no_positions, none)) == 0);
+  EXPECT(is_ok(keysort_turn_round(none, 4, keys, no_positions, none)));
 
   int sample[] = {5};
   keysort_Group group =
@@ -86,6 +87,19 @@ static void test_a_refusal_for_groups_gives_its_number(void) {
   EXPECT(memcmp(positions, (uint64_t[]){7, 7, 7, 7}, sizeof positions) == 0);
 }
 
+static void test_a_refused_turn_moves_nothing(void) {
+  int values[] = {10, 20, 20, 15};
+  uint64_t order[4] = {7, 7, 7, 7};
+  uint8_t scratch[4 * keysort_scratch_per_record];
+  keysort_KeySlice keys = {&(keysort_Key){.offset = 0, .size = 4}, 1};
+
+  keysort_NothingOrRefusal result = keysort_turn_round(
+      BYTES(values), 4, keys, (keysort_MutableU64Slice){order, 4}, BYTES(scratch));
+  EXPECT(is_refused(result, keysort_Refusal_out_of_order) && result.failed.out_of_order == 3);
+  EXPECT(memcmp(values, (int[]){10, 20, 20, 15}, sizeof values) == 0);
+  EXPECT(memcmp(order, (uint64_t[]){7, 7, 7, 7}, sizeof order) == 0);
+}
+
 // Its variables are static because keysort_TRY uses a form of setjmp.
 static void test_misuse_stops_before_anything_moves(void) {
   static int values[] = {30, 20, 10, 0, 0, 0, 0, 0};
@@ -106,6 +120,7 @@ static void test_misuse_stops_before_anything_moves(void) {
 }
 
 enum { SMALL_COUNT = 1 << 14, LARGE_COUNT = 1 << 19, MAX_SIZE = 100, ARENA_SIZE = 1 << 26 };
+enum { MAX_KEYS = 6 };
 
 // Returns the end of some memory that's followed by a page that can't be touched. A buffer that's
 // put against it makes any access past its end a crash.
@@ -208,9 +223,24 @@ static void test_random_groups(keysort_MutableBytes records, size_t size, keysor
   expect_kept(records.data, sorted, size, choice, starts, order.data);
 }
 
+// This leaves the records as they were.
+static void test_a_random_turn(keysort_MutableBytes records, size_t size, keysort_KeySlice keys) {
+  size_t count = records.size / size;
+  keysort_Key room[MAX_KEYS];
+  keysort_KeySlice opposite = opposite_keys(keys, room);
+  keysort_MutableU64Slice order = {(uint64_t *)order_end - count, count};
+  memcpy(original, records.data, records.size);
+
+  EXPECT(is_ok(keysort_turn_round(records, size, keys, order, any_scratch(count, size))));
+  expect_sorted(records.data, original, size, opposite, (keysort_U64Slice){order.data, count});
+
+  EXPECT(is_ok(keysort_turn_round(records, size, opposite, order, any_scratch(count, size))));
+  EXPECT(memcmp(records.data, original, records.size) == 0);
+}
+
 static void test_a_random_table(size_t count) {
   size_t size = 1 + random_below(MAX_SIZE);
-  keysort_Key all_keys[6];
+  keysort_Key all_keys[MAX_KEYS];
   keysort_KeySlice keys = {all_keys, 1 + random_below(COUNT(all_keys))};
   for (size_t k = 0; k < keys.size; k++) all_keys[k] = any_key(size);
 
@@ -234,6 +264,7 @@ static void test_a_random_table(size_t count) {
   test_a_random_companion(found);
   memcpy(records.data, sorted, records.size);
 
+  test_a_random_turn(records, size, (keysort_KeySlice){all_keys, random_below(keys.size + 1)});
   test_random_groups(records, size, (keysort_KeySlice){all_keys, random_below(keys.size + 1)});
   test_a_random_companion(found);  // The order is now that of the kept records.
 }
@@ -275,6 +306,7 @@ static void *run_tests(void *rounds) {
   test_a_bad_key_moves_nothing();
   test_empty_buffers_may_be_null();
   test_a_refusal_for_groups_gives_its_number();
+  test_a_refused_turn_moves_nothing();
   test_misuse_stops_before_anything_moves();
   test_the_deepest_ties();
   test_random_tables(*(int *)rounds);

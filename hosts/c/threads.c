@@ -1,5 +1,5 @@
-// Sorts and groups on several threads at once, each of which has just the stack that the header
-// asks for, and may not allocate.
+// Sorts, turns and groups on several threads at once, each of which has just the stack that the
+// header asks for, and may not allocate.
 #include "checks.h"
 
 typedef struct {
@@ -49,6 +49,20 @@ void *calloc(size_t count, size_t size) { return expect_open_heap(), __libc_call
 void *realloc(void *block, size_t size) { return expect_open_heap(), __libc_realloc(block, size); }
 #endif
 
+// The job's rows and its originals are both sorted by now, and this leaves them so.
+static void turn(Job *job) {
+  keysort_Key room[COUNT(all_keys)];
+  keysort_KeySlice opposite = opposite_keys(keys, room);
+  keysort_MutableU64Slice order = {job->order, ROW_COUNT};
+  EXPECT(is_ok(keysort_turn_round(BYTES(job->rows), sizeof(Row), keys, order, BYTES(job->scratch))));
+  expect_sorted((uint8_t *)job->rows, (uint8_t *)job->original, sizeof(Row), opposite,
+                (keysort_U64Slice){job->order, ROW_COUNT});
+
+  EXPECT(is_ok(
+      keysort_turn_round(BYTES(job->rows), sizeof(Row), opposite, order, BYTES(job->scratch))));
+  EXPECT(memcmp(job->original, job->rows, sizeof job->rows) == 0);
+}
+
 // The job's rows and its originals are both sorted by now.
 static void group(Job *job) {
   keysort_KeySlice first_keys = {all_keys, 2};
@@ -79,6 +93,7 @@ static void *run(void *argument) {
 
   EXPECT(is_ok(keysort_reorder(BYTES(job->original), sizeof(Row), found, BYTES(job->scratch))));
   EXPECT(memcmp(job->original, job->rows, sizeof job->rows) == 0);
+  turn(job);
   group(job);
 
   is_heap_closed = false;
