@@ -19,7 +19,7 @@ import ./src/refusal { Refusal }
 import ./src/rules {
   follows_order, group_starts, has_one_of_each, is_first_of_group, is_first_out_of_order,
   is_group_of, is_in_order, is_last_of_group, is_order, is_rising, is_sorted, items_of,
-  nans_are_last, splits_at_differences,
+  nans_are_last, opposite, splits_at_differences,
 }
 import ./src/sifting
 import ./src/splitting
@@ -354,11 +354,62 @@ export fn turn_round(
   edit order: [u64],
   edit scratch: [u8],
 ) fails Refusal {
+  spec originals = items_of(old records, record_size)
+
+  claim succeeds
+    == (are_valid(keys, record_size)
+      and sizes_agree(records, record_size, order, scratch)
+      and is_in_order(originals, keys))
+  claim if fails { records == old records and order == old order }
+  claim if succeeds { is_order(order) }
+  claim if succeeds {
+    follows_order(items_of(records, record_size), originals, order)
+  }
+
+  claim if succeeds {
+    is_sorted(items_of(records, record_size), order, opposite(keys))
+  }
+
+  // No record is lost, repeated or changed, and no NaN goes before a number.
+  claim if succeeds { is_permutation(items_of(records, record_size), originals) }
+  claim if succeeds {
+    nans_are_last(items_of(records, record_size), opposite(keys))
+  }
+
+  // The other calls accept the turned records, by the opposite keys or just the first few.
+  claim if succeeds {
+    every count in 0..=keys.size {
+      is_in_order(items_of(records, record_size), opposite(keys)[..count])
+    }
+  }
+
+  // A refusal gives a true reason.
+  claim if fails reason {
+    match reason {
+      :count_mismatch => records.size != order.size * record_size
+      :scratch_too_small => scratch.size < 8 * order.size
+      :out_of_order(at) => is_first_out_of_order(originals, at, keys)
+      else => is_table_fault(reason, records, record_size, keys)
+    }
+  }
+
+  // Every call finishes, and none stops the job.
+  claim terminates
+  claim never panics
+  claim never allocates
+
   check_table(records, record_size, keys)
   check_sizes(records.size, record_size, order.size, scratch.size)
   if order.is_empty() { return }
 
   turning.turn(edit records, record_size, keys, edit order, edit scratch)
+  proof sort_keeps_rules(
+    items_of(records, record_size),
+    order,
+    old records,
+    record_size,
+    opposite(keys),
+  )
 }
 
 spec fn is_table(records: [u8], record_size: Int, keys: [Key]) -> Bool {

@@ -2,11 +2,12 @@
 
 part proofs/comparing
 
+import ./depths { are_depths, depth_of, nans_give_depth, ranks_give_depth }
 import ./item_laws { item_bytes }
 import ./keys { Key }
-import ./rank_strings { key_decides, key_start, rank_size }
+import ./rank_strings { float_word, key_decides, key_start, rank_has_key, rank_size }
 import ./ranks { Piece, load, nan_rank }
-import ./rules { field, text }
+import ./rules { field, has_nan, text }
 import ./scratch { numbers_of, set_number }
 import ./strings { agree, all_agree, is_piece, pieces_decide }
 import ./tables { Batch, Place, Table, batch_size, new_batch, with_kind }
@@ -62,18 +63,37 @@ pub inline fn each_record(table: Table, visit: fn(Size, Bool)) -> Size? {
 //
 // It stops short of a record that's out of order, and returns its position.
 pub simd fn write_depths<width>(table: Table, edit depths: [u8]) -> Size? {
-  proved require table.is_valid(), 1 <= table.items().size == numbers_of(depths, width).size
+  spec ranks = table.ranks()
+
+  proved require table.is_valid(), 1 <= ranks.size == numbers_of(depths, width).size
+  proved require width != 1 or 2 * table.keys.size <= 255
+  claim if result is some(at) { 1 <= at < ranks.size and ranks[at] < ranks[at - 1] }
+  claim every i in 1..(result else ranks.size) { ranks[i - 1] <= ranks[i] }
+  claim if result is none {
+    are_depths(numbers_of(depths, width), table.items(), table.keys)
+  }
 
   set_number(edit depths, width, 0, 0)
 
   var neighbors = Neighbors {}, found = new_batch()
   for first in 0..table.count() - 1 by batch_size - 1 {
+    invariant every i in 1..min(first + 1, ranks.size) { ranks[i - 1] <= ranks[i] }
+    invariant every i in 0..min(first + 1, ranks.size) {
+      numbers_of(depths, width)[i] == depth_before(table, i)
+    }
+
     pair_count = min(batch_size - 1, table.count() - 1 - first)
     if neighbors.find_depths(table, first, pair_count, edit found) is some(k) {
       return first + k + 1
     }
 
-    for k in 0..pair_count { set_number(edit depths, width, first + k + 1, found[k]) }
+    for k in 0..pair_count {
+      invariant every i in 0..first + k + 1 {
+        numbers_of(depths, width)[i] == depth_before(table, i)
+      }
+
+      set_number(edit depths, width, first + k + 1, found[k])
+    }
   }
 
   none
@@ -137,21 +157,46 @@ simd fn Neighbors.find_depths(
   count: Size,
   edit depths: Batch,
 ) -> Int? {
+  spec ranks = table.ranks()
+
   require count < batch_size
+  proved require table.is_valid(), first + count < ranks.size
+  claim if result is some(k) { 0 <= k < count and ranks[first + k + 1] < ranks[first + k] }
+  claim every i in first + 1..first + 1 + (result else count) { ranks[i - 1] <= ranks[i] }
+  claim every k in 0..count { depths[k] == depth_before(table, first + k + 1) }
 
   @ties.fill(1)
   @descents.fill(0)
   depths.fill(0)
 
+  spec var done = 0
   for number, key in table.keys {
+    invariant done == number and @have_compared(ranks, first, count, key_start(table.keys, done))
+    invariant every k in 0..count {
+      depths[k] == min(depth_before(table, first + k + 1), 2 * done)
+    }
+
     tied_depth = u64(2 * number)
     @compare_key(table, number, first, count)
     for k in 0..count {
+      invariant every j in 0..count {
+        depths[j] == min(depth_before(table, first + j + 1), 2 * number + if j < k { 2 } else { 0 })
+      }
+
+      proof key_gives_depth(table, first + k, number, @ties[k], @words[k], @words[k + 1])
       has_one_nan = (key.kind is :float) & ((@words[k] == nan_rank) != (@words[k + 1] == nan_rank))
       if depths[k] == tied_depth { depths[k] = tied_depth + u64(not has_one_nan) + @ties[k] }
     }
 
+    spec done = number + 1
     if not has_any(@ties[..count]) { break }
+  }
+
+  prove every j in 0..count {
+    @descents[j] == u64(ranks[first + j + 1] < ranks[first + j])
+      and depths[j] == depth_before(table, first + j + 1)
+  } by {
+    depth_is_final(table, first + j, done, @ties[j], @descents[j])
   }
 
   if has_any(@descents[..count]) { @descents.find(1) } else { none }
@@ -166,12 +211,18 @@ inline fn Neighbors.compare_key(edit self, table: Table, number: Size, first: Si
   proved require table.is_valid(), number < table.keys.size
   proved require @have_compared(ranks, first, count, start)
   claim @have_compared(ranks, first, count, key_start(table.keys, number + 1))
+  claim if table.keys[number].kind is :float {
+    table.are_pieces(@words[..count + 1], first, start, table.keys[number].size)
+  }
 
   key = table.keys[number]
   if key.kind is :text and key.size > 8 { return @compare_texts(table, number, first, count) }
 
   for skip in 0..key.size by 8 {
     invariant @have_compared(ranks, first, count, start + min(skip, key.size))
+    invariant if key.size <= 8 and skip > 0 {
+      table.are_pieces(@words[..count + 1], first, start, key.size)
+    }
 
     @compare_piece(table, Place { key: number, skip }, first, count)
   }
@@ -239,6 +290,7 @@ simd fn Neighbors.compare_piece(edit self, table: Table, place: Place, first: Si
     table.keys[place.key].kind is not :text or place.skip == 0
   proved require @have_compared(ranks, first, count, start)
   claim @have_compared(ranks, first, count, end)
+  claim table.are_pieces(@words[..count + 1], first, start, end - start)
 
   key = table.keys[place.key]
   any_piece = Piece { key, skip: place.skip, size: min(key.size - place.skip, 8) }

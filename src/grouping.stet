@@ -4,7 +4,7 @@ part proofs/grouping
 
 import ./comparing { compare, each_record }
 import ./item_laws { item_bytes, item_count }
-import ./outcomes { records_compare }
+import ./outcomes { descent_is_first, records_compare }
 import ./rank_strings { all_in_order, are_in_order, ranks_compare }
 import ./refusal { Refusal }
 import ./rules {

@@ -3,11 +3,11 @@
 
 import ./item_laws { item_bytes }
 import ./keys { Key, are_valid }
-import ./rank_strings { is_sort_of, ranks_compare }
+import ./rank_strings { all_in_order, is_sort_of, ranks_compare }
 import ./rules {
-  follows_order, goes_before, group_starts, has_one_of_each, is_first_of_group, is_in_order,
-  is_last_of_group, is_nan_first, is_order, is_rising, is_sorted, items_of, nans_are_last,
-  splits_at_differences, tie,
+  follows_order, goes_before, group_starts, has_one_of_each, is_first_of_group,
+  is_first_out_of_order, is_in_order, is_last_of_group, is_nan_first, is_order, is_rising,
+  is_sorted, items_of, nans_are_last, splits_at_differences, tie,
 }
 import ./tables { Table }
 import ./tallies { distinct_places }
@@ -88,6 +88,18 @@ pub proof fn records_compare(table: Table) {
     item_bytes(table.records, table.record_size, j)
     ranks_compare(items[i], items[j], table.keys)
   }
+}
+
+pub proof fn descent_is_first(table: Table, at: Int) {
+  spec (items, ranks) = (table.items(), table.ranks())
+
+  require table.is_valid(), 1 <= at < ranks.size, ranks[at] < ranks[at - 1]
+  require every i in 1..at { ranks[i - 1] <= ranks[i] }
+
+  claim is_first_out_of_order(items, at, table.keys) and not is_in_order(items, table.keys)
+
+  records_compare(table)
+  all_in_order(ranks, at)
 }
 
 pub proof fn starts_split_groups(starts: [u64], table: Table) {

@@ -122,6 +122,13 @@ pub spec fn is_nan_first(a: [u8], b: [u8], keys: [Key], k: Int) -> Bool {
   tie(a, b, keys[..k]) and has_nan(a, keys[k]) and not has_nan(b, keys[k])
 }
 
+// The same keys, each in its other direction.
+pub spec fn opposite(keys: [Key]) -> [Key] { keys.map(key => opposite_key(key)) }
+
+pub spec fn opposite_key(key: Key) -> Key {
+  Key { ..key, direction: if key.direction is :ascending { :descending } else { :ascending } }
+}
+
 // The first key on which two records don't tie decides between them.
 pub spec fn goes_before(a: [u8], b: [u8], keys: [Key]) -> Bool {
   any k in 0..keys.size { key_goes_before(a, b, keys[k]) and tie(a, b, keys[..k]) }

@@ -6,11 +6,18 @@
 // that of the run around it is even, or the other way round. With no NaNs, that reverses each group
 // that ties, and then the whole.
 
+part proofs/turning
+
 import ./comparing { write_depths }
+import ./depths { are_depths, depth_decides, depth_of, depths_nest }
+import ./item_laws { item_bytes }
 import ./items { prefetch_item, swap_items, with_size }
-import ./keys { Key }
+import ./keys { Key, are_valid }
+import ./outcomes { descent_is_first, records_compare }
+import ./rank_strings { all_in_order, is_ranked, is_sort_of, precedes, ranks_compare, ranks_of }
 import ./refusal { Refusal }
-import ./scratch { number_at }
+import ./rules { follows_order, is_first_out_of_order, is_in_order, items_of, opposite }
+import ./scratch { number_at, numbers_of }
 import ./tables { Table }
 
 // How many items ahead a loop fetches.
@@ -23,6 +30,23 @@ pub fn turn(
   edit order: [u64],
   edit scratch: [u8],
 ) fails Refusal {
+  spec originals = items_of(old records, record_size)
+
+  proved require are_valid(keys, record_size),
+    1 <= order.size == originals.size,
+    scratch.size >= 8 * order.size
+  claim succeeds == is_in_order(originals, keys)
+  claim if succeeds {
+    is_sort_of(items_of(records, record_size), order, originals, opposite(keys))
+  }
+
+  claim if fails reason {
+    records == old records
+      and order == old order
+      and reason is :out_of_order(at)
+      and is_first_out_of_order(originals, at, keys)
+  }
+
   // A depth nearly always fits in a byte, and bytes are faster to write and to search.
   if 2 * keys.size <= 255 {
     turn_by_depths<1>(edit records, record_size, keys, edit order, edit scratch[..order.size])
@@ -39,23 +63,66 @@ fn turn_by_depths<width>(
   edit order: [u64],
   edit depths: [u8],
 ) fails Refusal {
+  spec originals = items_of(old records, record_size)
+
+  proved require are_valid(keys, record_size),
+    1 <= order.size == originals.size,
+    depths.size == width * order.size
+  proved require width == 8 or (width == 1 and 2 * keys.size <= 255)
+  claim succeeds == is_in_order(originals, keys)
+  claim if succeeds {
+    is_sort_of(items_of(records, record_size), order, originals, opposite(keys))
+  }
+
+  claim if fails reason {
+    records == old records
+      and order == old order
+      and reason is :out_of_order(at)
+      and is_first_out_of_order(originals, at, keys)
+  }
+
+  spec table = Table { records: old records, record_size, keys }
+
   // The order can't be written until all the records have been compared.
   if write_depths<width>(Table { records, record_size, keys }, edit depths) is some(position) {
+    proof descent_is_first(table, position)
     fail :out_of_order(position)
+  }
+
+  proof {
+    records_compare(table)
+    all_in_order(table.ranks(), order.size)
   }
 
   for position, edit source in order { source = u64(position) }
   reverse_runs<width>(edit records, record_size, edit order, depths)
+  proof closed_runs_are_sorted(order, numbers_of(depths, width), table)
 }
 
 // Runs end where the depths fall. Each is reversed just after those inside it, so a short one is
 // still in the cache.
 simd fn reverse_runs<width>(edit items: [u8], item_size: Size, edit order: [u64], depths: [u8]) {
+  spec originals = items_of(old items, item_size)
+  spec all = numbers_of(depths, width)
+
+  proved require item_size >= 1, 1 <= order.size == originals.size, all.size == order.size
+  proved require all[0] == 0, every i in 0..order.size { order[i] == i }
+  claim follows_order(items_of(items, item_size), originals, order)
+  claim is_under_way(order, all, order.size, 0)
+
+  given: ProofOnly<[[u8]]> = proof_only(originals)
+  proof nothing_is_closed(order, all)
   with_size(item_size, size => {
     var end: Size = 0
     while end < order.size {
-      end = next_fall<width>(depths, end + 1)
-      close_runs<width>(edit items, size, edit order, depths, end)
+      invariant end <= order.size and is_under_way(order, all, end, all.get(end) else 0)
+      invariant follows_order(items_of(items, size), originals, order)
+      decreases order.size - end
+
+      fall = next_fall<width>(depths, end + 1)
+      proof runs_go_on(order, all, end, fall)
+      close_runs<width>(edit items, size, edit order, depths, fall, given)
+      end = fall
     }
   })
 }
@@ -67,14 +134,31 @@ inline fn close_runs<width>(
   edit order: [u64],
   depths: [u8],
   end: Size,
+  originals: ProofOnly<[[u8]]>,
 ) {
+  spec all = numbers_of(depths, width)
+
+  proved require size >= 1, 1 <= end <= order.size, all.size == order.size, all[0] == 0
+  proved require (all.get(end) else 0) <= all[end - 1], is_under_way(order, all, end, all[end - 1])
+  proved require follows_order(items_of(items, size), originals, order)
+  claim follows_order(items_of(items, size), originals, order)
+  claim is_under_way(order, all, end, all.get(end) else 0)
+
   last_depth = if end < order.size { number_at(depths, width, end) } else { 0 }
   var start: Size = end - 1
   var depth = number_at(depths, width, start)
   while depth > last_depth {
+    invariant start < end and depth == max(all[start], last_depth)
+    invariant every at in start + 1..end { all[at] >= depth }
+    invariant is_under_way(order, all, end, depth)
+    invariant follows_order(items_of(items, size), originals, order)
+    decreases depth
+
+    spec before = order
     start = run_start<width>(depths, start, depth)
     outer_depth = max(number_at(depths, width, start), last_depth)
     if outer_depth % 2 != depth % 2 { reverse_run(edit items, size, edit order, start, end) }
+    proof run_is_closed(order, before, all, start, end, depth, outer_depth)
     depth = outer_depth
   }
 }
@@ -82,7 +166,12 @@ inline fn close_runs<width>(
 // Returns the first position from this one on whose depth is less than the one before, or else the
 // number of records.
 inline fn next_fall<width>(depths: [u8], from: Size) -> Size {
+  spec all = numbers_of(depths, width)
+
   require from >= 1
+  proved require from <= all.size
+  claim from <= result <= all.size and (result == all.size or all[result] < all[result - 1])
+  claim every at in from..result { all[at - 1] <= all[at] }
 
   for at in from..depths.size / width {
     if number_at(depths, width, at) < number_at(depths, width, at - 1) { return at }
@@ -93,7 +182,12 @@ inline fn next_fall<width>(depths: [u8], from: Size) -> Size {
 
 // Returns where the run of this depth starts, given a later position in it.
 inline fn run_start<width>(depths: [u8], inside: Size, depth: u64) -> Size {
+  spec all = numbers_of(depths, width)
+
   require inside <= depths.size / width
+  proved require inside >= 1, all[0] < depth
+  claim result < inside and all[result] < depth
+  claim every at in result + 1..inside { all[at] >= depth }
 
   for at in reverse 0..inside {
     if number_at(depths, width, at) < depth { return at }
@@ -103,7 +197,18 @@ inline fn run_start<width>(depths: [u8], inside: Size, depth: u64) -> Size {
 }
 
 inline fn reverse_run(edit items: [u8], size: Size, edit order: [u64], start: Size, end: Size) {
+  spec before = items_of(old items, size)
+
+  proved require size >= 1, start <= end <= order.size, before.size == order.size
+  claim is_mirrored(items_of(items, size), before, start, end)
+  claim is_mirrored(order, old order, start, end)
+
   for k in 0..(end - start) / 2 {
+    invariant items_of(items, size).size == before.size and every i in 0..order.size {
+      source = if start + k <= i < end - k { i } else { mirrored(i, start, end) }
+      items_of(items, size)[i] == before[source] and order[i] == (old order)[source]
+    }
+
     (front, back) = (start + k, end - 1 - k)
     prefetch_item(items, (back - lookahead) *% size, size)
     swap_items(edit items, front, back, front + lookahead, size)

@@ -58,3 +58,73 @@ proof fn texts_decide(table: Table, a: Int, other: Table, b: Int, number: Int) {
   prove text_in(other, b, key) == field(other.items()[b], key)
   key_decides(table.items()[a], other.items()[b], table.keys, number)
 }
+
+spec fn depth_before(table: Table, at: Int) -> Int {
+  if at < 1 or at >= table.items().size { return 0 }
+  depth_of(table.items()[at - 1], table.items()[at], table.keys)
+}
+
+// A float's rank says whether it's a NaN.
+proof fn rank_shows_nan(table: Table, at: Int, number: Int, word: u64) {
+  require table.is_valid(), 0 <= at < table.items().size, 0 <= number < table.keys.size
+
+  spec (record, key) = (table.items()[at], table.keys[number])
+
+  require key.kind is :float
+  require is_piece(word, table.ranks()[at], key_start(table.keys, number), key.size)
+
+  claim (word == nan_rank) == has_nan(record, key)
+
+  item_bytes(table.records, table.record_size, at)
+  rank_has_key(record, table.keys, number)
+  spec whole = float_word(field(record, key), key.direction)
+  prove every k in 0..8 {
+    byte_of(word, 7 - k) == if k < key.size { byte_of(whole, 7 - k) } else { 0 }
+  }
+
+  prove (whole == nan_rank) == has_nan(record, key)
+  prove key.size == 8 or u32.wrap(whole) == 0
+  prove word == whole
+}
+
+// What the flag and the words from one more key say about the depth of a record and the next.
+proof fn key_gives_depth(table: Table, at: Int, number: Int, ties: u64, word: u64, next: u64) {
+  require table.is_valid(), 0 <= at < table.items().size - 1, 0 <= number < table.keys.size
+
+  spec (x, y, key) = (table.ranks()[at], table.ranks()[at + 1], table.keys[number])
+  spec (start, depth) = (key_start(table.keys, number), depth_before(table, at + 1))
+
+  require ties == u64(agree(x, y, 0, key_start(table.keys, number + 1)))
+  require key.kind is not :float
+    or (is_piece(word, x, start, key.size) and is_piece(next, y, start, key.size))
+
+  claim ties == u64(depth >= 2 * number + 2)
+  claim if depth >= 2 * number {
+    (depth == 2 * number) == (key.kind is :float and (word == nan_rank) != (next == nan_rank))
+  }
+
+  item_bytes(table.records, table.record_size, at)
+  item_bytes(table.records, table.record_size, at + 1)
+  ranks_give_depth(table.items()[at], table.items()[at + 1], table.keys, number + 1)
+  nans_give_depth(table.items()[at], table.items()[at + 1], table.keys, number)
+  if key.kind is :float {
+    rank_shows_nan(table, at, number, word)
+    rank_shows_nan(table, at + 1, number, next)
+  }
+}
+
+// The keys after the first `done` don't matter, if there are none or the pair no longer ties.
+proof fn depth_is_final(table: Table, at: Int, done: Int, ties: u64, descent: u64) {
+  require table.is_valid(), 0 <= at < table.items().size - 1, 0 <= done <= table.keys.size
+
+  spec (x, y, end) = (table.ranks()[at], table.ranks()[at + 1], key_start(table.keys, done))
+
+  require are_flags(ties, descent, x, y, end), ties == 0 or done == table.keys.size
+
+  claim descent == u64(y < x) and depth_before(table, at + 1) <= 2 * done
+
+  item_bytes(table.records, table.record_size, at)
+  item_bytes(table.records, table.record_size, at + 1)
+  flags_are_final(ties, descent, x, y, end)
+  ranks_give_depth(table.items()[at], table.items()[at + 1], table.keys, done)
+}

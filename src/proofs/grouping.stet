@@ -27,18 +27,6 @@ proof fn one_more_start(ranks: [[u8]], at: Int) {
     }
 }
 
-proof fn descent_is_first(table: Table, at: Int) {
-  spec (items, ranks) = (table.items(), table.ranks())
-
-  require table.is_valid(), 1 <= at < ranks.size, ranks[at] < ranks[at - 1]
-  require every i in 1..at { ranks[i - 1] <= ranks[i] }
-
-  claim is_first_out_of_order(items, at, table.keys) and not is_in_order(items, table.keys)
-
-  records_compare(table)
-  all_in_order(ranks, at)
-}
-
 // If no record goes before its neighbor, then neighbors alone say where the groups are.
 proof fn neighbors_decide(table: Table) {
   spec (items, ranks) = (table.items(), table.ranks())
