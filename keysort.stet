@@ -13,6 +13,7 @@ import ./src/moves
 import ./src/ordering
 import ./src/outcomes {
   one_of_each_is_kept, order_loses_nothing, sort_keeps_rules, starts_split_groups,
+  turning_back_restores,
 }
 import ./src/rank_strings { is_sort_of, ranked_is_order }
 import ./src/refusal { Refusal }
@@ -410,6 +411,43 @@ export fn turn_round(
     record_size,
     opposite(keys),
   )
+}
+
+// This is only here to prove a rule about two calls, and isn't in the built library. It fails if
+// the first turn is refused, and returns whether the second was accepted.
+pub fn turn_and_turn_back(
+  edit records: [u8],
+  record_size: Int,
+  keys: [Key],
+  opposite_keys: [Key],
+  edit order: [u64],
+  edit back_order: [u64],
+  edit scratch: [u8],
+) -> Bool {
+  proved require opposite_keys == opposite(keys), back_order.size == order.size
+
+  // Records that can be turned can always be turned back.
+  claim succeeds
+    == (are_valid(keys, record_size)
+      and sizes_agree(records, record_size, order, scratch)
+      and is_in_order(items_of(old records, record_size), keys))
+  claim if succeeds { result }
+
+  // Each record is then where it was, even among those that tie, and so is a companion's item.
+  claim if succeeds { records == old records }
+  claim if succeeds {
+    every at, source in back_order { source < order.size and order[Int(source)] == at }
+  }
+
+  turn_round(edit records, record_size, keys, edit order, edit scratch)
+  spec turned = records
+  prove opposite(keys)[..keys.size] == opposite_keys and opposite(opposite_keys) == keys
+  turn_round(edit records, record_size, opposite_keys, edit back_order, edit scratch) catch _ {
+    return false
+  }
+
+  proof turning_back_restores(old records, turned, records, record_size, keys, order, back_order)
+  true
 }
 
 spec fn is_table(records: [u8], record_size: Int, keys: [Key]) -> Bool {

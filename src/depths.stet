@@ -137,3 +137,17 @@ pub proof fn depth_decides(a: [u8], b: [u8], keys: [Key]) {
     key_is_turned(b, a, keys[count])
   }
 }
+
+// Records that tie still do by the opposite keys.
+pub proof fn opposites_tie(a: [u8], b: [u8], keys: [Key]) {
+  claim if tie(a, b, keys) {
+    tie(a, b, opposite(keys)) and not goes_before(b, a, opposite(keys))
+  }
+
+  prove every k in 0..keys.size {
+    key_ties(a, b, keys[k]) == key_ties(a, b, opposite(keys)[k])
+  } by {
+    key_is_turned(a, b, keys[k])
+    key_is_turned(b, a, keys[k])
+  }
+}

@@ -1,13 +1,14 @@
 // What a stable sort by ranks, and a choice of groups, mean for the job's records, in the spec's
 // own terms.
 
-import ./item_laws { item_bytes }
+import ./depths { opposites_tie }
+import ./item_laws { item_bytes, item_count }
 import ./keys { Key, are_valid }
 import ./rank_strings { all_in_order, is_sort_of, ranks_compare }
 import ./rules {
   follows_order, goes_before, group_starts, has_one_of_each, is_first_of_group,
   is_first_out_of_order, is_in_order, is_last_of_group, is_nan_first, is_order, is_rising,
-  is_sorted, items_of, nans_are_last, splits_at_differences, tie,
+  is_sorted, items_of, nans_are_last, opposite, splits_at_differences, tie,
 }
 import ./tables { Table }
 import ./tallies { distinct_places }
@@ -149,6 +150,56 @@ pub proof fn one_of_each_is_kept(records: [[u8]], order: [u64], count: Int, tabl
     order_has(order, first)
     order_has(order, last)
   }
+}
+
+// Two stable sorts, of which the second is by the keys that the records began in order by.
+pub proof fn turning_back_restores(
+  bytes: [u8],
+  turned_bytes: [u8],
+  back_bytes: [u8],
+  size: Int,
+  keys: [Key],
+  order: [u64],
+  back_order: [u64],
+) {
+  spec (originals, turned) = (items_of(bytes, size), items_of(turned_bytes, size))
+  spec back = items_of(back_bytes, size)
+
+  require are_valid(keys, size), bytes.size == order.size * size, back_bytes.size == bytes.size
+  require is_in_order(originals, keys), back_order.size == order.size
+  require follows_order(turned, originals, order), is_sorted(turned, order, opposite(keys))
+  require follows_order(back, turned, back_order), is_sorted(back, back_order, keys)
+
+  claim every at, source in back_order { order[Int(source)] == at }
+  claim back_bytes == bytes
+
+  item_count(bytes, size, order.size)
+  spec sources = back_order.map(source => order.get(Int(source)) else 0)
+  prove every j in 0..order.size {
+    every i in 0..j { sources[i] < sources[j] }
+  } by {
+    opposites_tie(back[i], back[j], keys)
+    opposites_tie(back[j], back[i], keys)
+  }
+
+  prove every at in 0..order.size { sources[at] == at } by {
+    rises_by_steps(sources, 0, at)
+    rises_by_steps(sources, at, order.size - 1)
+  }
+
+  prove every at in 0..bytes.size { back_bytes[at] == bytes[at] } by {
+    item_bytes(bytes, size, at / size)
+    item_bytes(back_bytes, size, at / size)
+    prove back[at / size][at % size] == originals[at / size][at % size]
+  }
+}
+
+proof fn rises_by_steps(numbers: [u64], from: Int, to: Int) {
+  require is_rising(numbers), 0 <= from <= to < numbers.size
+  decreases to
+  claim numbers[to] - numbers[from] >= to - from
+
+  if from < to { rises_by_steps(numbers, from, to - 1) }
 }
 
 // The ends of the run of equal ranks that has this position.
