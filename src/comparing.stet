@@ -2,7 +2,7 @@
 
 part proofs/comparing
 
-import ./depths { are_depths, depth_of, nans_give_depth, ranks_give_depth }
+import ./depths { are_depths, depth_of, ranks_give_depth }
 import ./item_laws { item_bytes }
 import ./keys { Key }
 import ./rank_strings { float_word, key_decides, key_start, rank_has_key, rank_size }
@@ -77,11 +77,6 @@ pub simd fn write_depths<width>(table: Table, edit depths: [u8]) -> Size? {
 
   var neighbors = Neighbors {}, found = new_batch()
   for first in 0..table.count() - 1 by batch_size - 1 {
-    invariant every i in 1..min(first + 1, ranks.size) { ranks[i - 1] <= ranks[i] }
-    invariant every i in 0..min(first + 1, ranks.size) {
-      numbers_of(depths, width)[i] == depth_before(table, i)
-    }
-
     pair_count = min(batch_size - 1, table.count() - 1 - first)
     if neighbors.find_depths(table, first, pair_count, edit found) is some(k) {
       return first + k + 1
@@ -172,6 +167,8 @@ simd fn Neighbors.find_depths(
   spec var done = 0
   for number, key in table.keys {
     invariant done == number and @have_compared(ranks, first, count, key_start(table.keys, done))
+
+    // Each depth is right as far as the keys that are done.
     invariant every k in 0..count {
       depths[k] == min(depth_before(table, first + k + 1), 2 * done)
     }
@@ -220,9 +217,6 @@ inline fn Neighbors.compare_key(edit self, table: Table, number: Size, first: Si
 
   for skip in 0..key.size by 8 {
     invariant @have_compared(ranks, first, count, start + min(skip, key.size))
-    invariant if key.size <= 8 and skip > 0 {
-      table.are_pieces(@words[..count + 1], first, start, key.size)
-    }
 
     @compare_piece(table, Place { key: number, skip }, first, count)
   }

@@ -1,8 +1,8 @@
 // Says how deeply two records are alike, for proofs, and what that means for the opposite keys.
 
 import ./keys { Key, are_valid, is_valid }
-import ./rank_strings { key_decides, key_rank, key_ranks_compare, key_start, rank_string }
-import ./rules { goes_before, has_nan, key_goes_before, opposite, opposite_key, tie }
+import ./rank_strings { key_decides, key_start, rank_string }
+import ./rules { goes_before, has_nan, key_goes_before, opposite, tie }
 import ./strings { agree }
 
 spec fn key_ties(a: [u8], b: [u8], key: Key) -> Bool {
@@ -52,16 +52,6 @@ pub proof fn ranks_give_depth(a: [u8], b: [u8], keys: [Key], count: Int) {
   }
 }
 
-pub proof fn nans_give_depth(a: [u8], b: [u8], keys: [Key], number: Int) {
-  require a.size == b.size, are_valid(keys, a.size), 0 <= number < keys.size
-  claim if depth_of(a, b, keys) >= 2 * number {
-    (depth_of(a, b, keys) > 2 * number) == (has_nan(a, keys[number]) == has_nan(b, keys[number]))
-  }
-
-  unfold key_goes_before(a, b, keys[number])
-  unfold key_goes_before(b, a, keys[number])
-}
-
 // The first key on which two records in order differ puts them in that order.
 proof fn first_difference_rises(a: [u8], b: [u8], keys: [Key]) {
   require not goes_before(b, a, keys)
@@ -70,8 +60,6 @@ proof fn first_difference_rises(a: [u8], b: [u8], keys: [Key]) {
   claim if count < keys.size {
     key_goes_before(a, b, keys[count]) and not key_goes_before(b, a, keys[count])
   }
-
-  prove tie(b, a, keys[..count])
 }
 
 // Of three records in order, the outer two are as alike as the less alike of the other pairs.
@@ -97,22 +85,6 @@ proof fn key_is_transitive(a: [u8], b: [u8], c: [u8], key: Key) {
   claim if has_nan(b, key) { has_nan(c, key) }
   claim if key_ties(a, b, key) { has_nan(a, key) == has_nan(b, key) }
   claim if key_ties(b, c, key) { has_nan(b, key) == has_nan(c, key) }
-
-  key_ranks_compare(a, b, key)
-  key_ranks_compare(b, a, key)
-  key_ranks_compare(b, c, key)
-  key_ranks_compare(c, b, key)
-  key_ranks_compare(a, c, key)
-  key_ranks_compare(c, a, key)
-}
-
-proof fn key_is_turned(a: [u8], b: [u8], key: Key) {
-  claim key_goes_before(a, b, opposite_key(key))
-    == if has_nan(a, key) == has_nan(b, key) {
-      key_goes_before(b, a, key)
-    } else {
-      key_goes_before(a, b, key)
-    }
 }
 
 // The opposite keys put two records the other way just if their depth is odd.
@@ -125,29 +97,12 @@ pub proof fn depth_decides(a: [u8], b: [u8], keys: [Key]) {
   }
 
   spec count = tied_count(a, b, keys, 0)
-  first_difference_rises(a, b, keys)
-  prove every k in 0..count { key_ties(a, b, opposite(keys)[k]) } by {
-    key_is_turned(a, b, keys[k])
-    key_is_turned(b, a, keys[k])
-  }
-
   prove tie(a, b, opposite(keys)[..count]) and tie(b, a, opposite(keys)[..count])
-  if count < keys.size {
-    key_is_turned(a, b, keys[count])
-    key_is_turned(b, a, keys[count])
-  }
 }
 
 // Records that tie still do by the opposite keys.
 pub proof fn opposites_tie(a: [u8], b: [u8], keys: [Key]) {
   claim if tie(a, b, keys) {
     tie(a, b, opposite(keys)) and not goes_before(b, a, opposite(keys))
-  }
-
-  prove every k in 0..keys.size {
-    key_ties(a, b, keys[k]) == key_ties(a, b, opposite(keys)[k])
-  } by {
-    key_is_turned(a, b, keys[k])
-    key_is_turned(b, a, keys[k])
   }
 }

@@ -2,7 +2,7 @@
 // own terms.
 
 import ./depths { opposites_tie }
-import ./item_laws { item_bytes, item_count }
+import ./item_laws { item_bytes }
 import ./keys { Key, are_valid }
 import ./rank_strings { all_in_order, is_sort_of, ranks_compare }
 import ./rules {
@@ -173,12 +173,10 @@ pub proof fn turning_back_restores(
   claim every at, source in back_order { order[Int(source)] == at }
   claim back_bytes == bytes
 
-  item_count(bytes, size, order.size)
   spec sources = back_order.map(source => order.get(Int(source)) else 0)
   prove every j in 0..order.size {
     every i in 0..j { sources[i] < sources[j] }
   } by {
-    opposites_tie(back[i], back[j], keys)
     opposites_tie(back[j], back[i], keys)
   }
 
@@ -188,9 +186,7 @@ pub proof fn turning_back_restores(
   }
 
   prove every at in 0..bytes.size { back_bytes[at] == bytes[at] } by {
-    item_bytes(bytes, size, at / size)
     item_bytes(back_bytes, size, at / size)
-    prove back[at / size][at % size] == originals[at / size][at % size]
   }
 }
 

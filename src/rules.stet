@@ -125,7 +125,7 @@ pub spec fn is_nan_first(a: [u8], b: [u8], keys: [Key], k: Int) -> Bool {
 // The same keys, each in its other direction.
 pub spec fn opposite(keys: [Key]) -> [Key] { keys.map(key => opposite_key(key)) }
 
-pub spec fn opposite_key(key: Key) -> Key {
+spec fn opposite_key(key: Key) -> Key {
   Key { ..key, direction: if key.direction is :ascending { :descending } else { :ascending } }
 }
 

@@ -10,11 +10,10 @@ part proofs/turning
 
 import ./comparing { write_depths }
 import ./depths { are_depths, depth_decides, depth_of, depths_nest }
-import ./item_laws { item_bytes }
 import ./items { prefetch_item, swap_items, with_size }
 import ./keys { Key, are_valid }
 import ./outcomes { descent_is_first, records_compare }
-import ./rank_strings { all_in_order, is_ranked, is_sort_of, precedes, ranks_compare, ranks_of }
+import ./rank_strings { is_ranked, is_sort_of, precedes, ranks_compare, ranks_of }
 import ./refusal { Refusal }
 import ./rules { follows_order, is_first_out_of_order, is_in_order, items_of, opposite }
 import ./scratch { number_at, numbers_of }
@@ -89,10 +88,7 @@ fn turn_by_depths<width>(
     fail :out_of_order(position)
   }
 
-  proof {
-    records_compare(table)
-    all_in_order(table.ranks(), order.size)
-  }
+  proof records_compare(table)
 
   for position, edit source in order { source = u64(position) }
   reverse_runs<width>(edit records, record_size, edit order, depths)
@@ -111,11 +107,12 @@ simd fn reverse_runs<width>(edit items: [u8], item_size: Size, edit order: [u64]
   claim is_under_way(order, all, order.size, 0)
 
   given: ProofOnly<[[u8]]> = proof_only(originals)
-  proof nothing_is_closed(order, all)
   with_size(item_size, size => {
     var end: Size = 0
     while end < order.size {
       invariant end <= order.size and is_under_way(order, all, end, all.get(end) else 0)
+
+      // The prover can find this one, but only by a long search.
       invariant follows_order(items_of(items, size), originals, order)
       decreases order.size - end
 
@@ -150,6 +147,8 @@ inline fn close_runs<width>(
   while depth > last_depth {
     invariant start < end and depth == max(all[start], last_depth)
     invariant every at in start + 1..end { all[at] >= depth }
+
+    // The runs that are deeper than this are done, and each record has moved with its position.
     invariant is_under_way(order, all, end, depth)
     invariant follows_order(items_of(items, size), originals, order)
     decreases depth

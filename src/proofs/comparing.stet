@@ -75,16 +75,11 @@ proof fn rank_shows_nan(table: Table, at: Int, number: Int, word: u64) {
 
   claim (word == nan_rank) == has_nan(record, key)
 
-  item_bytes(table.records, table.record_size, at)
   rank_has_key(record, table.keys, number)
   spec whole = float_word(field(record, key), key.direction)
   prove every k in 0..8 {
     byte_of(word, 7 - k) == if k < key.size { byte_of(whole, 7 - k) } else { 0 }
   }
-
-  prove (whole == nan_rank) == has_nan(record, key)
-  prove key.size == 8 or u32.wrap(whole) == 0
-  prove word == whole
 }
 
 // What the flag and the words from one more key say about the depth of a record and the next.
@@ -103,14 +98,8 @@ proof fn key_gives_depth(table: Table, at: Int, number: Int, ties: u64, word: u6
     (depth == 2 * number) == (key.kind is :float and (word == nan_rank) != (next == nan_rank))
   }
 
-  item_bytes(table.records, table.record_size, at)
-  item_bytes(table.records, table.record_size, at + 1)
   ranks_give_depth(table.items()[at], table.items()[at + 1], table.keys, number + 1)
-  nans_give_depth(table.items()[at], table.items()[at + 1], table.keys, number)
-  if key.kind is :float {
-    rank_shows_nan(table, at, number, word)
-    rank_shows_nan(table, at + 1, number, next)
-  }
+  if key.kind is :float { rank_shows_nan(table, at, number, word) }
 }
 
 // The keys after the first `done` don't matter, if there are none or the pair no longer ties.
@@ -123,8 +112,5 @@ proof fn depth_is_final(table: Table, at: Int, done: Int, ties: u64, descent: u6
 
   claim descent == u64(y < x) and depth_before(table, at + 1) <= 2 * done
 
-  item_bytes(table.records, table.record_size, at)
-  item_bytes(table.records, table.record_size, at + 1)
-  flags_are_final(ties, descent, x, y, end)
   ranks_give_depth(table.items()[at], table.items()[at + 1], table.keys, done)
 }

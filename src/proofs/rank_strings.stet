@@ -33,7 +33,7 @@ proof fn first_ranks_compare(a: [u8], b: [u8], keys: [Key], count: Int) {
   }
 }
 
-pub proof fn key_ranks_compare(a: [u8], b: [u8], key: Key) {
+proof fn key_ranks_compare(a: [u8], b: [u8], key: Key) {
   require is_valid(key, a.size), is_valid(key, b.size)
   claim key_goes_before(a, b, key) == (key_rank(a, key) < key_rank(b, key))
 

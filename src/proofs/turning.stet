@@ -68,11 +68,6 @@ spec fn is_mirrored<T: Exact>(after: [T], before: [T], start: Int, end: Int) -> 
     and every i in 0..after.size { identical(after[i], before[mirrored(i, start, end)]) }
 }
 
-proof fn nothing_is_closed(order: [u64], depths: [u64]) {
-  require order.size == depths.size, every i in 0..order.size { order[i] == i }
-  claim is_under_way(order, depths, 0, 0)
-}
-
 // No run ends where the depths don't fall.
 proof fn runs_go_on(order: [u64], depths: [u64], end: Int, later: Int) {
   require 0 <= end < later <= depths.size, is_under_way(order, depths, end, depths[end])
@@ -84,16 +79,6 @@ proof fn runs_go_on(order: [u64], depths: [u64], end: Int, later: Int) {
   depths_rise(depths, end, later)
   prove every b in 0..end {
     least(depths, b + 1, later, later_depth) == least(depths, b + 1, end, depth)
-  }
-
-  prove every b in 0..depths.size {
-    every a in 0..b {
-      is_swapped(depths, later, later_depth, a, b) == is_swapped(depths, end, depth, a, b)
-    }
-  }
-
-  prove every at in 0..=depths.size {
-    if is_edge(depths, later, later_depth, at) { is_edge(depths, end, depth, at) }
   }
 }
 
@@ -116,29 +101,6 @@ spec fn is_run(depths: [u64], start: Int, end: Int, depth: Int, outer: Int) -> B
     and every at in start + 1..end { depths[at] >= depth }
 }
 
-// Closing a run changes no pair but those inside it, and then all of those or none.
-proof fn pair_is_closed(
-  depths: [u64],
-  start: Int,
-  end: Int,
-  depth: Int,
-  outer: Int,
-  a: Int,
-  b: Int,
-) {
-  require is_run(depths, start, end, depth, outer), 0 <= a < b < depths.size
-  claim (is_swapped(depths, end, outer, a, b) != is_swapped(depths, end, depth, a, b))
-    == (start <= a and b < end and outer % 2 != depth % 2)
-
-  if b < start {
-    prove least(depths, b + 1, end, outer) == least(depths, b + 1, end, depth)
-  } else if b < end {
-    prove least(depths, b + 1, end, outer) == outer and least(depths, b + 1, end, depth) == depth
-    prove if a < start { depth_between(depths, a, b) <= outer }
-    prove if start <= a { depth_between(depths, a, b) >= depth }
-  }
-}
-
 proof fn run_is_closed(
   order: [u64],
   before: [u64],
@@ -158,11 +120,6 @@ proof fn run_is_closed(
   claim is_under_way(order, depths, end, outer)
 
   prove is_edge(depths, end, depth, start) and is_edge(depths, end, depth, end)
-  prove before.size == depths.size and every i in 0..before.size {
-    before[i] < before.size
-      and (i < start) == (before[i] < start)
-      and (i < end) == (before[i] < end)
-  }
 
   prove every j in 0..order.size {
     every i in 0..j { comes_first(depths, end, outer, order[i], order[j]) }
@@ -172,24 +129,7 @@ proof fn run_is_closed(
     } else if start <= i and j < end {
       prove comes_first(depths, end, depth, order[j], order[i])
     } else {
-      prove mirrored(i, start, end) < mirrored(j, start, end)
       prove comes_first(depths, end, depth, order[i], order[j])
-    }
-
-    pair_is_closed(
-      depths,
-      start,
-      end,
-      depth,
-      outer,
-      min(order[i], order[j]),
-      max(order[i], order[j]),
-    )
-  }
-
-  prove every at in 0..=depths.size {
-    if is_edge(depths, end, outer, at) {
-      is_edge(depths, end, depth, at) and not (start < at < end)
     }
   }
 }
@@ -216,10 +156,7 @@ proof fn closed_runs_are_sorted(order: [u64], depths: [u64], table: Table) {
   claim is_ranked(order, ranks_of(items, turned_keys))
 
   spec ranks = ranks_of(items, turned_keys)
-  prove are_valid(turned_keys, table.record_size)
-  prove every i in 0..items.size { items[i].size == table.record_size } by {
-    item_bytes(table.records, table.record_size, i)
-  }
+  prove every i in 0..items.size { items[i].size == table.record_size }
 
   prove every b in 0..items.size {
     every a in 0..b {
@@ -231,9 +168,7 @@ proof fn closed_runs_are_sorted(order: [u64], depths: [u64], table: Table) {
     }
   } by {
     depth_is_between(depths, items, table.keys, table.record_size, a, b)
-    prove least(depths, b + 1, depths.size, 0) == 0
     depth_decides(items[a], items[b], table.keys)
     ranks_compare(items[a], items[b], turned_keys)
-    ranks_compare(items[b], items[a], turned_keys)
   }
 }
