@@ -3,7 +3,8 @@
 A library for C programs that sorts fixed-size records in place, by several typed keys, and reorders
 companion arrays to match. You describe the keys, and write no comparison. The sort is stable. It
 skips key bytes that don't vary, and chooses its radix passes from those that do. By the same
-keys, it then lists, thins and finds the [groups](#groups) of records that tie.
+keys, it then lists, thins and finds the [groups](#groups) of records that tie, and
+[turns](#turning) sorted records round.
 
 ## Build it, and run the small caller
 
@@ -136,24 +137,76 @@ The order from `keep_one` says where each record was just before that call. So a
 the companions by the sort's order first, and then again by this one. Afterward each part is in
 order, but the whole buffer usually isn't, so give later calls just one part.
 
+## Turning
+
+`turn_round` makes records that are in order run in the opposite direction on every key, without
+sorting them again. Give it the keys that they're in order by now, and an order and scratch memory
+as for a sort. It doesn't change the keys, so give later calls a list with each direction switched.
+A turn by those opposite keys puts every record back where it was.
+
+The result is just what a sort by the opposite keys would give. So records that tie keep their
+order, and NaNs stay last. If none tie and none has a NaN in a key, they're simply reversed.
+
+```c
+#include <math.h>
+#include <stdio.h>
+
+#include "keysort.h"
+
+int main(void) {
+  // These are already sorted, with the smallest first.
+  double amounts[5] = {0.5, 2.0, 2.0, 9.0, NAN};
+  int invoices[5] = {101, 102, 103, 104, 105};
+  keysort_Key smallest_first = {.size = sizeof(double), .kind = keysort_Kind_float};
+
+  uint64_t order[5];
+  uint8_t memory[5 * keysort_scratch_per_record];
+  keysort_MutableBytes scratch = {memory, sizeof memory};
+  keysort_NothingOrRefusal result = keysort_turn_round(
+      (keysort_MutableBytes){(uint8_t *)amounts, sizeof amounts}, sizeof(double),
+      (keysort_KeySlice){&smallest_first, 1}, (keysort_MutableU64Slice){order, 5}, scratch);
+  if (result.kind != keysort_NothingOrRefusal_ok) return 1;
+
+  result = keysort_reorder((keysort_MutableBytes){(uint8_t *)invoices, sizeof invoices},
+                           sizeof(int), (keysort_U64Slice){order, 5}, scratch);
+  if (result.kind != keysort_NothingOrRefusal_ok) return 1;
+
+  for (int i = 0; i < 5; i++) printf("Invoice %d: %.2f\n", invoices[i], amounts[i]);
+}
+```
+
+It prints:
+
+```text
+Invoice 104: 9.00
+Invoice 102: 2.00
+Invoice 103: 2.00
+Invoice 101: 0.50
+Invoice 105: nan
+```
+
+As with `keep_one`, the order says where each record was just before this call. A turn is refused
+for the same reasons as `keep_one`, and gives the same one if there are several.
+
 ## Memory and refusals
 
 You supply 16 bytes for each record, whatever its size: 8 for `order` and 8 of scratch. The sort
 leaves in `order[i]` the position that record `i` came from. More scratch gains little on a large
-array. Keeping takes the same memory, and listing and finding need no scratch. Calls share no state
-and start no threads. Leave each the `keysort_stet_stack` bytes of stack that the header gives,
-which is about 230 KB whatever the records are. That's more than a thread has by default on some
-systems, such as those with musl.
+array. Keeping and turning take the same memory, and listing and finding need no scratch. Calls
+share no state and start no threads. Leave each the `keysort_stet_stack` bytes of stack that the
+header gives, which is about 230 KB whatever the records are. That's more than a thread has by
+default on some systems, such as those with musl.
 
 A call is refused, with nothing moved, for a key that reaches outside its record or has a bad size,
 for sizes that don't agree, or for an order that doesn't name each position once.
-`keysort_Refusal_message(&result.failed)` says which. The calls for groups have four more reasons:
+`keysort_Refusal_message(&result.failed)` says which. The calls for groups and for turning have four
+more reasons between them:
 
 | `failed.kind` | Why | The number that it gives |
 |-|-|-|
 | `partial_record` | The buffer isn't a whole number of records | |
 | `bad_sample_size` | The sample isn't the size of one record | |
-| `out_of_order` | Listing or keeping met records that aren't in order | `failed.out_of_order` is the position of the first that should go before the one just ahead of it |
+| `out_of_order` | Listing, keeping or turning met records that aren't in order | `failed.out_of_order` is the position of the first that should go before the one just ahead of it |
 | `too_many_groups` | The records are in order, but the array is too short | `failed.too_many_groups` is the number of groups |
 
 Finding doesn't check the order. On records that aren't in order its answer may be wrong, but it's
@@ -205,6 +258,22 @@ groups.
 If all the records tie, any order is sorted already, and a sort only reads them once, in 0.08 s.
 Listing and keeping then take up to twice as long as that.
 
+[hosts/c/turning.c](hosts/c/turning.c) sorts records from a random order, and then turns them. The
+machine was faster on that day, so compare these times only with one another.
+
+| Keys | Sort | Turn |
+|-|-:|-:|
+| Ids, all different | 0.50 | 0.13 |
+| Ids, about two records of each | 0.48 | 0.25 |
+| 20 regions | 0.24 | 0.19 |
+| Region, day and amount | 0.81 | 0.33 |
+| Two floats, each with NaNs in a third of the records | 0.45 | 0.25 |
+| Names with one long prefix | 0.80 | 0.24 |
+
+Ties and NaNs make a turn slower, and few values make a sort faster. With two keys that each have
+only two or three values, and many NaNs, the two can take about the same time. If all the records
+tie, both only read them once, and a turn takes up to a third longer.
+
 ## What's proved, and what isn't
 
 **Proved,** for every input, and whichever way the library chooses to sort or move it:
@@ -225,18 +294,24 @@ Listing and keeping then take up to twice as long as that.
 - In records that are in order, `find_group` gives just those that tie with the sample, and starts
   after just those that go before it. In any records, its start plus its count is at most their
   number.
+- `turn_round` leaves the records in order by the opposite keys, and by any number of the first
+  ones. Records that tie keep their order, and NaNs stay last. Every record is still there once,
+  with its bytes intact, and `order[i]` is the position that record `i` came from.
+- Records that have been turned can always be turned back by the opposite keys. Each is then where
+  it was, and the second order undoes the first.
 - A call is refused exactly when its keys, sizes or order are invalid, when a listing's array is too
-  short, or when records to list or thin aren't in order. A refused call leaves the records, the
-  companion, the order and the array of starts as they were. The reason that it gives is true, and
-  so is a number of groups. A key or a record that it names is the first bad one. A short array is
-  only blamed if the records are in order.
+  short, or when records to list, thin or turn aren't in order. A refused call leaves the records,
+  the companion, the order and the array of starts as they were. The reason that it gives is true,
+  and so is a number of groups. A key or a record that it names is the first bad one. A short array
+  is only blamed if the records are in order.
 - Every call finishes, and none stops the job or reaches outside a buffer. None recurses, so the
   stack that it needs has a fixed limit.
 - The library's code allocates nothing.
 
-To review that, read the claims of the five calls in [keysort.stet](keysort.stet), and the
-terms that they use in [src/rules.stet](src/rules.stet) and [src/keys.stet](src/keys.stet). Those
-terms share no code with the calls. `stet doc FILE --code` prints a module without its proofs.
+To review that, read the claims of the six calls and of `turn_and_turn_back` in
+[keysort.stet](keysort.stet), and the terms that they use in [src/rules.stet](src/rules.stet) and
+[src/keys.stet](src/keys.stet). Those terms share no code with the calls. `stet doc FILE --code`
+prints a module without its proofs.
 
 **Where the proofs stop:** they're about the Stet code, from the moment that it has its arguments.
 They take Stet's compiler, its standard library and its C interface on trust. They also suppose that
@@ -246,18 +321,19 @@ checks that, and a call with much less can crash partway, with records lost.
 
 **Checked on every call,** before anything moves: that no buffer which is written overlaps another,
 that each kind, direction and choice exists, that the order given to `reorder` names each position
-once, and that records to list or thin are in order. `sort` and `keep_one` don't check their own
-orders, since those are proved to be right. `stet build` skips the proofs, so ship only what
-`stet release` builds.
+once, and that records to list, thin or turn are in order. `sort`, `keep_one` and `turn_round` don't
+check their own orders, since those are proved to be right. `stet build` skips the proofs, so ship
+only what `stet release` builds.
 
 **Only tested:**
 - That the header's figure for the stack, which the compiler works out, is enough. The generated
-  tables and the largest ones are sorted and grouped within it.
+  tables and the largest ones are sorted, grouped and turned within it.
 - That Stet's runtime allocates nothing either, and that calls on several threads don't disturb one
   another.
 - That each reason's message describes it, and that the reasons keep their numbers.
+- That a turn with several faults gives the same reason as `keep_one`.
 - That key bytes which never vary are skipped. Speed is only measured, and no proof limits how long
   a call takes.
-- That the built library agrees with C's own comparisons. The tests sort, list, thin and search
-  thousands of generated tables through it, and 17 million records in more than 4 GiB, which are
-  sorted by a split, by a merge and by neither. That last test needs about 5 GiB of memory.
+- That the built library agrees with C's own comparisons. The tests sort, list, thin, search and
+  turn thousands of generated tables through it, and 17 million records in more than 4 GiB, which
+  are sorted by a split, by a merge and by neither. That last test needs about 5 GiB of memory.

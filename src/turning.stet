@@ -111,8 +111,6 @@ simd fn reverse_runs<width>(edit items: [u8], item_size: Size, edit order: [u64]
     var end: Size = 0
     while end < order.size {
       invariant end <= order.size and is_under_way(order, all, end, all.get(end) else 0)
-
-      // The prover can find this one, but only by a long search.
       invariant follows_order(items_of(items, size), originals, order)
       decreases order.size - end
 

@@ -19,16 +19,18 @@ compile nightly
 dist/nightly > dist/nightly.out
 diff hosts/c/nightly.expected dist/nightly.out
 
-# The README's example for groups has to print what the README says.
+# The README's examples for groups and for turning have to print what the README says.
 readme_block() {
-  sed -n '/^## Groups/,/^## Memory/p' README.md | sed -n '/^```'"$1"'$/,/^```$/p' | sed '1d;$d'
+  sed -n "/^## $1/,/^## /p" README.md | sed -n '/^```'"$2"'$/,/^```$/p' | sed '1d;$d'
 }
 
-readme_block c > dist/totals.c
-cc -O2 -Wall -Wextra -Werror -iquote dist/c dist/totals.c dist/c/libkeysort.a -pthread \
-  -o dist/totals
-dist/totals > dist/totals.out
-readme_block text | diff - dist/totals.out
+for section in Groups Turning; do
+  readme_block "$section" c > dist/example.c
+  cc -O2 -Wall -Wextra -Werror -iquote dist/c dist/example.c dist/c/libkeysort.a -pthread \
+    -o dist/example
+  dist/example > dist/example.out
+  readme_block "$section" text | diff - dist/example.out
+done
 
 compile scale
 dist/scale 5000000
