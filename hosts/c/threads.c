@@ -54,12 +54,13 @@ static void turn(Job *job) {
   keysort_Key room[COUNT(all_keys)];
   keysort_KeySlice opposite = opposite_keys(keys, room);
   keysort_MutableU64Slice order = {job->order, ROW_COUNT};
-  EXPECT(is_ok(keysort_turn_round(BYTES(job->rows), sizeof(Row), keys, order, BYTES(job->scratch))));
+  keysort_MutableBytes rows = BYTES(job->rows), scratch = BYTES(job->scratch);
+
+  EXPECT(is_ok(keysort_turn_round(rows, sizeof(Row), keys, order, scratch)));
   expect_sorted((uint8_t *)job->rows, (uint8_t *)job->original, sizeof(Row), opposite,
                 (keysort_U64Slice){job->order, ROW_COUNT});
 
-  EXPECT(is_ok(
-      keysort_turn_round(BYTES(job->rows), sizeof(Row), opposite, order, BYTES(job->scratch))));
+  EXPECT(is_ok(keysort_turn_round(rows, sizeof(Row), opposite, order, scratch)));
   EXPECT(memcmp(job->original, job->rows, sizeof job->rows) == 0);
 }
 
