@@ -97,29 +97,26 @@ fn turn_by_depths<width>(
 
 // Runs end where the depths fall. Each is reversed just after those inside it, so a short one is
 // still in the cache.
-simd fn reverse_runs<width>(edit items: [u8], item_size: Size, edit order: [u64], depths: [u8]) {
-  spec originals = items_of(old items, item_size)
+simd fn reverse_runs<width>(edit items: [u8], size: Size, edit order: [u64], depths: [u8]) {
+  spec originals = items_of(old items, size)
   spec all = numbers_of(depths, width)
 
-  proved require item_size >= 1, 1 <= order.size == originals.size, all.size == order.size
+  proved require size >= 1, 1 <= order.size == originals.size, all.size == order.size
   proved require all[0] == 0, every i in 0..order.size { order[i] == i }
-  claim follows_order(items_of(items, item_size), originals, order)
+  claim follows_order(items_of(items, size), originals, order)
   claim is_under_way(order, all, order.size, 0)
 
-  given: ProofOnly<[[u8]]> = proof_only(originals)
-  with_size(item_size, size => {
-    var end: Size = 0
-    while end < order.size {
-      invariant end <= order.size and is_under_way(order, all, end, all.get(end) else 0)
-      invariant follows_order(items_of(items, size), originals, order)
-      decreases order.size - end
+  var end: Size = 0
+  while end < order.size {
+    invariant end <= order.size and is_under_way(order, all, end, all.get(end) else 0)
+    invariant follows_order(items_of(items, size), originals, order)
+    decreases order.size - end
 
-      fall = next_fall<width>(depths, end + 1)
-      proof runs_go_on(order, all, end, fall)
-      close_runs<width>(edit items, size, edit order, depths, fall, given)
-      end = fall
-    }
-  })
+    fall = next_fall<width>(depths, end + 1)
+    proof runs_go_on(order, all, end, fall)
+    close_runs<width>(edit items, size, edit order, depths, fall, proof_only(originals))
+    end = fall
+  }
 }
 
 // Deals with each run that ends here, from the innermost out.
@@ -193,22 +190,30 @@ inline fn run_start<width>(depths: [u8], inside: Size, depth: u64) -> Size {
   0
 }
 
-inline fn reverse_run(edit items: [u8], size: Size, edit order: [u64], start: Size, end: Size) {
-  spec before = items_of(old items, size)
+inline fn reverse_run(
+  edit items: [u8],
+  item_size: Size,
+  edit order: [u64],
+  start: Size,
+  end: Size,
+) {
+  spec before = items_of(old items, item_size)
 
-  proved require size >= 1, start <= end <= order.size, before.size == order.size
-  claim is_mirrored(items_of(items, size), before, start, end)
+  proved require item_size >= 1, start <= end <= order.size, before.size == order.size
+  claim is_mirrored(items_of(items, item_size), before, start, end)
   claim is_mirrored(order, old order, start, end)
 
-  for k in 0..(end - start) / 2 {
-    invariant items_of(items, size).size == before.size and every i in 0..order.size {
-      source = if start + k <= i < end - k { i } else { mirrored(i, start, end) }
-      items_of(items, size)[i] == before[source] and order[i] == (old order)[source]
-    }
+  with_size(item_size, size => {
+    for k in 0..(end - start) / 2 {
+      invariant items_of(items, size).size == before.size and every i in 0..order.size {
+        source = if start + k <= i < end - k { i } else { mirrored(i, start, end) }
+        items_of(items, size)[i] == before[source] and order[i] == (old order)[source]
+      }
 
-    (front, back) = (start + k, end - 1 - k)
-    prefetch_item(items, (back - lookahead) *% size, size)
-    swap_items(edit items, front, back, front + lookahead, size)
-    order.swap(front, back)
-  }
+      (front, back) = (start + k, end - 1 - k)
+      prefetch_item(items, (back - lookahead) *% size, size)
+      swap_items(edit items, front, back, front + lookahead, size)
+      order.swap(front, back)
+    }
+  })
 }
