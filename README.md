@@ -277,35 +277,38 @@ tie, both only read them once, and a turn takes up to a third longer.
 ## What's proved, and what isn't
 
 **Proved,** for every input, and whichever way the library chooses to sort or move it:
-- `sort` leaves the records in the order of their keys, as the table above describes it, for any
-  list of keys of any valid sizes. Records that tie keep their order, and NaNs go last in either
-  direction.
-- Every record comes out exactly once, with its bytes intact, and `order[i]` is the position that
-  record `i` came from.
-- After `reorder`, item `i` is the one that was at `order[i]`. Every item comes out exactly once,
-  with its bytes intact.
-- What `sort` leaves is in order by its keys, and by any number of the first ones.
+- After `sort`, `keep_one` or `turn_round`, every record is there exactly once, with its bytes
+  intact, and `order[i]` is the position that record `i` came from.
+- `sort` leaves the records in the order that [Keys](#keys) describes, for any list of valid keys.
+  Records that tie keep their order, and NaNs go last in either direction.
+- After `reorder`, item `i` is the one that was at `order[i]`, with its bytes intact. None is lost
+  or repeated.
+- `turn_round` leaves the records just as a sort by the opposite keys would. So records that tie
+  keep their order, and NaNs stay last.
+- Records that have been turned can always be turned back by the opposite keys. Each is then where
+  it was, and the second order undoes the first.
+- Sorted records are also in order by just the first few of their keys. So are turned ones, by the
+  first few of the opposite keys.
 - In records that are in order, listing, keeping and finding put two in one group exactly when a
   sort would tie them.
 - `list_groups` gives every group's start, in order, and leaves the rest of the array alone.
 - `keep_one` puts just the first or just the last of each group at the front, and both parts stay in
-  the order that they had. Every record is still there once, with its bytes intact, and `order[i]`
-  is the position that record `i` came from.
-- In records that are in order, `find_group` gives just those that tie with the sample, and starts
-  after just those that go before it. In any records, its start plus its count is at most their
-  number.
-- `turn_round` leaves the records in order by the opposite keys, and by any number of the first
-  ones. Records that tie keep their order, and NaNs stay last. Every record is still there once,
-  with its bytes intact, and `order[i]` is the position that record `i` came from.
-- Records that have been turned can always be turned back by the opposite keys. Each is then where
-  it was, and the second order undoes the first.
-- A call is refused exactly when its keys, sizes or order are invalid, when a listing's array is too
-  short, or when records to list, thin or turn aren't in order. A refused call leaves the records,
-  the companion, the order and the array of starts as they were. The reason that it gives is true,
-  and so is a number of groups. A key or a record that it names is the first bad one. A short array
-  is only blamed if the records are in order.
-- Every call finishes, and none stops the job or reaches outside a buffer. None recurses, so the
-  stack that it needs has a fixed limit.
+  the order that they had.
+- If the records are in order by the keys that it's given, `find_group` gives just those that tie
+  with the sample, and starts after just those that go before it. It doesn't check that they are.
+  If they aren't, all that's proved is that its answer is inside the buffer.
+- A call is refused exactly when:
+  - a key reaches outside its record or has a bad size
+  - the size of a record, a buffer, a sample or the scratch memory is wrong
+  - the order given to `reorder` doesn't name each position once
+  - records to list, thin or turn aren't in order
+  - a listing's array is too short for its groups.
+- A refused call changes nothing but the scratch memory.
+- A refusal's reason is true, and so is the number of groups that it gives. A key or a record that
+  it names is the first bad one. A short array is only blamed if the records are in order.
+- Every call finishes, and none reaches outside a buffer. None stops the job, except for the
+  mistakes under "Where the proofs stop".
+- No call recurses, so the stack that it needs has a fixed limit.
 - The library's code allocates nothing.
 
 To review that, read the claims of the six calls and of `turn_and_turn_back` in
@@ -314,16 +317,15 @@ To review that, read the claims of the six calls and of `turn_and_turn_back` in
 prints a module without its proofs.
 
 **Where the proofs stop:** they're about the Stet code, from the moment that it has its arguments.
-They take Stet's compiler, its standard library and its C interface on trust. They also suppose that
-each pointer has as much memory behind it as its size says, and that no other thread changes it
-during the call. The call also has to have the stack that the header asks for. Nothing
-checks that, and a call with much less can crash partway, with records lost.
-
-**Checked on every call,** before anything moves: that no buffer which is written overlaps another,
-that each kind, direction and choice exists, that the order given to `reorder` names each position
-once, and that records to list, thin or turn are in order. `sort`, `keep_one` and `turn_round` don't
-check their own orders, since those are proved to be right. `stet build` skips the proofs, so ship
-only what `stet release` builds.
+They take Stet's compiler, its standard library and its C interface on trust. `stet build` skips
+them, so ship only what `stet release` builds. The job has its own part to do:
+- A buffer that's written mustn't overlap another, and each kind, direction and choice has to exist.
+  That's checked on every call, before anything moves. A mistake isn't refused: it aborts the job,
+  unless the call is in `keysort_TRY`.
+- Each pointer has to have as much memory behind it as its size says, and no other thread may change
+  that memory during the call. Nothing checks this.
+- Each call has to have the stack that the header asks for. Nothing checks this either, and a call
+  with much less can crash partway, with records lost.
 
 **Only tested:**
 - That the header's figure for the stack, which the compiler works out, is enough. The generated
@@ -331,7 +333,8 @@ only what `stet release` builds.
 - That Stet's runtime allocates nothing either, and that calls on several threads don't disturb one
   another.
 - That each reason's message describes it, and that the reasons keep their numbers.
-- That a turn with several faults gives the same reason as `keep_one`.
+- That a turn with several faults gives the same reason as `keep_one`. The proofs allow any reason
+  that's true.
 - That key bytes which never vary are skipped. Speed is only measured, and no proof limits how long
   a call takes.
 - That the built library agrees with C's own comparisons. The tests sort, list, thin, search and
