@@ -563,3 +563,48 @@ test "records that are alike in more keys than a byte can count are turned" {
   keys = List.filled(key_count - 1, city) + [amount_down]
   expect turned(sales(), 16, keys).1 == [7, 5, 6, 4, 0, 1, 2, 3]
 }
+
+fn ints(numbers: [Int]) -> List<u8> { numbers.flat_map(n => u32.wrap(n).le_bytes().list()) }
+
+fn doubles(numbers: [F64]) -> List<u8> { numbers.flat_map(x => x.bits().le_bytes().list()) }
+
+const int_up = Key { offset: 0, size: 4, kind: :signed }
+const int_down = Key { ..int_up, direction: :descending }
+const double_up = Key { offset: 0, size: 8, kind: :float }
+const double_down = Key { ..double_up, direction: :descending }
+
+test "after a turn, a find by the old keys is refused" {
+  (records, _) = turned(ints([1, 2, 3, 4, 5]), 4, [int_up])
+  expect records == ints([5, 4, 3, 2, 1])
+  expect found(records, 4, [int_up], ints([each(0..=6)])) fails :out_of_order(1)
+  expect found(records, 4, [int_down], ints([4])) == (1, 1)
+}
+
+test "a find refuses bad keys and sizes before records that aren't in order" {
+  records = ints([5, 4, 3, 2, 1])
+  expect found(records, 4, [int_up, double_up], ints([4])) fails :key_outside_record(1)
+  expect found(records[..19], 4, [int_up], ints([4])) fails :partial_record
+  expect found(records, 4, [int_up], "abc") fails :bad_sample_size
+}
+
+test "a find by the old keys is refused when the turned records end with a NaN" {
+  records = doubles([9.0, 9.0, 4.0, 2.0, 1.0, plain_nan])
+  expect found(records, 8, [double_up], doubles([each(9.0, plain_nan)])) fails :out_of_order(2)
+  expect found(records, 8, [double_down], doubles([9.0])) == (0, 2)
+  expect found(records, 8, [double_down], doubles([odd_nan])) == (5, 1)
+}
+
+test "only the first, the middle and the last record decide whether a find is refused" {
+  sample = ints([each(0..=10)])
+  expect found(ints([2, 1, 5, 6, 3]), 4, [int_up], sample) fails :out_of_order(1)
+  expect found(ints([1, 2, 9, 3]), 4, [int_up], sample) fails :out_of_order(3)
+  expect found(ints([2, 1]), 4, [int_up], sample) fails :out_of_order(1)
+
+  (start, count) = found(ints([1, 9, 2, 3]), 4, [int_up], sample)
+  expect start + count <= 4
+}
+
+test "a find accepts records that all tie, and one record or none, in either direction" {
+  count = each(0, 1, 3)
+  expect found(ints([7, 7, 7][..count]), 4, [each(int_up, int_down)], ints([7])) == (0, count)
+}
