@@ -18,9 +18,9 @@ import ./src/outcomes {
 import ./src/rank_strings { is_sort_of, ranked_is_order }
 import ./src/refusal { Refusal }
 import ./src/rules {
-  follows_order, group_starts, has_one_of_each, is_first_of_group, is_first_out_of_order,
-  is_group_of, is_in_order, is_last_of_group, is_order, is_rising, is_sorted, items_of,
-  nans_are_last, opposite, splits_at_differences,
+  ends_and_middle, follows_order, group_starts, has_no_nans, has_one_of_each, is_first_of_group,
+  is_first_out_of_order, is_group_of, is_in_order, is_last_of_group, is_order, is_rising, is_sorted,
+  items_of, nans_are_last, opposite, splits_at_differences,
 }
 import ./src/sifting
 import ./src/splitting
@@ -317,16 +317,31 @@ export fn find_group(records: [u8], record_size: Int, keys: [Key], sample: [u8])
     fails Refusal {
   spec items = items_of(records, record_size)
 
-  claim succeeds == (is_table(records, record_size, keys) and sample.size == record_size)
+  claim succeeds
+    == (is_table(records, record_size, keys)
+      and sample.size == record_size
+      and is_in_order(ends_and_middle(items), keys))
   claim if succeeds { result.start + result.count <= items.size }
-  claim if succeeds and is_in_order(items, keys) {
+
+  // Records that are in order are never refused, and get the right answer.
+  claim if is_table(records, record_size, keys)
+      and sample.size == record_size
+      and is_in_order(items, keys) {
+    succeeds and is_group_of(sample, result.start, result.count, items, keys)
+  }
+
+  // After a turn, a find by the old keys never misses a record, unless some have NaNs.
+  claim if succeeds and is_in_order(items, opposite(keys)) and has_no_nans(items, keys) {
     is_group_of(sample, result.start, result.count, items, keys)
   }
 
-  // A refusal gives a true reason.
+  // A refusal gives a true reason, and the order is only blamed if the keys and sizes are good.
   claim if fails reason {
     match reason {
       :bad_sample_size => sample.size != record_size
+      :out_of_order(at) => is_table(records, record_size, keys)
+        and sample.size == record_size
+        and is_first_out_of_order(items, at, keys)
       else => is_table_fault(reason, records, record_size, keys)
     }
   }

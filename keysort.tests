@@ -227,9 +227,36 @@ test "a find agrees with a count of every record" (seed: Int, size: u8, count: u
   expect found(all, record_size, keys, sample) == model.plain_find(all, record_size, keys, sample)
 }
 
-test "a find stays inside records that aren't in order" (records: List<u8>, sample: u8) {
-  (start, count) = found(records, 1, [letter], [sample])
-  expect start + count <= records.size
+fn expect_refused_or_inside(records: [u8], record_size: Int, keys: [Key], sample: [u8]) {
+  if model.looks_in_order(records, record_size, keys) {
+    (start, count) = found(records, record_size, keys, sample)
+    expect start + count <= records.size / record_size
+  } else {
+    at = model.plain_descent(records, record_size, keys) else panic("they're all in order")
+    expect found(records, record_size, keys, sample) fails :out_of_order(at)
+  }
+}
+
+test "a find refuses records that aren't in order, or stays inside them" (
+  records: List<u8>,
+  sample: u8,
+) {
+  expect_refused_or_inside(records, 1, [letter], [sample])
+}
+
+test "a find by keys with some directions switched is refused as the model says" (
+  seed: Int,
+  size: u8,
+  count: u8,
+) {
+  var rng = random.new(seed)
+  (record_size, total) = (1 + size % 80, 1 + 2 * Int(count) + rng.below(2))
+  var (records, keys) = any_sorted(edit rng, record_size, total)
+  for at, switched in model.opposite_keys(keys) {
+    if rng.chance(0.5) { keys[at] = switched }
+  }
+
+  expect_refused_or_inside(records, record_size, keys, records.chunk(rng.below(total), record_size))
 }
 
 const unwritten = u64.max_value()

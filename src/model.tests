@@ -44,6 +44,15 @@ pub fn plain_descent(records: [u8], record_size: Int, keys: [Key]) -> Int? {
   none
 }
 
+// Returns whether the first, the middle and the last record are in order by themselves.
+pub fn looks_in_order(records: [u8], record_size: Int, keys: [Key]) -> Bool {
+  rows = records.chunks(record_size).list()
+  if rows.is_empty() { return true }
+
+  three = concat([rows[0], rows[rows.size / 2], rows[rows.size - 1]])
+  plain_descent(three, record_size, keys) is none
+}
+
 // Returns how many records go before the sample, and how many tie with it.
 pub fn plain_find(records: [u8], record_size: Int, keys: [Key], sample: [u8]) -> (Int, Int) {
   rows = records.chunks(record_size).list()

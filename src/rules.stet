@@ -56,6 +56,12 @@ pub spec fn is_first_out_of_order(records: [[u8]], at: Int, keys: [Key]) -> Bool
     and is_in_order(records[..at], keys)
 }
 
+// The first, the middle and the last record, by themselves.
+pub spec fn ends_and_middle(records: [[u8]]) -> [[u8]] {
+  if records.size == 0 { return [] }
+  [records[0], records[records.size / 2], records[records.size - 1]]
+}
+
 // No earlier record ties with the one at this position.
 pub spec fn is_first_of_group(records: [[u8]], at: Int, keys: [Key]) -> Bool {
   0 <= at < records.size and every i in 0..at { not tie(records[i], records[at], keys) }
@@ -120,6 +126,12 @@ pub spec fn is_nan_first(a: [u8], b: [u8], keys: [Key], k: Int) -> Bool {
   require 0 <= k < keys.size
 
   tie(a, b, keys[..k]) and has_nan(a, keys[k]) and not has_nan(b, keys[k])
+}
+
+pub spec fn has_no_nans(records: [[u8]], keys: [Key]) -> Bool {
+  every record in records {
+    every key in keys { not has_nan(record, key) }
+  }
 }
 
 // The same keys, each in its other direction.
