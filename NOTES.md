@@ -24,6 +24,8 @@
    exceeds the number of records.
 10. Turning records round, and then round again by the opposite keys, puts each one back where it
     was.
+11. A find never refuses records that are in order as out of order. Any position that it gives for
+    that refusal is the first that's out of place.
 
 ## Other rules
 - With no keys, all the records tie. So a sort or a turn moves nothing, and its order is 0, 1, 2 and

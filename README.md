@@ -206,11 +206,17 @@ more reasons between them:
 |-|-|-|
 | `partial_record` | The buffer isn't a whole number of records | |
 | `bad_sample_size` | The sample isn't the size of one record | |
-| `out_of_order` | Listing, keeping or turning met records that aren't in order | `failed.out_of_order` is the position of the first that should go before the one just ahead of it |
+| `out_of_order` | Listing, keeping, finding or turning met records that aren't in order | `failed.out_of_order` is the position of the first that should go before the one just ahead of it |
 | `too_many_groups` | The records are in order, but the array is too short | `failed.too_many_groups` is the number of groups |
 
-Finding doesn't check the order. On records that aren't in order its answer may be wrong, but it's
-never outside the buffer.
+A find can't read every record. It's refused as `out_of_order` exactly when the first, the middle
+and the last record, taken by themselves, aren't in order by the keys. The middle position is half
+the number of records, rounded down. That refusal gives the same position as a listing's would, and
+may take as long. It comes after those for the keys, a partial record and the sample's size.
+
+On any other records that aren't in order, a find's answer may be wrong, but it finishes and stays
+inside the buffer. So the rule catches a find by the old keys after a turn, unless NaNs hide the
+slip, as they do in 2, 1, NaN, NaN.
 
 A buffer that's written and overlaps another, or a kind, direction or choice that doesn't exist,
 aborts the program before anything moves, unless the call is in `keysort_TRY`.
@@ -295,17 +301,21 @@ tie, both only read them once, and a turn takes up to a third longer.
 - `keep_one` puts just the first or just the last of each group at the front, and both parts stay in
   the order that they had.
 - If the records are in order by the keys that it's given, `find_group` gives just those that tie
-  with the sample, and starts after just those that go before it. It doesn't check that they are.
-  If they aren't, all that's proved is that its answer is inside the buffer.
+  with the sample, and starts after just those that go before it. If they aren't, and it isn't
+  refused, its answer is inside the buffer.
+- After a turn of records with no NaNs in their keys, a find by the old keys is either refused or
+  right.
 - A call is refused exactly when:
   - a key reaches outside its record or has a bad size
   - the size of a record, a buffer, a sample or the scratch memory is wrong
   - the order given to `reorder` doesn't name each position once
   - records to list, thin or turn aren't in order
+  - the first, the middle and the last of the records to search aren't in order
   - a listing's array is too short for its groups.
 - A refused call changes nothing but the scratch memory.
 - A refusal's reason is true, and so is the number of groups that it gives. A key or a record that
-  it names is the first bad one. A short array is only blamed if the records are in order.
+  it names is the first bad one. A short array is only blamed if the records are in order, and a
+  find only blames the order if its keys and sizes are good.
 - Every call finishes, and none reaches outside a buffer. None stops the job, except for the
   mistakes under "Where the proofs stop".
 - No call recurses, so the stack that it needs has a fixed limit.

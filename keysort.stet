@@ -13,7 +13,7 @@ import ./src/moves
 import ./src/ordering
 import ./src/outcomes {
   one_of_each_is_kept, order_loses_nothing, sort_keeps_rules, starts_split_groups,
-  turning_back_restores,
+  turned_records_show, turning_back_restores,
 }
 import ./src/rank_strings { is_sort_of, ranked_is_order }
 import ./src/refusal { Refusal }
@@ -311,8 +311,9 @@ export fn keep_one(
 // them. Only its key fields matter. If none ties, the count is 0, and the start is where the sample
 // would go.
 //
-// The records have to be in order by these keys, which isn't checked. If they aren't, the group may
-// be the wrong one, but it's still inside the buffer.
+// The records have to be in order by these keys. That's only checked of the first, the middle and
+// the last. If just others are out of order, the group may be the wrong one, but it's still inside
+// the buffer.
 export fn find_group(records: [u8], record_size: Int, keys: [Key], sample: [u8]) -> Group
     fails Refusal {
   spec items = items_of(records, record_size)
@@ -354,7 +355,10 @@ export fn find_group(records: [u8], record_size: Int, keys: [Key], sample: [u8])
   check_table(records, record_size, keys)
   if sample.size != record_size { fail :bad_sample_size }
 
-  grouping.find(Table { records, record_size, keys }, sample)
+  table = Table { records, record_size, keys }
+  grouping.check_ends_and_middle(table)
+  proof turned_records_show(table)
+  grouping.find(table, sample)
 }
 
 // Turns records round, so that they run in the opposite direction on every key. They have to be in

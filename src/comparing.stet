@@ -3,7 +3,7 @@
 part proofs/comparing
 
 import ./depths { are_depths, depth_of, ranks_give_depth }
-import ./item_laws { item_bytes }
+import ./item_laws { item_bytes, items_of_slice }
 import ./keys { Key }
 import ./rank_strings { float_word, key_decides, key_start, rank_has_key, rank_size }
 import ./ranks { Piece, load, nan_rank }
@@ -326,6 +326,20 @@ simd fn Neighbors.compare_piece(edit self, table: Table, place: Place, first: Si
     @descents[k] |= @ties[k] & u64(@words[k] > @words[k + 1])
     @ties[k] &= u64(@words[k] == @words[k + 1])
   }
+}
+
+pub inline fn goes_after(table: Table, position: Size, other: Size) -> Bool {
+  spec ranks = table.ranks()
+
+  proved require table.is_valid(), position < ranks.size, other < ranks.size
+  claim result == (ranks[other] < ranks[position])
+
+  proof {
+    item_bytes(table.records, table.record_size, other)
+    items_of_slice(table.records, table.record_size, other, other + 1)
+  }
+
+  compare(table, position, table.records.chunk(other, table.record_size)).1
 }
 
 // Compares the record at this position with the one at the start of `record`. Returns whether they

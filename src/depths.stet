@@ -106,3 +106,14 @@ pub proof fn opposites_tie(a: [u8], b: [u8], keys: [Key]) {
     tie(a, b, opposite(keys)) and not goes_before(b, a, opposite(keys))
   }
 }
+
+// With no NaNs, the opposite keys put any two records that don't tie the other way.
+pub proof fn numbers_change_places(a: [u8], b: [u8], keys: [Key]) {
+  require not goes_before(b, a, keys),
+    every key in keys { not has_nan(a, key) and not has_nan(b, key) }
+  claim goes_before(b, a, opposite(keys)) or tie(a, b, opposite(keys))
+
+  depth_decides(a, b, keys)
+  opposites_tie(a, b, keys)
+  prove depth_of(a, b, keys) % 2 == 1 or tied_count(a, b, keys, 0) == keys.size
+}

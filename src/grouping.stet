@@ -2,14 +2,14 @@
 
 part proofs/grouping
 
-import ./comparing { compare, each_record }
+import ./comparing { compare, each_record, goes_after, sorted_count }
 import ./item_laws { item_bytes, item_count }
 import ./outcomes { descent_is_first, records_compare }
 import ./rank_strings { all_in_order, are_in_order, ranks_compare }
 import ./refusal { Refusal }
 import ./rules {
-  goes_before, group_starts, is_first_of_group, is_first_out_of_order, is_group_of, is_in_order,
-  is_last_of_group, is_order, is_rising, items_of, tie,
+  ends_and_middle, goes_before, group_starts, is_first_of_group, is_first_out_of_order, is_group_of,
+  is_in_order, is_last_of_group, is_order, is_rising, items_of, tie,
 }
 import ./sifting { are_interleaved, is_sifted }
 import ./tables { Table }
@@ -180,6 +180,33 @@ simd fn order_by_marks(marks: [u8], edit order: [u64]) -> Size {
   }
 
   count
+}
+
+// A find can't read every record, so this compares just the first, the middle and the last. Only
+// a refusal reads on, to name the same record as a listing would.
+pub simd fn check_ends_and_middle(table: Table) fails Refusal {
+  spec items = table.items()
+
+  proved require table.is_valid()
+  claim succeeds == is_in_order(ends_and_middle(items), table.keys)
+  claim if is_in_order(items, table.keys) { succeeds }
+  claim if fails reason {
+    reason is :out_of_order(at) and is_first_out_of_order(items, at, table.keys)
+  }
+
+  if table.count() == 0 { return }
+
+  proof records_compare(table)
+  (middle, last) = (table.count() / 2, table.count() - 1)
+  if goes_after(table, 0, middle) or goes_after(table, middle, last) {
+    position = sorted_count(table)
+    proof {
+      all_in_order(table.ranks(), position)
+      descent_is_first(table, position)
+    }
+
+    fail :out_of_order(position)
+  }
 }
 
 // Returns the records that tie with the sample, by two binary searches.

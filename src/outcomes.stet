@@ -1,14 +1,14 @@
 // What a stable sort by ranks, and a choice of groups, mean for the job's records, in the spec's
 // own terms.
 
-import ./depths { opposites_tie }
+import ./depths { numbers_change_places, opposites_tie }
 import ./item_laws { item_bytes }
 import ./keys { Key, are_valid }
 import ./rank_strings { all_in_order, is_sort_of, ranks_compare }
 import ./rules {
-  follows_order, goes_before, group_starts, has_one_of_each, is_first_of_group,
-  is_first_out_of_order, is_in_order, is_last_of_group, is_nan_first, is_order, is_rising,
-  is_sorted, items_of, nans_are_last, opposite, splits_at_differences, tie,
+  ends_and_middle, follows_order, goes_before, group_starts, has_no_nans, has_one_of_each,
+  is_first_of_group, is_first_out_of_order, is_in_order, is_last_of_group, is_nan_first, is_order,
+  is_rising, is_sorted, items_of, nans_are_last, opposite, splits_at_differences, tie,
 }
 import ./tables { Table }
 import ./tallies { distinct_places }
@@ -149,6 +149,34 @@ pub proof fn one_of_each_is_kept(records: [[u8]], order: [u64], count: Int, tabl
     prove is_first_of_group(items, first, table.keys) and is_last_of_group(items, last, table.keys)
     order_has(order, first)
     order_has(order, last)
+  }
+}
+
+// Turned records with no NaNs only look as if they're still in order if they all tie.
+pub proof fn turned_records_show(table: Table) {
+  spec (items, keys) = (table.items(), table.keys)
+
+  require table.is_valid(), is_in_order(ends_and_middle(items), keys)
+
+  claim if is_in_order(items, opposite(keys)) and has_no_nans(items, keys) {
+    is_in_order(items, keys)
+  }
+
+  if items.size >= 1 and is_in_order(items, opposite(keys)) and has_no_nans(items, keys) {
+    spec (first, last) = (items[0], items[items.size - 1])
+    prove ends_and_middle(items)[0] == first and ends_and_middle(items)[2] == last
+    records_compare(table)
+    records_compare(Table { ..table, keys: opposite(keys) })
+    numbers_change_places(first, last, keys)
+    prove tie(first, last, opposite(keys))
+    prove every j in 0..items.size {
+      every i in 0..j { not goes_before(items[j], items[i], keys) }
+    } by {
+      prove tie(items[j], items[i], opposite(keys))
+      prove opposite(opposite(keys)) == keys
+      opposites_tie(items[j], items[i], opposite(keys))
+      opposites_tie(items[i], items[j], opposite(keys))
+    }
   }
 }
 

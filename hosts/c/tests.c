@@ -100,6 +100,20 @@ static void test_a_refused_turn_moves_nothing(void) {
   EXPECT(memcmp(order, (uint64_t[]){7, 7, 7, 7}, sizeof order) == 0);
 }
 
+static void test_a_find_by_the_old_keys_is_refused(void) {
+  int values[] = {1, 2, 3, 4, 5}, sample[] = {4};
+  uint64_t order[5];
+  uint8_t scratch[5 * keysort_scratch_per_record];
+  keysort_KeySlice keys = {&(keysort_Key){.offset = 0, .size = 4}, 1};
+  EXPECT(is_ok(keysort_turn_round(BYTES(values), 4, keys, (keysort_MutableU64Slice){order, 5},
+                                  BYTES(scratch))));
+
+  keysort_GroupOrRefusal result =
+      keysort_find_group(read_only(BYTES(values)), 4, keys, read_only(BYTES(sample)));
+  EXPECT(result.kind == keysort_GroupOrRefusal_failed);
+  EXPECT(result.failed.kind == keysort_Refusal_out_of_order && result.failed.out_of_order == 1);
+}
+
 // Its variables are static because keysort_TRY uses a form of setjmp.
 static void test_misuse_stops_before_anything_moves(void) {
   static int values[] = {30, 20, 10, 0, 0, 0, 0, 0};
@@ -307,6 +321,7 @@ static void *run_tests(void *rounds) {
   test_empty_buffers_may_be_null();
   test_a_refusal_for_groups_gives_its_number();
   test_a_refused_turn_moves_nothing();
+  test_a_find_by_the_old_keys_is_refused();
   test_misuse_stops_before_anything_moves();
   test_the_deepest_ties();
   test_random_tables(*(int *)rounds);
