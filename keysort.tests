@@ -635,3 +635,20 @@ test "a find accepts records that all tie, and one record or none, in either dir
   count = each(0, 1, 3)
   expect found(ints([7, 7, 7][..count]), 4, [each(int_up, int_down)], ints([7])) == (0, count)
 }
+
+test "both zeros keep their order in a turn, and NaNs stay last in each key" {
+  records = concat([
+    doubles([0.0, 0.0]),
+    doubles([-0.0, 0.0]),
+    doubles([0.0, 5.0]),
+    doubles([0.0, plain_nan]),
+    doubles([3.0, 0.0]),
+    doubles([plain_nan, 0.0]),
+    doubles([plain_nan, 2.0]),
+  ])
+
+  keys = [double_up, Key { ..double_up, offset: 8 }]
+  (moved, order) = turned(records, 16, keys)
+  expect order == [4, 2, 0, 1, 3, 6, 5]
+  expect turned(moved, 16, model.opposite_keys(keys)) == (records, [2, 3, 1, 4, 0, 6, 5])
+}
