@@ -5,4 +5,4 @@ set -eu
 stet build --lib c keysort.stet -o dist/racing
 cc -O2 -Wall -Wextra -Werror -iquote dist/racing hosts/c/racing.c \
   dist/racing/libkeysort.a -pthread -o dist/racing/racing
-dist/racing/racing
+dist/racing/racing 100
