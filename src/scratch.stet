@@ -99,6 +99,14 @@ pub inline fn number_at(bytes: [u8], width: Int, index: Int) -> u64 {
   if width == 1 { u64(bytes[index]) } else { word_at(bytes, index) }
 }
 
+// Bytes are compared as bytes, so that a vector holds eight times as many.
+pub inline fn is_below(bytes: [u8], width: Int, index: Int, limit: u64) -> Bool {
+  proved require 0 <= index < numbers_of(bytes, width).size, width != 1 or limit <= 255
+  claim result == (numbers_of(bytes, width)[index] < limit)
+
+  if width == 1 { bytes[index] < u8(limit) } else { word_at(bytes, index) < limit }
+}
+
 pub inline fn set_number(edit bytes: [u8], width: Int, index: Int, number: u64) {
   proved require 0 <= index < numbers_of(bytes, width).size, width != 1 or number <= 255
   claim is_set(numbers_of(bytes, width), numbers_of(old bytes, width), index, number)

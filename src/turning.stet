@@ -16,7 +16,8 @@ import ./outcomes { descent_is_first, records_compare }
 import ./rank_strings { is_ranked, is_sort_of, precedes, ranks_compare, ranks_of }
 import ./refusal { Refusal }
 import ./rules { follows_order, is_first_out_of_order, is_in_order, items_of, opposite }
-import ./scratch { number_at, numbers_of }
+import ./scratch { is_below, number_at, numbers_of }
+import ./searches { after_last_where, next_where }
 import ./tables { Table }
 
 // How many items ahead a loop fetches.
@@ -167,11 +168,9 @@ inline fn next_fall<width>(depths: [u8], from: Size) -> Size {
   claim from <= result <= all.size and (result == all.size or all[result] < all[result - 1])
   claim every at in from..result { all[at - 1] <= all[at] }
 
-  for at in from..depths.size / width {
-    if number_at(depths, width, at) < number_at(depths, width, at - 1) { return at }
-  }
-
-  depths.size / width
+  next_where(from, depths.size / width, at => {
+    number_at(depths, width, at) < number_at(depths, width, at - 1)
+  })
 }
 
 // Returns where the run of this depth starts, given a later position in it.
@@ -179,15 +178,11 @@ inline fn run_start<width>(depths: [u8], inside: Size, depth: u64) -> Size {
   spec all = numbers_of(depths, width)
 
   require inside <= depths.size / width
-  proved require inside >= 1, all[0] < depth
+  proved require inside >= 1, all[0] < depth, width != 1 or depth <= 255
   claim result < inside and all[result] < depth
   claim every at in result + 1..inside { all[at] >= depth }
 
-  for at in reverse 0..inside {
-    if number_at(depths, width, at) < depth { return at }
-  }
-
-  0
+  after_last_where(inside, at => is_below(depths, width, at, depth)) - 1
 }
 
 inline fn reverse_run(
