@@ -37,7 +37,7 @@ spec fn are_waiting(sources: [u64], first: Int, hole: Int) -> Bool {
   }
 }
 
-spec fn unsettled(sources: [u64]) -> Int {
+pub spec fn unsettled(sources: [u64]) -> Int {
   opaque
 
   claim result >= 0

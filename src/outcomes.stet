@@ -245,7 +245,7 @@ spec fn last_tie(ranks: [[u8]], at: Int) -> Int {
   if at + 1 < ranks.size and ranks[at + 1] == ranks[at] { last_tie(ranks, at + 1) } else { at }
 }
 
-proof fn order_has(order: [u64], position: Int) {
+pub proof fn order_has(order: [u64], position: Int) {
   require is_order(order), 0 <= position < order.size
   claim any source in order { source == position }
 
