@@ -585,6 +585,18 @@ test "records with NaNs in many keys are turned" (seed: Int, count: u8) {
   expect_plain_turn(model.plain_sort(records, 4 * field_count, keys), 4 * field_count, keys)
 }
 
+// Records that are this large are moved once, and not with each run that's reversed.
+test "large records with NaNs are turned" (seed: Int, count: u8) {
+  var rng = random.new(seed)
+  (field_count, record_size) = (1 + rng.below(1 << rng.below(9)), 1500)
+  (fields, keys) = samples.any_floats(edit rng, field_count, count)
+  records = fields.chunks(4 * field_count).list().flat_map(row => {
+    concat([row, rng.bytes(4), List.filled(record_size - row.size - 4, u8(0))])
+  })
+
+  expect_plain_turn(model.plain_sort(records, record_size, keys), record_size, keys)
+}
+
 test "records that are alike in more keys than a byte can count are turned" {
   key_count = each(127, 128, 129, 300)
   keys = List.filled(key_count - 1, city) + [amount_down]

@@ -5,15 +5,21 @@
 // alike to some depth make a run, and the runs nest. So a run is reversed if its depth is odd and
 // that of the run around it is even, or the other way round. With no NaNs, that reverses each group
 // that ties, and then the whole.
+//
+// With NaNs, a record can be in two such runs for every key. So if that would be slow, only the
+// order is reversed, and each record then moves once.
 
 part proofs/turning
 
 import ./comparing { write_depths }
 import ./depths { are_depths, depth_decides, depth_of, depths_nest }
+import ./estimates { are_reversals_quicker }
+import ./item_laws { item_count }
 import ./items { prefetch_item, swap_items, with_size }
 import ./keys { Key, are_valid }
+import ./lanes
 import ./outcomes { descent_is_first, records_compare }
-import ./rank_strings { is_ranked, is_sort_of, precedes, ranks_compare, ranks_of }
+import ./rank_strings { is_ranked, is_sort_of, precedes, ranked_is_order, ranks_compare, ranks_of }
 import ./refusal { Refusal }
 import ./rules { follows_order, is_first_out_of_order, is_in_order, items_of, opposite }
 import ./scratch { is_below, number_at, numbers_of }
@@ -49,25 +55,25 @@ pub fn turn(
 
   // A depth nearly always fits in a byte, and bytes are faster to write and to search.
   if 2 * keys.size <= 255 {
-    turn_by_depths<1>(edit records, record_size, keys, edit order, edit scratch[..order.size])
+    turn_by_depths<1>(edit records, record_size, keys, edit order, edit scratch)
   } else {
-    turn_by_depths<8>(edit records, record_size, keys, edit order, edit scratch[..8 * order.size])
+    turn_by_depths<8>(edit records, record_size, keys, edit order, edit scratch)
   }
 }
 
-// `depths` has `width` bytes for each record.
+// A depth takes `width` bytes.
 fn turn_by_depths<width>(
   edit records: [u8],
   record_size: Size,
   keys: [Key],
   edit order: [u64],
-  edit depths: [u8],
+  edit scratch: [u8],
 ) fails Refusal {
   spec originals = items_of(old records, record_size)
 
   proved require are_valid(keys, record_size),
     1 <= order.size == originals.size,
-    depths.size == width * order.size
+    scratch.size >= 8 * order.size
   proved require width == 8 or (width == 1 and 2 * keys.size <= 255)
   claim succeeds == is_in_order(originals, keys)
   claim if succeeds {
@@ -84,6 +90,7 @@ fn turn_by_depths<width>(
   spec table = Table { records: old records, record_size, keys }
 
   // The order can't be written until all the records have been compared.
+  edit depths = scratch[..width * order.size]
   if write_depths<width>(Table { records, record_size, keys }, edit depths) is some(position) {
     proof descent_is_first(table, position)
     fail :out_of_order(position)
@@ -92,30 +99,42 @@ fn turn_by_depths<width>(
   proof records_compare(table)
 
   for position, edit source in order { source = u64(position) }
-  reverse_runs<width>(edit records, record_size, edit order, depths)
+  proof item_count(records, record_size, order.size)
+  with_records = are_reversals_quicker<width>(depths, u64(2 * keys.size), record_size)
+  reverse_runs<width>(edit records, record_size, edit order, depths, with_records)
   proof closed_runs_are_sorted(order, numbers_of(depths, width), table)
+  if with_records { return }
+
+  proof ranked_is_order(order, ranks_of(originals, opposite(keys)))
+  lanes.move_items(edit records, record_size, order, edit scratch[..8 * order.size])
 }
 
 // Runs end where the depths fall. Each is reversed just after those inside it, so a short one is
-// still in the cache.
-simd fn reverse_runs<width>(edit items: [u8], size: Size, edit order: [u64], depths: [u8]) {
+// still in the cache. The items are left alone, unless `with_items` is true.
+simd fn reverse_runs<width>(
+  edit items: [u8],
+  size: Size,
+  edit order: [u64],
+  depths: [u8],
+  with_items: Bool,
+) {
   spec originals = items_of(old items, size)
   spec all = numbers_of(depths, width)
 
   proved require size >= 1, 1 <= order.size == originals.size, all.size == order.size
   proved require all[0] == 0, every i in 0..order.size { order[i] == i }
-  claim follows_order(items_of(items, size), originals, order)
+  claim have_followed(items_of(items, size), originals, order, with_items)
   claim is_under_way(order, all, order.size, 0)
 
   var end: Size = 0
   while end < order.size {
     invariant end <= order.size and is_under_way(order, all, end, all.get(end) else 0)
-    invariant follows_order(items_of(items, size), originals, order)
+    invariant have_followed(items_of(items, size), originals, order, with_items)
     decreases order.size - end
 
     fall = next_fall<width>(depths, end + 1)
     proof runs_go_on(order, all, end, fall)
-    close_runs<width>(edit items, size, edit order, depths, fall, proof_only(originals))
+    close_runs<width>(edit items, size, edit order, depths, with_items, fall, proof_only(originals))
     end = fall
   }
 }
@@ -126,6 +145,7 @@ inline fn close_runs<width>(
   size: Size,
   edit order: [u64],
   depths: [u8],
+  with_items: Bool,
   end: Size,
   originals: ProofOnly<[[u8]]>,
 ) {
@@ -133,8 +153,8 @@ inline fn close_runs<width>(
 
   proved require size >= 1, 1 <= end <= order.size, all.size == order.size, all[0] == 0
   proved require (all.get(end) else 0) <= all[end - 1], is_under_way(order, all, end, all[end - 1])
-  proved require follows_order(items_of(items, size), originals, order)
-  claim follows_order(items_of(items, size), originals, order)
+  proved require have_followed(items_of(items, size), originals, order, with_items)
+  claim have_followed(items_of(items, size), originals, order, with_items)
   claim is_under_way(order, all, end, all.get(end) else 0)
 
   last_depth = if end < order.size { number_at(depths, width, end) } else { 0 }
@@ -144,15 +164,22 @@ inline fn close_runs<width>(
     invariant start < end and depth == max(all[start], last_depth)
     invariant every at in start + 1..end { all[at] >= depth }
 
-    // The runs that are deeper than this are done, and each record has moved with its position.
+    // The runs that are deeper than this are done, and any record that moves is with its position.
     invariant is_under_way(order, all, end, depth)
-    invariant follows_order(items_of(items, size), originals, order)
+    invariant have_followed(items_of(items, size), originals, order, with_items)
     decreases depth
 
     spec before = order
     start = run_start<width>(depths, start, depth)
     outer_depth = max(number_at(depths, width, start), last_depth)
-    if outer_depth % 2 != depth % 2 { reverse_run(edit items, size, edit order, start, end) }
+    if outer_depth % 2 != depth % 2 {
+      if with_items {
+        reverse_run(edit items, size, edit order, start, end)
+      } else {
+        order[start..end].reverse()
+      }
+    }
+
     proof run_is_closed(order, before, all, start, end, depth, outer_depth)
     depth = outer_depth
   }

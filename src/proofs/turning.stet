@@ -57,6 +57,11 @@ spec fn is_under_way(order: [u64], depths: [u64], end: Int, depth: Int) -> Bool 
     }
 }
 
+// The items have moved with their positions, or else not at all.
+spec fn have_followed(items: [[u8]], originals: [[u8]], order: [u64], with_items: Bool) -> Bool {
+  if with_items { follows_order(items, originals, order) } else { items == originals }
+}
+
 spec fn mirrored(at: Int, start: Int, end: Int) -> Int {
   if start <= at < end { start + end - 1 - at } else { at }
 }
