@@ -25,6 +25,11 @@ pub simd fn are_reversals_quicker<width>(depths: [u8], tied_depth: u64, size: Si
   proved require 1 <= all.size <= 1 << 53, all.size * size <= 1 << 56
 
   count = depths.size / width
+
+  // One group slides in a single copy, if the others are few and fit in the least scratch memory.
+  other_count = count - run_length<width>(depths, count / 2, tied_depth)
+  if other_count <= count / 4 and other_count * size <= 8 * count { return false }
+
   var differing = 0
   for at in 0..count { differing += Int(is_below(depths, width, at, tied_depth)) }
 

@@ -24,6 +24,7 @@ import ./refusal { Refusal }
 import ./rules { follows_order, is_first_out_of_order, is_in_order, items_of, opposite }
 import ./scratch { is_below, number_at, numbers_of }
 import ./searches { after_last_where, next_where }
+import ./sliding { try_to_slide }
 import ./tables { Table }
 
 // How many items ahead a loop fetches.
@@ -106,6 +107,8 @@ fn turn_by_depths<width>(
   if with_records { return }
 
   proof ranked_is_order(order, ranks_of(originals, opposite(keys)))
+  if try_to_slide(edit records, record_size, order, edit scratch) { return }
+
   lanes.move_items(edit records, record_size, order, edit scratch[..8 * order.size])
 }
 
