@@ -13,6 +13,9 @@ import ./strings { agree, all_agree, is_piece, pieces_decide }
 import ./tables { Batch, Place, Table, batch_size, new_batch, with_kind }
 import ./texts { compare_texts }
 
+// Pairs are only compared singly if at least this many keys are left, since each has a fixed cost.
+const min_keys_left = 4
+
 // Returns how many records are in order, from the first.
 pub fn sorted_count(table: Table) -> Size {
   spec ranks = table.ranks()
@@ -141,10 +144,15 @@ simd fn Neighbors.first_descent(edit self, table: Table, first: Size, count: Siz
     flags_are_final(@ties[j], @descents[j], ranks[first + j], ranks[first + j + 1], end)
   }
 
+  @first_flagged(count)
+}
+
+inline fn Neighbors.first_flagged(self, count: Size) -> Int? {
   if has_any(@descents[..count]) { @descents.find(1) } else { none }
 }
 
-// The same, and it also sets depths[k] to the depth to which record k and the next are alike.
+// This is like `first_descent`, but it also sets depths[k] to the depth to which record k and the
+// next are alike.
 simd fn Neighbors.find_depths(
   edit self,
   table: Table,
@@ -186,7 +194,14 @@ simd fn Neighbors.find_depths(
     }
 
     spec done = number + 1
-    if not has_any(@ties[..count]) { break }
+    tie_count = @ties[..count].count(flag => flag != 0)
+    if tie_count == 0 { break }
+
+    // A few records that are repeated mustn't make the whole batch read every key.
+    if tie_count <= count / 4 and table.keys.size - (number + 1) >= min_keys_left {
+      @finish_singly(table, number + 1, first, count, edit depths)
+      return @first_flagged(count)
+    }
   }
 
   prove every j in 0..count {
@@ -196,7 +211,105 @@ simd fn Neighbors.find_depths(
     depth_is_final(table, first + j, done, @ties[j], @descents[j])
   }
 
-  if has_any(@descents[..count]) { @descents.find(1) } else { none }
+  @first_flagged(count)
+}
+
+// Compares the pairs that tie on the first `done` keys by the rest, one pair at a time.
+fn Neighbors.finish_singly(
+  edit self,
+  table: Table,
+  done: Size,
+  first: Size,
+  count: Size,
+  edit depths: Batch,
+) {
+  spec ranks = table.ranks()
+
+  require count < batch_size
+  proved require table.is_valid(), done <= table.keys.size
+  proved require @have_compared(ranks, first, count, key_start(table.keys, done))
+  proved require every k in 0..count {
+    depths[k] == min(depth_before(table, first + k + 1), 2 * done)
+  }
+
+  claim every k in count..batch_size { @descents[k] == 0 }
+  claim every k in 0..count {
+    @descents[k] == u64(ranks[first + k + 1] < ranks[first + k])
+      and depths[k] == depth_before(table, first + k + 1)
+  }
+
+  for k in 0..count {
+    invariant every j in k..batch_size {
+      @descents[j] == (old @descents)[j] and depths[j] == (old depths)[j]
+    }
+
+    invariant every j in 0..k {
+      @descents[j] == u64(ranks[first + j + 1] < ranks[first + j])
+        and depths[j] == depth_before(table, first + j + 1)
+    }
+
+    if @ties[k] == 0 {
+      proof depth_is_final(table, first + k, done, @ties[k], @descents[k])
+      continue
+    }
+
+    (depth, is_descent) = compare_with_next(table, first + k, done)
+    (depths[k], @descents[k]) = (u64(depth), u64(is_descent))
+  }
+}
+
+// Returns the depth to which a record and the next are alike, and whether they're out of order.
+// They have to tie on the first `done` keys.
+inline fn compare_with_next(table: Table, position: Size, done: Size) -> (Int, Bool) {
+  spec ranks = table.ranks()
+
+  proved require table.is_valid(), position + 1 < ranks.size, done <= table.keys.size
+  proved require agree(ranks[position], ranks[position + 1], 0, key_start(table.keys, done))
+  claim result.0 == depth_before(table, position + 1)
+  claim result.1 == (ranks[position + 1] < ranks[position])
+
+  proof {
+    item_bytes(table.records, table.record_size, position)
+    item_bytes(table.records, table.record_size, position + 1)
+    items_of_slice(table.records, table.record_size, position + 1, position + 2)
+  }
+
+  (tied, is_descent) =
+    compare(table, position, table.records.chunk(position + 1, table.record_size), done)
+  proof ranks_give_depth(table.items()[position], table.items()[position + 1], table.keys, tied)
+  if tied == table.keys.size { return (2 * tied, is_descent) }
+
+  key = table.keys[tied]
+  if key.kind is not :float {
+    proof key_gives_depth(table, position, tied, 0, 0, 0)
+    return (2 * tied + 1, is_descent)
+  }
+
+  (own, next) = (float_rank_at(table, position, tied), float_rank_at(table, position + 1, tied))
+  proof key_gives_depth(table, position, tied, 0, own, next)
+  (2 * tied + Int((own == nan_rank) == (next == nan_rank)), is_descent)
+}
+
+inline fn float_rank_at(table: Table, position: Size, number: Size) -> u64 {
+  proved require table.is_valid(), position < table.items().size, number < table.keys.size
+  proved require table.keys[number].kind is :float
+  claim is_piece(
+    result,
+    table.ranks()[position],
+    key_start(table.keys, number),
+    table.keys[number].size,
+  )
+
+  (key, start) = (table.keys[number], position * table.record_size)
+  piece = Piece { key, skip: 0, size: key.size }
+  proof item_bytes(table.records, table.record_size, position)
+  proof table.piece_is_read(
+    Place { key: number, skip: 0 },
+    piece,
+    load(table.records, start + piece.offset()),
+    position,
+  )
+  piece.read(table.records, start)
 }
 
 // This leaves a float's ranks in `words`.
@@ -342,15 +455,24 @@ pub inline fn goes_after(table: Table, position: Size, other: Size) -> Bool {
   compare(table, position, table.records.chunk(other, table.record_size)).1
 }
 
-// Compares the record at this position with the one at the start of `record`. Returns whether they
-// differ, and whether the first goes after the second.
-pub inline fn compare(table: Table, position: Size, record: [u8]) -> (Bool, Bool) {
+// Compares the record at this position with the one at the start of `record`, which have to tie on
+// the first `done` keys. Returns how many keys they tie on, from the first, and whether the first
+// record goes after the second.
+pub inline fn compare(table: Table, position: Size, record: [u8], done: Size = 0) -> (Size, Bool) {
   spec other_table = Table { ..table, records: record }
   spec own_rank = table.ranks()[position]
   spec other_rank = other_table.ranks()[0]
 
   proved require table.is_valid(), position < table.items().size, other_table.items().size >= 1
-  claim result.0 == (own_rank != other_rank) and result.1 == (other_rank < own_rank)
+  proved require done <= table.keys.size,
+    agree(own_rank, other_rank, 0, key_start(table.keys, done))
+  claim (result.0 < table.keys.size) == (own_rank != other_rank)
+    and result.1 == (other_rank < own_rank)
+  claim result.0 <= table.keys.size
+    and agree(own_rank, other_rank, 0, key_start(table.keys, result.0))
+  claim if result.0 < table.keys.size {
+    not agree(own_rank, other_rank, 0, key_start(table.keys, result.0 + 1))
+  }
 
   proof {
     item_bytes(table.records, table.record_size, position)
@@ -358,14 +480,15 @@ pub inline fn compare(table: Table, position: Size, record: [u8]) -> (Bool, Bool
   }
 
   start = position * table.record_size
-  for number, key in table.keys {
+  for number in done..table.keys.size {
     invariant agree(own_rank, other_rank, 0, key_start(table.keys, number))
 
+    key = table.keys[number]
     if key.kind is :text {
       proof texts_decide(table, position, other_table, 0, number)
       (differ, is_greater) =
         compare_texts(table.records, start + key.offset, record, key.offset, key.size)
-      if differ { return (true, is_greater == (key.direction is :ascending)) }
+      if differ { return (number, is_greater == (key.direction is :ascending)) }
       continue
     }
 
@@ -379,10 +502,10 @@ pub inline fn compare(table: Table, position: Size, record: [u8]) -> (Bool, Bool
       proof table.piece_is_read(place, piece, load(table.records, start + piece.offset()), position)
       proof other_table.piece_is_read(place, piece, load(record, piece.offset()), 0)
       proof pieces_decide(own, other, own_rank, other_rank, place.offset(table.keys), piece.size)
-      if own != other { return (true, own > other) }
+      if own != other { return (number, own > other) }
     }
   }
 
   proof all_agree(own_rank, other_rank, rank_size(table.keys))
-  (false, false)
+  (table.keys.size, false)
 }

@@ -1,4 +1,5 @@
 import random
+import ./keys { Kind }
 import ./model
 import ./samples
 
@@ -69,4 +70,25 @@ test "a depth is written at each edge of a batch, and a descent is found there" 
   var depths = List.filled(8 * records.size, u8(0))
   keys = [Key { ..key, direction: :descending }]
   expect write_depths<8>(Table { records, record_size: 1, keys }, edit depths) == at
+}
+
+test "a pair that still ties when the rest of its batch doesn't is compared by the later keys" {
+  (one, two, nan) = (0x3f80_0000, 0x4000_0000, 0x7fc0_0000)
+  (first, second, kind, depth) = each(
+    (one, two, Kind.float, 9),
+    (one, nan, Kind.float, 8),
+    (one, nan, Kind.unsigned, 9),
+    (nan, nan + 1, Kind.float, 10),
+  )
+
+  rows = List.filled_by(8, k => [k, 0, 0, 0, 0]) + [[8, 0, 0, 0, first], [8, 0, 0, 0, second]]
+  var records = rows.flat_map(row => row.flat_map(bits => u32(bits).le_bytes().list()))
+  keys =
+    List.filled_by(5, k => Key { offset: 4 * k, size: 4, kind: if k < 4 { :signed } else { kind } })
+  expect depths_of(Table { records, record_size: 20, keys })
+    == [0, 1, 1, 1, 1, 1, 1, 1, 1, u64(depth)]
+
+  records.store_le32(records.size - 4, 0)
+  var depths = List.filled(rows.size, u8(0))
+  expect write_depths<1>(Table { records, record_size: 20, keys }, edit depths) == 9
 }

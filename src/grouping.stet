@@ -241,8 +241,8 @@ pub simd fn find(table: Table, sample: [u8]) -> Group {
     }
 
     middle = (low + high) / 2
-    (differ, is_greater) = compare(table, middle, sample)
-    if differ and not is_greater { low = middle + 1 } else { high = middle }
+    (tied, is_greater) = compare(table, middle, sample)
+    if tied < table.keys.size and not is_greater { low = middle + 1 } else { high = middle }
     if is_greater { end = middle }
   }
 
