@@ -9,6 +9,7 @@ import ./rank_strings { float_word, key_decides, key_start, rank_has_key, rank_s
 import ./ranks { Piece, load, nan_rank }
 import ./rules { field, has_nan, text }
 import ./scratch { numbers_of, set_number }
+import ./spans
 import ./strings { agree, all_agree, is_piece, pieces_decide }
 import ./tables { Batch, Place, Table, batch_size, new_batch, with_kind }
 import ./texts { compare_texts }
@@ -170,36 +171,59 @@ simd fn Neighbors.find_depths(
 
   @ties.fill(1)
   @descents.fill(0)
-  depths.fill(0)
 
-  spec var done = 0
-  for number, key in table.keys {
-    invariant done == number and @have_compared(ranks, first, count, key_start(table.keys, done))
+  tied_depth = u64(2 * table.keys.size)
+  depths.fill(tied_depth)
 
-    // Each depth is right as far as the keys that are done.
-    invariant every k in 0..count {
-      depths[k] == min(depth_before(table, first + k + 1), 2 * done)
+  // The keys before `done` have been compared, and those before `tried` have been in a span.
+  var done: Size = 0, tried: Size = 0
+  while done < table.keys.size {
+    invariant done <= table.keys.size
+      and @have_compared(ranks, first, count, key_start(table.keys, done))
+    invariant every k in 0..count { depths[k] == depth_so_far(table, first + k + 1, done) }
+    decreases table.keys.size - done
+
+    if done >= tried {
+      tried = spans.span_end(table, done)
+      if tried > done and spans.is_shared(table, done, tried, first, count) {
+        prove every k in 0..count {
+          are_flags(
+            @ties[k],
+            @descents[k],
+            ranks[first + k],
+            ranks[first + k + 1],
+            key_start(table.keys, tried),
+          ) and depths[k] == depth_so_far(table, first + k + 1, tried)
+        } by {
+          shared_keys_are_passed(table, first + k, done, tried, @ties[k], @descents[k])
+        }
+
+        done = tried
+        continue
+      }
     }
 
-    tied_depth = u64(2 * number)
-    @compare_key(table, number, first, count)
+    key = table.keys[done]
+    @compare_key(table, done, first, count)
     for k in 0..count {
       invariant every j in 0..count {
-        depths[j] == min(depth_before(table, first + j + 1), 2 * number + if j < k { 2 } else { 0 })
+        depths[j] == depth_so_far(table, first + j + 1, if j < k { done + 1 } else { done })
       }
 
-      proof key_gives_depth(table, first + k, number, @ties[k], @words[k], @words[k + 1])
+      proof key_gives_depth(table, first + k, done, @ties[k], @words[k], @words[k + 1])
       has_one_nan = (key.kind is :float) & ((@words[k] == nan_rank) != (@words[k + 1] == nan_rank))
-      if depths[k] == tied_depth { depths[k] = tied_depth + u64(not has_one_nan) + @ties[k] }
+      if (depths[k] == tied_depth) & (@ties[k] == 0) {
+        depths[k] = u64(2 * done) + u64(not has_one_nan)
+      }
     }
 
-    spec done = number + 1
+    done += 1
     tie_count = @ties[..count].count(flag => flag != 0)
     if tie_count == 0 { break }
 
     // A few records that are repeated mustn't make the whole batch read every key.
-    if tie_count <= count / 4 and table.keys.size - (number + 1) >= min_keys_left {
-      @finish_singly(table, number + 1, first, count, edit depths)
+    if tie_count <= count / 4 and table.keys.size - done >= min_keys_left {
+      @finish_singly(table, done, first, count, edit depths)
       return @first_flagged(count)
     }
   }
@@ -228,9 +252,7 @@ fn Neighbors.finish_singly(
   require count < batch_size
   proved require table.is_valid(), done <= table.keys.size
   proved require @have_compared(ranks, first, count, key_start(table.keys, done))
-  proved require every k in 0..count {
-    depths[k] == min(depth_before(table, first + k + 1), 2 * done)
-  }
+  proved require every k in 0..count { depths[k] == depth_so_far(table, first + k + 1, done) }
 
   claim every k in count..batch_size { @descents[k] == 0 }
   claim every k in 0..count {

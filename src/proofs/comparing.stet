@@ -64,6 +64,34 @@ spec fn depth_before(table: Table, at: Int) -> Int {
   depth_of(table.items()[at - 1], table.items()[at], table.keys)
 }
 
+// Records that tie on the first `done` keys count as tying on all, until a later one parts them.
+spec fn depth_so_far(table: Table, at: Int, done: Int) -> Int {
+  if depth_before(table, at) < 2 * done { depth_before(table, at) } else { 2 * table.keys.size }
+}
+
+// Keys on which a record and the next agree change neither their flags nor their depth so far.
+proof fn shared_keys_are_passed(
+  table: Table,
+  at: Int,
+  done: Int,
+  end: Int,
+  ties: u64,
+  descent: u64,
+) {
+  require table.is_valid(), 0 <= at < table.items().size - 1, 0 <= done <= end <= table.keys.size
+
+  spec (x, y) = (table.ranks()[at], table.ranks()[at + 1])
+
+  require are_flags(ties, descent, x, y, key_start(table.keys, done))
+  require agree(x, y, key_start(table.keys, done), key_start(table.keys, end))
+
+  claim are_flags(ties, descent, x, y, key_start(table.keys, end))
+  claim depth_so_far(table, at + 1, end) == depth_so_far(table, at + 1, done)
+
+  ranks_give_depth(table.items()[at], table.items()[at + 1], table.keys, done)
+  ranks_give_depth(table.items()[at], table.items()[at + 1], table.keys, end)
+}
+
 // A float's rank says whether it's a NaN.
 proof fn rank_shows_nan(table: Table, at: Int, number: Int, word: u64) {
   require table.is_valid(), 0 <= at < table.items().size, 0 <= number < table.keys.size
@@ -110,7 +138,7 @@ proof fn depth_is_final(table: Table, at: Int, done: Int, ties: u64, descent: u6
 
   require are_flags(ties, descent, x, y, end), ties == 0 or done == table.keys.size
 
-  claim descent == u64(y < x) and depth_before(table, at + 1) <= 2 * done
+  claim descent == u64(y < x) and depth_so_far(table, at + 1, done) == depth_before(table, at + 1)
 
   ranks_give_depth(table.items()[at], table.items()[at + 1], table.keys, done)
 }
