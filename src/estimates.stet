@@ -8,6 +8,9 @@
 import ./scratch { is_below, number_at, numbers_of }
 import ./searches { after_last_where, next_where }
 
+// A smaller record takes as long to reverse as one of this size.
+const least_cost = 24
+
 // Moving a record once costs a third more than reversing it, and then this much.
 const move_cost = 80
 
@@ -18,20 +21,23 @@ const scatter_cost = 200
 const cached_bytes = 1 << 20
 
 // Records that tie have a depth of `tied_depth`.
-pub simd fn are_reversals_quicker<width>(depths: [u8], tied_depth: u64, size: Size) -> Bool {
+pub simd fn are_reversals_quicker<width>(depths: [u8], tied_depth: u64, record_size: Size) -> Bool {
   spec all = numbers_of(depths, width)
 
   proved require width == 8 or (width == 1 and tied_depth <= 255)
-  proved require 1 <= all.size <= 1 << 53, all.size * size <= 1 << 56
+  proved require 1 <= all.size <= 1 << 53, all.size * record_size <= 1 << 56
 
   count = depths.size / width
 
   // One group slides in a single copy, if the others are few and fit in the least scratch memory.
   other_count = count - run_length<width>(depths, count / 2, tied_depth)
-  if other_count <= count / 4 and other_count * size <= 8 * count { return false }
+  if other_count <= 1 { return true }  // All the records tie, so nothing is reversed.
+  if other_count <= count / 3 and other_count * record_size <= 8 * count { return false }
 
   var differing = 0
   for at in 0..count { differing += Int(is_below(depths, width, at, tied_depth)) }
+
+  size = max(record_size, least_cost)
 
   // This stops as soon as nothing is left, so it never searches much more than a turn reverses.
   var spare = count * (size / 3 + move_cost) + differing * scatter_cost - (count - differing) * size
