@@ -186,18 +186,7 @@ simd fn Neighbors.find_depths(
     if done >= tried {
       tried = spans.span_end(table, done)
       if tried > done and spans.is_shared(table, done, tried, first, count) {
-        prove every k in 0..count {
-          are_flags(
-            @ties[k],
-            @descents[k],
-            ranks[first + k],
-            ranks[first + k + 1],
-            key_start(table.keys, tried),
-          ) and depths[k] == depth_so_far(table, first + k + 1, tried)
-        } by {
-          shared_keys_are_passed(table, first + k, done, tried, @ties[k], @descents[k])
-        }
-
+        proof @shared_keys_are_passed(table, first, count, done, tried)
         done = tried
         continue
       }

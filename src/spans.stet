@@ -16,6 +16,10 @@ spec fn is_span(keys: [Key], from: Int, end: Int) -> Bool {
   }
 }
 
+pub spec fn agree_on(x: [u8], y: [u8], keys: [Key], from: Int, end: Int) -> Bool {
+  agree(x, y, key_start(keys, from), key_start(keys, end))
+}
+
 // Returns the end of the span that starts at this key. A long key is in none, since it may be a
 // text that ends early.
 pub fn span_end(table: Table, from: Size) -> Size {
@@ -47,9 +51,7 @@ pub simd fn is_shared(table: Table, from: Size, end: Size, first: Size, count: S
 
   proved require table.is_valid(), is_span(table.keys, from, end), first + count < ranks.size
   claim if result {
-    every at in first..first + count {
-      agree(ranks[at], ranks[at + 1], key_start(table.keys, from), key_start(table.keys, end))
-    }
+    every at in first..first + count { agree_on(ranks[at], ranks[at + 1], table.keys, from, end) }
   }
 
   (offset, last_key) = (table.keys[from].offset, table.keys[end - 1])
@@ -71,29 +73,28 @@ pub simd fn is_shared(table: Table, from: Size, end: Size, first: Size, count: S
     }
   })
 
-  prove if are_same {
-    every at in first..first + count {
-      agree(ranks[at], ranks[at + 1], key_start(table.keys, from), key_start(table.keys, end))
-    }
-  } by {
-    prove every at in first..first + count {
-      agree(ranks[at], ranks[at + 1], key_start(table.keys, from), key_start(table.keys, end))
-    } by {
-      item_bytes(table.records, record_size, at)
-      item_bytes(table.records, record_size, at + 1)
-      bytes_agree(
-        table.items()[at],
-        table.items()[at + 1],
-        table.keys,
-        from,
-        end,
-        offset,
-        last_key.offset + last_key.size,
-      )
-    }
+  proof if are_same { span_agrees(table, from, end, first, count) }
+  are_same
+}
+
+proof fn span_agrees(table: Table, from: Int, end: Int, first: Int, count: Int) {
+  spec (items, ranks, keys) = (table.items(), table.ranks(), table.keys)
+
+  require table.is_valid(), is_span(keys, from, end), 0 <= first <= first + count < items.size
+
+  spec (low, high) = (keys[from].offset, keys[end - 1].offset + keys[end - 1].size)
+
+  require every at in first..first + count {
+    items[at][low..high] == items[first + count][low..high]
   }
 
-  are_same
+  claim every at in first..first + count {
+    agree_on(ranks[at], ranks[at + 1], keys, from, end)
+  } by {
+    item_bytes(table.records, table.record_size, at)
+    item_bytes(table.records, table.record_size, at + 1)
+    bytes_agree(items[at], items[at + 1], keys, from, end, low, high)
+  }
 }
 
 // Records that have the same bytes around some keys have the same ranks for them.
@@ -105,12 +106,7 @@ proof fn bytes_agree(a: [u8], b: [u8], keys: [Key], from: Int, end: Int, low: In
   }
 
   decreases end
-  claim agree(
-    rank_string(a, keys),
-    rank_string(b, keys),
-    key_start(keys, from),
-    key_start(keys, end),
-  )
+  claim agree_on(rank_string(a, keys), rank_string(b, keys), keys, from, end)
 
   if from < end {
     bytes_agree(a, b, keys, from, end - 1, low, high)

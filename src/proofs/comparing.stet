@@ -69,27 +69,30 @@ spec fn depth_so_far(table: Table, at: Int, done: Int) -> Int {
   if depth_before(table, at) < 2 * done { depth_before(table, at) } else { 2 * table.keys.size }
 }
 
-// Keys on which a record and the next agree change neither their flags nor their depth so far.
-proof fn shared_keys_are_passed(
+// Keys on which a batch's records agree change neither their flags nor their depths so far.
+proof fn Neighbors.shared_keys_are_passed(
+  self,
   table: Table,
-  at: Int,
+  first: Int,
+  count: Int,
   done: Int,
   end: Int,
-  ties: u64,
-  descent: u64,
 ) {
-  require table.is_valid(), 0 <= at < table.items().size - 1, 0 <= done <= end <= table.keys.size
+  spec (items, ranks, keys) = (table.items(), table.ranks(), table.keys)
 
-  spec (x, y) = (table.ranks()[at], table.ranks()[at + 1])
+  require table.is_valid(), 0 <= done <= end <= keys.size
+  require @have_compared(ranks, first, count, key_start(keys, done))
+  require every at in first..first + count {
+    spans.agree_on(ranks[at], ranks[at + 1], keys, done, end)
+  }
 
-  require are_flags(ties, descent, x, y, key_start(table.keys, done))
-  require agree(x, y, key_start(table.keys, done), key_start(table.keys, end))
-
-  claim are_flags(ties, descent, x, y, key_start(table.keys, end))
-  claim depth_so_far(table, at + 1, end) == depth_so_far(table, at + 1, done)
-
-  ranks_give_depth(table.items()[at], table.items()[at + 1], table.keys, done)
-  ranks_give_depth(table.items()[at], table.items()[at + 1], table.keys, end)
+  claim @have_compared(ranks, first, count, key_start(keys, end))
+  claim every k in 0..count {
+    depth_so_far(table, first + k + 1, end) == depth_so_far(table, first + k + 1, done)
+  } by {
+    ranks_give_depth(items[first + k], items[first + k + 1], keys, done)
+    ranks_give_depth(items[first + k], items[first + k + 1], keys, end)
+  }
 }
 
 // A float's rank says whether it's a NaN.
