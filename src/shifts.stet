@@ -213,7 +213,7 @@ inline fn run_starts(order: [u64], first: Size) -> u32 {
   starts
 }
 
-proof fn top_bit(bits: u32) {
+pub proof fn top_bit(bits: u32) {
   require bits != 0
 
   spec top = bits.bit_width() - 1

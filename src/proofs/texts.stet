@@ -2,7 +2,7 @@
 
 part of texts
 
-proof fn lowest_bit(bits: u32) {
+pub proof fn lowest_bit(bits: u32) {
   spec low = bits.trailing_zeros()
   claim 0 <= low <= 32 and (low == 32) == (bits == 0) and (bits == 0 or has_bit(bits, low))
   claim every k in 0..32 {
