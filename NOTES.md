@@ -1,11 +1,7 @@
 # Notes
 
 ## Open questions
-- Should turning put NaNs first, or reverse the records that tie? The ticket says that the records
-  run "from the far end back to the start", but none of its cases has a NaN or a tie, and it doesn't
-  lift rules 2 and 3. So those hold, and a turn gives just what a sort by the opposite keys would.
-  After a plain reversal, the other calls would refuse records with a NaN among numbers as out of
-  order, and so would the turn back.
+None.
 
 ## Rules that must always hold
 1. Every record comes out exactly once, with its bytes intact, from a sort, from keeping one of
@@ -22,8 +18,8 @@
    when a sort would tie them.
 9. A find finishes even on records that aren't in order, and its position plus its count never
    exceeds the number of records.
-10. Turning records round, and then round again by the opposite keys, puts each one back where it
-    was.
+10. A turn gives just what a sort by the opposite keys would, in the same memory. Turning back by
+    those keys puts each record where it was.
 11. A find never refuses records that are in order as out of order. Any position that it gives for
     that refusal is the first that's out of place.
 

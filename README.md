@@ -269,16 +269,27 @@ machine was faster on that day, so compare these times only with one another.
 
 | Keys | Sort | Turn |
 |-|-:|-:|
-| Ids, all different | 0.50 | 0.13 |
-| Ids, about two records of each | 0.48 | 0.25 |
-| 20 regions | 0.24 | 0.19 |
-| Region, day and amount | 0.81 | 0.33 |
-| Two floats, each with NaNs in a third of the records | 0.45 | 0.25 |
-| Names with one long prefix | 0.80 | 0.24 |
+| Ids, all different | 0.59 | 0.14 |
+| Ids, about two records of each | 0.60 | 0.26 |
+| 20 regions | 0.29 | 0.22 |
+| Region, day and amount | 0.92 | 0.34 |
+| Two floats, each with NaNs in a third of the records | 0.59 | 0.24 |
+| Names with one long prefix | 0.92 | 0.31 |
 
-Ties and NaNs make a turn slower, and few values make a sort faster. With two keys that each have
-only two or three values, and many NaNs, the two can take about the same time. If all the records
-tie, both only read them once, and a turn takes up to a third longer.
+A turn takes less time than a sort from a random order, whatever the number of keys and wherever the
+NaNs are. [hosts/c/racing.c](hosts/c/racing.c) tests that on records of amounts, like these, whose
+keys are mostly 0.0.
+
+| Records | Keys | Amounts | NaNs | Sort | Turn |
+|-|-|-:|-:|-:|-:|
+| 1 million of 2,920 bytes | 365 doubles | 0.2% | 0.05% | 9.9 | 1.5 |
+| 1 million of 768 bytes | 96 doubles | 1% | 0.1% | 2.9 | 0.45 |
+| 10 million of 64 bytes | 12 floats | 0.01% | 0.01% | 1.3 | 0.35 |
+| 10 million of 64 bytes | 2 floats | 0.1% | 0.1% | 0.23 | 0.17 |
+
+The limit is where there are only a few keys and nearly all the records tie. The sort is then very
+quick too, and a turn takes about the same time. The two are also about level if every record ties
+on many keys that aren't side by side, since both then only read the records once.
 
 ## What's proved, and what isn't
 
@@ -345,8 +356,10 @@ them, so ship only what `stet release` builds. The job has its own part to do:
 - That each reason's message describes it, and that the reasons keep their numbers.
 - That a turn with several faults gives the same reason as `keep_one`. The proofs allow any reason
   that's true.
-- That key bytes which never vary are skipped. Speed is only measured, and no proof limits how long
-  a call takes.
+- That a turn takes less time than a sort, on a hundred drawn loads of floats and two large ones.
+  With up to four keys and nine records in ten tied, the test allows it a quarter longer.
+- That key bytes which never vary are skipped. Other speeds are only measured, and no proof limits
+  how long a call takes.
 - That the built library agrees with C's own comparisons. The tests sort, list, thin, search and
   turn thousands of generated tables through it, and 17 million records in more than 4 GiB, which
   are sorted by a split, by a merge and by neither. That last test needs about 5 GiB of memory.
