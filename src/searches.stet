@@ -10,8 +10,6 @@ pub inline fn next_where(start: Size, end: Size, test: pure fn(Size) -> Bool) ->
 
   var from = start
   while from + 32 <= end {
-    invariant start <= from <= end and every at in start..from { not test(at) }
-
     found = masks.bitmask_x32(k => test(from + k))
     proof lowest_bit(found)
     if found != 0 { return from + found.trailing_zeros() }
@@ -29,8 +27,6 @@ pub inline fn next_where(start: Size, end: Size, test: pure fn(Size) -> Bool) ->
 pub inline fn after_last_where(end: Size, test: pure fn(Size) -> Bool) -> Size {
   var to = end
   while to >= 32 {
-    invariant to <= end and every at in to..end { not test(at) }
-
     found = masks.bitmask_x32(k => test(to - 32 + k))
     proof if found != 0 { top_bit(found) }
     if found != 0 { return to - 32 + found.bit_width() }

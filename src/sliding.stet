@@ -60,8 +60,9 @@ inline fn middle_run(order: [u64]) -> (Size, Size) {
   middle = order.size / 2
   source = order[middle]
   start = after_last_where(middle, at => not are_in_step(order[at], at, source, middle))
+  prove every at in start..middle { are_in_step(order[at], at, source, middle) }
   end = next_where(middle, order.size, at => not are_in_step(order[at], at, source, middle))
-  prove start <= middle < end and every at in start..end { order[at] - at == source - middle }
+  prove every at in middle..end { are_in_step(order[at], at, source, middle) }
   (start, end)
 }
 

@@ -198,9 +198,18 @@ inline fn next_fall<width>(depths: [u8], from: Size) -> Size {
   claim from <= result <= all.size and (result == all.size or all[result] < all[result - 1])
   claim every at in from..result { all[at - 1] <= all[at] }
 
-  next_where(from, depths.size / width, at => {
-    number_at(depths, width, at) < number_at(depths, width, at - 1)
-  })
+  fall = next_where(from, depths.size / width, at => falls_at(depths, width, at))
+  prove every at in from..fall { not falls_at(depths, width, at) }
+  fall
+}
+
+inline fn falls_at(depths: [u8], width: Int, at: Size) -> Bool {
+  spec all = numbers_of(depths, width)
+
+  proved require 1 <= at < all.size
+  claim result == (all[at] < all[at - 1])
+
+  number_at(depths, width, at) < number_at(depths, width, at - 1)
 }
 
 // Returns where the run of this depth starts, given a later position in it.
