@@ -178,6 +178,7 @@ simd fn Neighbors.find_depths(
   // The keys before `done` have been compared, and those before `tried` have been in a span.
   var done: Size = 0, tried: Size = 0
   while done < table.keys.size {
+    // The flags and the depths are right as far as the keys that are done.
     invariant done <= table.keys.size
       and @have_compared(ranks, first, count, key_start(table.keys, done))
     invariant every k in 0..count { depths[k] == depth_so_far(table, first + k + 1, done) }
@@ -250,10 +251,7 @@ fn Neighbors.finish_singly(
   }
 
   for k in 0..count {
-    invariant every j in k..batch_size {
-      @descents[j] == (old @descents)[j] and depths[j] == (old depths)[j]
-    }
-
+    // The pairs before k have been compared by all the keys.
     invariant every j in 0..k {
       @descents[j] == u64(ranks[first + j + 1] < ranks[first + j])
         and depths[j] == depth_before(table, first + j + 1)
@@ -279,12 +277,7 @@ inline fn compare_with_next(table: Table, position: Size, done: Size) -> (Int, B
   claim result.0 == depth_before(table, position + 1)
   claim result.1 == (ranks[position + 1] < ranks[position])
 
-  proof {
-    item_bytes(table.records, table.record_size, position)
-    item_bytes(table.records, table.record_size, position + 1)
-    items_of_slice(table.records, table.record_size, position + 1, position + 2)
-  }
-
+  proof items_of_slice(table.records, table.record_size, position + 1, position + 2)
   (tied, is_descent) =
     compare(table, position, table.records.chunk(position + 1, table.record_size), done)
   proof ranks_give_depth(table.items()[position], table.items()[position + 1], table.keys, tied)
@@ -457,11 +450,6 @@ pub inline fn goes_after(table: Table, position: Size, other: Size) -> Bool {
 
   proved require table.is_valid(), position < ranks.size, other < ranks.size
   claim result == (ranks[other] < ranks[position])
-
-  proof {
-    item_bytes(table.records, table.record_size, other)
-    items_of_slice(table.records, table.record_size, other, other + 1)
-  }
 
   compare(table, position, table.records.chunk(other, table.record_size)).1
 }

@@ -112,8 +112,4 @@ pub proof fn numbers_change_places(a: [u8], b: [u8], keys: [Key]) {
   require not goes_before(b, a, keys),
     every key in keys { not has_nan(a, key) and not has_nan(b, key) }
   claim goes_before(b, a, opposite(keys)) or tie(a, b, opposite(keys))
-
-  depth_decides(a, b, keys)
-  opposites_tie(a, b, keys)
-  prove depth_of(a, b, keys) % 2 == 1 or tied_count(a, b, keys, 0) == keys.size
 }

@@ -43,7 +43,6 @@ pub simd fn are_reversals_quicker<width>(depths: [u8], tied_depth: u64, record_s
   var spare = count * (size / 3 + move_cost) + differing * scatter_cost - (count - differing) * size
   var from: Size = 0
   while spare >= 0 {
-    invariant from <= count
     decreases count - from
 
     // The NaNs of a run start at its one position of an even depth.

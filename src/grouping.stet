@@ -200,11 +200,7 @@ pub simd fn check_ends_and_middle(table: Table) fails Refusal {
   (middle, last) = (table.count() / 2, table.count() - 1)
   if goes_after(table, 0, middle) or goes_after(table, middle, last) {
     position = sorted_count(table)
-    proof {
-      all_in_order(table.ranks(), position)
-      descent_is_first(table, position)
-    }
-
+    proof all_in_order(table.ranks(), position)
     fail :out_of_order(position)
   }
 }

@@ -164,8 +164,6 @@ pub proof fn turned_records_show(table: Table) {
 
   if items.size >= 1 and is_in_order(items, opposite(keys)) and has_no_nans(items, keys) {
     spec (first, last) = (items[0], items[items.size - 1])
-    prove ends_and_middle(items)[0] == first and ends_and_middle(items)[2] == last
-    records_compare(table)
     records_compare(Table { ..table, keys: opposite(keys) })
     numbers_change_places(first, last, keys)
     prove tie(first, last, opposite(keys))
@@ -175,7 +173,6 @@ pub proof fn turned_records_show(table: Table) {
       prove tie(items[j], items[i], opposite(keys))
       prove opposite(opposite(keys)) == keys
       opposites_tie(items[j], items[i], opposite(keys))
-      opposites_tie(items[i], items[j], opposite(keys))
     }
   }
 }

@@ -1,7 +1,7 @@
 // Moves items when most of them stay together, as a group that ties does in a turn. That run slides
 // to its place in one copy, while the others wait in the scratch memory.
 
-import ./item_laws { item_count, items_of_slice, items_written }
+import ./item_laws { items_of_slice, items_written }
 import ./items { copy_item, copy_run }
 import ./rules { follows_order, is_order, items_of }
 import ./searches { after_last_where, next_where }
@@ -23,8 +23,6 @@ pub simd fn try_to_slide(edit items: [u8], size: Size, order: [u64], edit saved:
   other_count = order.size - count
   if other_count * size > saved.size { return false }
 
-  proof item_count(items, size, order.size)
-  proof item_count(saved, size, other_count)
   copy_run(items, 0, edit saved, 0, source, size)
   copy_run(items, source + count, edit saved, source, other_count - source, size)
 

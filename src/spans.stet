@@ -91,7 +91,6 @@ proof fn span_agrees(table: Table, from: Int, end: Int, first: Int, count: Int) 
   claim every at in first..first + count {
     agree_on(ranks[at], ranks[at + 1], keys, from, end)
   } by {
-    item_bytes(table.records, table.record_size, at)
     item_bytes(table.records, table.record_size, at + 1)
     bytes_agree(items[at], items[at + 1], keys, from, end, low, high)
   }
@@ -110,7 +109,6 @@ proof fn bytes_agree(a: [u8], b: [u8], keys: [Key], from: Int, end: Int, low: In
 
   if from < end {
     bytes_agree(a, b, keys, from, end - 1, low, high)
-    prove field(a, keys[end - 1]) == field(b, keys[end - 1])
     rank_has_key(a, keys, end - 1)
     rank_has_key(b, keys, end - 1)
   }

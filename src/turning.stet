@@ -14,12 +14,11 @@ part proofs/turning
 import ./comparing { write_depths }
 import ./depths { are_depths, depth_decides, depth_of, depths_nest }
 import ./estimates { are_reversals_quicker }
-import ./item_laws { item_count }
 import ./items { prefetch_item, swap_items, with_size }
 import ./keys { Key, are_valid }
 import ./lanes
 import ./outcomes { descent_is_first, records_compare }
-import ./rank_strings { is_ranked, is_sort_of, precedes, ranked_is_order, ranks_compare, ranks_of }
+import ./rank_strings { is_ranked, is_sort_of, precedes, ranks_compare, ranks_of }
 import ./refusal { Refusal }
 import ./rules { follows_order, is_first_out_of_order, is_in_order, items_of, opposite }
 import ./scratch { is_below, number_at, numbers_of }
@@ -100,13 +99,11 @@ fn turn_by_depths<width>(
   proof records_compare(table)
 
   for position, edit source in order { source = u64(position) }
-  proof item_count(records, record_size, order.size)
   with_records = are_reversals_quicker<width>(depths, u64(2 * keys.size), record_size)
   reverse_runs<width>(edit records, record_size, edit order, depths, with_records)
   proof closed_runs_are_sorted(order, numbers_of(depths, width), table)
   if with_records { return }
 
-  proof ranked_is_order(order, ranks_of(originals, opposite(keys)))
   if try_to_slide(edit records, record_size, order, edit scratch) { return }
 
   lanes.move_items(edit records, record_size, order, edit scratch[..8 * order.size])
