@@ -104,9 +104,11 @@ fn turn_by_depths<width>(
   proof closed_runs_are_sorted(order, numbers_of(depths, width), table)
   if with_records { return }
 
-  if try_to_slide(edit records, record_size, order, edit scratch) { return }
-
-  lanes.move_items(edit records, record_size, order, edit scratch[..8 * order.size])
+  // With more room than this, a slide would copy records twice that the lanes move once.
+  edit room = scratch[..8 * order.size]
+  if not try_to_slide(edit records, record_size, order, edit room) {
+    lanes.move_items(edit records, record_size, order, edit room)
+  }
 }
 
 // Runs end where the depths fall. Each is reversed just after those inside it, so a short one is
