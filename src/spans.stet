@@ -5,7 +5,6 @@ import ./item_laws { item_bytes }
 import ./items { with_size }
 import ./keys { Key, are_valid }
 import ./rank_strings { key_start, rank_has_key, rank_string }
-import ./rules { field }
 import ./strings { agree }
 import ./tables { Table }
 
