@@ -1,6 +1,6 @@
 import random
 import ./src/model
-import ./src/samples
+import ./src/samples { bytes_of }
 
 // Scratch memory starts with anything in it.
 fn dirty_scratch(size: Size) -> List<u8> { List.filled(size, u8(0xa5)) }
@@ -35,12 +35,12 @@ test "a companion of the wrong size is refused" {
 }
 
 test "items of any size follow any order" (seed: u32, count: u8, size: u8, is_roomy: Bool) {
-  var rng = random.new(seed), order = List.filled_by(count, i => u64(i))
-  rng.shuffle(edit order)
+  var rng = random.new(seed)
+  order = samples.any_order(edit rng, count)
   item_size = Int(size) + 1
   items = rng.bytes(count * item_size)
 
-  expected = order.flat_map(source => copy items.chunk(Int(source), item_size))
+  expected = model.plain_reorder(items, item_size, order)
   scratch_size = count * if is_roomy { max(item_size, 8) } else { 8 }
   expect reordered(items, item_size, order, scratch_size) == expected
 }
@@ -67,14 +67,12 @@ test "with no keys, all the records tie" { expect sorted("cab", 1, [], 3) == "ca
 
 test "NaNs go last in either direction, and keep their bits and their order" {
   (one, two, nan, other_nan) = (0x3f80_0000, 0x4000_0000, 0xffc0_0001, 0x7f80_0002)
-  records = floats([nan, one, other_nan, two])
+  records = bytes_of([nan, one, other_nan, two], 4)
   key = Key { offset: 0, size: 4, kind: :float }
-  expect sorted(records, 4, [key], 4) == floats([one, two, nan, other_nan])
+  expect sorted(records, 4, [key], 4) == bytes_of([one, two, nan, other_nan], 4)
   expect sorted(records, 4, [Key { ..key, direction: :descending }], 4)
-    == floats([two, one, nan, other_nan])
+    == bytes_of([two, one, nan, other_nan], 4)
 }
-
-fn floats(all_bits: [Int]) -> List<u8> { all_bits.flat_map(bits => u32(bits).le_bytes().list()) }
 
 test "a bad key is refused, even if it would never be read" {
   outside = Key { offset: 1, size: 2, kind: :signed }
@@ -102,7 +100,7 @@ test "records and a companion come out in the plain sort's order" (seed: Int, si
   var records = copy original, order = List.filled(count, u64(0))
   var scratch = dirty_scratch(8 * Int(count) + rng.below(2 * original.size + 1))
   sort(edit records, record_size, keys, edit order, edit scratch)
-  expect records == expected.flat_map(source => copy original.chunk(Int(source), record_size))
+  expect records == model.plain_reorder(original, record_size, expected)
 
   var companion = List.filled_by(count, i => u8(i))
   reorder(edit companion, 1, order, edit scratch)
@@ -134,7 +132,7 @@ test "records that are too large for the cache, together or alone, are sorted" {
   keys = [Key { offset: record_size - 1, size: 1, kind: :signed }]
 
   order = model.plain_order(records, record_size, keys)
-  expected = order.flat_map(source => copy records.chunk(Int(source), record_size))
+  expected = model.plain_reorder(records, record_size, order)
   expect sorted(records, record_size, keys, count) == expected
   expect reordered(records, record_size, order, 8 * count) == expected
 }
@@ -350,7 +348,7 @@ fn kept_with(
     fail refusal
   }
 
-  expect moved == order.flat_map(source => copy records.chunk(Int(source), record_size))
+  expect moved == model.plain_reorder(records, record_size, order)
   (kept_count, order)
 }
 
@@ -447,7 +445,7 @@ fn turned_with(
     fail refusal
   }
 
-  expect moved == order.flat_map(source => copy records.chunk(Int(source), record_size))
+  expect moved == model.plain_reorder(records, record_size, order)
   (moved, order)
 }
 
@@ -530,12 +528,11 @@ test "of several faults, turning gives the one that keeping does" {
   expect turned_with(records, record_size, keys, count, scratch_size).1 == [4, 3, 2, 1, 0]
 }
 
-fn shorts(numbers: [Int]) -> List<u8> { numbers.flat_map(n => u16.wrap(n).le_bytes().list()) }
-
 test "signed numbers are turned, and so is one record or none" {
   keys = [Key { offset: 0, size: 2, kind: :signed }]
-  expect turned(shorts([-300, -1, 0, 256]), 2, keys) == (shorts([256, 0, -1, -300]), [3, 2, 1, 0])
-  expect turned(shorts([-300]), 2, keys) == (shorts([-300]), [0])
+  expect turned(bytes_of([-300, -1, 0, 256], 2), 2, keys)
+    == (bytes_of([256, 0, -1, -300], 2), [3, 2, 1, 0])
+  expect turned(bytes_of([-300], 2), 2, keys) == (bytes_of([-300], 2), [0])
   expect turned("", each(2, Int.max_value()), keys) == ([], [])
 }
 
@@ -603,9 +600,9 @@ test "records that are alike in more keys than a byte can count are turned" {
   expect turned(sales(), 16, keys).1 == [7, 5, 6, 4, 0, 1, 2, 3]
 }
 
-fn ints(numbers: [Int]) -> List<u8> { numbers.flat_map(n => u32.wrap(n).le_bytes().list()) }
+fn ints(numbers: [Int]) -> List<u8> { bytes_of(numbers, 4) }
 
-fn doubles(numbers: [F64]) -> List<u8> { numbers.flat_map(x => x.bits().le_bytes().list()) }
+fn doubles(numbers: [F64]) -> List<u8> { bytes_of(numbers.map(x => Int.wrap(x.bits())), 8) }
 
 const int_up = Key { offset: 0, size: 4, kind: :signed }
 const int_down = Key { ..int_up, direction: :descending }

@@ -1,4 +1,6 @@
 import random
+import ./model
+import ./samples
 
 fn expect_follows(order: [u64], item_size: Size, block_bits: Int, page_bits: Int, extra: Size) {
   var rng = random.new(order.size)
@@ -7,13 +9,7 @@ fn expect_follows(order: [u64], item_size: Size, block_bits: Int, page_bits: Int
 
   var items = copy original, scratch = List.filled(chosen.scratch_needed() + extra, u8(0xa5))
   chosen.move_items(edit items, order, edit scratch)
-  expect items == order.flat_map(source => copy original.chunk(Int(source), item_size))
-}
-
-fn shuffled(seed: u32, count: Size) -> List<u64> {
-  var rng = random.new(seed), order = List.filled_by(count, i => u64(i))
-  rng.shuffle(edit order)
-  order
+  expect items == model.plain_reorder(original, item_size, order)
 }
 
 test "items follow the order, whatever the sizes of blocks and pages" (
@@ -23,24 +19,23 @@ test "items follow the order, whatever the sizes of blocks and pages" (
   bits: u8,
   is_roomy: Bool,
 ) {
+  var rng = random.new(seed)
+  order = samples.any_order(edit rng, count)
   (item_size, block_bits) = (1 + size % 100, Int(bits % 8))
   extra = if is_roomy { 100_000 } else { 0 }
-  expect_follows(shuffled(seed, count), item_size, block_bits, bits / 8 % (block_bits + 1), extra)
+  expect_follows(order, item_size, block_bits, bits / 8 % (block_bits + 1), extra)
 }
 
 test "items follow the order when the last block or page is just full, or isn't" {
-  expect_follows(
-    shuffled(1, each(256, 257, 1023, 1024, 1025)),
-    each(3, 4, 8, 16, 24, 32, 64),
-    6,
-    2,
-    0,
-  )
+  var rng = random.new(1)
+  order = samples.any_order(edit rng, each(256, 257, 1023, 1024, 1025))
+  expect_follows(order, each(3, 4, 8, 16, 24, 32, 64), 6, 2, 0)
 }
 
 test "items follow the order in the largest blocks with short names, and in larger ones" {
-  block_bits = each(short_name_bits, short_name_bits + 1)
-  expect_follows(shuffled(1, (1 << short_name_bits) + 500), 2, block_bits, 8, each(0, 1 << 20))
+  var rng = random.new(1)
+  order = samples.any_order(edit rng, (1 << short_name_bits) + 500)
+  expect_follows(order, 2, each(short_name_bits, short_name_bits + 1), 8, each(0, 1 << 20))
 }
 
 test "there's always a free page, however the blocks take turns" {

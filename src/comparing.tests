@@ -54,7 +54,7 @@ fn depths_of(table: Table) -> List<u64> {
 test "a depth is odd where two values differ, and even at a tie or a first NaN" {
   (one, two, nan, other_nan) = (0x3f80_0000, 0x4000_0000, 0x7fc0_0000, 0xff80_0001)
   fields = [[one, one], [one, two], [one, nan], [one, other_nan], [two, one], [nan, nan]]
-  records = fields.flat_map(row => row.flat_map(bits => u32(bits).le_bytes().list()))
+  records = fields.flat_map(row => samples.bytes_of(row, 4))
   keys = [Key { offset: 0, size: 4, kind: :float }, Key { offset: 4, size: 4, kind: :float }]
   expect depths_of(Table { records, record_size: 8, keys }) == [0, 3, 2, 4, 1, 0]
   expect depths_of(Table { records, record_size: 8, keys: [] }) == [0, 0, 0, 0, 0, 0]
@@ -82,7 +82,7 @@ test "a pair that still ties when the rest of its batch doesn't is compared by t
   )
 
   rows = List.filled_by(8, k => [k, 0, 0, 0, 0]) + [[8, 0, 0, 0, first], [8, 0, 0, 0, second]]
-  var records = rows.flat_map(row => row.flat_map(bits => u32(bits).le_bytes().list()))
+  var records = rows.flat_map(row => samples.bytes_of(row, 4))
   keys =
     List.filled_by(5, k => Key { offset: 4 * k, size: 4, kind: if k < 4 { :signed } else { kind } })
   expect depths_of(Table { records, record_size: 20, keys })

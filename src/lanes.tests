@@ -1,15 +1,17 @@
 import random
+import ./model
+import ./samples
 
 fn expect_moved(edit rng: random.Rng, item_size: Size, order: [u64]) {
   original = rng.bytes(order.size * item_size)
   var items = copy original, homes = rng.bytes(8 * order.size)
   move_items(edit items, item_size, order, edit homes)
-  expect items == order.flat_map(source => copy original.chunk(Int(source), item_size))
+  expect items == model.plain_reorder(original, item_size, order)
 }
 
 test "items of any size follow any order" (seed: u32, count: u8, size: u8) {
-  var rng = random.new(seed), order = List.filled_by(1 + 2 * Int(count), i => u64(i))
-  rng.shuffle(edit order)
+  var rng = random.new(seed)
+  order = samples.any_order(edit rng, 1 + 2 * Int(count))
   expect_moved(edit rng, 1 + size % 100, order)
 }
 

@@ -10,8 +10,11 @@ pub fn plain_order(records: [u8], record_size: Int, keys: [Key]) -> List<u64> {
 }
 
 pub fn plain_sort(records: [u8], record_size: Int, keys: [Key]) -> List<u8> {
-  order = plain_order(records, record_size, keys)
-  order.flat_map(source => copy records.chunk(Int(source), record_size))
+  plain_reorder(records, record_size, plain_order(records, record_size, keys))
+}
+
+pub fn plain_reorder(items: [u8], item_size: Int, order: [u64]) -> List<u8> {
+  order.flat_map(source => copy items.chunk(Int(source), item_size))
 }
 
 pub fn opposite_keys(keys: [Key]) -> List<Key> {

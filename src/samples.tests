@@ -1,7 +1,19 @@
-// Makes keys and records for tests. Plain random bytes would never tie, so these are full of ties.
+// Makes keys, records and orders for tests. Plain random bytes would never tie, so the records that
+// are drawn are full of ties.
 
 import random { Rng }
 import ./keys { Direction, Key, Kind }
+
+// Returns each number's lowest `size` bytes, with the least significant first.
+pub fn bytes_of(numbers: [Int], size: Int) -> List<u8> {
+  numbers.flat_map(number => copy u64.wrap(number).le_bytes()[..size])
+}
+
+pub fn any_order(edit rng: Rng, count: Size) -> List<u64> {
+  var order = List.filled_by(count, i => u64(i))
+  rng.shuffle(edit order)
+  order
+}
 
 // The keys may overlap, and have any alignment.
 pub fn any_keys(edit rng: Rng, record_size: Int) -> List<Key> {

@@ -1,4 +1,5 @@
 import random
+import ./model
 
 // The last `new_count` items go in among the others.
 fn merged_order(seed: u32, old_count: Size, new_count: Size) -> List<u64> {
@@ -28,7 +29,7 @@ test "items follow any order if there's room, and otherwise stay" (
   }
 
   expect try_to_shift(edit items, item_size, order, edit saved)
-  expect items == order.flat_map(source => copy original.chunk(Int(source), item_size))
+  expect items == model.plain_reorder(original, item_size, order)
 }
 
 test "only an order that's mostly runs looks shifted" {

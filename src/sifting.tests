@@ -1,4 +1,5 @@
 import random
+import ./model
 
 // Large items have no room in the scratch memory, or would take too many rounds.
 test "any of the items move to the front, in any number of rounds" (
@@ -17,7 +18,7 @@ test "any of the items move to the front, in any number of rounds" (
   original = rng.bytes(order.size * item_size)
   var items = copy original, scratch = rng.bytes(8 * order.size + rng.below(item_size))
   move_items(edit items, item_size, order, chosen.size, edit scratch)
-  expect items == order.flat_map(source => copy original.chunk(Int(source), item_size))
+  expect items == model.plain_reorder(original, item_size, order)
 }
 
 test "items that are in place stay there, and later ones pass the same others in each round" {

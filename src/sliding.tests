@@ -1,4 +1,6 @@
 import random
+import ./model
+import ./samples
 
 test "items follow an order with a long run if the others fit, and otherwise stay" (
   seed: u32,
@@ -8,8 +10,8 @@ test "items follow an order with a long run if the others fit, and otherwise sta
   var rng = random.new(seed)
   (count, item_size) = (Int(other_count) + 1 + rng.below(100), 1 + size % 100)
   (source, start) = (rng.below(Int(other_count) + 1), rng.below(Int(other_count) + 1))
-  var others = List.filled_by(other_count, k => u64(if k < source { k } else { k + count }))
-  rng.shuffle(edit others)
+  others =
+    samples.any_order(edit rng, other_count).map(k => if k < source { k } else { k + u64(count) })
   order = others[..start] + List.filled_by(count, k => u64(source + k)) + others[start..]
   original = rng.bytes(order.size * item_size)
 
@@ -20,5 +22,5 @@ test "items follow an order with a long run if the others fit, and otherwise sta
   }
 
   expect try_to_slide(edit items, item_size, order, edit saved)
-  expect items == order.flat_map(at => copy original.chunk(Int(at), item_size))
+  expect items == model.plain_reorder(original, item_size, order)
 }

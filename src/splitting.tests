@@ -9,7 +9,7 @@ fn expect_plain_sort(chosen: Plan, original: [u8]) {
   chosen.sort(edit records, edit order, edit scratch)
 
   expect order == model.plain_order(original, chosen.record_size, chosen.keys)
-  expect records == order.flat_map(source => copy original.chunk(Int(source), chosen.record_size))
+  expect records == model.plain_reorder(original, chosen.record_size, order)
 }
 
 // Pages and parts this small take every path with a few hundred records.
