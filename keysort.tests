@@ -45,14 +45,43 @@ test "items of any size follow any order" (seed: u32, count: u8, size: u8, is_ro
   expect reordered(items, item_size, order, scratch_size) == expected
 }
 
-fn sorted(records: [u8], record_size: Int, keys: [Key], count: Size) -> List<u8> {
-  var moved = copy records, order = List.filled(count, u64(7)), scratch = dirty_scratch(8 * count)
-  sort(edit moved, record_size, keys, edit order, edit scratch) catch refusal {
-    expect moved == records and order.all(source => source == 7)
+const unwritten = u64.max_value()
+
+// Lends `call` a copy of the records, an order of `count` places and scratch memory, and returns
+// the first two. The records have to follow the order, or if the call is refused, neither may
+// change.
+fn rearranged(
+  records: [u8],
+  record_size: Int,
+  count: Size,
+  scratch_size: Size,
+  call: fn(edit [u8], edit [u64], edit [u8]) fails Refusal,
+) -> (List<u8>, List<u64>) {
+  var moved = copy records, order = List.filled(count, unwritten)
+  var scratch = dirty_scratch(scratch_size)
+  call(edit moved, edit order, edit scratch) catch refusal {
+    expect moved == records and order.all(source => source == unwritten)
     fail refusal
   }
 
-  moved
+  expect moved == model.plain_reorder(records, record_size, order)
+  (moved, order)
+}
+
+fn sorted_with(
+  records: [u8],
+  record_size: Int,
+  keys: [Key],
+  count: Size,
+  scratch_size: Size,
+) -> (List<u8>, List<u64>) {
+  rearranged(records, record_size, count, scratch_size, (edit moved, edit order, edit scratch) => {
+    sort(edit moved, record_size, keys, edit order, edit scratch)
+  })
+}
+
+fn sorted(records: [u8], record_size: Int, keys: [Key], count: Size) -> List<u8> {
+  sorted_with(records, record_size, keys, count, 8 * count).0
 }
 
 const letter = Key { offset: 0, size: 1, kind: :text }
@@ -138,9 +167,7 @@ test "records that are too large for the cache, together or alone, are sorted" {
 }
 
 test "a sort with too little scratch memory is refused" {
-  var records = copy "cab".bytes, order = [u64(0); 3], scratch = dirty_scratch(23)
-  expect sort(edit records, 1, [letter], edit order, edit scratch) fails :scratch_too_small
-  expect records == "cab".bytes
+  expect sorted_with("cab", 1, [letter], 3, 23) fails :scratch_too_small
 }
 
 const city = Key { offset: 0, size: 8, kind: :text }
@@ -257,8 +284,6 @@ test "a find by keys with some directions switched is refused as the model says"
   expect_refused_or_inside(records, record_size, keys, records.chunk(rng.below(total), record_size))
 }
 
-const unwritten = u64.max_value()
-
 // Lists the groups into an array with this much room, and returns the part that was written.
 fn listed(records: [u8], record_size: Int, keys: [Key], room: Size) -> List<u64> {
   var starts = List.filled(room, unwritten)
@@ -324,7 +349,7 @@ test "a listing agrees with a comparison of every pair" (seed: Int, size: u8, co
   }
 }
 
-// Returns how many records are kept, and the order. It checks that the records followed that.
+// Returns how many records are kept, and the order.
 fn kept_with(
   records: [u8],
   record_size: Int,
@@ -333,22 +358,17 @@ fn kept_with(
   count: Size,
   scratch_size: Size,
 ) -> (Int, List<u64>) {
-  var moved = copy records
-  var order = List.filled(count, unwritten)
-  var scratch = dirty_scratch(scratch_size)
-  kept_count = keep_one(
-    edit moved,
+  var kept_count = 0
+  (_, order) = rearranged(
+    records,
     record_size,
-    keys,
-    choice,
-    edit order,
-    edit scratch,
-  ) catch refusal {
-    expect moved == records and order.all(source => source == unwritten)
-    fail refusal
-  }
+    count,
+    scratch_size,
+    (edit moved, edit sources, edit scratch) => {
+      kept_count = keep_one(edit moved, record_size, keys, choice, edit sources, edit scratch)
+    },
+  )
 
-  expect moved == model.plain_reorder(records, record_size, order)
   (kept_count, order)
 }
 
@@ -429,7 +449,6 @@ test "no records have no groups, whatever their size" {
   expect found("", record_size, [letter], "a") fails :bad_sample_size
 }
 
-// Returns the turned records and the order. It checks that the records followed that.
 fn turned_with(
   records: [u8],
   record_size: Int,
@@ -437,16 +456,9 @@ fn turned_with(
   count: Size,
   scratch_size: Size,
 ) -> (List<u8>, List<u64>) {
-  var moved = copy records
-  var order = List.filled(count, unwritten)
-  var scratch = dirty_scratch(scratch_size)
-  turn_round(edit moved, record_size, keys, edit order, edit scratch) catch refusal {
-    expect moved == records and order.all(source => source == unwritten)
-    fail refusal
-  }
-
-  expect moved == model.plain_reorder(records, record_size, order)
-  (moved, order)
+  rearranged(records, record_size, count, scratch_size, (edit moved, edit order, edit scratch) => {
+    turn_round(edit moved, record_size, keys, edit order, edit scratch)
+  })
 }
 
 fn turned(records: [u8], record_size: Int, keys: [Key]) -> (List<u8>, List<u64>) {
