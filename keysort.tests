@@ -1,49 +1,84 @@
+// Tests the six calls, in the order that keysort.stet has them.
+
 import random
 import ./src/model
 import ./src/samples { bytes_of }
 
+// ---- Keys and records ----
+
+const letter = Key { offset: 0, size: 1, kind: :text }
+const digit_down = Key { offset: 1, size: 1, kind: :unsigned, direction: :descending }
+
+const int_up = Key { offset: 0, size: 4, kind: :signed }
+const int_down = Key { ..int_up, direction: :descending }
+const double_up = Key { offset: 0, size: 8, kind: :float }
+const double_down = Key { ..double_up, direction: :descending }
+
+const city = Key { offset: 0, size: 8, kind: :text }
+const amount_down = Key { offset: 8, size: 8, kind: :float, direction: :descending }
+const both_keys = [city, amount_down]
+
+const amount_up = Key { ..amount_down, direction: :ascending }
+const city_down = Key { ..city, direction: :descending }
+const opposite_keys = [city_down, amount_up]
+
+// The second key reaches outside a sale.
+const bad_keys = [city, Key { ..amount_down, offset: 9 }]
+
+const plain_nan = F64.from_bits(0x7ff8_0000_0000_0000)
+const odd_nan = F64.from_bits(0xfff8_0000_0000_0123)
+
+fn ints(numbers: [Int]) -> List<u8> { bytes_of(numbers, 4) }
+
+fn doubles(numbers: [F64]) -> List<u8> { bytes_of(numbers.map(x => Int.wrap(x.bits())), 8) }
+
+fn sale(name: Str, amount: F64) -> List<u8> {
+  concat([name, List.filled(8 - name.size, u8(0)), amount.bits().le_bytes()])
+}
+
+// These are in order by both keys, and some that tie have different bytes.
+fn sales() -> List<u8> {
+  concat([
+    sale("Lima", 7.0),
+    sale("Lima\0xyz", 7.0),
+    sale("Lima", plain_nan),
+    sale("Lima", odd_nan),
+    sale("Oslo", 9.0),
+    sale("Oslo", 0.0),
+    sale("Oslo", -0.0),
+    sale("Rome", 1.0),
+  ])
+}
+
+// These are in order by both keys, and none tie.
+fn report() -> List<u8> {
+  concat([
+    sale("Lima", 7.0),
+    sale("Lima", -2.5),
+    sale("Oslo", 9.0),
+    sale("Oslo\0xyz", 1.5),
+    sale("Rome", 4.0),
+  ])
+}
+
+// Returns records that are full of ties, and some of the first keys that they're sorted by.
+fn any_sorted(edit rng: random.Rng, record_size: Int, count: Int) -> (List<u8>, List<Key>) {
+  keys = samples.any_keys(edit rng, record_size)
+  records = model.plain_sort(samples.any_records(edit rng, record_size, count), record_size, keys)
+  (records, copy keys[..keys.size - rng.below(1 + rng.below(keys.size + 1))])
+}
+
+// Half of the time, one record is replaced by another, which may put them out of order.
+fn maybe_disturb(edit rng: random.Rng, edit records: [u8], record_size: Int) {
+  count = records.size / record_size
+  if rng.chance(0.5) { return }
+  records.copy_items(rng.below(count) * record_size, rng.below(count) * record_size, record_size)
+}
+
+// ---- The calls, on copies of their buffers ----
+
 // Scratch memory starts with anything in it.
 fn dirty_scratch(size: Size) -> List<u8> { List.filled(size, u8(0xa5)) }
-
-fn reordered(items: [u8], item_size: Int, order: [u64], scratch_size: Size) -> List<u8> {
-  var moved = copy items, scratch = dirty_scratch(scratch_size)
-  reorder(edit moved, item_size, order, edit scratch) catch refusal {
-    expect moved == items
-    fail refusal
-  }
-
-  moved
-}
-
-test "an item comes from the position that the order names" {
-  expect reordered("aabbccdd", 2, [2, 0, 1, 3], 32) == "ccaabbdd".bytes
-}
-
-test "an empty array is reordered, whatever its items' size" {
-  expect reordered("", each(1, Int.max_value()), [], 0) == []
-}
-
-test "an order that would lose an item is refused" {
-  expect reordered("abc", 1, [2, 0, 0], 24) fails :bad_order
-  expect reordered("abc", 1, [2, 0, each(3, u64.max_value())], 24) fails :bad_order
-}
-
-test "a companion of the wrong size is refused" {
-  expect reordered("aabbcc", each(1, 2, 4, Int.max_value()), [1, 0], 16) fails :count_mismatch
-  expect reordered("", each(0, -1), [], 16) fails :bad_record_size
-  expect reordered("aabb", 2, [1, 0], 15) fails :scratch_too_small
-}
-
-test "items of any size follow any order" (seed: u32, count: u8, size: u8, is_roomy: Bool) {
-  var rng = random.new(seed)
-  order = samples.any_order(edit rng, count)
-  item_size = Int(size) + 1
-  items = rng.bytes(count * item_size)
-
-  expected = model.plain_reorder(items, item_size, order)
-  scratch_size = count * if is_roomy { max(item_size, 8) } else { 8 }
-  expect reordered(items, item_size, order, scratch_size) == expected
-}
 
 const unwritten = u64.max_value()
 
@@ -84,8 +119,78 @@ fn sorted(records: [u8], record_size: Int, keys: [Key], count: Size) -> List<u8>
   sorted_with(records, record_size, keys, count, 8 * count).0
 }
 
-const letter = Key { offset: 0, size: 1, kind: :text }
-const digit_down = Key { offset: 1, size: 1, kind: :unsigned, direction: :descending }
+fn reordered(items: [u8], item_size: Int, order: [u64], scratch_size: Size) -> List<u8> {
+  var moved = copy items, scratch = dirty_scratch(scratch_size)
+  reorder(edit moved, item_size, order, edit scratch) catch refusal {
+    expect moved == items
+    fail refusal
+  }
+
+  moved
+}
+
+// Lists the groups into an array with this much room, and returns the part that was written.
+fn listed(records: [u8], record_size: Int, keys: [Key], room: Size) -> List<u64> {
+  var starts = List.filled(room, unwritten)
+  count = list_groups(records, record_size, keys, edit starts) catch refusal {
+    expect starts.all(start => start == unwritten)
+    fail refusal
+  }
+
+  expect starts[count..].all(start => start == unwritten)
+  copy starts[..count]
+}
+
+// Returns how many records are kept, and the order.
+fn kept_with(
+  records: [u8],
+  record_size: Int,
+  keys: [Key],
+  choice: Choice,
+  count: Size,
+  scratch_size: Size,
+) -> (Int, List<u64>) {
+  var kept_count = 0
+  (_, order) = rearranged(
+    records,
+    record_size,
+    count,
+    scratch_size,
+    (edit moved, edit sources, edit scratch) => {
+      kept_count = keep_one(edit moved, record_size, keys, choice, edit sources, edit scratch)
+    },
+  )
+
+  (kept_count, order)
+}
+
+fn kept_sales(keys: [Key], choice: Choice) -> (Int, List<u64>) {
+  kept_with(sales(), 16, keys, choice, 8, 64)
+}
+
+fn found(records: [u8], record_size: Int, keys: [Key], sample: [u8]) -> (Int, Int) {
+  group = find_group(records, record_size, keys, sample)
+  (group.start, group.count)
+}
+
+fn turned_with(
+  records: [u8],
+  record_size: Int,
+  keys: [Key],
+  count: Size,
+  scratch_size: Size,
+) -> (List<u8>, List<u64>) {
+  rearranged(records, record_size, count, scratch_size, (edit moved, edit order, edit scratch) => {
+    turn_round(edit moved, record_size, keys, edit order, edit scratch)
+  })
+}
+
+fn turned(records: [u8], record_size: Int, keys: [Key]) -> (List<u8>, List<u64>) {
+  count = records.size / record_size
+  turned_with(records, record_size, keys, count, 8 * count)
+}
+
+// ---- Sorting ----
 
 test "a later key breaks ties, and records that still tie keep their order" {
   expect sorted("b1p a1q b2r a1s a2t ", 4, [letter, digit_down], 5) == "a2t a1q a1s b2r b1p ".bytes
@@ -170,131 +275,39 @@ test "a sort with too little scratch memory is refused" {
   expect sorted_with("cab", 1, [letter], 3, 23) fails :scratch_too_small
 }
 
-const city = Key { offset: 0, size: 8, kind: :text }
-const amount_down = Key { offset: 8, size: 8, kind: :float, direction: :descending }
-const both_keys = [city, amount_down]
+// ---- Reordering ----
 
-const plain_nan = F64.from_bits(0x7ff8_0000_0000_0000)
-const odd_nan = F64.from_bits(0xfff8_0000_0000_0123)
-
-fn sale(name: Str, amount: F64) -> List<u8> {
-  concat([name, List.filled(8 - name.size, u8(0)), amount.bits().le_bytes()])
+test "an item comes from the position that the order names" {
+  expect reordered("aabbccdd", 2, [2, 0, 1, 3], 32) == "ccaabbdd".bytes
 }
 
-// These are in order by both keys, and some that tie have different bytes.
-fn sales() -> List<u8> {
-  concat([
-    sale("Lima", 7.0),
-    sale("Lima\0xyz", 7.0),
-    sale("Lima", plain_nan),
-    sale("Lima", odd_nan),
-    sale("Oslo", 9.0),
-    sale("Oslo", 0.0),
-    sale("Oslo", -0.0),
-    sale("Rome", 1.0),
-  ])
+test "an empty array is reordered, whatever its items' size" {
+  expect reordered("", each(1, Int.max_value()), [], 0) == []
 }
 
-fn found(records: [u8], record_size: Int, keys: [Key], sample: [u8]) -> (Int, Int) {
-  group = find_group(records, record_size, keys, sample)
-  (group.start, group.count)
+test "an order that would lose an item is refused" {
+  expect reordered("abc", 1, [2, 0, 0], 24) fails :bad_order
+  expect reordered("abc", 1, [2, 0, each(3, u64.max_value())], 24) fails :bad_order
 }
 
-test "a find gives the records that tie with the sample" {
-  expect found(sales(), 16, both_keys, sale("Oslo", -0.0)) == (5, 2)
-  expect found(sales(), 16, both_keys, sale("Lima", each(plain_nan, -plain_nan, odd_nan))) == (2, 2)
-  expect found(sales(), 16, [city], sale("Oslo", each(5.0, plain_nan))) == (4, 3)
-  expect found(sales(), 16, [], sale("Zug", 1.0)) == (0, 8)
+test "a companion of the wrong size is refused" {
+  expect reordered("aabbcc", each(1, 2, 4, Int.max_value()), [1, 0], 16) fails :count_mismatch
+  expect reordered("", each(0, -1), [], 16) fails :bad_record_size
+  expect reordered("aabb", 2, [1, 0], 15) fails :scratch_too_small
 }
 
-test "a find that has no match gives where the sample would go" {
-  expect found(sales(), 16, both_keys, sale("Oslo", 5.0)) == (5, 0)
-  expect found(sales(), 16, both_keys, sale("Oslo", plain_nan)) == (7, 0)
-  expect found(sales(), 16, both_keys, sale("Zug", 1.0)) == (8, 0)
-  expect found(sales(), 16, [city], sale("Bern", each(5.0, plain_nan))) == (0, 0)
-  expect found("", 16, both_keys, sale("Oslo", 5.0)) == (0, 0)
-}
-
-test "a sample that isn't one record is refused" {
-  expect found(sales(), 16, both_keys, sales()[..each(0, 15, 17, 32)]) fails :bad_sample_size
-  expect found("", 16, [], "") fails :bad_sample_size
-}
-
-// The second key reaches outside a sale.
-const bad_keys = [city, Key { ..amount_down, offset: 9 }]
-
-test "a find refuses bad keys and sizes" {
-  sample = sale("Oslo", 5.0)
-  expect found(sales()[..each(0, 128)], 16, bad_keys, sample) fails :key_outside_record(1)
-  expect found(sales(), 16, [Key { ..amount_down, size: 2 }], sample) fails :bad_key_size(0)
-  expect found(sales(), each(0, -16), [], sample) fails :bad_record_size
-  expect found(sales()[..127], 16, both_keys, sample) fails :partial_record
-}
-
-// Returns records that are full of ties, and some of the first keys that they're sorted by.
-fn any_sorted(edit rng: random.Rng, record_size: Int, count: Int) -> (List<u8>, List<Key>) {
-  keys = samples.any_keys(edit rng, record_size)
-  records = model.plain_sort(samples.any_records(edit rng, record_size, count), record_size, keys)
-  (records, copy keys[..keys.size - rng.below(1 + rng.below(keys.size + 1))])
-}
-
-test "a find agrees with a count of every record" (seed: Int, size: u8, count: u8) {
+test "items of any size follow any order" (seed: u32, count: u8, size: u8, is_roomy: Bool) {
   var rng = random.new(seed)
-  record_size = 1 + size % 80
-  (all, keys) = any_sorted(edit rng, record_size, Int(count) + 1)
+  order = samples.any_order(edit rng, count)
+  item_size = Int(size) + 1
+  items = rng.bytes(count * item_size)
 
-  // The sample is taken out, so it may have no match.
-  at = rng.below(Int(count) + 1)
-  sample = all.chunk(at, record_size)
-  records = concat([all[..at * record_size], all[(at + 1) * record_size..]])
-  expect found(records, record_size, keys, sample)
-    == model.plain_find(records, record_size, keys, sample)
-  expect found(all, record_size, keys, sample) == model.plain_find(all, record_size, keys, sample)
+  expected = model.plain_reorder(items, item_size, order)
+  scratch_size = count * if is_roomy { max(item_size, 8) } else { 8 }
+  expect reordered(items, item_size, order, scratch_size) == expected
 }
 
-fn expect_refused_or_inside(records: [u8], record_size: Int, keys: [Key], sample: [u8]) {
-  if model.looks_in_order(records, record_size, keys) {
-    (start, count) = found(records, record_size, keys, sample)
-    expect start + count <= records.size / record_size
-  } else {
-    at = model.plain_descent(records, record_size, keys) else panic("they're all in order")
-    expect found(records, record_size, keys, sample) fails :out_of_order(at)
-  }
-}
-
-test "a find refuses records that aren't in order, or stays inside them" (
-  records: List<u8>,
-  sample: u8,
-) {
-  expect_refused_or_inside(records, 1, [letter], [sample])
-}
-
-test "a find by keys with some directions switched is refused as the model says" (
-  seed: Int,
-  size: u8,
-  count: u8,
-) {
-  var rng = random.new(seed)
-  (record_size, total) = (1 + size % 80, 1 + 2 * Int(count) + rng.below(2))
-  var (records, keys) = any_sorted(edit rng, record_size, total)
-  for at, switched in model.opposite_keys(keys) {
-    if rng.chance(0.5) { keys[at] = switched }
-  }
-
-  expect_refused_or_inside(records, record_size, keys, records.chunk(rng.below(total), record_size))
-}
-
-// Lists the groups into an array with this much room, and returns the part that was written.
-fn listed(records: [u8], record_size: Int, keys: [Key], room: Size) -> List<u64> {
-  var starts = List.filled(room, unwritten)
-  count = list_groups(records, record_size, keys, edit starts) catch refusal {
-    expect starts.all(start => start == unwritten)
-    fail refusal
-  }
-
-  expect starts[count..].all(start => start == unwritten)
-  copy starts[..count]
-}
+// ---- Listing ----
 
 test "a listing gives where each group starts, and leaves the rest of the array alone" {
   expect listed(sales(), 16, both_keys, each(5, 6)) == [0, 2, 4, 5, 7]
@@ -307,8 +320,6 @@ test "a listing gives where each group starts, and leaves the rest of the array 
 test "an array that's too short is refused, with the number of groups" {
   expect listed(sales(), 16, both_keys, each(0, 4)) fails :too_many_groups(5)
 }
-
-const amount_up = Key { ..amount_down, direction: :ascending }
 
 test "a listing refuses records that aren't in order, before it refuses a short array" {
   expect listed(sales(), 16, [amount_down], each(1, 8)) fails :out_of_order(4)
@@ -328,13 +339,6 @@ test "a group that starts at the edge of a batch is listed" {
   expect listed(records, 1, [Key { ..letter, kind: each(:text, :signed) }], 3) == [0, u64(at)]
 }
 
-// Half of the time, one record is replaced by another, which may put them out of order.
-fn maybe_disturb(edit rng: random.Rng, edit records: [u8], record_size: Int) {
-  count = records.size / record_size
-  if rng.chance(0.5) { return }
-  records.copy_items(rng.below(count) * record_size, rng.below(count) * record_size, record_size)
-}
-
 test "a listing agrees with a comparison of every pair" (seed: Int, size: u8, count: u8) {
   var rng = random.new(seed)
   (record_size, total) = (1 + size % 80, 1 + 2 * Int(count))
@@ -349,32 +353,7 @@ test "a listing agrees with a comparison of every pair" (seed: Int, size: u8, co
   }
 }
 
-// Returns how many records are kept, and the order.
-fn kept_with(
-  records: [u8],
-  record_size: Int,
-  keys: [Key],
-  choice: Choice,
-  count: Size,
-  scratch_size: Size,
-) -> (Int, List<u64>) {
-  var kept_count = 0
-  (_, order) = rearranged(
-    records,
-    record_size,
-    count,
-    scratch_size,
-    (edit moved, edit sources, edit scratch) => {
-      kept_count = keep_one(edit moved, record_size, keys, choice, edit sources, edit scratch)
-    },
-  )
-
-  (kept_count, order)
-}
-
-fn kept_sales(keys: [Key], choice: Choice) -> (Int, List<u64>) {
-  kept_with(sales(), 16, keys, choice, 8, 64)
-}
+// ---- Keeping ----
 
 test "the kept records move to the front, and both parts stay in order" {
   expect kept_sales(both_keys, :first) == (5, [0, 2, 4, 5, 7, 1, 3, 6])
@@ -442,43 +421,119 @@ test "keeping agrees with a comparison of every pair" (
     == (chosen.size, chosen + others)
 }
 
-test "no records have no groups, whatever their size" {
-  record_size = each((1 << 56) + 1, Int.max_value())
-  expect listed("", record_size, [letter], 0) == []
-  expect kept_with("", record_size, [letter], :first, 0, 0) == (0, [])
-  expect found("", record_size, [letter], "a") fails :bad_sample_size
+// ---- Finding ----
+
+test "a find gives the records that tie with the sample" {
+  expect found(sales(), 16, both_keys, sale("Oslo", -0.0)) == (5, 2)
+  expect found(sales(), 16, both_keys, sale("Lima", each(plain_nan, -plain_nan, odd_nan))) == (2, 2)
+  expect found(sales(), 16, [city], sale("Oslo", each(5.0, plain_nan))) == (4, 3)
+  expect found(sales(), 16, [], sale("Zug", 1.0)) == (0, 8)
 }
 
-fn turned_with(
-  records: [u8],
-  record_size: Int,
-  keys: [Key],
-  count: Size,
-  scratch_size: Size,
-) -> (List<u8>, List<u64>) {
-  rearranged(records, record_size, count, scratch_size, (edit moved, edit order, edit scratch) => {
-    turn_round(edit moved, record_size, keys, edit order, edit scratch)
-  })
+test "a find that has no match gives where the sample would go" {
+  expect found(sales(), 16, both_keys, sale("Oslo", 5.0)) == (5, 0)
+  expect found(sales(), 16, both_keys, sale("Oslo", plain_nan)) == (7, 0)
+  expect found(sales(), 16, both_keys, sale("Zug", 1.0)) == (8, 0)
+  expect found(sales(), 16, [city], sale("Bern", each(5.0, plain_nan))) == (0, 0)
+  expect found("", 16, both_keys, sale("Oslo", 5.0)) == (0, 0)
 }
 
-fn turned(records: [u8], record_size: Int, keys: [Key]) -> (List<u8>, List<u64>) {
-  count = records.size / record_size
-  turned_with(records, record_size, keys, count, 8 * count)
+test "a sample that isn't one record is refused" {
+  expect found(sales(), 16, both_keys, sales()[..each(0, 15, 17, 32)]) fails :bad_sample_size
+  expect found("", 16, [], "") fails :bad_sample_size
 }
 
-const city_down = Key { ..city, direction: :descending }
-const opposite_keys = [city_down, amount_up]
-
-// These are in order by both keys, and none tie.
-fn report() -> List<u8> {
-  concat([
-    sale("Lima", 7.0),
-    sale("Lima", -2.5),
-    sale("Oslo", 9.0),
-    sale("Oslo\0xyz", 1.5),
-    sale("Rome", 4.0),
-  ])
+test "a find refuses bad keys and sizes" {
+  sample = sale("Oslo", 5.0)
+  expect found(sales()[..each(0, 128)], 16, bad_keys, sample) fails :key_outside_record(1)
+  expect found(sales(), 16, [Key { ..amount_down, size: 2 }], sample) fails :bad_key_size(0)
+  expect found(sales(), each(0, -16), [], sample) fails :bad_record_size
+  expect found(sales()[..127], 16, both_keys, sample) fails :partial_record
 }
+
+test "a find agrees with a count of every record" (seed: Int, size: u8, count: u8) {
+  var rng = random.new(seed)
+  record_size = 1 + size % 80
+  (all, keys) = any_sorted(edit rng, record_size, Int(count) + 1)
+
+  // The sample is taken out, so it may have no match.
+  at = rng.below(Int(count) + 1)
+  sample = all.chunk(at, record_size)
+  records = concat([all[..at * record_size], all[(at + 1) * record_size..]])
+  expect found(records, record_size, keys, sample)
+    == model.plain_find(records, record_size, keys, sample)
+  expect found(all, record_size, keys, sample) == model.plain_find(all, record_size, keys, sample)
+}
+
+fn expect_refused_or_inside(records: [u8], record_size: Int, keys: [Key], sample: [u8]) {
+  if model.looks_in_order(records, record_size, keys) {
+    (start, count) = found(records, record_size, keys, sample)
+    expect start + count <= records.size / record_size
+  } else {
+    at = model.plain_descent(records, record_size, keys) else panic("they're all in order")
+    expect found(records, record_size, keys, sample) fails :out_of_order(at)
+  }
+}
+
+test "a find refuses records that aren't in order, or stays inside them" (
+  records: List<u8>,
+  sample: u8,
+) {
+  expect_refused_or_inside(records, 1, [letter], [sample])
+}
+
+test "a find by keys with some directions switched is refused as the model says" (
+  seed: Int,
+  size: u8,
+  count: u8,
+) {
+  var rng = random.new(seed)
+  (record_size, total) = (1 + size % 80, 1 + 2 * Int(count) + rng.below(2))
+  var (records, keys) = any_sorted(edit rng, record_size, total)
+  for at, switched in model.opposite_keys(keys) {
+    if rng.chance(0.5) { keys[at] = switched }
+  }
+
+  expect_refused_or_inside(records, record_size, keys, records.chunk(rng.below(total), record_size))
+}
+
+test "after a turn, a find by the old keys is refused" {
+  (records, _) = turned(ints([1, 2, 3, 4, 5]), 4, [int_up])
+  expect records == ints([5, 4, 3, 2, 1])
+  expect found(records, 4, [int_up], ints([each(0..=6)])) fails :out_of_order(1)
+  expect found(records, 4, [int_down], ints([4])) == (1, 1)
+}
+
+test "a find refuses bad keys and sizes before records that aren't in order" {
+  records = ints([5, 4, 3, 2, 1])
+  expect found(records, 4, [int_up, double_up], ints([4])) fails :key_outside_record(1)
+  expect found(records[..19], 4, [int_up], ints([4])) fails :partial_record
+  expect found(records, 4, [int_up], "abc") fails :bad_sample_size
+}
+
+test "a find by the old keys is refused when the turned records end with a NaN" {
+  records = doubles([9.0, 9.0, 4.0, 2.0, 1.0, plain_nan])
+  expect found(records, 8, [double_up], doubles([each(9.0, plain_nan)])) fails :out_of_order(2)
+  expect found(records, 8, [double_down], doubles([9.0])) == (0, 2)
+  expect found(records, 8, [double_down], doubles([odd_nan])) == (5, 1)
+}
+
+test "only the first, the middle and the last record decide whether a find is refused" {
+  sample = ints([each(0..=10)])
+  expect found(ints([2, 1, 5, 6, 3]), 4, [int_up], sample) fails :out_of_order(1)
+  expect found(ints([1, 2, 9, 3]), 4, [int_up], sample) fails :out_of_order(3)
+  expect found(ints([2, 1]), 4, [int_up], sample) fails :out_of_order(1)
+
+  (start, count) = found(ints([1, 9, 2, 3]), 4, [int_up], sample)
+  expect start + count <= 4
+}
+
+test "a find accepts records that all tie, and one record or none, in either direction" {
+  count = each(0, 1, 3)
+  expect found(ints([7, 7, 7][..count]), 4, [each(int_up, int_down)], ints([7])) == (0, count)
+}
+
+// ---- Turning ----
 
 test "turned records run from the far end back to the start, and a companion follows" {
   (records, order) = turned(report(), 16, both_keys)
@@ -522,22 +577,6 @@ test "turning refuses bad keys and sizes" {
   expect turned(report()[..each(0, 80)], 16, bad_keys) fails :key_outside_record(1)
   expect turned(report(), 16, [Key { ..city, size: 0 }]) fails :bad_key_size(0)
   expect turned_with(report(), each(0, -16), [], 5, 40) fails :bad_record_size
-}
-
-test "of several faults, turning gives the one that keeping does" {
-  (records, record_size) = (report()[..each(0, 79, 80)], each(0, 16))
-  keys = [both_keys, bad_keys, opposite_keys][each(0..3)]
-  (count, scratch_size) = (each(4, 5), each(31, 40))
-  _ = kept_with(records, record_size, keys, :first, count, scratch_size) catch expected {
-    _ = turned_with(records, record_size, keys, count, scratch_size) catch refusal {
-      expect refusal == expected
-      return
-    }
-
-    panic("only keeping was refused")
-  }
-
-  expect turned_with(records, record_size, keys, count, scratch_size).1 == [4, 3, 2, 1, 0]
 }
 
 test "signed numbers are turned, and so is one record or none" {
@@ -612,51 +651,6 @@ test "records that are alike in more keys than a byte can count are turned" {
   expect turned(sales(), 16, keys).1 == [7, 5, 6, 4, 0, 1, 2, 3]
 }
 
-fn ints(numbers: [Int]) -> List<u8> { bytes_of(numbers, 4) }
-
-fn doubles(numbers: [F64]) -> List<u8> { bytes_of(numbers.map(x => Int.wrap(x.bits())), 8) }
-
-const int_up = Key { offset: 0, size: 4, kind: :signed }
-const int_down = Key { ..int_up, direction: :descending }
-const double_up = Key { offset: 0, size: 8, kind: :float }
-const double_down = Key { ..double_up, direction: :descending }
-
-test "after a turn, a find by the old keys is refused" {
-  (records, _) = turned(ints([1, 2, 3, 4, 5]), 4, [int_up])
-  expect records == ints([5, 4, 3, 2, 1])
-  expect found(records, 4, [int_up], ints([each(0..=6)])) fails :out_of_order(1)
-  expect found(records, 4, [int_down], ints([4])) == (1, 1)
-}
-
-test "a find refuses bad keys and sizes before records that aren't in order" {
-  records = ints([5, 4, 3, 2, 1])
-  expect found(records, 4, [int_up, double_up], ints([4])) fails :key_outside_record(1)
-  expect found(records[..19], 4, [int_up], ints([4])) fails :partial_record
-  expect found(records, 4, [int_up], "abc") fails :bad_sample_size
-}
-
-test "a find by the old keys is refused when the turned records end with a NaN" {
-  records = doubles([9.0, 9.0, 4.0, 2.0, 1.0, plain_nan])
-  expect found(records, 8, [double_up], doubles([each(9.0, plain_nan)])) fails :out_of_order(2)
-  expect found(records, 8, [double_down], doubles([9.0])) == (0, 2)
-  expect found(records, 8, [double_down], doubles([odd_nan])) == (5, 1)
-}
-
-test "only the first, the middle and the last record decide whether a find is refused" {
-  sample = ints([each(0..=10)])
-  expect found(ints([2, 1, 5, 6, 3]), 4, [int_up], sample) fails :out_of_order(1)
-  expect found(ints([1, 2, 9, 3]), 4, [int_up], sample) fails :out_of_order(3)
-  expect found(ints([2, 1]), 4, [int_up], sample) fails :out_of_order(1)
-
-  (start, count) = found(ints([1, 9, 2, 3]), 4, [int_up], sample)
-  expect start + count <= 4
-}
-
-test "a find accepts records that all tie, and one record or none, in either direction" {
-  count = each(0, 1, 3)
-  expect found(ints([7, 7, 7][..count]), 4, [each(int_up, int_down)], ints([7])) == (0, count)
-}
-
 test "both zeros keep their order in a turn, and NaNs stay last in each key" {
   records = concat([
     doubles([0.0, 0.0]),
@@ -672,4 +666,29 @@ test "both zeros keep their order in a turn, and NaNs stay last in each key" {
   (moved, order) = turned(records, 16, keys)
   expect order == [4, 2, 0, 1, 3, 6, 5]
   expect turned(moved, 16, model.opposite_keys(keys)) == (records, [2, 3, 1, 4, 0, 6, 5])
+}
+
+// ---- Rules that several calls share ----
+
+test "no records have no groups, whatever their size" {
+  record_size = each((1 << 56) + 1, Int.max_value())
+  expect listed("", record_size, [letter], 0) == []
+  expect kept_with("", record_size, [letter], :first, 0, 0) == (0, [])
+  expect found("", record_size, [letter], "a") fails :bad_sample_size
+}
+
+test "of several faults, turning gives the one that keeping does" {
+  (records, record_size) = (report()[..each(0, 79, 80)], each(0, 16))
+  keys = [both_keys, bad_keys, opposite_keys][each(0..3)]
+  (count, scratch_size) = (each(4, 5), each(31, 40))
+  _ = kept_with(records, record_size, keys, :first, count, scratch_size) catch expected {
+    _ = turned_with(records, record_size, keys, count, scratch_size) catch refusal {
+      expect refusal == expected
+      return
+    }
+
+    panic("only keeping was refused")
+  }
+
+  expect turned_with(records, record_size, keys, count, scratch_size).1 == [4, 3, 2, 1, 0]
 }
