@@ -11,6 +11,7 @@ const digit_down = Key { offset: 1, size: 1, kind: :unsigned, direction: :descen
 
 const int_up = Key { offset: 0, size: 4, kind: :signed }
 const int_down = Key { ..int_up, direction: :descending }
+const int_outside = Key { ..int_up, offset: 1 }
 const double_up = Key { offset: 0, size: 8, kind: :float }
 const double_down = Key { ..double_up, direction: :descending }
 
@@ -208,6 +209,17 @@ test "NaNs go last in either direction, and keep their bits and their order" {
     == bytes_of([two, one, nan, other_nan], 4)
 }
 
+test "signed numbers of 3 bytes are sorted, out to the ends of their range" {
+  records = bytes_of([-1, 8_388_607, -8_388_608, 0, 256, -1], 3)
+  expect sorted_with(records, 3, [Key { ..int_down, size: 3 }], 6, 48).1 == [1, 4, 3, 0, 5, 2]
+}
+
+test "keys may overlap" {
+  whole = Key { ..int_up, kind: :unsigned }
+  keys = [Key { ..whole, size: 1, direction: :descending }, whole]
+  expect sorted_with(ints([513, 258, 257, 514]), 4, keys, 4, 32).1 == [1, 3, 2, 0]
+}
+
 test "a bad key is refused, even if it would never be read" {
   outside = Key { offset: 1, size: 2, kind: :signed }
   expect sorted("b1a2", 2, [letter, outside], 2) fails :key_outside_record(1)
@@ -275,6 +287,13 @@ test "a sort with too little scratch memory is refused" {
   expect sorted_with("cab", 1, [letter], 3, 23) fails :scratch_too_small
 }
 
+test "of several faults, a sort gives a key's size, then its place, and then the order's size" {
+  records = ints([1, 2, 3])
+  expect sorted(records, 4, [Key { offset: 3, size: 2, kind: :float }], 3) fails :bad_key_size(0)
+  expect sorted_with(records, 4, [int_outside], 2, 0) fails :key_outside_record(0)
+  expect sorted_with(records, 4, [int_up], 2, 0) fails :count_mismatch
+}
+
 // ---- Reordering ----
 
 test "an item comes from the position that the order names" {
@@ -294,6 +313,17 @@ test "a companion of the wrong size is refused" {
   expect reordered("aabbcc", each(1, 2, 4, Int.max_value()), [1, 0], 16) fails :count_mismatch
   expect reordered("", each(0, -1), [], 16) fails :bad_record_size
   expect reordered("aabb", 2, [1, 0], 15) fails :scratch_too_small
+}
+
+test "a companion that's refused can be given again with the same order" {
+  (_, order) = sorted_with(ints([30, 10, 20]), 4, [int_up], 3, 24)
+  expect order == [1, 2, 0]
+  expect reordered(ints([101, 102, 103, 104]), 4, order, 32) fails :count_mismatch
+  expect reordered(ints([101, 102, 103]), 4, order, 32) == ints([102, 103, 101])
+}
+
+test "too little scratch memory is refused before a bad order" {
+  expect reordered(ints([1, 2, 3]), 4, [0, 0, 1], 23) fails :scratch_too_small
 }
 
 test "items of any size follow any order" (seed: u32, count: u8, size: u8, is_roomy: Bool) {
@@ -331,6 +361,12 @@ test "a listing refuses bad keys and sizes" {
   expect listed(sales(), 16, [Key { ..city, size: 0 }], 8) fails :bad_key_size(0)
   expect listed(sales(), each(0, -16), [], 8) fails :bad_record_size
   expect listed(sales()[..127], 16, both_keys, 8) fails :partial_record
+}
+
+test "of several faults, a listing gives a bad key, and then a partial record" {
+  records = ints([3, 2, 1])
+  expect listed(records[..11], 4, [int_outside], 0) fails :key_outside_record(0)
+  expect listed(records[..11], 4, [int_up], 0) fails :partial_record
 }
 
 test "a group that starts at the edge of a batch is listed" {
@@ -377,6 +413,14 @@ test "a companion follows the kept records" {
     == [103, 106, 107, 100, 101, 102, 104, 105]
 }
 
+test "after keeping, the rejects are in order but the whole buffer isn't" {
+  var records = ints([1, 1, 2, 2, 3]), order = [u64(0); 5], scratch = dirty_scratch(40)
+  expect keep_one(edit records, 4, [int_up], :last, edit order, edit scratch) == 3
+  expect records == ints([1, 2, 3, 1, 2]) and order == [1, 3, 4, 0, 2]
+  expect listed(records, 4, [int_up], 5) fails :out_of_order(3)
+  expect listed(records[12..], 4, [int_up], 5) == [0, 1]
+}
+
 test "keeping refuses records that aren't in order" {
   expect kept_sales([amount_down], each(Choice.all)) fails :out_of_order(4)
   expect kept_sales([city, amount_up], each(Choice.all)) fails :out_of_order(5)
@@ -390,6 +434,12 @@ test "keeping refuses bad keys and sizes" {
   expect kept_with(sales()[..127], 16, both_keys, :first, each(7, 8), 64) fails :partial_record
   expect kept_with(sales(), 16, both_keys, :first, each(0, 7, 9), 72) fails :count_mismatch
   expect kept_with(sales(), 16, both_keys, :first, 8, 63) fails :scratch_too_small
+}
+
+test "of several faults, keeping gives the order's size, and then the scratch memory's" {
+  (records, choice) = (ints([3, 2, 1]), each(Choice.all))
+  expect kept_with(records, 4, [int_up], choice, 2, 0) fails :count_mismatch
+  expect kept_with(records, 4, [int_up], choice, 3, 23) fails :scratch_too_small
 }
 
 test "keeping agrees with a comparison of every pair" (
@@ -449,6 +499,10 @@ test "a find refuses bad keys and sizes" {
   expect found(sales(), 16, [Key { ..amount_down, size: 2 }], sample) fails :bad_key_size(0)
   expect found(sales(), each(0, -16), [], sample) fails :bad_record_size
   expect found(sales()[..127], 16, both_keys, sample) fails :partial_record
+}
+
+test "a find refuses a partial record before a sample of the wrong size" {
+  expect found(ints([3, 2, 1])[..11], 4, [int_up], "abc") fails :partial_record
 }
 
 test "a find agrees with a count of every record" (seed: Int, size: u8, count: u8) {
@@ -516,6 +570,15 @@ test "a find by the old keys is refused when the turned records end with a NaN" 
   expect found(records, 8, [double_up], doubles([each(9.0, plain_nan)])) fails :out_of_order(2)
   expect found(records, 8, [double_down], doubles([9.0])) == (0, 2)
   expect found(records, 8, [double_down], doubles([odd_nan])) == (5, 1)
+}
+
+test "NaNs can hide a turn from a find by the old keys, though not from a listing" {
+  (records, order) = turned(doubles([1.0, 2.0, plain_nan, plain_nan]), 8, [double_up])
+  expect order == [1, 0, 2, 3]
+  expect listed(records, 8, [double_up], 4) fails :out_of_order(1)
+
+  (start, count) = found(records, 8, [double_up], doubles([1.0]))
+  expect start + count <= 4
 }
 
 test "only the first, the middle and the last record decide whether a find is refused" {

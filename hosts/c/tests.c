@@ -114,7 +114,7 @@ static void test_a_find_by_the_old_keys_is_refused(void) {
   EXPECT(result.failed.kind == keysort_Refusal_out_of_order && result.failed.out_of_order == 1);
 }
 
-// Its variables are static because keysort_TRY uses a form of setjmp.
+// The variables here and in the next test are static because keysort_TRY uses a form of setjmp.
 static void test_misuse_stops_before_anything_moves(void) {
   static int values[] = {30, 20, 10, 0, 0, 0, 0, 0};
   static uint8_t scratch[2 * keysort_scratch_per_record];
@@ -131,6 +131,23 @@ static void test_misuse_stops_before_anything_moves(void) {
   EXPECT(keysort_TRY(NULL, keysort_keep_one(records, 4, keys, 2, order, BYTES(scratch))) !=
          keysort_RETURNED);
   EXPECT(values[0] == 30 && values[1] == 20);
+}
+
+static void test_a_turn_can_be_made_again_after_a_stop(void) {
+  static int values[] = {1, 2};
+  static uint8_t scratch[2 * keysort_scratch_per_record];
+  static uint64_t positions[] = {7, 7};
+  static keysort_Key key = {.size = 4, .kind = keysort_Kind_signed, .direction = 2};
+  static const keysort_KeySlice keys = {&key, 1};
+  static const keysort_MutableU64Slice order = {positions, 2};
+
+  EXPECT(keysort_TRY(NULL, keysort_turn_round(BYTES(values), 4, keys, order, BYTES(scratch))) !=
+         keysort_RETURNED);
+  EXPECT(values[0] == 1 && values[1] == 2 && positions[0] == 7 && positions[1] == 7);
+
+  key.direction = keysort_Direction_ascending;
+  EXPECT(is_ok(keysort_turn_round(BYTES(values), 4, keys, order, BYTES(scratch))));
+  EXPECT(values[0] == 2 && values[1] == 1 && positions[0] == 1 && positions[1] == 0);
 }
 
 enum { SMALL_COUNT = 1 << 14, LARGE_COUNT = 1 << 19, MAX_SIZE = 100, ARENA_SIZE = 1 << 26 };
@@ -323,6 +340,7 @@ static void *run_tests(void *rounds) {
   test_a_refused_turn_moves_nothing();
   test_a_find_by_the_old_keys_is_refused();
   test_misuse_stops_before_anything_moves();
+  test_a_turn_can_be_made_again_after_a_stop();
   test_the_deepest_ties();
   test_random_tables(*(int *)rounds);
   return NULL;
