@@ -1,23 +1,14 @@
 #!/bin/sh
-# Builds the library for C, and runs the C programs against it. It runs in the package's folder.
+# Runs the C tests and the small caller against the built library.
 set -eu
+. hosts/c/build.sh
 
-stet build --lib c keysort.stet -o dist/c
+build_library hosts
+run hosts/c/tests.c
+run hosts/c/threads.c
 
-compile() {
-  cc -O2 -Wall -Wextra -Werror -iquote dist/c "hosts/c/$1.c" dist/c/libkeysort.a -pthread \
-    -o "dist/$1"
-}
-
-compile tests
-dist/tests
-
-compile threads
-dist/threads
-
-compile nightly
-dist/nightly > dist/nightly.out
-diff hosts/c/nightly.expected dist/nightly.out
+run hosts/c/nightly.c > "$out/nightly.out"
+diff hosts/c/nightly.expected "$out/nightly.out"
 
 # The README's examples for groups and for turning have to print what the README says.
 readme_block() {
@@ -25,15 +16,10 @@ readme_block() {
 }
 
 for section in Groups Turning; do
-  readme_block "$section" c > dist/example.c
-  cc -O2 -Wall -Wextra -Werror -iquote dist/c dist/example.c dist/c/libkeysort.a -pthread \
-    -o dist/example
-  dist/example > dist/example.out
-  readme_block "$section" text | diff - dist/example.out
+  readme_block "$section" c > "$out/example.c"
+  run "$out/example.c" > "$out/example.out"
+  readme_block "$section" text | diff - "$out/example.out"
 done
 
-compile scale
-dist/scale 5000000
-
-compile night
-dist/night 3000000
+run hosts/c/scale.c 5000000
+run hosts/c/night.c 3000000

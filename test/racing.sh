@@ -1,8 +1,7 @@
 #!/bin/sh
-# Checks that turns take less time than sorts. It runs in the package's folder.
+# Checks that turns take less time than sorts.
 set -eu
+. hosts/c/build.sh
 
-stet build --lib c keysort.stet -o dist/racing
-cc -O2 -Wall -Wextra -Werror -iquote dist/racing hosts/c/racing.c \
-  dist/racing/libkeysort.a -pthread -o dist/racing/racing
-dist/racing/racing 100
+build_library racing
+run hosts/c/racing.c 100
