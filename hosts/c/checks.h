@@ -40,11 +40,10 @@ static inline uint64_t mix(uint64_t word) {
   return word ^ word >> 31;
 }
 
+static uint64_t random_state;
+
 // This is SplitMix64, from a fixed seed, so every run has the same inputs.
-static inline uint64_t random_word(void) {
-  static uint64_t state;
-  return mix(state += 0x9e3779b97f4a7c15);
-}
+static inline uint64_t random_word(void) { return mix(random_state += 0x9e3779b97f4a7c15); }
 
 static inline size_t random_below(size_t limit) { return random_word() % limit; }
 
