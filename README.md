@@ -224,7 +224,7 @@ aborts the program before anything moves, unless the call is in `keysort_TRY`.
 ## Speed
 
 These are seconds for 10 million records of 64 bytes, with the least scratch, on one core of a
-shared virtual Xeon, where times vary by a quarter. [hosts/c/night.c](hosts/c/night.c) does a
+shared virtual Xeon, where times vary by a quarter. An earlier benchmark did a
 night's work, which is four sorts with two companions each. It takes about 4.7 s, and touches 40 MB
 of its 80 MB of scratch.
 
@@ -235,7 +235,7 @@ of its 80 MB of scratch.
 | The same, with the first 98% in order | 0.38 | 0.05 | 0.09 |
 | Random 64-bit ids | 0.85 | 0.11 | 0.27 |
 
-[hosts/c/scale.c](hosts/c/scale.c) gives `qsort` a comparison that reads the same list of keys.
+[hosts/c/sorting.c](hosts/c/sorting.c) gives `qsort` a comparison that reads the same list of keys.
 
 | Keys | keysort | qsort |
 |-|-:|-:|

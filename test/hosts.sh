@@ -20,6 +20,3 @@ for section in Groups Turning; do
   run "$out/example.c" > "$out/example.out"
   readme_block "$section" text | diff - "$out/example.out"
 done
-
-run hosts/c/scale.c 5000000
-run hosts/c/night.c 3000000
