@@ -1,7 +1,7 @@
 // Turns a field into its rank: a string of as many bytes, which sorts as the field should when it's
 // compared a byte at a time. Ranks are read up to 8 bytes at once, into the top of a word.
 
-part rank_laws, proofs/ranks
+part proofs/ranks
 
 import ./item_laws { item_bytes }
 import ./keys { Direction, Key, Kind, has_valid_size, is_valid }
