@@ -10,11 +10,9 @@ import ./src/item_laws { item_count, items_of_slice, items_written }
 import ./src/keys { Key, are_valid, check_keys, has_valid_size, is_first_bad, is_inside }
 import ./src/merging
 import ./src/moves
+import ./src/order_laws { order_loses_nothing }
 import ./src/ordering
-import ./src/outcomes {
-  one_of_each_is_kept, order_loses_nothing, sort_keeps_rules, starts_split_groups,
-  turned_records_show, turning_back_restores,
-}
+import ./src/outcomes { one_of_each_is_kept, sort_keeps_rules, starts_split_groups }
 import ./src/rank_strings { is_sort_of, ranked_is_order }
 import ./src/refusal { Refusal }
 import ./src/rules {
@@ -25,6 +23,7 @@ import ./src/rules {
 import ./src/sifting
 import ./src/splitting
 import ./src/tables { Table, first_place }
+import ./src/turn_laws { turned_records_show, turning_back_restores }
 import ./src/turning
 
 // A call needs this many bytes of scratch memory for each record or item, at any alignment.

@@ -99,17 +99,3 @@ pub proof fn depth_decides(a: [u8], b: [u8], keys: [Key]) {
   spec count = tied_count(a, b, keys, 0)
   prove tie(a, b, opposite(keys)[..count]) and tie(b, a, opposite(keys)[..count])
 }
-
-// Records that tie still do by the opposite keys.
-pub proof fn opposites_tie(a: [u8], b: [u8], keys: [Key]) {
-  claim if tie(a, b, keys) {
-    tie(a, b, opposite(keys)) and not goes_before(b, a, opposite(keys))
-  }
-}
-
-// With no NaNs, the opposite keys put any two records that don't tie the other way.
-pub proof fn numbers_change_places(a: [u8], b: [u8], keys: [Key]) {
-  require not goes_before(b, a, keys),
-    every key in keys { not has_nan(a, key) and not has_nan(b, key) }
-  claim goes_before(b, a, opposite(keys)) or tie(a, b, opposite(keys))
-}

@@ -5,7 +5,7 @@
 
 import ./cycles { unsettled }
 import ./items { prefetch_item, swap_items, with_size }
-import ./outcomes { order_has }
+import ./order_laws { order_has }
 import ./rules { follows_order, is_order, items_of }
 import ./scratch { int_at, set_int, words_of }
 

@@ -1,17 +1,16 @@
 // What a stable sort by ranks, and a choice of groups, mean for the job's records, in the spec's
 // own terms.
 
-import ./depths { numbers_change_places, opposites_tie }
 import ./item_laws { item_bytes }
 import ./keys { Key, are_valid }
+import ./order_laws { order_has, order_loses_nothing }
 import ./rank_strings { all_in_order, is_sort_of, ranks_compare }
 import ./rules {
-  ends_and_middle, follows_order, goes_before, group_starts, has_no_nans, has_one_of_each,
-  is_first_of_group, is_first_out_of_order, is_in_order, is_last_of_group, is_nan_first, is_order,
-  is_rising, is_sorted, items_of, nans_are_last, opposite, splits_at_differences, tie,
+  follows_order, goes_before, group_starts, has_one_of_each, is_first_of_group,
+  is_first_out_of_order, is_in_order, is_last_of_group, is_nan_first, is_order, is_rising,
+  is_sorted, items_of, nans_are_last, splits_at_differences, tie,
 }
 import ./tables { Table }
-import ./tallies { distinct_places }
 
 pub proof fn sort_keeps_rules(
   records: [[u8]],
@@ -61,16 +60,6 @@ pub proof fn sort_keeps_rules(
 proof fn first_keys_decide(a: [u8], b: [u8], keys: [Key], count: Int) {
   require 0 <= count <= keys.size
   claim if goes_before(a, b, keys[..count]) { goes_before(a, b, keys) }
-}
-
-pub proof fn order_loses_nothing(items: [[u8]], originals: [[u8]], order: [u64]) {
-  require is_order(order), follows_order(items, originals, order), originals.size == order.size
-  claim is_permutation(items, originals)
-
-  spec (sources, places) = (order.map(source => Int(source)), range_list(0, order.size))
-  distinct_places(sources)
-  prove sources.map(place => originals.get(place) else []) == items
-  prove places.map(place => originals.get(place) else []) == originals
 }
 
 // Any two of the table's records compare as their ranks do.
@@ -152,77 +141,6 @@ pub proof fn one_of_each_is_kept(records: [[u8]], order: [u64], count: Int, tabl
   }
 }
 
-// Turned records with no NaNs only look as if they're still in order if they all tie.
-pub proof fn turned_records_show(table: Table) {
-  spec (items, keys) = (table.items(), table.keys)
-
-  require table.is_valid(), is_in_order(ends_and_middle(items), keys)
-
-  claim if is_in_order(items, opposite(keys)) and has_no_nans(items, keys) {
-    is_in_order(items, keys)
-  }
-
-  if items.size >= 1 and is_in_order(items, opposite(keys)) and has_no_nans(items, keys) {
-    spec (first, last) = (items[0], items[items.size - 1])
-    records_compare(Table { ..table, keys: opposite(keys) })
-    numbers_change_places(first, last, keys)
-    prove tie(first, last, opposite(keys))
-    prove every j in 0..items.size {
-      every i in 0..j { not goes_before(items[j], items[i], keys) }
-    } by {
-      prove tie(items[j], items[i], opposite(keys))
-      prove opposite(opposite(keys)) == keys
-      opposites_tie(items[j], items[i], opposite(keys))
-    }
-  }
-}
-
-// Two stable sorts, of which the second is by the keys that the records began in order by.
-pub proof fn turning_back_restores(
-  bytes: [u8],
-  turned_bytes: [u8],
-  back_bytes: [u8],
-  size: Int,
-  keys: [Key],
-  order: [u64],
-  back_order: [u64],
-) {
-  spec (originals, turned) = (items_of(bytes, size), items_of(turned_bytes, size))
-  spec back = items_of(back_bytes, size)
-
-  require are_valid(keys, size), bytes.size == order.size * size, back_bytes.size == bytes.size
-  require is_in_order(originals, keys), back_order.size == order.size
-  require follows_order(turned, originals, order), is_sorted(turned, order, opposite(keys))
-  require follows_order(back, turned, back_order), is_sorted(back, back_order, keys)
-
-  claim every at, source in back_order { order[Int(source)] == at }
-  claim back_bytes == bytes
-
-  spec sources = back_order.map(source => order.get(Int(source)) else 0)
-  prove every j in 0..order.size {
-    every i in 0..j { sources[i] < sources[j] }
-  } by {
-    opposites_tie(back[j], back[i], keys)
-  }
-
-  prove every at in 0..order.size { sources[at] == at } by {
-    rises_by_steps(sources, 0, at)
-    rises_by_steps(sources, at, order.size - 1)
-  }
-
-  prove every at in 0..bytes.size { back_bytes[at] == bytes[at] } by {
-    item_bytes(back_bytes, size, at / size)
-  }
-}
-
-proof fn rises_by_steps(numbers: [u64], from: Int, to: Int) {
-  require is_rising(numbers), 0 <= from <= to < numbers.size
-  decreases to
-  claim numbers[to] - numbers[from] >= to - from
-
-  if from < to { rises_by_steps(numbers, from, to - 1) }
-}
-
 // The ends of the run of equal ranks that has this position.
 spec fn first_tie(ranks: [[u8]], at: Int) -> Int {
   require 0 <= at < ranks.size
@@ -240,13 +158,4 @@ spec fn last_tie(ranks: [[u8]], at: Int) -> Int {
   claim result + 1 == ranks.size or ranks[result + 1] != ranks[at]
 
   if at + 1 < ranks.size and ranks[at + 1] == ranks[at] { last_tie(ranks, at + 1) } else { at }
-}
-
-pub proof fn order_has(order: [u64], position: Int) {
-  require is_order(order), 0 <= position < order.size
-  claim any source in order { source == position }
-
-  spec sources = order.map(source => Int(source))
-  distinct_places(sources)
-  prove range_list(0, order.size)[position] == position
 }

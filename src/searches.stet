@@ -1,8 +1,7 @@
 // Searches a range of positions 32 at a time, so that a long search can use vectors.
 
 import masks
-import ./shifts { top_bit }
-import ./texts { lowest_bit }
+import ./bit_laws { lowest_bit, top_bit }
 
 // Returns the first position from `start` up to `end` that passes the test, or else `end`.
 pub inline fn next_where(start: Size, end: Size, test: pure fn(Size) -> Bool) -> Size {

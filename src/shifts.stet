@@ -2,6 +2,7 @@
 // sorted in among old ones. It takes one pass over the array.
 
 import masks
+import ./bit_laws { top_bit }
 import ./item_laws { item_count, items_of_slice, items_written }
 import ./rules { follows_order, is_order, items_of }
 
@@ -211,18 +212,4 @@ inline fn run_starts(order: [u64], first: Size) -> u32 {
   }
 
   starts
-}
-
-pub proof fn top_bit(bits: u32) {
-  require bits != 0
-
-  spec top = bits.bit_width() - 1
-  claim 0 <= top < 32 and has_bit(bits, top)
-  claim every k in 0..32 {
-    if k > top { not has_bit(bits, k) }
-  }
-
-  claim every k in 0..32 {
-    has_bit(bits ^ (u32(1) << top), k) == (k < top and has_bit(bits, k))
-  }
 }

@@ -3,6 +3,7 @@
 part proofs/texts
 
 import masks
+import ./bit_laws { lowest_bit }
 import ./item_laws { item_bytes }
 import ./items { copy_item }
 import ./rank_strings { text_byte }

@@ -2,14 +2,6 @@
 
 part of texts
 
-pub proof fn lowest_bit(bits: u32) {
-  spec low = bits.trailing_zeros()
-  claim 0 <= low <= 32 and (low == 32) == (bits == 0) and (bits == 0 or has_bit(bits, low))
-  claim every k in 0..32 {
-    if k < low { not has_bit(bits, k) }
-  }
-}
-
 proof fn first_stop(differences: u32, stops: u32, greater: u32) {
   require every k in 0..32 {
     if has_bit(differences, k) { has_bit(stops, k) }
