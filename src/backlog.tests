@@ -1,6 +1,6 @@
-test "groups come back as they were, and the last comes first" (groups: List<Group>) {
-  var backlog = Backlog.new(), scratch = List.filled(group_size * groups.size, u8(0xa5))
-  for group in groups { backlog.push(group, edit scratch) }
-  for group in reverse groups { expect backlog.pop(scratch) == group }
+test "piles come back as they were, and the last comes first" (piles: List<Pile>) {
+  var backlog = Backlog.new(), scratch = List.filled(pile_size * piles.size, u8(0xa5))
+  for pile in piles { backlog.push(pile, edit scratch) }
+  for pile in reverse piles { expect backlog.pop(scratch) == pile }
   expect backlog.pop(scratch) is none
 }

@@ -1,9 +1,9 @@
 // Sorts a large array by splitting it into parts that fit in the cache, and sorting each of those
 // there. So no record is visited at random in main memory, however many keys it takes to place it.
 
-part proofs/groups, proofs/splitting
+part proofs/piles, proofs/splitting
 
-import ./backlog { Backlog, Group, group_size }
+import ./backlog { Backlog, Pile, pile_size }
 import ./cycles { move_cached }
 import ./item_laws { is_same_from, item_count, items_of_slice, items_written }
 import ./keys { Key, are_valid }
@@ -86,10 +86,10 @@ fn Plan.part_count(self, count: Size) -> Size {
   (count / @part_records).clamp(min_parts, max_parts)
 }
 
-// The groups that are waiting don't overlap, and each is over the capacity.
-fn Plan.backlog_size(self, count: Size) -> Int { group_size * (count / @capacity) }
+// The piles that are waiting don't overlap, and each is over the capacity.
+fn Plan.backlog_size(self, count: Size) -> Int { pile_size * (count / @capacity) }
 
-// The scratch memory that it takes to split a group of this many records.
+// The scratch memory that it takes to split a pile of this many records.
 fn Plan.split_size(self, count: Size) -> Int {
   claim result == @room_for(count)
   claim never panics
@@ -114,10 +114,10 @@ pub fn Plan.sort(self, edit records: [u8], edit order: [u64], edit scratch: [u8]
   )
 
   backlog_size = @backlog_size(order.size)
-  @sort_groups(edit records, edit order, edit scratch[..backlog_size], edit scratch[backlog_size..])
+  @sort_piles(edit records, edit order, edit scratch[..backlog_size], edit scratch[backlog_size..])
 }
 
-fn Plan.sort_groups(
+fn Plan.sort_piles(
   self,
   edit records: [u8],
   edit order: [u64],
@@ -130,7 +130,7 @@ fn Plan.sort_groups(
   proved require are_valid(@keys, @record_size),
     order.size >= 1,
     records.size == order.size * @record_size
-  proved require waiting.size == group_size * (order.size / @capacity),
+  proved require waiting.size == pile_size * (order.size / @capacity),
     scratch.size >= @room_for(order.size)
   claim is_sort_of(items_of(records, @record_size), order, given, @keys)
 
@@ -139,57 +139,49 @@ fn Plan.sort_groups(
 
   // Until the first split, the order hasn't been filled in.
   var is_fresh = true, backlog = Backlog.new()
-  var group = Group { start: 0, end: order.size, place: first_place }
+  var pile = Pile { start: 0, end: order.size, place: first_place }
   loop {
     spec positions = if is_fresh { positions_from(0, order.size) } else { order }
 
     invariant follows_order(items_of(records, @record_size), given, positions)
-      and @is_group(group, positions, ranks)
-    invariant @are_waiting(backlog.groups(waiting), positions, ranks, group.start, group.end)
-    invariant not is_fresh or (group.start == 0 and group.end == order.size)
+      and @is_pile(pile, positions, ranks)
+    invariant @are_waiting(backlog.piles(waiting), positions, ranks, pile.start, pile.end)
+    invariant not is_fresh or (pile.start == 0 and pile.end == order.size)
     decreases (
-      group.end,
-      group.end - group.start,
-      rank_size(@keys) - group.place.offset(@keys),
-      range_size(group),
+      pile.end,
+      pile.end - pile.start,
+      rank_size(@keys) - pile.place.offset(@keys),
+      range_size(pile),
     )
 
-    spec last = group
+    spec last = pile
     spec before = if is_fresh { positions_from(0, order.size) } else { order }
-    proof group.place.is_inside(@keys)
-    proof @room_grows(group.end - group.start, order.size)
-    proof items_of_slice(records, @record_size, group.start, group.end)
-    own = records[group.start * @record_size..group.end * @record_size]
-    proof group_is_table(@table(own), before[group.start..group.end], given, group.place)
+    proof pile.place.is_inside(@keys)
+    proof @room_grows(pile.end - pile.start, order.size)
+    proof items_of_slice(records, @record_size, pile.start, pile.end)
+    own = records[pile.start * @record_size..pile.end * @record_size]
+    proof pile_is_table(@table(own), before[pile.start..pile.end], given, pile.place)
 
-    var place = group.place
-    if @choose_parts(own, edit place, group.range, edit scratch) is some(parts) {
-      proof group_is_table(@table(own), before[group.start..group.end], given, place)
-      group.place = place
-      counts =
-        @split_group(edit records, edit order, group, parts, is_fresh, edit scratch, originals)
-      proof @group_is_redrawn(backlog.groups(waiting), order, before, ranks, group)
-      @add_large_parts(records, order, group, parts, counts, edit backlog, edit waiting, originals)
+    var place = pile.place
+    if @choose_parts(own, edit place, pile.range, edit scratch) is some(parts) {
+      proof pile_is_table(@table(own), before[pile.start..pile.end], given, place)
+      pile.place = place
+      counts = @split_pile(edit records, edit order, pile, parts, is_fresh, edit scratch, originals)
+      proof @pile_is_redrawn(backlog.piles(waiting), order, before, ranks, pile)
+      @add_large_parts(records, order, pile, parts, counts, edit backlog, edit waiting, originals)
       is_fresh = false
     } else {
-      proof group_is_table(@table(own), before[group.start..group.end], given, place)
-      proof tied_ranks_are_ranked(before[group.start..group.end], given, @keys, place)
-      proof @range_is_done(
-        backlog.groups(waiting),
-        before,
-        ranks,
-        group.start,
-        group.end,
-        group.end,
-      )
+      proof pile_is_table(@table(own), before[pile.start..pile.end], given, place)
+      proof tied_ranks_are_ranked(before[pile.start..pile.end], given, @keys, place)
+      proof @range_is_done(backlog.piles(waiting), before, ranks, pile.start, pile.end, pile.end)
     }
 
-    spec groups = backlog.groups(waiting)
+    spec piles = backlog.piles(waiting)
     spec after = if is_fresh { positions_from(0, order.size) } else { order }
-    prove every other in groups { @is_simpler(other, last) }
-    proof @last_is_next(groups, after, ranks, group.end)
-    group = backlog.pop(waiting) else break
-    prove group == groups[groups.size - 1] and backlog.groups(waiting) == groups[..groups.size - 1]
+    prove every other in piles { @is_simpler(other, last) }
+    proof @last_is_next(piles, after, ranks, pile.end)
+    pile = backlog.pop(waiting) else break
+    prove pile == piles[piles.size - 1] and backlog.piles(waiting) == piles[..piles.size - 1]
   }
 
   if is_fresh {
@@ -201,12 +193,12 @@ inline fn Plan.table(self, records: [u8]) -> Table {
   Table { records, record_size: @record_size, keys: @keys }
 }
 
-// Adds the parts of a group that were too large for its split to sort.
+// Adds the parts of a pile that were too large for its split to sort.
 fn Plan.add_large_parts(
   self,
   records: [u8],
   order: [u64],
-  group: Group,
+  pile: Pile,
   parts: Parts,
   counts: Counts,
   edit backlog: Backlog,
@@ -217,78 +209,76 @@ fn Plan.add_large_parts(
 
   proved require are_valid(@keys, @record_size),
     follows_order(items_of(records, @record_size), originals, order)
-  proved require @is_split(order, ranks, group, parts, counts), suits(parts, group.range)
-  proved require @are_waiting(backlog.groups(waiting), order, ranks, group.start, group.end),
-    waiting.size == group_size * (order.size / @capacity)
-  claim @are_waiting(backlog.groups(waiting), order, ranks, group.end, group.end)
-  claim every other in backlog.groups(waiting) { @is_simpler(other, group) }
+  proved require @is_split(order, ranks, pile, parts, counts), suits(parts, pile.range)
+  proved require @are_waiting(backlog.piles(waiting), order, ranks, pile.start, pile.end),
+    waiting.size == pile_size * (order.size / @capacity)
+  claim @are_waiting(backlog.piles(waiting), order, ranks, pile.end, pile.end)
+  claim every other in backlog.piles(waiting) { @is_simpler(other, pile) }
 
-  var end = group.start
+  var end = pile.start
   for part in 0..parts.count {
-    invariant end == part_start(group, counts, part) and group.start <= end <= group.end
-    invariant @are_waiting(backlog.groups(waiting), order, ranks, end, group.end)
+    invariant end == part_start(pile, counts, part) and pile.start <= end <= pile.end
+    invariant @are_waiting(backlog.piles(waiting), order, ranks, end, pile.end)
 
-    // Each group that's added is simpler than the one that was split, so the backlog runs out.
-    invariant every other in backlog.groups(waiting) { @is_simpler(other, group) }
+    // Each pile that's added is simpler than the one that was split, so the backlog runs out.
+    invariant every other in backlog.piles(waiting) { @is_simpler(other, pile) }
 
-    proof @part_is_apart(order, originals, group, parts, counts, part)
+    proof @part_is_apart(order, originals, pile, parts, counts, part)
     start = end
     end += counts[part]
     if end - start <= @capacity { continue }
 
-    large = @large_part(records, order, group, parts, part, start, end, originals)
-    proof @range_is_added(backlog.groups(waiting), order, ranks, large, group.end)
+    large = @large_part(records, order, pile, parts, part, start, end, originals)
+    proof @range_is_added(backlog.piles(waiting), order, ranks, large, pile.end)
     backlog.push(large, edit waiting)
   }
 }
 
-// Makes a group of the part whose records are from `start` up to `end`.
+// Makes a pile of the part whose records are from `start` up to `end`.
 inline fn Plan.large_part(
   self,
   records: [u8],
   order: [u64],
-  group: Group,
+  pile: Pile,
   parts: Parts,
   part: Size,
   start: Size,
   end: Size,
   originals: ProofOnly<[[u8]]>,
-) -> Group {
+) -> Pile {
   spec ranks = ranks_of(originals, @keys)
 
   proved require are_valid(@keys, @record_size),
     follows_order(items_of(records, @record_size), originals, order),
     parts.are_valid(),
-    suits(parts, group.range)
-  proved require group.start <= start < end <= group.end <= order.size,
-    group.place.key < @keys.size,
+    suits(parts, pile.range)
+  proved require pile.start <= start < end <= pile.end <= order.size,
+    pile.place.key < @keys.size,
     part < parts.count
-  proved require group.place.has_group(order[start..end], ranks, @keys),
-    @are_in_part(order[start..end], ranks, group.place, parts, part)
-  proved require @are_in_range(order[start..end], ranks, group.place, group.range)
+  proved require pile.place.has_group(order[start..end], ranks, @keys),
+    @are_in_part(order[start..end], ranks, pile.place, parts, part)
+  proved require @are_in_range(order[start..end], ranks, pile.place, pile.range)
   claim result.start == start
     and result.end == end
-    and @is_group(result, order, ranks)
-    and @is_simpler(result, group)
+    and @is_pile(result, order, ranks)
+    and @is_simpler(result, pile)
 
   (low, high) = parts.range(part)
-  prove @are_in_range(order[start..end], ranks, group.place, (low, high))
-  proof group.place.is_inside(@keys)
+  prove @are_in_range(order[start..end], ranks, pile.place, (low, high))
+  proof pile.place.is_inside(@keys)
   if low == high {
     proof items_of_slice(records, @record_size, start, end)
     own = @table(records[start * @record_size..end * @record_size])
-    proof group_is_table(own, order[start..end], originals, group.place)
-    place = past_shared(own, group.place, low, high)
-    proof group_is_table(own, order[start..end], originals, place)
-    return Group { start, end, place }
+    proof pile_is_table(own, order[start..end], originals, pile.place)
+    place = past_shared(own, pile.place, low, high)
+    proof pile_is_table(own, order[start..end], originals, place)
+    return Pile { start, end, place }
   }
 
-  if end - start <= (group.end - group.start) / 2 {
-    return Group { start, end, place: group.place }
-  }
+  if end - start <= (pile.end - pile.start) / 2 { return Pile { start, end, place: pile.place } }
 
-  (known_low, known_high) = group.range else (low, high)
-  Group { start, end, place: group.place, range: (max(low, known_low), min(high, known_high)) }
+  (known_low, known_high) = pile.range else (low, high)
+  Pile { start, end, place: pile.place, range: (max(low, known_low), min(high, known_high)) }
 }
 
 // Returns the place after the bytes that all the words from `low` to `high` share.
@@ -496,12 +486,12 @@ inline fn shared_bytes(
   most
 }
 
-// Splits one group of the array's records.
-fn Plan.split_group(
+// Splits one pile of the array's records.
+fn Plan.split_pile(
   self,
   edit records: [u8],
   edit order: [u64],
-  group: Group,
+  pile: Pile,
   parts: Parts,
   is_fresh: Bool,
   edit scratch: [u8],
@@ -513,17 +503,17 @@ fn Plan.split_group(
   proved require are_valid(@keys, @record_size),
     records.size == order.size * @record_size,
     follows_order(items_of(records, @record_size), originals, given)
-  proved require @is_group(group, given, ranks),
-    group.place.key < @keys.size,
-    not is_fresh or (group.start == 0 and group.end == order.size)
+  proved require @is_pile(pile, given, ranks),
+    pile.place.key < @keys.size,
+    not is_fresh or (pile.start == 0 and pile.end == order.size)
   proved require parts.are_valid(),
-    parts.count <= @most_parts(group.end - group.start),
-    scratch.size >= @room_for(group.end - group.start)
+    parts.count <= @most_parts(pile.end - pile.start),
+    scratch.size >= @room_for(pile.end - pile.start)
   claim follows_order(items_of(records, @record_size), originals, order)
-    and is_redrawn(order, given, group.start, group.end)
-  claim @is_split(order, ranks, group, parts, result)
+    and is_redrawn(order, given, pile.start, pile.end)
+  claim @is_split(order, ranks, pile, parts, result)
 
-  (start, end) = (group.start, group.end)
+  (start, end) = (pile.start, pile.end)
   proof items_of_slice(records, @record_size, start, end)
   paged = Pages.new(end - start, @record_size, @page_bits, parts.count)
   deal: ProofOnly<Deal> = proof_only(
@@ -531,7 +521,7 @@ fn Plan.split_group(
       items_of(records, @record_size)[start..end],
       given[start..end],
       ranks,
-      group.place,
+      pile.place,
       parts,
     )
   )
@@ -547,7 +537,7 @@ fn Plan.split_group(
       counts = @split(
         edit own,
         edit order[start..end],
-        group.place,
+        pile.place,
         parts,
         is_fresh,
         paged,
@@ -562,7 +552,7 @@ fn Plan.split_group(
 
   spec moved = own
   proof items_written(records, old records, @record_size, start, end - start, moved)
-  proof @parts_are_split(order, given, ranks, group, parts, counts, deal)
+  proof @parts_are_split(order, given, ranks, pile, parts, counts, deal)
   counts
 }
 
@@ -692,7 +682,7 @@ inline fn Plan.sort_range(
   proof items_of_slice(records, @record_size, start, end)
 
   edit own = records[start * @record_size..end * @record_size]
-  proof group_is_table(@table(own), order[start..end], originals, place)
+  proof pile_is_table(@table(own), order[start..end], originals, place)
   @sort_part(
     edit own,
     edit order[start..end],

@@ -1,4 +1,4 @@
-// Terms and lemmas for the proof that one split puts a group's records in order of part.
+// Terms and lemmas for the proof that one split puts a pile's records in order of part.
 
 part of splitting
 
@@ -44,7 +44,7 @@ spec fn Plan.are_in_part(
   every position in positions { parts.has(part, @word_at_place(position, ranks, place)) }
 }
 
-// A part is sorted if it's within the capacity, and otherwise it's a group.
+// A part is sorted if it's within the capacity, and otherwise it's a pile.
 spec fn Plan.is_part(
   self,
   positions: [u64],
@@ -78,14 +78,14 @@ spec fn Plan.is_part_of(
     and every position in order[start..end] { deal.positions.has(position) }
 }
 
-spec fn part_start(group: Group, counts: Counts, part: Int) -> Int {
+spec fn part_start(pile: Pile, counts: Counts, part: Int) -> Int {
   decreases part
-  claim result >= group.start
+  claim result >= pile.start
 
   if part <= 0 or part > max_parts {
-    group.start
+    pile.start
   } else {
-    part_start(group, counts, part - 1) + counts[part - 1]
+    part_start(pile, counts, part - 1) + counts[part - 1]
   }
 }
 
@@ -93,7 +93,7 @@ spec fn Plan.has_part(
   self,
   order: [u64],
   ranks: [[u8]],
-  group: Group,
+  pile: Pile,
   parts: Parts,
   start: Int,
   end: Int,
@@ -101,38 +101,38 @@ spec fn Plan.has_part(
 ) -> Bool {
   opaque
 
-  group.start <= start <= end <= group.end <= order.size
-    and @is_part(order[start..end], ranks, group.place, parts, part)
-    and every at in end..group.end { @label_of(order[at], ranks, group.place, parts) > part }
+  pile.start <= start <= end <= pile.end <= order.size
+    and @is_part(order[start..end], ranks, pile.place, parts, part)
+    and every at in end..pile.end { @label_of(order[at], ranks, pile.place, parts) > part }
 }
 
-// The group has been put in order of part.
+// The pile has been put in order of part.
 spec fn Plan.is_split(
   self,
   order: [u64],
   ranks: [[u8]],
-  group: Group,
+  pile: Pile,
   parts: Parts,
   counts: Counts,
 ) -> Bool {
   parts.are_valid()
-    and group.start < group.end <= order.size
-    and group.place.key < @keys.size
-    and part_start(group, counts, parts.count) == group.end
-    and @are_in_range(order[group.start..group.end], ranks, group.place, group.range)
-    and (every j in group.start..group.end {
-      order[j] < ranks.size and every i in group.start..j {
-        agree(ranks[Int(order[i])], ranks[Int(order[j])], 0, group.place.offset(@keys))
+    and pile.start < pile.end <= order.size
+    and pile.place.key < @keys.size
+    and part_start(pile, counts, parts.count) == pile.end
+    and @are_in_range(order[pile.start..pile.end], ranks, pile.place, pile.range)
+    and (every j in pile.start..pile.end {
+      order[j] < ranks.size and every i in pile.start..j {
+        agree(ranks[Int(order[i])], ranks[Int(order[j])], 0, pile.place.offset(@keys))
       }
     })
     and every part in 0..parts.count {
       @has_part(
         order,
         ranks,
-        group,
+        pile,
         parts,
-        part_start(group, counts, part),
-        part_start(group, counts, part + 1),
+        part_start(pile, counts, part),
+        part_start(pile, counts, part + 1),
         part,
       )
     }
@@ -219,15 +219,15 @@ proof fn Plan.later_parts_stay(
   }
 }
 
-proof fn starts_add_up(group: Group, counts: Counts, labels: [Int], part: Int) {
+proof fn starts_add_up(pile: Pile, counts: Counts, labels: [Int], part: Int) {
   require 0 <= part <= max_parts,
     start_of(labels, 0) == 0,
     every earlier in 0..part { counts[earlier] == tally(labels, earlier, labels.size) }
   decreases part
-  claim part_start(group, counts, part) == group.start + start_of(labels, part)
+  claim part_start(pile, counts, part) == pile.start + start_of(labels, part)
 
   if part > 0 {
-    starts_add_up(group, counts, labels, part - 1)
+    starts_add_up(pile, counts, labels, part - 1)
     labels_follow(labels, part - 1, part, labels.size)
   }
 }
@@ -263,58 +263,58 @@ proof fn Plan.parts_are_split(
   order: [u64],
   given: [u64],
   ranks: [[u8]],
-  group: Group,
+  pile: Pile,
   parts: Parts,
   counts: Counts,
   deal: Deal,
 ) {
   require parts.are_valid(),
-    @is_group(group, given, ranks),
-    group.place.key < @keys.size,
+    @is_pile(pile, given, ranks),
+    pile.place.key < @keys.size,
     order.size == given.size
 
-  spec own = order[group.start..group.end]
+  spec own = order[pile.start..pile.end]
 
-  require deal == @deal_of(deal.records, given[group.start..group.end], ranks, group.place, parts),
+  require deal == @deal_of(deal.records, given[pile.start..pile.end], ranks, pile.place, parts),
     deal.records.size == own.size
-  require order[..group.start] == given[..group.start], order[group.end..] == given[group.end..]
+  require order[..pile.start] == given[..pile.start], order[pile.end..] == given[pile.end..]
   require every part in 0..parts.count {
     counts[part] == tally(deal.labels, part, own.size)
-      and @is_part_of(deal, own, ranks, group.place, parts, part)
+      and @is_part_of(deal, own, ranks, pile.place, parts, part)
   }
 
-  claim is_redrawn(order, given, group.start, group.end)
-    and @is_split(order, ranks, group, parts, counts)
+  claim is_redrawn(order, given, pile.start, pile.end)
+    and @is_split(order, ranks, pile, parts, counts)
 
   prove every at in 0..own.size { 0 <= deal.labels[at] < parts.count }
 
   prove every at in 0..own.size { deal.positions.has(own[at]) } by {
-    @place_has_label(own, ranks, group.place, parts, deal, at)
+    @place_has_label(own, ranks, pile.place, parts, deal, at)
   }
 
-  range_is_redrawn(order, given, group.start, group.end)
+  range_is_redrawn(order, given, pile.start, pile.end)
   prove every part in 0..parts.count {
     @has_part(
       order,
       ranks,
-      group,
+      pile,
       parts,
-      part_start(group, counts, part),
-      part_start(group, counts, part + 1),
+      part_start(pile, counts, part),
+      part_start(pile, counts, part + 1),
       part,
     )
   } by {
-    starts_add_up(group, counts, deal.labels, part)
-    starts_add_up(group, counts, deal.labels, part + 1)
+    starts_add_up(pile, counts, deal.labels, part)
+    starts_add_up(pile, counts, deal.labels, part + 1)
     @part_is_placed(
       order,
       ranks,
-      group,
+      pile,
       parts,
       deal,
       part,
-      part_start(group, counts, part),
-      part_start(group, counts, part + 1),
+      part_start(pile, counts, part),
+      part_start(pile, counts, part + 1),
     )
   }
 }
@@ -323,30 +323,30 @@ proof fn Plan.part_is_placed(
   self,
   order: [u64],
   ranks: [[u8]],
-  group: Group,
+  pile: Pile,
   parts: Parts,
   deal: Deal,
   part: Int,
   start: Int,
   end: Int,
 ) {
-  require group.start <= group.end <= order.size
+  require pile.start <= pile.end <= order.size
 
-  spec own = order[group.start..group.end]
+  spec own = order[pile.start..pile.end]
 
   require parts.are_valid(),
     deal.is_valid(),
     deal.part_count == parts.count,
     own.size == deal.labels.size,
     0 <= part < parts.count
-  require every other in 0..parts.count { @is_part_of(deal, own, ranks, group.place, parts, other) }
-  require start == group.start + start_of(deal.labels, part),
-    end == group.start + start_of(deal.labels, part + 1)
+  require every other in 0..parts.count { @is_part_of(deal, own, ranks, pile.place, parts, other) }
+  require start == pile.start + start_of(deal.labels, part),
+    end == pile.start + start_of(deal.labels, part + 1)
 
-  claim @has_part(order, ranks, group, parts, start, end, part)
+  claim @has_part(order, ranks, pile, parts, start, end, part)
 
-  prove every at in end..group.end { @label_of(order[at], ranks, group.place, parts) > part } by {
-    @place_has_label(own, ranks, group.place, parts, deal, at - group.start)
+  prove every at in end..pile.end { @label_of(order[at], ranks, pile.place, parts) > part } by {
+    @place_has_label(own, ranks, pile.place, parts, deal, at - pile.start)
   }
 }
 
@@ -354,24 +354,24 @@ proof fn Plan.part_is_apart(
   self,
   order: [u64],
   originals: [[u8]],
-  group: Group,
+  pile: Pile,
   parts: Parts,
   counts: Counts,
   part: Int,
 ) {
   spec ranks = ranks_of(originals, @keys)
-  spec (start, end) = (part_start(group, counts, part), part_start(group, counts, part + 1))
+  spec (start, end) = (part_start(pile, counts, part), part_start(pile, counts, part + 1))
 
-  require @is_split(order, ranks, group, parts, counts), 0 <= part < parts.count
+  require @is_split(order, ranks, pile, parts, counts), 0 <= part < parts.count
 
-  claim is_apart(order, ranks, start, end, group.end)
-    and @is_part(order[start..end], ranks, group.place, parts, part)
-  claim @are_in_range(order[start..end], ranks, group.place, group.range)
+  claim is_apart(order, ranks, start, end, pile.end)
+    and @is_part(order[start..end], ranks, pile.place, parts, part)
+  claim @are_in_range(order[start..end], ranks, pile.place, pile.range)
 
-  spec offset = group.place.offset(@keys)
-  unfold @has_part(order, ranks, group, parts, start, end, part)
+  spec offset = pile.place.offset(@keys)
+  unfold @has_part(order, ranks, pile, parts, start, end, part)
 
-  prove every j in end..group.end {
+  prove every j in end..pile.end {
     every i in start..end { precedes(ranks, order[i], order[j]) }
   } by {
     spec (x, y) = (ranks[Int(order[i])], ranks[Int(order[j])])

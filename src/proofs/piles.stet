@@ -1,4 +1,4 @@
-// Terms and lemmas for the proof that all the records are in order once no group is waiting, and
+// Terms and lemmas for the proof that all the records are in order once no pile is waiting, and
 // that the backlog runs out.
 
 part of splitting
@@ -18,66 +18,64 @@ spec fn Plan.are_in_range(
   every position in positions { low <= @word_at_place(position, ranks, place) <= high }
 }
 
-// The group's records are as it says.
-spec fn Plan.is_group(self, group: Group, order: [u64], ranks: [[u8]]) -> Bool {
-  group.start < group.end <= order.size
-    and group.place.has_group(order[group.start..group.end], ranks, @keys)
-    and @are_in_range(order[group.start..group.end], ranks, group.place, group.range)
-    and if group.range is some((low, high)) { low <= high and group.place.key < @keys.size }
+// The pile's records are as it says.
+spec fn Plan.is_pile(self, pile: Pile, order: [u64], ranks: [[u8]]) -> Bool {
+  pile.start < pile.end <= order.size
+    and pile.place.has_group(order[pile.start..pile.end], ranks, @keys)
+    and @are_in_range(order[pile.start..pile.end], ranks, pile.place, pile.range)
+    and if pile.range is some((low, high)) { low <= high and pile.place.key < @keys.size }
 }
 
-spec fn Plan.is_still_group(self, group: Group, order: [u64], ranks: [[u8]]) -> Bool {
+spec fn Plan.is_still_pile(self, pile: Pile, order: [u64], ranks: [[u8]]) -> Bool {
   opaque
 
-  @is_group(group, order, ranks)
+  @is_pile(pile, order, ranks)
 }
 
-// The groups come in order, and end by `start`. Two records are only out of order if they're in one
+// The piles come in order, and end by `start`. Two records are only out of order if they're in one
 // of those, or both from `start` up to `end`.
 spec fn Plan.are_waiting(
   self,
-  groups: [Group],
+  piles: [Pile],
   order: [u64],
   ranks: [[u8]],
   start: Int,
   end: Int,
 ) -> Bool {
   0 <= start <= end <= order.size
-    and groups.size * @capacity <= start
-    and (every j in 0..groups.size {
-      @is_still_group(groups[j], order, ranks)
-        and j * @capacity <= groups[j].start < groups[j].end <= start
-        and every i in 0..j { groups[i].end <= groups[j].start }
+    and piles.size * @capacity <= start
+    and (every j in 0..piles.size {
+      @is_still_pile(piles[j], order, ranks)
+        and j * @capacity <= piles[j].start < piles[j].end <= start
+        and every i in 0..j { piles[i].end <= piles[j].start }
     })
     and every j in 0..order.size {
       order[j] < ranks.size and every i in 0..j {
-        precedes(ranks, order[i], order[j])
-          or (start <= i and j < end)
-          or are_together(groups, i, j)
+        precedes(ranks, order[i], order[j]) or (start <= i and j < end) or are_together(piles, i, j)
       }
     }
 }
 
-spec fn are_together(groups: [Group], i: Int, j: Int) -> Bool {
+spec fn are_together(piles: [Pile], i: Int, j: Int) -> Bool {
   opaque
 
-  any group in groups { group.start <= i and j < group.end }
+  any pile in piles { pile.start <= i and j < pile.end }
 }
 
-// How many words a group's records could have.
-spec fn range_size(group: Group) -> Int {
-  if group.range is some((low, high)) { high - low + 1 } else { (1 << 64) + 1 }
+// How many words a pile's records could have.
+spec fn range_size(pile: Pile) -> Int {
+  if pile.range is some((low, high)) { high - low + 1 } else { (1 << 64) + 1 }
 }
 
-// Each group is simpler than the one before it, so there can't be an endless run of them.
-spec fn Plan.is_simpler(self, group: Group, last: Group) -> Bool {
-  (offset, last_offset) = (group.place.offset(@keys), last.place.offset(@keys))
-  group.end < last.end
-    or (group.end == last.end
-      and (group.start > last.start
-        or (group.start == last.start
+// Each pile is simpler than the one before it, so there can't be an endless run of them.
+spec fn Plan.is_simpler(self, pile: Pile, last: Pile) -> Bool {
+  (offset, last_offset) = (pile.place.offset(@keys), last.place.offset(@keys))
+  pile.end < last.end
+    or (pile.end == last.end
+      and (pile.start > last.start
+        or (pile.start == last.start
           and (offset > last_offset
-            or (offset == last_offset and range_size(group) < range_size(last))))))
+            or (offset == last_offset and range_size(pile) < range_size(last))))))
 }
 
 // No part has the whole range, unless that part is a single word.
@@ -88,8 +86,8 @@ spec fn suits(parts: Parts, range: (u64, u64)?) -> Bool {
   }
 }
 
-// A group's records make a table that ties as far as the group does.
-proof fn group_is_table(table: Table, positions: [u64], originals: [[u8]], place: Place) {
+// A pile's records make a table that ties as far as the pile does.
+proof fn pile_is_table(table: Table, positions: [u64], originals: [[u8]], place: Place) {
   spec ranks = ranks_of(originals, table.keys)
 
   require table.is_valid(), follows_order(table.items(), originals, positions), is_rising(positions)
@@ -98,17 +96,17 @@ proof fn group_is_table(table: Table, positions: [u64], originals: [[u8]], place
   claim table.ties_before(place) == place.has_group(positions, ranks, table.keys)
 }
 
-proof fn Plan.group_is_redrawn(
+proof fn Plan.pile_is_redrawn(
   self,
-  groups: [Group],
+  piles: [Pile],
   order: [u64],
   before: [u64],
   ranks: [[u8]],
-  group: Group,
+  pile: Pile,
 ) {
-  require @are_waiting(groups, before, ranks, group.start, group.end),
-    is_redrawn(order, before, group.start, group.end)
-  claim @are_waiting(groups, order, ranks, group.start, group.end)
+  require @are_waiting(piles, before, ranks, pile.start, pile.end),
+    is_redrawn(order, before, pile.start, pile.end)
+  claim @are_waiting(piles, order, ranks, pile.start, pile.end)
 }
 
 // Each record from `start` up to `middle` belongs before each from there up to `end`.
@@ -120,40 +118,40 @@ spec fn is_apart(order: [u64], ranks: [[u8]], start: Int, middle: Int, end: Int)
 
 proof fn Plan.range_is_done(
   self,
-  groups: [Group],
+  piles: [Pile],
   order: [u64],
   ranks: [[u8]],
   start: Int,
   middle: Int,
   end: Int,
 ) {
-  require @are_waiting(groups, order, ranks, start, end),
+  require @are_waiting(piles, order, ranks, start, end),
     is_apart(order, ranks, start, middle, end),
     is_ranked(order[start..middle], ranks)
-  claim @are_waiting(groups, order, ranks, middle, end)
+  claim @are_waiting(piles, order, ranks, middle, end)
 }
 
 proof fn Plan.range_is_added(
   self,
-  groups: [Group],
+  piles: [Pile],
   order: [u64],
   ranks: [[u8]],
-  group: Group,
+  pile: Pile,
   end: Int,
 ) {
-  require @are_waiting(groups, order, ranks, group.start, end),
-    is_apart(order, ranks, group.start, group.end, end)
-  require @is_group(group, order, ranks), group.end - group.start > @capacity
-  claim @are_waiting(groups + [group], order, ranks, group.end, end)
-    and groups.size + 1 <= order.size / @capacity
+  require @are_waiting(piles, order, ranks, pile.start, end),
+    is_apart(order, ranks, pile.start, pile.end, end)
+  require @is_pile(pile, order, ranks), pile.end - pile.start > @capacity
+  claim @are_waiting(piles + [pile], order, ranks, pile.end, end)
+    and piles.size + 1 <= order.size / @capacity
 }
 
-proof fn Plan.last_is_next(self, groups: [Group], order: [u64], ranks: [[u8]], end: Int) {
-  require @are_waiting(groups, order, ranks, end, end)
-  claim groups.size <= order.size / @capacity
-  claim if groups.last() is some(last) {
-    @is_group(last, order, ranks)
-      and @are_waiting(groups[..groups.size - 1], order, ranks, last.start, last.end)
+proof fn Plan.last_is_next(self, piles: [Pile], order: [u64], ranks: [[u8]], end: Int) {
+  require @are_waiting(piles, order, ranks, end, end)
+  claim piles.size <= order.size / @capacity
+  claim if piles.last() is some(last) {
+    @is_pile(last, order, ranks)
+      and @are_waiting(piles[..piles.size - 1], order, ranks, last.start, last.end)
   } else {
     is_ranked(order, ranks)
   }
