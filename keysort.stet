@@ -9,7 +9,8 @@ import ./src/grouping { Choice, Group }
 import ./src/item_laws { item_count, items_of_slice, items_written }
 import ./src/keys { Key, are_valid, check_keys, has_valid_size, is_first_bad, is_inside }
 import ./src/merging
-import ./src/moves
+import ./src/moving/gathering
+import ./src/moving/moves
 import ./src/order_laws { order_loses_nothing }
 import ./src/ordering
 import ./src/outcomes { one_of_each_is_kept, sort_keeps_rules, starts_split_groups }
@@ -20,7 +21,6 @@ import ./src/rules {
   is_first_out_of_order, is_group_of, is_in_order, is_last_of_group, is_order, is_rising, is_sorted,
   items_of, nans_are_last, opposite, splits_at_differences,
 }
-import ./src/sifting
 import ./src/splitting
 import ./src/tables { Table, first_place }
 import ./src/turn_laws { turned_records_show, turning_back_restores }
@@ -296,7 +296,7 @@ export fn keep_one(
   if order.is_empty() { return 0 }
 
   count = grouping.choose(Table { records, record_size, keys }, choice, edit order, edit scratch)
-  sifting.move_items(edit records, record_size, order, count, edit scratch)
+  gathering.gather(edit records, record_size, order, count, edit scratch)
   proof {
     spec moved = items_of(records, record_size)
     order_loses_nothing(moved, originals, order)

@@ -4,14 +4,14 @@ part proofs/grouping
 
 import ./comparing { compare, each_record, goes_after, sorted_count }
 import ./item_laws { item_bytes, item_count }
+import ./moving/gathering { are_interleaved, is_gathering }
 import ./outcomes { descent_is_first, records_compare }
 import ./rank_strings { all_in_order, are_in_order, ranks_compare }
 import ./refusal { Refusal }
 import ./rules {
   ends_and_middle, goes_before, group_starts, is_first_of_group, is_first_out_of_order, is_group_of,
-  is_in_order, is_last_of_group, is_order, is_rising, items_of, tie,
+  is_in_order, is_last_of_group, is_order, items_of, tie,
 }
-import ./sifting { are_interleaved, is_sifted }
 import ./tables { Table }
 
 // Which record of each group is kept.
@@ -121,7 +121,10 @@ pub fn choose(table: Table, choice: Choice, edit order: [u64], edit scratch: [u8
       and is_first_out_of_order(items, at, table.keys)
   }
 
-  claim if succeeds { result >= 1 and is_sifted(order, result) and is_order(order) }
+  claim if succeeds {
+    result >= 1 and is_gathering(order, result) and is_order(order)
+  }
+
   claim if succeeds {
     every at, source in order {
       (at < result) == match choice {
@@ -163,7 +166,7 @@ pub fn choose(table: Table, choice: Choice, edit order: [u64], edit scratch: [u8
 simd fn order_by_marks(marks: [u8], edit order: [u64]) -> Size {
   proved require order.size == marks.size
   claim result == marks.count(mark => mark != 0)
-  claim is_sifted(order, result) and is_order(order)
+  claim is_gathering(order, result) and is_order(order)
   claim every at, source in order { (at < result) == (marks[Int(source)] != 0) }
 
   count = marks.count(mark => mark != 0)

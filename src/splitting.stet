@@ -4,9 +4,9 @@
 part proofs/piles, proofs/splitting
 
 import ./backlog { Backlog, Pile, pile_size }
-import ./cycles { move_cached }
 import ./item_laws { is_same_from, item_count, items_of_slice, items_written }
 import ./keys { Key, are_valid }
+import ./moving/cycles { move_cached }
 import ./ordering
 import ./pages { Counts, Deal, Pages, max_record_size }
 import ./parts { Parts, max_parts }

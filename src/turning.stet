@@ -16,14 +16,14 @@ import ./depths { are_depths, depth_decides, depth_of, depths_nest }
 import ./estimates { are_reversals_quicker }
 import ./items { prefetch_item, swap_items, with_size }
 import ./keys { Key, are_valid }
-import ./lanes
+import ./moving/lanes { move_in_lanes }
+import ./moving/sliding { try_to_slide }
 import ./outcomes { descent_is_first, records_compare }
 import ./rank_strings { is_ranked, is_sort_of, precedes, ranks_compare, ranks_of }
 import ./refusal { Refusal }
 import ./rules { follows_order, is_first_out_of_order, is_in_order, items_of, opposite }
 import ./scratch { is_below, number_at, numbers_of }
 import ./searches { after_last_where, next_where }
-import ./sliding { try_to_slide }
 import ./tables { Table }
 
 // How many items ahead a loop fetches.
@@ -107,7 +107,7 @@ fn turn_by_depths<width>(
   // With more room than this, a slide would copy records twice that the lanes move once.
   edit room = scratch[..8 * order.size]
   if not try_to_slide(edit records, record_size, order, edit room) {
-    lanes.move_items(edit records, record_size, order, edit room)
+    move_in_lanes(edit records, record_size, order, edit room)
   }
 }
 

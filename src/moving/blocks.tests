@@ -1,6 +1,6 @@
 import random
-import ./model
-import ./samples
+import ../model
+import ../samples
 
 fn expect_follows(order: [u64], item_size: Size, block_bits: Int, page_bits: Int, extra: Size) {
   var rng = random.new(order.size)
@@ -8,7 +8,7 @@ fn expect_follows(order: [u64], item_size: Size, block_bits: Int, page_bits: Int
   chosen = Plan { count: order.size, item_size, block_bits, page_bits }
 
   var items = copy original, scratch = List.filled(chosen.scratch_needed() + extra, u8(0xa5))
-  chosen.move_items(edit items, order, edit scratch)
+  chosen.move_by_blocks(edit items, order, edit scratch)
   expect items == model.plain_reorder(original, item_size, order)
 }
 

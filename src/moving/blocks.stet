@@ -7,15 +7,15 @@
 
 part proofs/blocks
 
-import ./cycles { move_by_cycles }
-import ./item_laws { is_set, item_bytes, item_copied, item_count, items_of_slice, items_written }
-import ./items { copy_bytes, copy_item, with_size }
-import ./rules { follows_order, is_order, items_of }
-import ./scratch { divide, set_int, words_of }
-import ./tallies {
+import ../item_laws { is_set, item_bytes, item_copied, item_count, items_of_slice, items_written }
+import ../items { copy_bytes, copy_item, with_size }
+import ../rules { follows_order, is_order, items_of }
+import ../scratch { divide, set_int, words_of }
+import ../tallies {
   destination, destination_is, labels_follow, origin, origin_has_label, origin_of_destination,
   start_of, tally, tally_below, tally_grows,
 }
+import ./cycles { move_by_cycles }
 
 const block_bytes = 1 << 20
 const page_bytes = 1 << 13
@@ -88,7 +88,7 @@ fn Plan.scratch_needed(self) -> Int {
   max(to_arrange, to_merge)
 }
 
-pub fn Plan.move_items(self, edit items: [u8], order: [u64], edit scratch: [u8]) {
+pub fn Plan.move_by_blocks(self, edit items: [u8], order: [u64], edit scratch: [u8]) {
   require order.size == @count, items.size == @count * @item_size, scratch.size >= @scratch_needed()
   proved require is_order(order)
   claim follows_order(items_of(items, @item_size), items_of(old items, @item_size), order)

@@ -1,5 +1,5 @@
 import random
-import ./model
+import ../model
 
 // Large items have no room in the scratch memory, or would take too many rounds.
 test "any of the items move to the front, in any number of rounds" (
@@ -17,7 +17,7 @@ test "any of the items move to the front, in any number of rounds" (
 
   original = rng.bytes(order.size * item_size)
   var items = copy original, scratch = rng.bytes(8 * order.size + rng.below(item_size))
-  move_items(edit items, item_size, order, chosen.size, edit scratch)
+  gather(edit items, item_size, order, chosen.size, edit scratch)
   expect items == model.plain_reorder(original, item_size, order)
 }
 
@@ -25,6 +25,6 @@ test "items that are in place stay there, and later ones pass the same others in
   order: List<u64> = [0, 1, 4, 5, 7, 2, 3, 6]
   item_size = each(8, 32, 64, 65)
   var items = List.filled_by(8 * item_size, at => u8(at / item_size)), scratch = [u8(0); 64]
-  move_items(edit items, item_size, order, 5, edit scratch)
+  gather(edit items, item_size, order, 5, edit scratch)
   expect items == order.flat_map(source => List.filled(item_size, u8(source)))
 }

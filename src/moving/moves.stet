@@ -1,12 +1,32 @@
 // Moves fixed-size items into a given order. An order holds, for each new position, the position
 // that its item comes from.
+//
+// Each module in this folder is one way to do that. They all give the same result, and this is
+// which call uses which.
+//
+// `reorder` may be given any order, so `move_items`, below, takes the first of these that applies:
+// - A copy through the scratch memory, if the items fit there and in the cache.
+// - insertions.stet, if a few items go in among the others, since that takes one pass.
+// - blocks.stet, for a large array of small items, which would be slow to visit at random.
+// - cycles.stet, which works for items of any size.
+//
+// `sort` uses `move_items` too, unless it splits or merges the records, which moves them as it goes
+// (see `sort_or_merge`). A split then sorts each part in the cache, where cycles.stet is quick.
+//
+// `keep_one` uses gathering.stet, since both parts of its order rise, and so can be read in order.
+// That leaves the job to `move_items` if the scratch memory would need too many rounds.
+//
+// `turn_round` usually reverses the records where they lie. Where that would be slow,
+// `turn_by_depths` in turning.stet takes one of these:
+// - sliding.stet, if most of the records stay together, since those then move in one copy.
+// - lanes.stet, which moves each record once, and reads those that move together in order.
 
+import ../items { copy_item, prefetch_item, with_size }
+import ../rules { follows_order, is_order, items_of }
+import ../scratch { set_word, words_of }
 import ./blocks
 import ./cycles { move_by_cycles }
-import ./items { copy_item, prefetch_item, with_size }
-import ./rules { follows_order, is_order, items_of }
-import ./scratch { set_word, words_of }
-import ./shifts { looks_shifted, try_to_shift }
+import ./insertions { looks_like_insertions, try_to_insert }
 
 // How many items ahead a loop fetches, when it reads at random.
 const lookahead = 32
@@ -49,10 +69,12 @@ pub fn move_items(edit items: [u8], item_size: Size, order: [u64], edit scratch:
     return move_by_copy(edit items, item_size, order, edit scratch[..items.size])
   }
 
-  if looks_shifted(order) and try_to_shift(edit items, item_size, order, edit scratch) { return }
+  if looks_like_insertions(order) and try_to_insert(edit items, item_size, order, edit scratch) {
+    return
+  }
 
   if items.size > cached_bytes and blocks.plan(order.size, item_size, scratch.size) is some(plan) {
-    return plan.move_items(edit items, order, edit scratch)
+    return plan.move_by_blocks(edit items, order, edit scratch)
   }
 
   edit sources = scratch[..8 * order.size]

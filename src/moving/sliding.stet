@@ -1,10 +1,10 @@
 // Moves items when most of them stay together, as a group that ties does in a turn. That run slides
 // to its place in one copy, while the others wait in the scratch memory.
 
-import ./item_laws { items_of_slice, items_written }
-import ./items { copy_item, copy_run }
-import ./rules { follows_order, is_order, items_of }
-import ./searches { after_last_where, next_where }
+import ../item_laws { items_of_slice, items_written }
+import ../items { copy_item, copy_run }
+import ../rules { follows_order, is_order, items_of }
+import ../searches { after_last_where, next_where }
 
 // Returns false, having moved nothing, if the items outside the middle one's run don't fit in
 // `saved`.

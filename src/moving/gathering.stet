@@ -1,12 +1,12 @@
-// Moves some of an array's items to the front, and keeps the order of those and of the rest.
+// Gathers some of an array's items at the front, and keeps the order of those and of the rest.
 //
 // It works in rounds. Each saves as many of the chosen items as the scratch memory holds, shifts
 // the others that were before them toward the back, and puts the saved ones in the gap. All of that
 // goes through memory in order, so a few rounds take less time than a move by blocks.
 
-import ./items { copy_item, copy_item_within, copy_run, prefetch_item, with_size }
+import ../items { copy_item, copy_item_within, copy_run, prefetch_item, with_size }
+import ../rules { follows_order, is_order, items_of }
 import ./moves
-import ./rules { follows_order, is_order, items_of }
 
 // The rounds aren't used if they could shift more than this many times the whole array.
 const max_passes = 3
@@ -31,7 +31,7 @@ pub spec fn are_interleaved(chosen: [u64], others: [u64]) -> Bool {
 }
 
 // The order has the chosen items' positions in its first `count` places, and then the others'.
-pub spec fn is_sifted(order: [u64], count: Int) -> Bool {
+pub spec fn is_gathering(order: [u64], count: Int) -> Bool {
   0 <= count <= order.size and are_interleaved(order[..count], order[count..])
 }
 
@@ -55,17 +55,11 @@ spec fn is_under_way(
     }
 }
 
-pub fn move_items(
-  edit items: [u8],
-  item_size: Size,
-  order: [u64],
-  count: Size,
-  edit scratch: [u8],
-) {
+pub fn gather(edit items: [u8], item_size: Size, order: [u64], count: Size, edit scratch: [u8]) {
   proved require item_size >= 1,
     items.size == order.size * item_size,
     scratch.size >= 8 * order.size
-  proved require count >= 1, is_sifted(order, count), is_order(order)
+  proved require count >= 1, is_gathering(order, count), is_order(order)
   claim follows_order(items_of(items, item_size), items_of(old items, item_size), order)
 
   room = scratch.size / item_size

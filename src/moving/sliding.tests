@@ -1,6 +1,6 @@
 import random
-import ./model
-import ./samples
+import ../model
+import ../samples
 
 test "items follow an order with a long run if the others fit, and otherwise stay" (
   seed: u32,

@@ -1,10 +1,10 @@
-// Moves items whose order is mostly runs that shift toward the back, as when a few new records are
-// sorted in among old ones. It takes one pass over the array.
+// Inserts a few items among the others, as when new records are sorted in among old ones. The order
+// is then mostly runs that shift toward the back, so this takes one pass over the array.
 
 import masks
-import ./bit_laws { top_bit }
-import ./item_laws { item_count, items_of_slice, items_written }
-import ./rules { follows_order, is_order, items_of }
+import ../bit_laws { top_bit }
+import ../item_laws { item_count, items_of_slice, items_written }
+import ../rules { follows_order, is_order, items_of }
 
 const sample_count = 64
 
@@ -13,7 +13,7 @@ const order_lookahead = 512
 const items_lookahead = 4096
 
 // Guesses from a sample. A wrong guess only costs time.
-pub fn looks_shifted(order: [u64]) -> Bool {
+pub fn looks_like_insertions(order: [u64]) -> Bool {
   if order.size < 4 * sample_count { return false }
 
   var shifted = 0
@@ -26,7 +26,7 @@ pub fn looks_shifted(order: [u64]) -> Bool {
 }
 
 // Returns false, having moved nothing, if the items that go toward the front don't fit in `saved`.
-pub simd fn try_to_shift(
+pub simd fn try_to_insert(
   edit items: [u8],
   item_size: Size,
   order: [u64],

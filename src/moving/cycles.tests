@@ -1,6 +1,6 @@
 import random
-import ./model
-import ./samples
+import ../model
+import ../samples
 
 test "items of any size follow any order" (seed: u32, count: u8, size: u8) {
   var rng = random.new(seed)

@@ -1,9 +1,9 @@
 // Moves items by following the cycles of their order. Each item is visited once, at random, so this
 // suits items that are large, and arrays that fit in the cache.
 
-import ./items { copy_item, copy_item_within, swap_items, with_size }
-import ./rules { follows_order, is_order, items_of }
-import ./scratch { int_at, set_int, set_word32, word32_at, words32_of, words_of }
+import ../items { copy_item, copy_item_within, swap_items, with_size }
+import ../rules { follows_order, is_order, items_of }
+import ../scratch { int_at, set_int, set_word32, word32_at, words32_of, words_of }
 
 // A place is settled once it's its own source, and then it has its item. The others haven't been
 // touched, apart from `hole`, which is waiting for its item.

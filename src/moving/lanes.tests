@@ -1,11 +1,11 @@
 import random
-import ./model
-import ./samples
+import ../model
+import ../samples
 
 fn expect_moved(edit rng: random.Rng, item_size: Size, order: [u64]) {
   original = rng.bytes(order.size * item_size)
   var items = copy original, homes = rng.bytes(8 * order.size)
-  move_items(edit items, item_size, order, edit homes)
+  move_in_lanes(edit items, item_size, order, edit homes)
   expect items == model.plain_reorder(original, item_size, order)
 }
 

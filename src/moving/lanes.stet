@@ -3,11 +3,11 @@
 // fetched once, and long before it's needed. Lanes start side by side, so items that move together
 // are read in order.
 
+import ../items { prefetch_item, swap_items, with_size }
+import ../order_laws { order_has }
+import ../rules { follows_order, is_order, items_of }
+import ../scratch { int_at, set_int, words_of }
 import ./cycles { unsettled }
-import ./items { prefetch_item, swap_items, with_size }
-import ./order_laws { order_has }
-import ./rules { follows_order, is_order, items_of }
-import ./scratch { int_at, set_int, words_of }
 
 const max_lanes = 128
 
@@ -26,7 +26,7 @@ spec fn know_homes(items: [[u8]], homes: [u64], originals: [[u8]], order: [u64])
 }
 
 // `homes` is scratch memory, with a word for each item.
-pub simd fn move_items(edit items: [u8], item_size: Size, order: [u64], edit homes: [u8]) {
+pub simd fn move_in_lanes(edit items: [u8], item_size: Size, order: [u64], edit homes: [u8]) {
   spec originals = items_of(old items, item_size)
 
   require item_size >= 1
