@@ -45,16 +45,19 @@ pub spec fn unsettled(sources: [u64]) -> Int {
   range_list(0, sources.size).count(at => (sources.get(at) else 0) != at)
 }
 
-proof fn place_is_settled(sources: [u64], place: Size) {
-  require place < sources.size, sources[place] != place
-
-  spec after = sources.with_item_at(place, u64(place))
-  claim unsettled(after) < unsettled(sources)
+// Settling one place, and no other, leaves fewer that are unsettled.
+pub proof fn place_is_settled(after: [u64], before: [u64], place: Size) {
+  require after.size == before.size,
+    place < before.size,
+    before[place] != place,
+    after[place] == place
+  require every at in 0..before.size { at == place or (after[at] == at) == (before[at] == at) }
+  claim unsettled(after) < unsettled(before)
 
   count_differs_at(
-    range_list(0, sources.size),
+    range_list(0, before.size),
     place,
-    at => (sources.get(at) else 0) != at,
+    at => (before.get(at) else 0) != at,
     at => (after.get(at) else 0) != at,
   )
 }
@@ -89,10 +92,11 @@ pub simd fn move_by_cycles(edit items: [u8], size: Size, edit sources: [u8]) {
       invariant items_of(items, size)[place] == originals[first]
       decreases unsettled(words_of(sources))
 
-      proof place_is_settled(words_of(sources), place)
+      spec before = words_of(sources)
       next = int_at(sources, source)
       swap_items(edit items, place, source, next, size)
       set_int(edit sources, place, place)
+      proof place_is_settled(words_of(sources), before, place)
       (place, source) = (source, next)
     }
 
@@ -134,9 +138,10 @@ pub simd fn move_cached(edit items: [u8], item_size: Size, edit sources: [u8]) {
         invariant place == first or words32_of(sources)[first] == first
         decreases unsettled(words32_of(sources))
 
-        proof place_is_settled(words32_of(sources), place)
+        spec before = words32_of(sources)
         copy_item_within(edit items, source, place, size)
         set_word32(edit sources, place, u32(place))
+        proof place_is_settled(words32_of(sources), before, place)
         (place, source) = (source, word32_at(sources, source))
       }
 

@@ -7,7 +7,7 @@ import ../items { prefetch_item, swap_items, with_size }
 import ../order_laws { order_has }
 import ../rules { follows_order, is_order, items_of }
 import ../scratch { int_at, set_int, words_of }
-import ./cycles { unsettled }
+import ./cycles { place_is_settled, unsettled }
 
 const max_lanes = 128
 
@@ -133,7 +133,7 @@ inline fn send_home(edit items: [u8], size: Size, edit homes: [u8], place: Size)
   swap_items(edit items, place, home, next, size)
   set_int(edit homes, place, next)
   set_int(edit homes, home, home)
-  proof if next != place { home_is_settled(words_of(homes), earlier, home) }
+  proof if next != place { place_is_settled(words_of(homes), earlier, home) }
   next == place
 }
 
@@ -141,17 +141,4 @@ spec fn swapped<T: Exact>(list: [T], a: Int, b: Int) -> [T] {
   require 0 <= a < list.size, 0 <= b < list.size
 
   list.with_item_at(a, list[b]).with_item_at(b, list[a])
-}
-
-proof fn home_is_settled(after: [u64], before: [u64], home: Size) {
-  require after.size == before.size, home < before.size, before[home] != home, after[home] == home
-  require every at in 0..before.size { at == home or (after[at] == at) == (before[at] == at) }
-  claim unsettled(after) < unsettled(before)
-
-  count_differs_at(
-    range_list(0, before.size),
-    home,
-    at => (before.get(at) else 0) != at,
-    at => (after.get(at) else 0) != at,
-  )
 }
