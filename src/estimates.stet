@@ -1,5 +1,5 @@
-// Guesses whether a turn is quicker if it reverses the records with each run, or moves each record
-// once at the end. A wrong guess only costs time.
+// Works out from a turn's depths how its records would move, so that it can choose a way. A wrong
+// guess only costs time.
 //
 // Costs are counted in bytes reversed. Each run of an even depth adds to the one reversal of the
 // whole: a group that ties adds its own, and a run that has numbers and NaNs for some key adds its
@@ -20,20 +20,23 @@ const scatter_cost = 200
 // A run of this size stays in the cache, where it's reversed four times as fast.
 const cached_bytes = 1 << 20
 
-// Records that tie have a depth of `tied_depth`.
-pub simd fn are_reversals_quicker<width>(depths: [u8], tied_depth: u64, record_size: Size) -> Bool {
+// Returns how many records tie with the one before, in the middle record's group. Records that tie
+// have a depth of `tied_depth`.
+pub simd fn middle_ties<width>(depths: [u8], tied_depth: u64) -> Size {
+  proved require width == 8 or (width == 1 and tied_depth <= 255)
+  claim result <= numbers_of(depths, width).size
+
+  run_length<width>(depths, depths.size / width / 2, tied_depth)
+}
+
+// Guesses whether reversing the records with each run costs no more than moving each one once.
+pub simd fn are_reversals_cheap<width>(depths: [u8], tied_depth: u64, record_size: Size) -> Bool {
   spec all = numbers_of(depths, width)
 
   proved require width == 8 or (width == 1 and tied_depth <= 255)
   proved require 1 <= all.size <= 1 << 53, all.size * record_size <= 1 << 56
 
   count = depths.size / width
-
-  // One group slides in a single copy, if the others are few and fit in the least scratch memory.
-  other_count = count - run_length<width>(depths, count / 2, tied_depth)
-  if other_count <= 1 { return true }  // All the records tie, so nothing is reversed.
-  if other_count <= count / 3 and other_count * record_size <= 8 * count { return false }
-
   var differing = 0
   for at in 0..count { differing += Int(is_below(depths, width, at, tied_depth)) }
 

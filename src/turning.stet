@@ -6,28 +6,37 @@
 // that of the run around it is even, or the other way round. With no NaNs, that reverses each group
 // that ties, and then the whole.
 //
-// With NaNs, a record can be in two such runs for every key. So if that would be slow, only the
-// order is reversed, and each record then moves once.
+// With NaNs, a record can be in two such runs for every key. So the records don't always move with
+// each reversal: `Way` has the other ways, and `choose_way` says when each is taken.
 
 part proofs/turning
 
 import ./comparing { write_depths }
 import ./depths { are_depths, depth_decides, depth_of, depths_nest }
-import ./estimates { are_reversals_quicker }
+import ./estimates { are_reversals_cheap, middle_ties }
 import ./items { prefetch_item, swap_items, with_size }
 import ./keys { Key, are_valid }
 import ./moving/lanes { move_in_lanes }
-import ./moving/sliding { try_to_slide }
+import ./moving/sliding { Slide }
 import ./outcomes { descent_is_first, records_compare }
 import ./rank_strings { is_ranked, is_sort_of, precedes, ranks_compare, ranks_of }
 import ./refusal { Refusal }
-import ./rules { follows_order, is_first_out_of_order, is_in_order, items_of, opposite }
+import ./rules { follows_order, is_first_out_of_order, is_in_order, is_order, items_of, opposite }
 import ./scratch { is_below, number_at, numbers_of }
 import ./searches { after_last_where, next_where }
 import ./tables { Table }
 
 // How many items ahead a loop fetches.
 const lookahead = 32
+
+// How the records get to their places.
+type Way =
+  // Each run of them is reversed, along with its part of the order.
+  | reversals
+  // Most of them stay together and move in one copy, while the others wait in the scratch memory.
+  | slide(Slide)
+  // Each moves once, straight to its place.
+  | lanes
 
 pub fn turn(
   edit records: [u8],
@@ -99,16 +108,55 @@ fn turn_by_depths<width>(
   proof records_compare(table)
 
   for position, edit source in order { source = u64(position) }
-  with_records = are_reversals_quicker<width>(depths, u64(2 * keys.size), record_size)
-  reverse_runs<width>(edit records, record_size, edit order, depths, with_records)
-  proof closed_runs_are_sorted(order, numbers_of(depths, width), table)
-  if with_records { return }
 
   // With more room than this, a slide would copy records twice that the lanes move once.
-  edit room = scratch[..8 * order.size]
-  if not try_to_slide(edit records, record_size, order, edit room) {
-    move_in_lanes(edit records, record_size, order, edit room)
+  room = 8 * order.size
+  spec all = numbers_of(depths, width)
+  match choose_way<width>(depths, u64(2 * keys.size), record_size, room, edit order) {
+    :reversals =>
+      reverse_runs<width>(edit records, record_size, edit order, depths, with_items: true)
+    :slide(slide) => slide.move_by_sliding(edit records, record_size, order, edit scratch[..room])
+    :lanes => move_in_lanes(edit records, record_size, order, edit scratch[..room])
   }
+
+  proof closed_runs_are_sorted(order, all, table)
+}
+
+// Reversals make the order as they go, so they're chosen from the depths alone. The other ways move
+// the records by a finished order, and only that shows whether a slide fits. So for those, this
+// finishes the order. Records that tie have a depth of `tied_depth`.
+fn choose_way<width>(
+  depths: [u8],
+  tied_depth: u64,
+  record_size: Size,
+  room: Size,
+  edit order: [u64],
+) -> Way {
+  spec all = numbers_of(depths, width)
+
+  proved require width == 8 or (width == 1 and tied_depth <= 255)
+  proved require 1 <= order.size == all.size, order.size * record_size <= 1 << 56
+  proved require all[0] == 0, every i in 0..order.size { order[i] == i }
+  claim if result is :reversals {
+    order == old order
+  } else {
+    is_under_way(order, all, order.size, 0) and is_order(order)
+  }
+
+  claim if result is :slide(slide) { slide.suits(order, record_size, room) }
+
+  other_count = order.size - middle_ties<width>(depths, tied_depth)
+  if other_count <= 1 { return :reversals }  // All the records tie, so nothing is reversed.
+
+  // A group that has most of the records slides quicker than even cheap reversals would move it.
+  expects_slide = other_count <= order.size / 3 and sliding.has_room(other_count, record_size, room)
+  if not expects_slide and are_reversals_cheap<width>(depths, tied_depth, record_size) {
+    return :reversals
+  }
+
+  var no_items = [u8(0); 0]
+  reverse_runs<width>(edit no_items, 1, edit order, depths, with_items: false)
+  if sliding.plan(order, record_size, room) is some(slide) { :slide(slide) } else { :lanes }
 }
 
 // Runs end where the depths fall. Each is reversed just after those inside it, so a short one is
@@ -123,7 +171,9 @@ simd fn reverse_runs<width>(
   spec originals = items_of(old items, size)
   spec all = numbers_of(depths, width)
 
-  proved require size >= 1, 1 <= order.size == originals.size, all.size == order.size
+  proved require size >= 1,
+    1 <= order.size == all.size,
+    not with_items or originals.size == order.size
   proved require all[0] == 0, every i in 0..order.size { order[i] == i }
   claim have_followed(items_of(items, size), originals, order, with_items)
   claim is_under_way(order, all, order.size, 0)

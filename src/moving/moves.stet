@@ -16,8 +16,8 @@
 // `keep_one` uses gathering.stet, since both parts of its order rise, and so can be read in order.
 // That leaves the job to `move_items` if the scratch memory would need too many rounds.
 //
-// `turn_round` usually reverses the records where they lie. Where that would be slow,
-// `turn_by_depths` in turning.stet takes one of these:
+// `turn_round` usually reverses the records where they lie. Where that would be slow, `choose_way`
+// in turning.stet takes one of these:
 // - sliding.stet, if most of the records stay together, since those then move in one copy.
 // - lanes.stet, which moves each record once, and reads those that move together in order.
 

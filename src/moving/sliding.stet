@@ -6,23 +6,50 @@ import ../items { copy_item, copy_run }
 import ../rules { follows_order, is_order, items_of }
 import ../searches { after_last_where, next_where }
 
-// Returns false, having moved nothing, if the items outside the middle one's run don't fit in
-// `saved`.
-pub simd fn try_to_slide(edit items: [u8], size: Size, order: [u64], edit saved: [u8]) -> Bool {
-  spec originals = items_of(old items, size)
+// The `count` items from position `source` on stay together, and go to position `start`.
+pub data Slide { source: Size, start: Size, count: Size }
 
-  proved require size >= 1, 1 <= order.size == originals.size, is_order(order)
-  claim if result {
-    follows_order(items_of(items, size), originals, order)
-  } else {
-    items == old items
-  }
+// The order has this run, and the other items fit in the scratch memory.
+pub spec fn Slide.suits(self, order: [u64], size: Int, scratch_size: Int) -> Bool {
+  @count >= 1
+    and max(@source, @start) + @count <= order.size
+    and (every at in @start..@start + @count { order[at] == @source + at - @start })
+    and (order.size - @count) * size <= scratch_size
+}
+
+// Returns whether this many items can wait in the scratch memory while the rest slide.
+pub inline fn has_room(other_count: Size, size: Size, scratch_size: Size) -> Bool {
+  proved require other_count * size <= 1 << 56
+
+  other_count * size <= scratch_size
+}
+
+// Returns the slide of the run that has the middle item, unless there's no room for the others.
+pub simd fn plan(order: [u64], size: Size, scratch_size: Size) -> Slide? {
+  proved require order.size >= 1, is_order(order), order.size * size <= 1 << 56
+  claim if result is some(slide) { slide.suits(order, size, scratch_size) }
 
   (start, end) = middle_run(order)
-  (source, count) = (Int(order[start]), end - start)
-  other_count = order.size - count
-  if other_count * size > saved.size { return false }
+  if not has_room(order.size - (end - start), size, scratch_size) { return none }
 
+  Slide { source: Size(order[start]), start, count: end - start }
+}
+
+pub simd fn Slide.move_by_sliding(
+  self,
+  edit items: [u8],
+  size: Size,
+  order: [u64],
+  edit saved: [u8],
+) {
+  spec originals = items_of(old items, size)
+
+  proved require size >= 1, order.size == originals.size, is_order(order)
+  proved require @suits(order, size, saved.size)
+  claim follows_order(items_of(items, size), originals, order)
+
+  (source, start, count) = (@source, @start, @count)
+  other_count = order.size - count
   copy_run(items, 0, edit saved, 0, source, size)
   copy_run(items, source + count, edit saved, source, other_count - source, size)
 
@@ -34,7 +61,7 @@ pub simd fn try_to_slide(edit items: [u8], size: Size, order: [u64], edit saved:
   for k in 0..other_count {
     // The run is in its place, and so are the first k of the others.
     invariant items_of(items, size).size == order.size and every i in 0..order.size {
-      (i >= end and i - count >= k)
+      (i >= start + count and i - count >= k)
         or (k <= i < start)
         or items_of(items, size)[i] == originals[Int(order[i])]
     }
@@ -44,8 +71,6 @@ pub simd fn try_to_slide(edit items: [u8], size: Size, order: [u64], edit saved:
     prove not (source <= from < source + count) or order[start + from - source] == from
     copy_item(saved, if from < source { from } else { from - count }, edit items, position, size)
   }
-
-  true
 }
 
 // Returns the start and the end of the positions around the middle whose sources follow one

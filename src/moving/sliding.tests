@@ -2,7 +2,7 @@ import random
 import ../model
 import ../samples
 
-test "items follow an order with a long run if the others fit, and otherwise stay" (
+test "items slide with a long run of their order, if the others fit" (
   seed: u32,
   other_count: u8,
   size: u8,
@@ -15,12 +15,10 @@ test "items follow an order with a long run if the others fit, and otherwise sta
   order = others[..start] + List.filled_by(count, k => u64(source + k)) + others[start..]
   original = rng.bytes(order.size * item_size)
 
-  var items = copy original, saved = rng.bytes(Int(other_count) * item_size)
-  if not order.is_sorted() {
-    expect not try_to_slide(edit items, item_size, order, edit saved[..item_size - 1])
-    expect items == original
-  }
+  if not order.is_sorted() { expect plan(order, item_size, item_size - 1) is none }
 
-  expect try_to_slide(edit items, item_size, order, edit saved)
+  var items = copy original, saved = rng.bytes(Int(other_count) * item_size)
+  slide = plan(order, item_size, saved.size) else panic("the others fit")
+  slide.move_by_sliding(edit items, item_size, order, edit saved)
   expect items == model.plain_reorder(original, item_size, order)
 }
