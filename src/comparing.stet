@@ -278,7 +278,7 @@ inline fn compare_with_next(table: Table, position: Size, done: Size) -> (Int, B
   claim result.1 == (ranks[position + 1] < ranks[position])
 
   proof items_of_slice(table.records, table.record_size, position + 1, position + 2)
-  (tied, is_descent) =
+  Comparison { tied_count: tied, goes_after: is_descent } =
     compare(table, position, table.records.chunk(position + 1, table.record_size), done)
   proof ranks_give_depth(table.items()[position], table.items()[position + 1], table.keys, tied)
   if tied == table.keys.size { return (2 * tied, is_descent) }
@@ -445,19 +445,22 @@ simd fn Neighbors.compare_piece(edit self, table: Table, place: Place, first: Si
   }
 }
 
+// How many keys two records tie on, from the first, and whether the first record goes after the
+// second.
+pub data Comparison { tied_count: Size, goes_after: Bool }
+
 pub inline fn goes_after(table: Table, position: Size, other: Size) -> Bool {
   spec ranks = table.ranks()
 
   proved require table.is_valid(), position < ranks.size, other < ranks.size
   claim result == (ranks[other] < ranks[position])
 
-  compare(table, position, table.records.chunk(other, table.record_size)).1
+  compare(table, position, table.records.chunk(other, table.record_size)).goes_after
 }
 
 // Compares the record at this position with the one at the start of `record`, which have to tie on
-// the first `done` keys. Returns how many keys they tie on, from the first, and whether the first
-// record goes after the second.
-pub inline fn compare(table: Table, position: Size, record: [u8], done: Size = 0) -> (Size, Bool) {
+// the first `done` keys.
+pub inline fn compare(table: Table, position: Size, record: [u8], done: Size = 0) -> Comparison {
   spec other_table = Table { ..table, records: record }
   spec own_rank = table.ranks()[position]
   spec other_rank = other_table.ranks()[0]
@@ -465,12 +468,12 @@ pub inline fn compare(table: Table, position: Size, record: [u8], done: Size = 0
   proved require table.is_valid(), position < table.items().size, other_table.items().size >= 1
   proved require done <= table.keys.size,
     agree(own_rank, other_rank, 0, key_start(table.keys, done))
-  claim (result.0 < table.keys.size) == (own_rank != other_rank)
-    and result.1 == (other_rank < own_rank)
-  claim result.0 <= table.keys.size
-    and agree(own_rank, other_rank, 0, key_start(table.keys, result.0))
-  claim if result.0 < table.keys.size {
-    not agree(own_rank, other_rank, 0, key_start(table.keys, result.0 + 1))
+  claim (result.tied_count < table.keys.size) == (own_rank != other_rank)
+    and result.goes_after == (other_rank < own_rank)
+  claim result.tied_count <= table.keys.size
+    and agree(own_rank, other_rank, 0, key_start(table.keys, result.tied_count))
+  claim if result.tied_count < table.keys.size {
+    not agree(own_rank, other_rank, 0, key_start(table.keys, result.tied_count + 1))
   }
 
   proof {
@@ -487,7 +490,13 @@ pub inline fn compare(table: Table, position: Size, record: [u8], done: Size = 0
       proof texts_decide(table, position, other_table, 0, number)
       (differ, is_greater) =
         compare_texts(table.records, start + key.offset, record, key.offset, key.size)
-      if differ { return (number, is_greater == (key.direction is :ascending)) }
+      if differ {
+        return Comparison {
+          tied_count: number,
+          goes_after: is_greater == (key.direction is :ascending),
+        }
+      }
+
       continue
     }
 
@@ -501,10 +510,12 @@ pub inline fn compare(table: Table, position: Size, record: [u8], done: Size = 0
       proof table.piece_is_read(place, piece, load(table.records, start + piece.offset()), position)
       proof other_table.piece_is_read(place, piece, load(record, piece.offset()), 0)
       proof pieces_decide(own, other, own_rank, other_rank, place.offset(table.keys), piece.size)
-      if own != other { return (number, own > other) }
+      if own != other {
+        return Comparison { tied_count: number, goes_after: own > other }
+      }
     }
   }
 
   proof all_agree(own_rank, other_rank, rank_size(table.keys))
-  (table.keys.size, false)
+  Comparison { tied_count: table.keys.size, goes_after: false }
 }

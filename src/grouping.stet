@@ -240,9 +240,10 @@ pub simd fn find(table: Table, sample: [u8]) -> Group {
     }
 
     middle = (low + high) / 2
-    (tied, is_greater) = compare(table, middle, sample)
-    if tied < table.keys.size and not is_greater { low = middle + 1 } else { high = middle }
-    if is_greater { end = middle }
+    comparison = compare(table, middle, sample)
+    is_before = comparison.tied_count < table.keys.size and not comparison.goes_after
+    if is_before { low = middle + 1 } else { high = middle }
+    if comparison.goes_after { end = middle }
   }
 
   start = low
@@ -257,7 +258,7 @@ pub simd fn find(table: Table, sample: [u8]) -> Group {
     }
 
     middle = (low + end) / 2
-    if compare(table, middle, sample).1 { end = middle } else { low = middle + 1 }
+    if compare(table, middle, sample).goes_after { end = middle } else { low = middle + 1 }
   }
 
   Group { start, count: end - start }

@@ -128,7 +128,7 @@ simd fn count_not_after(table: Table, record: [u8], gap: Size) -> Size {
       and step >= 1
       and every i in high..ranks.size { rank < ranks[i] }
 
-    if not compare(table, high - step, record).1 {
+    if not compare(table, high - step, record).goes_after {
       low = high - step + 1
       break
     }
@@ -143,7 +143,7 @@ simd fn count_not_after(table: Table, record: [u8], gap: Size) -> Size {
     invariant every i in 0..low { ranks[i] <= rank }
 
     middle = (low + high) / 2
-    if compare(table, middle, record).1 { high = middle } else { low = middle + 1 }
+    if compare(table, middle, record).goes_after { high = middle } else { low = middle + 1 }
   }
 
   low
