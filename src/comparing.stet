@@ -25,17 +25,7 @@ pub fn sorted_count(table: Table) -> Size {
   claim result <= ranks.size and every i in 1..result { ranks[i - 1] <= ranks[i] }
   claim result == ranks.size or (result >= 1 and ranks[result] < ranks[result - 1])
 
-  var neighbors = Neighbors {}
-
-  // Each batch's last record is the next one's first.
-  for first in 0..table.count() - 1 by batch_size - 1 {
-    invariant every i in 1..min(first + 1, ranks.size) { ranks[i - 1] <= ranks[i] }
-
-    pair_count = min(batch_size - 1, table.count() - 1 - first)
-    if neighbors.first_descent(table, first, pair_count) is some(k) { return first + k + 1 }
-  }
-
-  table.count()
+  each_record(table, (_, _) => {}) else table.count()
 }
 
 // Gives `visit` each position in turn, and whether its record differs from the one before, as the
@@ -48,13 +38,26 @@ pub inline fn each_record(table: Table, visit: fn(Size, Bool)) -> Size? {
   if table.count() > 0 { visit(0, true) }
 
   var neighbors = Neighbors {}
-  for first in 0..table.count() - 1 by batch_size - 1 {
+  each_batch(table, (first, count) => {
     // The records that have been visited are in order.
     invariant every i in 1..min(first + 1, ranks.size) { ranks[i - 1] <= ranks[i] }
 
-    pair_count = min(batch_size - 1, table.count() - 1 - first)
-    if neighbors.first_descent(table, first, pair_count) is some(k) { return first + k + 1 }
-    for k in 0..pair_count { visit(first + k + 1, neighbors.ties[k] == 0) }
+    if neighbors.first_descent(table, first, count) is some(k) { return k }
+    for k in 0..count { visit(first + k + 1, neighbors.ties[k] == 0) }
+    none
+  })
+}
+
+// Gives `compare_batch` the first position of each batch, and its number of pairs of neighbors. If
+// that returns a pair that's out of order, this stops, and returns the position of its second
+// record.
+pub inline fn each_batch(table: Table, compare_batch: fn(Int, Size) -> Int?) -> Size? {
+  proved require table.is_valid()
+
+  // Each batch's last record is the next one's first.
+  for first in 0..table.count() - 1 by batch_size - 1 {
+    count = min(batch_size - 1, table.count() - 1 - first)
+    if compare_batch(first, count) is some(k) { return first + k + 1 }
   }
 
   none
@@ -80,22 +83,19 @@ pub simd fn write_depths<width>(table: Table, edit depths: [u8]) -> Size? {
   set_number(edit depths, width, 0, 0)
 
   var neighbors = Neighbors {}, found = new_batch()
-  for first in 0..table.count() - 1 by batch_size - 1 {
-    pair_count = min(batch_size - 1, table.count() - 1 - first)
-    if neighbors.find_depths(table, first, pair_count, edit found) is some(k) {
-      return first + k + 1
-    }
+  each_batch(table, (first, count) => {
+    if neighbors.find_depths(table, first, count, edit found) is some(k) { return k }
 
-    for k in 0..pair_count {
+    for k in 0..count {
       invariant every i in 0..first + k + 1 {
         numbers_of(depths, width)[i] == depth_before(table, i)
       }
 
       set_number(edit depths, width, first + k + 1, found[k])
     }
-  }
 
-  none
+    none
+  })
 }
 
 // Compares a batch of records with their neighbors, a key at a time, so that no branch depends on a
