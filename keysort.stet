@@ -4,13 +4,13 @@
 must be proved
 must only panic explicitly
 
-import ./src/comparing
 import ./src/grouping { Choice, Group }
 import ./src/item_laws { item_count, items_of_slice, items_written }
 import ./src/keys { Key, are_valid, check_keys, has_valid_size, is_first_bad, is_inside }
 import ./src/merging
 import ./src/moving/gathering
 import ./src/moving/moves
+import ./src/neighbors
 import ./src/order_laws { order_loses_nothing }
 import ./src/ordering
 import ./src/outcomes { one_of_each_is_kept, sort_keeps_rules, starts_split_groups }
@@ -104,7 +104,7 @@ fn sort_or_merge(
   claim is_sort_of(items_of(records, record_size), order, given, keys)
 
   proof item_count(records, record_size, order.size)
-  old_count = comparing.sorted_count(Table { records, record_size, keys })
+  old_count = neighbors.sorted_count(Table { records, record_size, keys })
   if not merging.is_worthwhile(old_count, order.size - old_count, record_size, scratch.size) {
     return sort_all(edit records, record_size, keys, edit order, edit scratch)
   }

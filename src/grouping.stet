@@ -2,9 +2,10 @@
 
 part proofs/grouping
 
-import ./comparing { compare, each_record, goes_after, sorted_count }
+import ./comparing { compare, goes_after }
 import ./item_laws { item_bytes, item_count }
 import ./moving/gathering { are_interleaved, is_gathering }
+import ./neighbors { each_record, sorted_count }
 import ./outcomes { descent_is_first, records_compare }
 import ./rank_strings { all_in_order, are_in_order, ranks_compare }
 import ./refusal { Refusal }

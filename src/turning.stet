@@ -1,7 +1,7 @@
 // Puts records that are in order into the order of the opposite keys, without sorting them.
 //
 // Reversing them all would also reverse those that tie, and put the NaNs first. Two records have to
-// change places just if they're alike to an odd depth (see `write_depths`). The records that are
+// change places just if they're alike to an odd depth (see depths.stet). The records that are
 // alike to some depth make a run, and the runs nest. So a run is reversed if its depth is odd and
 // that of the run around it is even, or the other way round. With no NaNs, that reverses each group
 // that ties, and then the whole.
@@ -11,8 +11,7 @@
 
 part proofs/turning
 
-import ./comparing { write_depths }
-import ./depths { are_depths, depth_decides, depth_of, depths_nest }
+import ./depths { are_depths, depth_decides, depth_of, depths_nest, write_depths }
 import ./estimates { are_reversals_cheap, middle_ties }
 import ./items { prefetch_item, swap_items, with_size }
 import ./keys { Key, are_valid }
