@@ -5,24 +5,19 @@ must be proved
 must only panic explicitly
 
 import ./src/grouping { Choice, Group }
-import ./src/item_laws { item_count, items_of_slice, items_written }
 import ./src/keys { Key, are_valid, check_keys, has_valid_size, is_first_bad, is_inside }
-import ./src/merging
 import ./src/moving/gathering
 import ./src/moving/moves
-import ./src/neighbors
 import ./src/order_laws { order_loses_nothing }
-import ./src/ordering
 import ./src/outcomes { one_of_each_is_kept, sort_keeps_rules, starts_split_groups }
-import ./src/rank_strings { is_sort_of, ranked_is_order }
 import ./src/refusal { Refusal }
 import ./src/rules {
   ends_and_middle, follows_order, group_starts, has_no_nans, has_one_of_each, is_first_of_group,
   is_first_out_of_order, is_group_of, is_in_order, is_last_of_group, is_order, is_rising, is_sorted,
   items_of, nans_are_last, opposite, splits_at_differences,
 }
-import ./src/splitting
-import ./src/tables { Table, first_place }
+import ./src/sorting
+import ./src/tables { Table }
 import ./src/turn_laws { turned_records_show, turning_back_restores }
 import ./src/turning
 
@@ -86,69 +81,8 @@ export fn sort(
   check_sizes(records.size, record_size, order.size, scratch.size)
   if order.is_empty() { return }
 
-  sort_or_merge(edit records, record_size, keys, edit order, edit scratch)
+  sorting.sort_or_merge(edit records, record_size, keys, edit order, edit scratch)
   proof sort_keeps_rules(items_of(records, record_size), order, old records, record_size, keys)
-}
-
-// If most of the records are in order already, this sorts just the rest, and merges them in.
-fn sort_or_merge(
-  edit records: [u8],
-  record_size: Size,
-  keys: [Key],
-  edit order: [u64],
-  edit scratch: [u8],
-) {
-  spec given = items_of(old records, record_size)
-
-  proved require are_valid(keys, record_size), sizes_agree(records, record_size, order, scratch)
-  claim is_sort_of(items_of(records, record_size), order, given, keys)
-
-  proof item_count(records, record_size, order.size)
-  old_count = neighbors.sorted_count(Table { records, record_size, keys })
-  if not merging.is_worthwhile(old_count, order.size - old_count, record_size, scratch.size) {
-    return sort_all(edit records, record_size, keys, edit order, edit scratch)
-  }
-
-  proof items_of_slice(records, record_size, old_count, order.size)
-  edit new_records = records[old_count * record_size..]
-  sort_all(edit new_records, record_size, keys, edit order[old_count..], edit scratch)
-
-  spec sorted = new_records
-  proof items_written(records, old records, record_size, old_count, order.size - old_count, sorted)
-  merging.merge(
-    edit records,
-    record_size,
-    keys,
-    old_count,
-    edit order,
-    edit scratch,
-    proof_only(given),
-  )
-}
-
-// Sorts records with no regard to any order that they're in.
-fn sort_all(
-  edit records: [u8],
-  record_size: Size,
-  keys: [Key],
-  edit order: [u64],
-  edit scratch: [u8],
-) {
-  proved require are_valid(keys, record_size), sizes_agree(records, record_size, order, scratch)
-  claim is_sort_of(items_of(records, record_size), order, items_of(old records, record_size), keys)
-
-  if order.is_empty() { return }
-
-  if splitting.plan(order.size, record_size, keys, scratch.size) is some(plan) {
-    return plan.sort(edit records, edit order, edit scratch)
-  }
-
-  table = Table { records, record_size, keys }
-  ordering.find_order(table, first_place, edit order, edit scratch)
-
-  // The order that's found names each position once, so moving by it can't lose a record.
-  proof ranked_is_order(order, table.ranks())
-  moves.move_items(edit records, record_size, order, edit scratch)
 }
 
 // Reorders a companion array in place, so that its item i is the one that was at order[i].

@@ -11,7 +11,7 @@
 // - cycles.stet, which works for items of any size.
 //
 // `sort` uses `move_items` too, unless it splits or merges the records, which moves them as it goes
-// (see `sort_or_merge`). A split then sorts each part in the cache, where cycles.stet is quick.
+// (see sorting.stet). A split then sorts each part in the cache, where cycles.stet is quick.
 //
 // `keep_one` uses gathering.stet, since both parts of its order rise, and so can be read in order.
 // That leaves the job to `move_items` if the scratch memory would need too many rounds.
