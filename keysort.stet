@@ -58,19 +58,13 @@ export fn sort(
   }
 
   // A refusal gives a true reason, and a key that it names is the first bad one.
-  claim if fails :bad_record_size { record_size < 1 }
-  claim if fails :key_outside_record(at) {
-    is_first_bad(keys, at, record_size) and not is_inside(keys[at], record_size)
+  claim if fails reason {
+    match reason {
+      :count_mismatch | :scratch_too_small =>
+        is_size_fault(reason, records, record_size, order, scratch)
+      else => is_key_fault(reason, record_size, keys)
+    }
   }
-
-  claim if fails :bad_key_size(at) {
-    is_first_bad(keys, at, record_size) and not has_valid_size(keys[at])
-  }
-
-  claim if fails :count_mismatch { records.size != order.size * record_size }
-  claim if fails :scratch_too_small { scratch.size < 8 * order.size }
-  claim never fails :bad_order
-  claim never fails :partial_record | :bad_sample_size | :out_of_order(_) | :too_many_groups(_)
 
   // Every call finishes, and none stops the job.
   claim terminates
@@ -100,12 +94,13 @@ export fn reorder(edit items: [u8], item_size: Int, order: [u64], edit scratch: 
   }
 
   // A refusal gives a true reason.
-  claim if fails :bad_record_size { item_size < 1 }
-  claim if fails :count_mismatch { items.size != order.size * item_size }
-  claim if fails :scratch_too_small { scratch.size < 8 * order.size }
-  claim if fails :bad_order { not is_order(order) }
-  claim never fails :key_outside_record(_) | :bad_key_size(_)
-  claim never fails :partial_record | :bad_sample_size | :out_of_order(_) | :too_many_groups(_)
+  claim if fails reason {
+    match reason {
+      :bad_record_size => item_size < 1
+      :bad_order => not is_order(order)
+      else => is_size_fault(reason, items, item_size, order, scratch)
+    }
+  }
 
   // Every call finishes, and none stops the job.
   claim terminates
@@ -212,12 +207,7 @@ export fn keep_one(
 
   // A refusal gives a true reason.
   claim if fails reason {
-    match reason {
-      :count_mismatch => records.size != order.size * record_size
-      :scratch_too_small => scratch.size < 8 * order.size
-      :out_of_order(at) => is_first_out_of_order(originals, at, keys)
-      else => is_table_fault(reason, records, record_size, keys)
-    }
+    is_rearranging_fault(reason, old records, record_size, keys, order, scratch)
   }
 
   // Every call finishes, and none stops the job.
@@ -338,12 +328,7 @@ export fn turn_round(
 
   // A refusal gives a true reason.
   claim if fails reason {
-    match reason {
-      :count_mismatch => records.size != order.size * record_size
-      :scratch_too_small => scratch.size < 8 * order.size
-      :out_of_order(at) => is_first_out_of_order(originals, at, keys)
-      else => is_table_fault(reason, records, record_size, keys)
-    }
+    is_rearranging_fault(reason, old records, record_size, keys, order, scratch)
   }
 
   // Every call finishes, and none stops the job.
@@ -406,15 +391,59 @@ spec fn is_table(records: [u8], record_size: Int, keys: [Key]) -> Bool {
   are_valid(keys, record_size) and records.size % record_size == 0
 }
 
-// The reason is true of these records and keys, and a key that it names is the first bad one.
-spec fn is_table_fault(reason: Refusal, records: [u8], record_size: Int, keys: [Key]) -> Bool {
+spec fn sizes_agree(items: [u8], item_size: Int, order: [u64], scratch: [u8]) -> Bool {
+  item_size >= 1 and items.size == order.size * item_size and scratch.size >= 8 * order.size
+}
+
+// Each of the next four says that the reason for a refusal is one of those that it lists, and is
+// true.
+
+// A key that the reason names has to be the first bad one.
+spec fn is_key_fault(reason: Refusal, record_size: Int, keys: [Key]) -> Bool {
   match reason {
     :bad_record_size => record_size < 1
     :key_outside_record(at) =>
       is_first_bad(keys, at, record_size) and not is_inside(keys[at], record_size)
     :bad_key_size(at) => is_first_bad(keys, at, record_size) and not has_valid_size(keys[at])
-    :partial_record => are_valid(keys, record_size) and records.size % record_size != 0
     else => false
+  }
+}
+
+spec fn is_size_fault(
+  reason: Refusal,
+  items: [u8],
+  item_size: Int,
+  order: [u64],
+  scratch: [u8],
+) -> Bool {
+  match reason {
+    :count_mismatch => items.size != order.size * item_size
+    :scratch_too_small => scratch.size < 8 * order.size
+    else => false
+  }
+}
+
+spec fn is_table_fault(reason: Refusal, records: [u8], record_size: Int, keys: [Key]) -> Bool {
+  match reason {
+    :partial_record => are_valid(keys, record_size) and records.size % record_size != 0
+    else => is_key_fault(reason, record_size, keys)
+  }
+}
+
+// Keeping and turning both rearrange records that are in order, and have the same reasons.
+spec fn is_rearranging_fault(
+  reason: Refusal,
+  records: [u8],
+  record_size: Int,
+  keys: [Key],
+  order: [u64],
+  scratch: [u8],
+) -> Bool {
+  match reason {
+    :count_mismatch | :scratch_too_small =>
+      is_size_fault(reason, records, record_size, order, scratch)
+    :out_of_order(at) => is_first_out_of_order(items_of(records, record_size), at, keys)
+    else => is_table_fault(reason, records, record_size, keys)
   }
 }
 
@@ -423,10 +452,6 @@ fn check_table(records: [u8], record_size: Int, keys: [Key]) fails Refusal {
 
   check_keys(keys, record_size)
   if records.size % record_size != 0 { fail :partial_record }
-}
-
-spec fn sizes_agree(items: [u8], item_size: Int, order: [u64], scratch: [u8]) -> Bool {
-  item_size >= 1 and items.size == order.size * item_size and scratch.size >= 8 * order.size
 }
 
 fn check_sizes(buffer_size: Size, item_size: Int, count: Size, scratch_size: Size) fails Refusal {
