@@ -105,30 +105,53 @@ fn turn_by_depths<width>(
   }
 
   proof records_compare(table)
+  spec all = numbers_of(depths, width)
+
+  // With more room than this, a slide would copy records twice that the lanes move once.
+  edit room = scratch[..8 * order.size]
+  move_records<width>(edit records, record_size, u64(2 * keys.size), edit order, edit room)
+  proof closed_runs_are_sorted(order, all, table)
+}
+
+// Makes the order, and moves the records to match. The depths are at the start of `room`, and
+// records that tie have `tied_depth`.
+simd fn move_records<width>(
+  edit records: [u8],
+  record_size: Size,
+  tied_depth: u64,
+  edit order: [u64],
+  edit room: [u8],
+) {
+  spec originals = items_of(old records, record_size)
+
+  proved require width == 8 or (width == 1 and tied_depth <= 255)
+  proved require record_size >= 1, 1 <= order.size == originals.size, room.size == 8 * order.size
+
+  spec all = numbers_of((old room)[..width * order.size], width)
+
+  proved require all[0] == 0
+  claim follows_order(items_of(records, record_size), originals, order)
+  claim is_under_way(order, all, order.size, 0)
 
   for position, edit source in order { source = u64(position) }
 
-  // With more room than this, a slide would copy records twice that the lanes move once.
-  room = 8 * order.size
-  spec all = numbers_of(depths, width)
-  match choose_way<width>(depths, u64(2 * keys.size), record_size, room, edit order) {
+  depths = room[..width * order.size]
+  match choose_way<width>(depths, tied_depth, record_size, room.size, edit order) {
     :reversals =>
       reverse_runs<width>(edit records, record_size, edit order, depths, with_items: true)
-    :slide(slide) => slide.move_by_sliding(edit records, record_size, order, edit scratch[..room])
-    :lanes => move_in_lanes(edit records, record_size, order, edit scratch[..room])
+    :slide(slide) => slide.move_by_sliding(edit records, record_size, order, edit room)
+    :lanes => move_in_lanes(edit records, record_size, order, edit room)
   }
-
-  proof closed_runs_are_sorted(order, all, table)
 }
 
 // Reversals make the order as they go, so they're chosen from the depths alone. The other ways move
 // the records by a finished order, and only that shows whether a slide fits. So for those, this
-// finishes the order. Records that tie have a depth of `tied_depth`.
+// finishes the order.
 fn choose_way<width>(
   depths: [u8],
   tied_depth: u64,
   record_size: Size,
-  room: Size,
+  room_size: Size,
   edit order: [u64],
 ) -> Way {
   spec all = numbers_of(depths, width)
@@ -142,20 +165,21 @@ fn choose_way<width>(
     is_under_way(order, all, order.size, 0) and is_order(order)
   }
 
-  claim if result is :slide(slide) { slide.suits(order, record_size, room) }
+  claim if result is :slide(slide) { slide.suits(order, record_size, room_size) }
 
   other_count = order.size - middle_ties<width>(depths, tied_depth)
   if other_count <= 1 { return :reversals }  // All the records tie, so nothing is reversed.
 
   // A group that has most of the records slides quicker than even cheap reversals would move it.
-  expects_slide = other_count <= order.size / 3 and sliding.has_room(other_count, record_size, room)
+  expects_slide =
+    other_count <= order.size / 3 and sliding.has_room(other_count, record_size, room_size)
   if not expects_slide and are_reversals_cheap<width>(depths, tied_depth, record_size) {
     return :reversals
   }
 
   var no_items = [u8(0); 0]
   reverse_runs<width>(edit no_items, 1, edit order, depths, with_items: false)
-  if sliding.plan(order, record_size, room) is some(slide) { :slide(slide) } else { :lanes }
+  if sliding.plan(order, record_size, room_size) is some(slide) { :slide(slide) } else { :lanes }
 }
 
 // Runs end where the depths fall. Each is reversed just after those inside it, so a short one is
