@@ -71,7 +71,7 @@ pub simd fn write_depths<width>(table: Table, edit depths: [u8]) -> Size? {
   set_number(edit depths, width, 0, 0)
 
   var neighbors = Neighbors {}, found = new_batch()
-  each_batch(table, (first, count) => {
+  each_batch(table.count(), (first, count) => {
     if find_depths(edit neighbors, table, first, count, edit found) is some(k) { return k }
 
     for k in 0..count {

@@ -31,7 +31,7 @@ pub inline fn each_record(table: Table, visit: fn(Size, Bool)) -> Size? {
   if table.count() > 0 { visit(0, true) }
 
   var neighbors = Neighbors {}
-  each_batch(table, (first, count) => {
+  each_batch(table.count(), (first, count) => {
     // The records that have been visited are in order.
     invariant every i in 1..min(first + 1, ranks.size) { ranks[i - 1] <= ranks[i] }
 
@@ -44,12 +44,10 @@ pub inline fn each_record(table: Table, visit: fn(Size, Bool)) -> Size? {
 // Gives `compare_batch` the first position of each batch, and its number of pairs of neighbors. If
 // that returns a pair that's out of order, this stops, and returns the position of its second
 // record.
-pub inline fn each_batch(table: Table, compare_batch: fn(Int, Size) -> Int?) -> Size? {
-  proved require table.is_valid()
-
+pub inline fn each_batch(record_count: Size, compare_batch: fn(Int, Size) -> Int?) -> Int? {
   // Each batch's last record is the next one's first.
-  for first in 0..table.count() - 1 by batch_size - 1 {
-    count = min(batch_size - 1, table.count() - 1 - first)
+  for first in 0..record_count - 1 by batch_size - 1 {
+    count = min(batch_size - 1, record_count - 1 - first)
     if compare_batch(first, count) is some(k) { return first + k + 1 }
   }
 
