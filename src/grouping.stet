@@ -2,7 +2,7 @@
 
 part proofs/grouping
 
-import ./comparing { compare, goes_after }
+import ./comparing { Comparison, compare, goes_after }
 import ./item_laws { item_bytes, item_count }
 import ./moving/gathering { are_interleaved, is_gathering }
 import ./neighbors { each_record, sorted_count }
@@ -241,10 +241,9 @@ pub simd fn find(table: Table, sample: [u8]) -> Group {
     }
 
     middle = (low + high) / 2
-    comparison = compare(table, middle, sample)
-    is_before = comparison.tied_count < table.keys.size and not comparison.goes_after
-    if is_before { low = middle + 1 } else { high = middle }
-    if comparison.goes_after { end = middle }
+    Comparison { tied_count, goes_after: is_after } = compare(table, middle, sample)
+    if tied_count < table.keys.size and not is_after { low = middle + 1 } else { high = middle }
+    if is_after { end = middle }
   }
 
   start = low
