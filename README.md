@@ -1,21 +1,33 @@
 # keysort
 
-A library for C programs that sorts fixed-size records in place, by several typed keys, and reorders
-companion arrays to match. You describe the keys, and write no comparison. The sort is stable. It
-skips key bytes that don't vary, and chooses its radix passes from those that do. By the same
-keys, it then lists, thins and finds the [groups](#groups) of records that tie, and
-[turns](#turning) sorted records round.
+This library sorts a C program's fixed-size records in place, by several typed keys, and reorders
+companion arrays to match. You describe the keys, and write no comparison. Records that tie keep
+their order. By the same keys, it can then list, thin and find the [groups](#groups) of records that
+tie, and [turn](#turning) sorted records round.
 
-## Build it, and run the small caller
+It's written in Stet, whose compiler proves that no record is lost and that the order is right.
+[What's proved, and what's only tested](#whats-proved-and-whats-only-tested) has the details.
 
-    stet release keysort.stet --lib c -o out
-    cc -O2 -iquote out hosts/c/nightly.c out/libkeysort.a -pthread -o out/nightly
-    out/nightly
+## Building
 
-[hosts/c/nightly.c](hosts/c/nightly.c) sorts sales by three keys, and is the program to start from.
-This is the shortest use:
+You need `stet` and a C compiler. Run this in the project's folder, to build a library to try:
+
+```sh
+stet build --lib c keysort.stet -o dist/demo
+```
+
+That skips the proofs, and takes about a minute the first time. For a library that you'll ship, run
+`stet release keysort.stet --lib c -o out` instead. **A release takes many minutes,** up to a
+quarter of an hour on four cores, because it proves every claim and runs the tests.
+
+## Sorting
+
+This program sorts sales by city, with the largest amount first, and keeps an array of invoice
+numbers in step with them. Save it as `dist/demo/example.c`:
 
 ```c
+#include <stdio.h>
+
 #include "keysort.h"
 
 typedef struct { char city[12]; float amount; } Sale;
@@ -29,6 +41,7 @@ int main(void) {
        .direction = keysort_Direction_descending},
   };
 
+  // The sort writes where each record came from in `order`, and works in the scratch memory.
   uint64_t order[3];
   uint8_t memory[3 * keysort_scratch_per_record];
   keysort_MutableBytes scratch = {memory, sizeof memory};
@@ -38,12 +51,35 @@ int main(void) {
                    (keysort_KeySlice){keys, 2}, (keysort_MutableU64Slice){order, 3}, scratch);
   if (result.kind != keysort_NothingOrRefusal_ok) return 1;
 
-  // Call this once for each companion array. The invoices become 102, 103, 101.
+  // Call this once for each companion array.
   result = keysort_reorder((keysort_MutableBytes){(uint8_t *)invoices, sizeof invoices},
                            sizeof(int), (keysort_U64Slice){order, 3}, scratch);
-  return result.kind != keysort_NothingOrRefusal_ok;
+  if (result.kind != keysort_NothingOrRefusal_ok) return 1;
+
+  for (int i = 0; i < 3; i++) {
+    printf("%.12s %.2f, invoice %d\n", sales[i].city, sales[i].amount, invoices[i]);
+  }
 }
 ```
+
+Then compile it and run it:
+
+```sh
+cc -O2 dist/demo/example.c dist/demo/libkeysort.a -pthread -o dist/demo/example
+dist/demo/example
+```
+
+It prints:
+
+```text
+Lima 2.00, invoice 102
+Oslo 9.00, invoice 103
+Oslo 1.50, invoice 101
+```
+
+For a job of your own, start from [hosts/c/nightly.c](hosts/c/nightly.c), which also allocates its
+buffers and reports a refusal. If your program isn't in the library's folder, give `cc` that folder
+with `-iquote`.
 
 ## Keys
 
@@ -67,7 +103,7 @@ give, which are often just the first few that they were sorted by.
 | `keep_one` | Moves the first or the last of each group to the front, and gives their number. The others follow, and both parts stay in order | An order and scratch memory, as for a sort |
 | `find_group` | Gives the start and the count of the records that tie with a sample. If none does, the count is 0, and the start is where the sample would go | A sample of one record's size, which may be one of the records. Only its key fields matter |
 
-Save this as `out/totals.c`, and build it like the small caller:
+This program makes all three calls. Save it and run it just like the first:
 
 ```c
 #include <stdio.h>
@@ -147,6 +183,8 @@ A turn by those opposite keys puts every record back where it was.
 The result is just what a sort by the opposite keys would give. So records that tie keep their
 order, and NaNs stay last. If none tie and none has a NaN in a key, they're simply reversed.
 
+This program turns five amounts round. Save it and run it just like the first:
+
 ```c
 #include <math.h>
 #include <stdio.h>
@@ -223,77 +261,42 @@ aborts the program before anything moves, unless the call is in `keysort_TRY`.
 
 ## Speed
 
-These are seconds for 10 million records of 64 bytes, with the least scratch, on one core of a
-shared virtual Xeon, where times vary by a quarter. An earlier benchmark did a
-night's work, which is four sorts with two companions each. It takes about 4.7 s, and touches 40 MB
-of its 80 MB of scratch.
+These are seconds for 10 million records of 64 bytes, in a random order and with the least scratch
+memory. Each column has the same records throughout. All were timed in one sitting, on one core of
+a shared virtual Xeon, where times vary by a quarter.
 
-| Keys | Records | 4-byte items | 24-byte items |
+| Call | Random 64-bit ids | Region, day and amount | Names with one long prefix |
 |-|-:|-:|-:|
-| Region, date and amount | 0.95 | 0.13 | 0.26 |
-| Name, date and balance | 1.22 | 0.10 | 0.26 |
-| The same, with the first 98% in order | 0.38 | 0.05 | 0.09 |
-| Random 64-bit ids | 0.85 | 0.11 | 0.27 |
+| C's `qsort`, by the same list of keys | 9.2 | 14.1 | 12.9 |
+| `sort` | 0.6 | 1.2 | 0.9 |
+| `reorder`, of 4-byte items | 0.1 | 0.1 | 0.1 |
+| `list_groups` | 0.2 | 0.2 | 0.2 |
+| `keep_one` | 0.1 | 0.4 | 0.5 |
+| `find_group`, a million times | 2.1 | 3.1 | 2.3 |
+| `turn_round` | 0.2 | 0.3 | 0.3 |
 
-[hosts/c/sorting.c](hosts/c/sorting.c) gives `qsort` a comparison that reads the same list of keys.
-
-| Keys | keysort | qsort |
-|-|-:|-:|
-| Random 64-bit ids | 0.8 | 11.2 |
-| Ids that are already in order | 0.2 | 1.7 |
-| Region, day and amount | 1.2 | 15.8 |
-| Names with one long prefix | 1.1 | 16.3 |
+They come from [sorting.c](hosts/c/sorting.c), [grouping.c](hosts/c/grouping.c) and
+[turning.c](hosts/c/turning.c), which time these and the other loads in [loads.h](hosts/c/loads.h).
 
 A large array is split in place into parts that fit the cache, and each is sorted there by radix
-passes. If most of it is in order from the start, only the rest is sorted, and then merged in. The
-slowest input that's been tried is a long text in which each byte sets only a few records apart. At
-200 bytes that takes about 2 µs a record, and at 256 bytes over 3 µs, which is five times as long as
-`qsort`.
+passes, which skip key bytes that don't vary. If most of the array is in order from the start, only
+the rest is sorted, and then merged in. A turn takes less time than a sort from a random order,
+whatever the number of keys and wherever the NaNs are, except as the last two points below say.
 
-[hosts/c/grouping.c](hosts/c/grouping.c) sorts records from a random order, and then works on their
-groups.
+These are the limits that are known:
+- The slowest input that's been tried is a long text in which each byte sets only a few records
+  apart. At 200 bytes, a sort takes about 2 µs a record. At 256 bytes it takes over 3 µs, which is
+  five times as long as `qsort`.
+- If all the records tie, a sort only reads them once. Listing and keeping then take up to twice as
+  long as the sort.
+- If there are only a few keys and nearly all the records tie, a sort is very quick too, and a turn
+  takes about the same time.
+- A turn and a sort are also about level if every record ties on many keys that aren't side by side,
+  since both then only read the records once.
 
-| Keys | Sort | List | Keep | A million finds |
-|-|-:|-:|-:|-:|
-| Ids, four records of each | 0.7 | 0.17 | 0.31 | 2.5 |
-| Ids, half of them 0 and the rest different | 0.6 | 0.18 | 0.47 | 1.9 |
-| 20 regions | 0.35 | 0.17 | 0.18 | 1.0 |
-| Region, day and amount | 1.3 | 0.22 | 0.49 | 3.6 |
-| Names with one long prefix | 1.0 | 0.24 | 0.47 | 2.7 |
+## What's proved, and what's only tested
 
-If all the records tie, any order is sorted already, and a sort only reads them once, in 0.08 s.
-Listing and keeping then take up to twice as long as that.
-
-[hosts/c/turning.c](hosts/c/turning.c) sorts records from a random order, and then turns them. The
-machine was faster on that day, so compare these times only with one another.
-
-| Keys | Sort | Turn |
-|-|-:|-:|
-| Ids, all different | 0.59 | 0.14 |
-| Ids, about two records of each | 0.60 | 0.26 |
-| 20 regions | 0.29 | 0.22 |
-| Region, day and amount | 0.92 | 0.34 |
-| Two floats, each with NaNs in a third of the records | 0.59 | 0.24 |
-| Names with one long prefix | 0.92 | 0.31 |
-
-A turn takes less time than a sort from a random order, whatever the number of keys and wherever the
-NaNs are. [hosts/c/racing.c](hosts/c/racing.c) tests that on records of amounts, like these, whose
-keys are mostly 0.0.
-
-| Records | Keys | Amounts | NaNs | Sort | Turn |
-|-|-|-:|-:|-:|-:|
-| 1 million of 2,920 bytes | 365 doubles | 0.2% | 0.05% | 9.9 | 1.5 |
-| 1 million of 768 bytes | 96 doubles | 1% | 0.1% | 2.9 | 0.45 |
-| 10 million of 64 bytes | 12 floats | 0.01% | 0.01% | 1.3 | 0.35 |
-| 10 million of 64 bytes | 2 floats | 0.1% | 0.1% | 0.23 | 0.17 |
-
-The limit is where there are only a few keys and nearly all the records tie. The sort is then very
-quick too, and a turn takes about the same time. The two are also about level if every record ties
-on many keys that aren't side by side, since both then only read the records once.
-
-## What's proved, and what isn't
-
-**Proved,** for every input, and whichever way the library chooses to sort or move it:
+**These rules are proved** for every input, whichever way the library chooses to sort or move it:
 - After `sort`, `keep_one` or `turn_round`, every record is there exactly once, with its bytes
   intact, and `order[i]` is the position that record `i` came from.
 - `sort` leaves the records in the order that [Keys](#keys) describes, for any list of valid keys.
@@ -328,7 +331,7 @@ on many keys that aren't side by side, since both then only read the records onc
   it names is the first bad one. A short array is only blamed if the records are in order, and a
   find only blames the order if its keys and sizes are good.
 - Every call finishes, and none reaches outside a buffer. None stops the job, except for the
-  mistakes under "Where the proofs stop".
+  mistakes that are listed below.
 - No call recurses, so the stack that it needs has a fixed limit.
 - The library's code allocates nothing.
 
@@ -337,7 +340,7 @@ To review that, read the claims of the six calls and of `turn_and_turn_back` in
 [src/keys.stet](src/keys.stet). Those terms share no code with the calls. `stet doc FILE --code`
 prints a module without its proofs.
 
-**Where the proofs stop:** they're about the Stet code, from the moment that it has its arguments.
+**The proofs have limits.** They're about the Stet code, from the moment that it has its arguments.
 They take Stet's compiler, its standard library and its C interface on trust. `stet build` skips
 them, so ship only what `stet release` builds. The job has its own part to do:
 - A buffer that's written mustn't overlap another, and each kind, direction and choice has to exist.
@@ -348,18 +351,29 @@ them, so ship only what `stet release` builds. The job has its own part to do:
 - Each call has to have the stack that the header asks for. Nothing checks this either, and a call
   with much less can crash partway, with records lost.
 
-**Only tested:**
-- That the header's figure for the stack, which the compiler works out, is enough. The generated
-  tables and the largest ones are sorted, grouped and turned within it.
-- That Stet's runtime allocates nothing either, and that calls on several threads don't disturb one
-  another.
-- That each reason's message describes it, and that the reasons keep their numbers.
-- That a turn with several faults gives the same reason as `keep_one`. The proofs allow any reason
-  that's true.
-- That a turn takes less time than a sort, on a hundred drawn loads of floats and two large ones.
-  With up to four keys and nine records in ten tied, the test allows it a quarter longer.
-- That key bytes which never vary are skipped. Other speeds are only measured, and no proof limits
-  how long a call takes.
-- That the built library agrees with C's own comparisons. The tests sort, list, thin, search and
-  turn thousands of generated tables through it, and 17 million records in more than 4 GiB, which
-  are sorted by a split, by a merge and by neither. That last test needs about 5 GiB of memory.
+**These things are only tested:**
+- The header's figure for the stack, which the compiler works out, is enough. The generated tables
+  and the largest ones are sorted, grouped and turned within it.
+- Stet's runtime allocates nothing either, and calls on several threads don't disturb one another.
+- Each reason's message describes it, and the reasons keep their numbers.
+- A call with several faults gives the reason that [NOTES.md](NOTES.md) puts first, so a turn gives
+  the same one as `keep_one`. The proofs allow any reason that's true, except as they say above of a
+  short array and of a find.
+- A turn takes less time than a sort, on a hundred drawn loads of floats and two large ones. With up
+  to four keys and nine records in ten tied, the test allows it a quarter longer.
+- Key bytes that never vary are skipped. Other speeds are only measured, and no proof limits how
+  long a call takes.
+- The built library agrees with C's own comparisons. The tests sort, list, thin, search and turn
+  thousands of generated tables through it, and 17 million records in more than 4 GiB, which are
+  sorted by a split, by a merge and by neither. That last test needs about 5 GiB of memory.
+
+## Changing the library
+
+[keysort.stet](keysort.stet) has the six calls, with their claims and their checks of the arguments.
+The work starts in [src/sorting.stet](src/sorting.stet), [src/grouping.stet](src/grouping.stet) and
+[src/turning.stet](src/turning.stet). The top of [src/moving/moves.stet](src/moving/moves.stet) says
+how each call moves its items, and why.
+
+`stet test` runs the Stet tests in seconds. Before a change lands, it has to pass
+`stet prove --thorough` and `stet test --thorough --scripts`, which take several minutes each. The
+scripts are in test/, and run the C programs in hosts/c and the examples on this page.
