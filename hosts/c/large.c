@@ -133,7 +133,7 @@ static void *sort_loads(void *unused) {
                               (keysort_MutableU64Slice){order, RECORD_COUNT}, scratch)));
     expect_table(buffer, load, keys, order);
 
-    // The same table serves as its own companion, which then moves by cycles, blocks or runs.
+    // The same table serves as its own companion, which then moves by cycles, blocks or insertions.
     fill(buffer, load);
     EXPECT(is_ok(
         keysort_reorder(records, load->size, (keysort_U64Slice){order, RECORD_COUNT}, scratch)));
